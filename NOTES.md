@@ -1,0 +1,13 @@
+# Notes
+
+## Open questions
+- **Which detector do the vehicles run?** SPEC.md only says that it flags cells that stand well above their neighbors. This package has a two-dimensional cell-averaging CFAR detector, in exact integers. Its promise doesn't carry over to another kind, such as one that ranks the neighbors, or one that rounds in floats.
+- **What is the budget?** It's taken to be a size in bytes for each snapshot. Repairs have a limit on their work too, and running past either is reported.
+- **What is the stated error?** It's taken to be a share of each cell's power, apart from background, where a share of almost nothing would cost more bits than the echoes do. Background is whatever lies at or under a noise ceiling that the caller gives.
+
+## Rules that must always hold
+1. Replaying a snapshot flags exactly the cells that the original grid flagged: no obstacle is lost, and none is invented.
+2. Every value comes back within the error that its snapshot states.
+3. Repairs always finish, with exact values if nothing less will do.
+4. A snapshot that's over its budget is always reported, and is never made to fit by breaking rule 1 or 2.
+5. A damaged snapshot is refused, and no input crashes the decoder.
