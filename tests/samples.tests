@@ -1,0 +1,33 @@
+// Small random grids and detectors. Many have ties and near misses, which is where rounding hurts.
+import random { Rng }
+import ../src/detector { Band, Detector }
+import ../src/grid { Grid }
+
+pub fn any_grid(edit rng: Rng) -> Grid {
+  distances = 1 + rng.below(10)
+  speeds = 1 + rng.below(14)
+  top = 1 << (1 + rng.below(32))
+  kind = rng.below(4)
+  power = List.filled_by(distances * speeds, _ => u32(match kind {
+    0 => rng.below(top)
+    1 => top - 1 - rng.below(min(top, 3))
+    2 => rng.below(1 << rng.below(33))
+    else => if rng.below(12) == 0 { rng.below(top) } else { rng.below(top / 16 + 1) }
+  }))
+
+  Grid { distances, speeds, power }
+}
+
+pub fn any_detector(edit rng: Rng) -> Detector {
+  thresholds = [0, 50, 100, 100, 101, 150, 200, 400, 1000, 100_000]
+  Detector {
+    distance: any_band(edit rng),
+    speed: any_band(edit rng),
+    threshold_percent: thresholds[rng.below(thresholds.size)],
+    wraps_speed: rng.chance(0.5),
+  }
+}
+
+fn any_band(edit rng: Rng) -> Band {
+  Band { guard: rng.below(3), training: rng.below(if rng.chance(0.1) { 33 } else { 4 }) }
+}
