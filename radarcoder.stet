@@ -4,6 +4,9 @@ pub module
 
 import ./src/detector
 import ./src/grid
+import ./src/scale
+
+pub type Permille = scale.Permille
 
 pub type Depth = detector.Depth
 
@@ -16,3 +19,4 @@ pub type Cell = grid.Cell
 pub type BadShape = grid.BadShape
 pub type Detector = detector.Detector
 pub type Band = detector.Band
+pub type Tolerance = scale.Tolerance

@@ -1,0 +1,36 @@
+test "the stated error, at its edges" {
+  tolerance = Tolerance { error_permille: 50, noise_ceiling: 100 }
+  expect tolerance.allows(1000, 950) and tolerance.allows(1000, 1050)
+  expect not tolerance.allows(1000, 949) and not tolerance.allows(1000, 1051)
+  expect tolerance.allows(0, 100) and tolerance.allows(100, 0)
+  expect not tolerance.allows(100, 101) and not tolerance.allows(101, 0)
+}
+
+test "a scale, worked by hand" {
+  // 110 is a tenth over 100, and 122 is the most that it's no more than a tenth under.
+  buckets = Scale.new(Tolerance { error_permille: 100, noise_ceiling: 99 }).buckets
+  expect buckets[0].high == 99
+  expect buckets[1] == Bucket { low: 100, value: 110, high: 122 }
+  expect buckets[2] == Bucket { low: 123, value: 135, high: 150 }
+}
+
+test "every error's scale covers all powers, in fewer than 9,000 levels" {
+  for error_permille in 1..=999 {
+    buckets = Scale.new(Tolerance { error_permille }).buckets
+    expect buckets.size < 9000 and buckets.last()?.high == u32.max_value()
+  }
+}
+
+test "a ceiling at the top makes everything background" {
+  finder = LevelFinder.new(Scale.new(Tolerance { error_permille: 1, noise_ceiling: max_power }))
+  expect finder.scale.buckets.size == 1 and finder.level_of(max_power) == 0
+}
+
+test "both ends of each bucket are found, and are within the error" (tolerance: Tolerance) {
+  finder = LevelFinder.new(Scale.new(tolerance))
+  for level, bucket in finder.scale.buckets {
+    for power in [bucket.low, bucket.high] {
+      expect finder.level_of(power) == level and tolerance.allows(power, bucket.value)
+    }
+  }
+}
