@@ -2,6 +2,7 @@
 import random { Rng }
 import ../src/detector { Band, Detector }
 import ../src/grid { Grid }
+import ../src/scale { Tolerance }
 
 pub fn any_grid(edit rng: Rng) -> Grid {
   distances = 1 + rng.below(10)
@@ -30,4 +31,17 @@ pub fn any_detector(edit rng: Rng) -> Detector {
 
 fn any_band(edit rng: Rng) -> Band {
   Band { guard: rng.below(3), training: rng.below(if rng.chance(0.1) { 33 } else { 4 }) }
+}
+
+// The ceiling is often one of the grid's own powers, so that there are cells on both sides of it.
+pub fn any_tolerance(edit rng: Rng, grid: Grid) -> Tolerance {
+  errors = [1 + rng.below(999), 10, 50, 200, 999]
+  Tolerance {
+    error_permille: errors[rng.below(errors.size)],
+    noise_ceiling: match rng.below(8) {
+      0 | 1 => 0
+      2 => u32.max_value()
+      else => grid.power[rng.below(grid.power.size)]
+    },
+  }
 }
