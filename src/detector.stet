@@ -42,7 +42,7 @@ pub fn Detector.detect(self, grid: Grid) -> List<Cell> {
 }
 
 // Calls visit with each row's margins, in order. The time doesn't depend on the window's area.
-pub fn Detector.each_row_of_margins(self, grid: Grid, visit: fn(Size, [Int])) {
+internal fn Detector.each_row_of_margins(self, grid: Grid, visit: fn(Size, [Int])) {
   var outer = SlidingBox.new(@outer_box(grid.speeds), grid)
   var guard = SlidingBox.new(@guard_box(grid.speeds), grid)
   var margins = List.filled(grid.speeds, 0)
@@ -56,6 +56,53 @@ pub fn Detector.each_row_of_margins(self, grid: Grid, visit: fn(Size, [Int])) {
     }
 
     visit(distance, margins)
+  }
+}
+
+// A detector's window, placed on grids of one shape. Cells are named by their index in `power`.
+// If one cell is another's neighbor, then that one is its neighbor too.
+pub type Window { distances: Extent, speeds: Extent, outer: Rectangle, guard: Rectangle }
+
+pub fn Window.new(detector: Detector, grid: Grid) -> Window {
+  Window {
+    distances: grid.distances,
+    speeds: grid.speeds,
+    outer: detector.outer_box(grid.speeds),
+    guard: detector.guard_box(grid.speeds),
+  }
+}
+
+pub fn Window.neighbor_count(self, cell: Size) -> Int {
+  (distance, speed) = (cell / @speeds, cell % @speeds)
+  @outer.height_at(distance, @distances) * @outer.width_at(speed, @speeds)
+    - @guard.height_at(distance, @distances) * @guard.width_at(speed, @speeds)
+}
+
+// Calls visit with the start and end of each run of adjacent neighbors.
+pub inline fn Window.each_run(self, cell: Size, visit: fn(Size, Size)) {
+  (distance, speed) = (cell / @speeds, cell % @speeds)
+  (first, end) = (speed - @outer.left, speed + @outer.right + 1)
+  for row in max(distance - @outer.rows, 0)..min(distance + @outer.rows + 1, @distances) {
+    if (row - distance).abs() > @guard.rows {
+      @each_run_in_row(row, first, end, visit)
+    } else {
+      @each_run_in_row(row, first, speed - @guard.left, visit)
+      @each_run_in_row(row, speed + @guard.right + 1, end, visit)
+    }
+  }
+}
+
+// The speeds from `first` up to `end` may hang over either side of the grid.
+inline fn Window.each_run_in_row(self, row: Size, first: Int, end: Int, visit: fn(Size, Size)) {
+  start = row * @speeds
+  if max(first, 0) < min(end, @speeds) { visit(start + max(first, 0), start + min(end, @speeds)) }
+  if not @outer.wraps { return }
+  if first < 0 {
+    visit(start + @speeds + first, start + @speeds + min(end, 0))
+  }
+
+  if end > @speeds {
+    visit(start + max(first - @speeds, 0), start + end - @speeds)
   }
 }
 

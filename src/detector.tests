@@ -48,3 +48,18 @@ test "sliding sums flag the same cells as the plain detector" (seed: u64) {
     expect detector.detect(grid) == plain.detect(detector, grid)
   }
 }
+
+test "a window's runs hold each neighbor once" (seed: u64) {
+  var rng = random.new(seed)
+  grid = samples.any_grid(edit rng)
+  detector = samples.any_detector(edit rng)
+  window = Window.new(detector, grid)
+  cells = plain.all_cells(grid)
+  for index, cell in cells {
+    var found = List<Cell>()
+    window.each_run(index, (start, end) => found.extend(cells[start..end]))
+    found.sort_by(other => (other.distance, other.speed))
+    expect found == cells.filter(other => plain.are_neighbors(detector, grid.speeds, cell, other))
+    expect window.neighbor_count(index) == found.size
+  }
+}

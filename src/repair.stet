@@ -1,0 +1,163 @@
+// Restores cells of a rounded grid to their exact power, until the detector flags the same cells in
+// it as in the original.
+//
+// A cell is *wrong* if it's flagged in only one of the two. Restoring it or a neighbor mends that,
+// but moves the margins of the cells nearby, so those that become wrong are queued in turn. This
+// can't go in circles, since a restored cell stays exact, and a cell whose whole window is exact is
+// right.
+import ./detector { Detector, Threshold, Window }
+import ./grid { Grid }
+
+// How many times over the repairs may cover the grid, where each repair covers one window. This
+// keeps the time in proportion to the grid's size, whatever is in it.
+pub type Effort = u16
+
+pub data Repairs {
+  // The indexes of the cells that have to be exact, in order.
+  cells: List<Size>,
+  // Whether the effort ran out, so that every cell is exact.
+  fell_back: Bool,
+}
+
+pub fn repair(
+  original: Grid,
+  take rounded: Grid,
+  detector: Detector,
+  noise_ceiling: u32,
+  effort: Effort,
+) -> Repairs {
+  require rounded.distances == original.distances, rounded.speeds == original.speeds
+
+  var flags = List<Bool>(), restored = List<Size>()
+  flags.reserve(original.power.size)
+  detector.each_row_of_margins(original, (_, margins) => {
+    for margin in margins { flags.push(margin > 0) }
+  })
+
+  // A detection is never flattened, however faint it is.
+  for cell, is_flagged in flags {
+    if is_flagged
+        and original.power[cell] <= noise_ceiling
+        and rounded.power[cell] != original.power[cell] {
+      rounded.power[cell] = original.power[cell]
+      restored.push(cell)
+    }
+  }
+
+  var repairer = Repairer.new(original.power, rounded, flags, detector)
+  var effort_left = Int(effort) * original.power.size
+  while repairer.next_wrong_cell() is some(cell) {
+    culprit = repairer.culprit_for(cell)
+    effort_left -= repairer.window.neighbor_count(culprit) + 1
+    if effort_left < 0 {
+      restored.append(repairer.inexact_cells())
+      return Repairs { cells: restored.sorted(), fell_back: true }
+    }
+
+    repairer.restore(culprit)
+    restored.push(culprit)
+  }
+
+  Repairs { cells: restored.sorted(), fell_back: false }
+}
+
+type Repairer {
+  window: Window,
+  threshold: Threshold,
+  original: [u32],
+  // Which cells the detector flags in the original.
+  flags: List<Bool>,
+  // The grid as it would be decoded so far, and its margins.
+  power: List<u32>,
+  margins: List<Int>,
+  // Every wrong cell is in the queue, and none is there twice.
+  queue: List<Size>,
+  is_queued: List<Bool>,
+}
+
+fn Repairer.new(
+  original: [u32],
+  take rounded: Grid,
+  take flags: List<Bool>,
+  detector: Detector,
+) -> Repairer {
+  var margins = List<Int>()
+  margins.reserve(original.size)
+  detector.each_row_of_margins(rounded, (_, row) => margins.extend(row))
+  var repairer = Repairer {
+    window: Window.new(detector, rounded),
+    threshold: detector.threshold_percent,
+    original,
+    flags,
+    power: take rounded.power,
+    margins,
+    queue: [],
+    is_queued: List.filled(original.size, false),
+  }
+
+  repairer.queue_wrong_cells(0, original.size)
+  repairer
+}
+
+fn Repairer.is_wrong(self, cell: Size) -> Bool { (@margins[cell] > 0) != @flags[cell] }
+
+fn Repairer.queue_wrong_cells(edit self, start: Size, end: Size) {
+  for cell in start..end {
+    if @is_wrong(cell) and not @is_queued[cell] {
+      @is_queued[cell] = true
+      @queue.push(cell)
+    }
+  }
+}
+
+// A cell leaves the queue only once it's right, since it may need several repairs.
+fn Repairer.next_wrong_cell(edit self) -> Size? {
+  while @queue.last() is some(cell) {
+    if @is_wrong(cell) { return cell }
+    @is_queued[cell] = false
+    _ = @queue.pop()
+  }
+
+  none
+}
+
+// What has to be added to a cell to make it exact.
+fn Repairer.error_at(self, cell: Size) -> Int { Int(@original[cell]) - Int(@power[cell]) }
+
+// Returns the cell whose restoring would move a wrong cell's margin furthest the right way.
+fn Repairer.culprit_for(self, cell: Size) -> Size {
+  direction = if @flags[cell] { 1 } else { -1 }
+  var culprit = cell, best_gain = direction * @error_at(cell) * 100 * @window.neighbor_count(cell)
+  @window.each_run(cell, (start, end) => {
+    for neighbor in start..end {
+      gain = -direction * @error_at(neighbor) * @threshold
+      if gain > best_gain { (culprit, best_gain) = (neighbor, gain) }
+    }
+  })
+
+  // The gains add up to the gap between the margin and the original's, so one of them is positive.
+  if best_gain <= 0 { panic("a wrong cell has nothing in its window to restore") }
+  culprit
+}
+
+fn Repairer.restore(edit self, cell: Size) {
+  error = @error_at(cell)
+  @power[cell] = @original[cell]
+  @margins[cell] += error * 100 * @window.neighbor_count(cell)
+  @queue_wrong_cells(cell, cell + 1)
+
+  window = @window
+  window.each_run(cell, (start, end) => {
+    for neighbor in start..end { @margins[neighbor] -= error * @threshold }
+    @queue_wrong_cells(start, end)
+  })
+}
+
+fn Repairer.inexact_cells(self) -> List<Size> {
+  var cells = List<Size>()
+  for cell, power in @power {
+    if power != @original[cell] { cells.push(cell) }
+  }
+
+  cells
+}
