@@ -12,7 +12,7 @@ const escape = 12
 type ScaledMean = Int where 0 <= it < 1 << 36
 
 // The writer and the reader each keep a Model for each kind of number, and they stay in step.
-pub type Model { scaled_mean: ScaledMean = 64 }
+pub data Model { scaled_mean: ScaledMean = 64 }
 
 pub inline fn Model.write(edit self, edit writer: Writer, number: u32) {
   k = @low_bits()
