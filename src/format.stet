@@ -1,0 +1,148 @@
+// A snapshot's bytes. Numbers are little-endian.
+//
+//   offset  size
+//        0     3  "PRS"
+//        3     1  the version, which is 1
+//        4     4  distances and speeds, in 2 bytes each
+//        8     4  the guard and training cells in distance, and then those in speed
+//       12     4  threshold_percent
+//       16     4  noise_ceiling
+//       20     2  error_permille
+//       22     1  1 if speeds wrap, plus 2 if the cells are raw
+//       23        the cells, as payload.stet describes, or in 4 bytes each if they're raw
+//     last     4  the CRC-32 of all that comes before
+import crc
+import ./detector { Band, Depth, Detector, Threshold }
+import ./grid { Cell, Extent, Grid }
+import ./payload
+import ./rounding { Rounded }
+import ./scale { Permille, Scale, Tolerance }
+
+const magic = "PRS"
+const version = 1
+const flags_offset = 22
+const header_size = 23
+const checksum_size = 4
+const wraps_flag = 1
+const raw_flag = 2
+
+// A decoded grid, with the settings that it was encoded for.
+pub data Snapshot { grid: Grid, detector: Detector, tolerance: Tolerance }
+
+// Returns the cells that the detector flags, which are the ones that it flagged in the original.
+pub fn Snapshot.replay(self) -> List<Cell> { @detector.detect(@grid) }
+
+pub type DecodeError =
+  | not_a_snapshot
+  | unknown_version(u8)
+  | bad_checksum
+  | malformed
+  | too_many_cells(Size)
+
+DecodeError is Shown {
+  fn text(self) -> Text {
+    match self {
+      :not_a_snapshot => "this isn't a radar snapshot"
+      :unknown_version(found) => "the snapshot has version {found}, and only {version} is known"
+      :bad_checksum => "the snapshot is damaged, cut short or followed by other data"
+      :malformed => "the snapshot's checksum is right, but its contents are impossible"
+      :too_many_cells(cells) => "the snapshot has {cells} cells, which is more than max_cells"
+    }
+  }
+}
+
+// The cells in `exact` get their power from `original`. They all do if that takes no more room.
+pub fn write(
+  original: Grid,
+  detector: Detector,
+  scale: Scale,
+  rounded: Rounded,
+  exact: [Size],
+) -> List<u8> {
+  var bytes = payload.write(
+    header(original, detector, scale.tolerance),
+    rounded,
+    scale,
+    exact,
+    original.power,
+  )
+  if bytes.size - header_size >= 4 * original.power.size {
+    bytes.truncate(header_size)
+    bytes[flags_offset] |= raw_flag
+    for power in original.power { bytes.put_le32(power) }
+  }
+
+  bytes.put_le32(crc.crc32(0, bytes))
+  bytes
+}
+
+fn header(grid: Grid, detector: Detector, tolerance: Tolerance) -> List<u8> {
+  var bytes = copy magic.bytes
+  bytes.push(version)
+  bytes.put_le16(u16(grid.distances))
+  bytes.put_le16(u16(grid.speeds))
+  for band in [detector.distance, detector.speed] {
+    bytes.extend([u8(band.guard), u8(band.training)])
+  }
+
+  bytes.put_le32(u32(detector.threshold_percent))
+  bytes.put_le32(tolerance.noise_ceiling)
+  bytes.put_le16(u16(tolerance.error_permille))
+  bytes.push(if detector.wraps_speed { wraps_flag } else { 0 })
+  bytes
+}
+
+pub fn read(bytes: [u8], max_cells: Size) -> Snapshot fails DecodeError {
+  if bytes.size < header_size + checksum_size or not bytes.starts_with(magic) {
+    fail :not_a_snapshot
+  }
+
+  if bytes[magic.size] != version { fail :unknown_version(bytes[magic.size]) }
+  end = bytes.size - checksum_size
+  if crc.crc32(0, bytes[..end]) != bytes.load_le32(end) { fail :bad_checksum }
+
+  Header { distances, speeds, detector, tolerance, is_raw } =
+    parse_header(bytes) else fail :malformed
+  if distances * speeds > max_cells { fail :too_many_cells(distances * speeds) }
+
+  cells = bytes[header_size..end]
+  grid = if is_raw {
+    if cells.size != 4 * distances * speeds { fail :malformed }
+    Grid { distances, speeds, power: cells.load_le32s(power => power) }
+  } else {
+    payload.read(cells, distances, speeds, Scale.new(tolerance)) catch _ { fail :malformed }
+  }
+
+  Snapshot { grid, detector, tolerance }
+}
+
+type Header {
+  distances: Extent,
+  speeds: Extent,
+  detector: Detector,
+  tolerance: Tolerance,
+  is_raw: Bool,
+}
+
+// Returns none if a field is out of its range.
+fn parse_header(bytes: [u8]) -> Header? {
+  require bytes.size >= header_size
+
+  flags = bytes[flags_offset]
+  if flags > (wraps_flag | raw_flag) { return none }
+  Header {
+    distances: try Extent.of(bytes.load_le16(4)),
+    speeds: try Extent.of(bytes.load_le16(6)),
+    detector: Detector {
+      distance: Band { guard: try Depth.of(bytes[8]), training: try Depth.of(bytes[9]) },
+      speed: Band { guard: try Depth.of(bytes[10]), training: try Depth.of(bytes[11]) },
+      threshold_percent: try Threshold.of(bytes.load_le32(12)),
+      wraps_speed: flags & wraps_flag != 0,
+    },
+    tolerance: Tolerance {
+      noise_ceiling: bytes.load_le32(16),
+      error_permille: try Permille.of(bytes.load_le16(20)),
+    },
+    is_raw: flags & raw_flag != 0,
+  }
+}

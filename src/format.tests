@@ -1,0 +1,78 @@
+import ./rounding
+import ./scale { LevelFinder }
+
+const settings = Detector {
+  distance: Band { guard: 1, training: 2 },
+  speed: Band { guard: 3, training: 4 },
+  threshold_percent: 0x105,
+}
+
+const tolerance = Tolerance { error_permille: 100, noise_ceiling: 255 }
+
+fn written(power: List<u32>, exact: [Size]) -> List<u8> {
+  grid = Grid.new(1, power.size, power)
+  finder = LevelFinder.new(Scale.new(tolerance))
+  write(grid, settings, finder.scale, rounding.round(grid, finder), exact)
+}
+
+fn sample() -> List<u8> { written([2, 318, 3, 4], [1]) }
+
+// Changes a byte, and makes the checksum agree.
+fn forged(take bytes: List<u8>, offset: Size, byte: u8) -> List<u8> {
+  bytes[offset] = byte
+  bytes.truncate(bytes.size - checksum_size)
+  bytes.put_le32(crc.crc32(0, bytes))
+  bytes
+}
+
+test "the header, worked by hand" {
+  expect sample()[..header_size]
+    == ['P', 'R', 'S', 1, 1, 0, 4, 0, 1, 2, 3, 4, 5, 1, 0, 0, 255, 0, 0, 0, 100, 0, 1]
+  expect read(sample(), 4)
+    == Snapshot { grid: Grid.new(1, 4, [3, 318, 3, 3]), detector: settings, tolerance }
+}
+
+test "cells that would grow are stored raw" {
+  bytes = written([0xdead_beef], [0])
+  expect bytes[flags_offset..bytes.size - checksum_size] == [3, 0xef, 0xbe, 0xad, 0xde]
+  expect read(bytes, 1).grid.power == [0xdead_beef]
+  expect read(forged(bytes, 6, 2), 2) fails :malformed
+}
+
+test "a snapshot with any bit flipped is refused" {
+  for bit in 0..8 * sample().size {
+    var bytes = sample()
+    bytes[bit / 8] ^= u8(1) << (bit % 8)
+    expect read(bytes, 4) fails :not_a_snapshot | :unknown_version(_) | :bad_checksum
+  }
+}
+
+test "a snapshot that's cut short or runs on is refused" {
+  for size in 0..27 { expect read(sample()[..size], 4) fails :not_a_snapshot }
+  for size in 27..sample().size { expect read(sample()[..size], 4) fails :bad_checksum }
+  expect read(sample() + [0], 4) fails :bad_checksum
+}
+
+test "a later version is told apart from damage" {
+  expect read(forged(sample(), 3, 2), 4) fails :unknown_version(2)
+}
+
+test "a setting that's out of range is refused" {
+  (offset, byte) =
+    each((4, 0), (6, 0), (8, 33), (9, 33), (10, 33), (11, 33), (14, 2), (20, 0), (21, 4), (22, 4))
+  expect read(forged(sample(), offset, u8(byte)), 4) fails :malformed
+}
+
+test "a grid over the caller's limit is refused before it's read" {
+  expect read(sample(), 3) fails :too_many_cells(4)
+  expect read(forged(forged(sample(), 5, 255), 7, 255), 1 << 20) fails :too_many_cells(_)
+}
+
+test "a forged snapshot is read or refused, without a panic" (changes: List<(u8, u8)>) {
+  var bytes = written([2, 318, 3, 4, 90_000, 70_000, 0, 255, 256], [1, 5, 6])
+  for (position, byte) in changes {
+    bytes = forged(bytes, 4 + Int(position) % (bytes.size - 8), byte)
+    snapshot = read(bytes, 1 << 16) catch _ { continue }
+    expect snapshot.grid.power.size <= 1 << 16
+  }
+}
