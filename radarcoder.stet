@@ -1,22 +1,87 @@
 // Compresses radar power grids, and keeps exactly which cells a detector flags.
+//
+// A grid is rounded to a logarithmic scale, and its background is flattened. Then cells are
+// restored to their exact power until the detector flags what it did before.
 
 pub module
 
+import system
 import ./src/detector
+import ./src/format
 import ./src/grid
-import ./src/scale
-
-pub type Permille = scale.Permille
-
-pub type Depth = detector.Depth
-
-pub type Threshold = detector.Threshold
-
-pub type Extent = grid.Extent
+import ./src/repair
+import ./src/rounding
+import ./src/scale { LevelFinder, Scale }
 
 pub type Grid = grid.Grid
+pub type Extent = grid.Extent
 pub type Cell = grid.Cell
 pub type BadShape = grid.BadShape
+
 pub type Detector = detector.Detector
 pub type Band = detector.Band
+pub type Depth = detector.Depth
+pub type Threshold = detector.Threshold
+
 pub type Tolerance = scale.Tolerance
+pub type Permille = scale.Permille
+
+pub type Snapshot = format.Snapshot
+pub type DecodeError = format.DecodeError
+
+pub data Settings {
+  detector: Detector,
+  tolerance: Tolerance,
+  // The budget for one snapshot. It never changes what's written, only whether that's reported.
+  max_bytes: Size? = none,
+  // How many times over the repairs may cover the grid, at one window each, before they fall back
+  // to making every cell exact. This keeps the time in proportion to the grid's size.
+  repair_effort: u16 = 256,
+}
+
+pub data Encoded {
+  bytes: List<u8>,
+  // How many cells were restored to their exact power.
+  repaired_cells: Size,
+  // Whether the repairs used up `repair_effort`, so that every cell is exact.
+  fell_back: Bool,
+}
+
+// The snapshot is larger than `max_bytes`. It's complete and correct, so it can still be logged.
+pub data OverBudget { encoded: Encoded, max_bytes: Size }
+
+OverBudget is Shown {
+  fn text(self) -> Text {
+    "the snapshot takes {@encoded.bytes.size} bytes, and max_bytes is {@max_bytes}"
+  }
+}
+
+// Returns a snapshot in which the detector flags the same cells, and each cell is within the
+// tolerance.
+pub fn encode(original: Grid, settings: Settings) -> Encoded fails OverBudget {
+  encoded = compress(original, settings.detector, settings.tolerance, settings.repair_effort)
+  if settings.max_bytes is some(max_bytes) and encoded.bytes.size > max_bytes {
+    fail OverBudget { encoded, max_bytes }
+  }
+
+  encoded
+}
+
+// Reads one whole snapshot. A few kilobytes can stand for billions of cells, so give `max_cells`
+// for input that you don't trust.
+pub fn decode(bytes: [u8], max_cells: Size = system.default_decode_limit) -> Snapshot
+    fails DecodeError {
+  format.read(bytes, max_cells)
+}
+
+fn compress(original: Grid, detector: Detector, tolerance: Tolerance, effort: u16) -> Encoded {
+  finder = LevelFinder.new(Scale.new(tolerance))
+  rounded = rounding.round(original, finder)
+  repairs =
+    repair.repair(original, rounded.expand(finder.scale), detector, tolerance.noise_ceiling, effort)
+  Encoded {
+    bytes: format.write(original, detector, finder.scale, rounded, repairs.cells),
+    repaired_cells: repairs.cells.size,
+    fell_back: repairs.fell_back,
+  }
+}

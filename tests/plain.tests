@@ -1,6 +1,7 @@
 // Slow, obvious versions of the package's rules, which call none of its code.
 import ../src/detector { Detector }
 import ../src/grid { Cell, Grid }
+import ../src/scale { Tolerance }
 
 pub fn all_cells(grid: Grid) -> List<Cell> {
   var cells = List<Cell>()
@@ -35,4 +36,15 @@ pub fn detect(detector: Detector, grid: Grid) -> List<Cell> {
     power = grid.power[cell.distance * grid.speeds + cell.speed]
     100 * count * power > total * detector.threshold_percent
   })
+}
+
+// Whether a cell came back within its stated error. A detection never counts as background.
+pub fn is_close(tolerance: Tolerance, original: Int, decoded: Int, is_flagged: Bool) -> Bool {
+  if original <= tolerance.noise_ceiling {
+    return if is_flagged { decoded == original } else { decoded <= tolerance.noise_ceiling }
+  }
+
+  original * (1000 - tolerance.error_permille)
+    <= 1000 * decoded
+    <= original * (1000 + tolerance.error_permille)
 }

@@ -1,0 +1,95 @@
+import random
+import ./tests/plain
+import ./tests/samples
+
+const near = Band { guard: 0, training: 1 }
+
+// Holds a snapshot to every promise, by the plain detector, and returns it.
+fn checked(original: Grid, settings: Settings) -> Encoded {
+  encoded = encode(original, settings)
+  snapshot = decode(encoded.bytes)
+  expect snapshot.detector == settings.detector and snapshot.tolerance == settings.tolerance
+  expect snapshot.grid.distances == original.distances and snapshot.grid.speeds == original.speeds
+
+  flagged = plain.detect(settings.detector, original)
+  expect plain.detect(settings.detector, snapshot.grid) == flagged and snapshot.replay() == flagged
+  for cell in plain.all_cells(original) {
+    expect plain.is_close(
+      settings.tolerance,
+      original.at(cell),
+      snapshot.grid.at(cell),
+      flagged.has(cell),
+    )
+  }
+
+  expect encoded.bytes.size <= 27 + 4 * original.power.size
+  if encoded.fell_back { expect snapshot.grid == original }
+  encoded
+}
+
+// Half of its cells are just over the mean of their neighbors, and rounding makes them all equal.
+fn near_misses() -> Grid {
+  Grid.new(8, 8, List.filled_by(64, cell => u32(1_000_000 + (cell * 7) % 5)))
+}
+
+const touchy = Settings {
+  detector: Detector { distance: near, speed: near, threshold_percent: 100 },
+  tolerance: Tolerance { error_permille: 100 },
+}
+
+test "random grids keep their detections and their errors" (seed: u64) {
+  var rng = random.new(seed)
+  for repair_effort in [u16(0), 1, 256, 256, 256] {
+    original = samples.any_grid(edit rng)
+    detector = samples.any_detector(edit rng)
+    tolerance = samples.any_tolerance(edit rng, original)
+    _ = checked(original, Settings { detector, tolerance, repair_effort })
+  }
+}
+
+test "any settings keep the promises" (power: [u32; 12], detector: Detector, tolerance: Tolerance) {
+  speeds = each(1, 3, 12)
+  _ = checked(Grid.new(12 / speeds, speeds, power.list()), Settings { detector, tolerance })
+}
+
+test "every 2 by 3 grid of three powers keeps its detections" {
+  powers = [u32(90), 101, 120]
+  tolerance = Tolerance { error_permille: 100, noise_ceiling: each(u32(0), 100, 110) }
+  for number in 0..729 {
+    original = Grid.new(2, 3, List.filled_by(6, cell => powers[number / 3.pow(cell) % 3]))
+    _ = checked(original, Settings { ..touchy, tolerance })
+  }
+}
+
+test "a grid of near misses is repaired, or falls back and says so" {
+  repaired = checked(near_misses(), touchy)
+  expect repaired.repaired_cells > 0 and not repaired.fell_back
+
+  hurried = checked(near_misses(), Settings { ..touchy, repair_effort: 1 })
+  expect hurried.repaired_cells == 64 and hurried.fell_back
+}
+
+test "an overrun of one byte is reported, with the whole snapshot" {
+  original = near_misses()
+  encoded = encode(original, touchy)
+  size = encoded.bytes.size
+  expect encode(original, Settings { ..touchy, max_bytes: size }) == encoded
+
+  _ = encode(original, Settings { ..touchy, max_bytes: size - 1 }) catch overrun {
+    expect overrun == OverBudget { encoded, max_bytes: size - 1 }
+    expect "{overrun}" == "the snapshot takes {size} bytes, and max_bytes is {size - 1}"
+    return
+  }
+
+  expect false
+}
+
+test "a silent grid takes about a bit for each row" {
+  expect encode(Grid.new(256, 128, List.filled(256 * 128, u32(0))), touchy).bytes.size < 70
+}
+
+test "decode refuses a grid over the caller's limit" {
+  bytes = encode(near_misses(), touchy).bytes
+  expect decode(bytes, max_cells: 64) succeeds
+  expect decode(bytes, max_cells: 63) fails :too_many_cells(64)
+}
