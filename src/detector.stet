@@ -12,6 +12,7 @@
 // A cell's margin is `100 * power * neighbors - threshold_percent * the neighbors' total power`,
 // and it's flagged if that's positive. All of this is in exact integers.
 import ./grid { Cell, Extent, Grid }
+import ./scan
 
 // These limits keep a margin within 64 bits: 129 * 129 neighbors * 2^32 * 100,000 is under 2^63.
 pub type Depth = Int where 0 <= it <= 32
@@ -31,32 +32,21 @@ pub data Detector {
 
 // Returns the flagged cells, in order of distance and then speed.
 pub fn Detector.detect(self, grid: Grid) -> List<Cell> {
-  var cells = List<Cell>()
-  @each_row_of_margins(grid, (distance, margins) => {
-    for speed, margin in margins {
-      if margin > 0 { cells.push(Cell { distance, speed }) }
-    }
-  })
+  var cells = List<Cell>(), sweep = Sweep.new(self, grid), margins = List.filled(grid.speeds, 0)
+  for distance in 0..grid.distances {
+    sweep.next_row(grid, edit margins)
+    push_flagged(edit cells, distance, margins)
+  }
 
   cells
 }
 
-// Calls visit with each row's margins, in order. The time doesn't depend on the window's area.
-internal fn Detector.each_row_of_margins(self, grid: Grid, visit: fn(Size, [Int])) {
-  var outer = SlidingBox.new(@outer_box(grid.speeds), grid)
-  var guard = SlidingBox.new(@guard_box(grid.speeds), grid)
-  var margins = List.filled(grid.speeds, 0)
-  for distance in 0..grid.distances {
-    outer.move_to(distance, grid)
-    guard.move_to(distance, grid)
-    for speed, power in grid.row(distance) {
-      count = outer.height * outer.widths[speed] - guard.height * guard.widths[speed]
-      total = outer.sums[speed] - guard.sums[speed]
-      margins[speed] = 100 * Int(power) * count - @threshold_percent * total
-    }
-
-    visit(distance, margins)
-  }
+simd fn push_flagged(edit cells: List<Cell>, distance: Size, margins: [Int]) {
+  scan.each_where(
+    margins.size,
+    speed => margins[speed] > 0,
+    speed => cells.push(Cell { distance, speed }),
+  )
 }
 
 // A detector's window, placed on grids of one shape. Cells are named by their index in `power`.
@@ -144,50 +134,122 @@ fn Rectangle.width_at(self, speed: Size, speeds: Extent) -> Int {
   min(speed + @right + 1, speeds) - max(speed - @left, 0)
 }
 
-// The total power in a box around each cell of one row, as that row moves down the grid.
-type SlidingBox {
-  box: Rectangle,
-  // Each column's total over the box's rows. There are `box.left` more before the first speed and
-  // `box.right` after the last, which repeat the other end if the box wraps, and are 0 if not.
-  columns: List<Int>,
-  sums: List<Int>,
-  widths: List<Int>,
-  height: Int = 0,
+// Works out a grid's margins a row at a time, by sliding sums, so that the time doesn't depend on
+// the window's area.
+//
+// Its loops use wrapping operators only so that they become vector code. Nothing does wrap, given
+// the limits on Depth and Threshold.
+pub type Sweep {
+  window: Window,
+  threshold: Threshold,
+  // The next row.
+  distance: Size,
+  // Each column's total over the rows of each box. Both have room for `outer.left + 1` more before
+  // the first speed and `outer.right` after the last. Those repeat the other end if speeds wrap,
+  // and are 0 if not.
+  outer_columns: List<Int>,
+  guard_columns: List<Int>,
+  // For each speed, 100 times the number of neighbors, when the boxes have these heights.
+  weights: List<u32>,
+  heights: (Int, Int),
 }
 
-// Starts with the box centered just above the first row.
-fn SlidingBox.new(box: Rectangle, grid: Grid) -> SlidingBox {
-  var columns = List.filled(box.left + grid.speeds + box.right, 0)
-  for distance in 0..min(box.rows, grid.distances) {
-    for speed, power in grid.row(distance) { columns[box.left + speed] += power }
+// Starts with the window centered just above the first row.
+pub fn Sweep.new(detector: Detector, grid: Grid) -> Sweep {
+  window = Window.new(detector, grid)
+  first = window.outer.left + 1
+  var outer_columns = List.filled(first + grid.speeds + window.outer.right, 0)
+  var guard_columns = List.filled(outer_columns.size, 0)
+  for distance in 0..min(window.outer.rows, grid.distances) {
+    add_row(edit outer_columns[first..], grid.row(distance), 1)
+    if distance < window.guard.rows { add_row(edit guard_columns[first..], grid.row(distance), 1) }
   }
 
-  widths = List.filled_by(grid.speeds, speed => box.width_at(speed, grid.speeds))
-  SlidingBox { box, columns, sums: List.filled(grid.speeds, 0), widths }
+  Sweep {
+    window,
+    threshold: detector.threshold_percent,
+    distance: 0,
+    outer_columns,
+    guard_columns,
+    weights: List.filled(grid.speeds, u32(0)),
+    heights: (0, 0),
+  }
 }
 
-// Moves down one row, to `distance`.
-fn SlidingBox.move_to(edit self, distance: Size, grid: Grid) {
-  (left, right) = (@box.left, @box.right)
-  if distance + @box.rows < grid.distances {
-    for speed, power in grid.row(distance + @box.rows) { @columns[left + speed] += power }
+// Writes the next row's margins.
+pub simd fn Sweep.next_row(edit self, grid: Grid, edit margins: [Int]) {
+  require margins.size == grid.speeds
+
+  Window { outer, guard, .. } = @window
+  slide_down(edit @outer_columns, outer.rows, outer, grid, @distance)
+  slide_down(edit @guard_columns, guard.rows, outer, grid, @distance)
+  @update_weights()
+
+  // Each step to the right takes in a column of each box, and lets one go.
+  size = margins.size
+  guard_start = outer.left - guard.left
+  outer_out = @outer_columns[..size]
+  outer_in = @outer_columns[outer.left + 1 + outer.right..][..size]
+  guard_out = @guard_columns[guard_start..][..size]
+  guard_in = @guard_columns[outer.left + 1 + guard.right..][..size]
+  for speed in 0..size {
+    margins[speed] = (outer_in[speed] -% outer_out[speed]) -% (guard_in[speed] -% guard_out[speed])
   }
 
-  if distance > @box.rows {
-    for speed, power in grid.row(distance - @box.rows - 1) { @columns[left + speed] -= power }
+  var total = 0
+  for column in @outer_columns[..outer.left + 1 + outer.right] { total +%= column }
+  for column in @guard_columns[guard_start..outer.left + 1 + guard.right] { total -%= column }
+  for edit step in margins {
+    total +%= step
+    step = total
   }
 
-  if @box.wraps {
-    @columns.copy_items(grid.speeds, 0, left)
-    @columns.copy_items(left, left + grid.speeds, right)
+  (row, weights, threshold) = (grid.row(@distance), @weights[..size], @threshold)
+  for speed in 0..size {
+    margins[speed] = Int(row[speed]) *% Int(weights[speed]) -% threshold *% margins[speed]
   }
 
-  var sum = @columns[..left + right].sum()
-  for speed in 0..grid.speeds {
-    sum += @columns[speed + left + right]
-    @sums[speed] = sum
-    sum -= @columns[speed]
+  @distance += 1
+}
+
+// The weights only change near the first and last rows.
+fn Sweep.update_weights(edit self) {
+  Window { distances, speeds, outer, guard } = @window
+  heights = (outer.height_at(@distance, distances), guard.height_at(@distance, distances))
+  if heights == @heights { return }
+  @heights = heights
+  for speed in 0..speeds {
+    @weights[speed] = u32(
+      100 * (heights.0 * outer.width_at(speed, speeds) - heights.1 * guard.width_at(speed, speeds))
+    )
+  }
+}
+
+// Moves totals that reach `rows` above and below down one row, to `distance`.
+inline fn slide_down(
+  edit columns: [Int],
+  rows: Radius,
+  outer: Rectangle,
+  grid: Grid,
+  distance: Size,
+) {
+  first = outer.left + 1
+  if distance + rows < grid.distances {
+    add_row(edit columns[first..], grid.row(distance + rows), 1)
   }
 
-  @height = @box.height_at(distance, grid.distances)
+  if distance > rows {
+    add_row(edit columns[first..], grid.row(distance - rows - 1), -1)
+  }
+
+  if outer.wraps {
+    columns.copy_items(grid.speeds, 0, first)
+    columns.copy_items(first, first + grid.speeds, outer.right)
+  }
+}
+
+inline fn add_row(edit columns: [Int], row: [u32], sign: Int) {
+  require row.size <= columns.size
+
+  for speed, power in row { columns[speed] +%= sign *% Int(power) }
 }

@@ -5,8 +5,9 @@
 // but moves the margins of the cells nearby, so those that become wrong are queued in turn. This
 // can't go in circles, since a restored cell stays exact, and a cell whose whole window is exact is
 // right.
-import ./detector { Detector, Threshold, Window }
+import ./detector { Detector, Sweep, Threshold, Window }
 import ./grid { Grid }
+import ./scan
 
 // How many times over the repairs may cover the grid, where each repair covers one window. This
 // keeps the time in proportion to the grid's size, whatever is in it.
@@ -28,21 +29,14 @@ pub fn repair(
 ) -> Repairs {
   require rounded.distances == original.distances, rounded.speeds == original.speeds
 
-  var flags = List<Bool>(), restored = List<Size>()
-  flags.reserve(original.power.size)
-  detector.each_row_of_margins(original, (_, margins) => {
-    for margin in margins { flags.push(margin > 0) }
-  })
-
-  // A detection is never flattened, however faint it is.
-  for cell, is_flagged in flags {
-    if is_flagged
-        and original.power[cell] <= noise_ceiling
-        and rounded.power[cell] != original.power[cell] {
+  var flags = List.filled(original.power.size, false), restored = List<Size>()
+  flag(original, detector, edit flags, cell => {
+    // A detection is never flattened, however faint it is.
+    if original.power[cell] <= noise_ceiling and rounded.power[cell] != original.power[cell] {
       rounded.power[cell] = original.power[cell]
       restored.push(cell)
     }
-  }
+  })
 
   var repairer = Repairer.new(original.power, rounded, flags, detector)
   var effort_left = Int(effort) * original.power.size
@@ -59,6 +53,21 @@ pub fn repair(
   }
 
   Repairs { cells: restored.sorted(), fell_back: false }
+}
+
+simd fn flag(grid: Grid, detector: Detector, edit flags: [Bool], visit: fn(Size)) {
+  var sweep = Sweep.new(detector, grid), margins = List.filled(grid.speeds, 0)
+  for distance in 0..grid.distances {
+    sweep.next_row(grid, edit margins)
+    scan.each_where(
+      margins.size,
+      speed => margins[speed] > 0,
+      speed => {
+        flags[distance * grid.speeds + speed] = true
+        visit(distance * grid.speeds + speed)
+      },
+    )
+  }
 }
 
 type Repairer {
@@ -81,9 +90,11 @@ fn Repairer.new(
   take flags: List<Bool>,
   detector: Detector,
 ) -> Repairer {
-  var margins = List<Int>()
-  margins.reserve(original.size)
-  detector.each_row_of_margins(rounded, (_, row) => margins.extend(row))
+  var sweep = Sweep.new(detector, rounded), margins = List.filled(original.size, 0)
+  for start in 0..original.size by rounded.speeds {
+    sweep.next_row(rounded, edit margins[start..start + rounded.speeds])
+  }
+
   var repairer = Repairer {
     window: Window.new(detector, rounded),
     threshold: detector.threshold_percent,
@@ -101,13 +112,18 @@ fn Repairer.new(
 
 fn Repairer.is_wrong(self, cell: Size) -> Bool { (@margins[cell] > 0) != @flags[cell] }
 
-fn Repairer.queue_wrong_cells(edit self, start: Size, end: Size) {
-  for cell in start..end {
-    if @is_wrong(cell) and not @is_queued[cell] {
-      @is_queued[cell] = true
-      @queue.push(cell)
-    }
-  }
+simd fn Repairer.queue_wrong_cells(edit self, start: Size, end: Size) {
+  (margins, flags) = (@margins[start..end], @flags[start..end])
+  scan.each_where(
+    end - start,
+    i => (margins[i] > 0) != flags[i],
+    i => {
+      if not @is_queued[start + i] {
+        @is_queued[start + i] = true
+        @queue.push(start + i)
+      }
+    },
+  )
 }
 
 // A cell leaves the queue only once it's right, since it may need several repairs.

@@ -5,8 +5,10 @@ import ../src/grid { Grid }
 import ../src/scale { Tolerance }
 
 pub fn any_grid(edit rng: Rng) -> Grid {
-  distances = 1 + rng.below(10)
-  speeds = 1 + rng.below(14)
+  // Some are wide, since the vector code takes 32 cells of a row at a time.
+  is_wide = rng.chance(0.2)
+  distances = 1 + rng.below(if is_wide { 3 } else { 10 })
+  speeds = 1 + rng.below(if is_wide { 70 } else { 14 })
   top = 1 << (1 + rng.below(32))
   kind = rng.below(4)
   power = List.filled_by(distances * speeds, _ => u32(match kind {
