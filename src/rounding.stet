@@ -1,20 +1,31 @@
 // Rounds a grid to the levels of a scale, and flattens its background.
 import ./grid { Extent, Grid }
 import ./scale { Level, LevelFinder, Scale }
+import ./scan
 
 // A row's background is replaced by one power, its floor. That's the background's mean, so that the
 // detector's sums hardly move, and is stored in 255ths of the noise ceiling.
 pub data Rounded { distances: Extent, speeds: Extent, floors: List<u8>, levels: List<Level> }
   where floors.size == distances and levels.size == distances * speeds
 
-pub fn round(grid: Grid, finder: LevelFinder) -> Rounded {
-  ceiling = finder.scale.tolerance.noise_ceiling
-  floors = List.filled_by(grid.distances, distance => floor_of(grid.row(distance), ceiling))
-  levels = grid.power.map(power => finder.level_of(power))
+pub simd fn round(grid: Grid, finder: LevelFinder) -> Rounded {
+  (power, ceiling) = (grid.power[..], finder.scale.tolerance.noise_ceiling)
+  var floors = List.filled(grid.distances, u8(0)), levels = List.filled(power.size, Level(0))
+  for distance in 0..grid.distances { floors[distance] = floor_of(grid.row(distance), ceiling) }
+
+  // Most cells are background, which is level 0 already.
+  scan.each_where(
+    power.size,
+    cell => power[cell] > ceiling,
+    cell => { levels[cell] = finder.level_of(power[cell]) },
+  )
+
   Rounded { distances: grid.distances, speeds: grid.speeds, floors, levels }
 }
 
-fn floor_of(row: [u32], ceiling: u32) -> u8 {
+inline fn floor_of(row: [u32], ceiling: u32) -> u8 {
+  require row.size <= 65_535
+
   var count = 0, total = 0
   for power in row {
     count += Int(power <= ceiling)
@@ -27,14 +38,19 @@ fn floor_of(row: [u32], ceiling: u32) -> u8 {
 }
 
 // Returns the powers that the levels stand for.
-pub fn Rounded.expand(self, scale: Scale) -> Grid {
-  var values = scale.buckets.map(bucket => bucket.value)
+pub simd fn Rounded.expand(self, scale: Scale) -> Grid {
   var power = List<u32>()
   power.reserve(@levels.size)
-  for distance, floor in @floors {
-    values[0] = u32((Int(scale.tolerance.noise_ceiling) * floor + 127) / 255)
-    for level in @levels[distance * @speeds..(distance + 1) * @speeds] { power.push(values[level]) }
+  for floor in @floors {
+    power.grow_by(@speeds, u32((Int(scale.tolerance.noise_ceiling) * floor + 127) / 255))
   }
+
+  levels = @levels[..]
+  scan.each_where(
+    levels.size,
+    cell => levels[cell] != 0,
+    cell => { power[cell] = scale.buckets[levels[cell]].value },
+  )
 
   Grid { distances: @distances, speeds: @speeds, power }
 }
