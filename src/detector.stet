@@ -62,6 +62,13 @@ pub fn Window.new(detector: Detector, grid: Grid) -> Window {
   }
 }
 
+// The most cells that the window covers anywhere on the grid, counting its center and guard cells.
+pub fn Window.area(self) -> Int {
+  claim result >= 1
+
+  min(2 * @outer.rows + 1, @distances) * min(@outer.left + 1 + @outer.right, @speeds)
+}
+
 pub fn Window.neighbor_count(self, cell: Size) -> Int {
   (distance, speed) = (cell / @speeds, cell % @speeds)
   @outer.height_at(distance, @distances) * @outer.width_at(speed, @speeds)

@@ -39,17 +39,17 @@ pub fn repair(
   })
 
   var repairer = Repairer.new(original.power, rounded, flags, detector)
-  var effort_left = Int(effort) * original.power.size
+  var repairs_left = Int(effort) * original.power.size / repairer.window.area()
   while repairer.next_wrong_cell() is some(cell) {
-    culprit = repairer.culprit_for(cell)
-    effort_left -= repairer.window.neighbor_count(culprit) + 1
-    if effort_left < 0 {
+    if repairs_left == 0 {
       restored.append(repairer.inexact_cells())
       return Repairs { cells: restored.sorted(), fell_back: true }
     }
 
+    culprit = repairer.culprit_for(cell)
     repairer.restore(culprit)
     restored.push(culprit)
+    repairs_left -= 1
   }
 
   Repairs { cells: restored.sorted(), fell_back: false }

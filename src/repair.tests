@@ -60,6 +60,12 @@ test "when the effort runs out, every cell is made exact" {
     == Repairs { cells: [1, 2, 3], fell_back: true }
 }
 
+test "an effort of 1 allows a repair for each window's worth of cells" {
+  expect repair_row([10, 23, 10, 10], [10, 19, 11, 10], effort: 1)
+    == Repairs { cells: [1], fell_back: false }
+  expect repair_row([10, 21, 10, 10], [10, 19, 11, 10], effort: 1).fell_back
+}
+
 test "after repairs, the plain detector flags the same cells" (seed: u64) {
   var rng = random.new(seed)
   for effort in [u16(0), 1, 65_535, 65_535] {
