@@ -1,0 +1,45 @@
+// Runs the longest sides, a grid of 16 million cells and the worst case for repairs through the
+// package, as a user would, and checks each promise on them.
+import radarcoder { Band, Detector, Encoded, Grid, Settings, Tolerance }
+import random
+import ../demo/scene
+
+const widest = Band { guard: 32, training: 32 }
+
+fn main() {
+  tolerance = Tolerance { error_permille: 50, noise_ceiling: 4 * scene.noise }
+  usual = Settings { detector: scene.detector, tolerance }
+  for (distances, speeds) in [(65_535, 1), (1, 65_535), (65_535, 33), (33, 65_535), (4096, 4096)] {
+    encoded = round_trip(scene.snapshot(0, distances, speeds), usual)
+    if encoded.fell_back { panic("an ordinary scene used up its repairs") }
+  }
+
+  // Every cell is all but tied with its threshold, so each repair spoils many others.
+  var rng = random.new(1)
+  ties = Grid.new(256, 256, List.filled_by(256 * 256, _ => u32.max_value() - u32(rng.below(3))))
+  for wraps_speed in [true, false] {
+    detector = Detector { distance: widest, speed: widest, threshold_percent: 100, wraps_speed }
+    encoded = round_trip(ties, Settings { detector, tolerance })
+    if not encoded.fell_back { panic("the grid of ties should have used up its repairs") }
+  }
+}
+
+fn round_trip(original: Grid, settings: Settings) -> Encoded {
+  start = Clock.monotonic()
+  encoded = radarcoder.encode(original, settings)
+  encode_time = Clock.monotonic() - start
+  snapshot = radarcoder.decode(encoded.bytes)
+  Console.print(
+    "{original.distances} by {original.speeds}: {encoded.bytes.size} bytes and "
+      + "{encoded.repaired_cells} repairs in {encode_time}"
+  )
+
+  if snapshot.replay() != settings.detector.detect(original) { panic("the detections changed") }
+  for cell, power in original.power {
+    if not settings.tolerance.allows(power, snapshot.grid.power[cell]) {
+      panic("a cell is outside its error")
+    }
+  }
+
+  encoded
+}
