@@ -60,6 +60,8 @@ inline fn Model.learn(edit self, number: u32) {
 // Numbers the values from 0 up by their distance from a guess: the guess, one less, one more and so
 // on. Once those below have run out, each value stands for itself.
 pub inline fn fold(value: u16, guess: u16) -> u32 {
+  claim unfold(result, guess) == value
+
   difference = Int(value) - Int(guess)
   if difference > guess { return value }
   u32(if difference < 0 { -2 * difference - 1 } else { 2 * difference })

@@ -28,11 +28,36 @@ pub data Bucket { low: u32, value: u32, high: u32 } where low <= value <= high
 pub type Level = u16
 
 pub type Scale { pub readonly tolerance: Tolerance, pub readonly buckets: List<Bucket> }
+  claim @buckets.size >= 1 and @buckets[@buckets.size - 1].high == max_power
+  claim is_start_of_scale(@buckets, @tolerance)
+
+// The buckets begin with the background and leave no gaps, and both ends of each later one are
+// within the error.
+spec fn is_start_of_scale(buckets: [Bucket], tolerance: Tolerance) -> Bool {
+  buckets.size >= 1
+    and buckets[0].low == 0
+    and buckets[0].high == tolerance.noise_ceiling
+    and every level in 1..buckets.size {
+      buckets[level].low == buckets[level - 1].high + 1
+        and buckets[level].low > tolerance.noise_ceiling
+        and is_narrow(buckets[level], tolerance.error_permille)
+    }
+}
+
+spec fn is_narrow(bucket: Bucket, error: Int) -> Bool {
+  1000 * (bucket.value - bucket.low) <= error * bucket.low
+    and 1000 * (bucket.high - bucket.value) <= error * bucket.high
+}
 
 pub fn Scale.new(tolerance: Tolerance) -> Scale {
+  claim result.tolerance == tolerance
+
   var buckets: List<Bucket> = [Bucket { low: 0, value: 0, high: tolerance.noise_ceiling }]
   var high = tolerance.noise_ceiling
   while high < max_power {
+    invariant is_start_of_scale(buckets, tolerance)
+    invariant high == buckets[buckets.size - 1].high and high >= tolerance.noise_ceiling
+
     bucket = widest_bucket(high + 1, tolerance.error_permille)
     buckets.push(bucket)
     high = bucket.high
@@ -42,6 +67,8 @@ pub fn Scale.new(tolerance: Tolerance) -> Scale {
 }
 
 fn widest_bucket(low: u32, error: Permille) -> Bucket {
+  claim result.low == low and is_narrow(result, error)
+
   value = min(Int(low) + Int(low) * error / 1000, max_power)
   high = min(value * 1000 / (1000 - error), max_power)
   Bucket { low, value: u32(value), high: u32(high) }
@@ -50,6 +77,13 @@ fn widest_bucket(low: u32, error: Permille) -> Bucket {
 // Finds a power's level in constant time. Powers that have the same width and leading bits share a
 // slot, which holds the level of the lowest of them.
 pub type LevelFinder { pub readonly scale: Scale, precision: Precision, slots: List<Level> }
+  claim @scale.buckets.size <= 1 << 16
+  claim @slots.size > slot_of(max_power, @precision)
+  // A slot's level is never past that of any power in the slot.
+  claim every slot, level in @slots {
+    level < @scale.buckets.size
+      and (level == 0 or slot_of(@scale.buckets[level - 1].high, @precision) < slot)
+  }
 
 // How many bits after the leading one choose a slot.
 type Precision = Int where 0 <= it <= 9
@@ -66,7 +100,15 @@ pub fn LevelFinder.new(take scale: Scale) -> LevelFinder {
 }
 
 pub inline fn LevelFinder.level_of(self, power: u32) -> Level {
+  claim never panics
+  claim result < @scale.buckets.size
+  claim @scale.buckets[result].low <= power <= @scale.buckets[result].high
+
+  proof slots_are_in_order(power, max_power, @precision)
   var level = Int(@slots[slot_of(power, @precision)])
+  prove if level > 0 { @scale.buckets[level - 1].high < power } by {
+    slots_are_in_order(power, @scale.buckets[level - 1].high, @precision)
+  }
 
   // The first step is as likely as not, so it's taken without a branch.
   level += Int(power > @scale.buckets[level].high)
@@ -77,4 +119,18 @@ pub inline fn LevelFinder.level_of(self, power: u32) -> Level {
 inline fn slot_of(power: u32, precision: Precision) -> Size {
   dropped = max(power.bit_width() - precision - 1, 0)
   (dropped << precision) + Int(power >> dropped)
+}
+
+proof fn slots_are_in_order(a: u32, b: u32, precision: Precision) {
+  claim if a <= b { slot_of(a, precision) <= slot_of(b, precision) } by { cases precision }
+}
+
+// Rounding any power that isn't background keeps it within the stated error.
+pub proof fn rounding_is_within_error(finder: LevelFinder, power: u32) {
+  require power > finder.scale.tolerance.noise_ceiling
+
+  claim if finder.level_of(power) returns level {
+    1000 * (Int(finder.scale.buckets[level].value) - power).abs()
+      <= finder.scale.tolerance.error_permille * power
+  }
 }
