@@ -71,6 +71,10 @@ pub fn encode(original: Grid, settings: Settings) -> Encoded fails OverBudget {
 // for input that you don't trust.
 pub fn decode(bytes: [u8], max_cells: Size = system.default_decode_limit) -> Snapshot
     fails DecodeError {
+  claim never panics
+  claim terminates
+  claim if succeeds { result.grid.power.size <= max_cells }
+
   format.read(bytes, max_cells)
 }
 

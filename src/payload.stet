@@ -107,6 +107,11 @@ fn write_levels(edit writer: Writer, levels: [Level], speeds: Extent) {
 }
 
 fn read_levels(edit reader: Reader, count: Size, speeds: Extent, level_count: Size) -> List<Level> {
+  require level_count >= 1
+  claim if succeeds {
+    result.size == count and every level in result { level < level_count }
+  }
+
   var background_runs = Model {}, echo_runs = Model {}, models = [Model {}; 17]
   var levels = List.filled(count, Level(0)), at = 0
   while at < count {
@@ -117,9 +122,10 @@ fn read_levels(edit reader: Reader, count: Size, speeds: Extent, level_count: Si
     if at > count { fail Malformed {} }
     for cell in start..at {
       guess = guess_at(levels, cell, speeds)
-      level = 1 + Int(unfold(models[guess.bit_width()].read(edit reader), guess))
+      code = models[guess.bit_width()].read(edit reader)
+      level = Level.of(1 + Int(unfold(code, guess))) else fail Malformed {}
       if level >= level_count { fail Malformed {} }
-      levels[cell] = Level(level)
+      levels[cell] = level
     }
   }
 

@@ -9,6 +9,8 @@ pub data Rounded { distances: Extent, speeds: Extent, floors: List<u8>, levels: 
   where floors.size == distances and levels.size == distances * speeds
 
 pub simd fn round(grid: Grid, finder: LevelFinder) -> Rounded {
+  claim every level in result.levels { level < finder.scale.buckets.size }
+
   (power, ceiling) = (grid.power[..], finder.scale.tolerance.noise_ceiling)
   var floors = List.filled(grid.distances, u8(0)), levels = List.filled(power.size, Level(0))
   for distance in 0..grid.distances { floors[distance] = floor_of(grid.row(distance), ceiling) }
@@ -39,9 +41,15 @@ inline fn floor_of(row: [u32], ceiling: u32) -> u8 {
 
 // Returns the powers that the levels stand for.
 pub simd fn Rounded.expand(self, scale: Scale) -> Grid {
+  proved require every level in @levels { level < scale.buckets.size }
+  claim never panics
+  claim result.distances == @distances and result.speeds == @speeds
+
   var power = List<u32>()
   power.reserve(@levels.size)
-  for floor in @floors {
+  for distance, floor in @floors {
+    invariant power.size == distance * @speeds
+
     power.grow_by(@speeds, u32((Int(scale.tolerance.noise_ceiling) * floor + 127) / 255))
   }
 
