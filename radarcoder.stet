@@ -59,6 +59,14 @@ OverBudget is Shown {
 // Returns a snapshot in which the detector flags the same cells, and each cell is within the
 // tolerance.
 pub fn encode(original: Grid, settings: Settings) -> Encoded fails OverBudget {
+  claim terminates
+
+  // A snapshot is returned only if it fits, and is reported only if it doesn't.
+  claim if succeeds and settings.max_bytes is some(max_bytes) { result.bytes.size <= max_bytes }
+  claim if fails OverBudget { encoded, max_bytes } {
+    settings.max_bytes == max_bytes and encoded.bytes.size > max_bytes
+  }
+
   encoded = compress(original, settings.detector, settings.tolerance, settings.repair_effort)
   if settings.max_bytes is some(max_bytes) and encoded.bytes.size > max_bytes {
     fail OverBudget { encoded, max_bytes }
@@ -79,6 +87,9 @@ pub fn decode(bytes: [u8], max_cells: Size = system.default_decode_limit) -> Sna
 }
 
 fn compress(original: Grid, detector: Detector, tolerance: Tolerance, effort: u16) -> Encoded {
+  claim result.bytes.size <= 27 + 4 * original.power.size
+  tested claim keeps_promises(original, detector, tolerance, result.bytes)
+
   finder = LevelFinder.new(Scale.new(tolerance))
   rounded = rounding.round(original, finder)
   repairs =
@@ -88,4 +99,15 @@ fn compress(original: Grid, detector: Detector, tolerance: Tolerance, effort: u1
     repaired_cells: repairs.cells.size,
     fell_back: repairs.fell_back,
   }
+}
+
+// Whether the bytes decode to a grid with the same detections, and with each cell within its error.
+fn keeps_promises(original: Grid, detector: Detector, tolerance: Tolerance, bytes: [u8]) -> Bool {
+  snapshot = decode(bytes) catch _ { return false }
+  if snapshot.grid.power.size != original.power.size { return false }
+  for cell, power in original.power {
+    if not tolerance.allows(power, snapshot.grid.power[cell]) { return false }
+  }
+
+  snapshot.replay() == detector.detect(original)
 }

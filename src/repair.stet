@@ -41,6 +41,8 @@ pub fn repair(
   var repairer = Repairer.new(original.power, rounded, flags, detector)
   var repairs_left = Int(effort) * original.power.size / repairer.window.area()
   while repairer.next_wrong_cell() is some(cell) {
+    decreases repairs_left
+
     if repairs_left == 0 {
       restored.append(repairer.inexact_cells())
       return Repairs { cells: restored.sorted(), fell_back: true }
