@@ -20,6 +20,8 @@ pub data Repairs {
   fell_back: Bool,
 }
 
+// Returns the cells of `rounded` that have to be restored, which include any detection at or under
+// the ceiling.
 pub fn repair(
   original: Grid,
   take rounded: Grid,
@@ -57,6 +59,7 @@ pub fn repair(
   Repairs { cells: restored.sorted(), fell_back: false }
 }
 
+// Sets the flag of each cell that the detector flags, and calls visit with it.
 simd fn flag(grid: Grid, detector: Detector, edit flags: [Bool], visit: fn(Size)) {
   var sweep = Sweep.new(detector, grid), margins = List.filled(grid.speeds, 0)
   for distance in 0..grid.distances {

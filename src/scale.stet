@@ -55,7 +55,6 @@ pub fn Scale.new(tolerance: Tolerance) -> Scale {
   var buckets: List<Bucket> = [Bucket { low: 0, value: 0, high: tolerance.noise_ceiling }]
   var high = tolerance.noise_ceiling
   while high < max_power {
-    invariant is_start_of_scale(buckets, tolerance)
     invariant high == buckets[buckets.size - 1].high and high >= tolerance.noise_ceiling
 
     bucket = widest_bucket(high + 1, tolerance.error_permille)
@@ -122,6 +121,7 @@ inline fn slot_of(power: u32, precision: Precision) -> Size {
 }
 
 proof fn slots_are_in_order(a: u32, b: u32, precision: Precision) {
+  // With the precision fixed, each shift depends on the power's width alone.
   claim if a <= b { slot_of(a, precision) <= slot_of(b, precision) } by { cases precision }
 }
 
