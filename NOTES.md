@@ -11,3 +11,11 @@
 3. Repairs always finish, with exact values if nothing less will do.
 4. A snapshot that's over its budget is always reported, and is never made to fit by breaking rule 1 or 2.
 5. A damaged snapshot is refused, and no input crashes the decoder.
+
+## Other rules
+- A cell that's exactly on its threshold isn't flagged, and nor is one that has no neighbors.
+- At an edge that doesn't wrap, the mean is of the neighbors that exist. A window that's wider than a wrapping grid counts each cell once.
+- Detections are listed by distance, and then by speed.
+- If coding wouldn't make the cells smaller, they're stored raw, and so are all exact. That doesn't count as falling back.
+- `repaired_cells` includes the flagged cells under the ceiling that had to be restored. Restoring those uses no repair effort.
+- `decode` refuses any bytes after the snapshot's end.
