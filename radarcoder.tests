@@ -1,13 +1,32 @@
 import codec
 import random
 import ./tests/plain
+import ./tests/plain_coder
 import ./tests/samples
 
 const near = Band { guard: 0, training: 1 }
 
+// Checks that the plain coder writes the same snapshot and reads it the same way, and returns it.
+fn same_as_plain(original: Grid, settings: Settings) -> Encoded {
+  Settings { detector, tolerance, repair_effort, .. } = settings
+  encoded = encode(original, settings)
+  Encoded { bytes, repaired_cells, fell_back } = encoded
+  expect plain_coder.Answer { bytes, repaired_cells, fell_back }
+    == plain_coder.encode(original, detector, tolerance, repair_effort)
+
+  is_raw = bytes.size == 27 + 4 * original.power.size
+  if not is_raw {
+    payload = bytes[23..bytes.size - 4]
+    expect plain_coder.read_payload(payload, original.distances, original.speeds, tolerance)
+      == decode(bytes).grid.power.map(power => Int(power))
+  }
+
+  encoded
+}
+
 // Holds a snapshot to every promise, by the plain detector, and returns it.
 fn checked(original: Grid, settings: Settings) -> Encoded {
-  encoded = encode(original, settings)
+  encoded = same_as_plain(original, settings)
   snapshot = decode(encoded.bytes)
   expect snapshot.detector == settings.detector and snapshot.tolerance == settings.tolerance
   expect snapshot.grid.distances == original.distances and snapshot.grid.speeds == original.speeds
@@ -46,6 +65,17 @@ test "random grids keep their detections and their errors" (seed: u64) {
     tolerance = samples.any_tolerance(edit rng, original)
     _ = checked(original, Settings { detector, tolerance, repair_effort })
   }
+}
+
+test "radar scenes are coded as the plain coder codes them" (seed: u64) {
+  var rng = random.new(seed)
+  (original, noise) = samples.any_scene(edit rng)
+  tolerance = Tolerance {
+    error_permille: [1, 10, 50, 50, 200][rng.below(5)],
+    noise_ceiling: u32(noise * [0, 1, 4, 4, 30][rng.below(5)]),
+  }
+
+  _ = same_as_plain(original, Settings { detector: samples.any_radar(edit rng), tolerance })
 }
 
 test "any settings keep the promises" (power: [u32; 12], detector: Detector, tolerance: Tolerance) {

@@ -1,4 +1,5 @@
 import random
+import ../tests/plain_coder
 import ../tests/samples
 import ./rounding
 import ./scale { LevelFinder, Tolerance }
@@ -64,5 +65,26 @@ test "reading undoes writing" (seed: u64) {
     for cell in exact { expected.power[cell] = grid.power[cell] }
     payload = write([], rounded, finder.scale, exact, grid.power)
     expect read(payload, grid.distances, grid.speeds, finder.scale) == expected
+  }
+}
+
+test "a damaged payload is read or refused as the plain coder would" (seed: u64) {
+  var rng = random.new(seed)
+  grid = if rng.chance(0.2) { samples.any_scene(edit rng).0 } else { samples.any_grid(edit rng) }
+  tolerance = samples.any_tolerance(edit rng, grid)
+  finder = LevelFinder.new(Scale.new(tolerance))
+  payload = write([], rounding.round(grid, finder), finder.scale, [0], grid.power)
+  for _ in 0..5 {
+    var bytes = copy payload
+    bytes[rng.below(bytes.size)] ^= u8(1) << rng.below(8)
+    if rng.chance(0.2) { bytes.truncate(rng.below(bytes.size)) }
+
+    expected = plain_coder.read_payload(bytes, grid.distances, grid.speeds, tolerance)
+    decoded = read(bytes, grid.distances, grid.speeds, finder.scale) catch _ {
+      expect expected is none
+      continue
+    }
+
+    expect expected == decoded.power.map(power => Int(power))
   }
 }

@@ -21,6 +21,32 @@ pub fn any_grid(edit rng: Rng) -> Grid {
   Grid { distances, speeds, power }
 }
 
+// A larger grid of noise, which may rise toward the nearest rows, with a few echoes. It comes with
+// the mean of its far noise.
+pub fn any_scene(edit rng: Rng) -> (Grid, Int) {
+  distances = 1 + rng.below(30)
+  speeds = [16, 32, 64, 1 + rng.below(100)][rng.below(4)]
+  noise = [3, 1000, 1000, 1 << rng.below(27)][rng.below(4)]
+  rise = if rng.chance(0.5) { 1.0 } else { 30.0 }
+  power = List.filled_by(distances * speeds, cell => {
+    mean = F64(noise) * rise.pow(1.0 - F64(cell / speeds) / F64(distances))
+    gain = if rng.chance(0.01) { (10.0 * rng.float()).exp() } else { 1.0 }
+    u32((-mean * gain * (1.0 - rng.float()).ln()).to_int_clamped(0, u32.max_value()))
+  })
+
+  (Grid { distances, speeds, power }, noise)
+}
+
+// A detector that suits a scene.
+pub fn any_radar(edit rng: Rng) -> Detector {
+  Detector {
+    distance: Band { guard: rng.below(3), training: 1 + rng.below(3) },
+    speed: Band { guard: rng.below(3), training: 1 + rng.below(4) },
+    threshold_percent: [300, 500, 1260][rng.below(3)],
+    wraps_speed: rng.chance(0.5),
+  }
+}
+
 pub fn any_detector(edit rng: Rng) -> Detector {
   thresholds = [0, 50, 100, 100, 101, 150, 200, 400, 1000, 100_000]
   Detector {

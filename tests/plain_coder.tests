@@ -1,0 +1,287 @@
+// A slow, obvious coder for version 1 of the format, which calls none of the package's code. The
+// package has to write the same bytes, and read any bytes the same way.
+import crc
+import ../src/detector { Detector }
+import ../src/grid { Grid }
+import ../src/scale { Tolerance }
+
+pub data Answer { bytes: List<u8>, repaired_cells: Int, fell_back: Bool }
+
+pub fn encode(grid: Grid, detector: Detector, tolerance: Tolerance, effort: Int) -> Answer {
+  buckets = buckets_of(tolerance)
+  floors = List.filled_by(grid.distances, row => floor_of(grid, row, tolerance.noise_ceiling))
+  levels = grid.power.map(power => buckets.partition_point(bucket => bucket.high < power))
+  rounded = expand(floors, levels, grid.speeds, buckets)
+  (power, fell_back) = repair(grid, rounded, detector, tolerance.noise_ceiling, effort)
+  exact = indexes(power.size).filter(cell => power[cell] != rounded[cell])
+
+  var bits = Bits {}, previous = 0
+  for floor in floors {
+    bits.put_number("floor", fold(floor, previous))
+    previous = floor
+  }
+
+  if levels[0] != 0 { bits.put_number("background", 0) }
+  var at = 0
+  for run in levels.chunks_by(level => level == 0) {
+    if run[0] == 0 {
+      bits.put_number("background", run.size - Int(at > 0))
+    } else {
+      bits.put_number("echoes", run.size - 1)
+      for cell in at..at + run.size {
+        guess = guess_at(levels, cell, grid.speeds)
+        bits.put_number("level {guess.bit_width()}", fold(levels[cell] - 1, guess))
+      }
+    }
+
+    at += run.size
+  }
+
+  bits.put_number("count", exact.size)
+  var next = 0
+  for cell in exact {
+    bucket = buckets[levels[cell]]
+    bits.put_number("gap", cell - next)
+    bits.put(power[cell] - bucket.low, (bucket.high - bucket.low).bit_width())
+    next = cell + 1
+  }
+
+  is_raw = bits.bytes.size >= 4 * power.size
+  var bytes = header(grid, detector, tolerance, is_raw)
+  if is_raw { bytes.put_le32s(grid.power, cell => cell) } else { bytes.extend(bits.bytes) }
+  bytes.put_le32(crc.crc32(0, bytes))
+  Answer { bytes, repaired_cells: exact.size, fell_back }
+}
+
+// Returns the powers that a payload holds, or none if it's malformed.
+pub fn read_payload(bytes: [u8], distances: Int, speeds: Int, tolerance: Tolerance) -> List<Int>? {
+  buckets = buckets_of(tolerance)
+  var bits = Bits { bytes: bytes.list() }, floors = List<Int>()
+  for _ in 0..distances {
+    floors.push(unfold(try bits.get_number("floor"), floors.last() else 0))
+    if floors.any(floor => floor > 255) { return none }
+  }
+
+  count = distances * speeds
+  var levels = List<Int>()
+  while levels.size < count {
+    background = Int(levels.size > 0) + (try bits.get_number("background"))
+    if levels.size + background > count { return none }
+    levels.grow_by(background, 0)
+    if levels.size == count { break }
+
+    for _ in 0..=(try bits.get_number("echoes")) {
+      guess = guess_at(levels, levels.size, speeds)
+      level = 1 + unfold(try bits.get_number("level {guess.bit_width()}"), guess)
+      if level >= buckets.size or levels.size == count { return none }
+      levels.push(level)
+    }
+  }
+
+  var power = expand(floors, levels, speeds, buckets), next = 0
+  for _ in 0..(try bits.get_number("count")) {
+    cell = next + (try bits.get_number("gap"))
+    bucket = buckets[try levels.get(cell)]
+    power[cell] = bucket.low + (try bits.get((bucket.high - bucket.low).bit_width()))
+    if power[cell] > bucket.high { return none }
+    next = cell + 1
+  }
+
+  padding = 8 * bytes.size - bits.position
+  if padding < 8 and bits.get(padding) == 0 { power } else { none }
+}
+
+fn indexes(count: Int) -> List<Int> { List.filled_by(count, index => index) }
+
+fn header(grid: Grid, detector: Detector, tolerance: Tolerance, is_raw: Bool) -> List<u8> {
+  var bytes: List<u8> = ['P', 'R', 'S', 1]
+  bytes.put_le16s([grid.distances, grid.speeds], side => u16(side))
+  for band in [detector.distance, detector.speed] {
+    bytes.extend([u8(band.guard), u8(band.training)])
+  }
+
+  bytes.put_le32(u32(detector.threshold_percent))
+  bytes.put_le32(tolerance.noise_ceiling)
+  bytes.put_le16(u16(tolerance.error_permille))
+  bytes.push(u8(Int(detector.wraps_speed) + 2 * Int(is_raw)))
+  bytes
+}
+
+type Bucket { low: Int, value: Int, high: Int }
+
+fn buckets_of(tolerance: Tolerance) -> List<Bucket> {
+  (error, top) = (tolerance.error_permille, Int(u32.max_value()))
+  var buckets: List<Bucket> = [Bucket { low: 0, value: 0, high: tolerance.noise_ceiling }]
+  while buckets[buckets.size - 1].high < top {
+    low = buckets[buckets.size - 1].high + 1
+    value = min(low + low * error / 1000, top)
+    buckets.push(Bucket { low, value, high: min(value * 1000 / (1000 - error), top) })
+  }
+
+  buckets
+}
+
+fn floor_of(grid: Grid, row: Int, ceiling: Int) -> Int {
+  background = grid.power[row * grid.speeds..][..grid.speeds].filter(power => power <= ceiling)
+  (total, full) = (background.sum(power => Int(power)), background.size * ceiling)
+  if total == 0 { 0 } else { (255 * total + full / 2) / full }
+}
+
+fn expand(floors: [Int], levels: [Int], speeds: Int, buckets: [Bucket]) -> List<Int> {
+  List.filled_by(levels.size, cell => {
+    if levels[cell] > 0 {
+      buckets[levels[cell]].value
+    } else {
+      (buckets[0].high * floors[cell / speeds] + 127) / 255
+    }
+  })
+}
+
+// Returns the repaired powers, and whether the effort ran out. Which cells are restored depends on
+// the order of the queue, and so on that of the neighbors.
+fn repair(
+  grid: Grid,
+  take power: List<Int>,
+  detector: Detector,
+  ceiling: Int,
+  effort: Int,
+) -> (List<Int>, Bool) {
+  (original, threshold) = (grid.power.map(cell => Int(cell)), detector.threshold_percent)
+  cells = indexes(power.size)
+  windows = cells.map(cell => neighbors_of(grid, detector, cell))
+  flags = cells.map(cell => is_flagged(original, cell, windows[cell], threshold))
+  for cell in cells {
+    if flags[cell] and original[cell] <= ceiling { power[cell] = original[cell] }
+  }
+
+  height = min(2 * (detector.distance.guard + detector.distance.training) + 1, grid.distances)
+  width = min(2 * (detector.speed.guard + detector.speed.training) + 1, grid.speeds)
+  var repairs_left = effort * power.size / (height * width)
+  var queue = cells.filter(cell => is_flagged(power, cell, windows[cell], threshold) != flags[cell])
+  while queue.last() is some(cell) {
+    if is_flagged(power, cell, windows[cell], threshold) == flags[cell] {
+      _ = queue.pop()
+      continue
+    }
+
+    if repairs_left == 0 { return (original, true) }
+    repairs_left -= 1
+
+    direction = if flags[cell] { 1 } else { -1 }
+    var culprit = cell, best = direction * (original[cell] - power[cell]) * 100 * windows[cell].size
+    for other in windows[cell] {
+      gain = direction * (power[other] - original[other]) * threshold
+      if gain > best { (culprit, best) = (other, gain) }
+    }
+
+    power[culprit] = original[culprit]
+    for other in [culprit].list() + windows[culprit] {
+      if is_flagged(power, other, windows[other], threshold) != flags[other] {
+        queue.push_unique(other)
+      }
+    }
+  }
+
+  (power, false)
+}
+
+fn is_flagged(power: [Int], cell: Int, neighbors: [Int], threshold: Int) -> Bool {
+  100 * neighbors.size * power[cell] > threshold * neighbors.sum(other => power[other])
+}
+
+// Lists a row at a time. In each stretch of a row, the cells that wrap around come last.
+fn neighbors_of(grid: Grid, detector: Detector, cell: Int) -> List<Int> {
+  Detector { distance, speed, wraps_speed, .. } = detector
+  (row, column, speeds) = (cell / grid.speeds, cell % grid.speeds, grid.speeds)
+  (rows, columns) = (distance.guard + distance.training, speed.guard + speed.training)
+  left = if wraps_speed { min(columns, (speeds - 1) / 2) } else { columns }
+  right = if wraps_speed { min(columns, speeds / 2) } else { columns }
+  var found = List<Int>()
+  for other in max(row - rows, 0)..min(row + rows + 1, grid.distances) {
+    stretches: List<(Int, Int)> = if (other - row).abs() > distance.guard {
+      [(-left, right + 1)]
+    } else {
+      [(-left, -speed.guard), (speed.guard + 1, right + 1)]
+    }
+
+    for (first, end) in stretches {
+      for at in column + first..column + end {
+        if 0 <= at < speeds { found.push(other * speeds + at) }
+      }
+
+      for at in column + first..column + end {
+        if wraps_speed and not (0 <= at < speeds) {
+          found.push(other * speeds + at.floor_mod(speeds))
+        }
+      }
+    }
+  }
+
+  found
+}
+
+fn guess_at(levels: [Int], cell: Int, speeds: Int) -> Int {
+  max(((levels.get(cell - 1) else 0) + (levels.get(cell - speeds) else 0)) / 2 - 1, 0)
+}
+
+fn fold(value: Int, guess: Int) -> Int {
+  if value > 2 * guess { return value }
+  if value < guess { 2 * (guess - value) - 1 } else { 2 * (value - guess) }
+}
+
+fn unfold(code: Int, guess: Int) -> Int {
+  if code > 2 * guess { return code }
+  if code % 2 == 1 { guess - (code + 1) / 2 } else { guess + code / 2 }
+}
+
+// Writes or reads a bit at a time, and keeps a Rice model for each kind of number.
+type Bits { bytes: List<u8> = [], position: Int = 0, means: Map<Text, Int> = Map() }
+
+fn Bits.put(edit self, number: Int, width: Int) {
+  for bit in 0..width {
+    if @position % 8 == 0 { @bytes.push(0) }
+    @bytes[@position / 8] |= u8(((number >> bit) & 1) << (@position % 8))
+    @position += 1
+  }
+}
+
+fn Bits.get(edit self, width: Int) -> Int? {
+  var number = 0
+  for bit in 0..width {
+    number |= Int(((try @bytes.get(@position / 8)) >> (@position % 8)) & 1) << bit
+    @position += 1
+  }
+
+  number
+}
+
+fn Bits.low_bits(self, kind: Str) -> Int { ((@means.get(kind) else 64) / 32).bit_width() }
+
+fn Bits.learn(edit self, kind: Str, number: Int) {
+  edit mean = @means.get_or_insert(kind, 64)
+  mean += number - mean / 16
+}
+
+fn Bits.put_number(edit self, kind: Str, number: Int) {
+  k = @low_bits(kind)
+  @put(0, min(number >> k, 12))
+  if number >> k < 12 {
+    @put(1, 1)
+    @put(number, k)
+  } else {
+    @put(number.bit_width() - 1, 5)
+    @put(number, number.bit_width())
+  }
+
+  @learn(kind, number)
+}
+
+fn Bits.get_number(edit self, kind: Str) -> Int? {
+  k = @low_bits(kind)
+  var quotient = 0
+  while quotient < 12 and (try @get(1)) == 0 { quotient += 1 }
+  number = if quotient < 12 { (quotient << k) + (try @get(k)) } else { try @get(1 + (try @get(5))) }
+  if number > u32.max_value() { return none }
+  @learn(kind, number)
+  number
+}
