@@ -11,8 +11,9 @@
 //
 // A cell's margin is `100 * power * neighbors - threshold_percent * the neighbors' total power`,
 // and it's flagged if that's positive. All of this is in exact integers.
+import cpu/simd512
 import ./grid { Cell, Extent, Grid }
-import ./scan
+import ./sweep { Sweep }
 
 // These limits keep a margin within 64 bits: 129 * 129 neighbors * 2^32 * 100,000 is under 2^63.
 pub type Depth = Int where 0 <= it <= 32
@@ -31,34 +32,27 @@ pub data Detector {
 }
 
 // Returns the flagged cells, in order of distance and then speed.
-pub fn Detector.detect(self, grid: Grid) -> List<Cell> {
-  var cells = List<Cell>(), sweep = Sweep.new(self, grid), margins = List.filled(grid.speeds, 0)
+pub simd fn Detector.detect(self, grid: Grid) -> List<Cell> {
+  simd512.enable()
+  var cells = List<Cell>(), sweep = Sweep.new(self, grid)
   for distance in 0..grid.distances {
-    sweep.next_row(grid, edit margins)
-    push_flagged(edit cells, distance, margins)
+    sweep.next_row(grid)
+    sweep.each_flagged(grid.row(distance), speed => cells.push(Cell { distance, speed }))
   }
 
   cells
 }
 
-simd fn push_flagged(edit cells: List<Cell>, distance: Size, margins: [Int]) {
-  scan.each_where(
-    margins.size,
-    speed => margins[speed] > 0,
-    speed => cells.push(Cell { distance, speed }),
-  )
-}
-
 // A detector's window, placed on grids of one shape. Cells are named by their index in `power`.
 // If one cell is another's neighbor, then that one is its neighbor too.
-pub type Window { distances: Extent, speeds: Extent, outer: Rectangle, guard: Rectangle }
+pub data Window { distances: Extent, speeds: Extent, outer: Rectangle, guard: Rectangle }
 
 pub fn Window.new(detector: Detector, grid: Grid) -> Window {
   Window {
     distances: grid.distances,
     speeds: grid.speeds,
-    outer: detector.outer_box(grid.speeds),
-    guard: detector.guard_box(grid.speeds),
+    outer: detector.outer_box(grid),
+    guard: detector.guard_box(grid),
   }
 }
 
@@ -103,160 +97,35 @@ inline fn Window.each_run_in_row(self, row: Size, first: Int, end: Int, visit: f
   }
 }
 
-type Radius = Int where 0 <= it <= 64
+pub type Radius = Int where 0 <= it <= 64
 
 // How far a rectangle reaches from the cell at its center. A cell's neighbors are those in its
 // outer box that aren't in its guard box.
-type Rectangle { rows: Radius, left: Radius, right: Radius, wraps: Bool }
+pub data Rectangle { rows: Radius, left: Radius, right: Radius, wraps: Bool }
 
-fn Detector.outer_box(self, speeds: Extent) -> Rectangle {
-  @box(@distance.guard + @distance.training, @speed.guard + @speed.training, speeds)
+fn Detector.outer_box(self, grid: Grid) -> Rectangle {
+  @box(@distance.guard + @distance.training, @speed.guard + @speed.training, grid)
 }
 
-fn Detector.guard_box(self, speeds: Extent) -> Rectangle {
-  @box(@distance.guard, @speed.guard, speeds)
-}
+fn Detector.guard_box(self, grid: Grid) -> Rectangle { @box(@distance.guard, @speed.guard, grid) }
 
 // A box that would wrap all the way around stops short, so that no cell is counted twice.
-fn Detector.box(self, rows: Radius, columns: Radius, speeds: Extent) -> Rectangle {
-  if not @wraps_speed {
-    return Rectangle { rows, left: columns, right: columns, wraps: false }
+fn Detector.box(self, rows: Radius, columns: Radius, grid: Grid) -> Rectangle {
+  (left, right) = if @wraps_speed {
+    (min(columns, (grid.speeds - 1) / 2), min(columns, grid.speeds / 2))
+  } else {
+    (columns, columns)
   }
 
-  Rectangle {
-    rows,
-    left: min(columns, (speeds - 1) / 2),
-    right: min(columns, speeds / 2),
-    wraps: true,
-  }
+  Rectangle { rows: min(rows, grid.distances - 1), left, right, wraps: @wraps_speed }
 }
 
 // How many of the grid's rows the box covers when it's centered on this one.
-fn Rectangle.height_at(self, distance: Size, distances: Extent) -> Int {
+pub inline fn Rectangle.height_at(self, distance: Size, distances: Extent) -> Int {
   min(distance + @rows + 1, distances) - max(distance - @rows, 0)
 }
 
-fn Rectangle.width_at(self, speed: Size, speeds: Extent) -> Int {
+pub inline fn Rectangle.width_at(self, speed: Size, speeds: Extent) -> Int {
   if @wraps { return @left + 1 + @right }
   min(speed + @right + 1, speeds) - max(speed - @left, 0)
-}
-
-// Works out a grid's margins a row at a time, by sliding sums, so that the time doesn't depend on
-// the window's area.
-//
-// Its loops use wrapping operators only so that they become vector code. Nothing does wrap, given
-// the limits on Depth and Threshold.
-pub type Sweep {
-  window: Window,
-  threshold: Threshold,
-  // The next row.
-  distance: Size,
-  // Each column's total over the rows of each box. Both have room for `outer.left + 1` more before
-  // the first speed and `outer.right` after the last. Those repeat the other end if speeds wrap,
-  // and are 0 if not.
-  outer_columns: List<Int>,
-  guard_columns: List<Int>,
-  // For each speed, 100 times the number of neighbors, when the boxes have these heights.
-  weights: List<u32>,
-  heights: (Int, Int),
-}
-
-// Starts with the window centered just above the first row.
-pub fn Sweep.new(detector: Detector, grid: Grid) -> Sweep {
-  window = Window.new(detector, grid)
-  first = window.outer.left + 1
-  var outer_columns = List.filled(first + grid.speeds + window.outer.right, 0)
-  var guard_columns = List.filled(outer_columns.size, 0)
-  for distance in 0..min(window.outer.rows, grid.distances) {
-    add_row(edit outer_columns[first..], grid.row(distance), 1)
-    if distance < window.guard.rows { add_row(edit guard_columns[first..], grid.row(distance), 1) }
-  }
-
-  Sweep {
-    window,
-    threshold: detector.threshold_percent,
-    distance: 0,
-    outer_columns,
-    guard_columns,
-    weights: List.filled(grid.speeds, u32(0)),
-    heights: (0, 0),
-  }
-}
-
-// Writes the next row's margins.
-pub simd fn Sweep.next_row(edit self, grid: Grid, edit margins: [Int]) {
-  require margins.size == grid.speeds
-
-  Window { outer, guard, .. } = @window
-  slide_down(edit @outer_columns, outer.rows, outer, grid, @distance)
-  slide_down(edit @guard_columns, guard.rows, outer, grid, @distance)
-  @update_weights()
-
-  // Each step to the right takes in a column of each box, and lets one go.
-  size = margins.size
-  guard_start = outer.left - guard.left
-  outer_out = @outer_columns[..size]
-  outer_in = @outer_columns[outer.left + 1 + outer.right..][..size]
-  guard_out = @guard_columns[guard_start..][..size]
-  guard_in = @guard_columns[outer.left + 1 + guard.right..][..size]
-  for speed in 0..size {
-    margins[speed] = (outer_in[speed] -% outer_out[speed]) -% (guard_in[speed] -% guard_out[speed])
-  }
-
-  var total = 0
-  for column in @outer_columns[..outer.left + 1 + outer.right] { total +%= column }
-  for column in @guard_columns[guard_start..outer.left + 1 + guard.right] { total -%= column }
-  for edit step in margins {
-    total +%= step
-    step = total
-  }
-
-  (row, weights, threshold) = (grid.row(@distance), @weights[..size], @threshold)
-  for speed in 0..size {
-    margins[speed] = Int(row[speed]) *% Int(weights[speed]) -% threshold *% margins[speed]
-  }
-
-  @distance += 1
-}
-
-// The weights only change near the first and last rows.
-fn Sweep.update_weights(edit self) {
-  Window { distances, speeds, outer, guard } = @window
-  heights = (outer.height_at(@distance, distances), guard.height_at(@distance, distances))
-  if heights == @heights { return }
-  @heights = heights
-  for speed in 0..speeds {
-    @weights[speed] = u32(
-      100 * (heights.0 * outer.width_at(speed, speeds) - heights.1 * guard.width_at(speed, speeds))
-    )
-  }
-}
-
-// Moves totals that reach `rows` above and below down one row, to `distance`.
-inline fn slide_down(
-  edit columns: [Int],
-  rows: Radius,
-  outer: Rectangle,
-  grid: Grid,
-  distance: Size,
-) {
-  first = outer.left + 1
-  if distance + rows < grid.distances {
-    add_row(edit columns[first..], grid.row(distance + rows), 1)
-  }
-
-  if distance > rows {
-    add_row(edit columns[first..], grid.row(distance - rows - 1), -1)
-  }
-
-  if outer.wraps {
-    columns.copy_items(grid.speeds, 0, first)
-    columns.copy_items(first, first + grid.speeds, outer.right)
-  }
-}
-
-inline fn add_row(edit columns: [Int], row: [u32], sign: Int) {
-  require row.size <= columns.size
-
-  for speed, power in row { columns[speed] +%= sign *% Int(power) }
 }

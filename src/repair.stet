@@ -5,9 +5,11 @@
 // but moves the margins of the cells nearby, so those that become wrong are queued in turn. This
 // can't go in circles, since a restored cell stays exact, and a cell whose whole window is exact is
 // right.
-import ./detector { Detector, Sweep, Threshold, Window }
+import cpu/simd512
+import ./detector { Detector, Threshold, Window }
 import ./grid { Grid }
 import ./scan
+import ./sweep { Sweep }
 
 // How many times over the repairs may cover the grid, where each repair covers one window. This
 // keeps the time in proportion to the grid's size, whatever is in it.
@@ -61,17 +63,14 @@ pub fn repair(
 
 // Sets the flag of each cell that the detector flags, and calls visit with it.
 simd fn flag(grid: Grid, detector: Detector, edit flags: [Bool], visit: fn(Size)) {
-  var sweep = Sweep.new(detector, grid), margins = List.filled(grid.speeds, 0)
+  simd512.enable()
+  var sweep = Sweep.new(detector, grid)
   for distance in 0..grid.distances {
-    sweep.next_row(grid, edit margins)
-    scan.each_where(
-      margins.size,
-      speed => margins[speed] > 0,
-      speed => {
-        flags[distance * grid.speeds + speed] = true
-        visit(distance * grid.speeds + speed)
-      },
-    )
+    sweep.next_row(grid)
+    sweep.each_flagged(grid.row(distance), speed => {
+      flags[distance * grid.speeds + speed] = true
+      visit(distance * grid.speeds + speed)
+    })
   }
 }
 
@@ -97,7 +96,10 @@ fn Repairer.new(
 ) -> Repairer {
   var sweep = Sweep.new(detector, rounded), margins = List.filled(original.size, 0)
   for start in 0..original.size by rounded.speeds {
-    sweep.next_row(rounded, edit margins[start..start + rounded.speeds])
+    sweep.next_row(rounded)
+    for speed in 0..rounded.speeds {
+      margins[start + speed] = sweep.margin(speed, rounded.power[start + speed])
+    }
   }
 
   var repairer = Repairer {

@@ -1,0 +1,64 @@
+import random
+import ../tests/plain
+import ../tests/samples
+import ./detector { Band }
+
+// Checks every margin against a plain sum, and that each cell with a positive one is flagged.
+fn check(detector: Detector, grid: Grid) {
+  window = Window.new(detector, grid)
+  var sweep = Sweep.new(detector, grid)
+  for distance in 0..grid.distances {
+    sweep.next_row(grid)
+    var expected = List<Int>(), flagged = List<Int>()
+    for speed, power in grid.row(distance) {
+      var margin = 0
+      window.each_run(distance * grid.speeds + speed, (start, end) => {
+        for other in grid.power[start..end] {
+          margin += 100 * Int(power) - detector.threshold_percent * other
+        }
+      })
+
+      expect sweep.margin(speed, power) == margin
+      if margin > 0 { expected.push(speed) }
+    }
+
+    sweep.each_flagged(grid.row(distance), speed => flagged.push(speed))
+    expect flagged == expected
+  }
+}
+
+test "margins are exact in scenes of any strength" (seed: u64) {
+  var rng = random.new(seed)
+  check(samples.any_detector(edit rng), samples.any_scene(edit rng).0)
+}
+
+test "margins are exact as sums start and stop wrapping" (seed: u64) {
+  var rng = random.new(seed)
+  var power = List<u32>()
+  for _ in 0..8 {
+    top = 1 << [8, 8, 27 + rng.below(6)][rng.below(3)]
+    for _ in 0..3 * (1 + rng.below(12)) { power.push(u32(top - 1 - rng.below(top / 4))) }
+  }
+
+  check(samples.any_radar(edit rng), Grid.new(power.size / 3, 3, power))
+}
+
+test "a column that stays at exactly 2^32 isn't taken for an empty one" {
+  // The window has 17 rows. One in 17 is silent, and the others add up to 2^32.
+  power = List.filled_by(120, row => u32(if row % 17 == 0 { 0 } else { 1 << 28 }))
+  detector = Detector {
+    distance: Band { guard: 0, training: 8 },
+    speed: Band { guard: 0, training: 0 },
+    threshold_percent: 200,
+  }
+
+  check(detector, Grid.new(120, 1, power))
+}
+
+test "a margin that's too small for a float to see is still flagged" {
+  band = Band { guard: 0, training: 1 }
+  detector = Detector { distance: band, speed: band, threshold_percent: 100 }
+  level = u32(each(1 << 24, 123_456_789, (1 << 32) - 2))
+  grid = Grid.new(3, 70, List.filled_by(210, cell => level + u32(cell % 7 == 0)))
+  expect detector.detect(grid).size == 30 and detector.detect(grid) == plain.detect(detector, grid)
+}
