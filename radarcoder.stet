@@ -92,8 +92,9 @@ fn compress(original: Grid, detector: Detector, tolerance: Tolerance, effort: u1
 
   finder = LevelFinder.new(Scale.new(tolerance))
   rounded = rounding.round(original, finder)
+  floors = rounded.floors.map(floor => rounding.floor_power(floor, tolerance.noise_ceiling))
   repairs =
-    repair.repair(original, rounded.expand(finder.scale), detector, tolerance.noise_ceiling, effort)
+    repair.repair(original, rounded.expand(finder.scale), floors, detector, tolerance, effort)
   Encoded {
     bytes: format.write(original, detector, finder.scale, rounded, repairs.cells),
     repaired_cells: repairs.cells.size,

@@ -43,8 +43,8 @@ pub simd fn Detector.detect(self, grid: Grid) -> List<Cell> {
   cells
 }
 
-// A detector's window, placed on grids of one shape. Cells are named by their index in `power`.
-// If one cell is another's neighbor, then that one is its neighbor too.
+// A detector's window, placed on grids of one shape. If one cell is another's neighbor, then that
+// one is its neighbor too.
 pub data Window { distances: Extent, speeds: Extent, outer: Rectangle, guard: Rectangle }
 
 pub fn Window.new(detector: Detector, grid: Grid) -> Window {
@@ -63,15 +63,15 @@ pub fn Window.area(self) -> Int {
   min(2 * @outer.rows + 1, @distances) * min(@outer.left + 1 + @outer.right, @speeds)
 }
 
-pub fn Window.neighbor_count(self, cell: Size) -> Int {
-  (distance, speed) = (cell / @speeds, cell % @speeds)
-  @outer.height_at(distance, @distances) * @outer.width_at(speed, @speeds)
-    - @guard.height_at(distance, @distances) * @guard.width_at(speed, @speeds)
+pub fn Window.neighbor_count(self, cell: Cell) -> Int {
+  @outer.height_at(cell.distance, @distances) * @outer.width_at(cell.speed, @speeds)
+    - @guard.height_at(cell.distance, @distances) * @guard.width_at(cell.speed, @speeds)
 }
 
-// Calls visit with the start and end of each run of adjacent neighbors.
-pub inline fn Window.each_run(self, cell: Size, visit: fn(Size, Size)) {
-  (distance, speed) = (cell / @speeds, cell % @speeds)
+// Calls visit with the row, first speed and end of each run of adjacent neighbors. The order breaks
+// ties between repairs, so a change to it changes the snapshots.
+pub inline fn Window.each_run(self, cell: Cell, visit: fn(Size, Size, Size)) {
+  Cell { distance, speed } = cell
   (first, end) = (speed - @outer.left, speed + @outer.right + 1)
   for row in max(distance - @outer.rows, 0)..min(distance + @outer.rows + 1, @distances) {
     if (row - distance).abs() > @guard.rows {
@@ -84,17 +84,17 @@ pub inline fn Window.each_run(self, cell: Size, visit: fn(Size, Size)) {
 }
 
 // The speeds from `first` up to `end` may hang over either side of the grid.
-inline fn Window.each_run_in_row(self, row: Size, first: Int, end: Int, visit: fn(Size, Size)) {
-  start = row * @speeds
-  if max(first, 0) < min(end, @speeds) { visit(start + max(first, 0), start + min(end, @speeds)) }
+inline fn Window.each_run_in_row(
+  self,
+  row: Size,
+  first: Int,
+  end: Int,
+  visit: fn(Size, Size, Size),
+) {
+  if max(first, 0) < min(end, @speeds) { visit(row, max(first, 0), min(end, @speeds)) }
   if not @outer.wraps { return }
-  if first < 0 {
-    visit(start + @speeds + first, start + @speeds + min(end, 0))
-  }
-
-  if end > @speeds {
-    visit(start + max(first - @speeds, 0), start + end - @speeds)
-  }
+  if first < 0 { visit(row, @speeds + first, @speeds + min(end, 0)) }
+  if end > @speeds { visit(row, max(first - @speeds, 0), end - @speeds) }
 }
 
 pub type Radius = Int where 0 <= it <= 64

@@ -55,11 +55,11 @@ test "a window's runs hold each neighbor once" (seed: u64) {
   detector = samples.any_detector(edit rng)
   window = Window.new(detector, grid)
   cells = plain.all_cells(grid)
-  for index, cell in cells {
+  for cell in cells {
     var found = List<Cell>()
-    window.each_run(index, (start, end) => found.extend(cells[start..end]))
+    window.each_run(cell, (row, first, end) => found.extend(cells[row * grid.speeds..][first..end]))
     found.sort_by(other => (other.distance, other.speed))
     expect found == cells.filter(other => plain.are_neighbors(detector, grid.speeds, cell, other))
-    expect window.neighbor_count(index) == found.size
+    expect window.neighbor_count(cell) == found.size
   }
 }

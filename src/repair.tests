@@ -21,8 +21,9 @@ fn repair_row(
   repair(
     Grid.new(1, original.size, original),
     Grid.new(1, rounded.size, rounded),
+    [0],
     beside,
-    ceiling,
+    Tolerance { error_permille: 100, noise_ceiling: ceiling },
     effort,
   )
 }
@@ -73,7 +74,8 @@ test "after repairs, the plain detector flags the same cells" (seed: u64) {
     detector = samples.any_detector(edit rng)
     finder = LevelFinder.new(Scale.new(samples.any_tolerance(edit rng, grid)))
     var rounded = rounding.round(grid, finder).expand(finder.scale)
-    repairs = repair(grid, rounded, detector, finder.scale.tolerance.noise_ceiling, effort)
+    floors = List.filled(grid.distances, rounded.power[0])
+    repairs = repair(grid, rounded, floors, detector, finder.scale.tolerance, effort)
     expect repairs.cells.is_sorted()
     for cell in repairs.cells {
       expect rounded.power[cell] != grid.power[cell]
@@ -82,5 +84,23 @@ test "after repairs, the plain detector flags the same cells" (seed: u64) {
 
     expect plain.detect(detector, rounded) == plain.detect(detector, grid)
     if repairs.fell_back { expect rounded == grid and effort < 65_535 }
+  }
+}
+
+test "the hints on which cells to watch don't change the repairs" (seed: u64) {
+  var rng = random.new(seed)
+  (grid, noise) = samples.any_scene(edit rng)
+  detector = samples.any_radar(edit rng)
+  tolerance = Tolerance { error_permille: 50, noise_ceiling: u32(4 * noise) }
+  finder = LevelFinder.new(Scale.new(tolerance))
+  rounded = rounding.round(grid, finder).expand(finder.scale)
+
+  // With these floors every cell is watched, and with those below, room soon runs out.
+  highest = List.filled(grid.distances, u32.max_value())
+  expected = repair(grid, rounded, highest, detector, tolerance, 256)
+  for floor in [0, noise / 4, noise] {
+    floors = List.filled(grid.distances, u32(floor))
+    hint = Tolerance { ..tolerance, error_permille: 1 + rng.below(100) }
+    expect repair(grid, rounded, floors, detector, hint, 256) == expected
   }
 }

@@ -39,6 +39,10 @@ inline fn floor_of(row: [u32], ceiling: u32) -> u8 {
   u8((255 * total + full / 2) / full)
 }
 
+pub inline fn floor_power(floor: u8, ceiling: u32) -> u32 {
+  u32((Int(ceiling) * floor + 127) / 255)
+}
+
 // Returns the powers that the levels stand for.
 pub simd fn Rounded.expand(self, scale: Scale) -> Grid {
   proved require every level in @levels { level < scale.buckets.size }
@@ -50,7 +54,7 @@ pub simd fn Rounded.expand(self, scale: Scale) -> Grid {
   for distance, floor in @floors {
     invariant power.size == distance * @speeds
 
-    power.grow_by(@speeds, u32((Int(scale.tolerance.noise_ceiling) * floor + 127) / 255))
+    power.grow_by(@speeds, floor_power(floor, scale.tolerance.noise_ceiling))
   }
 
   levels = @levels[..]

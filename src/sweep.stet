@@ -22,7 +22,8 @@ pub type Sweep {
   threshold: Threshold,
   // The row that the sums are for.
   distance: Int,
-  // Stands for the rows past the grid's edges.
+  // The first row that the sums take in, and what stands for those before it and past the grid.
+  top_row: Size,
   silence: List<u32>,
   sums: Sums,
   // The sums of `power >> 16`, which are kept only while `large_rows_left` is above 0.
@@ -34,19 +35,21 @@ pub type Sweep {
   weight: F32 = 0.0,
 }
 
-// Starts just above the first row.
-pub simd fn Sweep.new(detector: Detector, grid: Grid) -> Sweep {
+// Starts just above `first_row`.
+pub simd fn Sweep.new(detector: Detector, grid: Grid, first_row: Size = 0) -> Sweep {
   simd512.enable()
   window = Window.new(detector, grid)
+  top_row = max(first_row - window.outer.rows, 0)
   var sweep = Sweep {
     window,
     threshold: detector.threshold_percent,
-    distance: -window.outer.rows - 1,
+    distance: top_row - window.outer.rows - 1,
+    top_row,
     silence: List.filled(grid.speeds, u32(0)),
     sums: Sums.new(window),
   }
 
-  for _ in 0..window.outer.rows { sweep.slide_down(grid) }
+  for _ in sweep.distance + 1..first_row { sweep.slide_down(grid) }
   sweep
 }
 
@@ -61,7 +64,7 @@ pub simd fn Sweep.next_row(edit self, grid: Grid) {
 // Calls visit with each speed in the row that's flagged, in order.
 pub inline fn Sweep.each_flagged(self, row: [u32], visit: fn(Size)) {
   for start in 0..row.size by span {
-    var mask = @suspects(row, start)
+    var mask = @suspects(row, row, start, 1.0, 0.0)
     while mask != 0 {
       speed = start + masks.first_set_bit(mask)
       if @margin(speed, row[speed]) > 0 { visit(speed) }
@@ -70,16 +73,30 @@ pub inline fn Sweep.each_flagged(self, row: [u32], visit: fn(Size)) {
   }
 }
 
-// Returns a bit for each of up to 64 cells from `start`, which is set if the cell may be flagged.
-inline fn Sweep.suspects(self, row: [u32], start: Size) -> u64 {
+// Returns a bit for each of up to 64 cells from `start`. It's set if the cell would be flagged with
+// its power in either row, and its neighbors' total divided by `gain` and then lowered by `drop`. A
+// few others are set too.
+pub inline fn Sweep.suspects(
+  self,
+  row: [u32],
+  other_row: [u32],
+  start: Size,
+  gain: F32,
+  drop: F32,
+) -> u64 {
   size = min(span, row.size - start)
-  (power, totals, weight) = (row[start..][..size], @sums.totals()[start..][..size], @weight)
+  (power, other_power) = (row[start..][..size], other_row[start..][..size])
+  (weight, extra) = (gain * @weight, gain * drop * float_slack)
+  totals = @sums.totals()[start..][..size]
   if @large_rows_left == 0 {
-    return mask_of(size, k => F32(power[k]) * weight > F32(totals[k]))
+    return mask_of(size, k => F32(max(power[k], other_power[k])) * weight + extra > F32(totals[k]))
   }
 
   tops = @top_sums.totals()[start..][..size]
-  mask_of(size, k => F32(power[k]) * weight > max(F32(totals[k]), 65_536.0 * F32(tops[k])))
+  mask_of(size, k => {
+    F32(max(power[k], other_power[k])) * weight + extra
+      > max(F32(totals[k]), 65_536.0 * F32(tops[k]))
+  })
 }
 
 inline fn mask_of(size: Size, matches: fn(Size) -> Bool) -> u64 {
@@ -139,10 +156,10 @@ inline fn Sweep.slide_down(edit self, grid: Grid) {
   @distance += 1
   Window { outer, guard, .. } = @window
   rows = Rows {
-    entering: row_or(grid, @distance + outer.rows, @silence),
-    leaving: row_or(grid, @distance - outer.rows - 1, @silence),
-    entering_guard: row_or(grid, @distance + guard.rows, @silence),
-    leaving_guard: row_or(grid, @distance - guard.rows - 1, @silence),
+    entering: row_or(grid, @distance + outer.rows, @top_row, @silence),
+    leaving: row_or(grid, @distance - outer.rows - 1, @top_row, @silence),
+    entering_guard: row_or(grid, @distance + guard.rows, @top_row, @silence),
+    leaving_guard: row_or(grid, @distance - guard.rows - 1, @top_row, @silence),
   }
 
   // If neither a column nor the power that's added to it reaches 2^31, the column can't wrap. And
@@ -153,15 +170,15 @@ inline fn Sweep.slide_down(edit self, grid: Grid) {
     if @top_sums.slide_down(rows, 16) >= 1 << 14 { is_large = true }
     @large_rows_left -= 1
   } else if is_large {
-    @top_sums = Sums.of_top_halves(@window, grid, @distance, @silence)
+    @top_sums = Sums.of_top_halves(@window, grid, @distance, @top_row, @silence)
   }
 
   // Starting the top sums takes a pass for each of the window's rows, so they go on for as many.
   if is_large { @large_rows_left = 2 * outer.rows + 1 }
 }
 
-inline fn row_or(grid: Grid, distance: Int, silence: [u32]) -> [u32] {
-  if 0 <= distance < grid.distances { grid.row(distance) } else { silence }
+inline fn row_or(grid: Grid, distance: Int, top_row: Size, silence: [u32]) -> [u32] {
+  if top_row <= distance < grid.distances { grid.row(distance) } else { silence }
 }
 
 // The rows that the two boxes take in and let go, as they move down by one.
@@ -189,14 +206,17 @@ fn Sums.new(window: Window) -> Sums {
   }
 }
 
-simd fn Sums.of_top_halves(window: Window, grid: Grid, distance: Int, silence: [u32]) -> Sums {
+simd fn Sums.of_top_halves(
+  window: Window,
+  grid: Grid,
+  distance: Int,
+  top_row: Size,
+  silence: [u32],
+) -> Sums {
   simd512.enable()
   var sums = Sums.new(window)
-  for row in max(distance - window.outer.rows, 0)..min(
-    distance + window.outer.rows + 1,
-    grid.distances,
-  ) {
-    entering = grid.row(row)
+  for row in distance - window.outer.rows..=distance + window.outer.rows {
+    entering = row_or(grid, row, top_row, silence)
     entering_guard = if (row - distance).abs() <= window.guard.rows { entering } else { silence }
     _ = sums.slide_down(
       Rows { entering, leaving: silence, entering_guard, leaving_guard: silence },

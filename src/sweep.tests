@@ -2,18 +2,19 @@ import random
 import ../tests/plain
 import ../tests/samples
 import ./detector { Band }
+import ./grid { Cell }
 
 // Checks every margin against a plain sum, and that each cell with a positive one is flagged.
-fn check(detector: Detector, grid: Grid) {
+fn check(detector: Detector, grid: Grid, first_row: Size = 0) {
   window = Window.new(detector, grid)
-  var sweep = Sweep.new(detector, grid)
-  for distance in 0..grid.distances {
+  var sweep = Sweep.new(detector, grid, first_row)
+  for distance in first_row..grid.distances {
     sweep.next_row(grid)
     var expected = List<Int>(), flagged = List<Int>()
     for speed, power in grid.row(distance) {
       var margin = 0
-      window.each_run(distance * grid.speeds + speed, (start, end) => {
-        for other in grid.power[start..end] {
+      window.each_run(Cell { distance, speed }, (row, first, end) => {
+        for other in grid.row(row)[first..end] {
           margin += 100 * Int(power) - detector.threshold_percent * other
         }
       })
@@ -29,7 +30,8 @@ fn check(detector: Detector, grid: Grid) {
 
 test "margins are exact in scenes of any strength" (seed: u64) {
   var rng = random.new(seed)
-  check(samples.any_detector(edit rng), samples.any_scene(edit rng).0)
+  (grid, _) = samples.any_scene(edit rng)
+  check(samples.any_detector(edit rng), grid, first_row: rng.below(2) * rng.below(grid.distances))
 }
 
 test "margins are exact as sums start and stop wrapping" (seed: u64) {
