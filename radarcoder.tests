@@ -78,6 +78,29 @@ test "radar scenes are coded as the plain coder codes them" (seed: u64) {
   _ = same_as_plain(original, Settings { detector: samples.any_radar(edit rng), tolerance })
 }
 
+test "runs of any length, with leaps of any size, cross rows and bands" (seed: u64) {
+  var rng = random.new(seed), power = List<u32>()
+  speeds = [1 + rng.below(200), 64, 2048, 2100][rng.below(4)]
+  distances = 1 + (2000 + rng.below(2500)) / speeds
+  longest = 1 << rng.below(13)
+  while power.size < distances * speeds {
+    power.grow_by(rng.below(longest + 1), 0)
+    top = 1 << (1 + rng.below(32))
+    for _ in 0..rng.below(longest + 1) {
+      power.push(u32(rng.below(if rng.chance(0.05) { 1 << rng.below(33) } else { top })))
+    }
+  }
+
+  power.truncate(distances * speeds)
+  blind = Band { guard: 0, training: 0 }
+  settings = Settings {
+    detector: Detector { distance: blind, speed: blind, threshold_percent: 100 },
+    tolerance: Tolerance { error_permille: [1, 10, 41, 42, 50][rng.below(5)] },
+  }
+
+  _ = same_as_plain(Grid.new(distances, speeds, power), settings)
+}
+
 test "any settings keep the promises" (power: [u32; 12], detector: Detector, tolerance: Tolerance) {
   speeds = each(1, 3, 12)
   _ = checked(Grid.new(12 / speeds, speeds, power.list()), Settings { detector, tolerance })

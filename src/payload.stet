@@ -9,15 +9,12 @@
 // 3. The number of exact cells. For each, in order, how many cells lie between it and the one
 //    before, and how far its power is above its bucket's lowest, in as many plain bits as the
 //    bucket's highest would need.
-import cursor
-import cursor/low_bits { Reader, Writer }
+import cursor/low_bits { Writer }
 import ./grid { Extent, Grid }
-import ./rice { Model, fold, unfold }
-import ./rounding { Rounded }
-import ./scale { Bucket, Level, Scale }
-
-// The bits describe no grid of the given shape and scale.
-pub data Malformed {}
+import ./rice { Malformed, Model, Reader, fold, guess_from, unfold }
+import ./level_reader
+import ./rounding { Rounded, floor_power }
+import ./scale { Bucket, Level, LevelFinder, Scale }
 
 // Appends the payload to `output`. The cells in `exact` get their power from `original`.
 pub fn write(
@@ -43,30 +40,26 @@ pub fn write(
   writer.finish()
 }
 
-pub fn read(bytes: [u8], distances: Extent, speeds: Extent, scale: Scale) -> Grid fails Malformed {
-  var reader = low_bits.reader(bytes)
-  read_grid(edit reader, distances, speeds, scale) catch cursor.Error(_) { fail Malformed {} }
-}
+pub fn read(bytes: [u8], distances: Extent, speeds: Extent, take scale: Scale) -> Grid
+    fails Malformed {
+  var reader = Reader.new(bytes)
+  floors = read_floors(edit reader, distances, scale.tolerance.noise_ceiling)
+  var power = level_reader.read(edit reader, floors, speeds, scale)
 
-fn read_grid(edit reader: Reader, distances: Extent, speeds: Extent, scale: Scale) -> Grid {
-  floors = read_floors(edit reader, distances)
-  levels = read_levels(edit reader, distances * speeds, speeds, scale.buckets.size)
-  rounded = Rounded { distances, speeds, floors, levels }
-  var grid = rounded.expand(scale)
-
+  // A cell's rounded power is in the same bucket as its exact one.
+  finder = LevelFinder.new(scale)
   var counts = Model {}, gaps = Model {}, next = 0
   for _ in 0..counts.read(edit reader) {
     cell = next + gaps.read(edit reader)
-    level = rounded.levels.get(cell) else fail Malformed {}
-    bucket = scale.buckets[level]
-    power = reader.unsigned(offset_bits(bucket)) + bucket.low
-    if power > bucket.high { fail Malformed {} }
-    grid.power[cell] = u32(power)
+    bucket = finder.scale.buckets[finder.level_of(power.get(cell) else fail Malformed {})]
+    exact = reader.unsigned(offset_bits(bucket)) + bucket.low
+    if exact > bucket.high or reader.is_past_end() { fail Malformed {} }
+    power[cell] = u32(exact)
     next = cell + 1
   }
 
-  if reader.align() != 0 or reader.remaining() > 0 { fail Malformed {} }
-  grid
+  if not reader.is_at_end() { fail Malformed {} }
+  Grid { distances, speeds, power }
 }
 
 fn offset_bits(bucket: Bucket) -> Int { (bucket.high - bucket.low).bit_width() }
@@ -79,13 +72,15 @@ fn write_floors(edit writer: Writer, floors: [u8]) {
   }
 }
 
-fn read_floors(edit reader: Reader, distances: Extent) -> List<u8> {
-  var floors = List<u8>(), model = Model {}, previous = u8(0)
+// Returns the power of each row's background.
+fn read_floors(edit reader: Reader, distances: Extent, ceiling: u32) -> List<u32> {
+  var floors = List<u32>(), model = Model {}, previous = u8(0)
   for _ in 0..distances {
     previous = u8.of(unfold(model.read(edit reader), previous)) else fail Malformed {}
-    floors.push(previous)
+    floors.push(floor_power(previous, ceiling))
   }
 
+  if reader.is_past_end() { fail Malformed {} }
   floors
 }
 
@@ -106,37 +101,11 @@ fn write_levels(edit writer: Writer, levels: [Level], speeds: Extent) {
   }
 }
 
-fn read_levels(edit reader: Reader, count: Size, speeds: Extent, level_count: Size) -> List<Level> {
-  require level_count >= 1
-  claim if succeeds {
-    result.size == count and every level in result { level < level_count }
-  }
-
-  var background_runs = Model {}, echo_runs = Model {}, models = [Model {}; 17]
-  var levels = List.filled(count, Level(0)), at = 0
-  while at < count {
-    start = at + Int(at > 0) + background_runs.read(edit reader)
-    if start == count { break }
-
-    at = start + 1 + echo_runs.read(edit reader)
-    if at > count { fail Malformed {} }
-    for cell in start..at {
-      guess = guess_at(levels, cell, speeds)
-      code = models[guess.bit_width()].read(edit reader)
-      level = Level.of(1 + Int(unfold(code, guess))) else fail Malformed {}
-      if level >= level_count { fail Malformed {} }
-      levels[cell] = level
-    }
-  }
-
-  levels
-}
-
 // Guesses an echo's level less one, from the cell before it and the one a row above.
 inline fn guess_at(levels: [Level], cell: Size, speeds: Extent) -> u16 {
   require cell < levels.size
 
   before = if cell >= 1 { Int(levels[cell - 1]) } else { 0 }
   above = if cell >= speeds { Int(levels[cell - speeds]) } else { 0 }
-  u16(max((before + above) / 2 - 1, 0))
+  guess_from(before + above)
 }

@@ -3,8 +3,11 @@
 // A number is split into its low k bits and the quotient above them, where k follows the recent
 // mean. The code is as many 0 bits as the quotient, a 1 bit, and the low bits. If the quotient is
 // 12 or more, it's twelve 0 bits, 5 bits for the number's width less one, and the number itself.
-import cursor
-import cursor/low_bits { Reader, Writer }
+import hint
+import cursor/low_bits { Writer }
+
+// The bits describe no grid of the given shape and scale.
+pub data Malformed {}
 
 const escape = 12
 
@@ -28,21 +31,93 @@ pub inline fn Model.write(edit self, edit writer: Writer, number: u32) {
   @learn(number)
 }
 
-pub inline fn Model.read(edit self, edit reader: Reader) -> u32 fails cursor.Error {
-  k = @low_bits()
-  bits = reader.peek()
-  quotient = bits.trailing_zeros()
-  (number, size) = if quotient < escape {
-    ((quotient << k) | low(bits >> (quotient + 1), k), quotient + 1 + k)
+pub inline fn Model.read(edit self, edit reader: Reader) -> u32 fails Malformed {
+  number = u32.of(reader.code(@low_bits())) else fail Malformed {}
+  @learn(number)
+  number
+}
+
+inline fn Model.low_bits(self) -> Int { (@scaled_mean | 16).bit_width() - 5 }
+
+// Reads bits, and finds 0s after the last one. `buffer` was loaded from the bit `loaded_at`, and
+// given a 1 at its top, which shows how far it has been shifted since.
+pub type Reader { bytes: [u8], loaded_at: u64, buffer: u64 }
+
+const marker = u64(1) << 63
+
+// A load has at least 57 good bits, so a buffer under this has been shifted past them.
+const least_buffer = marker >> 57
+
+pub inline fn Reader.new(bytes: [u8]) -> Reader {
+  Reader { bytes, loaded_at: 0, buffer: bytes.load_le64_padded() | marker }
+}
+
+// This wraps only after 2^64 bits.
+inline fn Reader.position(self) -> u64 { @loaded_at +% u64(@buffer.leading_zeros()) }
+
+// Every read loads more bits when it has to. Doing so sooner spares it a mispredicted branch.
+pub inline fn Reader.refill(edit self) {
+  @loaded_at = @position()
+  at = Int(@loaded_at >> 3)
+  var word = u64(0)
+  if at + 8 <= @bytes.size {
+    word = @bytes.load_le64(at)
   } else {
-    width = low(bits >> escape, 5) + 1
-    (low(bits >> (escape + 5), width), escape + 5 + width)
+    hint.cold_path()
+    for i in at..@bytes.size { word |= u64(@bytes[i]) << (8 * (i - at)) }
   }
 
-  reader.skip(size)
-  result = u32.of(number) else fail cursor.Error { offset: reader.position / 8, kind: :too_large }
-  @learn(result)
-  result
+  @buffer = (word >> Int(@loaded_at & 7)) | marker
+}
+
+pub inline fn Reader.is_past_end(self) -> Bool { @position() > u64(8 * @bytes.size) }
+
+// Whether all that's left is the 0s that fill the last byte.
+pub fn Reader.is_at_end(edit self) -> Bool {
+  if @is_past_end() { return false }
+  padding = 8 * @bytes.size - Int(@position())
+  padding < 8 and @unsigned(padding) == 0
+}
+
+pub inline fn Reader.unsigned(edit self, count: Int) -> Int {
+  require 0 <= count <= 32
+
+  @refill()
+  @take_bits(count)
+}
+
+// Reads a number that has k low bits.
+pub inline fn Reader.code(edit self, k: Int) -> Int {
+  require 0 <= k <= 31
+
+  quotient = @buffer.trailing_zeros()
+  if quotient < escape {
+    rest = @buffer >> 1 >> quotient
+    if rest >> k >= least_buffer {
+      @buffer = rest
+      return (quotient << k) | @take_bits(k)
+    }
+  }
+
+  hint.cold_path()
+  @refill()
+  zeros = @buffer.trailing_zeros()
+  if zeros < escape {
+    @buffer >>= zeros + 1
+    return (zeros << k) | @take_bits(k)
+  }
+
+  @buffer >>= escape
+  width = @take_bits(5) + 1
+  @take_bits(width)
+}
+
+inline fn Reader.take_bits(edit self, count: Int) -> Int {
+  require 0 <= count <= 32
+
+  number = low(@buffer, count)
+  @buffer >>= count
+  number
 }
 
 inline fn low(bits: u64, count: Int) -> Int {
@@ -51,11 +126,12 @@ inline fn low(bits: u64, count: Int) -> Int {
   Int(bits & ((u64(1) << count) - 1))
 }
 
-inline fn Model.low_bits(self) -> Int { (@scaled_mean >> 5).bit_width() }
-
 inline fn Model.learn(edit self, number: u32) {
   @scaled_mean = @scaled_mean - (@scaled_mean >> 4) + number
 }
+
+// Guesses an echo's level less one, from the sum of the level before it and the one a row above.
+pub inline fn guess_from(sum: Int) -> u16 { u16(max(sum / 2 - 1, 0)) }
 
 // Numbers the values from 0 up by their distance from a guess: the guess, one less, one more and so
 // on. Once those below have run out, each value stands for itself.

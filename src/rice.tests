@@ -1,5 +1,3 @@
-import cursor/low_bits
-
 fn written(numbers: [u32]) -> List<u8> {
   var writer = Writer.new(), model = Model {}
   for number in numbers { model.write(edit writer, number) }
@@ -7,8 +5,10 @@ fn written(numbers: [u32]) -> List<u8> {
 }
 
 fn read_back(bytes: [u8], count: Size) -> List<u32> {
-  var reader = low_bits.reader(bytes), model = Model {}
-  List.filled_by(count, _ => model.read(edit reader))
+  var reader = Reader.new(bytes), model = Model {}
+  numbers = List.filled_by(count, _ => model.read(edit reader))
+  if not reader.is_at_end() { fail Malformed {} }
+  numbers
 }
 
 test "codes, worked by hand" {
@@ -29,10 +29,10 @@ test "the model follows the largest numbers, and comes back down" {
 }
 
 test "a code that's cut short or too large is refused" {
-  expect read_back(written([1 << 31])[..6], 1) fails cursor.Error { kind: :truncated, .. }
+  expect read_back(written([1 << 31])[..6], 1) fails Malformed {}
 
-  var reader = low_bits.reader([0, 4, 0, 0, 0, 0]), model = Model { scaled_mean: (1 << 36) - 1 }
-  expect model.read(edit reader) fails cursor.Error { kind: :too_large, .. }
+  var reader = Reader.new([0, 4, 0, 0, 0, 0]), model = Model { scaled_mean: (1 << 36) - 1 }
+  expect model.read(edit reader) fails Malformed {}
 }
 
 test "values near the guess get the smallest codes" {
