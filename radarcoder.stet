@@ -9,8 +9,9 @@ import system
 import ./src/detector
 import ./src/format
 import ./src/grid
+import ./src/payload
 import ./src/repair
-import ./src/rounding
+import ./src/rounding { Rounded }
 import ./src/scale { LevelFinder, Scale }
 
 pub type Grid = grid.Grid
@@ -87,16 +88,15 @@ pub fn decode(bytes: [u8], max_cells: Size = system.default_decode_limit) -> Sna
 }
 
 fn compress(original: Grid, detector: Detector, tolerance: Tolerance, effort: u16) -> Encoded {
-  claim result.bytes.size <= 27 + 4 * original.power.size
+  tested claim result.bytes.size <= 27 + 4 * original.power.size
   tested claim keeps_promises(original, detector, tolerance, result.bytes)
 
   finder = LevelFinder.new(Scale.new(tolerance))
-  rounded = rounding.round(original, finder)
-  floors = rounded.floors.map(floor => rounding.floor_power(floor, tolerance.noise_ceiling))
-  repairs =
-    repair.repair(original, rounded.expand(finder.scale), floors, detector, tolerance, effort)
+  (draft, rounded) = payload.begin(format.header(original, detector, tolerance), original, finder)
+  Rounded { grid: approximate, floors } = take rounded
+  repairs = repair.repair(original, approximate, floors, detector, tolerance, effort)
   Encoded {
-    bytes: format.write(original, detector, finder.scale, rounded, repairs.cells),
+    bytes: format.seal(draft.finish(original.power, finder, repairs.cells), original),
     repaired_cells: repairs.cells.size,
     fell_back: repairs.fell_back,
   }

@@ -15,7 +15,6 @@ import crc
 import ./detector { Band, Depth, Detector, Threshold }
 import ./grid { Cell, Extent, Grid }
 import ./payload
-import ./rounding { Rounded }
 import ./scale { Permille, Scale, Tolerance }
 
 const magic = "PRS"
@@ -51,32 +50,23 @@ DecodeError is Shown {
   }
 }
 
-// The cells in `exact` get their power from `original`. They all do if that takes no more room.
-pub fn write(
-  original: Grid,
-  detector: Detector,
-  scale: Scale,
-  rounded: Rounded,
-  exact: [Size],
-) -> List<u8> {
-  var bytes = payload.write(
-    header(original, detector, scale.tolerance),
-    rounded,
-    scale,
-    exact,
-    original.power,
-  )
+// Ends a snapshot that has its header and payload. The original's cells replace the payload if
+// that takes no more room.
+pub fn seal(take bytes: List<u8>, original: Grid) -> List<u8> {
+  require bytes.size >= header_size
+
   if bytes.size - header_size >= 4 * original.power.size {
     bytes.truncate(header_size)
     bytes[flags_offset] |= raw_flag
-    for power in original.power { bytes.put_le32(power) }
+    bytes.put_le32s(original.power, power => power)
   }
 
   bytes.put_le32(crc.crc32(0, bytes))
+  bytes.shrink_to_fit()
   bytes
 }
 
-fn header(grid: Grid, detector: Detector, tolerance: Tolerance) -> List<u8> {
+pub fn header(grid: Grid, detector: Detector, tolerance: Tolerance) -> List<u8> {
   var bytes = copy magic.bytes
   bytes.push(version)
   bytes.put_le16(u16(grid.distances))

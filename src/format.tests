@@ -1,4 +1,3 @@
-import ./rounding
 import ./scale { LevelFinder }
 
 const settings = Detector {
@@ -12,7 +11,8 @@ const tolerance = Tolerance { error_permille: 100, noise_ceiling: 255 }
 fn written(power: List<u32>, exact: [Size]) -> List<u8> {
   grid = Grid.new(1, power.size, power)
   finder = LevelFinder.new(Scale.new(tolerance))
-  write(grid, settings, finder.scale, rounding.round(grid, finder), exact)
+  (draft, _) = payload.begin(header(grid, settings, tolerance), grid, finder)
+  seal(draft.finish(power, finder, exact), grid)
 }
 
 fn sample() -> List<u8> { written([2, 318, 3, 4], [1]) }

@@ -5,33 +5,37 @@
 // 2. The cells, in order and ignoring the ends of rows, as runs of background and runs of echoes in
 //    turn. A run is its length less one, except that the first is background and may be empty, so
 //    it's just its length. A run of echoes is followed by each one's level less one, folded around
-//    `guess_at`. There's a model for each bit width of that guess.
+//    `guess_from`. There's a model for each bit width of that guess.
 // 3. The number of exact cells. For each, in order, how many cells lie between it and the one
 //    before, and how far its power is above its bucket's lowest, in as many plain bits as the
 //    bucket's highest would need.
-import cursor/low_bits { Writer }
 import ./grid { Extent, Grid }
-import ./rice { Malformed, Model, Reader, fold, guess_from, unfold }
 import ./level_reader
+import ./level_writer { LevelWriter }
+import ./rice { Malformed, Model, Reader, Writer, fold, unfold }
 import ./rounding { Rounded, floor_power }
-import ./scale { Bucket, Level, LevelFinder, Scale }
+import ./scale { Bucket, LevelFinder, Scale }
 
-// Appends the payload to `output`. The cells in `exact` get their power from `original`.
-pub fn write(
-  take output: List<u8>,
-  rounded: Rounded,
-  scale: Scale,
-  exact: [Size],
-  original: [u32],
-) -> List<u8> {
-  var writer = Writer.append_to(output)
-  write_floors(edit writer, rounded.floors)
-  write_levels(edit writer, rounded.levels, rounded.speeds)
+// A payload that has its floors and levels, and lacks its exact cells.
+pub type Draft { writer: Writer }
 
-  var counts = Model {}, gaps = Model {}, next = 0
+// Rounds a grid, and begins its payload after `output`.
+pub fn begin(take output: List<u8>, original: Grid, finder: LevelFinder) -> (Draft, Rounded) {
+  ceiling = finder.scale.tolerance.noise_ceiling
+  var writer = Writer.append_to(output), levels = LevelWriter.new(original, ceiling)
+  floors = rounding.floors_of(original, ceiling)
+  write_floors(edit writer, floors)
+  rounded = rounding.round(original, floors, finder, band => levels.write(edit writer, band))
+  levels.finish(edit writer)
+  (Draft { writer }, rounded)
+}
+
+// The cells in `exact` get their power from `original`.
+pub fn Draft.finish(take self, original: [u32], finder: LevelFinder, exact: [Size]) -> List<u8> {
+  var writer = take @writer, counts = Model {}, gaps = Model {}, next = 0
   counts.write(edit writer, u32(exact.size))
   for cell in exact {
-    bucket = scale.buckets[rounded.levels[cell]]
+    bucket = finder.scale.buckets[finder.level_of(original[cell])]
     gaps.write(edit writer, u32(cell - next))
     writer.put(original[cell] - bucket.low, offset_bits(bucket))
     next = cell + 1
@@ -82,30 +86,4 @@ fn read_floors(edit reader: Reader, distances: Extent, ceiling: u32) -> List<u32
 
   if reader.is_past_end() { fail Malformed {} }
   floors
-}
-
-fn write_levels(edit writer: Writer, levels: [Level], speeds: Extent) {
-  var background_runs = Model {}, echo_runs = Model {}, models = [Model {}; 17]
-  var at = 0
-  while at < levels.size {
-    start = at + (levels[at..].find_where(level => level != 0) else levels.size - at)
-    background_runs.write(edit writer, u32(start - at - Int(at > 0)))
-    if start == levels.size { break }
-
-    at = start + levels[start..].find_unit_or_end(0)
-    echo_runs.write(edit writer, u32(at - start - 1))
-    for cell in start..at {
-      guess = guess_at(levels, cell, speeds)
-      models[guess.bit_width()].write(edit writer, fold(levels[cell] - 1, guess))
-    }
-  }
-}
-
-// Guesses an echo's level less one, from the cell before it and the one a row above.
-inline fn guess_at(levels: [Level], cell: Size, speeds: Extent) -> u16 {
-  require cell < levels.size
-
-  before = if cell >= 1 { Int(levels[cell - 1]) } else { 0 }
-  above = if cell >= speeds { Int(levels[cell - speeds]) } else { 0 }
-  guess_from(before + above)
 }

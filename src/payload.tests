@@ -1,15 +1,19 @@
 import random
 import ../tests/plain_coder
 import ../tests/samples
-import ./rounding
-import ./scale { LevelFinder, Tolerance }
+import ./scale { Tolerance }
 
 // Its buckets begin 0 to 255, 256 to 312, and 313 to 382.
 const tenth = Scale.new(Tolerance { error_permille: 100, noise_ceiling: 255 })
 
+fn write(grid: Grid, finder: LevelFinder, exact: [Size]) -> List<u8> {
+  (draft, _) = begin([], grid, finder)
+  draft.finish(grid.power, finder, exact)
+}
+
 // Packs 0s and 1s into bytes, first bit lowest.
 fn from_bits(fields: [Str]) -> List<u8> {
-  var writer = Writer.new()
+  var writer = Writer.append_to([])
   for field in fields {
     for digit in field.bytes { writer.put(Int(digit == '1'), 1) }
   }
@@ -29,8 +33,7 @@ fn one_row(
 test "a payload, worked by hand" {
   // The floor is 3. The runs are 1 of background, 1 echo at level 2, and 2 of background, whose
   // model is by then down to one low bit. Cell 1 is exact, at 5 over its bucket's lowest.
-  rounded = Rounded { distances: 1, speeds: 4, floors: [3], levels: [0, 2, 0, 0] }
-  expect write([], rounded, tenth, [1], [3, 318, 3, 3]) == one_row()
+  expect write(Grid.new(1, 4, [3, 318, 3, 3]), LevelFinder.new(tenth), [1]) == one_row()
   expect read(one_row(), 1, 4, tenth).power == [3, 318, 3, 3]
 }
 
@@ -57,13 +60,12 @@ test "reading undoes writing" (seed: u64) {
   for _ in 0..10 {
     grid = samples.any_grid(edit rng)
     finder = LevelFinder.new(Scale.new(samples.any_tolerance(edit rng, grid)))
-    rounded = rounding.round(grid, finder)
     share = rng.float()
     exact = List<Size>.filled_by(grid.power.size, cell => cell).filter(_ => rng.chance(share))
 
-    var expected = rounded.expand(finder.scale)
+    var expected = begin([], grid, finder).1.grid
     for cell in exact { expected.power[cell] = grid.power[cell] }
-    payload = write([], rounded, finder.scale, exact, grid.power)
+    payload = write(grid, finder, exact)
     expect read(payload, grid.distances, grid.speeds, finder.scale) == expected
   }
 }
@@ -73,7 +75,7 @@ test "a damaged payload is read or refused as the plain coder would" (seed: u64)
   grid = if rng.chance(0.2) { samples.any_scene(edit rng).0 } else { samples.any_grid(edit rng) }
   tolerance = samples.any_tolerance(edit rng, grid)
   finder = LevelFinder.new(Scale.new(tolerance))
-  payload = write([], rounding.round(grid, finder), finder.scale, [0], grid.power)
+  payload = write(grid, finder, [0])
   for _ in 0..5 {
     var bytes = copy payload
     bytes[rng.below(bytes.size)] ^= u8(1) << rng.below(8)

@@ -14,7 +14,8 @@ import cpu/simd512
 import ./detector { Detector, Window }
 import ./grid { Cell, Grid }
 import ./scale { Tolerance }
-import ./sweep { Sweep, span }
+import ./scan { span }
+import ./sweep { Sweep }
 
 // How many times over the repairs may cover the grid, where each repair covers one window. This
 // keeps the time in proportion to the grid's size, whatever is in it.

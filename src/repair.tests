@@ -28,6 +28,11 @@ fn repair_row(
   )
 }
 
+fn rounded_by(finder: LevelFinder, grid: Grid) -> Grid {
+  floors = rounding.floors_of(grid, finder.scale.tolerance.noise_ceiling)
+  rounding.round(grid, floors, finder, _ => {}).grid
+}
+
 test "nothing is restored if the same cells are flagged" {
   expect repair_row([10, 50, 10, 10], [11, 45, 9, 12], effort: 0)
     == Repairs { cells: [], fell_back: false }
@@ -73,7 +78,7 @@ test "after repairs, the plain detector flags the same cells" (seed: u64) {
     grid = samples.any_grid(edit rng)
     detector = samples.any_detector(edit rng)
     finder = LevelFinder.new(Scale.new(samples.any_tolerance(edit rng, grid)))
-    var rounded = rounding.round(grid, finder).expand(finder.scale)
+    var rounded = rounded_by(finder, grid)
     floors = List.filled(grid.distances, rounded.power[0])
     repairs = repair(grid, rounded, floors, detector, finder.scale.tolerance, effort)
     expect repairs.cells.is_sorted()
@@ -93,7 +98,7 @@ test "the hints on which cells to watch don't change the repairs" (seed: u64) {
   detector = samples.any_radar(edit rng)
   tolerance = Tolerance { error_permille: 50, noise_ceiling: u32(4 * noise) }
   finder = LevelFinder.new(Scale.new(tolerance))
-  rounded = rounding.round(grid, finder).expand(finder.scale)
+  rounded = rounded_by(finder, grid)
 
   // With these floors every cell is watched, and with those below, room soon runs out.
   highest = List.filled(grid.distances, u32.max_value())

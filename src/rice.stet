@@ -4,12 +4,12 @@
 // mean. The code is as many 0 bits as the quotient, a 1 bit, and the low bits. If the quotient is
 // 12 or more, it's twelve 0 bits, 5 bits for the number's width less one, and the number itself.
 import hint
-import cursor/low_bits { Writer }
+import cursor/low_bits
 
 // The bits describe no grid of the given shape and scale.
 pub data Malformed {}
 
-const escape = 12
+pub const escape = 12
 
 // Sixteen times a moving mean, in which each new number counts for a sixteenth.
 type ScaledMean = Int where 0 <= it < 1 << 36
@@ -18,16 +18,7 @@ type ScaledMean = Int where 0 <= it < 1 << 36
 pub data Model { scaled_mean: ScaledMean = 64 }
 
 pub inline fn Model.write(edit self, edit writer: Writer, number: u32) {
-  k = @low_bits()
-  quotient = Int(number) >> k
-  if quotient < escape {
-    writer.put(1 << quotient, quotient + 1)
-    writer.put(number, k)
-  } else {
-    writer.put((number.bit_width() - 1) << escape, escape + 5)
-    writer.put(number, number.bit_width())
-  }
-
+  writer.put_each(1, _ => code_of(number, @low_bits()))
   @learn(number)
 }
 
@@ -38,6 +29,52 @@ pub inline fn Model.read(edit self, edit reader: Reader) -> u32 fails Malformed 
 }
 
 inline fn Model.low_bits(self) -> Int { (@scaled_mean | 16).bit_width() - 5 }
+
+// Returns a number's code with k low bits, and the code's width.
+pub inline fn code_of(number: u32, k: Int) -> (u64, Int) {
+  require 0 <= k <= 31
+
+  quotient = Int(number) >> k
+  if quotient < escape {
+    return (u64(2 * low(number, k) + 1) << quotient, quotient + 1 + k)
+  }
+
+  width = number.bit_width()
+  (u64((Int(number) << 5) | (width - 1)) << escape, escape + 5 + width)
+}
+
+// Appends bits to a list. Its first `at` bytes are done, and `count` more bits wait in `word`.
+pub type Writer { out: List<u8>, at: Size, word: u64 = 0, count: Int = 0 } where 0 <= count < 8
+
+pub fn Writer.append_to(take out: List<u8>) -> Writer { Writer { at: out.size, out } }
+
+// Writes `count` fields of up to 56 bits, which `field` returns with their widths.
+pub inline fn Writer.put_each(edit self, count: Size, field: fn(Size) -> (u64, Int)) {
+  @out.grow_to(@at + 7 * count + 8, 0)
+  edit out = @out[..]
+  var at: Int = @at, word = @word, waiting: Int = @count
+  for index in 0..count {
+    (bits, width) = field(index)
+    word |= bits <<% waiting
+    waiting += width
+    low_bits.flush_bytes(edit out, edit at, edit word, edit waiting)
+  }
+
+  (@at, @word, @count) = (at, word, waiting)
+}
+
+pub fn Writer.put(edit self, bits: Int, width: Int) {
+  require 0 <= width <= 56, 0 <= bits < 1 << width
+
+  @put_each(1, _ => (u64(bits), width))
+}
+
+// Fills the last byte with 0s, and returns the list.
+pub fn Writer.finish(take self) -> List<u8> {
+  var out = take @out
+  out.truncate(@at + Int(@count > 0))
+  out
+}
 
 // Reads bits, and finds 0s after the last one. `buffer` was loaded from the bit `loaded_at`, and
 // given a 1 at its top, which shows how far it has been shifted since.

@@ -1,5 +1,5 @@
 fn written(numbers: [u32]) -> List<u8> {
-  var writer = Writer.new(), model = Model {}
+  var writer = Writer.append_to([]), model = Model {}
   for number in numbers { model.write(edit writer, number) }
   writer.finish()
 }

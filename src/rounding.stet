@@ -1,41 +1,48 @@
 // Rounds a grid to the levels of a scale, and flattens its background.
-import ./grid { Extent, Grid }
-import ./scale { Level, LevelFinder, Scale }
+import cpu/simd
+import cpu/simd512
+import ./grid { Grid }
+import ./scale { Level, LevelFinder, exact_key_limit, key_of }
 import ./scan
+
+const lanes = 16
+
+// Rows are rounded in bands of about this many cells, which stay in the fastest cache.
+const band_cells = 2048
+
+// The powers that a grid's levels stand for, and the power of each row's background.
+pub data Rounded { grid: Grid, floors: List<u32> }
 
 // A row's background is replaced by one power, its floor. That's the background's mean, so that the
 // detector's sums hardly move, and is stored in 255ths of the noise ceiling.
-pub data Rounded { distances: Extent, speeds: Extent, floors: List<u8>, levels: List<Level> }
-  where floors.size == distances and levels.size == distances * speeds
-
-pub simd fn round(grid: Grid, finder: LevelFinder) -> Rounded {
-  claim every level in result.levels { level < finder.scale.buckets.size }
-
-  (power, ceiling) = (grid.power[..], finder.scale.tolerance.noise_ceiling)
-  var floors = List.filled(grid.distances, u8(0)), levels = List.filled(power.size, Level(0))
-  for distance in 0..grid.distances { floors[distance] = floor_of(grid.row(distance), ceiling) }
-
-  // Most cells are background, which is level 0 already.
-  scan.each_where(
-    power.size,
-    cell => power[cell] > ceiling,
-    cell => { levels[cell] = finder.level_of(power[cell]) },
-  )
-
-  Rounded { distances: grid.distances, speeds: grid.speeds, floors, levels }
+pub simd fn floors_of(grid: Grid, ceiling: u32) -> List<u8> {
+  simd512.enable()
+  if ceiling == 0 { return List.filled(grid.distances, u8(0)) }
+  List.filled_by(grid.distances, distance => floor_of(grid.row(distance), ceiling))
 }
 
 inline fn floor_of(row: [u32], ceiling: u32) -> u8 {
   require row.size <= 65_535
 
-  var count = 0, total = 0
-  for power in row {
-    count += Int(power <= ceiling)
-    total += if power <= ceiling { Int(power) } else { 0 }
+  var count = u32(0), total = 0
+  if row.size * ceiling <= u32.max_value() {
+    // These can't wrap, and a vector holds twice as many of them.
+    var narrow_total = u32(0)
+    for power in row {
+      count +%= u32(power <= ceiling)
+      narrow_total +%= if power <= ceiling { power } else { 0 }
+    }
+
+    total = narrow_total
+  } else {
+    for power in row {
+      count +%= u32(power <= ceiling)
+      total += if power <= ceiling { Int(power) } else { 0 }
+    }
   }
 
   if total == 0 { return 0 }
-  full = count * ceiling
+  full = Int(count) * ceiling
   u8((255 * total + full / 2) / full)
 }
 
@@ -43,26 +50,100 @@ pub inline fn floor_power(floor: u8, ceiling: u32) -> u32 {
   u32((Int(ceiling) * floor + 127) / 255)
 }
 
-// Returns the powers that the levels stand for.
-pub simd fn Rounded.expand(self, scale: Scale) -> Grid {
-  proved require every level in @levels { level < scale.buckets.size }
-  claim never panics
-  claim result.distances == @distances and result.speeds == @speeds
+// Calls use_levels for each band in turn, with its levels after those of the row above it.
+pub inline fn round(
+  grid: Grid,
+  floors: [u8],
+  finder: LevelFinder,
+  use_levels: fn([Level]),
+) -> Rounded {
+  require floors.size == grid.distances
 
-  var power = List<u32>()
-  power.reserve(@levels.size)
-  for distance, floor in @floors {
-    invariant power.size == distance * @speeds
+  Grid { distances, speeds, .. } = grid
+  ceiling = finder.scale.tolerance.noise_ceiling
+  floor_powers = floors.map(floor => floor_power(floor, ceiling))
+  values = finder.scale.buckets.map(bucket => bucket.value)
+  var power = List<u32>(), levels = List.filled(speeds, Level(0))
+  var echoes = grid.row(0).count(cell => cell > ceiling) * band_cells.ceil_div(speeds)
+  power.reserve_exact(grid.power.size)
+  for band in floor_powers.chunks(band_cells.ceil_div(speeds)) {
+    start = power.size
+    for floor in band { power.grow_by(speeds, floor) }
+    size = power.size - start
+    levels.grow_by(size, 0)
 
-    power.grow_by(@speeds, floor_power(floor, scale.tolerance.noise_ceiling))
+    // A band is likely to have about as many echoes as the one before.
+    exact = grid.power[start..start + size]
+    echoes = if 4 * echoes > size {
+      round_all(exact, finder, values, edit levels[speeds..], edit power[start..])
+    } else {
+      round_echoes(exact, finder, ceiling, edit levels[speeds..], edit power[start..])
+    }
+
+    use_levels(levels)
+    levels.remove_range(0, size)
   }
 
-  levels = @levels[..]
-  scan.each_where(
-    levels.size,
-    cell => levels[cell] != 0,
-    cell => { power[cell] = scale.buckets[levels[cell]].value },
-  )
+  Rounded { grid: Grid { distances, speeds, power }, floors: floor_powers }
+}
 
-  Grid { distances: @distances, speeds: @speeds, power }
+// Writes the level and the rounded power of each echo, and returns how many there are.
+simd fn round_echoes(
+  power: [u32],
+  finder: LevelFinder,
+  limit: u32,
+  edit levels: [Level],
+  edit rounded: [u32],
+) -> Int {
+  require levels.size == power.size, rounded.size == power.size
+
+  simd512.enable()
+  var echoes = 0
+  scan.each_over(power, limit, cell => {
+    level = finder.level_of(power[cell])
+    (levels[cell], rounded[cell]) = (level, finder.scale.buckets[level].value)
+    echoes +%= 1
+  })
+
+  echoes
+}
+
+// Does the same by looking up every cell, which is faster if many are echoes.
+simd fn round_all(
+  power: [u32],
+  finder: LevelFinder,
+  values: [u32],
+  edit levels: [Level],
+  edit rounded: [u32],
+) -> Int {
+  require levels.size == power.size, rounded.size == power.size
+
+  simd512.enable()
+  simd.enable_gathers()
+  (slots, shift, ceiling) = (finder.slots[..], finder.shift, finder.scale.tolerance.noise_ceiling)
+  var highest = [u32(0); lanes], echoes = [u32(0); lanes], at: Size = 0
+  while at + lanes <= power.size {
+    var keys = [u32(0); lanes], found = [u32(0); lanes], value = [u32(0); lanes]
+    for k in 0..lanes { highest[k] = max(highest[k], power[at + k]) }
+    for k in 0..lanes { keys[k] = key_of(power[at + k]) }
+    for k in 0..lanes { found[k] = (slots[keys[k] >> shift] +% keys[k]) >> shift }
+    for k in 0..lanes { value[k] = values[found[k]] }
+    for k in 0..lanes { echoes[k] +%= u32(power[at + k] > ceiling) }
+    for k in 0..lanes {
+      levels[at + k] = if power[at + k] > ceiling { u16.wrap(found[k]) } else { 0 }
+    }
+
+    for k in 0..lanes {
+      rounded[at + k] = if power[at + k] > ceiling { value[k] } else { rounded[at + k] }
+    }
+
+    at += lanes
+  }
+
+  if highest.any(top => top > exact_key_limit) {
+    _ = round_echoes(power, finder, max(ceiling, exact_key_limit), edit levels, edit rounded)
+  }
+
+  echoes.sum(count => Int(count))
+    + round_echoes(power[at..], finder, ceiling, edit levels[at..], edit rounded[at..])
 }

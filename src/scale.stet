@@ -3,6 +3,7 @@
 // Each level stands for a bucket of powers. Level 0 is the background, from 0 to the noise ceiling.
 // Each bucket after that is as wide as the error allows, so their widths grow by a constant ratio,
 // and no scale with that error has fewer levels.
+import hint
 
 const max_power = 0xffff_ffff
 
@@ -73,29 +74,47 @@ fn widest_bucket(low: u32, error: Permille) -> Bucket {
   Bucket { low, value: u32(value), high: u32(high) }
 }
 
-// Finds a power's level in constant time. Powers that have the same width and leading bits share a
-// slot, which holds the level of the lowest of them.
-pub type LevelFinder { pub readonly scale: Scale, precision: Precision, slots: List<Level> }
-  claim @scale.buckets.size <= 1 << 16
-  claim @slots.size > slot_of(max_power, @precision)
-  // A slot's level is never past that of any power in the slot.
-  claim every slot, level in @slots {
-    level < @scale.buckets.size
-      and (level == 0 or slot_of(@scale.buckets[level - 1].high, @precision) < slot)
-  }
+// Finds a power's level in constant time.
+//
+// A power's *key* is its bits as a float, which rise with it. Keys that have the same leading bits
+// share a slot, and no slot holds the start of two buckets. Adding a slot's entry to a key leaves a
+// level in those leading bits, with a carry into them if the key has reached that start.
+pub type LevelFinder {
+  pub readonly scale: Scale,
+  pub readonly shift: Shift,
+  pub readonly slots: List<u32>,
+}
 
-// How many bits after the leading one choose a slot.
-type Precision = Int where 0 <= it <= 9
+// How many of a key's bits don't choose its slot.
+pub type Shift = Int where 14 <= it <= 23
+
+// Up to here each power has its own key, and so the slots alone give its level.
+pub const exact_key_limit = (1 << 24) - 1
+
+// Silence counts as a half, so that the keys start from 0.
+pub inline fn key_of(power: u32) -> u32 {
+  max(F32(power).bits(), F32(0.5).bits()) - F32(0.5).bits()
+}
 
 pub fn LevelFinder.new(take scale: Scale) -> LevelFinder {
-  // This makes a slot about as narrow as a bucket, so few slots reach into a third one.
-  precision = (500 / scale.tolerance.error_permille).bit_width()
-  var slots = List<Level>()
-  for level, bucket in scale.buckets {
-    slots.grow_to(slot_of(bucket.high, precision) + 1, u16(level))
+  // This makes a slot narrower than a bucket.
+  shift = 23 - (500 / scale.tolerance.error_permille).bit_width()
+  width = u32(1) << shift
+  var slots = List.filled(Int(key_of(max_power) >> shift) + 1, u32(0))
+  for bucket in scale.buckets[1..] {
+    key = key_of(bucket.low)
+    if edit slots.get(key >> shift) is some(carry) { carry = width - (key & (width - 1)) }
   }
 
-  LevelFinder { scale, precision, slots }
+  // An entry is added modulo 2^32, and takes away its own slot's number.
+  var base = u32(0)
+  for edit slot in slots {
+    carry = slot
+    slot = base +% carry
+    base -%= if carry == 0 { width } else { 0 }
+  }
+
+  LevelFinder { scale, shift, slots }
 }
 
 pub inline fn LevelFinder.level_of(self, power: u32) -> Level {
@@ -103,26 +122,27 @@ pub inline fn LevelFinder.level_of(self, power: u32) -> Level {
   claim result < @scale.buckets.size
   claim @scale.buckets[result].low <= power <= @scale.buckets[result].high
 
-  proof slots_are_in_order(power, max_power, @precision)
-  var level = Int(@slots[slot_of(power, @precision)])
-  prove if level > 0 { @scale.buckets[level - 1].high < power } by {
-    slots_are_in_order(power, @scale.buckets[level - 1].high, @precision)
+  // The slots only propose a level, and the buckets decide.
+  (key, buckets) = (key_of(power), @scale.buckets[..])
+  if @slots.get(key >> @shift) is some(slot) {
+    level = Int((slot +% key) >> @shift)
+    if level < buckets.size and buckets[level].low <= power <= buckets[level].high {
+      return u16(level)
+    }
   }
 
-  // The first step is as likely as not, so it's taken without a branch.
-  level += Int(power > @scale.buckets[level].high)
-  while power > @scale.buckets[level].high { level += 1 }
-  u16(level)
+  hint.cold_path()
+  @scale.search(power)
 }
 
-inline fn slot_of(power: u32, precision: Precision) -> Size {
-  dropped = max(power.bit_width() - precision - 1, 0)
-  (dropped << precision) + Int(power >> dropped)
-}
+fn Scale.search(self, power: u32) -> Level {
+  var low = 0, high = @buckets.size - 1
+  while low < high {
+    middle = (low + high) / 2
+    if power > @buckets[middle].high { low = middle + 1 } else { high = middle }
+  }
 
-proof fn slots_are_in_order(a: u32, b: u32, precision: Precision) {
-  // With the precision fixed, each shift depends on the power's width alone.
-  claim if a <= b { slot_of(a, precision) <= slot_of(b, precision) } by { cases precision }
+  u16(low)
 }
 
 // Rounding any power that isn't background keeps it within the stated error.

@@ -34,3 +34,18 @@ test "both ends of each bucket are found, and are within the error" (tolerance: 
     }
   }
 }
+
+test "the slots alone give the level of any power whose key is exact" {
+  set_time_limit(120s)
+  for error_permille in 1..=999 {
+    noise_ceiling = [u32(0), 2, 1000][error_permille % 3]
+    LevelFinder { scale, shift, slots } =
+      LevelFinder.new(Scale.new(Tolerance { error_permille, noise_ceiling }))
+    for level, bucket in scale.buckets {
+      for power in [bucket.low, bucket.high] {
+        key = key_of(power)
+        if power <= exact_key_limit { expect (slots[key >> shift] +% key) >> shift == level }
+      }
+    }
+  }
+}

@@ -1,7 +1,8 @@
-test "it visits each match once, in order, at any size" (pattern: [Bool; 70]) {
-  for size in 0..=70 {
+test "it visits each match once, in order, at any size" (pattern: [Bool; 140]) {
+  power = pattern.map(matches => 7 + u32(matches))
+  for size in 0..=140 {
     var visited = List<Int>()
-    each_where(size, index => pattern[index], index => visited.push(index))
+    each_over(power[..size], 7, index => visited.push(index))
     expect visited == List.filled_by(size, index => index).filter(index => pattern[index])
   }
 }

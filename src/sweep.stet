@@ -4,15 +4,12 @@
 // The sums are kept modulo 2^32, so that a vector holds 16 of them. Near a power so large that they
 // may have wrapped, a second set of sums, of each power's top half, says how often they did. Floats
 // then rule out nearly every cell, and those that are left get an exact margin.
-import masks
 import cpu/simd512
 import ./detector { Detector, Rectangle, Threshold, Window }
 import ./grid { Grid }
+import ./scan { each_bit, mask_of, span }
 
 const lanes = 16
-
-// `suspects` answers for this many cells at once.
-pub const span = 64
 
 // This is more than all the rounding in a test by floats, which is 2^-24 for each step.
 const float_slack: F32 = 1.000002
@@ -64,12 +61,9 @@ pub simd fn Sweep.next_row(edit self, grid: Grid) {
 // Calls visit with each speed in the row that's flagged, in order.
 pub inline fn Sweep.each_flagged(self, row: [u32], visit: fn(Size)) {
   for start in 0..row.size by span {
-    var mask = @suspects(row, row, start, 1.0, 0.0)
-    while mask != 0 {
-      speed = start + masks.first_set_bit(mask)
-      if @margin(speed, row[speed]) > 0 { visit(speed) }
-      mask = masks.clear_first_set_bit(mask)
-    }
+    each_bit(@suspects(row, row, start, 1.0, 0.0), k => {
+      if @margin(start + k, row[start + k]) > 0 { visit(start + k) }
+    })
   }
 }
 
@@ -97,27 +91,6 @@ pub inline fn Sweep.suspects(
     F32(max(power[k], other_power[k])) * weight + extra
       > max(F32(totals[k]), 65_536.0 * F32(tops[k]))
   })
-}
-
-inline fn mask_of(size: Size, matches: fn(Size) -> Bool) -> u64 {
-  require size <= span
-
-  var mask = u64(0), at: Size = 0
-  if size == span {
-    for part in 0..span / lanes {
-      mask |= u64(masks.bitmask_x16(k => matches(part * lanes + k))) << (part * lanes)
-    }
-
-    return mask
-  }
-
-  while at + lanes <= size {
-    mask |= u64(masks.bitmask_x16(k => matches(at + k))) << at
-    at += lanes
-  }
-
-  for k in at..size { mask |= u64(matches(k)) << k }
-  mask
 }
 
 // The margin that a cell in this row has with the given power.
