@@ -37,7 +37,7 @@ pub simd fn Detector.detect(self, grid: Grid) -> List<Cell> {
   var cells = List<Cell>(), sweep = Sweep.new(self, grid)
   for distance in 0..grid.distances {
     sweep.next_row(grid)
-    sweep.each_flagged(grid.row(distance), speed => cells.push(Cell { distance, speed }))
+    sweep.each_flagged(grid, speed => cells.push(Cell { distance, speed }))
   }
 
   cells
@@ -60,12 +60,32 @@ pub fn Window.new(detector: Detector, grid: Grid) -> Window {
 pub fn Window.area(self) -> Int {
   claim result >= 1
 
-  min(2 * @outer.rows + 1, @distances) * min(@outer.left + 1 + @outer.right, @speeds)
+  min(2 * @outer.rows + 1, @distances) * min(@outer.width(), @speeds)
 }
 
-pub fn Window.neighbor_count(self, cell: Cell) -> Int {
+// No cell in this row has more neighbors.
+pub inline fn Window.most_neighbors(self, distance: Size) -> Int {
+  height = @outer.height_at(distance, @distances)
+  guard_height = @guard.height_at(distance, @distances)
+  (height - guard_height) * min(@outer.width(), @speeds)
+    + guard_height * min(@outer.width() - @guard.width(), @speeds)
+}
+
+pub inline fn Window.neighbor_count(self, cell: Cell) -> Int {
   @outer.height_at(cell.distance, @distances) * @outer.width_at(cell.speed, @speeds)
     - @guard.height_at(cell.distance, @distances) * @guard.width_at(cell.speed, @speeds)
+}
+
+// A speed, or one that's a whole turn before or after it.
+pub type Center = Int where -65_535 <= it <= 2 * 65_535
+
+// Calls visit with a speed, and again a turn away if its window wraps around. The boxes at those
+// centers, cut off at the grid's sides, make up the window.
+pub inline fn Window.each_center(self, speed: Size, visit: fn(Center)) {
+  visit(speed)
+  if @outer.wraps and not (@outer.left <= speed < @speeds - @outer.right) {
+    visit(if speed < @outer.left { speed + @speeds } else { speed - @speeds })
+  }
 }
 
 // Calls visit with the row, first speed and end of each run of adjacent neighbors. The order breaks
@@ -120,12 +140,14 @@ fn Detector.box(self, rows: Radius, columns: Radius, grid: Grid) -> Rectangle {
   Rectangle { rows: min(rows, grid.distances - 1), left, right, wraps: @wraps_speed }
 }
 
+pub inline fn Rectangle.width(self) -> Int { @left + 1 + @right }
+
 // How many of the grid's rows the box covers when it's centered on this one.
 pub inline fn Rectangle.height_at(self, distance: Size, distances: Extent) -> Int {
   min(distance + @rows + 1, distances) - max(distance - @rows, 0)
 }
 
 pub inline fn Rectangle.width_at(self, speed: Size, speeds: Extent) -> Int {
-  if @wraps { return @left + 1 + @right }
+  if @wraps { return @width() }
   min(speed + @right + 1, speeds) - max(speed - @left, 0)
 }

@@ -14,8 +14,8 @@ import cpu/simd512
 import ./detector { Detector, Window }
 import ./grid { Cell, Grid }
 import ./scale { Tolerance }
-import ./scan { span }
-import ./sweep { Sweep }
+import ./scan { each_bit, span }
+import ./sweep { Leeway, Sweep }
 
 // How many times over the repairs may cover the grid, where each repair covers one window. This
 // keeps the time in proportion to the grid's size, whatever is in it.
@@ -134,7 +134,7 @@ simd fn Repairer.flag_original(edit self) {
   for distance in 0..@original.distances {
     sweep.next_row(@original)
     row = @original.row(distance)
-    sweep.each_flagged(row, speed => {
+    sweep.each_flagged(@original, speed => {
       @blocks[@block_index(distance, speed)].flagged |= u64(1) << (speed % span)
 
       // A detection is never flattened, however faint it is.
@@ -148,22 +148,29 @@ simd fn Repairer.flag_original(edit self) {
 simd fn Repairer.watch(edit self, first_row: Size, end_row: Size, room_in: fn(Size) -> Int) {
   simd512.enable()
   gain = F32(1000 + @tolerance.error_permille) / 1000.0
-  var sweep = Sweep.new(@detector, @rounded, first_row)
+  var sweep =
+    Sweep.new(@detector, @rounded, first_row, may_group: room_in(first_row) < endless_room)
   for distance in first_row..end_row {
     sweep.next_row(@rounded)
     (row, exact_row, room) = (@rounded.row(distance), @original.row(distance), room_in(distance))
+    leeway = Leeway { gain, drop: F32(room) }
     for start in 0..row.size by span {
       edit block = @blocks[@block_index(distance, start)]
-      var mask = block.flagged | sweep.suspects(row, exact_row, start, gain, F32(room))
-      (block.watched, block.first_margin, block.room) = (mask, @margins.size, room)
-      while mask != 0 {
-        speed = start + masks.first_set_bit(mask)
-        @margins.push(sweep.margin(speed, row[speed]))
-        mask = masks.clear_first_set_bit(mask)
-      }
+      (block.watched, block.first_margin, block.room) = (0, @margins.size, room)
+      each_bit(block.flagged | sweep.suspects(row, exact_row, start, leeway), bit => {
+        speed = start + bit
+        total = sweep.total(@rounded, speed)
+        if has_bit(block.flagged, bit)
+            or sweep.is_suspect(max(row[speed], exact_row[speed]), F32(total), leeway) {
+          block.watched |= u64(1) << bit
+          @margins.push(sweep.margin(speed, row[speed], total))
+        }
+      })
     }
   }
 }
+
+inline fn has_bit(mask: u64, bit: Int) -> Bool { (mask >> bit) & 1 == 1 }
 
 simd fn Repairer.queue_wrong_cells(edit self, row: Size, first: Size, end: Size) {
   each_block(row * @blocks_per_row, first, end, (index, start, run) => {

@@ -2,7 +2,6 @@ import random
 import ../tests/plain
 import ../tests/samples
 import ./detector { Band }
-import ./grid { Cell }
 
 // Checks every margin against a plain sum, and that each cell with a positive one is flagged.
 fn check(detector: Detector, grid: Grid, first_row: Size = 0) {
@@ -19,11 +18,11 @@ fn check(detector: Detector, grid: Grid, first_row: Size = 0) {
         }
       })
 
-      expect sweep.margin(speed, power) == margin
+      expect sweep.margin(speed, power, sweep.total(grid, speed)) == margin
       if margin > 0 { expected.push(speed) }
     }
 
-    sweep.each_flagged(grid.row(distance), speed => flagged.push(speed))
+    sweep.each_flagged(grid, speed => flagged.push(speed))
     expect flagged == expected
   }
 }
@@ -31,18 +30,24 @@ fn check(detector: Detector, grid: Grid, first_row: Size = 0) {
 test "margins are exact in scenes of any strength" (seed: u64) {
   var rng = random.new(seed)
   (grid, _) = samples.any_scene(edit rng)
-  check(samples.any_detector(edit rng), grid, first_row: rng.below(2) * rng.below(grid.distances))
+  detector = if rng.chance(0.7) {
+    samples.any_radar(edit rng)
+  } else {
+    samples.any_detector(edit rng)
+  }
+
+  check(detector, grid, first_row: rng.below(2) * rng.below(grid.distances))
 }
 
 test "margins are exact as sums start and stop wrapping" (seed: u64) {
-  var rng = random.new(seed)
-  var power = List<u32>()
+  var rng = random.new(seed), power = List<u32>()
+  speeds = [3, 16][rng.below(2)]
   for _ in 0..8 {
     top = 1 << [8, 8, 27 + rng.below(6)][rng.below(3)]
-    for _ in 0..3 * (1 + rng.below(12)) { power.push(u32(top - 1 - rng.below(top / 4))) }
+    for _ in 0..speeds * (1 + rng.below(12)) { power.push(u32(top - 1 - rng.below(top / 4))) }
   }
 
-  check(samples.any_radar(edit rng), Grid.new(power.size / 3, 3, power))
+  check(samples.any_radar(edit rng), Grid.new(power.size / speeds, speeds, power))
 }
 
 test "a column that stays at exactly 2^32 isn't taken for an empty one" {
@@ -63,4 +68,19 @@ test "a margin that's too small for a float to see is still flagged" {
   level = u32(each(1 << 24, 123_456_789, (1 << 32) - 2))
   grid = Grid.new(3, 70, List.filled_by(210, cell => level + u32(cell % 7 == 0)))
   expect detector.detect(grid).size == 30 and detector.detect(grid) == plain.detect(detector, grid)
+}
+
+test "a window wider than a vector gets exact margins in groups, wherever it wraps" {
+  var rng = random.new(1)
+  (speeds, wraps_speed) = (each(16, 17, 40, 45), each(true, false))
+  grid = Grid.new(14, speeds, List.filled_by(14 * speeds, _ => u32(rng.below(1 << rng.below(33)))))
+  detector = Detector {
+    distance: Band { guard: 1, training: 4 },
+    speed: Band { guard: 9, training: 11 },
+    threshold_percent: 2000,
+    wraps_speed,
+  }
+
+  expect Sweep.new(detector, grid).group_size == full_group
+  check(detector, grid)
 }

@@ -37,12 +37,12 @@ pub fn any_scene(edit rng: Rng) -> (Grid, Int) {
   (Grid { distances, speeds, power }, noise)
 }
 
-// A detector that suits a scene.
+// A detector that suits a scene. Many have enough rows and a high enough threshold for groups.
 pub fn any_radar(edit rng: Rng) -> Detector {
   Detector {
-    distance: Band { guard: rng.below(3), training: 1 + rng.below(3) },
+    distance: Band { guard: rng.below(3), training: 1 + rng.below(6) },
     speed: Band { guard: rng.below(3), training: 1 + rng.below(4) },
-    threshold_percent: [300, 500, 1260][rng.below(3)],
+    threshold_percent: [300, 500, 900, 1260][rng.below(4)],
     wraps_speed: rng.chance(0.5),
   }
 }
