@@ -88,33 +88,29 @@ pub inline fn Window.each_center(self, speed: Size, visit: fn(Center)) {
   }
 }
 
-// Calls visit with the row, first speed and end of each run of adjacent neighbors. The order breaks
-// ties between repairs, so a change to it changes the snapshots.
-pub inline fn Window.each_run(self, cell: Cell, visit: fn(Size, Size, Size)) {
-  Cell { distance, speed } = cell
-  (first, end) = (speed - @outer.left, speed + @outer.right + 1)
-  for row in max(distance - @outer.rows, 0)..min(distance + @outer.rows + 1, @distances) {
-    if (row - distance).abs() > @guard.rows {
-      @each_run_in_row(row, first, end, visit)
-    } else {
-      @each_run_in_row(row, first, speed - @guard.left, visit)
-      @each_run_in_row(row, speed + @guard.right + 1, end, visit)
-    }
+// Calls visit with the first speed and the end of each run of a cell's neighbors in one of its
+// window's rows. Their order breaks ties between repairs, so a change to it changes the snapshots.
+pub inline fn Window.each_run(self, cell: Cell, row: Size, visit: fn(Size, Size)) {
+  (first, end) = (cell.speed - @outer.left, cell.speed + @outer.right + 1)
+  if @guard.covers_row(cell, row) {
+    @each_run_between(first, cell.speed - @guard.left, visit)
+    @each_run_between(cell.speed + @guard.right + 1, end, visit)
+  } else {
+    @each_run_between(first, end, visit)
   }
 }
 
+// The first of the rows that a cell's window covers, and their end.
+pub inline fn Window.rows_near(self, cell: Cell) -> (Size, Size) {
+  (max(cell.distance - @outer.rows, 0), min(cell.distance + @outer.rows + 1, @distances))
+}
+
 // The speeds from `first` up to `end` may hang over either side of the grid.
-inline fn Window.each_run_in_row(
-  self,
-  row: Size,
-  first: Int,
-  end: Int,
-  visit: fn(Size, Size, Size),
-) {
-  if max(first, 0) < min(end, @speeds) { visit(row, max(first, 0), min(end, @speeds)) }
+inline fn Window.each_run_between(self, first: Int, end: Int, visit: fn(Size, Size)) {
+  if max(first, 0) < min(end, @speeds) { visit(max(first, 0), min(end, @speeds)) }
   if not @outer.wraps { return }
-  if first < 0 { visit(row, @speeds + first, @speeds + min(end, 0)) }
-  if end > @speeds { visit(row, max(first - @speeds, 0), end - @speeds) }
+  if first < 0 { visit(@speeds + first, @speeds + min(end, 0)) }
+  if end > @speeds { visit(max(first - @speeds, 0), end - @speeds) }
 }
 
 pub type Radius = Int where 0 <= it <= 64
@@ -141,6 +137,15 @@ fn Detector.box(self, rows: Radius, columns: Radius, grid: Grid) -> Rectangle {
 }
 
 pub inline fn Rectangle.width(self) -> Int { @left + 1 + @right }
+
+pub inline fn Rectangle.covers_row(self, cell: Cell, row: Size) -> Bool {
+  (row - cell.distance).abs() <= @rows
+}
+
+// The first of the speeds that the box covers without wrapping around, and their end.
+pub inline fn Rectangle.speeds_near(self, center: Center, speeds: Extent) -> (Int, Int) {
+  (max(center - @left, 0), min(center + @right + 1, speeds))
+}
 
 // How many of the grid's rows the box covers when it's centered on this one.
 pub inline fn Rectangle.height_at(self, distance: Size, distances: Extent) -> Int {

@@ -57,7 +57,15 @@ test "a window's runs hold each neighbor once" (seed: u64) {
   cells = plain.all_cells(grid)
   for cell in cells {
     var found = List<Cell>()
-    window.each_run(cell, (row, first, end) => found.extend(cells[row * grid.speeds..][first..end]))
+    (first_row, end_row) = window.rows_near(cell)
+    for row in first_row..end_row {
+      window.each_run(
+        cell,
+        row,
+        (first, end) => found.extend(cells[row * grid.speeds..][first..end]),
+      )
+    }
+
     found.sort_by(other => (other.distance, other.speed))
     expect found == cells.filter(other => plain.are_neighbors(detector, grid.speeds, cell, other))
     expect window.neighbor_count(cell) == found.size

@@ -9,10 +9,10 @@
 // Only a few cells are *watched*, and have their margins kept. The others are so far under their
 // thresholds that they stay there if each neighbor falls by its relative error, and the neighbors
 // together by a further amount, their *room*. Where repairs use that up, every cell is watched.
-import masks
 import cpu/simd512
 import ./detector { Detector, Window }
-import ./grid { Cell, Grid }
+import ./gaps
+import ./grid { Cell, Extent, Grid }
 import ./scale { Tolerance }
 import ./scan { each_bit, span }
 import ./sweep { Leeway, Sweep }
@@ -57,7 +57,7 @@ pub fn repair(
   // This is about an eighth of a total in the background.
   cells_of_room = repairer.window.area() / 8 + 1
   repairer.watch(0, original.distances, row => cells_of_room * floors[row])
-  for row in 0..original.distances { repairer.queue_wrong_cells(row, 0, original.speeds) }
+  repairer.queue_all_wrong_cells()
 
   var repairs_left = Int(effort) * original.power.size / repairer.window.area()
   while repairer.next_wrong_cell() is some(cell) {
@@ -77,8 +77,10 @@ pub fn repair(
 
 // Up to 64 cells of a row, with a bit for each in its masks.
 type Block {
-  // The cells that the detector flags in the original. They're all watched.
+  // The cells that the detector flags in the original, which are all watched, and those that it
+  // would flag now.
   flagged: u64 = 0,
+  flagged_now: u64 = 0,
   watched: u64 = 0,
   queued: u64 = 0,
   // Where the watched cells' margins begin.
@@ -87,15 +89,27 @@ type Block {
   room: Int = 0,
 }
 
-// No total is this large, so a cell can't have this much room, and is watched.
+// No total is this large, so no cell has this much room, and all are watched.
 const endless_room = 1 << 62
 
-inline fn Block.margin_index(self, bit: Int) -> Size {
-  @first_margin + (@watched & bits_below(bit)).count_ones()
+inline fn Block.wrong(self) -> u64 { @flagged ^ @flagged_now }
+
+// Adds to the margin of each of these cells that's watched.
+inline fn Block.add(edit self, cells: u64, change: Int, edit margins: [Int]) {
+  each_bit(cells & @watched, bit => {
+    edit margin = margins[@first_margin + (@watched & bits_between(0, bit)).count_ones()]
+    @flagged_now ^= u64((margin > 0) != (margin + change > 0)) << bit
+    margin += change
+  })
 }
 
-inline fn bits_below(bit: Int) -> u64 {
-  if bit >= 64 { ~u64(0) } else { (u64(1) << bit) - 1 }
+inline fn bit_of(cell: Cell) -> u64 { u64(1) << (cell.speed % span) }
+
+// Either end may lie outside the mask.
+inline fn bits_between(first: Int, end: Int) -> u64 { bits_below(end) & ~bits_below(first) }
+
+inline fn bits_below(end: Int) -> u64 {
+  if end >= span { ~u64(0) } else { (u64(1) << max(end, 0)) - 1 }
 }
 
 type Repairer {
@@ -107,25 +121,14 @@ type Repairer {
   rounded: Grid,
   margins: List<Int> = [],
   blocks: List<Block>,
-  blocks_per_row: Size,
+  blocks_per_row: Extent,
   // Every wrong cell is in the queue, and none is there twice.
   queue: List<Cell> = [],
   restored: List<Size> = [],
 }
 
-inline fn Repairer.block_index(self, row: Size, speed: Size) -> Size {
-  row * @blocks_per_row + speed / span
-}
-
-// Calls visit with the index of each block that a run crosses, its first speed, and the run's
-// cells.
-inline fn each_block(row_start: Size, first: Size, end: Size, visit: fn(Size, Size, u64)) {
-  var at = first
-  while at < end {
-    start = at / span * span
-    visit(row_start + at / span, start, bits_below(end - start) & ~bits_below(at % span))
-    at = start + span
-  }
+inline fn Repairer.block_index(self, cell: Cell) -> Size {
+  cell.distance * @blocks_per_row + cell.speed / span
 }
 
 simd fn Repairer.flag_original(edit self) {
@@ -133,13 +136,13 @@ simd fn Repairer.flag_original(edit self) {
   var sweep = Sweep.new(@detector, @original)
   for distance in 0..@original.distances {
     sweep.next_row(@original)
-    row = @original.row(distance)
     sweep.each_flagged(@original, speed => {
-      @blocks[@block_index(distance, speed)].flagged |= u64(1) << (speed % span)
+      cell = Cell { distance, speed }
+      @blocks[@block_index(cell)].flagged |= bit_of(cell)
 
       // A detection is never flattened, however faint it is.
-      cell = Cell { distance, speed }
-      if row[speed] <= @tolerance.noise_ceiling and @error_at(cell) != 0 { @make_exact(cell) }
+      is_faint = @original.at(cell) <= @tolerance.noise_ceiling
+      if is_faint and @error_at(cell) != 0 { @make_exact(cell) }
     })
   }
 }
@@ -148,57 +151,59 @@ simd fn Repairer.flag_original(edit self) {
 simd fn Repairer.watch(edit self, first_row: Size, end_row: Size, room_in: fn(Size) -> Int) {
   simd512.enable()
   gain = F32(1000 + @tolerance.error_permille) / 1000.0
-  var sweep =
-    Sweep.new(@detector, @rounded, first_row, may_group: room_in(first_row) < endless_room)
+  may_group = room_in(first_row) < endless_room
+  var sweep = Sweep.new(@detector, @rounded, first_row, may_group)
   for distance in first_row..end_row {
     sweep.next_row(@rounded)
     (row, exact_row, room) = (@rounded.row(distance), @original.row(distance), room_in(distance))
     leeway = Leeway { gain, drop: F32(room) }
     for start in 0..row.size by span {
-      edit block = @blocks[@block_index(distance, start)]
-      (block.watched, block.first_margin, block.room) = (0, @margins.size, room)
+      edit block = @blocks[@block_index(Cell { distance, speed: start })]
+      block = Block {
+        flagged: block.flagged,
+        queued: block.queued,
+        first_margin: @margins.size,
+        room,
+      }
+
       each_bit(block.flagged | sweep.suspects(row, exact_row, start, leeway), bit => {
         speed = start + bit
-        total = sweep.total(@rounded, speed)
-        if has_bit(block.flagged, bit)
-            or sweep.is_suspect(max(row[speed], exact_row[speed]), F32(total), leeway) {
+        (total, peak) = (sweep.total(@rounded, speed), max(row[speed], exact_row[speed]))
+        if ((block.flagged >> bit) & 1 == 1) | sweep.is_suspect(peak, F32(total), leeway) {
+          margin = sweep.margin(speed, row[speed], total)
           block.watched |= u64(1) << bit
-          @margins.push(sweep.margin(speed, row[speed], total))
+          block.flagged_now |= u64(margin > 0) << bit
+          @margins.push(margin)
         }
       })
     }
   }
 }
 
-inline fn has_bit(mask: u64, bit: Int) -> Bool { (mask >> bit) & 1 == 1 }
-
-simd fn Repairer.queue_wrong_cells(edit self, row: Size, first: Size, end: Size) {
-  each_block(row * @blocks_per_row, first, end, (index, start, run) => {
-    edit block = @blocks[index]
-    var mask = block.watched & run & ~block.queued
-    while mask != 0 {
-      bit = masks.first_set_bit(mask)
-      if (@margins[block.margin_index(bit)] > 0) != ((block.flagged >> bit) & 1 == 1) {
-        block.queued |= u64(1) << bit
-        @queue.push(Cell { distance: row, speed: start + bit })
-      }
-
-      mask = masks.clear_first_set_bit(mask)
+fn Repairer.queue_all_wrong_cells(edit self) {
+  for index in 0..@blocks.size {
+    if @blocks[index].wrong() != 0 {
+      start = index % @blocks_per_row * span
+      @queue_wrong_cells(index / @blocks_per_row, start, start + span)
     }
-  })
+  }
 }
 
-fn Repairer.is_flagged(self, cell: Cell) -> Bool {
-  (@blocks[@block_index(cell.distance, cell.speed)].flagged >> (cell.speed % span)) & 1 == 1
+fn Repairer.queue_wrong_cells(edit self, distance: Size, first: Size, end: Size) {
+  for start in first / span * span..end by span {
+    edit block = @blocks[@block_index(Cell { distance, speed: start })]
+    cells = block.wrong() & ~block.queued & bits_between(first - start, end - start)
+    block.queued |= cells
+    each_bit(cells, bit => @queue.push(Cell { distance, speed: start + bit }))
+  }
 }
 
 // A cell leaves the queue only once it's right, since it may need several repairs.
 fn Repairer.next_wrong_cell(edit self) -> Cell? {
   while @queue.last() is some(cell) {
-    is_flagged = @is_flagged(cell)
-    edit block = @blocks[@block_index(cell.distance, cell.speed)]
-    if (@margins[block.margin_index(cell.speed % span)] > 0) != is_flagged { return cell }
-    block.queued &= ~(u64(1) << (cell.speed % span))
+    edit block = @blocks[@block_index(cell)]
+    if block.wrong() & bit_of(cell) != 0 { return cell }
+    block.queued &= ~bit_of(cell)
     _ = @queue.pop()
   }
 
@@ -215,92 +220,75 @@ fn Repairer.make_exact(edit self, cell: Cell) {
 }
 
 // Returns the cell whose restoring would move a wrong cell's margin furthest the right way.
-simd fn Repairer.culprit_for(self, cell: Cell) -> Cell {
-  simd512.enable()
-  is_lost = @is_flagged(cell)
+fn Repairer.culprit_for(self, cell: Cell) -> Cell {
+  is_lost = @blocks[@block_index(cell)].flagged & bit_of(cell) != 0
   own_gain = (if is_lost { 100 } else { -100 }) * @error_at(cell) * @window.neighbor_count(cell)
-  var culprit: Cell? = if own_gain > 0 { cell } else { none }
 
-  // A neighbor gains the threshold times how far it's too high, for a lost cell, or else too low.
+  // For a lost detection, a neighbor gains the threshold times how far it's too high.
   threshold = @detector.threshold_percent
-  (higher, lower) = if is_lost {
-    (@rounded.power[..], @original.power[..])
-  } else {
-    (@original.power[..], @rounded.power[..])
-  }
-
   if threshold > 0 and u32.of(max(own_gain, 0) / threshold) is some(own_gap) {
-    var best_gap = own_gap
-    @window.each_run(cell, (row, first, end) => {
-      start = row * @window.speeds
-      for at in first..end by 16 {
-        (a, b, size) = (higher[start + at..], lower[start + at..], min(end - at, 16))
-        var mask = bits_below(size)
-        if a.size >= 16 and b.size >= 16 {
-          mask &= masks.bitmask_x16(k => a[k].saturating_sub(b[k]) > best_gap)
-        }
-
-        while mask != 0 {
-          k = masks.first_set_bit(mask)
-          if a[k].saturating_sub(b[k]) > best_gap {
-            (culprit, best_gap) = (Cell { distance: row, speed: at + k }, a[k] - b[k])
-          }
-
-          mask = masks.clear_first_set_bit(mask)
-        }
-      }
-    })
+    (rounded, original) = (@rounded.power[..], @original.power[..])
+    (higher, lower) = if is_lost { (rounded, original) } else { (original, rounded) }
+    if gaps.widest(@window, cell, higher, lower, own_gap) is some(neighbor) { return neighbor }
   }
 
   // The gains add up to the gap between the margin and the original's, so one of them is positive.
-  culprit else panic("a wrong cell has nothing in its window to restore")
+  if own_gain <= 0 { panic("a wrong cell has nothing in its window to restore") }
+  cell
 }
 
 simd fn Repairer.restore(edit self, cell: Cell) {
   (error, window) = (@error_at(cell), @window)
-  least_power = Int(@rounded.at(cell)) * 1000
-  room_used = max(least_power.ceil_div(1000 + @tolerance.error_permille) - @original.at(cell), 0)
+  allowed = (Int(@rounded.at(cell)) * 1000).ceil_div(1000 + @tolerance.error_permille)
+  room_used = max(allowed - @original.at(cell), 0)
   @make_exact(cell)
+  @blocks[@block_index(cell)].add(
+    bit_of(cell),
+    error * 100 * window.neighbor_count(cell),
+    edit @margins,
+  )
 
-  own = @blocks[@block_index(cell.distance, cell.speed)]
-  if (own.watched >> (cell.speed % span)) & 1 == 1 {
-    @margins[own.margin_index(cell.speed % span)] += error * 100 * window.neighbor_count(cell)
-  }
-
-  change = error * @detector.threshold_percent
-  var is_out_of_room = false, is_any_wrong = false
-  window.each_run(cell, (row, first, end) => {
-    each_block(row * @blocks_per_row, first, end, (index, _, run) => {
-      edit block = @blocks[index]
-      block.room -= room_used
-      is_out_of_room |= block.room < 0
-      var mask = block.watched & run
-      while mask != 0 {
-        bit = masks.first_set_bit(mask)
-        edit margin = @margins[block.margin_index(bit)]
-        is_any_wrong |= (margin > 0) != (margin > change)
-        margin -= change
-        mask = masks.clear_first_set_bit(mask)
+  (first_row, end_row) = window.rows_near(cell)
+  change = -error * @detector.threshold_percent
+  var least_room = 0, newly_wrong = u64(0)
+  window.each_center(cell.speed, center => {
+    (first, end) = window.outer.speeds_near(center, window.speeds)
+    (guard_first, guard_end) = window.guard.speeds_near(center, window.speeds)
+    for start in first / span * span..end by span {
+      outer = bits_between(first - start, end - start)
+      beside_guard = outer & ~bits_between(guard_first - start, guard_end - start)
+      var index = @block_index(Cell { distance: first_row, speed: start })
+      for row in first_row..end_row {
+        edit block = @blocks[index]
+        block.room -= room_used
+        least_room = min(least_room, block.room)
+        block.add(
+          if window.guard.covers_row(cell, row) { beside_guard } else { outer },
+          change,
+          edit @margins,
+        )
+        newly_wrong |= block.wrong() & ~block.queued
+        index += @blocks_per_row
       }
-    })
+    }
   })
 
-  if is_out_of_room { @watch_all_near(cell) }
+  if least_room < 0 { @watch_all(first_row, end_row) }
   @queue_wrong_cells(cell.distance, cell.speed, cell.speed + 1)
-  if is_any_wrong or is_out_of_room {
-    window.each_run(cell, (row, first, end) => @queue_wrong_cells(row, first, end))
+  if newly_wrong != 0 or least_room < 0 {
+    for row in first_row..end_row {
+      window.each_run(cell, row, (first, end) => @queue_wrong_cells(row, first, end))
+    }
   }
 }
 
-// Watches every cell in the rows of a cell's window. It works in whole strips as high as the
-// window, which are each swept once at most, so the time stays in proportion to the grid's size.
-fn Repairer.watch_all_near(edit self, cell: Cell) {
-  (rows, distances) = (@window.outer.rows, @window.distances)
-  height = 2 * rows + 1
-  for strip in max(cell.distance - rows, 0) / height
-      ..=min(cell.distance + rows, distances - 1) / height {
-    if @blocks[@block_index(strip * height, 0)].room < endless_room / 2 {
-      @watch(strip * height, min((strip + 1) * height, distances), _ => endless_room)
+// Watches every cell in these rows. It works in whole strips as high as the window, and sweeps each
+// once at most, so the time stays in proportion to the grid's size.
+fn Repairer.watch_all(edit self, first_row: Size, end_row: Size) {
+  height = 2 * @window.outer.rows + 1
+  for distance in first_row / height * height..end_row by height {
+    if @blocks[@block_index(Cell { distance, speed: 0 })].room < endless_room / 2 {
+      @watch(distance, min(distance + height, @window.distances), _ => endless_room)
     }
   }
 }

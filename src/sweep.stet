@@ -164,8 +164,8 @@ fn Uncommon.new(window: Window, place: Int) -> Uncommon {
 inline fn Sweep.uncommon_total(self, power: [u32], speed: Center) -> Int {
   Window { outer, guard, speeds, .. } = @window
   rows = @uncommon[(@distance -% @group_start) & 3]
-  end = min(speed + outer.right + 1, speeds)
-  var at = max(speed - outer.left, 0), total = 0
+  (first, end) = outer.speeds_near(speed, speeds)
+  var at = first, total = 0
   loop {
     start = min(at, speeds - lanes)
     cell = @distance *% speeds +% start

@@ -12,11 +12,14 @@ fn check(detector: Detector, grid: Grid, first_row: Size = 0) {
     var expected = List<Int>(), flagged = List<Int>()
     for speed, power in grid.row(distance) {
       var margin = 0
-      window.each_run(Cell { distance, speed }, (row, first, end) => {
-        for other in grid.row(row)[first..end] {
-          margin += 100 * Int(power) - detector.threshold_percent * other
-        }
-      })
+      (top, bottom) = window.rows_near(Cell { distance, speed })
+      for row in top..bottom {
+        window.each_run(Cell { distance, speed }, row, (first, end) => {
+          for other in grid.row(row)[first..end] {
+            margin += 100 * Int(power) - detector.threshold_percent * other
+          }
+        })
+      }
 
       expect sweep.margin(speed, power, sweep.total(grid, speed)) == margin
       if margin > 0 { expected.push(speed) }
