@@ -91,10 +91,12 @@ fn compress(original: Grid, detector: Detector, tolerance: Tolerance, effort: u1
   tested claim result.bytes.size <= 27 + 4 * original.power.size
   tested claim keeps_promises(original, detector, tolerance, result.bytes)
 
+  // The sweep goes first, since it has work to do while the grid comes into the cache.
+  flags = repair.flags_of(original, detector)
   finder = LevelFinder.new(Scale.new(tolerance))
   (draft, rounded) = payload.begin(format.header(original, detector, tolerance), original, finder)
   Rounded { grid: approximate, floors } = take rounded
-  repairs = repair.repair(original, approximate, floors, detector, tolerance, effort)
+  repairs = repair.repair(original, flags, approximate, floors, detector, tolerance, effort)
   Encoded {
     bytes: format.seal(draft.finish(original.power, finder, repairs.cells), original),
     repaired_cells: repairs.cells.size,

@@ -40,3 +40,9 @@ pub fn Grid.row(self, distance: Int) -> [u32] {
 
   @power[distance * @speeds..(distance + 1) * @speeds]
 }
+
+// Asks for a row to be brought into the cache, if there is such a row.
+pub inline fn Grid.prefetch_row(self, distance: Size) {
+  if distance >= @distances { return }
+  for speed in 0..@speeds by 16 { @power.prefetch(distance * @speeds + speed) }
+}

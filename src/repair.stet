@@ -21,6 +21,9 @@ import ./sweep { Leeway, Sweep }
 // keeps the time in proportion to the grid's size, whatever is in it.
 pub type Effort = u16
 
+// This is past the rows that a usual window is about to take in.
+const prefetch_rows = 20
+
 pub data Repairs {
   // The indexes of the cells that have to be exact, in order.
   cells: List<Size>,
@@ -29,10 +32,11 @@ pub data Repairs {
 }
 
 // Returns the cells of `rounded` that have to be restored, which include any detection at or under
-// the ceiling. `floors` has the power of each row's background. Like the tolerance's error, it only
-// guides which cells are watched, and doesn't change the answer.
+// the ceiling. `flags` comes from `flags_of`. `floors` has the power of each row's background, and
+// like the tolerance's error, it only guides which cells are watched and doesn't change the answer.
 pub fn repair(
   original: Grid,
+  flags: [u64],
   take rounded: Grid,
   floors: [u32],
   detector: Detector,
@@ -48,11 +52,11 @@ pub fn repair(
     tolerance,
     original,
     rounded,
-    blocks: List.filled(original.distances * blocks_per_row, Block {}),
+    blocks: flags.map(flagged => Block { flagged }),
     blocks_per_row,
   }
 
-  repairer.flag_original()
+  repairer.restore_faint_cells()
 
   // This is about an eighth of a total in the background.
   cells_of_room = repairer.window.area() / 8 + 1
@@ -73,6 +77,23 @@ pub fn repair(
   }
 
   Repairs { cells: (take repairer.restored).sorted(), fell_back: false }
+}
+
+// Returns the cells that the detector flags, as a mask for each block.
+pub simd fn flags_of(grid: Grid, detector: Detector) -> List<u64> {
+  simd512.enable()
+  blocks_per_row = grid.speeds.ceil_div(span)
+  var sweep = Sweep.new(detector, grid)
+  var flags = List.filled(grid.distances * blocks_per_row, u64(0))
+  for distance in 0..grid.distances {
+    grid.prefetch_row(distance + prefetch_rows)
+    sweep.next_row(grid)
+    sweep.each_flagged(grid, speed => {
+      flags[distance * blocks_per_row + speed / span] |= u64(1) << (speed % span)
+    })
+  }
+
+  flags
 }
 
 // Up to 64 cells of a row, with a bit for each in its masks.
@@ -131,19 +152,16 @@ inline fn Repairer.block_index(self, cell: Cell) -> Size {
   cell.distance * @blocks_per_row + cell.speed / span
 }
 
-simd fn Repairer.flag_original(edit self) {
-  simd512.enable()
-  var sweep = Sweep.new(@detector, @original)
+// A detection is never flattened, however faint it is.
+fn Repairer.restore_faint_cells(edit self) {
   for distance in 0..@original.distances {
-    sweep.next_row(@original)
-    sweep.each_flagged(@original, speed => {
-      cell = Cell { distance, speed }
-      @blocks[@block_index(cell)].flagged |= bit_of(cell)
-
-      // A detection is never flattened, however faint it is.
-      is_faint = @original.at(cell) <= @tolerance.noise_ceiling
-      if is_faint and @error_at(cell) != 0 { @make_exact(cell) }
-    })
+    for start in 0..@original.speeds by span {
+      each_bit(@blocks[@block_index(Cell { distance, speed: start })].flagged, bit => {
+        cell = Cell { distance, speed: start + bit }
+        is_faint = @original.at(cell) <= @tolerance.noise_ceiling
+        if is_faint and @error_at(cell) != 0 { @make_exact(cell) }
+      })
+    }
   }
 }
 

@@ -18,8 +18,10 @@ fn repair_row(
   ceiling: u32 = 0,
   effort: Effort = 256,
 ) -> Repairs {
+  grid = Grid.new(1, original.size, original)
   repair(
-    Grid.new(1, original.size, original),
+    grid,
+    flags_of(grid, beside),
     Grid.new(1, rounded.size, rounded),
     [0],
     beside,
@@ -80,7 +82,15 @@ test "after repairs, the plain detector flags the same cells" (seed: u64) {
     finder = LevelFinder.new(Scale.new(samples.any_tolerance(edit rng, grid)))
     var rounded = rounded_by(finder, grid)
     floors = List.filled(grid.distances, rounded.power[0])
-    repairs = repair(grid, rounded, floors, detector, finder.scale.tolerance, effort)
+    repairs = repair(
+      grid,
+      flags_of(grid, detector),
+      rounded,
+      floors,
+      detector,
+      finder.scale.tolerance,
+      effort,
+    )
     expect repairs.cells.is_sorted()
     for cell in repairs.cells {
       expect rounded.power[cell] != grid.power[cell]
@@ -100,12 +110,14 @@ test "the hints on which cells to watch don't change the repairs" (seed: u64) {
   finder = LevelFinder.new(Scale.new(tolerance))
   rounded = rounded_by(finder, grid)
 
+  flags = flags_of(grid, detector)
+
   // With these floors every cell is watched, and with those below, room soon runs out.
   highest = List.filled(grid.distances, u32.max_value())
-  expected = repair(grid, rounded, highest, detector, tolerance, 256)
+  expected = repair(grid, flags, rounded, highest, detector, tolerance, 256)
   for floor in [0, noise / 4, noise] {
     floors = List.filled(grid.distances, u32(floor))
     hint = Tolerance { ..tolerance, error_permille: 1 + rng.below(100) }
-    expect repair(grid, rounded, floors, detector, hint, 256) == expected
+    expect repair(grid, flags, rounded, floors, detector, hint, 256) == expected
   }
 }
