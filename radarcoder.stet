@@ -5,12 +5,13 @@
 
 pub module
 
+import parallel
 import system
 import ./src/detector
 import ./src/format
 import ./src/grid
 import ./src/payload
-import ./src/repair
+import ./src/repair { Repairer }
 import ./src/rounding { Rounded }
 import ./src/scale { LevelFinder, Scale }
 
@@ -91,17 +92,47 @@ fn compress(original: Grid, detector: Detector, tolerance: Tolerance, effort: u1
   tested claim result.bytes.size <= 27 + 4 * original.power.size
   tested claim keeps_promises(original, detector, tolerance, result.bytes)
 
-  // The sweep goes first, since it has work to do while the grid comes into the cache.
-  flags = repair.flags_of(original, detector)
-  finder = LevelFinder.new(Scale.new(tolerance))
-  (draft, rounded) = payload.begin(format.header(original, detector, tolerance), original, finder)
-  Rounded { grid: approximate, floors } = take rounded
-  repairs = repair.repair(original, flags, approximate, floors, detector, tolerance, effort)
+  // A grid is rounded beside its sweep, and then repaired while its levels are written.
+  is_large = original.power.size >= least_cells_for_threads
+  ((finder, rounded), flags) =
+    both(is_large, () => round(original, tolerance), () => repair.flags_of(original, detector))
+
+  Rounded { grid: approximate, floors, levels } = take rounded
+  floor_powers = floors.map(floor => rounding.floor_power(floor, tolerance.noise_ceiling))
+  var repairer = Repairer.new(original, flags, approximate, detector, tolerance)
+  (repairs, draft) = both(
+    is_large,
+    () => repairer.repair(floor_powers, effort),
+    () => payload.begin(
+      format.header(original, detector, tolerance),
+      floors,
+      levels,
+      original.speeds,
+    ),
+  )
+
   Encoded {
     bytes: format.seal(draft.finish(original.power, finder, repairs.cells), original),
     repaired_cells: repairs.cells.size,
     fell_back: repairs.fell_back,
   }
+}
+
+fn round(original: Grid, tolerance: Tolerance) -> (LevelFinder, Rounded) {
+  finder = LevelFinder.new(Scale.new(tolerance))
+  rounded = rounding.round(original, finder)
+  (finder, rounded)
+}
+
+// Handing a job to another core takes a few microseconds, which a smaller grid doesn't earn back.
+const least_cells_for_threads = 16_384
+
+inline fn both<A: Owned, B: Owned>(
+  may_share: Bool,
+  first: nonblocking fn() -> A,
+  second: pure fn() -> B,
+) -> (A, B) {
+  if may_share { parallel.both_complete(first, second) } else { (first(), second()) }
 }
 
 // Whether the bytes decode to a grid with the same detections, and with each cell within its error.

@@ -101,6 +101,17 @@ test "runs of any length, with leaps of any size, cross rows and bands" (seed: u
   _ = same_as_plain(Grid.new(distances, speeds, power), settings)
 }
 
+test "a grid that's large enough for threads is coded as the plain coder codes it" {
+  var rng = random.new(1)
+  power = List.filled_by(least_cells_for_threads, _ => u32(rng.below(1 << rng.below(14))))
+  settings = Settings {
+    detector: Detector { distance: near, speed: near, threshold_percent: 500 },
+    tolerance: Tolerance { error_permille: 50, noise_ceiling: 100 },
+  }
+
+  expect same_as_plain(Grid.new(power.size / 128, 128, power), settings).repaired_cells > 0
+}
+
 test "any settings keep the promises" (power: [u32; 12], detector: Detector, tolerance: Tolerance) {
   speeds = each(1, 3, 12)
   _ = checked(Grid.new(12 / speeds, speeds, power.list()), Settings { detector, tolerance })

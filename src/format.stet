@@ -62,6 +62,8 @@ pub fn seal(take bytes: List<u8>, original: Grid) -> List<u8> {
   }
 
   bytes.put_le32(crc.crc32(0, bytes))
+
+  // A logger may keep thousands of these, so none has spare room.
   bytes.shrink_to_fit()
   bytes
 }

@@ -1,3 +1,4 @@
+import ./rounding
 import ./scale { LevelFinder }
 
 const settings = Detector {
@@ -11,7 +12,9 @@ const tolerance = Tolerance { error_permille: 100, noise_ceiling: 255 }
 fn written(power: List<u32>, exact: [Size]) -> List<u8> {
   grid = Grid.new(1, power.size, power)
   finder = LevelFinder.new(Scale.new(tolerance))
-  (draft, _) = payload.begin(header(grid, settings, tolerance), grid, finder)
+  rounded = rounding.round(grid, finder)
+  draft =
+    payload.begin(header(grid, settings, tolerance), rounded.floors, rounded.levels, grid.speeds)
   seal(draft.finish(power, finder, exact), grid)
 }
 

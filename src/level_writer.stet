@@ -8,7 +8,7 @@
 import arrays
 import masks
 import cpu/simd512
-import ./grid { Extent, Grid }
+import ./grid { Extent }
 import ./rice { Model, Writer, code_of, escape }
 import ./scale { Level }
 
@@ -19,13 +19,25 @@ const lanes = 16
 const background_model = 0
 const echo_model = 1
 
-pub type LevelWriter {
-  // The original, which shows where a run ends before its levels have come.
-  power: [u32],
-  speeds: Extent,
-  ceiling: u32,
-  // The first cell that's still to come, and the end of the latest run of echoes.
-  position: Size = 0,
+// `levels` begins with a row of 0s, which isn't written.
+pub fn write(edit writer: Writer, levels: [Level], speeds: Extent) {
+  count = levels.size - speeds
+  var chunks = Chunks.new(count)
+  for start in speeds..levels.size by chunk_size {
+    size = min(chunk_size, levels.size - start)
+    (own, before) = (levels[start..][..size], levels[start - 1..][..size])
+    chunks.write(edit writer, own, before, levels[start - speeds..][..size], levels[start + size..])
+  }
+
+  // The grid may end with a run of background.
+  if chunks.run_end < 0 {
+    var model = Model { scaled_mean: chunks.means[background_model] }
+    model.write(edit writer, u32(-chunks.run_end - 1))
+  }
+}
+
+type Chunks {
+  // The end of the latest run of echoes, counted from the start of the next chunk.
   run_end: Int = -1,
   // Each model's scaled mean. There's one for every u8, so that an index needs no guard.
   means: [Int; 256] = [Model {}.scaled_mean; 256],
@@ -41,15 +53,12 @@ pub type LevelWriter {
   widths: List<u64>,
 }
 
-pub fn LevelWriter.new(grid: Grid, ceiling: u32) -> LevelWriter {
-  cells = min(grid.power.size, chunk_size).round_up(4 * lanes) + 2 * lanes
+fn Chunks.new(count: Size) -> Chunks {
+  cells = min(count, chunk_size).round_up(4 * lanes) + 2 * lanes
 
   // At worst, every other cell is a run of its own, and takes three numbers.
   numbers = 3 * cells / 2
-  LevelWriter {
-    power: grid.power,
-    speeds: grid.speeds,
-    ceiling,
+  Chunks {
     cell_codes: List.filled(cells, u16(0)),
     cell_models: List.filled(cells, u8(0)),
     edges: List.filled(cells, u16(0)),
@@ -61,25 +70,19 @@ pub fn LevelWriter.new(grid: Grid, ceiling: u32) -> LevelWriter {
   }
 }
 
-// Writes the next cells, whose levels follow a row's worth of earlier ones.
-pub fn LevelWriter.write(edit self, edit writer: Writer, levels: [Level]) {
-  for start in @speeds..levels.size by chunk_size {
-    size = min(chunk_size, levels.size - start)
-    (own, before) = (levels[start..][..size], levels[start - 1..][..size])
-    above = levels[start - @speeds..][..size]
-    fold_levels(own, before, above, edit @cell_codes[..size], edit @cell_models[..size])
-    count = @line_up(size, find_edges(own, before, edit @edges), starts_in_run: before[0] != 0)
-    follow_models(edit @means, @numbers[..count], @models[..count], edit @rough_means[..count])
-    @put_numbers(edit writer, count)
-    @position += size
-  }
-}
-
-// Writes the last run of background, if there is one.
-pub fn LevelWriter.finish(self, edit writer: Writer) {
-  if @run_end == @power.size { return }
-  var model = Model { scaled_mean: @means[background_model] }
-  model.write(edit writer, u32(@power.size - @run_end - 1))
+// Takes the chunk's levels, those before and above each of them, and all that come later.
+fn Chunks.write(
+  edit self,
+  edit writer: Writer,
+  own: [Level],
+  before: [Level],
+  above: [Level],
+  later: [Level],
+) {
+  fold_levels(own, before, above, edit @cell_codes[..own.size], edit @cell_models[..own.size])
+  count = @line_up(own.size, find_edges(own, before, edit @edges), before[0] != 0, later)
+  follow_models(edit @means, @numbers[..count], @models[..count], edit @rough_means[..count])
+  @put_numbers(edit writer, count)
 }
 
 // Works out each cell's code and model as if it were an echo, as `guess_from` and `fold` would.
@@ -155,7 +158,13 @@ simd fn find_edges(own: [Level], before: [Level], edit edges: [u16]) -> Size {
 
 // Lists the chunk's numbers and their models in the order they're written, and returns how many
 // there are. A run's two lengths go with the chunk that has its first echo.
-simd fn LevelWriter.line_up(edit self, size: Size, edge_count: Size, starts_in_run: Bool) -> Size {
+simd fn Chunks.line_up(
+  edit self,
+  size: Size,
+  edge_count: Size,
+  starts_in_run: Bool,
+  later: [Level],
+) -> Size {
   simd512.enable()
   edit numbers = @numbers[..]
   edit models = @models[..numbers.size]
@@ -164,7 +173,7 @@ simd fn LevelWriter.line_up(edit self, size: Size, edge_count: Size, starts_in_r
   cell_models = @cell_models[..codes.size]
   edges[edge_count] = u16(size)
 
-  var count = 0, run_end = @run_end - @position, at: Size = 0
+  var count = 0, run_end = @run_end, at: Size = 0
   if starts_in_run {
     copy_run(codes, cell_models, 0, edges[0], edit numbers, edit models, 0)
     (count, at) = (edges[0], 1)
@@ -184,13 +193,12 @@ simd fn LevelWriter.line_up(edit self, size: Size, edge_count: Size, starts_in_r
 
   // The last run may go on past the chunk.
   if has_new_run and run_end == size {
-    (rest, ceiling) = (@power[@position + size..], @ceiling)
-    more = rest.find_where(power => power <= ceiling) else rest.size
+    more = later.find_unit_or_end(0)
     numbers[count - (size - edges[edge_count - 1]) - 1] += u32(more)
     run_end += more
   }
 
-  @run_end = @position + run_end
+  @run_end = run_end - size
   count
 }
 
@@ -235,7 +243,7 @@ simd fn follow_models(
 }
 
 // Works out the codes, as `code_of` would, and joins each four into one field.
-simd fn LevelWriter.put_numbers(edit self, edit writer: Writer, count: Size) {
+simd fn Chunks.put_numbers(edit self, edit writer: Writer, count: Size) {
   simd512.enable()
   size = count.round_up(lanes)
   (numbers, rough_means) = (@numbers[..size], @rough_means[..size])

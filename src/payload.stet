@@ -11,23 +11,20 @@
 //    bucket's highest would need.
 import ./grid { Extent, Grid }
 import ./level_reader
-import ./level_writer { LevelWriter }
+import ./level_writer
 import ./rice { Malformed, Model, Reader, Writer, fold, unfold }
-import ./rounding { Rounded, floor_power }
-import ./scale { Bucket, LevelFinder, Scale }
+import ./rounding { floor_power }
+import ./scale { Bucket, Level, LevelFinder, Scale }
 
 // A payload that has its floors and levels, and lacks its exact cells.
 pub type Draft { writer: Writer }
 
-// Rounds a grid, and begins its payload after `output`.
-pub fn begin(take output: List<u8>, original: Grid, finder: LevelFinder) -> (Draft, Rounded) {
-  ceiling = finder.scale.tolerance.noise_ceiling
-  var writer = Writer.append_to(output), levels = LevelWriter.new(original, ceiling)
-  floors = rounding.floors_of(original, ceiling)
+// Begins a payload after `output`. The levels begin with a row of 0s, as in `Rounded`.
+pub fn begin(take output: List<u8>, floors: [u8], levels: [Level], speeds: Extent) -> Draft {
+  var writer = Writer.append_to(output)
   write_floors(edit writer, floors)
-  rounded = rounding.round(original, floors, finder, band => levels.write(edit writer, band))
-  levels.finish(edit writer)
-  (Draft { writer }, rounded)
+  level_writer.write(edit writer, levels, speeds)
+  Draft { writer }
 }
 
 // The cells in `exact` get their power from `original`.

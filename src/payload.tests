@@ -1,14 +1,15 @@
 import random
 import ../tests/plain_coder
 import ../tests/samples
+import ./rounding
 import ./scale { Tolerance }
 
 // Its buckets begin 0 to 255, 256 to 312, and 313 to 382.
 const tenth = Scale.new(Tolerance { error_permille: 100, noise_ceiling: 255 })
 
 fn write(grid: Grid, finder: LevelFinder, exact: [Size]) -> List<u8> {
-  (draft, _) = begin([], grid, finder)
-  draft.finish(grid.power, finder, exact)
+  rounded = rounding.round(grid, finder)
+  begin([], rounded.floors, rounded.levels, grid.speeds).finish(grid.power, finder, exact)
 }
 
 // Packs 0s and 1s into bytes, first bit lowest.
@@ -63,7 +64,7 @@ test "reading undoes writing" (seed: u64) {
     share = rng.float()
     exact = List<Size>.filled_by(grid.power.size, cell => cell).filter(_ => rng.chance(share))
 
-    var expected = begin([], grid, finder).1.grid
+    var expected = rounding.round(grid, finder).grid
     for cell in exact { expected.power[cell] = grid.power[cell] }
     payload = write(grid, finder, exact)
     expect read(payload, grid.distances, grid.speeds, finder.scale) == expected

@@ -31,52 +31,53 @@ pub data Repairs {
   fell_back: Bool,
 }
 
-// Returns the cells of `rounded` that have to be restored, which include any detection at or under
-// the ceiling. `flags` comes from `flags_of`. `floors` has the power of each row's background, and
-// like the tolerance's error, it only guides which cells are watched and doesn't change the answer.
-pub fn repair(
+// `flags` comes from `flags_of`.
+pub fn Repairer.new(
   original: Grid,
   flags: [u64],
   take rounded: Grid,
-  floors: [u32],
   detector: Detector,
   tolerance: Tolerance,
-  effort: Effort,
-) -> Repairs {
+) -> Repairer {
   require rounded.distances == original.distances, rounded.speeds == original.speeds
 
-  blocks_per_row = original.speeds.ceil_div(span)
-  var repairer = Repairer {
+  Repairer {
     detector,
     window: Window.new(detector, original),
     tolerance,
     original,
     rounded,
-    blocks: flags.map(flagged => Block { flagged }),
-    blocks_per_row,
+    flags,
+    blocks_per_row: original.speeds.ceil_div(span),
   }
+}
 
-  repairer.restore_faint_cells()
+// Returns the cells that have to be restored, which include any detection at or under the ceiling.
+// `floors` has the power of each row's background. Like the tolerance's error, it only guides which
+// cells are watched, and doesn't change the answer.
+pub fn Repairer.repair(edit self, floors: [u32], effort: Effort) -> Repairs {
+  @blocks = @flags.map(flagged => Block { flagged })
+  @restore_faint_cells()
 
   // This is about an eighth of a total in the background.
-  cells_of_room = repairer.window.area() / 8 + 1
-  repairer.watch(0, original.distances, row => cells_of_room * floors[row])
-  repairer.queue_all_wrong_cells()
+  cells_of_room = @window.area() / 8 + 1
+  @watch(0, @original.distances, row => cells_of_room * floors[row])
+  @queue_all_wrong_cells()
 
-  var repairs_left = Int(effort) * original.power.size / repairer.window.area()
-  while repairer.next_wrong_cell() is some(cell) {
+  var repairs_left = Int(effort) * @original.power.size / @window.area()
+  while @next_wrong_cell() is some(cell) {
     decreases repairs_left
 
     if repairs_left == 0 {
-      repairer.restore_all()
-      return Repairs { cells: (take repairer.restored).sorted(), fell_back: true }
+      @restore_all()
+      return Repairs { cells: @restored.take().sorted(), fell_back: true }
     }
 
-    repairer.restore(repairer.culprit_for(cell))
+    @restore(@culprit_for(cell))
     repairs_left -= 1
   }
 
-  Repairs { cells: (take repairer.restored).sorted(), fell_back: false }
+  Repairs { cells: @restored.take().sorted(), fell_back: false }
 }
 
 // Returns the cells that the detector flags, as a mask for each block.
@@ -133,7 +134,7 @@ inline fn bits_below(end: Int) -> u64 {
   if end >= span { ~u64(0) } else { (u64(1) << max(end, 0)) - 1 }
 }
 
-type Repairer {
+pub type Repairer {
   detector: Detector,
   window: Window,
   tolerance: Tolerance,
@@ -141,7 +142,8 @@ type Repairer {
   // The grid as it would be decoded so far, and the margins of its watched cells.
   rounded: Grid,
   margins: List<Int> = [],
-  blocks: List<Block>,
+  flags: [u64],
+  blocks: List<Block> = [],
   blocks_per_row: Extent,
   // Every wrong cell is in the queue, and none is there twice.
   queue: List<Cell> = [],

@@ -12,27 +12,33 @@ const beside = Detector {
   threshold_percent: 200,
 }
 
+fn repair(
+  original: Grid,
+  rounded: Grid,
+  floors: [u32],
+  detector: Detector,
+  tolerance: Tolerance,
+  effort: Effort,
+) -> Repairs {
+  flags = flags_of(original, detector)
+  var repairer = Repairer.new(original, flags, rounded, detector, tolerance)
+  repairer.repair(floors, effort)
+}
+
 fn repair_row(
   original: List<u32>,
   rounded: List<u32>,
   ceiling: u32 = 0,
   effort: Effort = 256,
 ) -> Repairs {
-  grid = Grid.new(1, original.size, original)
   repair(
-    grid,
-    flags_of(grid, beside),
+    Grid.new(1, original.size, original),
     Grid.new(1, rounded.size, rounded),
     [0],
     beside,
     Tolerance { error_permille: 100, noise_ceiling: ceiling },
     effort,
   )
-}
-
-fn rounded_by(finder: LevelFinder, grid: Grid) -> Grid {
-  floors = rounding.floors_of(grid, finder.scale.tolerance.noise_ceiling)
-  rounding.round(grid, floors, finder, _ => {}).grid
 }
 
 test "nothing is restored if the same cells are flagged" {
@@ -80,17 +86,9 @@ test "after repairs, the plain detector flags the same cells" (seed: u64) {
     grid = samples.any_grid(edit rng)
     detector = samples.any_detector(edit rng)
     finder = LevelFinder.new(Scale.new(samples.any_tolerance(edit rng, grid)))
-    var rounded = rounded_by(finder, grid)
+    var rounded = rounding.round(grid, finder).grid
     floors = List.filled(grid.distances, rounded.power[0])
-    repairs = repair(
-      grid,
-      flags_of(grid, detector),
-      rounded,
-      floors,
-      detector,
-      finder.scale.tolerance,
-      effort,
-    )
+    repairs = repair(grid, rounded, floors, detector, finder.scale.tolerance, effort)
     expect repairs.cells.is_sorted()
     for cell in repairs.cells {
       expect rounded.power[cell] != grid.power[cell]
@@ -108,16 +106,14 @@ test "the hints on which cells to watch don't change the repairs" (seed: u64) {
   detector = samples.any_radar(edit rng)
   tolerance = Tolerance { error_permille: 50, noise_ceiling: u32(4 * noise) }
   finder = LevelFinder.new(Scale.new(tolerance))
-  rounded = rounded_by(finder, grid)
-
-  flags = flags_of(grid, detector)
+  rounded = rounding.round(grid, finder).grid
 
   // With these floors every cell is watched, and with those below, room soon runs out.
   highest = List.filled(grid.distances, u32.max_value())
-  expected = repair(grid, flags, rounded, highest, detector, tolerance, 256)
+  expected = repair(grid, rounded, highest, detector, tolerance, 256)
   for floor in [0, noise / 4, noise] {
     floors = List.filled(grid.distances, u32(floor))
     hint = Tolerance { ..tolerance, error_permille: 1 + rng.below(100) }
-    expect repair(grid, flags, rounded, floors, detector, hint, 256) == expected
+    expect repair(grid, rounded, floors, detector, hint, 256) == expected
   }
 }

@@ -10,20 +10,54 @@ const lanes = 16
 // Rows are rounded in bands of about this many cells, which stay in the fastest cache.
 const band_cells = 2048
 
-// The powers that a grid's levels stand for, and the power of each row's background.
-pub data Rounded { grid: Grid, floors: List<u32> }
+pub data Rounded {
+  // The powers that the floors and levels stand for.
+  grid: Grid,
+  floors: List<u8>,
+  // Each cell's level, after a row of 0s that stands for what's above the grid.
+  levels: List<Level>,
+}
+
+pub simd fn round(grid: Grid, finder: LevelFinder) -> Rounded {
+  simd512.enable()
+  Grid { distances, speeds, .. } = grid
+  ceiling = finder.scale.tolerance.noise_ceiling
+  values = finder.scale.buckets.map(bucket => bucket.value)
+  var power = List<u32>(), floors = List<u8>(), levels = List<Level>()
+  power.reserve_exact(grid.power.size)
+  floors.reserve_exact(distances)
+  levels.reserve_exact(speeds + grid.power.size)
+
+  band_rows = band_cells.ceil_div(speeds)
+  var echoes = grid.row(0).count(cell => cell > ceiling) * band_rows
+  for first_row in 0..distances by band_rows {
+    start = power.size
+    for distance in first_row..min(first_row + band_rows, distances) {
+      grid.prefetch_row(distance + band_rows)
+      floor = floor_of(grid.row(distance), ceiling)
+      floors.push(floor)
+      power.grow_by(speeds, floor_power(floor, ceiling))
+    }
+
+    // A band is likely to have about as many echoes as the one before.
+    levels.grow_to(speeds + power.size, 0)
+    exact = grid.power[start..power.size]
+    echoes = if 4 * echoes > exact.size {
+      round_all(exact, finder, values, edit levels[speeds + start..], edit power[start..])
+    } else {
+      round_echoes(exact, finder, ceiling, edit levels[speeds + start..], edit power[start..])
+    }
+  }
+
+  Rounded { grid: Grid { distances, speeds, power }, floors, levels }
+}
 
 // A row's background is replaced by one power, its floor. That's the background's mean, so that the
 // detector's sums hardly move, and is stored in 255ths of the noise ceiling.
-pub simd fn floors_of(grid: Grid, ceiling: u32) -> List<u8> {
-  simd512.enable()
-  if ceiling == 0 { return List.filled(grid.distances, u8(0)) }
-  List.filled_by(grid.distances, distance => floor_of(grid.row(distance), ceiling))
-}
-
 inline fn floor_of(row: [u32], ceiling: u32) -> u8 {
   require row.size <= 65_535
 
+  if ceiling == 0 { return 0 }
   var count = u32(0), total = 0
   if row.size * ceiling <= u32.max_value() {
     // These can't wrap, and a vector holds twice as many of them.
@@ -50,44 +84,8 @@ pub inline fn floor_power(floor: u8, ceiling: u32) -> u32 {
   u32((Int(ceiling) * floor + 127) / 255)
 }
 
-// Calls use_levels for each band in turn, with its levels after those of the row above it.
-pub inline fn round(
-  grid: Grid,
-  floors: [u8],
-  finder: LevelFinder,
-  use_levels: fn([Level]),
-) -> Rounded {
-  require floors.size == grid.distances
-
-  Grid { distances, speeds, .. } = grid
-  ceiling = finder.scale.tolerance.noise_ceiling
-  floor_powers = floors.map(floor => floor_power(floor, ceiling))
-  values = finder.scale.buckets.map(bucket => bucket.value)
-  var power = List<u32>(), levels = List.filled(speeds, Level(0))
-  var echoes = grid.row(0).count(cell => cell > ceiling) * band_cells.ceil_div(speeds)
-  power.reserve_exact(grid.power.size)
-  for band in floor_powers.chunks(band_cells.ceil_div(speeds)) {
-    start = power.size
-    for floor in band { power.grow_by(speeds, floor) }
-    size = power.size - start
-    levels.grow_by(size, 0)
-
-    // A band is likely to have about as many echoes as the one before.
-    exact = grid.power[start..start + size]
-    echoes = if 4 * echoes > size {
-      round_all(exact, finder, values, edit levels[speeds..], edit power[start..])
-    } else {
-      round_echoes(exact, finder, ceiling, edit levels[speeds..], edit power[start..])
-    }
-
-    use_levels(levels)
-    levels.remove_range(0, size)
-  }
-
-  Rounded { grid: Grid { distances, speeds, power }, floors: floor_powers }
-}
-
-// Writes the level and the rounded power of each echo, and returns how many there are.
+// Writes the level and the rounded power of each echo over the limit, and returns how many there
+// are.
 simd fn round_echoes(
   power: [u32],
   finder: LevelFinder,
@@ -108,7 +106,7 @@ simd fn round_echoes(
   echoes
 }
 
-// Does the same by looking up every cell, which is faster if many are echoes.
+// Does the same for all echoes by looking up every cell, which is faster if many are echoes.
 simd fn round_all(
   power: [u32],
   finder: LevelFinder,
@@ -140,6 +138,7 @@ simd fn round_all(
     at += lanes
   }
 
+  // Keys are rounded up there, so a power just under a bucket may have been put in it.
   if highest.any(top => top > exact_key_limit) {
     _ = round_echoes(power, finder, max(ceiling, exact_key_limit), edit levels, edit rounded)
   }

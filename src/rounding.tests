@@ -4,7 +4,7 @@ import ./scale { Scale, Tolerance }
 
 fn approximate(grid: Grid, tolerance: Tolerance) -> List<u32> {
   finder = LevelFinder.new(Scale.new(tolerance))
-  round(grid, floors_of(grid, tolerance.noise_ceiling), finder, _ => {}).grid.power
+  round(grid, finder).grid.power
 }
 
 test "each row's background becomes its mean, and an echo is rounded" {
