@@ -31,12 +31,15 @@ pub fn begin(take output: List<u8>, floors: [u8], levels: [Level], speeds: Exten
 pub fn Draft.finish(take self, original: [u32], finder: LevelFinder, exact: [Size]) -> List<u8> {
   var writer = take @writer, counts = Model {}, gaps = Model {}, next = 0
   counts.write(edit writer, u32(exact.size))
-  for cell in exact {
-    bucket = finder.scale.buckets[finder.level_of(original[cell])]
-    gaps.write(edit writer, u32(cell - next))
-    writer.put(original[cell] - bucket.low, offset_bits(bucket))
-    next = cell + 1
-  }
+  writer.put_each(2 * exact.size, field => {
+    cell = exact[field / 2]
+    if field % 2 == 0 {
+      gaps.next_code(u32(cell - replace(edit next, cell + 1)))
+    } else {
+      bucket = finder.scale.buckets[finder.level_of(original[cell])]
+      (u64(original[cell] - bucket.low), offset_bits(bucket))
+    }
+  })
 
   writer.finish()
 }
@@ -47,10 +50,16 @@ pub fn read(bytes: [u8], distances: Extent, speeds: Extent, take scale: Scale) -
   floors = read_floors(edit reader, distances, scale.tolerance.noise_ceiling)
   var power = level_reader.read(edit reader, floors, speeds, scale)
 
-  // A cell's rounded power is in the same bucket as its exact one.
-  finder = LevelFinder.new(scale)
   var counts = Model {}, gaps = Model {}, next = 0
-  for _ in 0..counts.read(edit reader) {
+  count = counts.read(edit reader)
+  finder = if 4 * Int(count) < scale.buckets.size {
+    LevelFinder.without_slots(scale)
+  } else {
+    LevelFinder.new(scale)
+  }
+
+  for _ in 0..count {
+    // A cell's rounded power is in the same bucket as its exact one.
     cell = next + gaps.read(edit reader)
     bucket = finder.scale.buckets[finder.level_of(power.get(cell) else fail Malformed {})]
     exact = reader.unsigned(offset_bits(bucket)) + bucket.low
@@ -67,15 +76,16 @@ fn offset_bits(bucket: Bucket) -> Int { (bucket.high - bucket.low).bit_width() }
 
 fn write_floors(edit writer: Writer, floors: [u8]) {
   var model = Model {}, previous = u8(0)
-  for floor in floors {
-    model.write(edit writer, fold(floor, previous))
-    previous = floor
-  }
+  writer.put_each(
+    floors.size,
+    row => model.next_code(fold(floors[row], replace(edit previous, floors[row]))),
+  )
 }
 
 // Returns the power of each row's background.
 fn read_floors(edit reader: Reader, distances: Extent, ceiling: u32) -> List<u32> {
   var floors = List<u32>(), model = Model {}, previous = u8(0)
+  floors.reserve_exact(distances)
   for _ in 0..distances {
     previous = u8.of(unfold(model.read(edit reader), previous)) else fail Malformed {}
     floors.push(floor_power(previous, ceiling))

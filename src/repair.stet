@@ -59,8 +59,8 @@ pub fn Repairer.repair(edit self, floors: [u32], effort: Effort) -> Repairs {
   @blocks = @flags.map(flagged => Block { flagged })
   @restore_faint_cells()
 
-  // This is about an eighth of a total in the background.
-  cells_of_room = @window.area() / 8 + 1
+  // This is about an eighth of a total in the background, or for a small window, up to half.
+  cells_of_room = max(@window.area() / 8, min(@window.area() / 2, 12))
   @watch(0, @original.distances, row => cells_of_room * floors[row])
   @queue_all_wrong_cells()
 

@@ -17,9 +17,15 @@ type ScaledMean = Int where 0 <= it < 1 << 36
 // The writer and the reader each keep a Model for each kind of number, and they stay in step.
 pub data Model { scaled_mean: ScaledMean = 64 }
 
-pub inline fn Model.write(edit self, edit writer: Writer, number: u32) {
-  writer.put_each(1, _ => code_of(number, @low_bits()))
+pub fn Model.write(edit self, edit writer: Writer, number: u32) {
+  writer.put_each(1, _ => @next_code(number))
+}
+
+// Returns a number's code and its width, and learns the number.
+pub inline fn Model.next_code(edit self, number: u32) -> (u64, Int) {
+  code = code_of(number, @low_bits())
   @learn(number)
+  code
 }
 
 pub inline fn Model.read(edit self, edit reader: Reader) -> u32 fails Malformed {
@@ -61,12 +67,6 @@ pub inline fn Writer.put_each(edit self, count: Size, field: fn(Size) -> (u64, I
   }
 
   (@at, @word, @count) = (at, word, waiting)
-}
-
-pub fn Writer.put(edit self, bits: Int, width: Int) {
-  require 0 <= width <= 56, 0 <= bits < 1 << width
-
-  @put_each(1, _ => (u64(bits), width))
 }
 
 // Fills the last byte with 0s, and returns the list.

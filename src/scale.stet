@@ -117,6 +117,11 @@ pub fn LevelFinder.new(take scale: Scale) -> LevelFinder {
   LevelFinder { scale, shift, slots }
 }
 
+// It searches the buckets each time, which is quicker if there are only a few powers to look up.
+pub fn LevelFinder.without_slots(take scale: Scale) -> LevelFinder {
+  LevelFinder { scale, shift: 23, slots: [] }
+}
+
 pub inline fn LevelFinder.level_of(self, power: u32) -> Level {
   claim never panics
   claim result < @scale.buckets.size

@@ -27,7 +27,8 @@ test "a ceiling at the top makes everything background" {
 }
 
 test "both ends of each bucket are found, and are within the error" (tolerance: Tolerance) {
-  finder = LevelFinder.new(Scale.new(tolerance))
+  scale = Scale.new(tolerance)
+  finder = if each(true, false) { LevelFinder.new(scale) } else { LevelFinder.without_slots(scale) }
   for level, bucket in finder.scale.buckets {
     for power in [bucket.low, bucket.high] {
       expect finder.level_of(power) == level and tolerance.allows(power, bucket.value)

@@ -75,12 +75,14 @@ pub simd fn Sweep.new(
   sweep
 }
 
-// Groups pay if a cell has to be at least five times the mean to be a suspect.
+// Groups pay if a cell has to be at least five times the mean to be a suspect, and a suspect's
+// other neighbors take few vectors.
 fn suits_groups(window: Window, threshold: Threshold) -> Bool {
   Window { outer, guard, speeds, .. } = window
   neighbors = (2 * outer.rows + 1) * outer.width() - (2 * guard.rows + 1) * guard.width()
   common = neighbors - (full_group - 1) * (outer.width() + guard.width())
   speeds >= lanes
+    and outer.width() <= 2 * lanes
     and outer.rows - guard.rows >= full_group - 1
     and common * threshold >= 500 * neighbors
 }
@@ -219,8 +221,13 @@ simd fn Sweep.next_group(edit self, grid: Grid) {
     }
   }
 
+  // Away from the first and last rows, every window is as high as the one before.
+  if first < @top_row + full_group or last >= grid.distances { @update_weight() }
+}
+
+fn Sweep.update_weight(edit self) {
   var most_neighbors = 0
-  for row in @group_start..min(@group_start + @group_size, grid.distances) {
+  for row in @group_start..min(@group_start + @group_size, @window.distances) {
     most_neighbors = max(most_neighbors, @window.most_neighbors(row))
   }
 
@@ -357,6 +364,17 @@ inline fn slide_columns<n>(
 // lets one go.
 inline fn Sums.slide_across(edit self, window: Window) {
   Window { speeds, outer, guard, .. } = window
+  if speeds <= 3 {
+    edit few_totals = @window_totals[@lead..@lead + speeds]
+    (outer_columns, guard_columns) = (@outer_columns[@lead..], @guard_columns[@lead..])
+    for speed, edit total in few_totals {
+      total = box_total(outer_columns[..speeds], outer, speed)
+        -% box_total(guard_columns[..speeds], guard, speed)
+    }
+
+    return
+  }
+
   if outer.wraps {
     wrap_around(edit @outer_columns, @lead, speeds, outer)
     wrap_around(edit @guard_columns, @lead, speeds, guard)
@@ -371,6 +389,7 @@ inline fn Sums.slide_across(edit self, window: Window) {
   edit totals = @window_totals[first..][..size]
   var before = [u32(0); lanes], at: Size = 0
   while at + lanes <= size {
+    // Four shifts turn the steps into running totals.
     var a = [u32(0); lanes], b = [u32(0); lanes]
     for k in 0..lanes {
       a[k] = outer_in[at + k] -% outer_out[at + k] -% guard_in[at + k] +% guard_out[at + k]
@@ -396,6 +415,18 @@ inline fn Sums.slide_across(edit self, window: Window) {
     for k in 0..lanes { before[k] = a[lanes - 1] }
     at += lanes
   }
+}
+
+// A row that's far narrower than a vector is quicker to add up plainly.
+inline fn box_total(columns: [u32], box: Rectangle, speed: Size) -> u32 {
+  var total = u32(0)
+  for other, column in columns {
+    ahead = if box.wraps and other < speed { other - speed + columns.size } else { other - speed }
+    is_inside = -box.left <= ahead <= box.right or (box.wraps and ahead >= columns.size - box.left)
+    total +%= if is_inside { column } else { 0 }
+  }
+
+  total
 }
 
 // Copies the columns that a box reaches beyond each end, from the other end.

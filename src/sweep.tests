@@ -75,11 +75,11 @@ test "a margin that's too small for a float to see is still flagged" {
 
 test "a window wider than a vector gets exact margins in groups, wherever it wraps" {
   var rng = random.new(1)
-  (speeds, wraps_speed) = (each(16, 17, 40, 45), each(true, false))
+  (speeds, wraps_speed) = (each(16, 17, 30, 45), each(true, false))
   grid = Grid.new(14, speeds, List.filled_by(14 * speeds, _ => u32(rng.below(1 << rng.below(33)))))
   detector = Detector {
     distance: Band { guard: 1, training: 4 },
-    speed: Band { guard: 9, training: 11 },
+    speed: Band { guard: 9, training: 6 },
     threshold_percent: 2000,
     wraps_speed,
   }
