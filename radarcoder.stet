@@ -61,8 +61,6 @@ OverBudget is Shown {
 // Returns a snapshot in which the detector flags the same cells, and each cell is within the
 // tolerance.
 pub fn encode(original: Grid, settings: Settings) -> Encoded fails OverBudget {
-  claim terminates
-
   // A snapshot is returned only if it fits, and is reported only if it doesn't.
   claim if succeeds and settings.max_bytes is some(max_bytes) { result.bytes.size <= max_bytes }
   claim if fails OverBudget { encoded, max_bytes } {
@@ -88,8 +86,10 @@ pub fn decode(bytes: [u8], max_cells: Size = system.default_decode_limit) -> Sna
   format.read(bytes, max_cells)
 }
 
+// Each stage claims that it terminates. The prover accepts that of code on threads only if it can't
+// panic, which isn't proved, so the claim can't stand here.
 fn compress(original: Grid, detector: Detector, tolerance: Tolerance, effort: u16) -> Encoded {
-  tested claim result.bytes.size <= 27 + 4 * original.power.size
+  claim result.bytes.size <= 27 + 4 * original.power.size
   tested claim keeps_promises(original, detector, tolerance, result.bytes)
 
   // A grid is rounded beside its sweep, and then repaired while its levels are written.
@@ -119,6 +119,8 @@ fn compress(original: Grid, detector: Detector, tolerance: Tolerance, effort: u1
 }
 
 fn round(original: Grid, tolerance: Tolerance) -> (LevelFinder, Rounded) {
+  claim terminates
+
   finder = LevelFinder.new(Scale.new(tolerance))
   rounded = rounding.round(original, finder)
   (finder, rounded)

@@ -54,6 +54,7 @@ DecodeError is Shown {
 // that takes no more room.
 pub fn seal(take bytes: List<u8>, original: Grid) -> List<u8> {
   require bytes.size >= header_size
+  claim terminates
 
   if bytes.size - header_size >= 4 * original.power.size {
     bytes.truncate(header_size)
@@ -69,6 +70,8 @@ pub fn seal(take bytes: List<u8>, original: Grid) -> List<u8> {
 }
 
 pub fn header(grid: Grid, detector: Detector, tolerance: Tolerance) -> List<u8> {
+  claim terminates
+
   var bytes = copy magic.bytes
   bytes.push(version)
   bytes.put_le16(u16(grid.distances))

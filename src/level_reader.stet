@@ -15,6 +15,9 @@ const band_cells = 2048
 // Returns each cell's power, given that of each row's background.
 pub fn read(edit reader: Reader, floors: [u32], speeds: Extent, scale: Scale) -> List<u32>
     fails Malformed {
+  require floors.size <= 65_535
+  claim if succeeds { result.size == floors.size * speeds }
+
   var runs = Runs { cells_left: floors.size * speeds }
   if scale.buckets.size > off_scale {
     var models = [Model {}; 17]
@@ -41,12 +44,16 @@ inline fn read_bands<T: Plain>(
 ) -> List<u32> fails Malformed {
   var power = List<u32>(), levels = List.filled(speeds, zero)
   power.reserve_exact(floors.size * speeds)
-  for band in floors.chunks(band_cells.ceil_div(speeds)) {
-    start = power.size
-    for floor in band { power.grow_by(speeds, floor) }
-    levels.grow_by(power.size - start, zero)
-    read_band(edit levels[..], edit power[start..])
-    levels.remove_range(0, power.size - start)
+  for row, floor in floors {
+    invariant power.size == row * speeds and speeds <= levels.size <= speeds + power.size
+
+    power.grow_by(speeds, floor)
+    levels.grow_by(speeds, zero)
+    size = levels.size - speeds
+    if size >= band_cells or row == floors.size - 1 {
+      read_band(edit levels[..], edit power[power.size - size..])
+      levels.remove_range(0, size)
+    }
   }
 
   power
@@ -60,7 +67,7 @@ type Runs {
   end: Int = -1,
   background: Model = Model {},
   echoes: Model = Model {},
-}
+} where end >= -1
 
 // Calls read_echoes with the first cell and the end of each run of echoes in the next band.
 inline fn Runs.read_band(
@@ -73,6 +80,8 @@ inline fn Runs.read_band(
   Runs { cells_left, .. } = self
   var start = max(@start, 0), end = @end, background = @background, echoes = @echoes, local = reader
   loop {
+    invariant start >= 0 and end >= -1
+
     if start < min(end, size) { read_echoes(edit local, start, min(end, size)) }
     if end >= size { break }
 
@@ -100,15 +109,17 @@ simd fn read_wide_band(
   edit levels: [Level],
   edit power: [u32],
 ) fails Malformed {
+  require levels.size > power.size
+
   speeds = levels.size - power.size
   runs.read_band(edit reader, power.size, (edit bits, first, end) => {
     var before = levels[speeds + first - 1]
     for cell in first..end {
       guess = guess_from(Int(before) + levels[cell])
       bits.refill()
-      level = 1 + Int(unfold(models[guess.bit_width()].read(edit bits), guess))
-      power[cell] = (buckets.get(level) else fail Malformed {}).value
-      before = u16(level)
+      code = models[guess.bit_width()].read(edit bits)
+      before = Level.of(1 + Int(unfold(code, guess))) else fail Malformed {}
+      power[cell] = (buckets.get(before) else fail Malformed {}).value
       levels[speeds + cell] = before
     }
   })

@@ -21,6 +21,8 @@ pub type Draft { writer: Writer }
 
 // Begins a payload after `output`. The levels begin with a row of 0s, as in `Rounded`.
 pub fn begin(take output: List<u8>, floors: [u8], levels: [Level], speeds: Extent) -> Draft {
+  claim terminates
+
   var writer = Writer.append_to(output)
   write_floors(edit writer, floors)
   level_writer.write(edit writer, levels, speeds)
@@ -29,6 +31,8 @@ pub fn begin(take output: List<u8>, floors: [u8], levels: [Level], speeds: Exten
 
 // The cells in `exact` get their power from `original`.
 pub fn Draft.finish(take self, original: [u32], finder: LevelFinder, exact: [Size]) -> List<u8> {
+  claim terminates
+
   var writer = take @writer, counts = Model {}, gaps = Model {}, next = 0
   counts.write(edit writer, u32(exact.size))
   writer.put_each(2 * exact.size, field => {

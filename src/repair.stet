@@ -56,6 +56,8 @@ pub fn Repairer.new(
 // `floors` has the power of each row's background. Like the tolerance's error, it only guides which
 // cells are watched, and doesn't change the answer.
 pub fn Repairer.repair(edit self, floors: [u32], effort: Effort) -> Repairs {
+  claim terminates
+
   @blocks = @flags.map(flagged => Block { flagged })
   @restore_faint_cells()
 
@@ -82,6 +84,8 @@ pub fn Repairer.repair(edit self, floors: [u32], effort: Effort) -> Repairs {
 
 // Returns the cells that the detector flags, as a mask for each block.
 pub simd fn flags_of(grid: Grid, detector: Detector) -> List<u64> {
+  claim terminates
+
   simd512.enable()
   blocks_per_row = grid.speeds.ceil_div(span)
   var sweep = Sweep.new(detector, grid)

@@ -99,7 +99,7 @@ simd fn round_echoes(
   var echoes = 0
   scan.each_over(power, limit, cell => {
     level = finder.level_of(power[cell])
-    (levels[cell], rounded[cell]) = (level, finder.scale.buckets[level].value)
+    (levels[cell], rounded[cell]) = (Level(level), finder.scale.buckets[level].value)
     echoes +%= 1
   })
 

@@ -122,7 +122,7 @@ pub fn LevelFinder.without_slots(take scale: Scale) -> LevelFinder {
   LevelFinder { scale, shift: 23, slots: [] }
 }
 
-pub inline fn LevelFinder.level_of(self, power: u32) -> Level {
+pub inline fn LevelFinder.level_of(self, power: u32) -> Size {
   claim never panics
   claim result < @scale.buckets.size
   claim @scale.buckets[result].low <= power <= @scale.buckets[result].high
@@ -131,23 +131,21 @@ pub inline fn LevelFinder.level_of(self, power: u32) -> Level {
   (key, buckets) = (key_of(power), @scale.buckets[..])
   if @slots.get(key >> @shift) is some(slot) {
     level = Int((slot +% key) >> @shift)
-    if level < buckets.size and buckets[level].low <= power <= buckets[level].high {
-      return u16(level)
-    }
+    if level < buckets.size and buckets[level].low <= power <= buckets[level].high { return level }
   }
 
   hint.cold_path()
   @scale.search(power)
 }
 
-fn Scale.search(self, power: u32) -> Level {
+fn Scale.search(self, power: u32) -> Size {
   var low = 0, high = @buckets.size - 1
   while low < high {
     middle = (low + high) / 2
     if power > @buckets[middle].high { low = middle + 1 } else { high = middle }
   }
 
-  u16(low)
+  low
 }
 
 // Rounding any power that isn't background keeps it within the stated error.
