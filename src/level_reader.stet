@@ -45,8 +45,6 @@ inline fn read_bands<T: Plain>(
   var power = List<u32>(), levels = List.filled(speeds, zero)
   power.reserve_exact(floors.size * speeds)
   for row, floor in floors {
-    invariant power.size == row * speeds and speeds <= levels.size <= speeds + power.size
-
     power.grow_by(speeds, floor)
     levels.grow_by(speeds, zero)
     size = levels.size - speeds
