@@ -3,8 +3,6 @@
 // Each level's code depends on the level before it, so this is one long chain, and its speed is
 // set by how few instructions a level takes. If a scale's levels fit in a byte, as they do for
 // errors from about 4% up, tables do much of the work.
-import arrays
-import hint
 import ./grid { Extent }
 import ./rice { Malformed, Model, Reader, guess_from, unfold }
 import ./scale { Bucket, Level, Scale }
@@ -26,7 +24,7 @@ pub fn read(edit reader: Reader, floors: [u32], speeds: Extent, scale: Scale) ->
     })
   }
 
-  var tables = Tables {}
+  var tables = first_tables
   for level, bucket in scale.buckets { tables.values[level] = bucket.value }
   read_bands(floors, speeds, u8(0), (edit levels, edit power) => {
     read_narrow_band(edit reader, edit runs, edit tables, edit levels, edit power)
@@ -128,10 +126,17 @@ const off_scale = 255
 
 type LowBits = u8 where it < 32
 type ModelIndex = u8 where it <= 8
+type KeptMean = u32 where it <= 15 * 512
 type Row = u16 where it <= 0xff00
 
 // The level for each guess, which has a row, and each code under 256.
-const unfolded: [u8; 1 << 16] = arrays.filled_by(i => narrow_level(u32(i % 256), u16(i / 256)))
+const unfolded = unfolding_table()
+
+fn unfolding_table() -> [u8; 1 << 16] {
+  var levels = [u8(0); 1 << 16]
+  for i, edit level in levels { level = narrow_level(u32(i % 256), u16(i / 256)) }
+  levels
+}
 
 inline fn narrow_level(code: u32, guess: u16) -> u8 {
   u8(min(1 + Int(unfold(code, guess)), off_scale))
@@ -141,17 +146,24 @@ inline fn narrow_level(code: u32, guess: u16) -> u8 {
 // those have 32 spare items, for `set_low_bits`.
 type Tables {
   low_bits: [LowBits; 544] = [2; 544],
-  models: [ModelIndex; 544] = models_by_sum,
-  rows: [Row; 512] = rows_by_sum,
+  models: [ModelIndex; 544] = [0; 544],
+  rows: [Row; 512] = [0; 512],
   // Each model's scaled mean, less the sixteenth that it drops before its next number.
-  means: [u32; 9] = [60; 9],
+  means: [KeptMean; 9] = [60; 9],
   values: [u32; 256] = [0; 256],
 }
 
-const models_by_sum: [ModelIndex; 544] =
-  arrays.filled_by(sum => u8(guess_from(min(sum, 511)).bit_width()))
+const first_tables = Tables.new()
 
-const rows_by_sum: [Row; 512] = arrays.filled_by(sum => 256 * guess_from(sum))
+fn Tables.new() -> Tables {
+  var tables = Tables {}
+  for sum in 0..512 {
+    tables.models[sum] = u8(guess_from(sum).bit_width())
+    tables.rows[sum] = 256 * guess_from(sum)
+  }
+
+  tables
+}
 
 simd fn read_narrow_band(
   edit reader: Reader,
@@ -193,19 +205,15 @@ inline fn Tables.read_level(edit self, edit reader: Reader, sum: Int) -> u8 fail
   if code < 256 {
     level = unfolded[Int(@rows[sum])..][code]
   } else {
-    hint.cold_path()
     if code >= 512 { fail Malformed {} }
     level = narrow_level(u32(code), guess_from(sum))
   }
 
   model = @models[sum]
-  mean = @means[model] +% u32(code)
+  mean = @means[model] + u32(code)
   dropped = mean >> 4
-  @means[model] = mean -% dropped
-  if dropped >> k != 1 {
-    hint.cold_path()
-    @set_low_bits(model, u8((dropped >> 1).bit_width()))
-  }
+  @means[model] = mean - dropped
+  if dropped >> k != 1 { @set_low_bits(model, u8((dropped >> 1).bit_width())) }
 
   level
 }

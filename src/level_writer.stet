@@ -5,12 +5,12 @@
 //
 // The wrapping operators keep guards out of the vector code. Levels are under 9,000, so nothing
 // wraps in a lane that's used.
-import arrays
 import masks
 import cpu/simd512
 import ./grid { Extent }
-import ./rice { Model, Writer, code_of, escape }
+import ./rice { Model, ScaledMean, Writer, code_of, escape }
 import ./scale { Level }
+import ./scan { each_bit }
 
 const chunk_size = 1024
 const lanes = 16
@@ -40,7 +40,7 @@ type Chunks {
   // The end of the latest run of echoes, counted from the start of the next chunk.
   run_end: Int = -1,
   // Each model's scaled mean. There's one for every u8, so that an index needs no guard.
-  means: [Int; 256] = [Model {}.scaled_mean; 256],
+  means: [ScaledMean; 256] = [Model {}.scaled_mean; 256],
   // The rest is scratch for a chunk, in the order that it's filled. Each list has room for a vector
   // to run past its last item.
   cell_codes: List<u16>,
@@ -108,17 +108,20 @@ simd fn fold_levels(
 }
 
 // The positions of each byte's set bits.
-const set_bits: [[u16; 8]; 256] = arrays.filled_by(byte => {
-  var positions = [u16(0); 8], count = 0
-  for bit in 0..8 {
-    if (byte >> bit) & 1 == 1 {
+const set_bits = positions_of_set_bits()
+
+fn positions_of_set_bits() -> [[u16; 8]; 256] {
+  var rows = [[u16(0); 8]; 256]
+  for byte, edit positions in rows {
+    var count = 0
+    each_bit(u64(byte), bit => {
       positions[count] = u16(bit)
       count += 1
-    }
+    })
   }
 
-  positions
-})
+  rows
+}
 
 // Lists the cells that begin a run of either kind, and returns how many there are.
 simd fn find_edges(own: [Level], before: [Level], edit edges: [u16]) -> Size {
@@ -182,8 +185,8 @@ simd fn Chunks.line_up(
   has_new_run = at < edge_count
   while at < edge_count {
     (start, end) = (Int(edges[at]), Int(edges[at + 1]))
-    numbers[count] = u32.wrap(start -% run_end -% 1)
-    numbers[count + 1] = u32.wrap(end - start - 1)
+    numbers[count] = u32(start - run_end - 1)
+    numbers[count + 1] = u32(end - start - 1)
     models.store_le16(count, background_model | (echo_model << 8))
     copy_run(codes, cell_models, start, end - start, edit numbers, edit models, count + 2)
     count += 2 + end - start
@@ -228,7 +231,7 @@ inline fn copy_run(
 
 // Notes each number's unscaled mean, and teaches the number to its model, as `Model.learn` would.
 simd fn follow_models(
-  edit means: [Int; 256],
+  edit means: [ScaledMean; 256],
   numbers: [u32],
   models: [u8],
   edit rough_means: [u32],
@@ -237,8 +240,8 @@ simd fn follow_models(
 
   for i, number in numbers {
     mean = means[models[i]]
-    rough_means[i] = u32.wrap(mean >> 4)
-    means[models[i]] = (mean +% number) -% (mean >> 4)
+    rough_means[i] = u32(mean >> 4)
+    means[models[i]] = mean + number - (mean >> 4)
   }
 }
 
@@ -252,7 +255,7 @@ simd fn Chunks.put_numbers(edit self, edit writer: Writer, count: Size) {
   var widest_code = [u32(0); lanes], widest_field = [u64(0); 4], at: Size = 0
   while at + lanes <= size {
     var bits = [u32(0); lanes], width = [u32(0); lanes]
-    used = u32.wrap(count - at)
+    used = u32(count - at)
     for k in 0..lanes {
       number = numbers[at + k]
       low_bits = u32((rough_means[at + k] | 1).leading_zeros()) ^ 31

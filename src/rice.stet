@@ -3,7 +3,6 @@
 // A number is split into its low k bits and the quotient above them, where k follows the recent
 // mean. The code is as many 0 bits as the quotient, a 1 bit, and the low bits. If the quotient is
 // 12 or more, it's twelve 0 bits, 5 bits for the number's width less one, and the number itself.
-import hint
 import cursor/low_bits
 
 // The bits describe no grid of the given shape and scale.
@@ -12,7 +11,7 @@ pub data Malformed {}
 pub const escape = 12
 
 // Sixteen times a moving mean, in which each new number counts for a sixteenth.
-type ScaledMean = Int where 0 <= it < 1 << 36
+pub type ScaledMean = Int where 0 <= it < 1 << 36
 
 // The writer and the reader each keep a Model for each kind of number, and they stay in step.
 pub data Model { scaled_mean: ScaledMean = 64 }
@@ -56,17 +55,21 @@ pub fn Writer.append_to(take out: List<u8>) -> Writer { Writer { at: out.size, o
 
 // Writes `count` fields of up to 56 bits, which `field` returns with their widths.
 pub inline fn Writer.put_each(edit self, count: Size, field: fn(Size) -> (u64, Int)) {
-  @out.grow_to(@at + 7 * count + 8, 0)
-  edit out = @out[..]
-  var at: Int = @at, word = @word, waiting: Int = @count
-  for index in 0..count {
-    (bits, width) = field(index)
-    word |= bits <<% waiting
-    waiting += width
-    low_bits.flush_bytes(edit out, edit at, edit word, edit waiting)
-  }
+  // Room is made for a batch at a time, since most fields are far narrower than that.
+  for first in 0..count by 1024 {
+    end = min(first + 1024, count)
+    @out.grow_to(@at + 7 * (end - first) + 8, 0)
+    edit out = @out[..]
+    var at: Int = @at, word = @word, waiting: Int = @count
+    for index in first..end {
+      (bits, width) = field(index)
+      word |= bits <<% waiting
+      waiting += width
+      low_bits.flush_bytes(edit out, edit at, edit word, edit waiting)
+    }
 
-  (@at, @word, @count) = (at, word, waiting)
+    (@at, @word, @count) = (at, word, waiting)
+  }
 }
 
 // Fills the last byte with 0s, and returns the list.
@@ -100,7 +103,6 @@ pub inline fn Reader.refill(edit self) {
   if at + 8 <= @bytes.size {
     word = @bytes.load_le64(at)
   } else {
-    hint.cold_path()
     for i in at..@bytes.size { word |= u64(@bytes[i]) << (8 * (i - at)) }
   }
 
@@ -136,7 +138,6 @@ pub inline fn Reader.code(edit self, k: Int) -> Int {
     }
   }
 
-  hint.cold_path()
   @refill()
   zeros = @buffer.trailing_zeros()
   if zeros < escape {

@@ -100,7 +100,7 @@ simd fn round_echoes(
   scan.each_over(power, limit, cell => {
     level = finder.level_of(power[cell])
     (levels[cell], rounded[cell]) = (Level(level), finder.scale.buckets[level].value)
-    echoes +%= 1
+    echoes += 1
   })
 
   echoes

@@ -3,7 +3,6 @@
 // Each level stands for a bucket of powers. Level 0 is the background, from 0 to the noise ceiling.
 // Each bucket after that is as wide as the error allows, so their widths grow by a constant ratio,
 // and no scale with that error has fewer levels.
-import hint
 
 const max_power = 0xffff_ffff
 
@@ -134,7 +133,6 @@ pub inline fn LevelFinder.level_of(self, power: u32) -> Size {
     if level < buckets.size and buckets[level].low <= power <= buckets[level].high { return level }
   }
 
-  hint.cold_path()
   @scale.search(power)
 }
 

@@ -7,7 +7,6 @@
 //
 // The sums are kept modulo 2^32, so that a vector holds 16 of them. Near a power so large that they
 // may have wrapped, a second set of sums, of each power's top half, says how often they did.
-import arrays
 import cpu/simd512
 import ./detector { Center, Detector, Rectangle, Threshold, Window }
 import ./grid { Cell, Grid }
@@ -19,14 +18,16 @@ const full_group = 4
 // This is more than all the rounding in a test by floats, which is 2^-24 for each step.
 const float_slack: F32 = 1.000002
 
+// A sweep starts above the grid.
+type Row = Int where -100 <= it < 65_535
 type GroupSize = Int where 1 <= it <= full_group
 
 pub type Sweep {
   window: Window,
   threshold: Threshold,
   // The current row, and the group that the sums are for.
-  distance: Int,
-  group_start: Int,
+  distance: Row,
+  group_start: Row,
   group_size: GroupSize,
   // The first row that the sums take in, and what stands for those before it and past the grid.
   top_row: Size,
@@ -68,7 +69,7 @@ pub simd fn Sweep.new(
     silence: List.filled(grid.speeds, u32(0)),
     sums: Sums.new(window),
     least_totals: List.filled(grid.speeds, F32(0)),
-    uncommon: arrays.filled_by(place => Uncommon.new(window, place)),
+    uncommon: uncommon_rows(window),
   }
 
   while sweep.group_start < first_row - group_size { sweep.slide_down<1>(grid) }
@@ -140,54 +141,60 @@ pub inline fn Sweep.total(self, grid: Grid, speed: Size) -> Int {
   }
 
   if @group_size == 1 { return total }
-  @window.each_center(speed, center => { total +%= @uncommon_total(grid.power, center) })
+  @window.each_center(speed, center => { total += @uncommon_total(grid.power, center) })
   total
 }
 
 // Where the rows are that a cell doesn't share with its whole group, counted in cells from the
 // start of its own row. There are three at the ends of its outer box, and three beside its guard
 // box.
-type Uncommon { outer: [i32; 3], guard: [i32; 3] }
+type Uncommon { outer: [i32; 3] = [0; 3], guard: [i32; 3] = [0; 3] }
 
-fn Uncommon.new(window: Window, place: Int) -> Uncommon {
+fn uncommon_rows(window: Window) -> [Uncommon; full_group] {
   Window { outer, guard, speeds, .. } = window
-  Uncommon {
-    outer: arrays.filled_by(
-      i => i32((i - place + (if i < place { outer.rows + 1 } else { -outer.rows })) * speeds)
-    ),
-    guard: arrays.filled_by(
-      i => i32((i - place + (if i < place { -guard.rows } else { guard.rows + 1 })) * speeds)
-    ),
+  var places = [Uncommon {}; full_group]
+  for place, edit rows in places {
+    for i in 0..3 {
+      (outer_row, guard_row) = if i < place {
+        (outer.rows + 1, -guard.rows)
+      } else {
+        (-outer.rows, guard.rows + 1)
+      }
+
+      rows.outer[i] = i32((i - place + outer_row) * speeds)
+      rows.guard[i] = i32((i - place + guard_row) * speeds)
+    }
   }
+
+  places
 }
 
-// Adds up a cell's neighbors in those rows, without wrapping around. The wrapping operators only
-// spare it some guards, on numbers that are far too small to wrap.
+// Adds up a cell's neighbors in those rows, without wrapping around.
 inline fn Sweep.uncommon_total(self, power: [u32], speed: Center) -> Int {
   Window { outer, guard, speeds, .. } = @window
-  rows = @uncommon[(@distance -% @group_start) & 3]
+  rows = @uncommon[@distance - @group_start]
   (first, end) = outer.speeds_near(speed, speeds)
   var at = first, total = 0
   loop {
     start = min(at, speeds - lanes)
-    cell = @distance *% speeds +% start
+    cell = @distance * speeds + start
     var outer_sums = [u64(0); lanes], guard_sums = [u64(0); lanes]
     for i in 0..3 {
-      add_cells(edit outer_sums, power, cell +% rows.outer[i])
-      add_cells(edit guard_sums, power, cell +% rows.guard[i])
+      add_cells(edit outer_sums, power, cell + rows.outer[i])
+      add_cells(edit guard_sums, power, cell + rows.guard[i])
     }
 
     // A lane that's before a box has an offset that wraps, and so is past the box's width too.
-    (guard_offset, guard_width) = (u32.wrap(start -% speed +% guard.left), u32(guard.width()))
-    (outer_offset, outer_width) = (u32.wrap(start -% at), u32.wrap(end -% at))
-    var sum = u64(0)
+    (guard_offset, guard_width) = (u32.wrap(start - speed + guard.left), u32(guard.width()))
+    (outer_offset, outer_width) = (u32.wrap(start - at), u32(end - at))
+    var sum = u64(0)  // It has under 100 powers, and so can't wrap.
     for k in 0..lanes {
       beside_guard = if guard_offset +% u32(k) < guard_width { guard_sums[k] } else { 0 }
       sum +%= if outer_offset +% u32(k) < outer_width { outer_sums[k] +% beside_guard } else { 0 }
     }
 
-    total +%= Int.wrap(sum)
-    at +%= lanes
+    total += Int(sum)
+    at += lanes
     if at >= end { return total }
   }
 }
