@@ -1,5 +1,8 @@
 // Runs the longest sides, a grid of 16 million cells and the worst case for repairs through the
-// package, as a user would, and checks each promise on them.
+// package, as a user would, and checks each promise on them. Unlike a test, it gets threads and
+// vector code.
+//
+// The checksums are those of the snapshots that the package wrote before it was tuned.
 import radarcoder { Band, Detector, Encoded, Grid, Settings, Tolerance }
 import random
 import ../demo/scene
@@ -9,22 +12,30 @@ const widest = Band { guard: 32, training: 32 }
 fn main() {
   tolerance = Tolerance { error_permille: 50, noise_ceiling: 4 * scene.noise }
   usual = Settings { detector: scene.detector, tolerance }
-  for (distances, speeds) in [(65_535, 1), (1, 65_535), (65_535, 33), (33, 65_535), (4096, 4096)] {
-    encoded = round_trip(scene.snapshot(0, distances, speeds), usual)
+  shapes = [
+    (65_535, 1, 0xfbc1_a189),
+    (1, 65_535, 0x5c79_ee6b),
+    (65_535, 33, 0x4f71_675a),
+    (33, 65_535, 0x9d55_3ad5),
+    (4096, 4096, 0xd756_d370),
+  ]
+
+  for (distances, speeds, checksum) in shapes {
+    encoded = round_trip(scene.snapshot(0, distances, speeds), usual, checksum)
     if encoded.fell_back { panic("an ordinary scene used up its repairs") }
   }
 
   // Every cell is all but tied with its threshold, so each repair spoils many others.
   var rng = random.new(1)
   ties = Grid.new(256, 256, List.filled_by(256 * 256, _ => u32.max_value() - u32(rng.below(3))))
-  for wraps_speed in [true, false] {
+  for (wraps_speed, checksum) in [(true, 0xe997_68bc), (false, 0x2bf1_c6b4)] {
     detector = Detector { distance: widest, speed: widest, threshold_percent: 100, wraps_speed }
-    encoded = round_trip(ties, Settings { detector, tolerance })
+    encoded = round_trip(ties, Settings { detector, tolerance }, checksum)
     if not encoded.fell_back { panic("the grid of ties should have used up its repairs") }
   }
 }
 
-fn round_trip(original: Grid, settings: Settings) -> Encoded {
+fn round_trip(original: Grid, settings: Settings, checksum: Int) -> Encoded {
   start = Clock.monotonic()
   encoded = radarcoder.encode(original, settings)
   encode_time = Clock.monotonic() - start
@@ -34,6 +45,7 @@ fn round_trip(original: Grid, settings: Settings) -> Encoded {
       + "{encoded.repaired_cells} repairs in {encode_time}"
   )
 
+  if encoded.bytes.load_le32(encoded.bytes.size - 4) != checksum { panic("the bytes changed") }
   if snapshot.replay() != settings.detector.detect(original) { panic("the detections changed") }
   for cell, power in original.power {
     if not settings.tolerance.allows(power, snapshot.grid.power[cell]) {
