@@ -59,28 +59,33 @@ The format is described at the top of src/format.stet and src/payload.stet. A sn
 
 ## Size and speed
 
-bench/ measures the demo's 256 by 128 grids, which are 131,072 bytes raw. These times are for one core of a shared Xeon, and vary by about a third. The scene is simulated, so measure your own data too.
+bench/main.stet measures the demo's 256 by 128 grids, which are 131,072 bytes raw. These times are for a shared Xeon with AVX-512, and vary by about a third. The scene is simulated, so measure your own data too.
 
 | Error | Ceiling | Bytes | Repairs | Encode | Decode |
 |-|-|-:|-:|-:|-:|
-| 5% | 8 × noise | 835 | 43 | 0.3 ms | 0.02 ms |
-| 5% | 4 × noise | 1,823 | 14 | 0.3 ms | 0.05 ms |
-| 5% | 2 × noise | 5,593 | 5 | 0.4 ms | 0.14 ms |
-| 5% | none | 24,895 | 2 | 0.7 ms | 0.44 ms |
-| 1% | none | 34,339 | 1 | 0.7 ms | 0.46 ms |
+| 5% | 8 × noise | 835 | 43 | 0.06 ms | 0.013 ms |
+| 5% | 4 × noise | 1,823 | 14 | 0.06 ms | 0.02 ms |
+| 5% | 2 × noise | 5,593 | 5 | 0.10 ms | 0.07 ms |
+| 5% | none | 24,895 | 2 | 0.19 ms | 0.18 ms |
+| 1% | none | 34,339 | 1 | 0.20 ms | 0.34 ms |
 
-Encoding takes about 20 bytes of memory for each cell, counting the grid. A grid of 65,535 by 4,096 took 8 seconds, and a 256 by 256 grid of near ties, made to use up its repairs, took 30 ms.
+bench/drive.stet records a test drive, of 12,000 such snapshots and 1,000 of 1,024 by 256. It encodes them in 2.6 seconds, decodes them in 2.5 and replays them in 0.6. It peaks at 166 MB, of which 137 MB is the log that it keeps.
+
+- `encode` uses a second core for a grid of 16,384 cells or more, and writes the same bytes either way. Set `STET_CORES=1` to keep a program on one core. The drive then takes about a fifth longer.
+- Decoding is fastest for errors of 4.2% or more, where a level fits in a byte.
+- Encoding takes about 11 bytes of memory for each cell, counting the grid. A grid of 65,535 by 4,096 took 1.3 seconds, and a 256 by 256 grid of near ties, made to use up its repairs, took 20 ms.
 
 ## What's proved, and what's tested
 
 These are proved:
-- Encoding always ends, repairs included. That it ends without a panic is only tested.
+- Each stage of encoding ends: rounding, detection, repairs and writing. That `encode` ends as a whole, with its stages on two threads, is only tested, and so is that it doesn't panic.
 - `encode` returns a snapshot only if it fits `max_bytes`, and reports an overrun only if it doesn't.
 - No snapshot is more than 27 bytes larger than its raw grid.
-- The scale's value for any power above the ceiling is within the stated error of it. Applying the scale to a whole grid, and flattening the background, are only tested.
+- The scale's value for any power above the ceiling is within the stated error of it. Applying the scale to a whole grid, which looks up most levels in vector code, and flattening the background, are only tested.
 - `decode` ends and doesn't panic on any input, short of running out of memory, and returns no more than `max_cells` cells.
 
 These are only tested, and aren't checked at run time:
 - A decoded snapshot has the same detections as its original, and each cell is within its error. That's tested against a plain detector that compares every pair of cells, on random grids full of ties and on every 2 by 3 grid of three powers. Grids of up to 16 million cells are tested with the package's own detector.
 - The sliding sums agree with that plain detector.
+- The package writes the same bytes as a plain coder that shares none of its code, and reads or refuses a damaged payload as that coder does. On large grids, the checksums are compared with those from before the package was tuned.
 - Snapshots read back as they were written, and one that's cut short or has a flipped bit is refused, by its CRC-32.
