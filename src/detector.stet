@@ -13,6 +13,7 @@
 // and it's flagged if that's positive. All of this is in exact integers.
 import cpu/simd512
 import ./grid { Cell, Extent, Grid }
+import ./margins
 import ./sweep { Sweep }
 
 // These limits keep a margin within 64 bits: 129 * 129 neighbors * 2^32 * 100,000 is under 2^63.
@@ -31,6 +32,28 @@ pub data Detector {
   wraps_speed: Bool = true,
 }
 
+// The detector's definition, which compares a cell with every other.
+pub spec fn is_flagged(detector: Detector, speeds: Extent, power: [u32], cell: Int) -> Bool {
+  opaque
+
+  require 0 <= cell < power.size
+
+  cells = range_list(0, power.size)
+  count = cells.count(other => are_neighbors(detector, speeds, cell, other))
+  total =
+    cells.sum(other => if are_neighbors(detector, speeds, cell, other) { power[other] } else { 0 })
+  100 * count * power[cell] > detector.threshold_percent * total
+}
+
+pub spec fn are_neighbors(detector: Detector, speeds: Extent, a: Int, b: Int) -> Bool {
+  Detector { distance, speed, wraps_speed, .. } = detector
+  (rows, direct) = ((a / speeds - b / speeds).abs(), (a % speeds - b % speeds).abs())
+  columns = if wraps_speed { min(direct, speeds - direct) } else { direct }
+  rows <= distance.guard + distance.training
+    and columns <= speed.guard + speed.training
+    and (rows > distance.guard or columns > speed.guard)
+}
+
 // Returns the flagged cells, in order of distance and then speed.
 pub simd fn Detector.detect(self, grid: Grid) -> List<Cell> {
   simd512.enable()
@@ -45,9 +68,28 @@ pub simd fn Detector.detect(self, grid: Grid) -> List<Cell> {
 
 // A detector's window, placed on grids of one shape. If one cell is another's neighbor, then that
 // one is its neighbor too.
-pub data Window { distances: Extent, speeds: Extent, outer: Rectangle, guard: Rectangle }
+pub type Window {
+  pub readonly distances: Extent,
+  pub readonly speeds: Extent,
+  pub readonly outer: Rectangle,
+  pub readonly guard: Rectangle,
+}
+  claim is_centered(@outer, @speeds) and is_centered(@guard, @speeds)
+  claim @guard.rows <= @outer.rows and @guard.left <= @outer.left and @guard.right <= @outer.right
+  claim @guard.wraps == @outer.wraps
+
+// A box that wraps counts no speed twice, and is lopsided only if it has them all.
+spec fn is_centered(box: Rectangle, speeds: Int) -> Bool {
+  if not box.wraps { return box.left == box.right }
+  (box.left == box.right and 2 * box.left < speeds)
+    or (box.right == box.left + 1 and 2 * box.right == speeds)
+}
 
 pub fn Window.new(detector: Detector, grid: Grid) -> Window {
+  claim never panics
+  claim result.distances == grid.distances and result.speeds == grid.speeds
+  claim margins.is_window_of(result, detector)
+
   Window {
     distances: grid.distances,
     speeds: grid.speeds,
@@ -65,6 +107,9 @@ pub fn Window.area(self) -> Int {
 
 // No cell in this row has more neighbors.
 pub inline fn Window.most_neighbors(self, distance: Size) -> Int {
+  claim if distance < @distances { result == margins.most_of(self, distance) }
+
+  proof unfold margins.most_of(self, distance)
   height = @outer.height_at(distance, @distances)
   guard_height = @guard.height_at(distance, @distances)
   (height - guard_height) * min(@outer.width(), @speeds)
@@ -72,6 +117,11 @@ pub inline fn Window.most_neighbors(self, distance: Size) -> Int {
 }
 
 pub inline fn Window.neighbor_count(self, cell: Cell) -> Int {
+  claim if cell.distance < @distances and cell.speed < @speeds {
+    result == margins.count_of(self, cell.distance, cell.speed)
+  }
+
+  proof unfold margins.count_of(self, cell.distance, cell.speed)
   @outer.height_at(cell.distance, @distances) * @outer.width_at(cell.speed, @speeds)
     - @guard.height_at(cell.distance, @distances) * @guard.width_at(cell.speed, @speeds)
 }
