@@ -14,6 +14,7 @@
 import cpu/simd512
 import ./grid { Cell, Extent, Grid }
 import ./margins
+import ./scan { set_bits, span }
 import ./sweep { Sweep }
 
 // These limits keep a margin within 64 bits: 129 * 129 neighbors * 2^32 * 100,000 is under 2^63.
@@ -54,16 +55,95 @@ pub spec fn are_neighbors(detector: Detector, speeds: Extent, a: Int, b: Int) ->
     and (rows > distance.guard or columns > speed.guard)
 }
 
+// The flagged cells among a grid's first few, in order.
+pub spec fn detections(detector: Detector, grid: Grid, count: Int) -> [Cell] {
+  require 0 <= count <= grid.power.size
+
+  if count == 0 { return [] }
+  (earlier, last) = (detections(detector, grid, count - 1), count - 1)
+  if not is_flagged(detector, grid.speeds, grid.power, last) { return earlier }
+  earlier + [Cell { distance: last / grid.speeds, speed: last % grid.speeds }]
+}
+
 // Returns the flagged cells, in order of distance and then speed.
 pub simd fn Detector.detect(self, grid: Grid) -> List<Cell> {
+  claim never panics
+  claim terminates
+  claim result == detections(self, grid, grid.power.size)
+
   simd512.enable()
   var cells = List<Cell>(), sweep = Sweep.new(self, grid)
   for distance in 0..grid.distances {
+    invariant sweep.is_ready(grid) and sweep.distance == distance - 1
+    invariant sweep.window == Window.new(self, grid) and sweep.threshold == @threshold_percent
+    invariant cells == detections(self, grid, distance * grid.speeds)
+
     sweep.next_row(grid)
-    sweep.each_flagged(grid, speed => cells.push(Cell { distance, speed }))
+    for block in 0..grid.speeds.ceil_div(span) {
+      invariant cells
+        == detections(self, grid, distance * grid.speeds + min(block * span, grid.speeds))
+
+      flags = sweep.flags(grid, block * span)
+      proof margins.flags_by_margins(sweep.window, self, grid.power, distance, block * span, flags)
+      @list_flagged(grid, Cell { distance, speed: block * span }, flags, edit cells)
+    }
   }
 
   cells
+}
+
+// The mask has a bit for each of up to 64 cells of a row, which is set if the cell is flagged.
+pub spec fn are_flags(
+  mask: u64,
+  detector: Detector,
+  speeds: Extent,
+  power: [u32],
+  distance: Int,
+  start: Int,
+) -> Bool {
+  every k in 0..span {
+    cell = distance * speeds + start + k
+    has_bit(mask, k)
+      == (start + k < speeds
+        and 0 <= cell < power.size
+        and is_flagged(detector, speeds, power, cell))
+  }
+}
+
+inline fn Detector.list_flagged(self, grid: Grid, first: Cell, flags: u64, edit cells: List<Cell>) {
+  spec start = first.distance * grid.speeds + first.speed
+  spec size = min(span, grid.speeds - first.speed)
+
+  proved require first.distance < grid.distances, first.speed < grid.speeds
+  proved require are_flags(flags, self, grid.speeds, grid.power, first.distance, first.speed)
+  proved require cells == detections(self, grid, start)
+  claim never panics
+  claim cells == detections(self, grid, start + size)
+
+  proof mul_monotonic(first.distance + 1, grid.distances, grid.speeds)
+  spec var done = 0
+  for bit in set_bits(flags) {
+    invariant 0 <= done <= size and cells == detections(self, grid, start + done)
+    invariant every k in 0..span { has_bit(_rest.left, k) == (k >= done and has_bit(flags, k)) }
+
+    prove every k in done..bit { not has_bit(flags, k) }
+    proof none_between(self, grid, start, done, bit)
+    proof index_splits(first.distance, first.speed + bit, grid.speeds)
+    cells.push(Cell { ..first, speed: first.speed + bit })
+    spec done = bit + 1
+  }
+
+  prove every k in done..size { not has_bit(flags, k) }
+  proof none_between(self, grid, start, done, size)
+}
+
+proof fn none_between(detector: Detector, grid: Grid, start: Int, first: Int, end: Int) {
+  require 0 <= start, 0 <= first <= end, start + end <= grid.power.size
+  require every k in first..end { not is_flagged(detector, grid.speeds, grid.power, start + k) }
+  decreases end - first
+  claim detections(detector, grid, start + end) == detections(detector, grid, start + first)
+
+  if first < end { none_between(detector, grid, start, first, end - 1) }
 }
 
 // A detector's window, placed on grids of one shape. If one cell is another's neighbor, then that

@@ -1,7 +1,7 @@
 // What the detector's fast code is proved against: sums over a window, as plain definitions.
 //
 // `values` has a number for each cell of the window's grid, a row at a time.
-import ./detector { Detector, Rectangle, Window, are_neighbors, is_flagged }
+import ./detector { Detector, Rectangle, Window, are_flags, are_neighbors, is_flagged }
 
 // Whether a box that's centered on one speed reaches another.
 pub spec fn reaches(box: Rectangle, speeds: Int, center: Int, speed: Int) -> Bool {
@@ -505,4 +505,40 @@ pub proof fn flagged_by_margin(window: Window, detector: Detector, power: [u32],
   }
 
   unfold is_flagged(detector, speeds, power, cell)
+}
+
+pub proof fn flags_by_margins(
+  window: Window,
+  detector: Detector,
+  power: [u32],
+  distance: Int,
+  start: Int,
+  mask: u64,
+) {
+  speeds = window.speeds
+
+  require is_window_of(window, detector),
+    covers(window, power),
+    0 <= distance < window.distances,
+    0 <= start
+  require every k in 0..64 {
+    has_bit(mask, k)
+      == (start + k < speeds
+        and margin_of(window, detector.threshold_percent, power, distance, start + k) > 0)
+  }
+
+  claim are_flags(mask, detector, speeds, power, distance, start)
+
+  prove every k in 0..64 {
+    cell = distance * speeds + start + k
+    has_bit(mask, k)
+      == (start + k < speeds
+        and 0 <= cell < power.size
+        and is_flagged(detector, speeds, power, cell))
+  } by {
+    if start + k < speeds {
+      index_is_inside(window.distances, speeds, distance, start + k)
+      flagged_by_margin(window, detector, power, distance * speeds + start + k)
+    }
+  }
 }

@@ -15,7 +15,8 @@ import ./gaps
 import ./grid { Cell, Extent, Grid }
 import ./scale { Tolerance }
 import ./scan { each_bit, span }
-import ./sweep { Leeway, Sweep }
+import ./suspects { Leeway }
+import ./sweep { Sweep }
 
 // How many times over the repairs may cover the grid, where each repair covers one window. This
 // keeps the time in proportion to the grid's size, whatever is in it.
@@ -93,9 +94,9 @@ pub simd fn flags_of(grid: Grid, detector: Detector) -> List<u64> {
   for distance in 0..grid.distances {
     grid.prefetch_row(distance + prefetch_rows)
     sweep.next_row(grid)
-    sweep.each_flagged(grid, speed => {
-      flags[distance * blocks_per_row + speed / span] |= u64(1) << (speed % span)
-    })
+    for column in 0..blocks_per_row {
+      flags[distance * blocks_per_row + column] = sweep.flags(grid, column * span)
+    }
   }
 
   flags
@@ -174,13 +175,12 @@ fn Repairer.restore_faint_cells(edit self) {
 // Watches the cells in these rows that have less than the given room.
 simd fn Repairer.watch(edit self, first_row: Size, end_row: Size, room_in: fn(Size) -> Int) {
   simd512.enable()
-  gain = F32(1000 + @tolerance.error_permille) / 1000.0
   may_group = room_in(first_row) < endless_room
   var sweep = Sweep.new(@detector, @rounded, first_row, may_group)
   for distance in first_row..end_row {
     sweep.next_row(@rounded)
     (row, exact_row, room) = (@rounded.row(distance), @original.row(distance), room_in(distance))
-    leeway = Leeway { gain, drop: F32(room) }
+    leeway = Leeway.new(@tolerance.error_permille, room)
     for start in 0..row.size by span {
       edit block = @blocks[@block_index(Cell { distance, speed: start })]
       block = Block {
@@ -190,10 +190,11 @@ simd fn Repairer.watch(edit self, first_row: Size, end_row: Size, room_in: fn(Si
         room,
       }
 
-      each_bit(block.flagged | sweep.suspects(row, exact_row, start, leeway), bit => {
+      each_bit(block.flagged | sweep.suspects(@rounded, exact_row, start, leeway), bit => {
         speed = start + bit
         (total, peak) = (sweep.total(@rounded, speed), max(row[speed], exact_row[speed]))
-        if ((block.flagged >> bit) & 1 == 1) | sweep.is_suspect(peak, F32(total), leeway) {
+        if ((block.flagged >> bit) & 1 == 1)
+            | sweep.is_suspect(@rounded, speed, peak, total, leeway) {
           margin = sweep.margin(speed, row[speed], total)
           block.watched |= u64(1) << bit
           block.flagged_now |= u64(margin > 0) << bit

@@ -9,23 +9,67 @@ const lanes = 16
 // Returns a bit for each index under `size`, which is set if it matches.
 pub inline fn mask_of(size: Size, matches: fn(Size) -> Bool) -> u64 {
   require size <= span
+  claim every k in 0..span { has_bit(result, k) == (k < size and matches(k)) }
 
   var mask = u64(0), at: Size = 0
   if size == span {
     for part in 0..span / lanes {
-      mask |= u64(masks.bitmask_x16(k => matches(part * lanes + k))) << (part * lanes)
+      invariant every k in 0..span { has_bit(mask, k) == (k < part * lanes and matches(k)) }
+
+      mask = with_lanes(mask, part * lanes, masks.bitmask_x16(k => matches(part * lanes + k)))
     }
 
     return mask
   }
 
   while at + lanes <= size {
-    mask |= u64(masks.bitmask_x16(k => matches(at + k))) << at
+    invariant at <= size
+    invariant every k in 0..span { has_bit(mask, k) == (k < at and matches(k)) }
+
+    mask = with_lanes(mask, at, masks.bitmask_x16(k => matches(at + k)))
     at += lanes
   }
 
-  for k in at..size { mask |= u64(matches(k)) << k }
+  for next in at..size {
+    invariant every k in 0..span { has_bit(mask, k) == (k < next and matches(k)) }
+
+    mask = with_bit(mask, next, matches(next))
+  }
+
   mask
+}
+
+inline fn with_lanes(mask: u64, at: Size, bits: u16) -> u64 {
+  require at + lanes <= span
+  claim never panics
+  claim every k in 0..span {
+    has_bit(result, k) == (has_bit(mask, k) or has_bit(bits, k - at))
+  }
+
+  mask | (u64(bits) << at)
+}
+
+// Sets a bit if `is_set` is true, and otherwise leaves it.
+pub inline fn with_bit(mask: u64, bit: masks.Lane64, is_set: Bool) -> u64 {
+  claim every k in 0..span {
+    has_bit(result, k) == (has_bit(mask, k) or (k == bit and is_set))
+  }
+
+  mask | (u64(is_set) << bit)
+}
+
+// The positions of a mask's set bits, from the lowest. `left` has those that are still to come.
+pub type SetBits { pub readonly left: u64 }
+
+pub inline fn set_bits(mask: u64) -> SetBits { SetBits { left: mask } }
+
+pub SetBits is Iterator {
+  inline fn next(edit self) -> masks.Lane64? {
+    if @left == 0 { return none }
+    bit = masks.first_set_bit(@left)
+    @left = masks.clear_first_set_bit(@left)
+    bit
+  }
 }
 
 // Calls visit with the position of each bit that's set, from the lowest.

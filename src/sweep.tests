@@ -25,7 +25,10 @@ fn check(detector: Detector, grid: Grid, first_row: Size = 0) {
       if margin > 0 { expected.push(speed) }
     }
 
-    sweep.each_flagged(grid, speed => flagged.push(speed))
+    for start in 0..grid.speeds by span {
+      for bit in set_bits(sweep.flags(grid, start)) { flagged.push(start + bit) }
+    }
+
     expect flagged == expected
   }
 }
