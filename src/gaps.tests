@@ -12,7 +12,7 @@ test "the vector search finds the same neighbor as one in order, ties included" 
     cell = Cell { distance: rng.below(grid.distances), speed: rng.below(grid.speeds) }
     (first_row, end_row) = window.rows_near(cell)
     to_beat = u32(rng.below(top))
-    expect widest(window, cell, higher, lower, to_beat)
-      == widest_in_rows(window, cell, higher, lower, to_beat, first_row, end_row)
+    search = Search { window, cell, higher, lower }
+    expect search.widest(to_beat) == search.widest_in_rows(to_beat, first_row, end_row)
   }
 }

@@ -15,6 +15,22 @@ pub spec fn is_neighbor(window: Window, distance: Int, speed: Int, row: Int, col
     and not (-guard.rows <= row - distance <= guard.rows and reaches(guard, speeds, speed, column))
 }
 
+// Whether `Window.each_center` visits this center.
+pub spec fn is_center(window: Window, speed: Int, center: Int) -> Bool {
+  Window { outer, speeds, .. } = window
+  center == speed
+    or (outer.wraps and speed < outer.left and center == speed + speeds)
+    or (outer.wraps and speed >= speeds - outer.right and center == speed - speeds)
+}
+
+// Whether a cell is between the two boxes at one center, without wrapping around.
+pub spec fn is_in_box(window: Window, distance: Int, center: Int, row: Int, column: Int) -> Bool {
+  Window { outer, guard, .. } = window
+  (-outer.rows <= row - distance <= outer.rows and -outer.left <= column - center <= outer.right)
+    and not (-guard.rows <= row - distance <= guard.rows
+      and -guard.left <= column - center <= guard.right)
+}
+
 // The total of a cell's neighbors.
 pub spec fn total_of(window: Window, values: [u32], distance: Int, speed: Int) -> Int {
   opaque

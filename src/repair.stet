@@ -11,7 +11,7 @@
 // together by a further amount, their *room*. Where repairs use that up, every cell is watched.
 import cpu/simd512
 import ./detector { Detector, Window }
-import ./gaps
+import ./gaps { Search }
 import ./grid { Cell, Extent, Grid }
 import ./scale { Tolerance }
 import ./scan { each_bit, span }
@@ -254,7 +254,8 @@ fn Repairer.culprit_for(self, cell: Cell) -> Cell {
   if threshold > 0 and u32.of(max(own_gain, 0) / threshold) is some(own_gap) {
     (rounded, original) = (@rounded.power[..], @original.power[..])
     (higher, lower) = if is_lost { (rounded, original) } else { (original, rounded) }
-    if gaps.widest(@window, cell, higher, lower, own_gap) is some(neighbor) { return neighbor }
+    search = Search { window: @window, cell, higher, lower }
+    if search.widest(own_gap) is some(neighbor) { return neighbor }
   }
 
   // The gains add up to the gap between the margin and the original's, so one of them is positive.
