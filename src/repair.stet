@@ -10,12 +10,13 @@
 // thresholds that they stay there if each neighbor falls by its relative error, and the neighbors
 // together by a further amount, their *room*. Where repairs use that up, every cell is watched.
 import cpu/simd512
-import ./detector { Detector, Window }
+import ./detector { Center, Detector, Window }
 import ./gaps { Search }
 import ./grid { Cell, Extent, Grid }
+import ./ledger { Ledger }
 import ./scale { Tolerance }
-import ./scan { each_bit, span }
-import ./suspects { Leeway }
+import ./scan { bits_between, set_bits, span }
+import ./suspects { Leeway, Room }
 import ./sweep { Sweep }
 
 // How many times over the repairs may cover the grid, where each repair covers one window. This
@@ -30,6 +31,21 @@ pub data Repairs {
   cells: List<Size>,
   // Whether the effort ran out, so that every cell is exact.
   fell_back: Bool,
+}
+
+// No total is this large, so no cell has this much room, and all are watched.
+const endless_room = 1 << 62
+
+pub type Repairer {
+  detector: Detector,
+  window: Window,
+  tolerance: Tolerance,
+  original: read Grid,
+  // The grid as it would be decoded so far, and the margins of its watched cells.
+  pub readonly rounded: Grid,
+  ledger: Ledger,
+  queue: Queue,
+  restored: List<Size> = [],
 }
 
 // `flags` comes from `flags_of`.
@@ -48,8 +64,8 @@ pub fn Repairer.new(
     tolerance,
     original,
     rounded,
-    flags,
-    blocks_per_row: original.speeds.ceil_div(span),
+    ledger: Ledger.new(flags),
+    queue: Queue { masks: List.filled(flags.size, u64(0)) },
   }
 }
 
@@ -59,16 +75,11 @@ pub fn Repairer.new(
 pub fn Repairer.repair(edit self, floors: [u32], effort: Effort) -> Repairs {
   claim terminates
 
-  @blocks = @flags.map(flagged => Block { flagged })
   @restore_faint_cells()
-
-  // This is about an eighth of a total in the background, or for a small window, up to half.
-  cells_of_room = max(@window.area() / 8, min(@window.area() / 2, 12))
-  @watch(0, @original.distances, row => cells_of_room * floors[row])
-  @queue_all_wrong_cells()
+  @watch(0, @window.distances, floors)
 
   var repairs_left = Int(effort) * @original.power.size / @window.area()
-  while @next_wrong_cell() is some(cell) {
+  while @queue.next_wrong_cell(@ledger, @window) is some(cell) {
     decreases repairs_left
 
     if repairs_left == 0 {
@@ -88,151 +99,122 @@ pub simd fn flags_of(grid: Grid, detector: Detector) -> List<u64> {
   claim terminates
 
   simd512.enable()
-  blocks_per_row = grid.speeds.ceil_div(span)
   var sweep = Sweep.new(detector, grid)
-  var flags = List.filled(grid.distances * blocks_per_row, u64(0))
+  per_row = blocks_per_row(sweep.window)
+  var flags = List.filled(grid.distances * per_row, u64(0))
   for distance in 0..grid.distances {
     grid.prefetch_row(distance + prefetch_rows)
     sweep.next_row(grid)
-    for column in 0..blocks_per_row {
-      flags[distance * blocks_per_row + column] = sweep.flags(grid, column * span)
+    for column in 0..per_row {
+      flags[distance * per_row + column] = sweep.flags(grid, column * span)
     }
   }
 
   flags
 }
 
-// Up to 64 cells of a row, with a bit for each in its masks.
-type Block {
-  // The cells that the detector flags in the original, which are all watched, and those that it
-  // would flag now.
-  flagged: u64 = 0,
-  flagged_now: u64 = 0,
-  watched: u64 = 0,
-  queued: u64 = 0,
-  // Where the watched cells' margins begin.
-  first_margin: Size = 0,
-  // The room that its other cells have left.
-  room: Int = 0,
+inline fn blocks_per_row(window: Window) -> Extent { (window.speeds + span - 1) / span }
+
+inline fn block_index(window: Window, cell: Cell) -> Size {
+  cell.distance * blocks_per_row(window) + cell.speed / span
 }
 
-// No total is this large, so no cell has this much room, and all are watched.
-const endless_room = 1 << 62
-
-inline fn Block.wrong(self) -> u64 { @flagged ^ @flagged_now }
-
-// Adds to the margin of each of these cells that's watched.
-inline fn Block.add(edit self, cells: u64, change: Int, edit margins: [Int]) {
-  each_bit(cells & @watched, bit => {
-    edit margin = margins[@first_margin + (@watched & bits_between(0, bit)).count_ones()]
-    @flagged_now ^= u64((margin > 0) != (margin + change > 0)) << bit
-    margin += change
-  })
+inline fn first_cell(window: Window, index: Size) -> Cell {
+  Cell { distance: index / blocks_per_row(window), speed: index % blocks_per_row(window) * span }
 }
 
-inline fn bit_of(cell: Cell) -> u64 { u64(1) << (cell.speed % span) }
-
-// Either end may lie outside the mask.
-inline fn bits_between(first: Int, end: Int) -> u64 { bits_below(end) & ~bits_below(first) }
-
-inline fn bits_below(end: Int) -> u64 {
-  if end >= span { ~u64(0) } else { (u64(1) << max(end, 0)) - 1 }
-}
-
-pub type Repairer {
-  detector: Detector,
-  window: Window,
-  tolerance: Tolerance,
-  original: read Grid,
-  // The grid as it would be decoded so far, and the margins of its watched cells.
-  rounded: Grid,
-  margins: List<Int> = [],
-  flags: [u64],
-  blocks: List<Block> = [],
-  blocks_per_row: Extent,
-  // Every wrong cell is in the queue, and none is there twice.
-  queue: List<Cell> = [],
-  restored: List<Size> = [],
-}
-
-inline fn Repairer.block_index(self, cell: Cell) -> Size {
-  cell.distance * @blocks_per_row + cell.speed / span
-}
+inline fn has_cell(mask: u64, cell: Cell) -> Bool { (mask >> (cell.speed % span)) & 1 == 1 }
 
 // A detection is never flattened, however faint it is.
 fn Repairer.restore_faint_cells(edit self) {
-  for distance in 0..@original.distances {
-    for start in 0..@original.speeds by span {
-      each_bit(@blocks[@block_index(Cell { distance, speed: start })].flagged, bit => {
-        cell = Cell { distance, speed: start + bit }
-        is_faint = @original.at(cell) <= @tolerance.noise_ceiling
-        if is_faint and @error_at(cell) != 0 { @make_exact(cell) }
-      })
+  for index in 0..@ledger.blocks.size {
+    for bit in set_bits(@ledger.blocks[index].flagged) {
+      first = first_cell(@window, index)
+      cell = Cell { ..first, speed: first.speed + bit }
+      is_faint = @original.at(cell) <= @tolerance.noise_ceiling
+      if is_faint and @error_at(cell) != 0 { @make_exact(cell) }
     }
   }
 }
 
-// Watches the cells in these rows that have less than the given room.
-simd fn Repairer.watch(edit self, first_row: Size, end_row: Size, room_in: fn(Size) -> Int) {
+// Watches the cells in these rows that have little room above their floor, or with no floors, all
+// of their cells.
+simd fn Repairer.watch(edit self, first_row: Size, end_row: Size, floors: [u32]?) {
   simd512.enable()
-  may_group = room_in(first_row) < endless_room
-  var sweep = Sweep.new(@detector, @rounded, first_row, may_group)
+
+  // This is about an eighth of a total in the background, or for a small window, up to half.
+  cells_of_room = max(@window.area() / 8, min(@window.area() / 2, 12))
+  var sweep = Sweep.new(@detector, @rounded, first_row, may_group: floors is not none)
   for distance in first_row..end_row {
     sweep.next_row(@rounded)
-    (row, exact_row, room) = (@rounded.row(distance), @original.row(distance), room_in(distance))
+    room: Room = if floors is some(powers) {
+      cells_of_room * powers[distance]
+    } else {
+      endless_room
+    }
+
     leeway = Leeway.new(@tolerance.error_permille, room)
-    for start in 0..row.size by span {
-      edit block = @blocks[@block_index(Cell { distance, speed: start })]
-      block = Block {
-        flagged: block.flagged,
-        queued: block.queued,
-        first_margin: @margins.size,
-        room,
-      }
-
-      each_bit(block.flagged | sweep.suspects(@rounded, exact_row, start, leeway), bit => {
-        speed = start + bit
-        (total, peak) = (sweep.total(@rounded, speed), max(row[speed], exact_row[speed]))
-        if ((block.flagged >> bit) & 1 == 1)
-            | sweep.is_suspect(@rounded, speed, peak, total, leeway) {
-          margin = sweep.margin(speed, row[speed], total)
-          block.watched |= u64(1) << bit
-          block.flagged_now |= u64(margin > 0) << bit
-          @margins.push(margin)
-        }
-      })
+    for column in 0..blocks_per_row(@window) {
+      @watch_block(sweep, Cell { distance, speed: column * span }, room, leeway)
     }
   }
 }
 
-fn Repairer.queue_all_wrong_cells(edit self) {
-  for index in 0..@blocks.size {
-    if @blocks[index].wrong() != 0 {
-      start = index % @blocks_per_row * span
-      @queue_wrong_cells(index / @blocks_per_row, start, start + span)
+inline fn Repairer.watch_block(edit self, sweep: Sweep, first: Cell, room: Room, leeway: Leeway) {
+  (index, start) = (block_index(@window, first), first.speed)
+  (row, exact_row) = (@rounded.row(first.distance), @original.row(first.distance))
+  @ledger.reopen(index, room)
+  flagged = @ledger.blocks[index].flagged
+  candidates = flagged | sweep.suspects(@rounded, exact_row, start, leeway)
+  for bit in set_bits(candidates) {
+    speed = start + bit
+    (total, peak) = (sweep.total(@rounded, speed), max(row[speed], exact_row[speed]))
+    if ((flagged >> bit) & 1 == 1) | sweep.is_suspect(@rounded, speed, peak, total, leeway) {
+      @ledger.watch(index, bit, sweep.margin(speed, row[speed], total))
     }
   }
 }
 
-fn Repairer.queue_wrong_cells(edit self, distance: Size, first: Size, end: Size) {
-  for start in first / span * span..end by span {
-    edit block = @blocks[@block_index(Cell { distance, speed: start })]
-    cells = block.wrong() & ~block.queued & bits_between(first - start, end - start)
-    block.queued |= cells
-    each_bit(cells, bit => @queue.push(Cell { distance, speed: start + bit }))
+// The wrong cells, and a mask of them for each block, so that none is there twice. It sets the
+// order of the repairs, but doesn't decide when they're done.
+type Queue { cells: List<Cell> = [], masks: List<u64> }
+
+// A cell leaves the queue only once it's right, since it may need several repairs. An empty queue
+// is filled from all of the blocks.
+fn Queue.next_wrong_cell(edit self, ledger: Ledger, window: Window) -> Cell? {
+  while @cells.last() is some(cell) {
+    index = block_index(window, cell)
+    if has_cell(ledger.blocks[index].wrong(), cell) { return cell }
+    @masks[index] &= ~(u64(1) << (cell.speed % span))
+    _ = @cells.pop()
+  }
+
+  for index, block in ledger.blocks {
+    if block.wrong() != 0 { @push_block(index, first_cell(window, index), block.wrong()) }
+  }
+
+  @cells.last()
+}
+
+fn Queue.push_wrong_cells(
+  edit self,
+  ledger: Ledger,
+  window: Window,
+  distance: Size,
+  first: Size,
+  end: Size,
+) {
+  for column in first / span..end.ceil_div(span) {
+    start = Cell { distance, speed: column * span }
+    index = block_index(window, start)
+    cells = ledger.blocks[index].wrong() & ~@masks[index]
+    @push_block(index, start, cells & bits_between(first - start.speed, end - start.speed))
   }
 }
 
-// A cell leaves the queue only once it's right, since it may need several repairs.
-fn Repairer.next_wrong_cell(edit self) -> Cell? {
-  while @queue.last() is some(cell) {
-    edit block = @blocks[@block_index(cell)]
-    if block.wrong() & bit_of(cell) != 0 { return cell }
-    block.queued &= ~bit_of(cell)
-    _ = @queue.pop()
-  }
-
-  none
+inline fn Queue.push_block(edit self, index: Size, first: Cell, cells: u64) {
+  @masks[index] |= cells
+  for bit in set_bits(cells) { @cells.push(Cell { ..first, speed: first.speed + bit }) }
 }
 
 // What has to be added to a cell to make it exact.
@@ -246,7 +228,7 @@ fn Repairer.make_exact(edit self, cell: Cell) {
 
 // Returns the cell whose restoring would move a wrong cell's margin furthest the right way.
 fn Repairer.culprit_for(self, cell: Cell) -> Cell {
-  is_lost = @blocks[@block_index(cell)].flagged & bit_of(cell) != 0
+  is_lost = has_cell(@ledger.blocks[block_index(@window, cell)].flagged, cell)
   own_gain = (if is_lost { 100 } else { -100 }) * @error_at(cell) * @window.neighbor_count(cell)
 
   // For a lost detection, a neighbor gains the threshold times how far it's too high.
@@ -263,64 +245,100 @@ fn Repairer.culprit_for(self, cell: Cell) -> Cell {
   cell
 }
 
+// What restoring a cell does to each of its neighbors' margins, and to their blocks' room.
+type Change { cell: Cell, margin: Int, room_used: Int }
+
+// What a change has left to do.
+type Upshot { least_room: Int = 0, newly_wrong: u64 = 0 }
+
 simd fn Repairer.restore(edit self, cell: Cell) {
   (error, window) = (@error_at(cell), @window)
   allowed = (Int(@rounded.at(cell)) * 1000).ceil_div(1000 + @tolerance.error_permille)
-  room_used = max(allowed - @original.at(cell), 0)
+  change = Change {
+    cell,
+    margin: -error * @detector.threshold_percent,
+    room_used: max(allowed - @original.at(cell), 0),
+  }
+
   @make_exact(cell)
-  @blocks[@block_index(cell)].add(
-    bit_of(cell),
-    error * 100 * window.neighbor_count(cell),
-    edit @margins,
-  )
-
+  upshot =
+    change.apply(error * 100 * window.neighbor_count(cell), window, @queue.masks, edit @ledger)
   (first_row, end_row) = window.rows_near(cell)
-  change = -error * @detector.threshold_percent
-  var least_room = 0, newly_wrong = u64(0)
-  window.each_center(cell.speed, center => {
-    (first, end) = window.outer.speeds_near(center, window.speeds)
-    (guard_first, guard_end) = window.guard.speeds_near(center, window.speeds)
-    for start in first / span * span..end by span {
-      outer = bits_between(first - start, end - start)
-      beside_guard = outer & ~bits_between(guard_first - start, guard_end - start)
-      var index = @block_index(Cell { distance: first_row, speed: start })
-      for row in first_row..end_row {
-        edit block = @blocks[index]
-        block.room -= room_used
-        least_room = min(least_room, block.room)
-        block.add(
-          if window.guard.covers_row(cell, row) { beside_guard } else { outer },
-          change,
-          edit @margins,
-        )
-        newly_wrong |= block.wrong() & ~block.queued
-        index += @blocks_per_row
-      }
-    }
-  })
+  if upshot.least_room < 0 { @watch_where_full(first_row, end_row) }
+  @queue.push_wrong_cells(@ledger, window, cell.distance, cell.speed, cell.speed + 1)
+  if upshot.newly_wrong != 0 or upshot.least_room < 0 {
+    @queue.push_neighbors(@ledger, window, cell)
+  }
+}
 
-  if least_room < 0 { @watch_all(first_row, end_row) }
-  @queue_wrong_cells(cell.distance, cell.speed, cell.speed + 1)
-  if newly_wrong != 0 or least_room < 0 {
+inline fn Change.apply(
+  self,
+  own_change: Int,
+  window: Window,
+  queued: [u64],
+  edit ledger: Ledger,
+) -> Upshot {
+  var upshot = Upshot {}
+  ledger.add(block_index(window, @cell), u64(1) << (@cell.speed % span), own_change, 0)
+  window.each_center(
+    @cell.speed,
+    center => @spread(center, window, queued, edit ledger, edit upshot),
+  )
+  upshot
+}
+
+// Changes the neighbors in the boxes at one center, a column of blocks at a time.
+inline fn Change.spread(
+  self,
+  center: Center,
+  window: Window,
+  queued: [u64],
+  edit ledger: Ledger,
+  edit upshot: Upshot,
+) {
+  (first_row, end_row) = window.rows_near(@cell)
+  (first, end) = window.outer.speeds_near(center, window.speeds)
+  (guard_first, guard_end) = window.guard.speeds_near(center, window.speeds)
+  for column in first / span..end.ceil_div(span) {
+    start = column * span
+    outer = bits_between(first - start, end - start)
+    beside_guard = outer & ~bits_between(guard_first - start, guard_end - start)
+    var index = block_index(window, Cell { distance: first_row, speed: start })
     for row in first_row..end_row {
-      window.each_run(cell, row, (first, end) => @queue_wrong_cells(row, first, end))
+      cells = if window.guard.covers_row(@cell, row) { beside_guard } else { outer }
+      ledger.add(index, cells, @margin, @room_used)
+      upshot.least_room = min(upshot.least_room, ledger.blocks[index].room)
+      upshot.newly_wrong |= ledger.blocks[index].wrong() & ~queued[index]
+      index += blocks_per_row(window)
     }
   }
 }
 
-// Watches every cell in these rows. It works in whole strips as high as the window, and sweeps each
-// once at most, so the time stays in proportion to the grid's size.
-fn Repairer.watch_all(edit self, first_row: Size, end_row: Size) {
-  height = 2 * @window.outer.rows + 1
-  for distance in first_row / height * height..end_row by height {
-    if @blocks[@block_index(Cell { distance, speed: 0 })].room < endless_room / 2 {
-      @watch(distance, min(distance + height, @window.distances), _ => endless_room)
+fn Queue.push_neighbors(edit self, ledger: Ledger, window: Window, cell: Cell) {
+  (first_row, end_row) = window.rows_near(cell)
+  for row in first_row..end_row {
+    window.each_run(cell, row, (first, end) => @push_wrong_cells(ledger, window, row, first, end))
+  }
+}
+
+// Watches every cell near a block in these rows whose room is used up. It works in whole strips as
+// high as the window, and sweeps each once at most, so the time stays in proportion to the grid's
+// size.
+fn Repairer.watch_where_full(edit self, first_row: Size, end_row: Size) {
+  (height, per_row) = (2 * @window.outer.rows + 1, blocks_per_row(@window))
+  for index in first_row * per_row..end_row * per_row {
+    if @ledger.blocks[index].room < 0 {
+      top = first_cell(@window, index).distance / height * height
+      @watch(top, min(top + height, @window.distances), none)
     }
   }
 }
 
 fn Repairer.restore_all(edit self) {
-  for cell, power in @rounded.power {
-    if power != @original.power[cell] { @restored.push(cell) }
+  for cell, power in @original.power {
+    if @rounded.power[cell] != power {
+      @rounded.power[cell] = power
+      @restored.push(cell)
+    }
   }
 }

@@ -58,6 +58,17 @@ pub inline fn with_bit(mask: u64, bit: masks.Lane64, is_set: Bool) -> u64 {
   mask | (u64(is_set) << bit)
 }
 
+// Either end may lie outside the mask.
+pub inline fn bits_between(first: Int, end: Int) -> u64 {
+  claim every k in 0..span { has_bit(result, k) == (first <= k < end) }
+
+  bits_below(end) & ~bits_below(first)
+}
+
+pub inline fn bits_below(end: Int) -> u64 {
+  if end >= span { ~u64(0) } else { (u64(1) << max(end, 0)) - 1 }
+}
+
 // The positions of a mask's set bits, from the lowest. `left` has those that are still to come.
 pub type SetBits { pub readonly left: u64 }
 
