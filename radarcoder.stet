@@ -120,6 +120,7 @@ fn compress(original: Grid, detector: Detector, tolerance: Tolerance, effort: u1
 
 fn round(original: Grid, tolerance: Tolerance) -> (LevelFinder, Rounded) {
   claim terminates
+  claim result.1.floors.size == original.distances
 
   finder = LevelFinder.new(Scale.new(tolerance))
   rounded = rounding.round(original, finder)

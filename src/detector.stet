@@ -197,9 +197,9 @@ pub inline fn Window.most_neighbors(self, distance: Size) -> Int {
 }
 
 pub inline fn Window.neighbor_count(self, cell: Cell) -> Int {
-  claim if cell.distance < @distances and cell.speed < @speeds {
-    result == margins.count_of(self, cell.distance, cell.speed)
-  }
+  proved require cell.distance < @distances, cell.speed < @speeds
+  claim never panics
+  claim result == margins.count_of(self, cell.distance, cell.speed) and 0 <= result <= 129 * 129
 
   proof unfold margins.count_of(self, cell.distance, cell.speed)
   @outer.height_at(cell.distance, @distances) * @outer.width_at(cell.speed, @speeds)
