@@ -1,9 +1,10 @@
 // Rounds a grid to the levels of a scale, and flattens its background.
 import cpu/simd
 import cpu/simd512
-import ./grid { Grid }
-import ./scale { Level, LevelFinder, exact_key_limit, key_of }
-import ./scan
+import ./grid { Extent, Grid }
+import ./margins
+import ./scale { Level, LevelFinder, Scale, key_of }
+import ./scan { mask_of, set_bits, span }
 
 const lanes = 16
 
@@ -18,11 +19,43 @@ pub data Rounded {
   levels: List<Level>,
 }
 
+// It has the original's shape. Each cell's level is that of its power's bucket, and stands for the
+// cell's rounded power.
+pub spec fn Rounded.is_of(self, original: Grid, scale: Scale) -> Bool {
+  Grid { distances, speeds, power } = original
+  @grid.distances == distances
+    and @grid.speeds == speeds
+    and @floors.size == distances
+    and @levels.size == speeds + power.size
+    and (every i in 0..speeds { @levels[i] == 0 })
+    and every cell in 0..power.size {
+      is_rounded(
+        scale,
+        power[cell],
+        @levels[speeds + cell],
+        @grid.power[cell],
+        floor_at(scale, @floors, speeds, cell),
+      )
+    }
+}
+
+// The power of the background in a cell's row.
+pub spec fn floor_at(scale: Scale, floors: [u8], speeds: Extent, cell: Int) -> u32 {
+  floor_power(floors.get(cell / speeds) else 0, scale.tolerance.noise_ceiling)
+}
+
+pub spec fn is_rounded(scale: Scale, power: u32, level: Level, rounded: u32, floor: u32) -> Bool {
+  scale.has(level, power) and rounded == if level == 0 { floor } else { scale.buckets[level].value }
+}
+
 pub simd fn round(grid: Grid, finder: LevelFinder) -> Rounded {
+  proved require finder.slots.size >= 1
+  claim never panics
+  claim result.is_of(grid, finder.scale)
+
   simd512.enable()
   Grid { distances, speeds, .. } = grid
   ceiling = finder.scale.tolerance.noise_ceiling
-  values = finder.scale.buckets.map(bucket => bucket.value)
   var power = List<u32>(), floors = List<u8>(), levels = List<Level>()
   power.reserve_exact(grid.power.size)
   floors.reserve_exact(distances)
@@ -30,9 +63,38 @@ pub simd fn round(grid: Grid, finder: LevelFinder) -> Rounded {
 
   band_rows = band_cells.ceil_div(speeds)
   var echoes = grid.row(0).count(cell => cell > ceiling) * band_rows
-  for first_row in 0..distances by band_rows {
-    start = power.size
+  levels.grow_by(speeds, 0)
+  while floors.size < distances {
+    invariant floors.size <= distances
+      and power.size == floors.size * speeds
+      and 0 <= echoes <= 1 << 32
+    invariant levels.size == speeds + power.size and every i in 0..speeds { levels[i] == 0 }
+    invariant every cell in 0..power.size {
+      cell < grid.power.size
+        and is_rounded(
+          finder.scale,
+          grid.power[cell],
+          levels[speeds + cell],
+          power[cell],
+          floor_at(finder.scale, floors, speeds, cell),
+        )
+    }
+
+    (first_row, start) = (floors.size, power.size)
+    spec (done_floors, done_power) = (floors, power)
     for distance in first_row..min(first_row + band_rows, distances) {
+      invariant floors.size == distance and power.size == distance * speeds and power.size >= start
+      invariant every cell in 0..start {
+        power[cell] == done_power[cell]
+          and floor_at(finder.scale, floors, speeds, cell)
+            == floor_at(finder.scale, done_floors, speeds, cell)
+      }
+
+      invariant every cell in start..power.size {
+        power[cell] == floor_at(finder.scale, floors, speeds, cell)
+      }
+
+      proof cells_have_rows(speeds, distance)
       grid.prefetch_row(distance + band_rows)
       floor = floor_of(grid.row(distance), ceiling)
       floors.push(floor)
@@ -41,35 +103,61 @@ pub simd fn round(grid: Grid, finder: LevelFinder) -> Rounded {
 
     // A band is likely to have about as many echoes as the one before.
     levels.grow_to(speeds + power.size, 0)
+    proof mul_monotonic(floors.size, distances, speeds)
     exact = grid.power[start..power.size]
+    spec flat = power
     echoes = if 4 * echoes > exact.size {
-      round_all(exact, finder, values, edit levels[speeds + start..], edit power[start..])
+      round_all(exact, finder, edit levels[speeds + start..], edit power[start..])
     } else {
-      round_echoes(exact, finder, ceiling, edit levels[speeds + start..], edit power[start..])
+      round_echoes(exact, finder, edit levels[speeds + start..], edit power[start..])
+    }
+
+    prove every cell in start..power.size {
+      is_rounded(finder.scale, grid.power[cell], levels[speeds + cell], power[cell], flat[cell])
+    } by {
+      prove is_rounded(
+        finder.scale,
+        exact[cell - start],
+        levels[speeds + start..][cell - start],
+        power[start..][cell - start],
+        flat[start..][cell - start],
+      )
     }
   }
 
   Rounded { grid: Grid { distances, speeds, power }, floors, levels }
 }
 
+pub proof fn cells_have_rows(speeds: Extent, row: Int) {
+  require row >= 0
+  claim every cell in 0..row * speeds { cell / speeds < row }
+  claim every cell in row * speeds..(row + 1) * speeds { cell / speeds == row }
+}
+
 // A row's background is replaced by one power, its floor. That's the background's mean, so that the
 // detector's sums hardly move, and is stored in 255ths of the noise ceiling.
 inline fn floor_of(row: [u32], ceiling: u32) -> u8 {
   require row.size <= 65_535
+  claim never panics
 
   if ceiling == 0 { return 0 }
   var count = u32(0), total = 0
   if row.size * ceiling <= u32.max_value() {
     // These can't wrap, and a vector holds twice as many of them.
     var narrow_total = u32(0)
-    for power in row {
+    for i, power in row {
+      invariant count <= i and narrow_total <= Int(count) * ceiling
+
+      proof mul_monotonic(Int(count) + 1, row.size, ceiling)
       count +%= u32(power <= ceiling)
       narrow_total +%= if power <= ceiling { power } else { 0 }
     }
 
     total = narrow_total
   } else {
-    for power in row {
+    for i, power in row {
+      invariant count <= i and 0 <= total <= Int(count) * ceiling
+
       count +%= u32(power <= ceiling)
       total += if power <= ceiling { Int(power) } else { 0 }
     }
@@ -81,51 +169,182 @@ inline fn floor_of(row: [u32], ceiling: u32) -> u8 {
 }
 
 pub inline fn floor_power(floor: u8, ceiling: u32) -> u32 {
+  claim result <= ceiling
+
   u32((Int(ceiling) * floor + 127) / 255)
 }
 
-// Writes the level and the rounded power of each echo over the limit, and returns how many there
-// are.
+// Writes the level and the rounded power of each echo, and returns how many there are.
 simd fn round_echoes(
   power: [u32],
   finder: LevelFinder,
-  limit: u32,
   edit levels: [Level],
   edit rounded: [u32],
 ) -> Int {
   require levels.size == power.size, rounded.size == power.size
+  proved require every i in 0..power.size {
+    levels[i] == 0 or power[i] > finder.scale.tolerance.noise_ceiling
+  }
+
+  claim never panics
+  claim 0 <= result <= power.size
+  claim every i in 0..power.size {
+    is_rounded(finder.scale, power[i], levels[i], rounded[i], (old rounded)[i])
+  }
 
   simd512.enable()
-  var echoes = 0
-  scan.each_over(power, limit, cell => {
-    level = finder.level_of(power[cell])
-    (levels[cell], rounded[cell]) = (Level(level), finder.scale.buckets[level].value)
-    echoes += 1
-  })
+  ceiling = finder.scale.tolerance.noise_ceiling
+  var echoes = 0, start: Size = 0
+  while start < power.size {
+    invariant start <= power.size and 0 <= echoes <= start
+    invariant every i in 0..power.size {
+      power[i] > ceiling or (levels[i] == 0 and rounded[i] == (old rounded)[i])
+    }
+
+    invariant every i in 0..start {
+      is_rounded(finder.scale, power[i], levels[i], rounded[i], (old rounded)[i])
+    }
+
+    part = power[start..min(start + span, power.size)]
+    spec var done = 0
+    for bit in set_bits(mask_of(part.size, k => part[k] > ceiling)) {
+      invariant 0 <= done <= part.size and 0 <= echoes <= start + done
+      invariant every k in 0..span {
+        has_bit(_rest.left, k) == (done <= k < part.size and power[start + k] > ceiling)
+      }
+
+      invariant every i in 0..power.size {
+        power[i] > ceiling or (levels[i] == 0 and rounded[i] == (old rounded)[i])
+      }
+
+      invariant every i in 0..start + done {
+        is_rounded(finder.scale, power[i], levels[i], rounded[i], (old rounded)[i])
+      }
+
+      prove every i in start + done..start + bit { power[i] <= ceiling } by {
+        prove power[start + (i - start)] <= ceiling
+      }
+
+      cell = start + bit
+      level = finder.level_of(power[cell])
+      (levels[cell], rounded[cell]) = (Level(level), finder.scale.buckets[level].value)
+      echoes += 1
+      spec done = bit + 1
+    }
+
+    prove every i in start + done..start + part.size { power[i] <= ceiling } by {
+      prove power[start + (i - start)] <= ceiling
+    }
+
+    start += part.size
+  }
 
   echoes
 }
 
-// Does the same for all echoes by looking up every cell, which is faster if many are echoes.
+// Does the same by looking up every cell, which is faster if many are echoes.
 simd fn round_all(
   power: [u32],
   finder: LevelFinder,
-  values: [u32],
   edit levels: [Level],
   edit rounded: [u32],
 ) -> Int {
   require levels.size == power.size, rounded.size == power.size
+  proved require finder.slots.size >= 1, power.size <= 1 << 31, every level in levels { level == 0 }
+  claim never panics
+  claim 0 <= result <= 2 * power.size
+  claim every i in 0..power.size {
+    is_rounded(finder.scale, power[i], levels[i], rounded[i], (old rounded)[i])
+  }
 
-  simd512.enable()
+  whole = power.size / lanes * lanes
+  echoes = round_vectors(power[..whole], finder, edit levels[..whole], edit rounded[..whole])
+  done = if echoes is none { 0 } else { whole }
+  spec before = rounded
+  rest = round_echoes(power[done..], finder, edit levels[done..], edit rounded[done..])
+  prove every i in done..power.size {
+    is_rounded(finder.scale, power[i], levels[i], rounded[i], before[i])
+  } by {
+    prove is_rounded(
+      finder.scale,
+      power[done..][i - done],
+      levels[done..][i - done],
+      rounded[done..][i - done],
+      before[done..][i - done],
+    )
+  }
+
+  (echoes else 0) + rest
+}
+
+// The slots only propose levels, and the stated error decides. This returns none if one was wrong,
+// as it can be for a power over 2^24 that's just under a bucket, whose key is rounded up.
+inline fn round_vectors(
+  power: [u32],
+  finder: LevelFinder,
+  edit levels: [Level],
+  edit rounded: [u32],
+) -> Int? {
+  require levels.size == power.size, rounded.size == power.size
+  proved require finder.slots.size >= 1,
+    power.size <= 1 << 31,
+    power.size % lanes == 0,
+    every level in levels { level == 0 }
+  claim never panics
+  claim every i in 0..power.size {
+    power[i] > finder.scale.tolerance.noise_ceiling
+      or (levels[i] == 0 and rounded[i] == (old rounded)[i])
+  }
+
+  claim if result is some(echoes) {
+    0 <= echoes <= power.size and every i in 0..power.size {
+      is_rounded(finder.scale, power[i], levels[i], rounded[i], (old rounded)[i])
+    }
+  }
+
   simd.enable_gathers()
-  (slots, shift, ceiling) = (finder.slots[..], finder.shift, finder.scale.tolerance.noise_ceiling)
-  var highest = [u32(0); lanes], echoes = [u32(0); lanes], at: Size = 0
+  (slots, buckets, shift) = (finder.slots[..], finder.scale.buckets[..], finder.shift)
+  (last_slot, last_level) = (u32(min(slots.size - 1, 1 << 31)), u32(buckets.size - 1))
+  (ceiling, error) =
+    (finder.scale.tolerance.noise_ceiling, u32(finder.scale.tolerance.error_permille))
+  last_low = buckets[last_level].low
+  var misses = [u32(0); lanes], echoes = [u32(0); lanes], at: Size = 0
   while at + lanes <= power.size {
-    var keys = [u32(0); lanes], found = [u32(0); lanes], value = [u32(0); lanes]
-    for k in 0..lanes { highest[k] = max(highest[k], power[at + k]) }
+    invariant at % lanes == 0 and at <= power.size and every count in echoes { lanes * count <= at }
+    invariant every i in 0..power.size {
+      power[i] > ceiling or (levels[i] == 0 and rounded[i] == (old rounded)[i])
+    }
+
+    invariant misses.any(miss => miss != 0) or every i in 0..at {
+      is_rounded(finder.scale, power[i], levels[i], rounded[i], (old rounded)[i])
+    }
+
+    var keys = [u32(0); lanes], found = [u32(0); lanes]
+    var value = [u32(0); lanes], is_wrong = [u32(0); lanes]
     for k in 0..lanes { keys[k] = key_of(power[at + k]) }
-    for k in 0..lanes { found[k] = (slots[keys[k] >> shift] +% keys[k]) >> shift }
-    for k in 0..lanes { value[k] = values[found[k]] }
+    for k in 0..lanes {
+      found[k] = min((slots[min(keys[k] >> shift, last_slot)] +% keys[k]) >> shift, last_level)
+    }
+
+    for k in 0..lanes { value[k] = buckets[found[k]].value }
+    for k in 0..lanes {
+      (exact, gap) = (power[at + k], max(value[k], power[at + k]) - min(value[k], power[at + k]))
+      is_far = (1000 * u64(gap) > u64(error) * u64(exact))
+        | ((found[k] == last_level) & (exact < last_low))
+      is_wrong[k] = u32(is_far & (exact > ceiling))
+    }
+
+    prove every k in 0..lanes {
+      is_wrong[k] != 0
+        or power[at + k] <= ceiling
+        or (found[k] >= 1 and finder.scale.has(found[k], power[at + k]))
+    } by {
+      if is_wrong[k] == 0 and power[at + k] > ceiling {
+        scale.close_value_has_power(finder.scale, found[k], power[at + k])
+      }
+    }
+
+    for k in 0..lanes { misses[k] |= is_wrong[k] }
     for k in 0..lanes { echoes[k] +%= u32(power[at + k] > ceiling) }
     for k in 0..lanes {
       levels[at + k] = if power[at + k] > ceiling { u16.wrap(found[k]) } else { 0 }
@@ -138,11 +357,6 @@ simd fn round_all(
     at += lanes
   }
 
-  // Keys are rounded up there, so a power just under a bucket may have been put in it.
-  if highest.any(top => top > exact_key_limit) {
-    _ = round_echoes(power, finder, max(ceiling, exact_key_limit), edit levels, edit rounded)
-  }
-
+  if misses.any(miss => miss != 0) { return none }
   echoes.sum(count => Int(count))
-    + round_echoes(power[at..], finder, ceiling, edit levels[at..], edit rounded[at..])
 }

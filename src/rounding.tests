@@ -41,8 +41,35 @@ test "the vector code finds both ends of every bucket, for every error" {
     power = buckets.map(bucket => bucket.low) + buckets.map(bucket => bucket.high)
     var levels = List.filled(power.size, Level(0)), rounded = List.filled(power.size, u32(0))
     values = finder.scale.buckets.map(bucket => bucket.value)
-    expect round_all(power, finder, values, edit levels, edit rounded) == power.size
+    expect round_all(power, finder, edit levels, edit rounded) == power.size
     expect rounded == values[1..].repeat(2)
     expect levels == List.filled_by(power.size, i => Level(1 + i % buckets.size))
   }
+}
+
+test "each echo is rounded once, and nothing else is, at any size" (pattern: [Bool; 140]) {
+  finder = LevelFinder.new(Scale.new(Tolerance { error_permille: 100, noise_ceiling: 255 }))
+  power = pattern.map(is_echo => 255 + u32(is_echo))
+  for size in 0..=140 {
+    var levels = List.filled(size, Level(0)), rounded = List.filled(size, u32(7))
+    expect round_echoes(power[..size], finder, edit levels, edit rounded)
+      == pattern[..size].count(is_echo => is_echo)
+    expect rounded == pattern[..size].map(is_echo => u32(if is_echo { 281 } else { 7 }))
+  }
+}
+
+// Vector code that always gave up would keep every claim, and only be slow.
+test "the vector code answers ordinary powers itself, and gives up on a key that's rounded up" {
+  finder = LevelFinder.new(Scale.new(Tolerance { error_permille: 50, noise_ceiling: 4000 }))
+  buckets = finder.scale.buckets
+  ends =
+    buckets.filter(bucket => bucket.high < 1 << 24).flat_map(bucket => [bucket.low, bucket.high])
+  expect vectors_answer(ends.repeat(lanes), finder)
+  expect vectors_answer(buckets.map(bucket => bucket.value).repeat(lanes), finder)
+  expect not vectors_answer(List.filled(lanes, buckets[buckets.size - 2].high), finder)
+}
+
+fn vectors_answer(power: [u32], finder: LevelFinder) -> Bool {
+  var levels = List.filled(power.size, Level(0)), rounded = List.filled(power.size, u32(0))
+  round_vectors(power, finder, edit levels, edit rounded) is not none
 }

@@ -24,12 +24,17 @@ pub fn Tolerance.allows(self, original: u32, decoded: u32) -> Bool {
 // Each power from `low` to `high` is rounded to `value`.
 pub data Bucket { low: u32, value: u32, high: u32 } where low <= value <= high
 
-// The finest scale has under 9,000 levels.
 pub type Level = u16
+
+// The finest scale has under 9,000 levels. This many is easier to prove, and two still add up in a
+// Level.
+pub const most_levels = 24_000
 
 pub type Scale { pub readonly tolerance: Tolerance, pub readonly buckets: List<Bucket> }
   claim @buckets.size >= 1 and @buckets[@buckets.size - 1].high == max_power
   claim is_start_of_scale(@buckets, @tolerance)
+  claim @buckets.size <= most_levels
+  claim are_widest(@buckets, @tolerance.error_permille)
 
 // The buckets begin with the background and leave no gaps, and both ends of each later one are
 // within the error.
@@ -49,24 +54,81 @@ spec fn is_narrow(bucket: Bucket, error: Int) -> Bool {
     and 1000 * (bucket.high - bucket.value) <= error * bucket.high
 }
 
+// Each bucket's value is as high as the error allows, and so is its end.
+spec fn are_widest(buckets: [Bucket], error: Permille) -> Bool {
+  opaque
+  every level, bucket in buckets {
+    if level == 0 { bucket.value == 0 } else { is_widest(bucket, error) }
+  }
+}
+
+spec fn is_widest(bucket: Bucket, error: Permille) -> Bool {
+  bucket.value == min(bucket.low + bucket.low * error / 1000, max_power)
+    and bucket.high == min(bucket.value * 1000 / (1000 - error), max_power)
+}
+
 pub fn Scale.new(tolerance: Tolerance) -> Scale {
+  claim never panics
   claim result.tolerance == tolerance
 
   var buckets: List<Bucket> = [Bucket { low: 0, value: 0, high: tolerance.noise_ceiling }]
   var high = tolerance.noise_ceiling
   while high < max_power {
     invariant high == buckets[buckets.size - 1].high and high >= tolerance.noise_ceiling
+    invariant buckets.size <= steps_to(high + 1) and are_widest(buckets, tolerance.error_permille)
 
     bucket = widest_bucket(high + 1, tolerance.error_permille)
+    proof steps_grow(high + 1, bucket.high + 1)
     buckets.push(bucket)
     high = bucket.high
   }
 
+  prove steps_to(1 << 32) <= most_levels by { unfold steps_to(1 << 32) 24 }
   Scale { tolerance, buckets }
 }
 
+// How many steps it takes to get from 0 to a power, at 1,024 steps for each doubling.
+spec fn steps_to(power: Int) -> Int {
+  if power < 2048 { power } else { 1024 + steps_to(power / 2) }
+}
+
+spec fn step_at(power: Int) -> Int {
+  claim 1 <= result <= max(power / 1024, 1)
+
+  if power < 2048 { 1 } else { 2 * step_at(power / 2) }
+}
+
+// A bucket is at least a step wide.
+proof fn steps_grow(low: Int, next: Int) {
+  require 1 <= low < next <= 1 << 32, next >= min(low + step_at(low), 1 << 32)
+  claim steps_to(next) > steps_to(low)
+
+  if next >= low + step_at(low) { steps_are_in_order(low, next) } else { last_step_counts(low, 32) }
+}
+
+proof fn steps_are_in_order(low: Int, next: Int) {
+  require 0 <= low, next >= low + step_at(low)
+  decreases next
+  claim steps_to(next) > steps_to(low)
+
+  if low >= 2048 {
+    steps_are_in_order(low / 2, next / 2)
+  } else if next >= 2048 {
+    steps_are_in_order(1023, next / 2)
+  }
+}
+
+proof fn last_step_counts(low: Int, bits: Int) {
+  require 11 <= bits <= 32, 0 <= low < 1 << bits
+  decreases bits
+  claim steps_to(1 << bits) > steps_to(low)
+
+  if low >= 2048 { last_step_counts(low / 2, bits - 1) } else { steps_are_in_order(low, 1 << bits) }
+}
+
 fn widest_bucket(low: u32, error: Permille) -> Bucket {
-  claim result.low == low and is_narrow(result, error)
+  claim result.low == low and is_narrow(result, error) and is_widest(result, error)
+  claim result.high >= min(low + low / 1000, max_power)
 
   value = min(Int(low) + Int(low) * error / 1000, max_power)
   high = min(value * 1000 / (1000 - error), max_power)
@@ -87,15 +149,15 @@ pub type LevelFinder {
 // How many of a key's bits don't choose its slot.
 pub type Shift = Int where 14 <= it <= 23
 
-// Up to here each power has its own key, and so the slots alone give its level.
-pub const exact_key_limit = (1 << 24) - 1
-
 // Silence counts as a half, so that the keys start from 0.
 pub inline fn key_of(power: u32) -> u32 {
   max(F32(power).bits(), F32(0.5).bits()) - F32(0.5).bits()
 }
 
 pub fn LevelFinder.new(take scale: Scale) -> LevelFinder {
+  claim never panics
+  claim result.scale == scale and result.slots.size >= 1
+
   // This makes a slot narrower than a bucket.
   shift = 23 - (500 / scale.tolerance.error_permille).bit_width()
   width = u32(1) << shift
@@ -144,6 +206,49 @@ fn Scale.search(self, power: u32) -> Size {
   }
 
   low
+}
+
+// No power is in two buckets.
+pub proof fn buckets_are_in_order(scale: Scale, first: Int, later: Int) {
+  require 0 <= first < later < scale.buckets.size
+  decreases later
+  claim scale.buckets[first].high < scale.buckets[later].low
+
+  if first < later - 1 { buckets_are_in_order(scale, first, later - 1) }
+}
+
+// The power is in this level's bucket.
+pub spec fn Scale.has(self, level: Int, power: Int) -> Bool {
+  0 <= level < @buckets.size and @buckets[level].low <= power <= @buckets[level].high
+}
+
+// A bucket's value is within the stated error of any power in it.
+pub proof fn value_is_within_error(scale: Scale, level: Int, power: u32) {
+  require scale.has(level, power)
+  claim (level == 0) == (power <= scale.tolerance.noise_ceiling)
+  claim level == 0
+    or 1000 * (Int(scale.buckets[level].value) - power).abs()
+      <= scale.tolerance.error_permille * power
+}
+
+// Since buckets are as wide as they can be, no other has a value that's within the error of a
+// power. The exception is a last one whose value was cut off.
+pub proof fn close_value_has_power(scale: Scale, level: Int, power: u32) {
+  (error, last) = (scale.tolerance.error_permille, scale.buckets.size - 1)
+
+  require 0 <= level <= last, power > scale.tolerance.noise_ceiling
+  require 1000 * (Int(scale.buckets[level].value) - power).abs() <= error * power
+  require level < last or power >= scale.buckets[last].low
+
+  claim level >= 1 and scale.has(level, power)
+
+  unfold are_widest(scale.buckets, error)
+  bucket = scale.buckets[level]
+  if 1 <= level < last {
+    prove bucket.high < scale.buckets[level + 1].low
+    prove bucket.value == bucket.low + bucket.low * error / 1000
+    if power < bucket.low { mul_monotonic(power, bucket.low, error) }
+  }
 }
 
 // Rounding any power that isn't background keeps it within the stated error.

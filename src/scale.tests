@@ -45,7 +45,7 @@ test "the slots alone give the level of any power whose key is exact" {
     for level, bucket in scale.buckets {
       for power in [bucket.low, bucket.high] {
         key = key_of(power)
-        if power <= exact_key_limit { expect (slots[key >> shift] +% key) >> shift == level }
+        if power < 1 << 24 { expect (slots[key >> shift] +% key) >> shift == level }
       }
     }
   }

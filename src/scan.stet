@@ -91,11 +91,3 @@ pub inline fn each_bit(mask: u64, visit: fn(masks.Lane64)) {
     rest = masks.clear_first_set_bit(rest)
   }
 }
-
-// Calls visit with the index of each power that's over the limit, in order.
-pub inline fn each_over(power: [u32], limit: u32, visit: fn(Size)) {
-  for start in 0..power.size by span {
-    part = power[start..min(start + span, power.size)]
-    each_bit(mask_of(part.size, k => part[k] > limit), k => visit(start + k))
-  }
-}

@@ -1,8 +1,7 @@
-test "it visits each match once, in order, at any size" (pattern: [Bool; 140]) {
-  power = pattern.map(matches => 7 + u32(matches))
-  for size in 0..=140 {
+test "it visits each match once, in order, at any size" (pattern: [Bool; 64]) {
+  for size in 0..=span {
     var visited = List<Int>()
-    each_over(power[..size], 7, index => visited.push(index))
+    for index in set_bits(mask_of(size, k => pattern[k])) { visited.push(index) }
     expect visited == List.filled_by(size, index => index).filter(index => pattern[index])
   }
 }
