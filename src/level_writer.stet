@@ -293,8 +293,10 @@ simd fn Chunks.put_numbers(edit self, edit writer: Writer, count: Size) {
 
   // If anything was too wide for its lane, the chunk is written a number at a time.
   if widest_field.any(width => width > 56) or widest_code.any(width => width > 32) {
-    writer.put_each(count, i => code_of(numbers[i], (rough_means[i] >> 1).bit_width()))
+    for i in 0..count {
+      writer.put_code(numbers[i], (rough_means[i] >> 1).bit_width())
+    }
   } else {
-    writer.put_each(fields.size, i => (fields[i], Int.wrap(widths[i])))
+    writer.put_all(fields, widths)
   }
 }

@@ -35,15 +35,12 @@ pub fn Draft.finish(take self, original: [u32], finder: LevelFinder, exact: [Siz
 
   var writer = take @writer, counts = Model {}, gaps = Model {}, next = 0
   counts.write(edit writer, u32(exact.size))
-  writer.put_each(2 * exact.size, field => {
-    cell = exact[field / 2]
-    if field % 2 == 0 {
-      gaps.next_code(u32(cell - replace(edit next, cell + 1)))
-    } else {
-      bucket = finder.scale.buckets[finder.level_of(original[cell])]
-      (u64(original[cell] - bucket.low), offset_bits(bucket))
-    }
-  })
+  for cell in exact {
+    gaps.write(edit writer, u32(cell - next))
+    bucket = finder.scale.buckets[finder.level_of(original[cell])]
+    writer.put(original[cell] - bucket.low, offset_bits(bucket))
+    next = cell + 1
+  }
 
   writer.finish()
 }
@@ -80,10 +77,10 @@ fn offset_bits(bucket: Bucket) -> Int { (bucket.high - bucket.low).bit_width() }
 
 fn write_floors(edit writer: Writer, floors: [u8]) {
   var model = Model {}, previous = u8(0)
-  writer.put_each(
-    floors.size,
-    row => model.next_code(fold(floors[row], replace(edit previous, floors[row]))),
-  )
+  for floor in floors {
+    model.write(edit writer, fold(floor, previous))
+    previous = floor
+  }
 }
 
 // Returns the power of each row's background.

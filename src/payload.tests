@@ -16,7 +16,7 @@ fn write(grid: Grid, finder: LevelFinder, exact: [Size]) -> List<u8> {
 fn from_bits(fields: [Str]) -> List<u8> {
   var writer = Writer.append_to([])
   for field in fields {
-    writer.put_each(field.size, digit => (u64(field[digit] == '1'), 1))
+    for digit in field.bytes { writer.put(u64(digit == '1'), 1) }
   }
 
   writer.finish()

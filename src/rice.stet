@@ -3,7 +3,9 @@
 // A number is split into its low k bits and the quotient above them, where k follows the recent
 // mean. The code is as many 0 bits as the quotient, a 1 bit, and the low bits. If the quotient is
 // 12 or more, it's twelve 0 bits, 5 bits for the number's width less one, and the number itself.
-import cursor/low_bits
+part proofs/rice
+
+import cursor/low_bits { bit_at, word_at, word_matches, written_bit }
 
 // The bits describe no grid of the given shape and scale.
 pub data Malformed {}
@@ -16,28 +18,43 @@ pub type ScaledMean = Int where 0 <= it < 1 << 36
 // The writer and the reader each keep a Model for each kind of number, and they stay in step.
 pub data Model { scaled_mean: ScaledMean = 64 }
 
-pub fn Model.write(edit self, edit writer: Writer, number: u32) {
-  writer.put_each(1, _ => @next_code(number))
-}
+pub inline fn Model.write(edit self, edit writer: Writer, number: u32) {
+  claim never panics
+  claim writer.written == old writer.written + code_bits(number, low_bits_for(old @scaled_mean))
+  claim writer.prefix == old writer.prefix and @scaled_mean == learned(old @scaled_mean, number)
 
-// Returns a number's code and its width, and learns the number.
-pub inline fn Model.next_code(edit self, number: u32) -> (u64, Int) {
-  code = code_of(number, @low_bits())
+  writer.put_code(number, @low_bits())
   @learn(number)
-  code
 }
 
 pub inline fn Model.read(edit self, edit reader: Reader) -> u32 fails Malformed {
-  number = u32.of(reader.code(@low_bits())) else fail Malformed {}
-  @learn(number)
-  number
+  spec k = low_bits_for(old @scaled_mean)
+  spec number = number_at(old reader.bytes, (old reader).at(), k)
+
+  claim reader.bytes == old reader.bytes
+  claim if (old reader).at() <= farthest and number < 1 << 32 {
+    succeeds
+      and result == number
+      and reader.at() == code_end(reader.bytes, (old reader).at(), k)
+      and @scaled_mean == learned(old @scaled_mean, result)
+  }
+
+  found = u32.of(reader.code(@low_bits())) else fail Malformed {}
+  @learn(found)
+  found
 }
 
-inline fn Model.low_bits(self) -> Int { (@scaled_mean | 16).bit_width() - 5 }
+inline fn Model.low_bits(self) -> Int {
+  claim result == low_bits_for(@scaled_mean)
+
+  (@scaled_mean | 16).bit_width() - 5
+}
 
 // Returns a number's code with k low bits, and the code's width.
 pub inline fn code_of(number: u32, k: Int) -> (u64, Int) {
   require 0 <= k <= 31
+  claim never panics
+  claim is_field(result.0, result.1) and result.1 >= 1
 
   quotient = Int(number) >> k
   if quotient < escape {
@@ -49,39 +66,148 @@ pub inline fn code_of(number: u32, k: Int) -> (u64, Int) {
 }
 
 // Appends bits to a list. Its first `at` bytes are done, and `count` more bits wait in `word`.
-pub type Writer { out: List<u8>, at: Size, word: u64 = 0, count: Int = 0 } where 0 <= count < 8
+pub type Writer {
+  out: List<u8>,
+  at: Size,
+  word: u64 = 0,
+  count: Int = 0,
+  // What the list had at first, and the bits since.
+  pub readonly prefix: ProofOnly<List<u8>>,
+  pub readonly written: ProofOnly<List<Bool>> = proof_only([]),
+} where 0 <= count < 8
+  claim is_written(@out, @at, @word, @count, @prefix, @written)
 
-pub fn Writer.append_to(take out: List<u8>) -> Writer { Writer { at: out.size, out } }
+pub fn Writer.append_to(take out: List<u8>) -> Writer {
+  claim result.prefix == out and result.written == []
 
-// Writes `count` fields of up to 56 bits, which `field` returns with their widths.
-pub inline fn Writer.put_each(edit self, count: Size, field: fn(Size) -> (u64, Int)) {
-  // Room is made for a batch at a time, since most fields are far narrower than that.
-  for first in 0..count by 1024 {
-    end = min(first + 1024, count)
-    @out.grow_to(@at + 7 * (end - first) + 8, 0)
-    edit out = @out[..]
-    var at: Int = @at, word = @word, waiting: Int = @count
-    for index in first..end {
-      (bits, width) = field(index)
-      word |= bits <<% waiting
-      waiting += width
-      low_bits.flush_bytes(edit out, edit at, edit word, edit waiting)
-    }
+  Writer { prefix: proof_only(out), at: out.size, out }
+}
 
-    (@at, @word, @count) = (at, word, waiting)
+pub inline fn Writer.put_code(edit self, number: u32, k: Int) {
+  require 0 <= k <= 31
+  claim never panics
+  claim @written == old @written + code_bits(number, k) and @prefix == old @prefix
+
+  (code, width) = code_of(number, k)
+  proof unfold code_bits(number, k)
+  @put(code, width)
+}
+
+pub inline fn Writer.put(edit self, field: u64, width: Int) {
+  proved require is_field(field, width)
+  claim never panics
+  claim @written == old @written + bits_of(field, width) and @prefix == old @prefix
+
+  if @at + 8 > @out.size { @make_room(16) }
+  var at: Int = @at, word = @word, waiting: Int = @count
+  put_field(edit @out[..], edit at, edit word, edit waiting, field, width, @prefix, @written)
+  (@at, @word, @count) = (at, word, waiting)
+  @written = proof_only(@written + bits_of(field, width))
+}
+
+// The bits of the first few fields.
+pub spec fn all_bits(fields: [u64], widths: [u64], count: Int) -> [Bool] {
+  if count <= 0 { return [] }
+  all_bits(fields, widths, count - 1)
+    + bits_of(fields.get(count - 1) else 0, widths.get(count - 1) else 0)
+}
+
+// Does what `put` would for each field, with the writer's state in registers.
+pub inline fn Writer.put_all(edit self, fields: [u64], widths: [u64]) {
+  require widths.size == fields.size
+  proved require fields.size <= 1 << 20, every i, field in fields { is_field(field, widths[i]) }
+  claim never panics
+  claim @written == old @written + all_bits(fields, widths, fields.size) and @prefix == old @prefix
+
+  @make_room(fields.size)
+  edit out = @out[..]
+  var at: Int = @at, word = @word, waiting: Int = @count
+  for i, field in fields {
+    invariant is_written(out, at, word, waiting, @prefix, @written + all_bits(fields, widths, i))
+    invariant at + 7 * (fields.size - i) + 8 <= out.size
+
+    written: ProofOnly<List<Bool>> = proof_only(@written + all_bits(fields, widths, i))
+    put_field(
+      edit out,
+      edit at,
+      edit word,
+      edit waiting,
+      field,
+      Int.wrap(widths[i]),
+      @prefix,
+      written,
+    )
   }
+
+  (@at, @word, @count) = (at, word, waiting)
+  @written = proof_only(@written + all_bits(fields, widths, fields.size))
+}
+
+inline fn Writer.make_room(edit self, fields: Size) {
+  proved require fields <= 1 << 20
+  claim never panics
+  claim @at + 7 * fields + 8 <= @out.size
+
+  @out.grow_to(@at + 7 * fields + 8, 0)
+  proof room_changes_nothing(old @out, @out, @at, @word, @count, @prefix, @written)
+}
+
+inline fn put_field(
+  edit out: [u8],
+  edit at: Int,
+  edit word: u64,
+  edit waiting: Int,
+  field: u64,
+  width: Int,
+  prefix: ProofOnly<List<u8>>,
+  written: ProofOnly<List<Bool>>,
+) {
+  proved require is_field(field, width),
+    at + 8 <= out.size,
+    is_written(out, at, word, waiting, prefix, written)
+  claim never panics
+  claim is_written(out, at, word, waiting, prefix, written + bits_of(field, width))
+    and at <= old at + 7
+
+  proof {
+    unfold is_written(out, at, word, waiting, prefix, written)
+    fields_join(word, waiting, field, width)
+  }
+
+  spec bits = written + bits_of(field, width)
+  word |= field <<% waiting
+  waiting += width
+  prove every i, bit in bits { written_bit(out, at, word, 8 * prefix.size + i) == Int(bit) } by {
+    cases i < written.size
+  }
+
+  spec (full, moved) = (word, waiting / 8)
+  low_bits.flush_bytes(edit out, edit at, edit word, edit waiting)
+  prove out[old at + moved] == byte_of(full, moved)
+  proof unfold is_written(out, at, word, waiting, prefix, bits)
 }
 
 // Fills the last byte with 0s, and returns the list.
 pub fn Writer.finish(take self) -> List<u8> {
+  claim never panics
+  claim result.size >= @prefix.size
+    and result[..@prefix.size] == @prefix
+    and is_packed(result[@prefix.size..], @written)
+
+  proof last_byte_is_padded(@out, @at, @word, @count, @prefix, @written)
+  end = @at + Int(@count > 0)
   var out = take @out
-  out.truncate(@at + Int(@count > 0))
+  out.truncate(end)
   out
 }
 
 // Reads bits, and finds 0s after the last one. `buffer` was loaded from the bit `loaded_at`, and
 // given a 1 at its top, which shows how far it has been shifted since.
-pub type Reader { bytes: [u8], loaded_at: u64, buffer: u64 }
+pub type Reader { pub readonly bytes: [u8], loaded_at: u64, buffer: u64 }
+  claim @buffer >= least_buffer and is_buffer(@buffer, @bytes, @loaded_at)
+
+// How many bits have been read.
+pub spec fn Reader.at(self) -> Int { @loaded_at + @buffer.leading_zeros() }
 
 const marker = u64(1) << 63
 
@@ -89,7 +215,11 @@ const marker = u64(1) << 63
 const least_buffer = marker >> 57
 
 pub inline fn Reader.new(bytes: [u8]) -> Reader {
-  Reader { bytes, loaded_at: 0, buffer: bytes.load_le64_padded() | marker }
+  claim result.bytes == bytes and result.at() == 0
+
+  word = bytes.load_le64_padded()
+  proof load_is_buffer(word, bytes, 0)
+  Reader { bytes, loaded_at: 0, buffer: word | marker }
 }
 
 // This wraps only after 2^64 bits.
@@ -97,22 +227,42 @@ inline fn Reader.position(self) -> u64 { @loaded_at +% u64(@buffer.leading_zeros
 
 // Every read loads more bits when it has to. Doing so sooner spares it a mispredicted branch.
 pub inline fn Reader.refill(edit self) {
-  @loaded_at = @position()
-  at = Int(@loaded_at >> 3)
-  var word = u64(0)
-  if at + 8 <= @bytes.size {
-    word = @bytes.load_le64(at)
-  } else {
-    for i in at..@bytes.size { word |= u64(@bytes[i]) << (8 * (i - at)) }
-  }
+  claim @bytes == old @bytes and @buffer.leading_zeros() == 0
+  claim if (old self).at() <= farthest { @at() == (old self).at() }
 
-  @buffer = (word >> Int(@loaded_at & 7)) | marker
+  position = @position()
+  word = word_from(@bytes, Int(position >> 3))
+  proof load_is_buffer(word, @bytes, position)
+  (@loaded_at, @buffer) = (position, (word >> Int(position & 7)) | marker)
 }
 
-pub inline fn Reader.is_past_end(self) -> Bool { @position() > u64(8 * @bytes.size) }
+inline fn word_from(bytes: [u8], at: Int) -> u64 {
+  require 0 <= at < 1 << 61
+  claim every k in 0..8 { u8.wrap(result >> (8 * k)) == (bytes.get(at + k) else 0) }
+
+  if at + 8 <= bytes.size { return bytes.load_le64(at) }
+  var word = u64(0)
+  for i in at..bytes.size {
+    invariant every k in 0..8 {
+      u8.wrap(word >> (8 * k)) == if at + k < i { bytes.get(at + k) else 0 } else { 0 }
+    }
+
+    word |= u64(bytes[i]) << (8 * (i - at))
+  }
+
+  word
+}
+
+pub inline fn Reader.is_past_end(self) -> Bool {
+  claim if @at() <= farthest { result == (@at() > 8 * @bytes.size) }
+
+  @position() > u64(8 * @bytes.size)
+}
 
 // Whether all that's left is the 0s that fill the last byte.
 pub fn Reader.is_at_end(edit self) -> Bool {
+  claim if is_padding(old @bytes, (old self).at()) { result }
+
   if @is_past_end() { return false }
   padding = 8 * @bytes.size - Int(@position())
   padding < 8 and @unsigned(padding) == 0
@@ -120,42 +270,56 @@ pub fn Reader.is_at_end(edit self) -> Bool {
 
 pub inline fn Reader.unsigned(edit self, count: Int) -> Int {
   require 0 <= count <= 32
+  claim @bytes == old @bytes and 0 <= result < 1 << 32
+  claim if (old self).at() <= farthest {
+    result == field_at(@bytes, (old self).at(), count) and @at() == (old self).at() + count
+  }
 
   @refill()
-  @take_bits(count)
+  proof if @at() <= farthest {
+    unfold is_buffer(@buffer, @bytes, @loaded_at)
+    buffer_is_word(@bytes, @at(), @buffer, 57)
+    fields_agree(@buffer, word_at(@bytes, @at()), 57, 0, count)
+    unfold field_at(@bytes, @at(), count)
+  }
+
+  number = low(@buffer, count)
+  proof shift_keeps_buffer(@buffer, @bytes, @loaded_at, count)
+  @buffer >>= count
+  number
 }
 
 // Reads a number that has k low bits.
 pub inline fn Reader.code(edit self, k: Int) -> Int {
   require 0 <= k <= 31
+  claim @bytes == old @bytes and result >= 0
+  claim if (old self).at() <= farthest {
+    result == number_at(@bytes, (old self).at(), k)
+      and @at() == code_end(@bytes, (old self).at(), k)
+  }
 
   quotient = @buffer.trailing_zeros()
   if quotient < escape {
     rest = @buffer >> 1 >> quotient
     if rest >> k >= least_buffer {
-      @buffer = rest
-      return (quotient << k) | @take_bits(k)
+      proof code_is_buffered(self, k)
+      prove rest >> k == @buffer >> (quotient + 1 + k) and rest == @buffer >> (quotient + 1)
+      @buffer = rest >> k
+      return (quotient << k) | low(rest, k)
     }
   }
 
   @refill()
-  zeros = @buffer.trailing_zeros()
+  proof code_is_buffered(self, k)
+  (word, zeros) = (@buffer, @buffer.trailing_zeros())
   if zeros < escape {
-    @buffer >>= zeros + 1
-    return (zeros << k) | @take_bits(k)
+    @buffer >>= zeros + 1 + k
+    return (zeros << k) | low(word >> (zeros + 1), k)
   }
 
-  @buffer >>= escape
-  width = @take_bits(5) + 1
-  @take_bits(width)
-}
-
-inline fn Reader.take_bits(edit self, count: Int) -> Int {
-  require 0 <= count <= 32
-
-  number = low(@buffer, count)
-  @buffer >>= count
-  number
+  width = low(word >> escape, 5) + 1
+  @buffer >>= escape + 5 + width
+  low(word >> (escape + 5), width)
 }
 
 inline fn low(bits: u64, count: Int) -> Int {
