@@ -333,7 +333,12 @@ inline fn Model.learn(edit self, number: u32) {
 }
 
 // Guesses an echo's level less one, from the sum of the level before it and the one a row above.
-pub inline fn guess_from(sum: Int) -> u16 { u16(max(sum / 2 - 1, 0)) }
+pub inline fn guess_from(sum: Int) -> u16 {
+  require 0 <= sum < 1 << 17
+  claim never panics
+
+  u16(max(sum / 2 - 1, 0))
+}
 
 // Numbers the values from 0 up by their distance from a guess: the guess, one less, one more and so
 // on. Once those below have run out, each value stands for itself.
