@@ -3,7 +3,7 @@
 // A block has up to 64 cells of a row, with a bit for each in its masks. Its watched cells' margins
 // are next to each other, in the order of their bits.
 import masks { Lane64 }
-import ./scan { bits_below, set_bits, span, with_bit }
+import ./scan { bits_below, rank, set_bits, span, with_bit }
 
 pub data Block {
   // The cells that the detector flags in the original, and the watched ones that it would flag now.
@@ -176,8 +176,8 @@ inline fn Block.add(edit self, cells: u64, change: Int, edit margins: [Int]) {
     }
 
     proof {
-      rank_is_count(@watched, bit)
-      ranks_differ(@watched, bit)
+      scan.rank_is_count(@watched, bit)
+      scan.ranks_differ(@watched, bit)
     }
 
     edit margin = margins[@first_margin + (@watched & bits_below(bit)).count_ones()]
@@ -204,13 +204,6 @@ pub proof fn flags_follow_margins(ledger: Ledger, index: Int) {
   }
 }
 
-// How many of a mask's bits are set below this one.
-spec fn rank(mask: u64, bit: Int) -> Int {
-  claim result >= 0
-
-  if bit <= 0 { 0 } else { rank(mask, bit - 1) + Int(has_bit(mask, bit - 1)) }
-}
-
 spec fn Block.end(self) -> Int { @first_margin + rank(@watched, span) }
 
 spec fn Block.margin(self, margins: [Int], bit: Int) -> Int {
@@ -231,55 +224,7 @@ spec fn are_apart(blocks: [Block]) -> Bool {
   }
 }
 
-proof fn rank_grows(mask: u64, low: Int, high: Int) {
-  require 0 <= low < high
-  decreases high
-  claim rank(mask, low) + Int(has_bit(mask, low)) <= rank(mask, high)
-
-  if low < high - 1 { rank_grows(mask, low, high - 1) }
-}
-
-proof fn rank_is_inside(mask: u64, bit: Int) {
-  about rank(mask, bit), has_bit(mask, bit)
-  claim if has_bit(mask, bit) { rank(mask, bit) < rank(mask, span) }
-
-  if has_bit(mask, bit) { rank_grows(mask, bit, span) }
-}
-
-proof fn ranks_differ(mask: u64, bit: Int) {
-  require has_bit(mask, bit)
-  claim rank(mask, bit) < rank(mask, span)
-  claim every k in 0..span {
-    if has_bit(mask, k) and k != bit { rank(mask, k) != rank(mask, bit) }
-  }
-
-  rank_grows(mask, bit, span)
-  prove every k in 0..span {
-    if has_bit(mask, k) and k != bit { rank(mask, k) != rank(mask, bit) }
-  } by {
-    if k < bit { rank_grows(mask, k, bit) }
-    if k > bit { rank_grows(mask, bit, k) }
-  }
-}
-
 proof fn no_bits_have_no_rank(bit: Int) { claim rank(0, bit) == 0 }
-
-proof fn rank_is_count(mask: u64, bit: Int) {
-  require 0 <= bit < span
-  decreases bit
-  claim (mask & ((u64(1) << bit) - 1)).count_ones() == rank(mask, bit)
-
-  if bit > 0 {
-    rank_is_count(mask, bit - 1)
-    count_grows(mask, bit - 1)
-  }
-}
-
-proof fn count_grows(mask: u64, bit: Int) {
-  require 0 <= bit < span - 1
-  claim (mask & ((u64(1) << (bit + 1)) - 1)).count_ones()
-    == (mask & ((u64(1) << bit) - 1)).count_ones() + Int(has_bit(mask, bit))
-}
 
 spec fn adds_last_bit(before: u64, after: u64, bit: Int) -> Bool {
   0 <= bit < span

@@ -88,7 +88,7 @@ spec fn Plane.items_before(self, end: Int) -> [Item] {
 
 pub spec fn Plane.count_before(self, end: Int) -> Int {
   decreases end
-  claim result >= 0
+  claim 0 <= result <= 3 * max(end, 0)
 
   if end <= @speeds { return 0 }
   @count_before(end - 1) + if not @is_echo(end - 1) { 0 } else if @is_echo(end - 2) { 1 } else { 3 }

@@ -10,6 +10,7 @@
 //    before, and how far its power is above its bucket's lowest, in as many plain bits as the
 //    bucket's highest would need.
 import ./grid { Extent, Grid }
+import ./level_code { Plane }
 import ./level_reader
 import ./level_writer
 import ./rice { Malformed, Model, Reader, Writer, fold, unfold }
@@ -21,6 +22,7 @@ pub type Draft { writer: Writer }
 
 // Begins a payload after `output`. The levels begin with a row of 0s, as in `Rounded`.
 pub fn begin(take output: List<u8>, floors: [u8], levels: [Level], speeds: Extent) -> Draft {
+  proved require Plane { levels, speeds }.is_valid()
   claim terminates
 
   var writer = Writer.append_to(output)

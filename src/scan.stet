@@ -83,11 +83,57 @@ pub SetBits is Iterator {
   }
 }
 
-// Calls visit with the position of each bit that's set, from the lowest.
-pub inline fn each_bit(mask: u64, visit: fn(masks.Lane64)) {
-  var rest = mask
-  while rest != 0 {
-    visit(masks.first_set_bit(rest))
-    rest = masks.clear_first_set_bit(rest)
+// How many of a mask's bits are set below this one.
+pub spec fn rank(mask: u64, bit: Int) -> Int {
+  claim 0 <= result <= max(bit, 0)
+
+  if bit <= 0 { 0 } else { rank(mask, bit - 1) + Int(has_bit(mask, bit - 1)) }
+}
+
+pub proof fn rank_is_count(mask: u64, bit: Int) {
+  require 0 <= bit < span
+  decreases bit
+  claim (mask & ((u64(1) << bit) - 1)).count_ones() == rank(mask, bit)
+
+  if bit > 0 {
+    rank_is_count(mask, bit - 1)
+    count_grows(mask, bit - 1)
+  }
+}
+
+proof fn count_grows(mask: u64, bit: Int) {
+  require 0 <= bit < span - 1
+  claim (mask & ((u64(1) << (bit + 1)) - 1)).count_ones()
+    == (mask & ((u64(1) << bit) - 1)).count_ones() + Int(has_bit(mask, bit))
+}
+
+proof fn rank_grows(mask: u64, low: Int, high: Int) {
+  require 0 <= low < high
+  decreases high
+  claim rank(mask, low) + Int(has_bit(mask, low)) <= rank(mask, high)
+
+  if low < high - 1 { rank_grows(mask, low, high - 1) }
+}
+
+pub proof fn rank_is_inside(mask: u64, bit: Int) {
+  about rank(mask, bit), has_bit(mask, bit)
+  claim if has_bit(mask, bit) { rank(mask, bit) < rank(mask, span) }
+
+  if has_bit(mask, bit) { rank_grows(mask, bit, span) }
+}
+
+pub proof fn ranks_differ(mask: u64, bit: Int) {
+  require has_bit(mask, bit)
+  claim rank(mask, bit) < rank(mask, span)
+  claim every k in 0..span {
+    if has_bit(mask, k) and k != bit { rank(mask, k) != rank(mask, bit) }
+  }
+
+  rank_grows(mask, bit, span)
+  prove every k in 0..span {
+    if has_bit(mask, k) and k != bit { rank(mask, k) != rank(mask, bit) }
+  } by {
+    if k < bit { rank_grows(mask, k, bit) }
+    if k > bit { rank_grows(mask, bit, k) }
   }
 }

@@ -23,6 +23,14 @@ pub proof fn items_of_echo(plane: Plane, i: Int) {
   prove items[..end] == plane.items_before(i + 1) by { unfold plane.items() }
 }
 
+pub proof fn count_is_inside(plane: Plane, i: Int) {
+  require i <= plane.levels.size
+  claim plane.count_before(i) <= plane.items().size
+
+  items_grow(plane, i, plane.levels.size)
+  last_item(plane)
+}
+
 pub proof fn last_item(plane: Plane) {
   size = plane.levels.size
   claim plane.items().size == plane.count_before(size) + Int(not plane.is_echo(size - 1))
