@@ -3,56 +3,263 @@
 // Each level's code depends on the level before it, so this is one long chain, and its speed is
 // set by how few instructions a level takes. If a scale's levels fit in a byte, as they do for
 // errors from about 4% up, tables do much of the work.
+part proofs/level_reader
+
 import ./grid { Extent }
-import ./rice { Malformed, Model, Reader, guess_from, unfold }
+import ./level_code { Source, State, background_model, echo_model, model_count, model_for }
+import ./rice {
+  Malformed, Model, Reader, code_end, guess_from, learned, low_bits_for, number_at, unfold,
+}
+import ./rounding
 import ./scale { Bucket, Level, Scale }
 
 // Rows are read in bands of about this many cells, which stay in the fastest cache.
 const band_cells = 2048
 
+pub spec fn source_at(reader: Reader, distances: Int, speeds: Extent, scale: Scale) -> Source {
+  Source {
+    bytes: reader.bytes,
+    first: reader.at(),
+    speeds,
+    cells: distances * speeds,
+    levels: scale.buckets.size,
+  }
+}
+
+// Whatever the bits are, a cell has its row's floor or the value of a level on the scale. If
+// they're good, that's the level that they give it.
+pub spec fn is_power_of(
+  power: u32,
+  cell: Int,
+  source: Source,
+  floors: [u32],
+  buckets: [Bucket],
+) -> Bool {
+  opaque
+  any level in 0..buckets.size {
+    (not source.is_good() or level == source.level(cell))
+      and if level == 0 {
+        floors.get(cell / source.speeds) == some(power)
+      } else {
+        power == buckets[level].value
+      }
+  }
+}
+
 // Returns each cell's power, given that of each row's background.
 pub fn read(edit reader: Reader, floors: [u32], speeds: Extent, scale: Scale) -> List<u32>
     fails Malformed {
+  spec source = source_at(old reader, floors.size, speeds, scale)
+
   require floors.size <= 65_535
   claim if succeeds { result.size == floors.size * speeds }
-
-  var runs = Runs { cells_left: floors.size * speeds }
-  if scale.buckets.size > off_scale {
-    var models = [Model {}; 17]
-    return read_bands(floors, speeds, Level(0), (edit levels, edit power) => {
-      read_wide_band(edit reader, edit runs, edit models, scale.buckets, edit levels, edit power)
-    })
+  claim if succeeds {
+    every cell, power in result { is_power_of(power, cell, source, floors, scale.buckets) }
   }
 
-  var tables = first_tables
-  for level, bucket in scale.buckets { tables.values[level] = bucket.value }
-  read_bands(floors, speeds, u8(0), (edit levels, edit power) => {
-    read_narrow_band(edit reader, edit runs, edit tables, edit levels, edit power)
-    if highest(levels) >= scale.buckets.size { fail Malformed {} }
-  })
+  claim if source.is_good() {
+    succeeds and reader.bytes == source.bytes and reader.at() == source.after(source.cells).at
+  }
+
+  proof {
+    unfold source.after(0)
+    if source.is_good() { was_good(source, 0) }
+  }
+
+  if scale.buckets.size > off_scale {
+    read_wide(edit reader, floors, speeds, scale.buckets, proof_only(source))
+  } else {
+    read_narrow(edit reader, floors, speeds, scale.buckets, proof_only(source))
+  }
 }
 
-// `read_band` is given a band's powers, filled with the floors, and its levels, which are 0 and
-// follow those of the row above.
-inline fn read_bands<T: Plain>(
+// Reading starts at the reader, for this grid and scale.
+spec fn is_source(
+  source: Source,
+  reader: Reader,
   floors: [u32],
   speeds: Extent,
-  zero: T,
-  read_band: fn(edit [T], edit [u32]) fails Malformed,
-) -> List<u32> fails Malformed {
-  var power = List<u32>(), levels = List.filled(speeds, zero)
-  power.reserve_exact(floors.size * speeds)
-  for row, floor in floors {
-    power.grow_by(speeds, floor)
-    levels.grow_by(speeds, zero)
-    size = levels.size - speeds
-    if size >= band_cells or row == floors.size - 1 {
-      read_band(edit levels[..], edit power[power.size - size..])
-      levels.remove_range(0, size)
+  buckets: [Bucket],
+) -> Bool {
+  floors.size <= 65_535
+    and buckets.size >= 1
+    and source == Source {
+      bytes: reader.bytes,
+      first: reader.at(),
+      speeds,
+      cells: floors.size * speeds,
+      levels: buckets.size,
     }
+}
+
+inline fn read_wide(
+  edit reader: Reader,
+  floors: [u32],
+  speeds: Extent,
+  buckets: [Bucket],
+  source: ProofOnly<Source>,
+) -> List<u32> fails Malformed {
+  proved require is_source(source, reader, floors, speeds, buckets)
+  claim never panics
+  claim if succeeds {
+    result.size == source.cells and is_read(result, result.size, source, floors, buckets)
+  }
+
+  claim if source.is_good() {
+    succeeds and is_at(reader, source, source.after(source.cells))
+  }
+
+  var models = [Model {}; 17]
+  var runs = Runs { cells_left: floors.size * speeds }, row: Size = 0
+  var levels = List.filled(speeds, Level(0)), power = List<u32>()
+  power.reserve_exact(floors.size * speeds)
+  prove every count in -speeds..1 { source.after(count).level == 0 } by {
+    unfold source.after(count)
+  }
+
+  proof unfold source.after(0)
+  while row < floors.size {
+    invariant row <= floors.size
+      and power.size == row * speeds
+      and is_read(power, power.size, source, floors, buckets)
+    invariant runs.has_reached(0, 0)
+      and runs.cells_left == source.cells - power.size
+      and levels.size >= speeds
+    invariant if source.is_good() {
+      runs.is_at(source.after(power.size), power.size)
+        and is_at(reader, source, source.after(power.size))
+        and has_models(models, source.after(power.size))
+        and every i, level in levels { level == source.level(power.size - levels.size + i) }
+    }
+
+    start = power.size
+    band: ProofOnly<Band> = proof_only(Band { source, base: start })
+    row = next_band(floors, row, speeds, Level(0), edit levels, edit power)
+    spec (flat_levels, flat) = (levels, power)
+    proof mul_monotonic(row, floors.size, speeds)
+    read_wide_band(
+      edit reader,
+      edit runs,
+      edit models,
+      buckets,
+      edit levels[..],
+      edit power[start..],
+      band,
+    )
+    proof band_is_read(band, levels, power, flat_levels, flat, floors, buckets, values_of(buckets))
   }
 
   power
+}
+
+inline fn read_narrow(
+  edit reader: Reader,
+  floors: [u32],
+  speeds: Extent,
+  buckets: [Bucket],
+  source: ProofOnly<Source>,
+) -> List<u32> fails Malformed {
+  proved require is_source(source, reader, floors, speeds, buckets), buckets.size <= off_scale
+  claim never panics
+  claim if succeeds {
+    result.size == source.cells and is_read(result, result.size, source, floors, buckets)
+  }
+
+  claim if source.is_good() {
+    succeeds and is_at(reader, source, source.after(source.cells))
+  }
+
+  var tables = first_tables
+  for level, bucket in buckets {
+    invariant every done in 0..level { tables.values[done] == buckets[done].value }
+
+    tables.values[level] = bucket.value
+  }
+
+  var runs = Runs { cells_left: floors.size * speeds }, row: Size = 0
+  var levels = List.filled(speeds, u8(0)), power = List<u32>()
+  power.reserve_exact(floors.size * speeds)
+  prove every count in -speeds..1 { source.after(count).level == 0 } by {
+    unfold source.after(count)
+  }
+
+  proof unfold source.after(0)
+  while row < floors.size {
+    invariant row <= floors.size
+      and power.size == row * speeds
+      and is_read(power, power.size, source, floors, buckets)
+    invariant runs.has_reached(0, 0)
+      and runs.cells_left == source.cells - power.size
+      and levels.size >= speeds
+    invariant if source.is_good() {
+      runs.is_at(source.after(power.size), power.size)
+        and is_at(reader, source, source.after(power.size))
+        and tables.is_at(source.after(power.size))
+        and every i, level in levels { level == source.level(power.size - levels.size + i) }
+    }
+
+    start = power.size
+    band: ProofOnly<Band> = proof_only(Band { source, base: start })
+    row = next_band(floors, row, speeds, u8(0), edit levels, edit power)
+    spec (flat_levels, flat) = (levels, power)
+    proof mul_monotonic(row, floors.size, speeds)
+    read_narrow_band(
+      edit reader,
+      edit runs,
+      edit tables,
+      edit levels[..],
+      edit power[start..],
+      band,
+    )
+    prove if source.is_good() {
+      every level in levels { level < buckets.size }
+    } by {
+      levels_are_on_scale(band, levels, power.size - start)
+    }
+
+    if highest(levels) >= buckets.size { fail Malformed {} }
+    proof band_is_read(band, levels, power, flat_levels, flat, floors, buckets, tables.values)
+  }
+
+  power
+}
+
+// Starts the next band at `row`, and returns the row after it. Its powers are the floors, and its
+// levels are 0, and follow those of the row above.
+inline fn next_band<T: Plain>(
+  floors: [u32],
+  row: Size,
+  speeds: Extent,
+  zero: T,
+  edit levels: List<T>,
+  edit power: List<u32>,
+) -> Size {
+  spec start = (old power).size
+
+  proved require row < floors.size <= 65_535, power.size == row * speeds, levels.size >= speeds
+  claim never panics
+  claim row < result <= floors.size
+    and power.size == result * speeds
+    and start < power.size
+    and power[..start] == old power
+  claim every cell in start..power.size { floors.get(cell / speeds) == some(power[cell]) }
+  claim levels.size == speeds + power.size - start
+  claim every i, level in levels {
+    identical(level, if i < speeds { (old levels)[(old levels).size - speeds + i] } else { zero })
+  }
+
+  end_row = min(row + band_cells.ceil_div(speeds), floors.size)
+  levels.remove_range(0, levels.size - speeds)
+  levels.grow_by((end_row - row) * speeds, zero)
+  for next in row..end_row {
+    invariant power.size == next * speeds and start <= power.size and power[..start] == old power
+    invariant every cell in start..power.size { floors.get(cell / speeds) == some(power[cell]) }
+
+    proof rounding.cells_have_rows(speeds, next)
+    power.grow_by(speeds, floors[next])
+  }
+
+  end_row
 }
 
 // Positions count from the current band's first cell.
@@ -63,38 +270,105 @@ type Runs {
   end: Int = -1,
   background: Model = Model {},
   echoes: Model = Model {},
-} where end >= -1
+}
 
-// Calls read_echoes with the first cell and the end of each run of echoes in the next band.
-inline fn Runs.read_band(
+// The runs have got as far as this cell of the band.
+spec fn Runs.has_reached(self, done: Int, size: Int) -> Bool {
+  -1 <= @start <= @end <= 1 << 35
+    and 0 <= done <= min(@end + 1, size)
+    and size <= @cells_left <= 1 << 32
+    and (done <= @end or done == 0)
+}
+
+// Passes over any background from `done` on, and returns the first cell and the end of the echoes
+// that follow in this band.
+inline fn Runs.next(
   edit self,
   edit reader: Reader,
+  done: Size,
   size: Size,
-  read_echoes: fn(edit Reader, Size, Size) fails Malformed,
-) fails Malformed {
-  // Local copies stay in registers.
-  Runs { cells_left, .. } = self
-  var start = max(@start, 0), end = @end, background = @background, echoes = @echoes, local = reader
-  loop {
-    invariant start >= 0 and end >= -1
+  band: ProofOnly<Band>,
+) -> (Size, Size) fails Malformed {
+  spec source = band.source
 
-    if start < min(end, size) { read_echoes(edit local, start, min(end, size)) }
-    if end >= size { break }
-
-    local.refill()
-    start = end + 1 + background.read(edit local)
-    end = if start == cells_left { start } else { start + 1 + echoes.read(edit local) }
+  proved require done < size,
+    @has_reached(done, size),
+    @cells_left == source.cells - band.base,
+    band.base >= 0
+  proved require if source.is_good() {
+    @is_at(band.after(done), band.base) and is_at(reader, source, band.after(done))
   }
 
-  if end > cells_left or local.is_past_end() { fail Malformed {} }
-  reader = local
-  self = Runs {
-    cells_left: cells_left - size,
-    start: start - size,
-    end: end - size,
-    background,
-    echoes,
+  claim never panics
+  claim if succeeds {
+    done <= result.0 <= result.1
+      and done < result.1
+      and @has_reached(result.1, size)
+      and @cells_left == old @cells_left
   }
+
+  claim if source.is_good() {
+    succeeds
+      and (every cell in band.base + done..band.base + result.0 { source.level(cell) == 0 })
+      and band.is_run(result.0, result.1)
+      and is_at(reader, source, band.during(result.0, result.1))
+      and has_same_means(band.during(result.0, result.1), band.after(done))
+      and @is_at(band.after(result.1), band.base)
+  }
+
+  spec cell = band.base + done
+  proof if source.is_good() {
+    was_good(source, cell)
+    stays_inside(source, cell)
+  }
+
+  if @end <= done {
+    reader.refill()
+    @start = @end + 1 + @background.read(edit reader)
+    @end = if @start == @cells_left { @start } else { @start + 1 + @echoes.read(edit reader) }
+  }
+
+  prove if source.is_good() {
+    @is_at(source.at_cell(cell), band.base)
+      and is_at(reader, source, source.at_cell(cell))
+      and has_same_means(source.at_cell(cell), band.after(done))
+  }
+
+  (first, end) = (min(max(@start, done), size), min(@end, size))
+  proof if source.is_good() {
+    if done < first { background_reads_nothing(source, cell, band.base + first) }
+    if first < end { echoes_keep_run(source, band.base + first, band.base + end) }
+  }
+
+  (first, end)
+}
+
+// Makes positions count from the next band.
+inline fn Runs.end_band(edit self, reader: Reader, size: Size, band: ProofOnly<Band>)
+    fails Malformed {
+  spec source = band.source
+
+  proved require size >= 1,
+    @has_reached(size, size),
+    @cells_left == source.cells - band.base,
+    band.base >= 0
+  proved require if source.is_good() {
+    @is_at(band.after(size), band.base) and is_at(reader, source, band.after(size))
+  }
+
+  claim never panics
+  claim if succeeds { @has_reached(0, 0) and @cells_left == old @cells_left - size }
+  claim if source.is_good() { succeeds and @is_at(band.after(size), band.base + size) }
+
+  proof if source.is_good() {
+    was_good(source, band.base + size)
+    stays_inside(source, band.base + size)
+  }
+
+  if @end > @cells_left or reader.is_past_end() { fail Malformed {} }
+  @cells_left -= size
+  @start = max(@start - size, 0)
+  @end -= size
 }
 
 simd fn read_wide_band(
@@ -104,21 +378,117 @@ simd fn read_wide_band(
   buckets: [Bucket],
   edit levels: [Level],
   edit power: [u32],
+  band: ProofOnly<Band>,
 ) fails Malformed {
+  spec source = band.source
+
   require levels.size > power.size
+  proved require power.size >= 1,
+    levels.size == source.speeds + power.size,
+    source.levels == buckets.size
+  proved require runs.has_reached(0, power.size),
+    runs.cells_left == source.cells - band.base,
+    band.base >= 0
+  proved require if source.is_good() {
+    runs.is_at(band.after(0), band.base)
+      and is_at(reader, source, band.after(0))
+      and has_models(models, band.after(0))
+      and band.has_levels(levels, 0)
+  }
+
+  claim never panics
+  claim if succeeds {
+    is_filled(levels, power, old levels, old power, values_of(buckets))
+  }
+
+  claim if succeeds {
+    runs.has_reached(0, 0) and runs.cells_left == old runs.cells_left - power.size
+  }
+
+  claim if source.is_good() {
+    succeeds
+      and runs.is_at(band.after(power.size), band.base + power.size)
+      and is_at(reader, source, band.after(power.size))
+      and has_models(models, band.after(power.size))
+      and band.has_levels(levels, power.size)
+  }
+
+  // Local copies stay in registers.
+  var local = runs, bits = reader, done: Size = 0
+  while done < power.size {
+    invariant local.has_reached(done, power.size) and local.cells_left == runs.cells_left
+    invariant is_filled(levels, power, old levels, old power, values_of(buckets))
+    invariant if source.is_good() {
+      local.is_at(band.after(done), band.base)
+        and is_at(bits, source, band.after(done))
+        and has_models(models, band.after(done))
+        and band.has_levels(levels, done)
+    }
+
+    (first, end) = local.next(edit bits, done, power.size, band)
+    read_wide_run(edit bits, edit models, buckets, edit levels, edit power, first, end, band)
+    done = end
+  }
+
+  local.end_band(bits, power.size, band)
+  (runs, reader) = (local, bits)
+}
+
+inline fn read_wide_run(
+  edit reader: Reader,
+  edit models: [Model; 17],
+  buckets: [Bucket],
+  edit levels: [Level],
+  edit power: [u32],
+  first: Size,
+  end: Size,
+  band: ProofOnly<Band>,
+) fails Malformed {
+  spec source = band.source
+
+  proved require first <= end <= power.size,
+    levels.size == source.speeds + power.size,
+    source.levels == buckets.size
+  proved require if source.is_good() {
+    band.is_run(first, end)
+      and band.has_levels(levels, first)
+      and is_at(reader, source, band.during(first, end))
+      and has_models(models, band.during(first, end))
+  }
+
+  claim never panics
+  claim if succeeds {
+    is_filled(levels, power, old levels, old power, values_of(buckets))
+  }
+
+  claim if source.is_good() {
+    succeeds
+      and band.has_levels(levels, end)
+      and is_at(reader, source, band.after(end))
+      and has_models(models, band.after(end))
+  }
 
   speeds = levels.size - power.size
-  runs.read_band(edit reader, power.size, (edit bits, first, end) => {
-    var before = levels[speeds + first - 1]
-    for cell in first..end {
-      guess = guess_from(Int(before) + levels[cell])
-      bits.refill()
-      code = models[guess.bit_width()].read(edit bits)
-      before = Level.of(1 + Int(unfold(code, guess))) else fail Malformed {}
-      power[cell] = (buckets.get(before) else fail Malformed {}).value
-      levels[speeds + cell] = before
+  var before = levels[speeds + first - 1]
+  for cell in first..end {
+    invariant is_filled(levels, power, old levels, old power, values_of(buckets))
+      and before == levels[speeds + cell - 1]
+    invariant if source.is_good() {
+      band.is_run(cell, end)
+        and band.has_levels(levels, cell)
+        and is_at(reader, source, band.during(cell, end))
+        and has_models(models, band.during(cell, end))
     }
-  })
+
+    proof if source.is_good() { echo_is_read(band, cell, end) }
+    guess = guess_from(Int(before) + levels[cell])
+    prove if source.is_good() { guess == band.guess(cell) }
+    reader.refill()
+    code = models[guess.bit_width()].read(edit reader)
+    before = Level.of(1 + Int(unfold(code, guess))) else fail Malformed {}
+    power[cell] = (buckets.get(before) else fail Malformed {}).value
+    levels[speeds + cell] = before
+  }
 }
 
 // Stands for any level that's too large for a byte.
@@ -130,12 +500,15 @@ type KeptMean = u32 where it <= 15 * 512
 type Row = u16 where it <= 0xff00
 
 // The level for each guess, which has a row, and each code under 256.
-const unfolded = unfolding_table()
+type Unfolding { levels: [u8; 1 << 16] }
+  claim every i, level in @levels { level == narrow_level(u32(i % 256), u16(i / 256)) }
 
-fn unfolding_table() -> [u8; 1 << 16] {
+const unfolded = Unfolding.new()
+
+fn Unfolding.new() -> Unfolding {
   var levels = [u8(0); 1 << 16]
   for i, edit level in levels { level = narrow_level(u32(i % 256), u16(i / 256)) }
-  levels
+  Unfolding { levels }
 }
 
 inline fn narrow_level(code: u32, guess: u16) -> u8 {
@@ -146,23 +519,26 @@ inline fn narrow_level(code: u32, guess: u16) -> u8 {
 // those have 32 spare items, for `set_low_bits`.
 type Tables {
   low_bits: [LowBits; 544] = [2; 544],
-  models: [ModelIndex; 544] = [0; 544],
-  rows: [Row; 512] = [0; 512],
+  models: [ModelIndex; 544],
+  rows: [Row; 512],
   // Each model's scaled mean, less the sixteenth that it drops before its next number.
   means: [KeptMean; 9] = [60; 9],
   values: [u32; 256] = [0; 256],
 }
+  claim is_laid_out(@models, @rows, 512)
 
 const first_tables = Tables.new()
 
 fn Tables.new() -> Tables {
-  var tables = Tables {}
+  var models = [ModelIndex(0); 544], rows = [Row(0); 512]
   for sum in 0..512 {
-    tables.models[sum] = u8(guess_from(sum).bit_width())
-    tables.rows[sum] = 256 * guess_from(sum)
+    invariant is_laid_out(models, rows, sum)
+
+    models[sum] = u8(guess_from(sum).bit_width())
+    rows[sum] = 256 * guess_from(sum)
   }
 
-  tables
+  Tables { models, rows }
 }
 
 simd fn read_narrow_band(
@@ -171,39 +547,173 @@ simd fn read_narrow_band(
   edit tables: Tables,
   edit levels: [u8],
   edit power: [u32],
+  band: ProofOnly<Band>,
 ) fails Malformed {
+  spec source = band.source
+
   require levels.size > power.size
+  proved require power.size >= 1,
+    levels.size == source.speeds + power.size,
+    source.levels <= off_scale
+  proved require runs.has_reached(0, power.size),
+    runs.cells_left == source.cells - band.base,
+    band.base >= 0
+  proved require if source.is_good() {
+    runs.is_at(band.after(0), band.base)
+      and is_at(reader, source, band.after(0))
+      and tables.is_at(band.after(0))
+      and band.has_levels(levels, 0)
+  }
 
-  speeds = levels.size - power.size
-  runs.read_band(edit reader, power.size, (edit bits, first, end) => {
-    var before = levels[speeds + first - 1], at = first
+  claim never panics
+  claim if succeeds {
+    is_filled(levels, power, old levels, old power, tables.values)
+  }
 
-    // A long run is refilled on a count, which the processor can predict.
-    while at + 16 <= end {
-      bits.refill()
-      for _ in 0..6 {
-        before = tables.read_level(edit bits, Int(levels[at]) + before)
-        (levels[speeds + at], power[at]) = (before, tables.values[before])
-        at += 1
-      }
+  claim if succeeds {
+    runs.has_reached(0, 0) and runs.cells_left == old runs.cells_left - power.size
+  }
+
+  claim if source.is_good() {
+    succeeds
+      and runs.is_at(band.after(power.size), band.base + power.size)
+      and is_at(reader, source, band.after(power.size))
+      and tables.is_at(band.after(power.size))
+      and band.has_levels(levels, power.size)
+  }
+
+  // Local copies stay in registers.
+  var local = runs, bits = reader, done: Size = 0
+  while done < power.size {
+    invariant local.has_reached(done, power.size) and local.cells_left == runs.cells_left
+    invariant is_filled(levels, power, old levels, old power, tables.values)
+    invariant if source.is_good() {
+      local.is_at(band.after(done), band.base)
+        and is_at(bits, source, band.after(done))
+        and tables.is_at(band.after(done))
+        and band.has_levels(levels, done)
     }
 
-    for cell in at..end {
-      before = tables.read_level(edit bits, Int(levels[cell]) + before)
-      (levels[speeds + cell], power[cell]) = (before, tables.values[before])
-    }
-  })
+    (first, end) = local.next(edit bits, done, power.size, band)
+    read_narrow_run(edit bits, edit tables, edit levels, edit power, first, end, band)
+    done = end
+  }
+
+  local.end_band(bits, power.size, band)
+  (runs, reader) = (local, bits)
 }
 
-// Does what `Model.read` and `unfold` would.
-inline fn Tables.read_level(edit self, edit reader: Reader, sum: Int) -> u8 fails Malformed {
+// The reader and the tables are at this cell of a run, and the levels before it are in place.
+spec fn is_in_run(
+  reader: Reader,
+  tables: Tables,
+  levels: [u8],
+  band: Band,
+  cell: Int,
+  end: Int,
+) -> Bool {
+  not band.source.is_good()
+    or (band.is_run(cell, end)
+      and band.has_levels(levels, cell)
+      and is_at(reader, band.source, band.during(cell, end))
+      and tables.is_at(band.during(cell, end)))
+}
+
+inline fn read_narrow_run(
+  edit reader: Reader,
+  edit tables: Tables,
+  edit levels: [u8],
+  edit power: [u32],
+  first: Size,
+  end: Size,
+  band: ProofOnly<Band>,
+) fails Malformed {
+  proved require first <= end <= power.size,
+    levels.size == band.source.speeds + power.size,
+    band.source.levels <= off_scale
+  proved require is_in_run(reader, tables, levels, band, first, end)
+  claim never panics
+  claim if succeeds {
+    is_filled(levels, power, old levels, old power, tables.values)
+      and is_in_run(reader, tables, levels, band, end, end)
+  }
+
+  claim if band.source.is_good() { succeeds }
+
+  speeds = levels.size - power.size
+  var before = levels[speeds + first - 1], at = first
+
+  // A long run is refilled on a count, which the processor can predict.
+  while at + 16 <= end {
+    invariant first <= at <= end and before == levels[speeds + at - 1]
+    invariant is_filled(levels, power, old levels, old power, tables.values)
+      and is_in_run(reader, tables, levels, band, at, end)
+
+    proof if band.source.is_good() { echo_is_read(band, at, end) }
+    reader.refill()
+    spec from = at
+    for done in 0..6 {
+      invariant at == from + done and before == levels[speeds + at - 1]
+      invariant is_filled(levels, power, old levels, old power, tables.values)
+        and is_in_run(reader, tables, levels, band, at, end)
+
+      before = tables.read_level(edit reader, Int(levels[at]) + before, band, at, end)
+      (levels[speeds + at], power[at]) = (before, tables.values[before])
+      at += 1
+    }
+  }
+
+  for cell in at..end {
+    invariant before == levels[speeds + cell - 1]
+    invariant is_filled(levels, power, old levels, old power, tables.values)
+      and is_in_run(reader, tables, levels, band, cell, end)
+
+    before = tables.read_level(edit reader, Int(levels[cell]) + before, band, cell, end)
+    (levels[speeds + cell], power[cell]) = (before, tables.values[before])
+  }
+}
+
+// Does what `Model.read` and `unfold` would, for a cell of a run.
+inline fn Tables.read_level(
+  edit self,
+  edit reader: Reader,
+  sum: Int,
+  band: ProofOnly<Band>,
+  cell: Size,
+  end: Size,
+) -> u8 fails Malformed {
+  spec source = band.source
+
   require 0 <= sum < 512
+  proved require cell < end, source.levels <= off_scale
+  proved require if source.is_good() {
+    band.is_run(cell, end)
+      and guess_from(sum) == band.guess(cell)
+      and is_at(reader, source, band.during(cell, end))
+      and @is_at(band.during(cell, end))
+  }
+
+  claim never panics
+  claim if succeeds { result >= 1 }
+  claim if source.is_good() {
+    succeeds
+      and result == source.level(band.base + cell)
+      and band.is_run(cell + 1, end)
+      and is_at(reader, source, band.during(cell + 1, end))
+      and @is_at(band.during(cell + 1, end))
+  }
+
+  proof {
+    model_has_its_sums(sum)
+    if source.is_good() { echo_is_read(band, cell, end) }
+  }
 
   k = Int(@low_bits[sum])
   code = reader.code(k)
   var level = u8(0)
   if code < 256 {
-    level = unfolded[Int(@rows[sum])..][code]
+    proof table_unfolds(guess_from(sum), code)
+    level = unfolded.levels[Int(@rows[sum])..][code]
   } else {
     if code >= 512 { fail Malformed {} }
     level = narrow_level(u32(code), guess_from(sum))
@@ -211,8 +721,11 @@ inline fn Tables.read_level(edit self, edit reader: Reader, sum: Int) -> u8 fail
 
   model = @models[sum]
   mean = @means[model] + u32(code)
+  prove if source.is_good() { mean == band.during(cell + 1, end).mean(32 - model) }
   dropped = mean >> 4
   @means[model] = mean - dropped
+  prove (dropped >> 1).bit_width() == low_bits_for(mean)
+    and (dropped >> k != 1 or low_bits_for(mean) == k)
   if dropped >> k != 1 { @set_low_bits(model, u8((dropped >> 1).bit_width())) }
 
   level
@@ -220,9 +733,30 @@ inline fn Tables.read_level(edit self, edit reader: Reader, sum: Int) -> u8 fail
 
 // A model's sums are next to each other. Its low bits change for about one code in 25.
 inline fn Tables.set_low_bits(edit self, model: ModelIndex, low_bits: LowBits) {
+  claim never panics
+  claim every sum in 0..512 {
+    @low_bits[sum] == if @models[sum] == model { low_bits } else { (old @low_bits)[sum] }
+  }
+
   var start = if model == 0 { 0 } else { (1 << model) + 2 }
+  prove every sum in 0..512 {
+    if @models[sum] == model { start <= sum < (2 << model) + 2 }
+  } by {
+    model_has_its_sums(sum)
+  }
+
   while start < min((2 << model) + 2, 512) {
+    invariant start >= 0 and every sum in 0..512 {
+      @low_bits[sum]
+        == if @models[sum] == model and sum < start { low_bits } else { (old @low_bits)[sum] }
+    }
+
     for k in 0..32 {
+      invariant every sum in 0..512 {
+        @low_bits[sum]
+          == if @models[sum] == model and sum < start + k { low_bits } else { (old @low_bits)[sum] }
+      }
+
       @low_bits[start + k] = if @models[start + k] == model {
         low_bits
       } else {
@@ -235,6 +769,8 @@ inline fn Tables.set_low_bits(edit self, model: ModelIndex, low_bits: LowBits) {
 }
 
 simd fn highest(levels: [u8]) -> u8 {
+  claim (result == 0 or levels.has(result)) and every level in levels { level <= result }
+
   var found = u8(0)
   for level in levels { found = max(found, level) }
   found
