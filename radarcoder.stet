@@ -97,6 +97,7 @@ fn compress(original: Grid, detector: Detector, tolerance: Tolerance, effort: u1
   ((finder, rounded), flags) =
     both(is_large, () => round(original, tolerance), () => repair.flags_of(original, detector))
 
+  proof payload.levels_make_a_plane(rounded, original, finder.scale)
   Rounded { grid: approximate, floors, levels } = take rounded
   floor_powers = floors.map(floor => rounding.floor_power(floor, tolerance.noise_ceiling))
   var repairer = Repairer.new(original, flags, approximate, detector, tolerance)
@@ -120,7 +121,8 @@ fn compress(original: Grid, detector: Detector, tolerance: Tolerance, effort: u1
 
 fn round(original: Grid, tolerance: Tolerance) -> (LevelFinder, Rounded) {
   claim terminates
-  claim result.1.floors.size == original.distances
+  claim never panics
+  claim result.1.is_of(original, result.0.scale) and result.0.scale == Scale.new(tolerance)
 
   finder = LevelFinder.new(Scale.new(tolerance))
   rounded = rounding.round(original, finder)

@@ -46,3 +46,8 @@ pub inline fn Grid.prefetch_row(self, distance: Size) {
   if distance >= @distances { return }
   for speed in 0..@speeds by 16 { @power.prefetch(distance * @speeds + speed) }
 }
+
+// These indexes of cells are in the grid and in order, and none is there twice.
+pub spec fn are_in_order(cells: [Size], size: Int) -> Bool {
+  (every cell in cells { cell < size }) and every i in 1..cells.size { cells[i - 1] < cells[i] }
+}

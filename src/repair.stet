@@ -14,7 +14,7 @@ part proofs/repair
 import cpu/simd512
 import ./detector { Center, Detector, Window, is_flagged }
 import ./gaps { Search }
-import ./grid { Cell, Extent, Grid }
+import ./grid { Cell, Extent, Grid, are_in_order }
 import ./ledger { Ledger, most_margin }
 import ./margins { count_of, is_in_box, is_neighbor, is_window_of, margin_of, value_at }
 import ./promises { has_same_flags, keeps_faint_cells }
@@ -65,11 +65,6 @@ pub spec fn are_flags_of(flags: [u64], grid: Grid, detector: Detector) -> Bool {
   flags.size == block_count(window) and every index, mask in flags {
     is_mask_of(mask, window, detector.threshold_percent, grid.power, index)
   }
-}
-
-// The cells are in the grid and in order, and none is there twice.
-pub spec fn are_in_order(cells: [Size], size: Int) -> Bool {
-  (every cell in cells { cell < size }) and every i in 1..cells.size { cells[i - 1] < cells[i] }
 }
 
 pub fn Repairer.new(

@@ -198,6 +198,15 @@ pub inline fn LevelFinder.level_of(self, power: u32) -> Size {
   @scale.search(power)
 }
 
+pub inline fn LevelFinder.bucket_of(self, power: u32) -> Bucket {
+  claim never panics
+  claim result == @scale.bucket_for(power)
+
+  level = @level_of(power)
+  proof bucket_is_unique(@scale, level, power)
+  @scale.buckets[level]
+}
+
 fn Scale.search(self, power: u32) -> Size {
   var low = 0, high = @buckets.size - 1
   while low < high {
@@ -209,7 +218,7 @@ fn Scale.search(self, power: u32) -> Size {
 }
 
 // No power is in two buckets.
-pub proof fn buckets_are_in_order(scale: Scale, first: Int, later: Int) {
+proof fn buckets_are_in_order(scale: Scale, first: Int, later: Int) {
   require 0 <= first < later < scale.buckets.size
   decreases later
   claim scale.buckets[first].high < scale.buckets[later].low
@@ -220,6 +229,32 @@ pub proof fn buckets_are_in_order(scale: Scale, first: Int, later: Int) {
 // The power is in this level's bucket.
 pub spec fn Scale.has(self, level: Int, power: Int) -> Bool {
   0 <= level < @buckets.size and @buckets[level].low <= power <= @buckets[level].high
+}
+
+// The bucket that has this power.
+pub spec fn Scale.bucket_for(self, power: u32) -> Bucket {
+  opaque
+
+  claim result.low <= power <= result.high
+
+  @buckets[@level_under(power, @buckets.size - 1)]
+}
+
+spec fn Scale.level_under(self, power: u32, level: Int) -> Int {
+  require 0 <= level < @buckets.size, power <= @buckets[level].high
+  claim @has(result, power)
+
+  if @buckets[level].low <= power { level } else { @level_under(power, level - 1) }
+}
+
+pub proof fn bucket_is_unique(scale: Scale, level: Int, power: u32) {
+  require scale.has(level, power)
+  claim scale.bucket_for(power) == scale.buckets[level]
+
+  found = scale.level_under(power, scale.buckets.size - 1)
+  if found < level { buckets_are_in_order(scale, found, level) }
+  if level < found { buckets_are_in_order(scale, level, found) }
+  unfold scale.bucket_for(power)
 }
 
 // A bucket's value is within the stated error of any power in it.
