@@ -8,9 +8,10 @@ pub module
 import parallel
 import system
 import ./src/detector
-import ./src/format
+import ./src/format { contents_for, contents_of }
 import ./src/grid
-import ./src/payload
+import ./src/payload { ExactCells }
+import ./src/promises { keeps_promises }
 import ./src/repair { Repairer }
 import ./src/rounding { Rounded }
 import ./src/scale { LevelFinder, Scale }
@@ -61,6 +62,18 @@ OverBudget is Shown {
 // Returns a snapshot in which the detector flags the same cells, and each cell is within the
 // tolerance.
 pub fn encode(original: Grid, settings: Settings) -> Encoded fails OverBudget {
+  claim never panics
+  claim terminates
+
+  // The promises are kept whether the snapshot fits or not.
+  claim if succeeds {
+    result.is_of(original, settings.detector, settings.tolerance)
+  }
+
+  claim if fails OverBudget { encoded, .. } {
+    encoded.is_of(original, settings.detector, settings.tolerance)
+  }
+
   // A snapshot is returned only if it fits, and is reported only if it doesn't.
   claim if succeeds and settings.max_bytes is some(max_bytes) { result.bytes.size <= max_bytes }
   claim if fails OverBudget { encoded, max_bytes } {
@@ -82,15 +95,52 @@ pub fn decode(bytes: [u8], max_cells: Size = system.default_decode_limit) -> Sna
   claim never panics
   claim terminates
   claim if succeeds { result.grid.power.size <= max_cells }
+  claim if contents_of(bytes) is some(contents)
+      and contents.distances * contents.speeds <= max_cells {
+    succeeds and contents_for(result.grid, result.detector, result.tolerance) == contents
+  }
 
   format.read(bytes, max_cells)
 }
 
-// Each stage claims that it terminates. The prover accepts that of code on threads only if it can't
-// panic, which isn't proved, so the claim can't stand here.
+// The bytes stand for a grid of the original's shape that keeps every promise, and for these
+// settings.
+pub spec fn Encoded.is_of(self, original: Grid, detector: Detector, tolerance: Tolerance) -> Bool {
+  contents = contents_of(@bytes) else return false
+  contents.distances == original.distances
+    and contents.speeds == original.speeds
+    and contents.detector == detector
+    and contents.tolerance == tolerance
+    and keeps_promises(detector, tolerance, original, contents.power)
+    and (not @fell_back or contents.power == original.power)
+}
+
+// What an engineer gets from any snapshot that `encode` returns or reports.
+pub proof fn replay_is_faithful(
+  original: Grid,
+  settings: Settings,
+  encoded: Encoded,
+  max_cells: Size,
+) {
+  (detector, tolerance) = (settings.detector, settings.tolerance)
+
+  require encoded.is_of(original, detector, tolerance), original.power.size <= max_cells
+
+  snapshot = decode(encoded.bytes, max_cells)
+  claim snapshot.grid.distances == original.distances and snapshot.grid.speeds == original.speeds
+  claim snapshot.detector == detector and snapshot.tolerance == tolerance
+  claim snapshot.replay() == detector.detect(original)
+  claim keeps_promises(detector, tolerance, original, snapshot.grid.power)
+  claim if encoded.fell_back { snapshot.grid == original }
+
+  promises.detections_agree(detector, original, snapshot.grid, original.power.size)
+}
+
 fn compress(original: Grid, detector: Detector, tolerance: Tolerance, effort: u16) -> Encoded {
+  claim never panics
+  claim terminates
   claim result.bytes.size <= 27 + 4 * original.power.size
-  tested claim keeps_promises(original, detector, tolerance, result.bytes)
+  claim result.is_of(original, detector, tolerance)
 
   // A grid is rounded beside its sweep, and then repaired while its levels are written.
   is_large = original.power.size >= least_cells_for_threads
@@ -98,6 +148,8 @@ fn compress(original: Grid, detector: Detector, tolerance: Tolerance, effort: u1
     both(is_large, () => round(original, tolerance), () => repair.flags_of(original, detector))
 
   proof payload.levels_make_a_plane(rounded, original, finder.scale)
+  proof promises.rounded_is_within_error(rounded, original, finder.scale)
+  spec unrepaired = rounded
   Rounded { grid: approximate, floors, levels } = take rounded
   floor_powers = floors.map(floor => rounding.floor_power(floor, tolerance.noise_ceiling))
   var repairer = Repairer.new(original, flags, approximate, detector, tolerance)
@@ -112,8 +164,17 @@ fn compress(original: Grid, detector: Detector, tolerance: Tolerance, effort: u1
     ),
   )
 
+  bytes = draft.finish(original.power, finder, repairs.cells)
+  spec exact = ExactCells { cells: repairs.cells, original: original.power, scale: finder.scale }
+  proof payload.reads_back(bytes[format.header_size..], original, unrepaired, exact)
+  prove keeps_promises(detector, tolerance, original, repairer.rounded.power)
+    and keeps_promises(detector, tolerance, original, original.power)
   Encoded {
-    bytes: format.seal(draft.finish(original.power, finder, repairs.cells), original),
+    bytes: format.seal(
+      bytes,
+      original,
+      proof_only(Snapshot { grid: repairer.rounded, detector, tolerance }),
+    ),
     repaired_cells: repairs.cells.size,
     fell_back: repairs.fell_back,
   }
@@ -138,15 +199,4 @@ inline fn both<A: Owned, B: Owned>(
   second: pure fn() -> B,
 ) -> (A, B) {
   if may_share { parallel.both_complete(first, second) } else { (first(), second()) }
-}
-
-// Whether the bytes decode to a grid with the same detections, and with each cell within its error.
-fn keeps_promises(original: Grid, detector: Detector, tolerance: Tolerance, bytes: [u8]) -> Bool {
-  snapshot = decode(bytes) catch _ { return false }
-  if snapshot.grid.power.size != original.power.size { return false }
-  for cell, power in original.power {
-    if not tolerance.allows(power, snapshot.grid.power[cell]) { return false }
-  }
-
-  snapshot.replay() == detector.detect(original)
 }

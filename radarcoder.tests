@@ -170,15 +170,3 @@ test "a snapshot that version 1 wrote still reads the same" {
   expect snapshot.grid.power.sum(power => Int(power)) == 136_391_570
   expect snapshot.replay().size == 28
 }
-
-test "the tested claim's check refuses other detections, errors, shapes and damage" {
-  Settings { detector, tolerance, .. } = touchy
-  bytes = encode(Grid.new(1, 3, [5, 9, 5]), touchy).bytes
-  expect keeps_promises(Grid.new(1, 3, [5, 9, 5]), detector, tolerance, bytes)
-  expect not keeps_promises(Grid.new(1, 3, [5, 20, 5]), detector, tolerance, bytes)
-  expect not keeps_promises(Grid.new(1, 2, [5, 9]), detector, tolerance, bytes)
-  expect not keeps_promises(Grid.new(1, 3, [5, 9, 5]), detector, tolerance, bytes[1..])
-
-  loose = Tolerance { error_permille: 999 }
-  expect not keeps_promises(Grid.new(1, 3, [7, 7, 7]), detector, loose, bytes)
-}

@@ -12,15 +12,15 @@
 //       23        the cells, as payload.stet describes, or in 4 bytes each if they're raw
 //     last     4  the CRC-32 of all that comes before
 import crc
-import ./detector { Band, Depth, Detector, Threshold }
+import ./detector { Band, Depth, Detector, Threshold, detections }
 import ./grid { Cell, Extent, Grid }
-import ./payload
+import ./payload { Payload }
 import ./scale { Permille, Scale, Tolerance }
 
 const magic = "PRS"
 const version = 1
 const flags_offset = 22
-const header_size = 23
+pub const header_size = 23
 const checksum_size = 4
 const wraps_flag = 1
 const raw_flag = 2
@@ -29,7 +29,13 @@ const raw_flag = 2
 pub data Snapshot { grid: Grid, detector: Detector, tolerance: Tolerance }
 
 // Returns the cells that the detector flags, which are the ones that it flagged in the original.
-pub fn Snapshot.replay(self) -> List<Cell> { @detector.detect(@grid) }
+pub fn Snapshot.replay(self) -> List<Cell> {
+  claim never panics
+  claim terminates
+  claim result == detections(@detector, @grid, @grid.power.size)
+
+  @detector.detect(@grid)
+}
 
 pub type DecodeError =
   | not_a_snapshot
@@ -50,27 +56,140 @@ DecodeError is Shown {
   }
 }
 
-// Ends a snapshot that has its header and payload. The original's cells replace the payload if
-// that takes no more room.
-pub fn seal(take bytes: List<u8>, original: Grid) -> List<u8> {
-  require bytes.size >= header_size
-  claim terminates
-
-  if bytes.size - header_size >= 4 * original.power.size {
-    bytes.truncate(header_size)
-    bytes[flags_offset] |= raw_flag
-    bytes.put_le32s(original.power, power => power)
+// What the bytes stand for. This is the definition that the writer and the reader are proved
+// against.
+pub spec fn contents_of(bytes: [u8]) -> Contents? {
+  opaque
+  if not is_sealed(bytes) { return none }
+  Header { distances, speeds, detector, tolerance, is_raw } = try parse_header(bytes[..header_size])
+  cells = bytes[header_size..bytes.size - checksum_size]
+  if is_raw {
+    if cells.size != 4 * distances * speeds { return none }
+    return Contents { distances, speeds, detector, tolerance, power: raw_power(cells) }
   }
 
+  reading = Payload { bytes: cells, distances, speeds, scale: Scale.new(tolerance) }.reading()
+  if not reading.is_good { return none }
+  Contents { distances, speeds, detector, tolerance, power: reading.power }
+}
+
+pub spec data Contents {
+  distances: Extent,
+  speeds: Extent,
+  detector: Detector,
+  tolerance: Tolerance,
+  power: List<u32>,
+}
+
+pub spec fn contents_for(grid: Grid, detector: Detector, tolerance: Tolerance) -> Contents {
+  Contents {
+    distances: grid.distances,
+    speeds: grid.speeds,
+    detector,
+    tolerance,
+    power: grid.power,
+  }
+}
+
+// The bytes begin as this version's do, and end with their checksum.
+pub spec fn is_sealed(bytes: [u8]) -> Bool {
+  end = bytes.size - checksum_size
+  header_size <= end < 1 << 47
+    and bytes[..4] == ['P', 'R', 'S', 1]
+    and has_le32(bytes, end, crc.crc32_of(0, bytes[..end]))
+}
+
+spec fn raw_power(cells: [u8]) -> [u32] {
+  opaque
+
+  claim result.size == cells.size / 4
+    and every i, power in result { power == cells.load_le32(4 * i) }
+
+  range_list(0, cells.size / 4).map(i => cells.load_le32(4 * i))
+}
+
+// The bytes are a header for a grid of this shape and these settings.
+pub spec fn is_header(
+  bytes: [u8],
+  grid: Grid,
+  detector: Detector,
+  tolerance: Tolerance,
+  is_raw: Bool,
+) -> Bool {
+  bytes.size == header_size
+    and bytes[..4] == ['P', 'R', 'S', 1]
+    and parse_header(bytes) == some(Header {
+      distances: grid.distances,
+      speeds: grid.speeds,
+      detector,
+      tolerance,
+      is_raw,
+    })
+}
+
+// Ends a snapshot that has its header and payload. The original's cells replace the payload if
+// that takes no more room.
+pub fn seal(take bytes: List<u8>, original: Grid, decoded: ProofOnly<Snapshot>) -> List<u8> {
+  spec detector = decoded.detector
+  spec tolerance = decoded.tolerance
+
+  require bytes.size >= header_size
+  proved require is_header(bytes[..header_size], original, detector, tolerance, false)
+  proved require is_payload_of(bytes[header_size..], decoded),
+    decoded.grid.distances == original.distances,
+    decoded.grid.speeds == original.speeds
+  claim never panics
+  claim terminates
+  claim result.size <= header_size + 4 * original.power.size + checksum_size
+  claim contents_of(result) == some(contents_for(decoded.grid, detector, tolerance))
+    or contents_of(result) == some(contents_for(original, detector, tolerance))
+
+  is_raw = bytes.size - header_size >= 4 * original.power.size
+  if is_raw {
+    bytes.truncate(header_size)
+    spec coded = bytes
+    bytes[flags_offset] |= raw_flag
+    proof flag_makes_it_raw(coded, bytes, original, detector, tolerance)
+    bytes.put_le32s(original.power, power => power)
+    prove raw_power(bytes[header_size..]) == original.power
+  }
+
+  prove is_header(bytes[..header_size], original, detector, tolerance, is_raw)
+  spec body = bytes
   bytes.put_le32(crc.crc32(0, bytes))
 
   // A logger may keep thousands of these, so none has spare room.
   bytes.shrink_to_fit()
+  prove bytes[..body.size] == body
+    and bytes[..header_size] == body[..header_size]
+    and bytes[header_size..body.size] == body[header_size..]
+  prove is_sealed(bytes)
+  proof unfold contents_of(bytes)
   bytes
 }
 
+pub spec fn is_payload_of(bytes: [u8], snapshot: Snapshot) -> Bool {
+  Grid { distances, speeds, power } = snapshot.grid
+  reading = Payload { bytes, distances, speeds, scale: Scale.new(snapshot.tolerance) }.reading()
+  reading.is_good and reading.power == power
+}
+
+proof fn flag_makes_it_raw(
+  coded: [u8],
+  raw: [u8],
+  grid: Grid,
+  detector: Detector,
+  tolerance: Tolerance,
+) {
+  require is_header(coded, grid, detector, tolerance, false),
+    raw == coded.with_item_at(flags_offset, coded[flags_offset] | raw_flag)
+  claim is_header(raw, grid, detector, tolerance, true)
+}
+
 pub fn header(grid: Grid, detector: Detector, tolerance: Tolerance) -> List<u8> {
+  claim never panics
   claim terminates
+  claim is_header(result, grid, detector, tolerance, false)
 
   var bytes = copy magic.bytes
   bytes.push(version)
@@ -88,6 +207,12 @@ pub fn header(grid: Grid, detector: Detector, tolerance: Tolerance) -> List<u8> 
 }
 
 pub fn read(bytes: [u8], max_cells: Size) -> Snapshot fails DecodeError {
+  claim if contents_of(bytes) is some(contents)
+      and contents.distances * contents.speeds <= max_cells {
+    succeeds and contents_for(result.grid, result.detector, result.tolerance) == contents
+  }
+
+  proof unfold contents_of(bytes)
   if bytes.size < header_size + checksum_size or not bytes.starts_with(magic) {
     fail :not_a_snapshot
   }
@@ -97,7 +222,7 @@ pub fn read(bytes: [u8], max_cells: Size) -> Snapshot fails DecodeError {
   if crc.crc32(0, bytes[..end]) != bytes.load_le32(end) { fail :bad_checksum }
 
   Header { distances, speeds, detector, tolerance, is_raw } =
-    parse_header(bytes) else fail :malformed
+    parse_header(bytes[..header_size]) else fail :malformed
   if distances * speeds > max_cells { fail :too_many_cells(distances * speeds) }
 
   cells = bytes[header_size..end]
@@ -122,6 +247,7 @@ type Header {
 // Returns none if a field is out of its range.
 fn parse_header(bytes: [u8]) -> Header? {
   require bytes.size >= header_size
+  claim never panics
 
   flags = bytes[flags_offset]
   if flags > (wraps_flag | raw_flag) { return none }

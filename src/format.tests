@@ -15,7 +15,11 @@ fn written(power: List<u32>, exact: [Size]) -> List<u8> {
   rounded = rounding.round(grid, finder)
   draft =
     payload.begin(header(grid, settings, tolerance), rounded.floors, rounded.levels, grid.speeds)
-  seal(draft.finish(power, finder, exact), grid)
+  seal(
+    draft.finish(power, finder, exact),
+    grid,
+    proof_only(Snapshot { grid, detector: settings, tolerance }),
+  )
 }
 
 fn sample() -> List<u8> { written([2, 318, 3, 4], [1]) }

@@ -99,6 +99,7 @@ pub fn Repairer.repair(edit self, floors: [u32], effort: Effort) -> Repairs {
   proved require @is_new(), floors.size == @original.distances
   claim never panics
   claim terminates
+  claim @rounded.distances == @original.distances and @rounded.speeds == @original.speeds
   claim has_same_flags(@detector, @original, @rounded.power)
   claim keeps_faint_cells(@detector, @tolerance, @original, @rounded.power)
   claim if result.fell_back { @rounded.power == @original.power }
