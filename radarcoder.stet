@@ -95,6 +95,7 @@ pub fn decode(bytes: [u8], max_cells: Size = system.default_decode_limit) -> Sna
   claim never panics
   claim terminates
   claim if succeeds { result.grid.power.size <= max_cells }
+  claim format.is_sealed(bytes) or fails :not_a_snapshot | :unknown_version(_) | :bad_checksum
   claim if contents_of(bytes) is some(contents)
       and contents.distances * contents.speeds <= max_cells {
     succeeds and contents_for(result.grid, result.detector, result.tolerance) == contents
@@ -134,6 +135,17 @@ pub proof fn replay_is_faithful(
   claim if encoded.fell_back { snapshot.grid == original }
 
   promises.detections_agree(detector, original, snapshot.grid, original.power.size)
+}
+
+// Any change to one byte of a snapshot is refused as damage.
+pub proof fn damage_is_refused(bytes: [u8], damaged: [u8], at: Size, max_cells: Size) {
+  require decode(bytes, max_cells) succeeds, at < bytes.size, damaged.size == bytes.size
+  require every i in 0..bytes.size { (damaged[i] != bytes[i]) == (i == at) }
+  claim decode(damaged, max_cells) fails :not_a_snapshot | :unknown_version(_) | :bad_checksum
+
+  prove damaged == bytes.with_item_at(at, damaged[at])
+
+  format.change_breaks_seal(bytes, at, damaged[at])
 }
 
 fn compress(original: Grid, detector: Detector, tolerance: Tolerance, effort: u16) -> Encoded {

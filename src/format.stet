@@ -60,7 +60,7 @@ DecodeError is Shown {
 // against.
 pub spec fn contents_of(bytes: [u8]) -> Contents? {
   opaque
-  if not is_sealed(bytes) { return none }
+  if not is_sealed(bytes) or bytes.size > 1 << 47 { return none }
   Header { distances, speeds, detector, tolerance, is_raw } = try parse_header(bytes[..header_size])
   cells = bytes[header_size..bytes.size - checksum_size]
   if is_raw {
@@ -94,9 +94,22 @@ pub spec fn contents_for(grid: Grid, detector: Detector, tolerance: Tolerance) -
 // The bytes begin as this version's do, and end with their checksum.
 pub spec fn is_sealed(bytes: [u8]) -> Bool {
   end = bytes.size - checksum_size
-  header_size <= end < 1 << 47
+  header_size <= end
     and bytes[..4] == ['P', 'R', 'S', 1]
     and has_le32(bytes, end, crc.crc32_of(0, bytes[..end]))
+}
+
+pub proof fn change_breaks_seal(bytes: [u8], at: Int, byte: u8) {
+  require is_sealed(bytes), 0 <= at < bytes.size, byte != bytes[at]
+  claim not is_sealed(bytes.with_item_at(at, byte))
+
+  (damaged, end) = (bytes.with_item_at(at, byte), bytes.size - checksum_size)
+  if at < end {
+    prove damaged[..end] == bytes[..end].with_item_at(at, byte)
+    crc.crc32_shows_change(0, bytes[..end], at, byte)
+  } else {
+    prove damaged[..end] == bytes[..end]
+  }
 }
 
 spec fn raw_power(cells: [u8]) -> [u32] {
@@ -211,6 +224,8 @@ pub fn read(bytes: [u8], max_cells: Size) -> Snapshot fails DecodeError {
       and contents.distances * contents.speeds <= max_cells {
     succeeds and contents_for(result.grid, result.detector, result.tolerance) == contents
   }
+
+  claim is_sealed(bytes) or fails :not_a_snapshot | :unknown_version(_) | :bad_checksum
 
   proof unfold contents_of(bytes)
   if bytes.size < header_size + checksum_size or not bytes.starts_with(magic) {
