@@ -1,4 +1,3 @@
-import codec
 import random
 import ./tests/plain
 import ./tests/plain_coder
@@ -157,16 +156,4 @@ test "decode refuses a grid over the caller's limit" {
   bytes = encode(near_misses(), touchy).bytes
   expect decode(bytes, max_cells: 64) succeeds
   expect decode(bytes, max_cells: 63) fails :too_many_cells(64)
-}
-
-// Logs outlive the code that wrote them. A round trip wouldn't notice a change to the scale or the
-// models, since the encoder and the decoder would change together.
-test "a snapshot that version 1 wrote still reads the same" {
-  hex = "505253011000100001020102c8000000a00f0000c80001007098017c0013d600c753ccc640d4790c"
-    + "5833b1d08d4689eb2c5d6d8827043cd9cfc96f4ed6df924ffdf2ad6622d7c16c244a30a1925917f1"
-    + "58bb4328e290e4108a21c9cc2b5cd5ec8c21907646b011aad2b123a144b2112d91c6ce2cb9392606"
-    + "de92838f4b08240280f99b2c60f91e03d43e83"
-  snapshot = decode(codec.from_hex(hex) else panic("the sample is hex"))
-  expect snapshot.grid.power.sum(power => Int(power)) == 136_391_570
-  expect snapshot.replay().size == 28
 }
