@@ -1,0 +1,57 @@
+// Damage beyond the one changed byte that's proved to be refused.
+import crc
+import radarcoder { Grid, Settings }
+import random { Rng }
+import ./samples
+
+// It may be coded with either size of level, may have fallen back, or may be raw.
+fn any_snapshot(edit rng: Rng) -> List<u8> {
+  grid = if rng.chance(0.1) {
+    Grid.new(1, 1, [u32(rng.below(1 << 32))])
+  } else {
+    samples.any_grid(edit rng)
+  }
+
+  settings = Settings {
+    detector: samples.any_detector(edit rng),
+    tolerance: samples.any_tolerance(edit rng, grid),
+    repair_effort: [u16(0), 256][rng.below(2)],
+  }
+
+  radarcoder.encode(grid, settings).bytes
+}
+
+fn with_checksum(take bytes: List<u8>) -> List<u8> {
+  bytes.put_le32(crc.crc32(0, bytes))
+  bytes
+}
+
+test "a burst of up to four wrong bytes is refused" (seed: u64) {
+  var rng = random.new(seed)
+  snapshot = any_snapshot(edit rng)
+  for at in 0..snapshot.size - 3 {
+    var bytes = copy snapshot
+    bytes.store_le32(at, bytes.load_le32(at) ^ u32(1 + rng.below(0xffff_ffff)))
+    expect radarcoder.decode(bytes) fails :not_a_snapshot | :unknown_version(_) | :bad_checksum
+  }
+}
+
+test "cells that are cut short or run on are refused, even if the checksum agrees" (seed: u64) {
+  var rng = random.new(seed)
+  snapshot = any_snapshot(edit rng)
+  body = snapshot[..snapshot.size - 4]
+  expect with_checksum(body.list()) == snapshot
+  for _ in 0..10 {
+    size = [body.size - 1, 23 + rng.below(body.size - 23)][rng.below(2)]
+    expect radarcoder.decode(with_checksum(body[..size].list())) fails :malformed
+  }
+
+  for byte in [u8(0), 1, 255] {
+    expect radarcoder.decode(with_checksum(body.list() + [byte])) fails :malformed
+  }
+}
+
+test "two snapshots in a row aren't taken for one" (seed: u64) {
+  var rng = random.new(seed)
+  expect radarcoder.decode(any_snapshot(edit rng) + any_snapshot(edit rng)) fails :bad_checksum
+}
