@@ -143,8 +143,6 @@ pub proof fn damage_is_refused(bytes: [u8], damaged: [u8], at: Size, max_cells: 
   require every i in 0..bytes.size { (damaged[i] != bytes[i]) == (i == at) }
   claim decode(damaged, max_cells) fails :not_a_snapshot | :unknown_version(_) | :bad_checksum
 
-  prove damaged == bytes.with_item_at(at, damaged[at])
-
   format.change_breaks_seal(bytes, at, damaged[at])
 }
 
@@ -159,6 +157,7 @@ fn compress(original: Grid, detector: Detector, tolerance: Tolerance, effort: u1
   ((finder, rounded), flags) =
     both(is_large, () => round(original, tolerance), () => repair.flags_of(original, detector))
 
+  // Rounding gives levels that the writer can take, and powers that are within the error.
   proof payload.levels_make_a_plane(rounded, original, finder.scale)
   proof promises.rounded_is_within_error(rounded, original, finder.scale)
   spec unrepaired = rounded

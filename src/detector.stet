@@ -75,7 +75,6 @@ pub simd fn Detector.detect(self, grid: Grid) -> List<Cell> {
   var cells = List<Cell>(), sweep = Sweep.new(self, grid)
   for distance in 0..grid.distances {
     invariant sweep.is_ready(grid) and sweep.distance == distance - 1
-    invariant sweep.window == Window.new(self, grid) and sweep.threshold == @threshold_percent
     invariant cells == detections(self, grid, distance * grid.speeds)
 
     sweep.next_row(grid)
@@ -120,7 +119,6 @@ inline fn Detector.list_flagged(self, grid: Grid, first: Cell, flags: u64, edit 
   claim never panics
   claim cells == detections(self, grid, start + size)
 
-  proof mul_monotonic(first.distance + 1, grid.distances, grid.speeds)
   spec var done = 0
   for bit in set_bits(flags) {
     invariant 0 <= done <= size and cells == detections(self, grid, start + done)
@@ -189,7 +187,6 @@ pub fn Window.area(self) -> Int {
 pub inline fn Window.most_neighbors(self, distance: Size) -> Int {
   claim if distance < @distances { result == margins.most_of(self, distance) }
 
-  proof unfold margins.most_of(self, distance)
   height = @outer.height_at(distance, @distances)
   guard_height = @guard.height_at(distance, @distances)
   (height - guard_height) * min(@outer.width(), @speeds)

@@ -104,12 +104,7 @@ pub proof fn change_breaks_seal(bytes: [u8], at: Int, byte: u8) {
   claim not is_sealed(bytes.with_item_at(at, byte))
 
   (damaged, end) = (bytes.with_item_at(at, byte), bytes.size - checksum_size)
-  if at < end {
-    prove damaged[..end] == bytes[..end].with_item_at(at, byte)
-    crc.crc32_shows_change(0, bytes[..end], at, byte)
-  } else {
-    prove damaged[..end] == bytes[..end]
-  }
+  if at < end { crc.crc32_shows_change(0, bytes[..end], at, byte) }
 }
 
 spec fn raw_power(cells: [u8]) -> [u32] {
@@ -168,16 +163,11 @@ pub fn seal(take bytes: List<u8>, original: Grid, decoded: ProofOnly<Snapshot>) 
   }
 
   prove is_header(bytes[..header_size], original, detector, tolerance, is_raw)
-  spec body = bytes
   bytes.put_le32(crc.crc32(0, bytes))
 
   // A logger may keep thousands of these, so none has spare room.
   bytes.shrink_to_fit()
-  prove bytes[..body.size] == body
-    and bytes[..header_size] == body[..header_size]
-    and bytes[header_size..body.size] == body[header_size..]
   prove is_sealed(bytes)
-  proof unfold contents_of(bytes)
   bytes
 }
 
@@ -227,7 +217,6 @@ pub fn read(bytes: [u8], max_cells: Size) -> Snapshot fails DecodeError {
 
   claim is_sealed(bytes) or fails :not_a_snapshot | :unknown_version(_) | :bad_checksum
 
-  proof unfold contents_of(bytes)
   if bytes.size < header_size + checksum_size or not bytes.starts_with(magic) {
     fail :not_a_snapshot
   }

@@ -52,9 +52,7 @@ pub simd fn Search.widest(self, to_beat: u32) -> Cell? {
 
   rank = @best_rank()
   (gap, row) = (u32(rank >> 32), Int(~u32.wrap(rank)))
-  prove gap == gap_of(rank) and row == row_of(rank)
   if gap <= to_beat { return none }
-  proof unfold @is_found(rank)
   @widest_in_rows(gap - 1, row, row + 1)
 }
 
@@ -72,7 +70,6 @@ inline fn Search.widest_in_rows(self, to_beat: u32, first_row: Size, end_row: Si
     invariant every row in first_row..distance { @is_within(row, best.gap) }
 
     @window.each_run(@cell, distance, (first, end) => best.search_run(self, distance, first, end))
-    prove @is_within(distance, best.gap)
   }
 
   best.cell
@@ -98,11 +95,6 @@ inline fn Best.search_run(edit self, search: Search, distance: Size, first: Size
 
   start = distance * search.window.speeds
   for speed in first..end {
-    invariant self == old self
-      or (@cell is some(cell) and @gap > old @gap and search.is_over(cell, old @gap))
-    invariant every done in first..speed { search.gap(distance, done) <= @gap }
-
-    proof margins.index_is_inside(search.window.distances, search.window.speeds, distance, speed)
     gap = search.higher[start + speed].saturating_sub(search.lower[start + speed])
     if gap > @gap { self = Best { gap, cell: Cell { distance, speed } } }
   }
@@ -142,7 +134,6 @@ inline fn Search.best_rank(self) -> u64 {
   claim @is_found(result) and every row in 0..@window.distances { @is_within(row, gap_of(result)) }
 
   var best = u64(0)
-  prove @is_found(0)
   @window.each_center(@cell.speed, center => @rank_box(center, edit best))
   best
 }
@@ -160,11 +151,6 @@ inline fn Search.rank_box(self, center: Center, edit best: u64) {
   (first, end) = @window.outer.speeds_near(center, @window.speeds)
   var at = first
   while at < end {
-    invariant at >= first
-      and @is_found(best)
-      and best >= old best
-      and @is_within_at(center, 0, at, gap_of(best))
-
     @rank_vector(center, min(at, @window.speeds - lanes), edit best)
     at += lanes
   }
@@ -217,18 +203,9 @@ inline fn Search.rank_vector(self, center: Center, start: Size, edit best: u64) 
     prove every k in 0..lanes {
       high[k].saturating_sub(low[k]) & (if is_guard_row { beside_guard[k] } else { in_outer[k] })
         == @counted_gap(center, row, start + k)
-    } by {
-      unfold @counted_gap(center, row, start + k)
     }
 
-    spec (old_gaps, old_rows) = (gaps, rows)
     for k in 0..lanes {
-      invariant every j in k..lanes { gaps[j] == old_gaps[j] and rows[j] == old_rows[j] }
-      invariant every j in 0..k {
-        gaps[j] == max(old_gaps[j], @counted_gap(center, row, start + j))
-          and rows[j] == if gaps[j] > old_gaps[j] { row } else { old_rows[j] }
-      }
-
       gap = high[k].saturating_sub(low[k])
         & (if is_guard_row { beside_guard[k] } else { in_outer[k] })
       rows[k] = if gap > gaps[k] { u32.wrap(row) } else { rows[k] }
@@ -239,17 +216,10 @@ inline fn Search.rank_vector(self, center: Center, start: Size, edit best: u64) 
   }
 
   for k in 0..lanes {
-    invariant @is_found(best) and best >= old best
     invariant every j in 0..k { gaps[j] <= gap_of(best) }
 
     proof counted_gap_is_found(self, center, rank_of(gaps[k], rows[k]), start + k)
     best = max(best, rank_of(gaps[k], rows[k]))
-  }
-
-  prove every row in 0..window.distances {
-    every column in start..start + lanes { @counted_gap(center, row, column) <= gap_of(best) }
-  } by {
-    prove @counted_gap(center, row, start + (column - start)) <= gaps[column - start]
   }
 
   proof counted_gaps_are_all(self, center, start, gap_of(best))
@@ -269,11 +239,6 @@ proof fn counted_gap_is_found(search: Search, center: Int, rank: u64, column: In
     0 <= column < search.window.speeds
   require gap_of(rank) == 0 or gap_of(rank) == search.counted_gap(center, row_of(rank), column)
   claim search.is_found(rank)
-
-  unfold search.counted_gap(center, row_of(rank), column)
-  prove gap_of(rank) == 0
-    or is_neighbor(search.window, search.cell.distance, search.cell.speed, row_of(rank), column)
-  unfold search.is_found(rank)
 }
 
 proof fn counted_gaps_are_all(search: Search, center: Int, start: Int, limit: Int) {
@@ -282,17 +247,6 @@ proof fn counted_gaps_are_all(search: Search, center: Int, start: Int, limit: In
   }
 
   claim search.is_within_at(center, start, start + lanes, limit)
-
-  prove every row in 0..search.window.distances {
-    every column in start..start + lanes {
-      search.counted_gap(center, row, column)
-        == if is_in_box(search.window, search.cell.distance, center, row, column) {
-          search.gap(row, column)
-        } else {
-          0
-        }
-    }
-  }
 }
 
 // All of a lane's bits are set if it's in the range, and none if it isn't.

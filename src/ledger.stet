@@ -62,7 +62,6 @@ pub fn Ledger.new(flags: [u64]) -> Ledger {
   claim result.blocks.size == flags.size
   claim every index, block in result.blocks { block.flagged == flags[index] }
 
-  proof no_bits_have_no_rank(span)
   Ledger { blocks: flags.map(flagged => Block { flagged }) }
 }
 
@@ -75,7 +74,6 @@ pub inline fn Ledger.reopen(edit self, index: Size, room: Int) {
   claim @blocks[index].watched == 0 and @blocks[index].room == room
   claim every other in 0..@blocks.size { other == index or @agrees(old self, other) }
 
-  proof no_bits_have_no_rank(span)
   @blocks[index] = Block { flagged: @blocks[index].flagged, first_margin: @margins.size, room }
 }
 
@@ -99,7 +97,6 @@ pub inline fn Ledger.watch(edit self, index: Size, bit: Lane64, margin: Int) {
 
   claim every other in 0..@blocks.size { other == index or @agrees(old self, other) }
 
-  proof unfold @is_open(index)
   edit open = @blocks[index]
   open.watched = with_bit(open.watched, bit, true)
   open.flagged_now = with_bit(open.flagged_now, bit, margin > 0)
@@ -171,10 +168,6 @@ inline fn Block.add(edit self, cells: u64, change: Int, edit margins: [Int]) {
       }
     }
 
-    invariant every i in 0..margins.size {
-      @first_margin <= i < @end() or margins[i] == (old margins)[i]
-    }
-
     proof {
       scan.rank_is_count(@watched, bit)
       scan.ranks_differ(@watched, bit)
@@ -224,8 +217,6 @@ spec fn are_apart(blocks: [Block]) -> Bool {
   }
 }
 
-proof fn no_bits_have_no_rank(bit: Int) { claim rank(0, bit) == 0 }
-
 spec fn adds_last_bit(before: u64, after: u64, bit: Int) -> Bool {
   0 <= bit < span
     and (every k in bit..span { not has_bit(before, k) })
@@ -247,7 +238,4 @@ proof fn last_bit_is_added(before: u64, after: u64, bit: Int) {
   claim rank(after, bit) == rank(before, span) and rank(after, span) == rank(before, span) + 1
 
   rank_after_adding(before, after, bit, span)
-  prove every k in 0..bit + 1 { rank(after, k) == rank(before, k) } by {
-    rank_after_adding(before, after, bit, k)
-  }
 }

@@ -223,9 +223,4 @@ pub proof fn levels_read_back(source: Source, plane: Plane) {
   unfold source.has(plane)
   cells_read_back(source, plane, source.cells)
   last_item(plane)
-  prove every cell in 0..source.cells {
-    source.level(cell) == plane.level(plane.speeds + cell)
-  } by {
-    cells_read_back(source, plane, cell + 1)
-  }
 }

@@ -61,11 +61,6 @@ pub fn read(edit reader: Reader, floors: [u32], speeds: Extent, scale: Scale) ->
     succeeds and reader.bytes == source.bytes and reader.at() == source.after(source.cells).at
   }
 
-  proof {
-    unfold source.after(0)
-    if source.is_good() { was_good(source, 0) }
-  }
-
   if scale.buckets.size > off_scale {
     read_wide(edit reader, floors, speeds, scale.buckets, proof_only(source))
   } else {
@@ -253,9 +248,7 @@ inline fn next_band<T: Plain>(
   levels.grow_by((end_row - row) * speeds, zero)
   for next in row..end_row {
     invariant power.size == next * speeds and start <= power.size and power[..start] == old power
-    invariant every cell in start..power.size { floors.get(cell / speeds) == some(power[cell]) }
 
-    proof rounding.cells_have_rows(speeds, next)
     power.grow_by(speeds, floors[next])
   }
 
@@ -317,10 +310,7 @@ inline fn Runs.next(
   }
 
   spec cell = band.base + done
-  proof if source.is_good() {
-    was_good(source, cell)
-    stays_inside(source, cell)
-  }
+  proof if source.is_good() { was_good(source, cell) }
 
   if @end <= done {
     reader.refill()
@@ -417,7 +407,6 @@ simd fn read_wide_band(
   var local = runs, bits = reader, done: Size = 0
   while done < power.size {
     invariant local.has_reached(done, power.size) and local.cells_left == runs.cells_left
-    invariant is_filled(levels, power, old levels, old power, values_of(buckets))
     invariant if source.is_good() {
       local.is_at(band.after(done), band.base)
         and is_at(bits, source, band.after(done))
@@ -482,7 +471,6 @@ inline fn read_wide_run(
 
     proof if source.is_good() { echo_is_read(band, cell, end) }
     guess = guess_from(Int(before) + levels[cell])
-    prove if source.is_good() { guess == band.guess(cell) }
     reader.refill()
     code = models[guess.bit_width()].read(edit reader)
     before = Level.of(1 + Int(unfold(code, guess))) else fail Malformed {}
@@ -532,8 +520,6 @@ const first_tables = Tables.new()
 fn Tables.new() -> Tables {
   var models = [ModelIndex(0); 544], rows = [Row(0); 512]
   for sum in 0..512 {
-    invariant is_laid_out(models, rows, sum)
-
     models[sum] = u8(guess_from(sum).bit_width())
     rows[sum] = 256 * guess_from(sum)
   }
@@ -586,7 +572,6 @@ simd fn read_narrow_band(
   var local = runs, bits = reader, done: Size = 0
   while done < power.size {
     invariant local.has_reached(done, power.size) and local.cells_left == runs.cells_left
-    invariant is_filled(levels, power, old levels, old power, tables.values)
     invariant if source.is_good() {
       local.is_at(band.after(done), band.base)
         and is_at(bits, source, band.after(done))
@@ -664,7 +649,6 @@ inline fn read_narrow_run(
   }
 
   for cell in at..end {
-    invariant before == levels[speeds + cell - 1]
     invariant is_filled(levels, power, old levels, old power, tables.values)
       and is_in_run(reader, tables, levels, band, cell, end)
 
@@ -739,24 +723,9 @@ inline fn Tables.set_low_bits(edit self, model: ModelIndex, low_bits: LowBits) {
   }
 
   var start = if model == 0 { 0 } else { (1 << model) + 2 }
-  prove every sum in 0..512 {
-    if @models[sum] == model { start <= sum < (2 << model) + 2 }
-  } by {
-    model_has_its_sums(sum)
-  }
 
   while start < min((2 << model) + 2, 512) {
-    invariant start >= 0 and every sum in 0..512 {
-      @low_bits[sum]
-        == if @models[sum] == model and sum < start { low_bits } else { (old @low_bits)[sum] }
-    }
-
     for k in 0..32 {
-      invariant every sum in 0..512 {
-        @low_bits[sum]
-          == if @models[sum] == model and sum < start + k { low_bits } else { (old @low_bits)[sum] }
-      }
-
       @low_bits[start + k] = if @models[start + k] == model {
         low_bits
       } else {

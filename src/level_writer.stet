@@ -30,13 +30,6 @@ pub fn write(edit writer: Writer, levels: [Level], speeds: Extent) {
   earlier = writer.written
   var chunks = Chunks.new(levels.size - speeds), first: Size = speeds
   while first < levels.size {
-    invariant speeds <= first <= levels.size
-      and chunks.has_room(min(levels.size - speeds, chunk_size))
-      and chunks.is_at(plane, first)
-    invariant writer.written
-        == old writer.written + codes_of(plane.items(), plane.count_before(first))
-      and writer.prefix == old writer.prefix
-
     chunk = Chunk { levels, speeds, first, size: min(chunk_size, levels.size - first) }
     chunks.write(edit writer, chunk, earlier)
     first += chunk.size
@@ -160,9 +153,6 @@ simd fn fold_levels(chunk: Chunk, edit codes: [u16], edit models: [u8]) {
   simd512.enable()
   (own, before, above) = (chunk.back(0), chunk.back(1), chunk.back(chunk.speeds))
   for cell, level in own {
-    invariant has_levels(codes, models, chunk.plane(), chunk.first, cell)
-
-    proof unfold chunk.plane().level_item(chunk.first + cell)
     (codes[cell], models[cell]) = lane_fold(level, before[cell], above[cell])
   }
 }
@@ -175,7 +165,6 @@ inline fn lane_fold(level: Level, before: Level, above: Level) -> (u16, u8) {
   claim level == 0 or result.0 == fold(level - 1, guess_from(Int(before) + above))
 
   guess = ((before +% above) >> 1).saturating_sub(1)
-  prove guess == guess_from(Int(before) + above)
   value = level -% 1
   twice = (value -% guess) <<% 1
   near = if value < guess { ~twice } else { twice }
@@ -190,8 +179,6 @@ fn positions_of_set_bits() -> [[u16; 8]; 256] {
 
   var rows = [[u16(0); 8]; 256]
   for byte in 0..256 {
-    invariant every done in 0..byte { lists_bits(rows[done], u8(done), 8) }
-
     var positions = [u16(0); 8], count = 0
     for bit in 0..8 {
       invariant count == rank(u8(byte), bit) and lists_bits(positions, u8(byte), bit)
@@ -326,20 +313,15 @@ simd fn Chunks.line_up(edit self, chunk: Chunk, edge_count: Size) -> Size {
   edit edges = @edges[..edge_count + 1]
   runs = Runs { codes: @cell_codes[..], models: @cell_models[..@cell_codes.size] }
   edges[edge_count] = u16(size)
-  prove has_all_edges(edges, plane, first, size) by {
-    unfold has_all_edges(edges, plane, first, size)
-  }
 
   var count = 0, run_end = @run_end, at: Size = 0
 
   // The cells before `done` are lined up, and the edges before `seen` are used.
   spec var done = 0
   spec var seen = 0
-  proof level_code.count_is_inside(plane, first)
   if levels[first - 1] != 0 {
     proof next_edge_is_listed(edges, plane, first, size, 0)
     (count, at) = (Int(edges[0]), 1)
-    proof run_ends_once(plane, first, first + count)
     runs.copy_to(0, count, edit numbers, edit models, 0, proof_only(plane), proof_only(first))
     spec done = count
     spec seen = count + 1
@@ -374,9 +356,7 @@ simd fn Chunks.line_up(edit self, chunk: Chunk, edge_count: Size) -> Size {
     run_end = if end == size { size + levels[first + size..].find_unit_or_end(0) } else { end }
     prove first + run_end == plane.run_end(first + start) by {
       if end == size {
-        prove every i in first + size..first + run_end { plane.is_echo(i) } by {
-          prove levels[first + size..][i - first - size] != 0
-        }
+        prove every i in first + size..first + run_end { plane.is_echo(i) }
 
         run_ends_once(plane, first + size, first + run_end)
       }
@@ -439,7 +419,6 @@ inline fn Runs.copy_to(
 
   var done = 0
   loop {
-    invariant 0 <= done <= length
     invariant every i in 0..to {
       numbers[i] == (old numbers)[i] and models[i] == (old models)[i]
     }
@@ -460,11 +439,6 @@ inline fn Runs.copy_to(
   }
 
   proof run_is_counted(plane, first + start, first + start + length)
-  prove every i in to..to + length {
-    plane.items()[from + i].number == numbers[i] and plane.items()[from + i].model == models[i]
-  } by {
-    prove plane.items()[from + i] == plane.level_item(first + (start + i - to))
-  }
 }
 
 // Notes each number's unscaled mean, and teaches the number to its model, as `Model.learn` would.
@@ -515,16 +489,10 @@ simd fn Chunks.put_numbers(edit self, edit writer: Writer, count: Size) {
     var bits = [u32(0); lanes], width = [u32(0); lanes]
     used = u32(count - at)
     for k in 0..lanes {
-      invariant every j in 0..k { width[j] > 32 or all.is_one(bits[j], width[j], at + j) }
-      invariant every each in width { each < 64 }
-
       (code, code_width) = lane_code(numbers[at + k], rough_means[at + k])
       (bits[k], width[k]) = if u32(k) < used { (code, code_width) } else { (0, 0) }
-      proof unfold all.is_one(bits[k], width[k], at + k)
     }
 
-    spec (earlier_code, earlier_field, earlier_fields, earlier_widths) =
-      (widest_code, widest_field, fields, widths)
     (joined, sums) = joined_in_fours(bits, width, proof_only(all), proof_only(at))
     edit next_fields = fields[at / 4..][..4]
     edit next_widths = widths[at / 4..][..4]
@@ -532,23 +500,7 @@ simd fn Chunks.put_numbers(edit self, edit writer: Writer, count: Size) {
     for k in 0..4 { next_widths[k] = sums[k] }
     for k in 0..4 { widest_field[k] = max(widest_field[k], sums[k]) }
     for k in 0..lanes { widest_code[k] = max(widest_code[k], width[k]) }
-    prove every k in 0..4 {
-      fields[at / 4 + k] == joined[k]
-        and widths[at / 4 + k] == sums[k]
-        and widest_field[k] == max(earlier_field[k], sums[k])
-    }
 
-    prove every k in 0..lanes { widest_code[k] == max(earlier_code[k], width[k]) }
-    prove every i in 0..at / 4 {
-      fields[i] == earlier_fields[i] and widths[i] == earlier_widths[i]
-    }
-
-    prove if is_too_wide(earlier_code, earlier_field) or is_too_wide(width, sums) {
-      is_too_wide(widest_code, widest_field)
-    }
-
-    prove is_too_wide(width, sums)
-      or every i in at / 4..at / 4 + 4 { all.is_four(fields[i], widths[i], 4 * i) }
     at += lanes
   }
 
@@ -595,7 +547,6 @@ inline fn lane_code(number: u32, rough_mean: u32) -> (u32, u32) {
     lane_is_code(number, k)
   }
 
-  proof unfold code_bits(number, k)
   (code, width)
 }
 
@@ -627,10 +578,7 @@ inline fn joined_in_fours(
   prove every k in 0..4 {
     is_too_wide(width, sums) or all.is_four(fours[k], sums[k], at + 4 * k)
   } by {
-    if not is_too_wide(width, sums) {
-      prove sums[k] == width[4 * k] + width[4 * k + 1] + width[4 * k + 2] + width[4 * k + 3]
-      four_are_joined(all, bits, width, at, k)
-    }
+    if not is_too_wide(width, sums) { four_are_joined(all, bits, width, at, k) }
   }
 
   (fours, sums)

@@ -118,12 +118,7 @@ pub proof fn box_of_one(window: Window, values: [u32], row: Int, column: Int) {
 
   (speeds, speed, cells) = (window.speeds, wrapped(window, column), range_list(0, values.size))
   prove box_of(window, values, row, row + 1, column, column + 1)
-      == cells.sum(i => if i / speeds == row and i % speeds == speed { values[i] } else { 0 }) by {
-    unfold corner(window, values, row, column)
-    unfold corner(window, values, row + 1, column)
-    unfold corner(window, values, row, column + 1)
-    unfold corner(window, values, row + 1, column + 1)
-  }
+    == cells.sum(i => if i / speeds == row and i % speeds == speed { values[i] } else { 0 })
 
   only_cell(window, values, row, speed)
 }
@@ -136,23 +131,11 @@ proof fn only_cell(window: Window, values: [u32], row: Int, speed: Int) {
     == value_at(window, values, row, speed)
 
   if 0 <= row < window.distances and 0 <= speed < speeds {
-    index_is_inside(window.distances, speeds, row, speed)
     sum_differs_at(
       cells,
       row * speeds + speed,
       i => if i / speeds == row and i % speeds == speed { values[i] } else { 0 },
       _ => 0,
-    )
-  } else {
-    prove every i in 0..values.size { i / speeds < window.distances } by {
-      place_is_inside(window.distances, speeds, i)
-    }
-
-    sum_bounds(
-      cells,
-      i => if i / speeds == row and i % speeds == speed { values[i] } else { 0 },
-      0,
-      0,
     )
   }
 }
@@ -231,9 +214,6 @@ pub proof fn column_is_between(
   if top < bottom {
     column_is_between(window, values, top, bottom - 1, column, least, most)
     box_of_one(window, values, bottom - 1, column)
-    if 0 <= bottom - 1 < window.distances and 0 <= wrapped(window, column) < window.speeds {
-      index_is_inside(window.distances, window.speeds, bottom - 1, wrapped(window, column))
-    }
   }
 }
 
@@ -261,13 +241,6 @@ pub proof fn box_is_between(
   if first < end {
     box_is_between(window, values, top, bottom, first, end - 1, least, most)
     column_wraps(window, values, top, bottom, end - 1)
-    speed = wrapped(window, end - 1)
-    if 0 <= speed < window.speeds {
-      prove least <= box_of(window, values, top, bottom, speed, speed + 1) <= most
-      prove columns == columns_inside(window, first, end - 1) + 1
-    } else {
-      prove columns == columns_inside(window, first, end - 1)
-    }
   }
 }
 
@@ -323,18 +296,11 @@ pub proof fn count_is_under_most(window: Window, distance: Int, speed: Int) {
   claim count_of(window, distance, speed) <= most_of(window, distance)
 
   Window { outer, guard, speeds, .. } = window
-  height = rows_inside(window, distance - outer.rows, distance + outer.rows + 1)
   guard_height = rows_inside(window, distance - guard.rows, distance + guard.rows + 1)
   width = columns_inside(window, speed - outer.left, speed + outer.right + 1)
   guard_width = columns_inside(window, speed - guard.left, speed + guard.right + 1)
-  prove count_of(window, distance, speed)
-      == (height - guard_height) * width + guard_height * (width - guard_width) by {
-    unfold count_of(window, distance, speed)
-  }
 
-  mul_monotonic(width, min(outer.width(), speeds), height - guard_height)
   mul_monotonic(width - guard_width, min(outer.width() - guard.width(), speeds), guard_height)
-  unfold most_of(window, distance)
 }
 
 pub proof fn middle_rows_have_most(window: Window, middle: Int, other: Int) {
@@ -345,9 +311,6 @@ pub proof fn middle_rows_have_most(window: Window, middle: Int, other: Int) {
   height = rows_inside(window, other - outer.rows, other + outer.rows + 1)
   guard_height = rows_inside(window, other - guard.rows, other + guard.rows + 1)
   mul_monotonic(height - guard_height, 2 * (outer.rows - guard.rows), min(outer.width(), speeds))
-  mul_monotonic(guard_height, 2 * guard.rows + 1, min(outer.width() - guard.width(), speeds))
-  unfold most_of(window, other)
-  unfold most_of(window, middle)
 }
 
 proof fn box_of_ones(window: Window, ones: [u32], top: Int, bottom: Int, first: Int, end: Int) {
@@ -370,7 +333,6 @@ proof fn count_is_total(window: Window, ones: [u32], distance: Int, speed: Int) 
   claim count_of(window, distance, speed) == total_of(window, ones, distance, speed)
 
   Window { outer, guard, .. } = window
-  unfold count_of(window, distance, speed)
   total_is_two_boxes(window, ones, distance, speed)
   box_of_ones(
     window,
@@ -396,9 +358,6 @@ pub proof fn total_fits(window: Window, values: [u32], distance: Int, speed: Int
 
   Window { outer, guard, .. } = window
   total_is_two_boxes(window, values, distance, speed)
-  prove total_of(window, values, distance, speed) >= 0 by {
-    unfold total_of(window, values, distance, speed)
-  }
 
   box_is_positive(
     window,
@@ -474,19 +433,6 @@ spec fn is_box_of(window: Window, box: Rectangle, rows: Int, columns: Int) -> Bo
     and box.right == (if box.wraps { min(columns, window.speeds / 2) } else { columns })
 }
 
-proof fn neighbors_agree(window: Window, detector: Detector, a: Int, b: Int) {
-  (speeds, size) = (window.speeds, window.distances * window.speeds)
-
-  require is_window_of(window, detector), 0 <= a < size, 0 <= b < size
-
-  claim are_neighbors(detector, speeds, a, b)
-    == is_neighbor(window, a / speeds, a % speeds, b / speeds, b % speeds)
-
-  unfold is_window_of(window, detector)
-  place_is_inside(window.distances, speeds, a)
-  place_is_inside(window.distances, speeds, b)
-}
-
 // The detector's definition comes down to the sign of a margin.
 pub proof fn flagged_by_margin(window: Window, detector: Detector, power: [u32], cell: Int) {
   speeds = window.speeds
@@ -502,25 +448,11 @@ pub proof fn flagged_by_margin(window: Window, detector: Detector, power: [u32],
   prove every other in 0..power.size {
     are_neighbors(detector, speeds, cell, other)
       == is_neighbor(window, distance, speed, other / speeds, other % speeds)
-  } by {
-    neighbors_agree(window, detector, cell, other)
   }
 
   count_is_total(window, ones, distance, speed)
   prove cells.count(other => are_neighbors(detector, speeds, cell, other))
-      == total_of(window, ones, distance, speed) by {
-    unfold total_of(window, ones, distance, speed)
-  }
-
-  prove cells.sum(other => if are_neighbors(detector, speeds, cell, other) {
-    power[other]
-  } else {
-    0
-  }) == total_of(window, power, distance, speed) by {
-    unfold total_of(window, power, distance, speed)
-  }
-
-  unfold is_flagged(detector, speeds, power, cell)
+    == total_of(window, ones, distance, speed)
 }
 
 pub proof fn flags_by_margins(
@@ -553,7 +485,6 @@ pub proof fn flags_by_margins(
         and is_flagged(detector, speeds, power, cell))
   } by {
     if start + k < speeds {
-      index_is_inside(window.distances, speeds, distance, start + k)
       flagged_by_margin(window, detector, power, distance * speeds + start + k)
     }
   }

@@ -57,7 +57,6 @@ pub fn Draft.finish(take self, original: [u32], finder: LevelFinder, cells: [Siz
 
   var writer = take @writer, counts = Model {}, gaps = Model {}, next = 0
   spec (first, written) = (writer.prefix, writer.written)
-  proof if cells.size > 0 { cells_are_few(cells, original.size, cells.size - 1) }
   counts.write(edit writer, u32(cells.size))
   for i, cell in cells {
     invariant writer.prefix == first and writer.written == written + exact.bits(i)
@@ -65,7 +64,6 @@ pub fn Draft.finish(take self, original: [u32], finder: LevelFinder, cells: [Siz
 
     gaps.write(edit writer, u32(cell - next))
     bucket = finder.bucket_of(original[cell])
-    proof offset_fits(bucket, original[cell])
     writer.put(original[cell] - bucket.low, offset_bits(bucket))
     next = cell + 1
   }
@@ -164,8 +162,6 @@ fn write_floors(edit writer: Writer, floors: [u8]) {
 
   var model = Model {}, previous = u8(0)
   for row, floor in floors {
-    invariant writer.written == old writer.written + floor_bits(floors, row)
-      and writer.prefix == old writer.prefix
     invariant model.scaled_mean == floor_mean(floors, row)
       and previous == (floors.get(row - 1) else 0)
 
@@ -188,7 +184,6 @@ fn read_floors(edit reader: Reader, distances: Extent, ceiling: u32) -> List<u32
       and every row, power in result { power == floor_power(all.floors[row], ceiling) }
   }
 
-  proof unfold floors_in(bytes, 0)
   var floors = List<u32>(), model = Model {}, previous = u8(0)
   floors.reserve_exact(distances)
   for row in 0..distances {
@@ -205,7 +200,6 @@ fn read_floors(edit reader: Reader, distances: Extent, ceiling: u32) -> List<u32
     }
 
     proof if all.is_good { floors_were_good(bytes, row + 1, distances) }
-    proof unfold floors_in(bytes, row + 1)
     previous = u8.of(unfold(model.read(edit reader), previous)) else fail Malformed {}
     floors.push(floor_power(previous, ceiling))
   }

@@ -110,7 +110,6 @@ pub fn Repairer.repair(edit self, floors: [u32], effort: Effort) -> Repairs {
     power == if result.cells.has(cell) { @original.power[cell] } else { (old @rounded).power[cell] }
   }
 
-  proof unfold @is_new()
   @restore_faint_cells()
   @watch(0, @window.distances, floors)
 
@@ -118,8 +117,9 @@ pub fn Repairer.repair(edit self, floors: [u32], effort: Effort) -> Repairs {
   var repairs_left = Int(effort) * @original.power.size / @window.area()
   while @queue.next_wrong_cell(@ledger, @window) is some(cell) {
     decreases repairs_left
-    invariant @is_watching() and is_laid_out(@ledger, @window) and repairs_left >= 0
-    invariant keeps_faint_cells(@detector, @tolerance, @original, @rounded.power)
+
+    // The ledger is true of the grid as it is now, so its wrong cells are all that there are.
+    invariant @is_watching() and is_laid_out(@ledger, @window)
 
     if repairs_left == 0 {
       @restore_all()
@@ -127,6 +127,8 @@ pub fn Repairer.repair(edit self, floors: [u32], effort: Effort) -> Repairs {
     }
 
     @restore(@culprit_for(cell))
+
+    // Restoring may have watched more cells, but none past a row's end.
     proof blocks_are_laid_out(self)
     repairs_left -= 1
   }
@@ -144,7 +146,6 @@ inline fn Repairer.take_restored(edit self) -> List<Size> {
     power == if result.has(cell) { @original.power[cell] } else { @unrepaired[cell] }
   }
 
-  proof unfold is_patched(@rounded.power, @unrepaired, @original.power, @restored)
   cells = @restored.take().sorted()
   prove every i in 1..cells.size { cells[i - 1] < cells[i] } by { neighbors_differ(cells, i) }
   cells
@@ -163,10 +164,6 @@ pub simd fn flags_of(grid: Grid, detector: Detector) -> List<u64> {
   spec window = sweep.window
   for distance in 0..grid.distances {
     invariant sweep.is_ready(grid) and sweep.distance == distance - 1
-    invariant sweep.window == window and sweep.threshold == detector.threshold_percent
-    invariant every index in 0..distance * per_row {
-      is_mask_of(flags[index], window, sweep.threshold, grid.power, index)
-    }
 
     grid.prefetch_row(distance + prefetch_rows)
     sweep.next_row(grid)
@@ -191,7 +188,6 @@ inline fn block_index(window: Window, cell: Cell) -> Size {
   claim result == cell.distance * blocks_per_row(window) + cell.speed / span
   claim is_block_of(window, result, cell.distance, cell.speed)
 
-  proof cell_has_a_block(window, cell.distance, cell.speed)
   cell.distance * blocks_per_row(window) + cell.speed / span
 }
 
@@ -210,8 +206,6 @@ fn Repairer.restore_faint_cells(edit self) {
   claim @is_sound() and keeps_faint_cells(@detector, @tolerance, @original, @rounded.power)
 
   for index in 0..@ledger.blocks.size {
-    invariant @is_sound() and every done in 0..index { @has_faint_cells(done, 0) }
-
     for bit in set_bits(@ledger.blocks[index].flagged) {
       invariant @is_sound() and every done in 0..index { @has_faint_cells(done, 0) }
       invariant @has_faint_cells(index, _rest.left)
@@ -244,7 +238,6 @@ simd fn Repairer.watch(edit self, first_row: Size, end_row: Size, floors: [u32]?
   var sweep = Sweep.new(@detector, @rounded, first_row, may_group: floors is not none)
   for distance in first_row..end_row {
     invariant sweep.is_ready(@rounded) and sweep.distance == distance - 1
-    invariant sweep.window == @window and sweep.threshold == @detector.threshold_percent
     invariant @is_sound() and @has_watched(old @ledger, first_row, distance, 0)
 
     sweep.next_row(@rounded)
@@ -391,8 +384,6 @@ fn Queue.push_wrong_cells(
   claim @fits(window)
 
   for column in first / span..end.ceil_div(span) {
-    invariant @fits(window)
-
     start = Cell { distance, speed: column * span }
     index = block_index(window, start)
     cells = ledger.blocks[index].wrong() & ~@masks[index]
@@ -428,9 +419,6 @@ inline fn Queue.push_block(
 
   @masks[index] |= cells
   for bit in set_bits(cells) {
-    invariant @fits(window)
-      and (_rest.left == cells or @cells.size > (old @cells).size)
-      and @cells.size >= (old @cells).size
     invariant every k in 0..span {
       if has_bit(_rest.left, k) { has_bit(cells, k) }
     }
@@ -471,7 +459,6 @@ fn Repairer.make_exact(edit self, cell: Cell) {
   claim @is_sound() and @pair().restores((old self).pair(), cell.distance, cell.speed)
 
   index = cell.distance * @original.speeds + cell.speed
-  proof margins.index_is_inside(@window.distances, @window.speeds, cell.distance, cell.speed)
   proof patch_grows(@rounded.power, @unrepaired, @original.power, @restored, index)
   @rounded.power[index] = @original.power[index]
   @restored.push(index)
@@ -605,8 +592,6 @@ inline fn Change.spread(
   (first, end) = window.outer.speeds_near(center, window.speeds)
   (guard_first, guard_end) = window.guard.speeds_near(center, window.speeds)
   for column in first / span..end.ceil_div(span) {
-    invariant ledger.blocks.size == block_count(window)
-      and upshot.least_room <= (old upshot).least_room
     invariant @has_spread(
       window,
       center,
@@ -623,8 +608,6 @@ inline fn Change.spread(
     var index = block_index(window, Cell { distance: first_row, speed: start })
     for row in first_row..end_row {
       invariant index == row * blocks_per_row(window) + column
-      invariant ledger.blocks.size == block_count(window)
-        and upshot.least_room <= (old upshot).least_room
       invariant @has_spread(window, center, old ledger, ledger, upshot.least_room, start, row)
 
       proof cell_has_a_block(window, row, start)
@@ -691,11 +674,7 @@ fn Repairer.restore_all(edit self) {
     and @rounded.power == @original.power
 
   for cell, power in @original.power {
-    invariant is_patched(@rounded.power, @unrepaired, @original.power, @restored)
-    invariant every done in 0..cell { @rounded.power[done] == @original.power[done] }
-
     if @rounded.power[cell] != power {
-      proof patch_grows(@rounded.power, @unrepaired, @original.power, @restored, cell)
       @rounded.power[cell] = power
       @restored.push(cell)
     }

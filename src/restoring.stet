@@ -76,16 +76,7 @@ pub proof fn margin_fits(pair: Pair, distance: Int, speed: Int) {
   require pair.is_valid(), pair.has(distance, speed)
   claim pair.margin(distance, speed).abs() <= 7_200_000_000_000_000_000
 
-  total = total_of(pair.window, pair.rounded, distance, speed)
   margins.total_fits(pair.window, pair.rounded, distance, speed)
-  product_grows(pair.threshold, total, 100_000, 129 * 129 * 0xffff_ffff)
-  product_grows(
-    count_of(pair.window, distance, speed),
-    value_at(pair.window, pair.rounded, distance, speed),
-    129 * 129,
-    0xffff_ffff,
-  )
-  unfold pair.margin(distance, speed)
 }
 
 // A cell that the sweep rules out has its room.
@@ -102,15 +93,7 @@ pub proof fn safe_cell_has_room(pair: Pair, leeway: Leeway, distance: Int, speed
 
   claim pair.has_room(distance, speed, leeway.room)
 
-  least = total_of(pair.window, pair.least(), distance, speed)
-  prove every i in 0..pair.rounded.size {
-    1000 * pair.rounded[i] <= (1000 + pair.error) * pair.least()[i]
-  }
-
   total_scales(pair.window, pair.rounded, pair.least(), 1000 + pair.error, distance, speed)
-  prove lowered(total, pair.error) <= least
-  mul_monotonic(lowered(total, pair.error) - leeway.room, least - leeway.room, pair.threshold)
-  unfold pair.has_room(distance, speed, leeway.room)
 }
 
 // A cell that has any room isn't flagged.
@@ -130,8 +113,6 @@ pub proof fn room_keeps_it_down(pair: Pair, distance: Int, speed: Int, room: Int
     pair.peak(distance, speed),
     count_of(window, distance, speed),
   )
-  unfold pair.has_room(distance, speed, room)
-  unfold pair.margin(distance, speed)
 }
 
 // Restoring a cell moves its own margin and its neighbors', and no others.
@@ -162,8 +143,6 @@ pub proof fn margin_moves(
 
   total_moves(window, before.rounded, after.rounded, row, column, distance, speed)
   unfold before.margin(distance, speed)
-  unfold after.margin(distance, speed)
-  cases is_neighbor(window, row, column, distance, speed), distance == row and speed == column
 }
 
 // It takes no more than `room_used` from a neighbor's room, and none from another cell's.
@@ -192,21 +171,17 @@ pub proof fn room_shrinks(
 
   claim after.has_room(distance, speed, left)
 
-  total_moves(window, before.rounded, after.rounded, row, column, distance, speed)
   total_moves(window, before.least(), after.least(), row, column, distance, speed)
   (was, now) = (
     total_of(window, before.least(), distance, speed),
     total_of(window, after.least(), distance, speed),
   )
-  prove was - room <= now - left
   mul_monotonic(was - room, now - left, before.threshold)
   mul_monotonic(
     after.peak(distance, speed),
     before.peak(distance, speed),
     count_of(window, distance, speed),
   )
-  unfold before.has_room(distance, speed, room)
-  unfold after.has_room(distance, speed, left)
 }
 
 // A cell's margin is no higher in one grid than in another, if the cell isn't and its neighbors
@@ -238,22 +213,7 @@ pub proof fn margins_compare(
   if threshold > 0 {
     prove every i in 0..a.size {
       if is_neighbor(window, distance, speed, i / window.speeds, i % window.speeds) { b[i] <= a[i] }
-    } by {
-      margins.place_is_inside(window.distances, window.speeds, i)
-      prove value_at(window, a, i / window.speeds, i % window.speeds) == a[i]
-      prove value_at(window, b, i / window.speeds, i % window.speeds) == b[i]
     }
-
-    prove total_of(window, b, distance, speed) <= total_of(window, a, distance, speed) by {
-      unfold total_of(window, a, distance, speed)
-      unfold total_of(window, b, distance, speed)
-    }
-
-    mul_monotonic(
-      total_of(window, b, distance, speed),
-      total_of(window, a, distance, speed),
-      threshold,
-    )
   }
 }
 
@@ -317,7 +277,6 @@ proof fn total_moves(
     or value_at(window, after, distance, speed) == value_at(window, before, distance, speed)
 
   margins.index_is_inside(window.distances, window.speeds, row, column)
-  margins.index_is_inside(window.distances, window.speeds, distance, speed)
   prove is_neighbor(window, row, column, distance, speed)
     == is_neighbor(window, distance, speed, row, column)
   sum_differs_at(
@@ -326,6 +285,4 @@ proof fn total_moves(
     i => counted(window, after, distance, speed, i),
     i => counted(window, before, distance, speed, i),
   )
-  unfold total_of(window, before, distance, speed)
-  unfold total_of(window, after, distance, speed)
 }

@@ -89,7 +89,6 @@ pub inline fn Writer.put_code(edit self, number: u32, k: Int) {
   claim @written == old @written + code_bits(number, k) and @prefix == old @prefix
 
   (code, width) = code_of(number, k)
-  proof unfold code_bits(number, k)
   @put(code, width)
 }
 
@@ -169,22 +168,12 @@ inline fn put_field(
   claim is_written(out, at, word, waiting, prefix, written + bits_of(field, width))
     and at <= old at + 7
 
-  proof {
-    unfold is_written(out, at, word, waiting, prefix, written)
-    fields_join(word, waiting, field, width)
-  }
+  proof { fields_join(word, waiting, field, width) }
 
-  spec bits = written + bits_of(field, width)
   word |= field <<% waiting
   waiting += width
-  prove every i, bit in bits { written_bit(out, at, word, 8 * prefix.size + i) == Int(bit) } by {
-    cases i < written.size
-  }
 
-  spec (full, moved) = (word, waiting / 8)
   low_bits.flush_bytes(edit out, edit at, edit word, edit waiting)
-  prove out[old at + moved] == byte_of(full, moved)
-  proof unfold is_written(out, at, word, waiting, prefix, bits)
 }
 
 // Fills the last byte with 0s, and returns the list.
@@ -277,10 +266,8 @@ pub inline fn Reader.unsigned(edit self, count: Int) -> Int {
 
   @refill()
   proof if @at() <= farthest {
-    unfold is_buffer(@buffer, @bytes, @loaded_at)
     buffer_is_word(@bytes, @at(), @buffer, 57)
     fields_agree(@buffer, word_at(@bytes, @at()), 57, 0, count)
-    unfold field_at(@bytes, @at(), count)
   }
 
   number = low(@buffer, count)

@@ -94,7 +94,6 @@ pub simd fn round(grid: Grid, finder: LevelFinder) -> Rounded {
         power[cell] == floor_at(finder.scale, floors, speeds, cell)
       }
 
-      proof cells_have_rows(speeds, distance)
       grid.prefetch_row(distance + band_rows)
       floor = floor_of(grid.row(distance), ceiling)
       floors.push(floor)
@@ -103,25 +102,11 @@ pub simd fn round(grid: Grid, finder: LevelFinder) -> Rounded {
 
     // A band is likely to have about as many echoes as the one before.
     levels.grow_to(speeds + power.size, 0)
-    proof mul_monotonic(floors.size, distances, speeds)
     exact = grid.power[start..power.size]
-    spec flat = power
     echoes = if 4 * echoes > exact.size {
       round_all(exact, finder, edit levels[speeds + start..], edit power[start..])
     } else {
       round_echoes(exact, finder, edit levels[speeds + start..], edit power[start..])
-    }
-
-    prove every cell in start..power.size {
-      is_rounded(finder.scale, grid.power[cell], levels[speeds + cell], power[cell], flat[cell])
-    } by {
-      prove is_rounded(
-        finder.scale,
-        exact[cell - start],
-        levels[speeds + start..][cell - start],
-        power[start..][cell - start],
-        flat[start..][cell - start],
-      )
     }
   }
 
@@ -148,7 +133,6 @@ inline fn floor_of(row: [u32], ceiling: u32) -> u8 {
     for i, power in row {
       invariant count <= i and narrow_total <= Int(count) * ceiling
 
-      proof mul_monotonic(Int(count) + 1, row.size, ceiling)
       count +%= u32(power <= ceiling)
       narrow_total +%= if power <= ceiling { power } else { 0 }
     }
@@ -260,19 +244,7 @@ simd fn round_all(
   whole = power.size / lanes * lanes
   echoes = round_vectors(power[..whole], finder, edit levels[..whole], edit rounded[..whole])
   done = if echoes is none { 0 } else { whole }
-  spec before = rounded
   rest = round_echoes(power[done..], finder, edit levels[done..], edit rounded[done..])
-  prove every i in done..power.size {
-    is_rounded(finder.scale, power[i], levels[i], rounded[i], before[i])
-  } by {
-    prove is_rounded(
-      finder.scale,
-      power[done..][i - done],
-      levels[done..][i - done],
-      rounded[done..][i - done],
-      before[done..][i - done],
-    )
-  }
 
   (echoes else 0) + rest
 }

@@ -83,7 +83,6 @@ pub fn Scale.new(tolerance: Tolerance) -> Scale {
     high = bucket.high
   }
 
-  prove steps_to(1 << 32) <= most_levels by { unfold steps_to(1 << 32) 24 }
   Scale { tolerance, buckets }
 }
 
@@ -254,7 +253,6 @@ pub proof fn bucket_is_unique(scale: Scale, level: Int, power: u32) {
   found = scale.level_under(power, scale.buckets.size - 1)
   if found < level { buckets_are_in_order(scale, found, level) }
   if level < found { buckets_are_in_order(scale, level, found) }
-  unfold scale.bucket_for(power)
 }
 
 // A bucket's value is within the stated error of any power in it.
@@ -279,11 +277,7 @@ pub proof fn close_value_has_power(scale: Scale, level: Int, power: u32) {
 
   unfold are_widest(scale.buckets, error)
   bucket = scale.buckets[level]
-  if 1 <= level < last {
-    prove bucket.high < scale.buckets[level + 1].low
-    prove bucket.value == bucket.low + bucket.low * error / 1000
-    if power < bucket.low { mul_monotonic(power, bucket.low, error) }
-  }
+  if 1 <= level < last { prove bucket.high < scale.buckets[level + 1].low }
 }
 
 // Rounding any power that isn't background keeps it within the stated error.

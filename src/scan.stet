@@ -118,8 +118,6 @@ proof fn rank_grows(mask: u64, low: Int, high: Int) {
 pub proof fn rank_is_inside(mask: u64, bit: Int) {
   about rank(mask, bit), has_bit(mask, bit)
   claim if has_bit(mask, bit) { rank(mask, bit) < rank(mask, span) }
-
-  if has_bit(mask, bit) { rank_grows(mask, bit, span) }
 }
 
 pub proof fn ranks_differ(mask: u64, bit: Int) {
@@ -130,10 +128,4 @@ pub proof fn ranks_differ(mask: u64, bit: Int) {
   }
 
   rank_grows(mask, bit, span)
-  prove every k in 0..span {
-    if has_bit(mask, k) and k != bit { rank(mask, k) != rank(mask, bit) }
-  } by {
-    if k < bit { rank_grows(mask, k, bit) }
-    if k > bit { rank_grows(mask, bit, k) }
-  }
 }

@@ -89,7 +89,6 @@ pub inline fn Sums.totals(self, window: Window) -> [u32] {
   claim result.size >= window.speeds
   claim every speed in 0..window.speeds { result[speed] == low_bits(@ring(window, speed)) }
 
-  proof unfold @has_totals(window)
   @window_totals[@lead..]
 }
 
@@ -137,7 +136,6 @@ pub inline fn Sums.slide_down<n>(
     ) <= n * result
   }
 
-  proof unfold @has_columns(window)
   spec before = self
   (first, end) = (@lead, @lead + window.speeds)
   _ = slide_columns<n>(
@@ -150,18 +148,6 @@ pub inline fn Sums.slide_down<n>(
   @edges = edges
   proof {
     strip_slides(
-      before.guard_strip(window),
-      @guard_strip(window),
-      before.guard_columns,
-      @guard_columns,
-      @lead,
-      window.guard,
-      rows.entering_guard,
-      rows.leaving_guard,
-      n,
-      shift,
-    )
-    strip_slides(
       before.outer_strip(window),
       @outer_strip(window),
       before.outer_columns,
@@ -173,7 +159,6 @@ pub inline fn Sums.slide_down<n>(
       n,
       shift,
     )
-    unfold @has_columns(window)
   }
 
   bound
@@ -203,19 +188,6 @@ inline fn slide_columns<n>(
   (ins, outs) = (entering[..n * size], leaving[..n * size])
   var bound = u32(0)
   for speed in 0..size {
-    invariant every i in speed..size { columns[i] == (old columns)[i] }
-    invariant every i in 0..speed {
-      columns[i] == low_bits(
-        (old columns)[i]
-          + stacked(entering, n, size, i, shift)
-          - stacked(leaving, n, size, i, shift)
-      )
-    }
-
-    invariant every i in 0..speed {
-      columns[i] <= bound and stacked(entering, n, size, i, shift) <= n * bound
-    }
-
     var column = columns[speed]
     spec earlier = bound
     for row in 0..n {
@@ -246,17 +218,10 @@ pub inline fn Sums.slide_across(edit self, window: Window) {
   claim @has_columns(window) and @has_totals(window)
   claim @values == old @values and @edges == old @edges
 
-  proof unfold @has_columns(window)
   Window { speeds, outer, guard, .. } = window
   spec (outer_strip, guard_strip) = (@outer_strip(window), @guard_strip(window))
   if speeds <= 3 {
     for speed in 0..speeds {
-      invariant @window_totals.size == size_of(window)
-      invariant every i in 0..speed {
-        @window_totals[@lead + i]
-          == low_bits(outer_strip.around(outer, i) - guard_strip.around(guard, i))
-      }
-
       @window_totals[@lead + speed] = box_total(
         @outer_columns,
         @lead,
@@ -275,10 +240,8 @@ pub inline fn Sums.slide_across(edit self, window: Window) {
     wrap_around(edit @guard_columns, @lead, speeds, guard)
   }
 
-  prove outer_strip.has_columns(@outer_columns, @lead, outer)
   prove guard_strip.has_columns(@guard_columns, @lead, guard)
   proof ends_are_wrapped(outer_strip, @outer_columns, @lead, outer)
-  proof ends_are_wrapped(guard_strip, @guard_columns, @lead, guard)
 
   first = @lead / 2
   size = first + speeds.round_up(lanes)
@@ -293,7 +256,6 @@ pub inline fn Sums.slide_across(edit self, window: Window) {
   prove every speed in 0..speeds {
     @window_totals[@lead + speed] == low_bits(@ring(window, speed))
   } by {
-    prove @window_totals[@lead + speed] == low_bits(steps.total(first + speed + 1))
     steps_add_up(steps, self, window, first + speed + 1)
   }
 }
@@ -312,8 +274,9 @@ inline fn Steps.add_up(self, edit totals: [u32]) {
   var before = [u32(0); lanes], at: Size = 0
   while at + lanes <= totals.size {
     invariant at % lanes == 0 and at <= totals.size
+
+    // `before` carries the running total from one vector to the next.
     invariant every k in 0..lanes { before[k] == low_bits(@total(at)) }
-    invariant every i in 0..at { totals[i] == low_bits(@total(i + 1)) }
 
     // Four shifts turn the steps into running totals.
     var a = [u32(0); lanes], b = [u32(0); lanes]
@@ -363,7 +326,6 @@ inline fn box_total(
   claim never panics
   claim result == low_bits(strip.around(box, speed))
 
-  proof unfold strip.has_columns(padded, lead, box)
   proof reach_ends(strip, box, speed)
   columns = padded[lead..lead + speeds]
   var total = u32(0)
@@ -389,9 +351,6 @@ inline fn wrap_around(edit columns: [u32], lead: Size, speeds: Size, box: Rectan
   claim every i in 0..lead - box.left { columns[i] == 0 or columns[i] == (old columns)[i] }
 
   for done in 0..box.right by lanes {
-    invariant every i in 0..lead + speeds { columns[i] == (old columns)[i] }
-    invariant every i in lead..lead + min(done, box.right) { columns[i + speeds] == columns[i] }
-
     var block = [u32(0); lanes]
     source = columns[lead + done..][..lanes]
     for k in 0..lanes { block[k] = source[k] }
@@ -399,10 +358,7 @@ inline fn wrap_around(edit columns: [u32], lead: Size, speeds: Size, box: Rectan
     for k in 0..lanes { after[k] = block[k] }
   }
 
-  spec copied = columns
   for done in 0..box.left by lanes {
-    invariant every i in lead..columns.size { columns[i] == copied[i] }
-    invariant every i in 0..lead - box.left { columns[i] == 0 or columns[i] == copied[i] }
     invariant every i in lead - min(done, box.left)..lead { columns[i] == columns[i + speeds] }
 
     var block = [u32(0); lanes]

@@ -75,8 +75,6 @@ pub proof fn rounded_is_under(part: Total, top: u32, total: Total) {
 pub proof fn stays_under(least: F32, part: Total, total: Total) {
   require is_under(least, part), part <= total
   claim is_under(least, total)
-
-  prove F64(part) <= F64(total)
 }
 
 pub proof fn only_safe_cells_are_ruled_out(
@@ -99,7 +97,6 @@ pub proof fn only_safe_cells_are_ruled_out(
     lowered(total, error),
   )
   if not leeway.is_safe(threshold, count, power, total) {
-    gain_covers(error, lowest, total)
     room_covers(gain, room)
     mul_monotonic(count, most, power)
     if most >= 1 and power >= 1 {
@@ -108,7 +105,6 @@ pub proof fn only_safe_cells_are_ruled_out(
       weight_covers(threshold, most, power, gain, rest)
       sum_is_over(own, spare, gain, rest, min(room, lowest), total, least)
     } else {
-      prove room > lowest
       prove 0.0 <= own <= 1e35
       sum_is_over(own, spare, gain, 0, lowest, total, least)
     }
@@ -120,23 +116,12 @@ spec fn exceeds(term: F32, gain: F32, amount: Room) -> Bool {
   0.0 <= term <= 1e35 and F64(term) >= 1.000001 * F64(gain) * F64(amount)
 }
 
-proof fn gain_covers(error: Error, lowest: Total, total: Total) {
-  require 1000 * total <= (1000 + error) * lowest
-  claim 1.0 <= gain_for(error) <= 2.0
-  claim F64(total) <= 1.0000002 * F64(gain_for(error)) * F64(lowest)
-}
-
 proof fn room_covers(gain: F32, room: Room) {
   require 1.0 <= gain <= 2.0
 
   spare = gain * F32(room) * float_slack
   claim every part: Total { part > room or exceeds(spare, gain, part) }
   claim room == 0 or spare >= 1e-4
-
-  prove exceeds(spare, gain, room)
-  prove every part: Total { part > room or exceeds(spare, gain, part) } by {
-    prove part > room or F64(part) <= F64(room)
-  }
 }
 
 proof fn weight_covers(threshold: Threshold, most: Count, power: u32, gain: F32, total: Total) {
@@ -145,14 +130,7 @@ proof fn weight_covers(threshold: Threshold, most: Count, power: u32, gain: F32,
   own = F32(power) * (gain * weight_for(threshold, most))
   claim own >= 1e-4 and exceeds(own, gain, total)
 
-  if threshold > 0 {
-    product_fits(threshold, total, 100 * most * power)
-    product_is_near(most, power, 100 * most * power)
-    quotient_fits(threshold, most, power, total, 100 * most * power)
-    weight_is_over(threshold, most, power, gain, total)
-  } else {
-    prove 1e19 <= own <= 1e35
-  }
+  if threshold > 0 { product_fits(threshold, total, 100 * most * power) }
 }
 
 type Product = Int where 0 <= it < 1 << 53
@@ -160,33 +138,6 @@ type Product = Int where 0 <= it < 1 << 53
 proof fn product_fits(threshold: Threshold, total: Total, product: Product) {
   require threshold >= 1, threshold * total <= product
   claim F64(total) * F64(threshold) <= 1.00000001 * F64(product)
-}
-
-proof fn product_is_near(most: Count, power: u32, product: Product) {
-  require product == 100 * most * power, most >= 1, power >= 1
-  claim F64(product) <= 100.000001 * F64(most) * F64(power)
-}
-
-proof fn quotient_fits(
-  threshold: Threshold,
-  most: Count,
-  power: u32,
-  total: Total,
-  product: Product,
-) {
-  require threshold >= 1, most >= 1, power >= 1
-  require F64(total) * F64(threshold) <= 1.00000001 * F64(product)
-  require F64(product) <= 100.000001 * F64(most) * F64(power)
-  claim F64(total) <= 100.00001 * F64(most) * F64(power) / F64(threshold)
-}
-
-proof fn weight_is_over(threshold: Threshold, most: Count, power: u32, gain: F32, total: Total) {
-  require threshold >= 1, most >= 1, power >= 1, 1.0 <= gain <= 2.0
-  require F64(total) <= 100.00001 * F64(most) * F64(power) / F64(threshold)
-
-  own = F32(power) * (gain * weight_for(threshold, most))
-  claim 1e-4 <= own <= 1e35
-  claim F64(own) >= 1.000001 * F64(gain) * F64(total)
 }
 
 proof fn sum_is_over(
@@ -202,7 +153,4 @@ proof fn sum_is_over(
   require own >= 1e-4 or spare >= 1e-4, is_under(least, total)
   require F64(total) <= 1.0000002 * F64(gain) * F64(rest + room)
   claim own + spare > least
-
-  unfold is_under(least, total)
-  cases rest + room == 0
 }

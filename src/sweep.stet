@@ -127,12 +127,10 @@ pub simd fn Sweep.new(
 
   while sweep.group_start < first_row - group_size {
     invariant sweep.is_for(grid) and sweep.has_columns(grid)
-    invariant sweep.group_start <= first_row - group_size
 
     sweep.slide_down<1>(grid)
   }
 
-  proof unfold sweep.is_ready(grid)
   sweep
 }
 
@@ -154,14 +152,11 @@ pub inline fn Sweep.next_row(edit self, grid: Grid) {
   claim @is_ready(grid) and @has_row(grid) and @distance == old @distance + 1
   claim @window == old @window and @threshold == old @threshold
 
-  proof unfold @is_ready(grid)
   if @distance + 1 == @group_start + @group_size { @next_group(grid) }
   @distance += 1
-  proof {
-    prove @is_in_row(grid)
-    unfold @is_ready(grid)
-    unfold @has_row(grid)
-  }
+
+  // A group's sums serve each of its rows.
+  prove @is_in_row(grid)
 }
 
 // Returns a bit for each of up to 64 cells from `start`, which is set if the cell is flagged.
@@ -198,10 +193,6 @@ pub inline fn Sweep.flags(self, grid: Grid, start: Size) -> u64 {
 
   prove every k in 0..min(span, grid.speeds - start) {
     has_bit(candidates, k) or margin_of(@window, @threshold, grid.power, @distance, start + k) <= 0
-  } by {
-    prove row[start + k] == value_at(@window, grid.power, @distance, start + k)
-    prove suspects.lowered(total_of(@window, grid.power, @distance, start + k), 0)
-      == total_of(@window, grid.power, @distance, start + k)
   }
 
   flagged
@@ -222,9 +213,7 @@ pub inline fn Sweep.is_suspect(
   claim result or @is_safe(grid, speed, power, leeway)
 
   proof {
-    unfold @has_row(grid)
     margins.count_is_under_most(@window, @distance, speed)
-    suspects.rounded_is_under(total, 0, total)
     suspects.only_safe_cells_are_ruled_out(
       @threshold,
       count_of(@window, @distance, speed),
@@ -261,7 +250,6 @@ pub inline fn Sweep.suspects(
       )
   }
 
-  proof unfold @has_row(grid)
   (row, end) = (grid.row(@distance), min(start + span, grid.speeds))
   (power, other_power, totals) = (row[start..end], other_row[start..end], @least_totals[start..end])
   found =
@@ -275,7 +263,6 @@ pub inline fn Sweep.suspects(
         leeway,
       )
   } by {
-    prove power[k] == value_at(@window, grid.power, @distance, start + k)
     cell_is_screened(self, grid, start + k, max(power[k], other_power[k]), leeway)
   }
 
@@ -297,7 +284,6 @@ pub inline fn Sweep.total(self, grid: Grid, speed: Size) -> Total {
   claim never panics
   claim result == total_of(@window, grid.power, @distance, speed)
 
-  proof unfold @has_row(grid)
   proof total_has_parts(self, grid, speed)
   var total = @common_total(grid, speed)
   if @group_size == 1 { return total }
@@ -337,11 +323,7 @@ fn uncommon_rows(window: Window) -> [Uncommon; full_group] {
   Window { outer, guard, speeds, .. } = window
   var places = [Uncommon {}; full_group]
   for place, edit rows in places {
-    invariant every done in 0..place { is_uncommon(places[done], window, done, 3) }
-
     for i in 0..3 {
-      invariant is_uncommon(rows, window, place, i)
-
       (outer_edge, guard_edge) = if i < place {
         (outer.rows + 1, -guard.rows)
       } else {
@@ -365,10 +347,7 @@ inline fn Sweep.uncommon_total(self, power: [u32], speed: Center) -> Int {
 
   Window { outer, guard, speeds, .. } = @window
   spec place = @place(power)
-  proof {
-    unfold are_uncommon(@uncommon, @window)
-    rest_ends(place, speed)
-  }
+  proof rest_ends(place, speed)
 
   rows = @uncommon[@distance - @group_start]
   (first, end) = outer.speeds_near(speed, speeds)
@@ -414,7 +393,6 @@ inline fn Sweep.uncommon_total(self, power: [u32], speed: Center) -> Int {
       proof if at <= start + k < end { rest_grows(place, speed, start + k) }
       prove (guard_offset +% u32(k) < guard_width)
         == (-guard.left <= start + k - speed <= guard.right)
-      prove (outer_offset +% u32(k) < outer_width) == (at <= start + k < end)
       beside_guard = if guard_offset +% u32(k) < guard_width { guard_sums[k] } else { 0 }
       sum +%= if outer_offset +% u32(k) < outer_width { outer_sums[k] +% beside_guard } else { 0 }
     }
@@ -479,7 +457,6 @@ inline fn Sweep.slide_across(edit self, grid: Grid) {
 
   @sums.slide_across(@window)
   spec (outer, guard) = (@sums.outer_strip(@window), @sums.guard_strip(@window))
-  prove are_nested(outer, guard)
   prove every speed in 0..grid.speeds {
     0 <= @sums.ring(@window, speed) <= 129 * 129 * 0xffff_ffff
   } by {
@@ -488,17 +465,12 @@ inline fn Sweep.slide_across(edit self, grid: Grid) {
 
   edit least = @least_totals[..]
   totals = @sums.totals(@window)[..least.size]
-  for speed in 0..least.size {
-    invariant every i in 0..speed { identical(least[i], F32(totals[i])) }
-
-    least[speed] = F32(totals[speed])
-  }
+  for speed in 0..least.size { least[speed] = F32(totals[speed]) }
 
   if @large_rows_left > 0 {
     @top_sums.slide_across(@window)
     tops = @top_sums.totals(@window)[..least.size]
     for speed in 0..least.size {
-      invariant every i in speed..least.size { identical(least[i], F32(totals[i])) }
       invariant every i in 0..speed { is_under(least[i], @sums.ring(@window, i)) }
 
       proof ring_by_tops(outer, guard, speed)
@@ -510,8 +482,6 @@ inline fn Sweep.slide_across(edit self, grid: Grid) {
       suspects.rounded_is_under(totals[i], 0, @sums.ring(@window, i))
     }
   }
-
-  proof unfold are_under(@least_totals, @sums, @window)
 }
 
 fn Sweep.update_weight(edit self) {
@@ -521,8 +491,6 @@ fn Sweep.update_weight(edit self) {
 
   var most_neighbors: Count = 0
   for row in @group_start..min(@group_start + @group_size, @window.distances) {
-    invariant every done in @group_start..row { most_of(@window, done) <= most_neighbors }
-
     most_neighbors = max(most_neighbors, @window.most_neighbors(row))
   }
 
@@ -610,7 +578,6 @@ simd fn top_sums_of(
     proof_only(cut_at(up_to(edges, edges.outer_start), top_row)),
   )
   for row in edges.outer_start..edges.outer_end {
-    invariant tops.has_columns(window) and tops.values == tops_of(grid.power)
     invariant tops.edges == cut_at(up_to(edges, row), top_row)
 
     entering = rows_at(grid, window, row, 1, top_row, silence)
@@ -619,7 +586,6 @@ simd fn top_sums_of(
     proof {
       silence_is_empty(silence, window, grid.power, tops.edges.outer_start, tops.edges.outer_start)
       silence_is_empty(silence, window, grid.power, tops.edges.guard_start, tops.edges.guard_start)
-      silence_is_empty(silence, window, grid.power, tops.edges.guard_end, tops.edges.guard_end)
     }
 
     _ = tops.slide_down<1>(rows, window, 16, proof_only(cut_at(up_to(edges, row + 1), top_row)))

@@ -20,15 +20,11 @@ pub proof fn items_of_echo(plane: Plane, i: Int) {
     or (items[first] == plane.background_item(i) and items[first + 1] == plane.echo_item(i))
 
   items_grow(plane, i + 1, plane.levels.size)
-  prove items[..end] == plane.items_before(i + 1) by { unfold plane.items() }
 }
 
 pub proof fn count_is_inside(plane: Plane, i: Int) {
   require i <= plane.levels.size
   claim plane.count_before(i) <= plane.items().size
-
-  items_grow(plane, i, plane.levels.size)
-  last_item(plane)
 }
 
 pub proof fn last_item(plane: Plane) {
@@ -36,8 +32,6 @@ pub proof fn last_item(plane: Plane) {
   claim plane.items().size == plane.count_before(size) + Int(not plane.is_echo(size - 1))
   claim plane.is_echo(size - 1)
     or plane.items()[plane.count_before(size)] == plane.background_item(size)
-
-  unfold plane.items()
 }
 
 // Background has no items, and leaves the latest run as it was.
@@ -64,11 +58,7 @@ proof fn codes_are_there(bytes: [u8], first: Int, items: [Item], count: Int) {
   decreases items.size - count
   claim has_bits(bytes, first, codes_of(items, count))
 
-  if count < items.size {
-    codes_are_there(bytes, first, items, count + 1)
-    k = low_bits_for(mean_after(items, count, items[count].model))
-    rice.has_both(bytes, first, codes_of(items, count), code_bits(items[count].number, k))
-  }
+  if count < items.size { codes_are_there(bytes, first, items, count + 1) }
 }
 
 // Just the first few items have been read.
@@ -98,15 +88,8 @@ proof fn item_reads_back(source: Source, plane: Plane, state: State, count: Int)
   claim next.number == items[count].number and next.has_read(source, plane, count + 1)
 
   unfold source.has(plane)
-  unfold has_read(state.at, state.means, source.first, items, count)
   k = low_bits_for(mean_after(items, count, items[count].model))
   codes_are_there(source.bytes, source.first, items, count + 1)
-  rice.has_both(
-    source.bytes,
-    source.first,
-    codes_of(items, count),
-    code_bits(items[count].number, k),
-  )
   rice.code_reads_back(source.bytes, state.at, items[count].number, k)
   unfold has_read(next.at, next.means, source.first, items, count + 1)
 }
@@ -146,23 +129,11 @@ proof fn run_reads_back(source: Source, plane: Plane, cell: Int) {
     state.awaits_run(source, plane, i)
   }
 
-  unfold source.has(plane)
-  unfold source.at_cell(cell)
   (before, start, count) = (source.after(cell), plane.next_echo(i), plane.count_before(i))
   if cell == 0 or (plane.is_echo(i - 1) and not plane.is_echo(i)) {
-    prove before.end <= cell and not plane.is_echo(start - 1)
     background_is_passed(plane, i, start)
     if start == plane.levels.size { last_item(plane) } else { items_of_echo(plane, start) }
-    prove plane.items()[count]
-      == Item { model: background_model, number: u32(start - plane.latest_end(i) - 1) }
     item_reads_back(source, plane, before, count)
-    if start < plane.levels.size {
-      prove plane.items()[count + 1]
-        == Item { model: echo_model, number: u32(plane.run_end(start) - start - 1) }
-      item_reads_back(source, plane, before.with_number(source.bytes, background_model), count + 1)
-    }
-  } else {
-    prove cell < before.end
   }
 }
 
@@ -178,14 +149,9 @@ proof fn cell_reads_back(source: Source, plane: Plane, cell: Int) {
 
   unfold source.has(plane)
   run_reads_back(source, plane, cell)
-  unfold source.after(cell + 1)
   if plane.is_echo(i) {
     items_of_echo(plane, i)
-    unfold plane.level_item(i)
     item_reads_back(source, plane, source.at_cell(cell), plane.count_before(i + 1) - 1)
-    prove source.after(cell + 1).level == plane.level(i)
-  } else {
-    prove source.after(cell + 1) == State { ..source.at_cell(cell), level: 0 }
   }
 }
 
@@ -194,17 +160,9 @@ proof fn cells_read_back(source: Source, plane: Plane, count: Int) {
   decreases count
   claim source.after(count).follows(source, plane, count)
 
-  unfold source.has(plane)
-  if count == 0 {
-    unfold source.after(0)
-    unfold has_read(source.after(0).at, source.after(0).means, source.first, plane.items(), 0)
-  } else {
+  if count == 0 {} else {
     cells_read_back(source, plane, count - 1)
-    if count > source.speeds {
-      cells_read_back(source, plane, count - source.speeds)
-    } else {
-      unfold source.after(count - source.speeds)
-    }
+    if count > source.speeds { cells_read_back(source, plane, count - source.speeds) }
 
     cell_reads_back(source, plane, count - 1)
   }

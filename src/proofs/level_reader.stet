@@ -56,11 +56,7 @@ proof fn was_good(source: Source, count: Int) {
   decreases source.cells - count
   claim source.after(count).is_good and (count == source.cells or source.at_cell(count).is_good)
 
-  if count < source.cells {
-    was_good(source, count + 1)
-    unfold source.after(count + 1)
-    unfold source.at_cell(count)
-  }
+  if count < source.cells { was_good(source, count + 1) }
 }
 
 spec fn is_inside(state: State, source: Source) -> Bool {
@@ -74,8 +70,6 @@ proof fn stays_inside(source: Source, count: Int) {
   claim if source.at_cell(count).is_good { is_inside(source.at_cell(count), source) }
 
   if count > 0 { stays_inside(source, count - 1) }
-  unfold source.after(count)
-  unfold source.at_cell(count)
 }
 
 // Background reads nothing.
@@ -90,8 +84,6 @@ proof fn background_reads_nothing(source: Source, first: Int, end: Int) {
   claim every cell in first..end { source.level(cell) == 0 }
 
   if first < end - 1 { background_reads_nothing(source, first, end - 1) }
-  unfold source.after(end)
-  unfold source.at_cell(end)
 }
 
 // Echoes leave the run as it is.
@@ -105,8 +97,6 @@ proof fn echoes_keep_run(source: Source, first: Int, end: Int) {
     and (end >= state.end or source.at_cell(end) == source.after(end))
 
   if first < end - 1 { echoes_keep_run(source, first, end - 1) }
-  unfold source.after(end)
-  unfold source.at_cell(end)
 }
 
 spec fn Band.guess(self, cell: Int) -> u16 {
@@ -134,12 +124,9 @@ proof fn echo_is_read(band: Band, cell: Int, end: Int) {
   }
 
   at = band.base + cell
-  was_good(source, at)
   was_good(source, at + 1)
-  stays_inside(source, at)
   echoes_keep_run(source, at, at + 1)
-  prove state.level == source.level(at - 1) by { unfold source.at_cell(at) }
-  unfold source.after(at + 1)
+  prove state.level == source.level(at - 1)
 }
 
 // Each cell is as it was, or has a level that isn't background, and that level's value.
@@ -205,17 +192,6 @@ proof fn band_is_read(
   require not source.is_good() or band.has_levels(levels, power.size - start)
 
   claim is_read(power, power.size, source, floors, buckets)
-
-  prove every cell in start..power.size {
-    is_power_of(power[cell], cell, source, floors, buckets)
-  } by {
-    level = levels[source.speeds + (cell - start)]
-    prove level == levels[source.speeds..][cell - start]
-    prove power[cell] == power[start..][cell - start] and flat[cell] == flat[start..][cell - start]
-    prove 0 <= level < buckets.size and (level == 0 or power[cell] == buckets[level].value)
-    prove not source.is_good() or source.level(cell) == level
-    unfold is_power_of(power[cell], cell, source, floors, buckets)
-  }
 }
 
 spec fn has_models(models: [Model; 17], state: State) -> Bool {
@@ -261,6 +237,5 @@ proof fn levels_are_on_scale(band: Band, levels: [Int], size: Int) {
   prove every i in 0..min(levels.size, source.speeds + size) { levels[i] < source.levels } by {
     count = band.base - source.speeds + i + 1
     if count > 0 { was_good(source, count) }
-    unfold source.after(count)
   }
 }

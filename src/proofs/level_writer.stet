@@ -50,8 +50,6 @@ spec fn lists_bits(positions: [u16; 8], byte: u8, end: Int) -> Bool {
 
 proof fn byte_has_rank(byte: u8) {
   claim byte.count_ones() == rank(byte, 8) and rank(byte, 8) <= 8
-
-  scan.rank_is_count(byte, 8)
 }
 
 // The edges of eight more cells are added from their byte's row of the table.
@@ -72,18 +70,6 @@ proof fn edges_grow(before: [u16], edges: [u16], plane: Plane, first: Int, at: I
   byte_has_rank(byte)
   edges_are_ranked(byte, plane, first, at, 8)
   prove lists_bits(bit_positions[byte], byte, 8)
-  prove every cell in at..at + 8 {
-    if is_edge(plane, first + cell) {
-      edges_before(plane, first, cell) < edges_before(plane, first, at + 8)
-        and edges.get(edges_before(plane, first, cell)) == some(u16.wrap(cell))
-    }
-  } by {
-    edges_are_ranked(byte, plane, first, at, cell - at)
-    prove has_bit(byte, cell - at) == is_edge(plane, first + cell)
-    if is_edge(plane, first + cell) {
-      prove bit_positions[byte][rank(byte, cell - at)] == cell - at
-    }
-  }
 }
 
 proof fn no_edges_between(plane: Plane, first: Int, low: Int, high: Int) {
@@ -125,7 +111,6 @@ proof fn next_edge_is_listed(edges: [u16], plane: Plane, first: Int, size: Int, 
   claim at < edges.size and edges[at] == edge and (edge == size) == (at == edges.size - 1)
   claim edge == size or edges_before(plane, first, edge + 1) == at + 1
 
-  unfold has_all_edges(edges, plane, first, size)
   no_edges_between(plane, first, cell, edge)
 }
 
@@ -163,8 +148,6 @@ proof fn run_is_counted(plane: Plane, start: Int, end: Int) {
   if start < end {
     run_is_counted(plane, start, end - 1)
     level_code.items_of_echo(plane, end - 1)
-  } else {
-    level_code.count_is_inside(plane, end)
   }
 }
 
@@ -210,10 +193,6 @@ proof fn codes_are_items(
 
   if count > 0 {
     codes_are_items(numbers, models, rough_means, items, from, count - 1)
-    mean = mean_after(items, from + count - 1, items[from + count - 1].model)
-    prove rough_means[count - 1] >> 1 == mean >> 5
-    prove code_for(numbers, rough_means, count - 1)
-      == code_bits(items[from + count - 1].number, rice.low_bits_for(mean))
   }
 }
 
@@ -264,18 +243,9 @@ proof fn four_are_joined(all: Numbers, bits: [u32; lanes], widths: [u32; lanes],
     at + a,
   )
 
-  unfold all.is_one(bits[a], widths[a], at + a)
-  unfold all.is_one(bits[b], widths[b], at + b)
-  unfold all.is_one(bits[c], widths[c], at + c)
-  unfold all.is_one(bits[d], widths[d], at + d)
   joined_bits(bits[a], widths[a], bits[b], widths[b])
   joined_bits(bits[c], widths[c], bits[d], widths[d])
   joined_bits(low, widths[a] + widths[b], high, widths[c] + widths[d])
-  unfold all.is_four(
-    low | (high <<% (widths[a] + widths[b])),
-    widths[a] + widths[b] + widths[c] + widths[d],
-    at + a,
-  )
 }
 
 proof fn fields_are_codes(all: Numbers, fields: [u64], widths: [u64], count: Int) {
@@ -289,10 +259,7 @@ proof fn fields_are_codes(all: Numbers, fields: [u64], widths: [u64], count: Int
   if count > 0 {
     fields_are_codes(all, fields, widths, count - 1)
     unfold all.is_four(fields[count - 1], widths[count - 1], 4 * (count - 1))
-    one_more_code(all, 4 * count - 4)
     one_more_code(all, 4 * count - 3)
-    one_more_code(all, 4 * count - 2)
-    one_more_code(all, 4 * count - 1)
   }
 }
 
@@ -316,9 +283,5 @@ proof fn lane_is_code(number: u32, k: Int) {
     width == top_bit + escape + 6 and (width > 32 or code == ((number <<% 5) | top_bit) <<% escape)
   }
 
-  if quotient >= escape {
-    prove number >= 1
-    prove top_bit + 1 == number.bit_width()
-    prove width == top_bit + escape + 6
-  }
+  if quotient >= escape { prove top_bit + 1 == number.bit_width() }
 }

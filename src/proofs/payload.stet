@@ -150,10 +150,7 @@ proof fn floors_were_good(bytes: [u8], rows: Int, all: Int) {
   decreases all - rows
   claim floors_in(bytes, rows).is_good
 
-  if rows < all {
-    floors_were_good(bytes, rows + 1, all)
-    unfold floors_in(bytes, rows + 1)
-  }
+  if rows < all { floors_were_good(bytes, rows + 1, all) }
 }
 
 proof fn cells_were_good(start: Reading, bytes: [u8], scale: Scale, count: Int, all: Int) {
@@ -161,10 +158,7 @@ proof fn cells_were_good(start: Reading, bytes: [u8], scale: Scale, count: Int, 
   decreases all - count
   claim start.after(bytes, scale, count).is_good
 
-  if count < all {
-    cells_were_good(start, bytes, scale, count + 1, all)
-    unfold start.after(bytes, scale, count + 1)
-  }
+  if count < all { cells_were_good(start, bytes, scale, count + 1, all) }
 }
 
 proof fn floors_read_back(bytes: [u8], floors: [u8], rows: Int) {
@@ -183,12 +177,9 @@ proof fn floors_read_back(bytes: [u8], floors: [u8], rows: Int) {
       floor_code(floors, rows - 1),
       low_bits_for(floor_mean(floors, rows - 1)),
     )
-    rice.has_both(bytes, 0, earlier, code_bits(code, k))
     floors_read_back(bytes, floors, rows - 1)
     rice.code_reads_back(bytes, earlier.size, code, k)
   }
-
-  unfold floors_in(bytes, rows)
 }
 
 // The cells before `next` that are listed have their exact power, and the others their rounded one.
@@ -228,33 +219,19 @@ proof fn cells_read_back(bytes: [u8], at: Int, exact: ExactCells, start: Reading
 
   if count > 0 {
     (earlier, i) = (exact.bits(count - 1), count - 1)
-    rice.has_both(bytes, at, earlier + exact.gap_bits(i), exact.power_bits(i))
-    rice.has_both(bytes, at, earlier, exact.gap_bits(i))
     cells_read_back(bytes, at, exact, start, i)
     rice.code_reads_back(bytes, at + earlier.size, exact.gap(i), low_bits_for(exact.mean(i)))
     (cell, before) = (exact.cells[i], start.after(bytes, scale, i))
     bucket = scale.bucket_for(original[cell])
     prove before.next + exact.gap(i) == cell and scale.bucket_for(before.power[cell]) == bucket
-    offset_fits(bucket, original[cell])
     rice.field_reads_back(
       bytes,
       at + earlier.size + exact.gap_bits(i).size,
       original[cell] - bucket.low,
       offset_bits(bucket),
     )
-    prove reading.is_good and reading.power == before.power.with_item_at(cell, original[cell]) by {
-      unfold start.after(bytes, scale, count)
-    }
-
-    prove exact.cells[..count] == exact.cells[..i] + [cell]
+    prove reading.is_good and reading.power == before.power.with_item_at(cell, original[cell])
   }
-
-  unfold start.after(bytes, scale, count)
-}
-
-proof fn offset_fits(bucket: Bucket, power: u32) {
-  require bucket.low <= power <= bucket.high
-  claim 0 <= offset_bits(bucket) <= 32 and is_field(power - bucket.low, offset_bits(bucket))
 }
 
 proof fn count_is_first(bytes: [u8], at: Int, exact: ExactCells, count: Int) {
@@ -262,16 +239,7 @@ proof fn count_is_first(bytes: [u8], at: Int, exact: ExactCells, count: Int) {
   decreases count
   claim has_bits(bytes, at, exact.bits(0))
 
-  if count > 0 {
-    rice.has_both(
-      bytes,
-      at,
-      exact.bits(count - 1) + exact.gap_bits(count - 1),
-      exact.power_bits(count - 1),
-    )
-    rice.has_both(bytes, at, exact.bits(count - 1), exact.gap_bits(count - 1))
-    count_is_first(bytes, at, exact, count - 1)
-  }
+  if count > 0 { count_is_first(bytes, at, exact, count - 1) }
 }
 
 proof fn cells_are_few(cells: [Size], size: Int, i: Int) {
@@ -286,15 +254,6 @@ pub proof fn levels_make_a_plane(rounded: Rounded, original: Grid, scale: Scale)
   require rounded.is_of(original, scale)
   claim Plane { levels: rounded.levels, speeds: original.speeds }.is_valid()
     and every level in rounded.levels { level < scale.buckets.size }
-
-  prove every i in original.speeds..rounded.levels.size {
-    rounded.levels[i] < scale.buckets.size
-  } by {
-    prove scale.has(
-      rounded.levels[original.speeds + (i - original.speeds)],
-      original.power[i - original.speeds],
-    )
-  }
 }
 
 // A cell's rounded power is in the same bucket as its exact one.
@@ -308,7 +267,6 @@ proof fn rounding_keeps_buckets(rounded: Rounded, original: Grid, scale: Scale) 
     scale.bucket_for(rounded.grid.power[cell]) == scale.bucket_for(power)
   } by {
     level = rounded.levels[original.speeds + cell]
-    scales.bucket_is_unique(scale, level, power)
     scales.bucket_is_unique(scale, level, rounded.grid.power[cell])
   }
 }
@@ -334,13 +292,9 @@ pub proof fn reads_back(bytes: [u8], original: Grid, rounded: Rounded, exact: Ex
   (plane, floors) =
     (Plane { levels: rounded.levels, speeds }, floor_bits(rounded.floors, rounded.floors.size))
   (at, count) = (floors.size + plane.bits().size, exact.cells.size)
-  rice.has_both(bytes, 0, floors + plane.bits(), exact.bits(count))
-  rice.has_both(bytes, 0, floors, plane.bits())
   floors_read_back(bytes, rounded.floors, original.distances)
-  prove payload.floors().floors == rounded.floors
 
   levels_make_a_plane(rounded, original, scale)
-  prove payload.source().has(plane) by { unfold payload.source().has(plane) }
   level_code.levels_read_back(payload.source(), plane)
   prove every cell in 0..original.power.size {
     payload.rounded()[cell] == rounded.grid.power[cell]
@@ -353,5 +307,4 @@ pub proof fn reads_back(bytes: [u8], original: Grid, rounded: Rounded, exact: Ex
   rice.code_reads_back(bytes, at, u32(count), 2)
   rounding_keeps_buckets(rounded, original, scale)
   cells_read_back(bytes, at, exact, payload.start(), count)
-  unfold payload.reading()
 }

@@ -36,20 +36,6 @@ spec fn is_block_of(window: Window, index: Int, distance: Int, speed: Int) -> Bo
 proof fn cell_has_a_block(window: Window, distance: Int, speed: Int) {
   require 0 <= distance < window.distances, 0 <= speed < window.speeds
   claim is_block_of(window, distance * blocks_per_row(window) + speed / span, distance, speed)
-
-  index = distance * blocks_per_row(window) + speed / span
-  margins.index_is_inside(window.distances, blocks_per_row(window), distance, speed / span)
-  unfold row_of(window, index)
-  unfold start_of(window, index)
-  prove every other in 0..block_count(window) {
-    other == index
-      or row_of(window, other) != distance
-      or start_of(window, other) != speed / span * span
-  } by {
-    margins.place_is_inside(window.distances, blocks_per_row(window), other)
-    unfold row_of(window, other)
-    unfold start_of(window, other)
-  }
 }
 
 proof fn rows_have_blocks(window: Window, first_row: Int, end_row: Int) {
@@ -60,14 +46,6 @@ proof fn rows_have_blocks(window: Window, first_row: Int, end_row: Int) {
   claim every index in 0..block_count(window) {
     (first_row <= row_of(window, index) < end_row)
       == (first_row * per_row <= index < end_row * per_row)
-  }
-
-  prove every index in 0..block_count(window) {
-    (first_row <= row_of(window, index) < end_row)
-      == (first_row * per_row <= index < end_row * per_row)
-  } by {
-    margins.place_is_inside(window.distances, per_row, index)
-    unfold row_of(window, index)
   }
 }
 
@@ -135,10 +113,6 @@ proof fn patch_grows(power: [u32], unrepaired: [u32], original: [u32], cells: [S
     power.size == original.size,
     power[cell] != original[cell]
   claim is_patched(power.with_item_at(cell, original[cell]), unrepaired, original, cells + [cell])
-
-  unfold is_patched(power, unrepaired, original, cells)
-  prove not cells.has(cell)
-  unfold is_patched(power.with_item_at(cell, original[cell]), unrepaired, original, cells + [cell])
 }
 
 // The ledger has the margin of each watched cell in this block. Each other cell wasn't flagged, and
@@ -221,7 +195,6 @@ proof fn no_block_is_wrong(repairer: Repairer) {
       == is_flagged(detector, original.speeds, original.power, cell)
   } by {
     (distance, speed) = (cell / window.speeds, cell % window.speeds)
-    margins.place_is_inside(window.distances, window.speeds, cell)
     cell_has_a_block(window, distance, speed)
     wrong_bit_is_true(repairer, distance * blocks_per_row(window) + speed / span, speed % span)
     margins.flagged_by_margin(window, detector, original.power, cell)
@@ -260,20 +233,8 @@ proof fn faint_cells_are_all(repairer: Repairer) {
   } by {
     (distance, speed) = (cell / window.speeds, cell % window.speeds)
     index = distance * blocks_per_row(window) + speed / span
-    margins.place_is_inside(window.distances, window.speeds, cell)
-    cell_has_a_block(window, distance, speed)
     margins.flagged_by_margin(window, detector, original.power, cell)
-    prove is_mask_of(
-      repairer.ledger.blocks[index].flagged,
-      window,
-      detector.threshold_percent,
-      original.power,
-      index,
-    )
     prove repairer.has_faint_cells(index, 0)
-    prove if is_flagged(detector, original.speeds, original.power, cell) {
-      has_bit(repairer.ledger.blocks[index].flagged, speed % span)
-    }
   }
 }
 
@@ -303,16 +264,6 @@ spec fn is_laid_out(ledger: Ledger, window: Window) -> Bool {
 proof fn blocks_are_laid_out(repairer: Repairer) {
   require repairer.is_watching()
   claim is_laid_out(repairer.ledger, repairer.window)
-
-  (window, blocks) = (repairer.window, repairer.ledger.blocks)
-  prove every index in 0..blocks.size {
-    every k in 0..span {
-      start_of(window, index) + k < window.speeds
-        or not (has_bit(blocks[index].flagged, k) or has_bit(blocks[index].flagged_now, k))
-    }
-  } by {
-    wrong_bit_is_true(repairer, index, k)
-  }
 }
 
 spec fn Change.fits(self, window: Window) -> Bool {
@@ -429,7 +380,6 @@ proof fn margins_fit(pair: Pair, ledger: Ledger) {
       }
     }
   } by {
-    prove keeps_block(pair, ledger, index)
     if has_bit(ledger.blocks[index].watched, k) {
       restoring.margin_fits(pair, row_of(pair.window, index), start_of(pair.window, index) + k)
     }
@@ -488,10 +438,4 @@ proof fn block_is_still_kept(
 proof fn neighbors_differ(cells: [Size], i: Int) {
   require 1 <= i < cells.size, cells.count_of(cells[i]) == 1
   claim cells[i - 1] != cells[i]
-
-  prove cells == cells[..i] + cells[i..]
-
-  count_of_concat(cells[..i], cells[i..], cells[i])
-  count_of_positive(cells[..i], cells[i])
-  count_of_positive(cells[i..], cells[i])
 }

@@ -100,18 +100,6 @@ pub spec fn code_end(bytes: [u8], at: Int, k: Int) -> Int {
 pub proof fn has_both(bytes: [u8], at: Int, first: [Bool], second: [Bool]) {
   require has_bits(bytes, at, first + second)
   claim has_bits(bytes, at, first) and has_bits(bytes, at + first.size, second)
-
-  unfold has_bits(bytes, at, first + second)
-  prove every i, bit in second { bit_at(bytes, at + first.size + i) == Int(bit) } by {
-    prove (first + second)[first.size + i] == bit
-  }
-
-  prove every i, bit in first { bit_at(bytes, at + i) == Int(bit) } by {
-    prove (first + second)[i] == bit
-  }
-
-  unfold has_bits(bytes, at, first)
-  unfold has_bits(bytes, at + first.size, second)
 }
 
 // The two words have the same low bits.
@@ -119,33 +107,12 @@ spec fn agree(a: u64, b: u64, width: Int) -> Bool {
   0 <= width < 64 and (a ^ b) & ((u64(1) << width) - 1) == 0
 }
 
-proof fn same_bits_agree(a: u64, b: u64, width: Int) {
-  require 0 <= width < 64, every i in 0..width { has_bit(a, i) == has_bit(b, i) }
-  decreases width
-  claim agree(a, b, width)
-
-  if width > 0 {
-    same_bits_agree(a, b, width - 1)
-    one_more_agrees(a, b, width)
-  }
-}
-
-proof fn one_more_agrees(a: u64, b: u64, width: Int) {
-  require 0 < width < 64, agree(a, b, width - 1), has_bit(a, width - 1) == has_bit(b, width - 1)
-  claim agree(a, b, width)
-}
-
 proof fn word_has_field(bytes: [u8], at: Int, field: u64, width: Int) {
   require is_field(field, width), has_bits(bytes, at, bits_of(field, width))
   claim agree(word_at(bytes, at), field, width)
 
   low_bits.word_at_matches(bytes, at)
-  unfold has_bits(bytes, at, bits_of(field, width))
-  prove every i in 0..width { has_bit(word_at(bytes, at), i) == has_bit(field, i) } by {
-    prove bits_of(field, width)[i] == has_bit(field, i)
-  }
-
-  same_bits_agree(word_at(bytes, at), field, width)
+  prove every i in 0..width { has_bit(word_at(bytes, at), i) == has_bit(field, i) }
 }
 
 pub proof fn field_reads_back(bytes: [u8], at: Int, field: u32, width: Int) {
@@ -153,7 +120,6 @@ pub proof fn field_reads_back(bytes: [u8], at: Int, field: u32, width: Int) {
   claim field_at(bytes, at, width) == field
 
   word_has_field(bytes, at, field, width)
-  unfold field_at(bytes, at, width)
 }
 
 pub proof fn code_reads_back(bytes: [u8], at: Int, number: u32, k: Int) {
@@ -161,11 +127,8 @@ pub proof fn code_reads_back(bytes: [u8], at: Int, number: u32, k: Int) {
   claim number_at(bytes, at, k) == number
     and code_end(bytes, at, k) == at + code_bits(number, k).size
 
-  unfold code_bits(number, k)
   word_has_field(bytes, at, code_of(number, k).0, code_of(number, k).1)
   word_has_code(word_at(bytes, at), number, k)
-  unfold number_at(bytes, at, k)
-  unfold code_end(bytes, at, k)
 }
 
 proof fn word_has_code(word: u64, number: u32, k: Int) {
@@ -224,13 +187,6 @@ proof fn fields_agree(a: u64, b: u64, good: Int, at: Int, width: Int) {
 
   prove agree(a >> at, b >> at, good - at)
   prove agree(a >> at, b >> at, width)
-
-  lows_agree(a >> at, b >> at, width)
-}
-
-proof fn lows_agree(a: u64, b: u64, width: Int) {
-  require agree(a, b, width), width <= 32
-  claim low(a, width) == low(b, width)
 }
 
 proof fn buffer_is_word(bytes: [u8], at: Int, buffer: u64, good: Int) {
@@ -238,7 +194,6 @@ proof fn buffer_is_word(bytes: [u8], at: Int, buffer: u64, good: Int) {
   claim agree(buffer, word_at(bytes, at), good)
 
   low_bits.word_at_matches(bytes, at)
-  same_bits_agree(buffer, word_at(bytes, at), good)
 }
 
 // The buffer has the good bits that are left of its load.
@@ -255,10 +210,6 @@ proof fn shift_keeps_buffer(buffer: u64, bytes: [u8], loaded_at: Int, count: Int
   claim is_buffer(buffer >> count, bytes, loaded_at)
 
   prove (buffer >> count).leading_zeros() == buffer.leading_zeros() + count
-  prove every i in 0..57 - count { has_bit(buffer >> count, i) == has_bit(buffer, i + count) }
-
-  unfold is_buffer(buffer, bytes, loaded_at)
-  unfold is_buffer(buffer >> count, bytes, loaded_at)
 }
 
 proof fn load_is_buffer(word: u64, bytes: [u8], at: Int) {
@@ -270,10 +221,7 @@ proof fn load_is_buffer(word: u64, bytes: [u8], at: Int) {
   prove every i in 0..57 { Int(has_bit(buffer, i)) == bit_at(bytes, at + i) } by {
     bit_is_in_byte(word, at % 8, i)
     prove u8.wrap(word >> (8 * ((at % 8 + i) / 8))) == (bytes.get(at / 8 + (at % 8 + i) / 8) else 0)
-    prove (at + i) / 8 == at / 8 + (at % 8 + i) / 8 and (at + i) % 8 == (at % 8 + i) % 8
   }
-
-  unfold is_buffer(buffer, bytes, at)
 }
 
 proof fn bit_is_in_byte(word: u64, skipped: Int, i: Int) {
@@ -315,10 +263,6 @@ proof fn room_changes_nothing(
     longer.size >= out.size,
     longer[..out.size] == out
   claim is_written(longer, at, word, count, prefix, bits)
-
-  unfold is_written(out, at, word, count, prefix, bits)
-  prove every i in 0..8 * at { bit_at(longer, i) == bit_at(out, i) }
-  unfold is_written(longer, at, word, count, prefix, bits)
 }
 
 // A field may go on top of the bits that are waiting.
@@ -351,22 +295,8 @@ proof fn last_byte_is_padded(
 
   unfold is_written(out, at, word, count, prefix, bits)
   bytes = out[prefix.size..end]
-  prove every i in 0..8 * bytes.size {
-    bit_at(bytes, i) == written_bit(out, at, word, 8 * prefix.size + i)
-  } by {
-    prove bytes[i / 8] == out[(8 * prefix.size + i) / 8]
-    cases i < 8 * (at - prefix.size)
-  }
 
-  prove has_bits(bytes, 0, bits) by { unfold has_bits(bytes, 0, bits) }
   padding = 8 * bytes.size - bits.size
-  prove every i in 0..padding { bit_at(bytes, bits.size + i) == 0 } by {
-    low_bits.unwritten_bit_is_zero(out, at, word, count, 8 * prefix.size + bits.size + i)
-  }
-
-  prove has_bits(bytes, bits.size, bits_of(0, padding)) by {
-    unfold has_bits(bytes, bits.size, bits_of(0, padding))
-  }
 
   field_reads_back(bytes, bits.size, 0, padding)
 }
@@ -387,10 +317,7 @@ proof fn code_is_buffered(reader: Reader, k: Int) {
 
   shift_keeps_buffer(buffer, bytes, reader.loaded_at, width)
   if at <= farthest {
-    unfold is_buffer(buffer, bytes, reader.loaded_at)
     buffer_is_word(bytes, at, buffer, 57 - buffer.leading_zeros())
     code_is_short(buffer, word_at(bytes, at), 57 - buffer.leading_zeros(), k)
-    unfold number_at(bytes, at, k)
-    unfold code_end(bytes, at, k)
   }
 }

@@ -136,21 +136,11 @@ proof fn ends_are_wrapped(strip: Strip, columns: [u32], lead: Int, box: Rectangl
 
   claim strip.is_wrapped(columns, lead, box)
 
-  unfold strip.has_columns(columns, lead, box)
   prove every i in 0..lead + speeds + box.right {
     columns[i] == low_bits(strip.before_index(i + 1, lead, box) - strip.before_index(i, lead, box))
   } by {
     margins.column_wraps(strip.window, strip.values, strip.top, strip.bottom, i - lead)
-    if box.wraps and lead - box.left <= i < lead {
-      prove columns[i + speeds] == low_bits(strip.column(i + speeds - lead))
-    }
-
-    if box.wraps and i >= lead + speeds {
-      prove columns[i - speeds] == low_bits(strip.column(i - speeds - lead))
-    }
   }
-
-  unfold strip.is_wrapped(columns, lead, box)
 }
 
 // The total of the first `count` steps.
@@ -216,8 +206,6 @@ proof fn column_is_step(strip: Strip, columns: [u32], lead: Int, box: Rectangle,
   claim i < columns.size
   claim columns[i]
     == low_bits(strip.before_index(i + 1, lead, box) - strip.before_index(i, lead, box))
-
-  unfold strip.is_wrapped(columns, lead, box)
 }
 
 spec fn Sums.has_shape(self, window: Window) -> Bool {
@@ -261,16 +249,6 @@ proof fn strip_slides(
 
   claim to.has_columns(after, lead, box)
   claim every i in 0..speeds { after[lead + i] == low_bits(to.column(i)) }
-
-  unfold from.has_columns(before, lead, box)
-  unfold Strip { ..from, top: from.bottom, bottom: to.bottom }.is_in(entering, n, shift)
-  unfold Strip { ..from, bottom: to.top }.is_in(leaving, n, shift)
-  prove every i in 0..speeds { after[lead + i] == low_bits(to.column(i)) }
-  prove every i in lead..lead + speeds { after[i] == low_bits(to.column(i - lead)) } by {
-    prove after[lead + (i - lead)] == low_bits(to.column(i - lead))
-  }
-
-  unfold to.has_columns(after, lead, box)
 }
 
 spec fn Steps.are_of(self, sums: Sums, window: Window) -> Bool {

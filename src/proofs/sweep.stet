@@ -120,9 +120,6 @@ proof fn silence_is_empty(silence: [u32], window: Window, power: [u32], top: Int
     margins.box_of_one(window, power, top, speed)
     margins.box_of_one(window, tops_of(power), top, speed)
   }
-
-  unfold Strip { window, values: power, top, bottom }.is_in(silence, 1, 0)
-  unfold Strip { window, values: tops_of(power), top, bottom }.is_in(silence, 1, 16)
 }
 
 proof fn rows_stack_up(
@@ -153,8 +150,6 @@ proof fn rows_stack_up(
     rows_stack_up(rows, window, power, top, count - 1, speed)
     margins.box_of_one(window, power, top + count - 1, speed)
     margins.box_of_one(window, tops_of(power), top + count - 1, speed)
-    margins.index_is_inside(count, speeds, count - 1, speed)
-    prove rows[(count - 1) * speeds + speed] == power[(top + count - 1) * speeds + speed]
   }
 }
 
@@ -172,7 +167,6 @@ proof fn slice_has_rows(window: Window, power: [u32], top: Int, count: Int) {
     top + count,
   )
 
-  mul_monotonic(top + count, window.distances, speeds)
   rows = power[top * speeds..(top + count) * speeds]
   prove every speed in 0..speeds {
     stacked(rows, count, speeds, speed, 0)
@@ -182,9 +176,6 @@ proof fn slice_has_rows(window: Window, power: [u32], top: Int, count: Int) {
   } by {
     rows_stack_up(rows, window, power, top, count, speed)
   }
-
-  unfold Strip { window, values: power, top, bottom: top + count }.is_in(rows, count, 0)
-  unfold Strip { window, values: tops_of(power), top, bottom: top + count }.is_in(rows, count, 16)
 }
 
 // The bottom half of each power.
@@ -241,17 +232,10 @@ proof fn small_grows(before: Strip, after: Strip, bound: Int, n: Int) {
 
   factor = max(window.outer.width(), 1 + full_group)
   prove every speed in 0..window.speeds { after.column(speed) * factor < 1 << 32 } by {
-    unfold is_small(before)
-    margins.box_is_positive(window, before.values, before.top, before.bottom, speed, speed + 1)
     margins.box_is_positive(window, before.values, before.top, after.top, speed, speed + 1)
-    margins.box_is_positive(window, before.values, after.top, after.bottom, speed, speed + 1)
     prove 5 * before.column(speed) < 1 << 32 and 5 * bound < 1 << 32
     prove Strip { ..before, top: before.bottom, bottom: after.bottom }.column(speed) <= 4 * bound
-    prove after.column(speed) == low_bits(after.column(speed))
-    mul_monotonic(after.column(speed), bound, factor)
   }
-
-  unfold is_small(after)
 }
 
 // Nor does a column whose top half is small.
@@ -278,11 +262,7 @@ proof fn small_by_tops(strip: Strip, bound: Int) {
       65_535,
     )
     prove tops.column(speed) == low_bits(tops.column(speed))
-    prove strip.column(speed) == low_bits(strip.column(speed))
-    mul_monotonic(strip.column(speed), bound, factor)
   }
-
-  unfold is_small(strip)
 }
 
 spec fn are_nested(outer: Strip, guard: Strip) -> Bool {
@@ -360,7 +340,6 @@ proof fn small_ring(outer: Strip, guard: Strip, speed: Int) {
   }
 
   margins.box_is_between(window, values, top, bottom, first, end, 0, most)
-  mul_monotonic(margins.columns_inside(window, first, end), width, most)
 }
 
 // A cell's row, and its place in a full group.
@@ -454,8 +433,6 @@ proof fn outer_cells_add_up(at: Place, column: Int) {
   margins.box_of_one(window, power, distance + outer_row(window, place, 0), column)
   margins.box_of_one(window, power, distance + outer_row(window, place, 1), column)
   margins.box_of_one(window, power, distance + outer_row(window, place, 2), column)
-  unfold at.outer_cells(3, column) 4
-  cases place
 }
 
 proof fn guard_cells_add_up(at: Place, column: Int) {
@@ -466,8 +443,6 @@ proof fn guard_cells_add_up(at: Place, column: Int) {
   margins.box_of_one(window, power, distance + guard_row(window, place, 0), column)
   margins.box_of_one(window, power, distance + guard_row(window, place, 1), column)
   margins.box_of_one(window, power, distance + guard_row(window, place, 2), column)
-  unfold at.guard_cells(3, column) 4
-  cases place
 }
 
 proof fn rest_grows(at: Place, center: Int, column: Int) {
@@ -484,18 +459,12 @@ proof fn rest_grows(at: Place, center: Int, column: Int) {
 
   outer_cells_add_up(at, column)
   guard_cells_add_up(at, column)
-  unfold at.rest(center, column)
-  unfold at.rest(center, column + 1)
 }
 
 proof fn rest_ends(at: Place, center: Int) {
   (outer, speeds) = (at.window.outer, at.window.speeds)
   claim at.rest(center, cut(center - outer.left, speeds)) == 0
   claim at.rest(center, cut(center + outer.right + 1, speeds)) == at.rest(center, speeds)
-
-  unfold at.rest(center, cut(center - outer.left, speeds))
-  unfold at.rest(center, cut(center + outer.right + 1, speeds))
-  unfold at.rest(center, speeds)
 }
 
 // The total of the columns in the grid and in its two copies, from the grid's own.
@@ -511,12 +480,7 @@ proof fn corner_has_copies(window: Window, power: [u32], row: Int, column: Int) 
         0
       }
 
-  unfold corner(window, power, row, column)
   unfold corner(window, power, row, 0)
-  unfold corner(window, power, row, cut(column, speeds))
-  unfold corner(window, power, row, cut(column + speeds, speeds))
-  unfold corner(window, power, row, cut(column - speeds, speeds))
-  cases window.outer.wraps
 }
 
 spec fn inside(strip: Strip, first: Int, end: Int) -> Int {
@@ -585,17 +549,6 @@ proof fn rest_has_centers(at: Place, speed: Int) {
       guard_first,
       guard_end,
     )
-    unfold at.rest(speed, speeds)
-    unfold at.rest(speed + speeds, speeds)
-    unfold at.rest(speed - speeds, speeds)
-  }
-
-  prove if speed >= outer.left { at.rest(speed + speeds, speeds) == 0 } by {
-    unfold at.rest(speed + speeds, speeds)
-  }
-
-  prove if speed < speeds - outer.right { at.rest(speed - speeds, speeds) == 0 } by {
-    unfold at.rest(speed - speeds, speeds)
   }
 }
 
@@ -636,7 +589,6 @@ proof fn total_has_parts(sweep: Sweep, grid: Grid, speed: Int) {
   margins.total_is_two_boxes(window, grid.power, sweep.distance, speed)
   margins.total_fits(window, grid.power, sweep.distance, speed)
   rest_is_positive(at, speed)
-  cases sweep.group_size == 1, sweep.top_row == 0
 }
 
 // A cell that isn't a suspect by this bound on its total is safe.
@@ -683,6 +635,4 @@ proof fn lanes_are_cells(window: Window, power: [u32], row: Int, column: Int, st
   claim every k in 0..lanes {
     lane_at(power, start, k) == value_at(window, power, row, column + k)
   }
-
-  prove (0 <= start <= power.size - lanes) == (0 <= row < window.distances)
 }
