@@ -263,7 +263,7 @@ type Runs {
   end: Int = -1,
   background: Model = Model {},
   echoes: Model = Model {},
-}
+} where end >= -1
 
 // The runs have got as far as this cell of the band.
 spec fn Runs.has_reached(self, done: Int, size: Int) -> Bool {
@@ -415,6 +415,7 @@ simd fn read_wide_band(
     }
 
     (first, end) = local.next(edit bits, done, power.size, band)
+    if end <= done { fail Malformed {} }  // It never is, but this shows a build that the loop ends.
     read_wide_run(edit bits, edit models, buckets, edit levels, edit power, first, end, band)
     done = end
   }
@@ -580,6 +581,7 @@ simd fn read_narrow_band(
     }
 
     (first, end) = local.next(edit bits, done, power.size, band)
+    if end <= done { fail Malformed {} }  // It never is, but this shows a build that the loop ends.
     read_narrow_run(edit bits, edit tables, edit levels, edit power, first, end, band)
     done = end
   }

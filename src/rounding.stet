@@ -280,19 +280,21 @@ inline fn round_vectors(
   (ceiling, error) =
     (finder.scale.tolerance.noise_ceiling, u32(finder.scale.tolerance.error_permille))
   last_low = buckets[last_level].low
-  var misses = [u32(0); lanes], echoes = [u32(0); lanes], at: Size = 0
+
+  // How much of its error each lane's worst power has to spare.
+  var slack = [0; lanes], echoes = [u32(0); lanes], at: Size = 0
   while at + lanes <= power.size {
     invariant at % lanes == 0 and at <= power.size and every count in echoes { lanes * count <= at }
     invariant every i in 0..power.size {
       power[i] > ceiling or (levels[i] == 0 and rounded[i] == (old rounded)[i])
     }
 
-    invariant misses.any(miss => miss != 0) or every i in 0..at {
+    invariant slack.any(spare => spare < 0) or every i in 0..at {
       is_rounded(finder.scale, power[i], levels[i], rounded[i], (old rounded)[i])
     }
 
     var keys = [u32(0); lanes], found = [u32(0); lanes]
-    var value = [u32(0); lanes], is_wrong = [u32(0); lanes]
+    var value = [u32(0); lanes], gaps = [u32(0); lanes]
     for k in 0..lanes { keys[k] = key_of(power[at + k]) }
     for k in 0..lanes {
       found[k] = min((slots[min(keys[k] >> shift, last_slot)] +% keys[k]) >> shift, last_level)
@@ -300,23 +302,27 @@ inline fn round_vectors(
 
     for k in 0..lanes { value[k] = buckets[found[k]].value }
     for k in 0..lanes {
-      (exact, gap) = (power[at + k], max(value[k], power[at + k]) - min(value[k], power[at + k]))
-      is_far = (1000 * u64(gap) > u64(error) * u64(exact))
-        | ((found[k] == last_level) & (exact < last_low))
-      is_wrong[k] = u32(is_far & (exact > ceiling))
+      // Background has no error to check, and a power under the last bucket can't have its value.
+      exact = power[at + k]
+      gap = max(value[k], exact) - min(value[k], exact)
+      is_under = (found[k] == last_level) & (exact < last_low)
+      gaps[k] = if exact <= ceiling { 0 } else if is_under { u32.max_value() } else { gap }
+    }
+
+    for k in 0..lanes {
+      slack[k] = min(slack[k], Int(error) * Int(power[at + k]) - 1000 * Int(gaps[k]))
     }
 
     prove every k in 0..lanes {
-      is_wrong[k] != 0
+      slack[k] < 0
         or power[at + k] <= ceiling
         or (found[k] >= 1 and finder.scale.has(found[k], power[at + k]))
     } by {
-      if is_wrong[k] == 0 and power[at + k] > ceiling {
+      if slack[k] >= 0 and power[at + k] > ceiling {
         scale.close_value_has_power(finder.scale, found[k], power[at + k])
       }
     }
 
-    for k in 0..lanes { misses[k] |= is_wrong[k] }
     for k in 0..lanes { echoes[k] +%= u32(power[at + k] > ceiling) }
     for k in 0..lanes {
       levels[at + k] = if power[at + k] > ceiling { u16.wrap(found[k]) } else { 0 }
@@ -329,6 +335,6 @@ inline fn round_vectors(
     at += lanes
   }
 
-  if misses.any(miss => miss != 0) { return none }
+  if slack.any(spare => spare < 0) { return none }
   echoes.sum(count => Int(count))
 }
