@@ -69,7 +69,7 @@ bench/main.stet measures the demo's 256 by 128 grids, which are 131,072 bytes ra
 | 5% | none | 24,895 | 2 | 0.19 ms | 0.18 ms |
 | 1% | none | 34,339 | 1 | 0.20 ms | 0.34 ms |
 
-bench/drive.stet records a test drive, of 12,000 such snapshots and 1,000 of 1,024 by 256. It encodes them in 2.6 seconds, decodes them in 2.5 and replays them in 0.6. It peaks at 166 MB, of which 137 MB is the log that it keeps.
+bench/drive.stet records a test drive, of 12,000 such snapshots and 1,000 of 1,024 by 256. It encodes them in 2.6 seconds, decodes them in 2.5 and replays them in 0.6. It peaks at 166 MB, of which 137 MB is the log that it keeps. These times are from before the code was proved, which made the drive about 3% slower, or 5% without AVX-512.
 
 - `encode` uses a second core for a grid of 16,384 cells or more, and writes the same bytes either way. Set `STET_CORES=1` to keep a program on one core. The drive then takes about a fifth longer.
 - Decoding is fastest for errors of 4.2% or more, where a level fits in a byte.
@@ -77,15 +77,21 @@ bench/drive.stet records a test drive, of 12,000 such snapshots and 1,000 of 1,0
 
 ## What's proved, and what's tested
 
-These are proved:
-- Each stage of encoding ends: rounding, detection, repairs and writing. That `encode` ends as a whole, with its stages on two threads, is only tested, and so is that it doesn't panic.
-- `encode` returns a snapshot only if it fits `max_bytes`, and reports an overrun only if it doesn't.
-- No snapshot is more than 27 bytes larger than its raw grid.
-- The scale's value for any power above the ceiling is within the stated error of it. Applying the scale to a whole grid, which looks up most levels in vector code, and flattening the background, are only tested.
-- `decode` ends and doesn't panic on any input, short of running out of memory, and returns no more than `max_cells` cells.
+These are proved for every grid and all settings, of the tuned code itself, on one core or two:
+- **`encode` ends and doesn't panic,** so repairs always finish.
+- **Every snapshot that it writes decodes,** whether it fits its budget or not, if `max_cells` allows its size. It has the original's shape, and the detector and tolerance that it was encoded for.
+- **Replaying it lists exactly the cells that the detector lists for the original.**
+- **Each cell is within its stated error,** and a flagged cell at or under the ceiling is exact. If `fell_back` is true, every cell is exact.
+- `detect` and `replay` end, don't panic, and list in order just the cells that pass the detector's plain definition, which compares every pair of cells.
+- `encode` returns a snapshot only if it fits `max_bytes`, and reports an overrun only if it doesn't. No snapshot is more than 27 bytes larger than its raw grid.
+- `decode` ends and doesn't panic on any input, and returns no more than `max_cells` cells.
+- `decode` refuses bytes that don't end with their CRC-32, and so refuses a snapshot with any one byte changed.
 
-These are only tested, and aren't checked at run time:
-- A decoded snapshot has the same detections as its original, and each cell is within its error. That's tested against a plain detector that compares every pair of cells, on random grids full of ties and on every 2 by 3 grid of three powers. Grids of up to 16 million cells are tested with the package's own detector.
-- The sliding sums agree with that plain detector.
-- The package writes the same bytes as a plain coder that shares none of its code, and reads or refuses a damaged payload as that coder does. On large grids, the checksums are compared with those from before the package was tuned.
-- Snapshots read back as they were written, and one that's cut short or has a flipped bit is refused, by its CRC-32.
+To check that these say what you need, read `encode`, `decode` and the two lemmas in radarcoder.stet, their words in src/promises.stet, and `is_flagged` in src/detector.stet. The proofs don't cover running out of memory, or how long a call takes. They take as given the claims of Stet's standard library, such as those on its CRC.
+
+Two steps are checked on every call, and their proofs rest on the check. A level that's looked up by a float's bits is checked, and found by a search if it's wrong. The repairs stop only once no watched cell is wrong, whatever their queue holds.
+
+These are only tested:
+- **The bytes are version 1's.** The proofs would still hold if the writer and the reader changed together. So the package is compared, byte for byte, with a plain coder that shares none of its code. Five snapshots from before it was tuned are pinned cell by cell, and seven large ones by their checksums.
+- **Snapshots are small.** A coder that stored every cell exactly would keep the promises too. The same comparisons cover the floors, which cells are repaired, `repaired_cells`, and falling back only when the effort has run out.
+- **Other damage is refused:** a burst of up to four bytes, a snapshot that's cut short, or bytes after its end. Wider damage has about one chance in four billion of passing the checksum. If it does, or the checksum is forged, `decode` may return a wrong grid. It's tested to read or refuse such bytes as the plain coder does.
