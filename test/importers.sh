@@ -1,0 +1,15 @@
+#!/bin/sh
+# Adds the package to an empty program, as a user would, and releases README.md's example there. A
+# release proves the package's claims again, without the searches that are saved in proofs/found/.
+set -eu
+
+package=$PWD
+program=$(mktemp -d)
+trap 'rm -rf "$program"' EXIT
+cd "$program"
+
+stet new . tool empty >/dev/null
+stet add "$package" radar/radarcoder >/dev/null
+awk '/^```/ { inside = /^```stet/; next } inside' "$package/README.md" >src/main.stet
+stet release
+test "$(out/main)" = "distance 20, speed 5: power 93544"
