@@ -1,0 +1,57 @@
+#!/bin/sh
+# A program can be released whichever calls it makes, whichever promises it relies on, and whichever
+# machine it's for. Each of those changes which claims its release proves, and how the search goes.
+#
+# Run this from the package's folder. It uses no cache, and takes about five minutes.
+set -eu
+
+package=$PWD
+program=$(mktemp -d)
+trap 'rm -rf "$program"' EXIT
+cd "$program"
+
+stet new . tool empty >/dev/null 2>&1
+stet add "$package" radar/radarcoder >/dev/null 2>&1
+failures=0
+
+# Releases a program whose main runs $2, after any other code in $3.
+release() {
+  cat >src/main.stet <<EOF
+import radar/radarcoder { Band, Detector, Grid, Settings, Tolerance }
+
+const band = Band { guard: 1, training: 4 }
+const settings = Settings {
+  detector: Detector { distance: band, speed: band, threshold_percent: 1000 },
+  tolerance: Tolerance { error_permille: 50 },
+}
+
+fn sample() -> Grid { Grid.new(1, 4, [1, 900, 1, 1]) }
+
+${3-}
+
+fn main() { Console.print("{$2}") }
+EOF
+
+  for target in x86_64-linux-gnu aarch64-linux-gnu; do
+    rm -rf proofs
+    stet release --fresh --target $target >release.log 2>&1 || failures=$((failures + 1))
+    echo "$1, $target: $(grep -m 1 '^release:' release.log)"
+  done
+}
+
+release encode 'radarcoder.encode(sample(), settings).bytes.size'
+release decode 'radarcoder.decode([1, 2]).grid.speeds'
+release replay 'radarcoder.decode([1, 2]).replay().size'
+release detect 'settings.detector.detect(sample()).size'
+release promises 'round_trip(sample(), settings).grid.speeds' '
+fn round_trip(grid: Grid, wanted: Settings) -> radarcoder.Snapshot {
+  claim never panics
+  claim terminates
+  claim if succeeds { result.replay() == wanted.detector.detect(grid) }
+
+  encoded = radarcoder.encode(grid, wanted)
+  proof radarcoder.replay_is_faithful(grid, wanted, encoded, grid.power.size)
+  radarcoder.decode(encoded.bytes, grid.power.size)
+}'
+
+test $failures = 0
