@@ -165,40 +165,75 @@ spec fn Steps.are_summed(self, row: [u32; lanes], at: Int, count: Int) -> Bool {
 
 // The steps add up to the totals of a window that slides in from the left.
 proof fn steps_add_up(steps: Steps, sums: Sums, window: Window, count: Int) {
-  (outer, guard, lead) = (sums.outer_strip(window), sums.guard_strip(window), sums.lead)
   speed = count - 1 - reach_of(window)
 
   require sums.has_shape(window), 0 <= count <= reach_of(window) + window.speeds
   require sums.are_wrapped(window), steps.are_of(sums, window)
   decreases count
 
-  claim low_bits(steps.total(count))
-    == low_bits(outer.slid_in(speed, lead, window.outer) - guard.slid_in(speed, lead, window.guard))
+  claim low_bits(steps.total(count)) == low_bits(sums.slid_in(speed, window))
 
   if count > 0 {
     steps_add_up(steps, sums, window, count - 1)
-    column_is_step(outer, sums.outer_columns, lead, window.outer, lead + speed + window.outer.right)
-    column_is_step(
-      outer,
-      sums.outer_columns,
-      lead,
-      window.outer,
-      lead + speed - window.outer.left - 1,
+    step_is_slide(steps, sums, window, count - 1)
+    low_bits_add(
+      steps.total(count - 1),
+      sums.slid_in(speed - 1, window),
+      steps.at(count - 1),
+      sums.slid_in(speed, window) - sums.slid_in(speed - 1, window),
     )
-    column_is_step(guard, sums.guard_columns, lead, window.guard, lead + speed + window.guard.right)
-    column_is_step(
-      guard,
-      sums.guard_columns,
-      lead,
-      window.guard,
-      lead + speed - window.guard.left - 1,
-    )
-    prove steps.at(count - 1)
-      == Int(sums.outer_columns[lead + speed + window.outer.right])
-        - sums.outer_columns[lead + speed - window.outer.left - 1]
-        - sums.guard_columns[lead + speed + window.guard.right]
-        + sums.guard_columns[lead + speed - window.guard.left - 1]
   }
+}
+
+// The neighbors' total, for a window that may still be sliding in.
+spec fn Sums.slid_in(self, speed: Int, window: Window) -> Int {
+  @outer_strip(window).slid_in(speed, @lead, window.outer)
+    - @guard_strip(window).slid_in(speed, @lead, window.guard)
+}
+
+// A step is what the window gains by sliding one speed to the right.
+proof fn step_is_slide(steps: Steps, sums: Sums, window: Window, i: Int) {
+  (outer, guard, lead) = (window.outer, window.guard, sums.lead)
+  speed = i - reach_of(window)
+
+  require sums.has_shape(window), 0 <= i < reach_of(window) + window.speeds
+  require sums.are_wrapped(window), steps.are_of(sums, window)
+
+  claim low_bits(steps.at(i))
+    == low_bits(sums.slid_in(speed, window) - sums.slid_in(speed - 1, window))
+
+  (outer_strip, guard_strip) = (sums.outer_strip(window), sums.guard_strip(window))
+  box_slides(outer_strip, sums.outer_columns, lead, outer, speed)
+  box_slides(guard_strip, sums.guard_columns, lead, guard, speed)
+  outer_step = step_of(sums.outer_columns, lead + speed, outer)
+  guard_step = step_of(sums.guard_columns, lead + speed, guard)
+  prove steps.at(i) == outer_step - guard_step
+  low_bits_add(
+    outer_step,
+    outer_strip.slid_in(speed, lead, outer) - outer_strip.slid_in(speed - 1, lead, outer),
+    guard_step,
+    guard_strip.slid_in(speed, lead, guard) - guard_strip.slid_in(speed - 1, lead, guard),
+  )
+}
+
+// The column that a box takes in as it reaches an index, less the one that it lets go.
+spec fn step_of(columns: [u32], i: Int, box: Rectangle) -> Int {
+  Int(columns.get(i + box.right) else 0) - (columns.get(i - box.left - 1) else 0)
+}
+
+proof fn box_slides(strip: Strip, columns: [u32], lead: Int, box: Rectangle, speed: Int) {
+  require strip.is_wrapped(columns, lead, box), box.left - lead < speed < strip.window.speeds
+  claim low_bits(step_of(columns, lead + speed, box))
+    == low_bits(strip.slid_in(speed, lead, box) - strip.slid_in(speed - 1, lead, box))
+
+  column_is_step(strip, columns, lead, box, lead + speed + box.right)
+  column_is_step(strip, columns, lead, box, lead + speed - box.left - 1)
+}
+
+proof fn low_bits_add(a: Int, like_a: Int, b: Int, like_b: Int) {
+  require low_bits(a) == low_bits(like_a), low_bits(b) == low_bits(like_b)
+  claim low_bits(a + b) == low_bits(like_a + like_b)
+  claim low_bits(a - b) == low_bits(like_a - like_b)
 }
 
 proof fn column_is_step(strip: Strip, columns: [u32], lead: Int, box: Rectangle, i: Int) {
