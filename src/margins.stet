@@ -173,6 +173,43 @@ pub proof fn total_is_two_boxes(window: Window, values: [u32], distance: Int, sp
         speed - guard.left,
         speed + guard.right + 1,
       )
+
+  prove total_of(window, values, distance, speed)
+      == covered(window, values, outer, distance, speed)
+        - covered(window, values, guard, distance, speed) by {
+    unfold total_of(window, values, distance, speed)
+    unfold covered(window, values, outer, distance, speed)
+    unfold covered(window, values, guard, distance, speed)
+  }
+
+  box_is_covered(window, values, outer, distance, speed)
+  box_is_covered(window, values, guard, distance, speed)
+}
+
+// The total of the cells that a box reaches from one cell.
+spec fn covered(window: Window, values: [u32], box: Rectangle, distance: Int, speed: Int) -> Int {
+  opaque
+  range_list(0, values.size).sum(i => {
+    is_counted = -box.rows <= i / window.speeds - distance <= box.rows
+      and reaches(box, window.speeds, speed, i % window.speeds)
+    if is_counted { values[i] } else { 0 }
+  })
+}
+
+proof fn box_is_covered(window: Window, values: [u32], box: Rectangle, distance: Int, speed: Int) {
+  (top, bottom) = (distance - box.rows, distance + box.rows + 1)
+  (first, end) = (speed - box.left, speed + box.right + 1)
+
+  require 0 <= speed < window.speeds, box == window.outer or box == window.guard
+
+  claim covered(window, values, box, distance, speed)
+    == box_of(window, values, top, bottom, first, end)
+
+  unfold covered(window, values, box, distance, speed)
+  unfold corner(window, values, top, first)
+  unfold corner(window, values, top, end)
+  unfold corner(window, values, bottom, first)
+  unfold corner(window, values, bottom, end)
 }
 
 // How many of a box's rows are in the grid.

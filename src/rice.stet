@@ -236,6 +236,7 @@ inline fn word_from(bytes: [u8], at: Int) -> u64 {
       u8.wrap(word >> (8 * k)) == if at + k < i { bytes.get(at + k) else 0 } else { 0 }
     }
 
+    proof byte_is_placed(word, bytes[i], i - at)
     word |= u64(bytes[i]) << (8 * (i - at))
   }
 

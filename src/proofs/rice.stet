@@ -151,6 +151,15 @@ proof fn short_code_is_read(number: u32, k: Int, quotient: Int) {
   code = u64(2 * low(number, k) + 1) << quotient
   claim code.trailing_zeros() == quotient and low(code >> (quotient + 1), k) == low(number, k)
   claim (quotient << k) | low(number, k) == number
+
+  odd_number_shifts(u64(low(number, k)), quotient)
+}
+
+proof fn odd_number_shifts(half: u64, shift: Int) {
+  require half < 1 << 32, 0 <= shift < escape
+
+  code = u64(2 * half + 1) << shift
+  claim code.trailing_zeros() == shift and code >> (shift + 1) == half
 }
 
 proof fn long_code_is_read(number: u32, width: Int) {
@@ -319,5 +328,13 @@ proof fn code_is_buffered(reader: Reader, k: Int) {
   if at <= farthest {
     buffer_is_word(bytes, at, buffer, 57 - buffer.leading_zeros())
     code_is_short(buffer, word_at(bytes, at), 57 - buffer.leading_zeros(), k)
+  }
+}
+
+proof fn byte_is_placed(word: u64, byte: u8, place: Int) {
+  require 0 <= place < 8
+  claim every k in 0..8 {
+    u8.wrap((word | (u64(byte) << (8 * place))) >> (8 * k))
+      == u8.wrap(word >> (8 * k)) | (if k == place { byte } else { 0 })
   }
 }

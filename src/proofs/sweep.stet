@@ -193,6 +193,8 @@ proof fn corner_has_halves(window: Window, power: [u32], row: Int, column: Int) 
     == 65_536 * corner(window, tops_of(power), row, column)
       + corner(window, bottoms_of(power), row, column)
 
+  prove every i, whole in power { whole == 65_536 * tops_of(power)[i] + bottoms_of(power)[i] }
+
   unfold corner(window, power, row, column)
   unfold corner(window, tops_of(power), row, column)
   unfold corner(window, bottoms_of(power), row, column)
@@ -480,7 +482,40 @@ proof fn corner_has_copies(window: Window, power: [u32], row: Int, column: Int) 
         0
       }
 
-  unfold corner(window, power, row, 0)
+  corner_is_copies(window, power, row, 0)
+  corner_is_copies(window, power, row, column)
+  corner_is_copies(window, power, row, cut(column, speeds))
+  corner_is_copies(window, power, row, cut(column + speeds, speeds))
+  corner_is_copies(window, power, row, cut(column - speeds, speeds))
+}
+
+// The total of the grid's own cells before a row and a column, with no copies.
+spec fn own_corner(window: Window, power: [u32], row: Int, column: Int) -> Int {
+  opaque
+  range_list(0, power.size)
+    .sum(i => if i / window.speeds < row and i % window.speeds < column { power[i] } else { 0 })
+}
+
+proof fn corner_is_copies(window: Window, power: [u32], row: Int, column: Int) {
+  speeds = window.speeds
+  (own, left, right) =
+    (cut(column, speeds), cut(column + speeds, speeds), cut(column - speeds, speeds))
+  claim corner(window, power, row, column)
+    == own_corner(window, power, row, own)
+      + if window.outer.wraps {
+        own_corner(window, power, row, left) + own_corner(window, power, row, right)
+      } else {
+        0
+      }
+
+  claim own_corner(window, power, row, 0) == 0
+
+  unfold corner(window, power, row, column)
+  unfold own_corner(window, power, row, 0)
+  unfold own_corner(window, power, row, own)
+  unfold own_corner(window, power, row, left)
+  unfold own_corner(window, power, row, right)
+  cases window.outer.wraps
 }
 
 spec fn inside(strip: Strip, first: Int, end: Int) -> Int {
