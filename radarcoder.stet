@@ -80,6 +80,10 @@ pub fn encode(original: Grid, settings: Settings) -> Encoded fails OverBudget {
     settings.max_bytes == max_bytes and encoded.bytes.size > max_bytes
   }
 
+  // It never takes more than the raw grid, a header and a checksum.
+  claim if succeeds { result.bytes.size <= 27 + 4 * original.power.size }
+  claim if fails OverBudget { encoded, .. } { encoded.bytes.size <= 27 + 4 * original.power.size }
+
   encoded = compress(original, settings.detector, settings.tolerance, settings.repair_effort)
   if settings.max_bytes is some(max_bytes) and encoded.bytes.size > max_bytes {
     fail OverBudget { encoded, max_bytes }
