@@ -176,6 +176,8 @@ proof fn steps_add_up(steps: Steps, sums: Sums, window: Window, count: Int) {
   if count > 0 {
     steps_add_up(steps, sums, window, count - 1)
     step_is_slide(steps, sums, window, count - 1)
+
+    // The total so far matches the window before, and this step matches the slide from there.
     low_bits_add(
       steps.total(count - 1),
       sums.slid_in(speed - 1, window),
@@ -208,6 +210,8 @@ proof fn step_is_slide(steps: Steps, sums: Sums, window: Window, i: Int) {
   outer_step = step_of(sums.outer_columns, lead + speed, outer)
   guard_step = step_of(sums.guard_columns, lead + speed, guard)
   prove steps.at(i) == outer_step - guard_step
+
+  // Each box's step matches its own slide, so their differences match too.
   low_bits_add(
     outer_step,
     outer_strip.slid_in(speed, lead, outer) - outer_strip.slid_in(speed - 1, lead, outer),
@@ -226,7 +230,10 @@ proof fn box_slides(strip: Strip, columns: [u32], lead: Int, box: Rectangle, spe
   claim low_bits(step_of(columns, lead + speed, box))
     == low_bits(strip.slid_in(speed, lead, box) - strip.slid_in(speed - 1, lead, box))
 
+  // This column comes in on the right.
   column_is_step(strip, columns, lead, box, lead + speed + box.right)
+
+  // This one is let go on the left.
   column_is_step(strip, columns, lead, box, lead + speed - box.left - 1)
 }
 

@@ -484,7 +484,6 @@ proof fn corner_has_copies(window: Window, power: [u32], row: Int, column: Int) 
 
   corner_is_copies(window, power, row, 0)
   corner_is_copies(window, power, row, column)
-  corner_is_copies(window, power, row, cut(column, speeds))
   corner_is_copies(window, power, row, cut(column + speeds, speeds))
   corner_is_copies(window, power, row, cut(column - speeds, speeds))
 }
@@ -510,12 +509,7 @@ proof fn corner_is_copies(window: Window, power: [u32], row: Int, column: Int) {
 
   claim own_corner(window, power, row, 0) == 0
 
-  unfold corner(window, power, row, column)
-  unfold own_corner(window, power, row, 0)
   unfold own_corner(window, power, row, own)
-  unfold own_corner(window, power, row, left)
-  unfold own_corner(window, power, row, right)
-  cases window.outer.wraps
 }
 
 spec fn inside(strip: Strip, first: Int, end: Int) -> Int {
