@@ -32,10 +32,16 @@ ${3-}
 fn main() { Console.print("{$2}") }
 EOF
 
-  for target in x86_64-linux-gnu aarch64-linux-gnu; do
+  # For arm64 it's only proved, since not every copy of Stet has that machine's runtime.
+  for command in release 'prove --thorough --target aarch64-linux-gnu'; do
     rm -rf proofs
-    stet release --fresh --target $target >release.log 2>&1 || failures=$((failures + 1))
-    echo "$1, $target: $(grep -m 1 '^release:' release.log)"
+    if stet $command --fresh >log 2>&1; then
+      echo "$1: $command passed"
+    else
+      echo "$1: $command failed"
+      cat log
+      failures=$((failures + 1))
+    fi
   done
 }
 
