@@ -133,6 +133,10 @@ test "a grid of near misses is repaired, or falls back and says so" {
   expect hurried.repaired_cells == 64 and hurried.fell_back
 }
 
+test "by default there's no budget of bytes, and the repair effort is 256" {
+  expect touchy == Settings { ..touchy, max_bytes: none, repair_effort: 256 }
+}
+
 test "an overrun of one byte is reported, with the whole snapshot" {
   original = near_misses()
   encoded = encode(original, touchy)
