@@ -2,7 +2,7 @@
 
 Compresses parking radar snapshots, which are grids of echo power by distance and speed, so that a detector flags exactly the same cells afterward. It rounds power to a logarithmic scale, flattens the noisy background, and then restores single cells to their exact power until no detection differs.
 
-Add it to a program with `stet add DIR radar/radarcoder`, where DIR is this folder.
+Add it to a program with `stet add DIR radar/radarcoder`, where DIR is this folder. That program's first release takes about half a minute, because it proves the package's claims again.
 
 ```stet
 import radar/radarcoder { Band, Detector, Grid, Settings, Tolerance }
@@ -44,7 +44,7 @@ demo/ logs and replays a car that's parking. Build and run it with `stet build d
 | `Grid.new(distances, speeds, power)` | Makes a grid of linear `u32` powers, with a row for each distance. Each side is from 1 to 65,535. |
 | `detector.detect(grid)` | Lists the flagged cells. |
 | `encode(grid, settings)` | Returns the snapshot's `bytes`, the count of `repaired_cells`, and whether it `fell_back`. It fails with `OverBudget` if the bytes exceed `max_bytes`. |
-| `decode(bytes, max_cells)` | Returns the `grid`, with the `detector` and `tolerance` that it was encoded for. Give `max_cells` for input that you don't trust, since 9 KB can stand for four billion cells. |
+| `decode(bytes, max_cells)` | Returns the `grid`, with the `detector` and `tolerance` that it was encoded for. There's no limit by default, so give `max_cells` for input that you don't trust. 9 KB can stand for four billion cells, and the program ends if it can't get the 17 GB for them. |
 | `snapshot.replay()` | Runs the snapshot's own detector on it. |
 
 **The detector** is a cell-averaging CFAR. Around each cell it skips `guard` cells and averages the next `training`, each from 0 to 32, and flags the cell if it's more than `threshold_percent` of that mean, which can be up to 100,000. Speeds wrap around unless you set `wraps_speed: false`. Only the settings that you encode with are sure to flag the same cells.
@@ -53,7 +53,9 @@ demo/ logs and replays a car that's parking. Build and run it with `stet build d
 - Power above `noise_ceiling` comes back within `error_permille` thousandths of itself, from 1 to 999.
 - Power at or under the ceiling is background, and comes back at or under it, usually as the mean of its row's background. A flagged cell there is kept exactly. About four times the receiver's mean noise is a good ceiling, and the default of 0 flattens nothing.
 
-**The budgets** never weaken either promise. `OverBudget` holds the whole snapshot, so you can log it, or encode again with a looser tolerance. If the repairs' windows would cover the grid more than `repair_effort` times, 256 by default, every cell is stored exactly and `fell_back` is true.
+**The budgets** never weaken either promise. `OverBudget` holds the whole snapshot, so you can log it, or encode the original again with other settings.
+- A looser tolerance isn't always smaller. An error much over 20%, or a ceiling that hides many detections, can cost more in repairs than it saves.
+- If the repairs' windows would cover the grid more than `repair_effort` times, 256 by default, every cell is stored exactly and `fell_back` is true. With a wide window that can happen on an ordinary scene, and make its snapshot many times larger. An effort as large as the window's area never falls back.
 
 The format is described at the top of src/format.stet and src/payload.stet. A snapshot doesn't hold its own length, so a log of several has to.
 
@@ -73,7 +75,8 @@ bench/drive.stet records a test drive, of 12,000 such snapshots and 1,000 of 1,0
 
 - `encode` uses a second core for a grid of 16,384 cells or more, and writes the same bytes either way. Set `STET_CORES=1` to keep a program on one core. The drive then takes about a fifth longer.
 - Decoding is fastest for errors of 4.2% or more, where a level fits in a byte.
-- Encoding takes about 11 bytes of memory for each cell, counting the grid. A grid of 65,535 by 4,096 took 1.3 seconds, and a 256 by 256 grid of near ties, made to use up its repairs, took 20 ms.
+- Encoding an ordinary scene takes about 11 bytes of memory for each cell, counting the grid. Repairs take more: a grid that had a third of its cells repaired took 27, and one that fell back took 44.
+- A grid of 65,535 by 4,096 took 1.3 seconds, and a 256 by 256 grid of near ties, made to use up its repairs, took 20 ms.
 
 ## What's proved, and what's tested
 
@@ -93,5 +96,5 @@ Two steps are checked on every call, and their proofs rest on the check. A level
 
 These are only tested:
 - **The bytes are version 1's.** The proofs would still hold if the writer and the reader changed together. So the package is compared, byte for byte, with a plain coder that shares none of its code. Five snapshots from before it was tuned are pinned cell by cell, and seven large ones by their checksums.
-- **Snapshots are small.** A coder that stored every cell exactly would keep the promises too. The same comparisons cover the floors, which cells are repaired, `repaired_cells`, and falling back only when the effort has run out.
+- **Snapshots are small.** A coder that stored every cell exactly would keep the promises too. The same comparisons cover the floors, which cells are repaired, `repaired_cells`, and that `fell_back` is true just when the effort has run out.
 - **Other damage is refused:** a burst of up to four bytes, a snapshot that's cut short, or bytes after its end. Wider damage has about one chance in four billion of passing the checksum. If it does, or the checksum is forged, `decode` may return a wrong grid. It's tested to read or refuse such bytes as the plain coder does.
