@@ -47,10 +47,22 @@ pub fn encode(grid: Grid, detector: Detector, tolerance: Tolerance, effort: Int)
   }
 
   is_raw = bits.bytes.size >= 4 * power.size
-  var bytes = header(grid, detector, tolerance, is_raw)
+  var bytes = header(grid.distances, grid.speeds, detector, tolerance, is_raw)
   if is_raw { bytes.put_le32s(grid.power, cell => cell) } else { bytes.extend(bits.bytes) }
   bytes.put_le32(crc.crc32(0, bytes))
   Answer { bytes, repaired_cells: exact.size, fell_back }
+}
+
+// The snapshot of a grid whose powers are all 0, which may be too large to make.
+pub fn blank(distances: Int, speeds: Int, detector: Detector, tolerance: Tolerance) -> List<u8> {
+  var bits = Bits {}
+  for _ in 0..distances { bits.put_number("floor", 0) }
+  bits.put_number("background", distances * speeds)
+  bits.put_number("count", 0)
+
+  var bytes = header(distances, speeds, detector, tolerance, false) + bits.bytes
+  bytes.put_le32(crc.crc32(0, bytes))
+  bytes
 }
 
 // Returns the powers that a payload holds, or none if it's malformed.
@@ -93,9 +105,15 @@ pub fn read_payload(bytes: [u8], distances: Int, speeds: Int, tolerance: Toleran
 
 fn indexes(count: Int) -> List<Int> { List.filled_by(count, index => index) }
 
-fn header(grid: Grid, detector: Detector, tolerance: Tolerance, is_raw: Bool) -> List<u8> {
+fn header(
+  distances: Int,
+  speeds: Int,
+  detector: Detector,
+  tolerance: Tolerance,
+  is_raw: Bool,
+) -> List<u8> {
   var bytes: List<u8> = ['P', 'R', 'S', 1]
-  bytes.put_le16s([grid.distances, grid.speeds], side => u16(side))
+  bytes.put_le16s([distances, speeds], side => u16(side))
   for band in [detector.distance, detector.speed] {
     bytes.extend([u8(band.guard), u8(band.training)])
   }
