@@ -105,6 +105,11 @@ pub fn decode(bytes: [u8], max_cells: Size = system.default_decode_limit) -> Sna
     succeeds and contents_for(result.grid, result.detector, result.tolerance) == contents
   }
 
+  claim if contents_of(bytes) is some(contents)
+      and contents.distances * contents.speeds > max_cells {
+    fails :too_many_cells(contents.distances * contents.speeds)
+  }
+
   format.read(bytes, max_cells)
 }
 
@@ -139,6 +144,15 @@ pub proof fn replay_is_faithful(
   claim if encoded.fell_back { snapshot.grid == original }
 
   promises.detections_agree(detector, original, snapshot.grid, original.power.size)
+}
+
+// A caller who gives no limit never gets a huge grid, and can still read any other.
+pub proof fn default_limit_is_safe(bytes: [u8]) {
+  claim if decode(bytes) succeeds { decode(bytes).grid.power.size <= 16_777_216 }
+  claim if contents_of(bytes) is some(contents)
+      and contents.distances * contents.speeds <= 16_777_216 {
+    decode(bytes) succeeds
+  }
 }
 
 // Any change to one byte of a snapshot is refused as damage.

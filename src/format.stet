@@ -215,6 +215,11 @@ pub fn read(bytes: [u8], max_cells: Size) -> Snapshot fails DecodeError {
     succeeds and contents_for(result.grid, result.detector, result.tolerance) == contents
   }
 
+  claim if contents_of(bytes) is some(contents)
+      and contents.distances * contents.speeds > max_cells {
+    fails :too_many_cells(contents.distances * contents.speeds)
+  }
+
   claim is_sealed(bytes) or fails :not_a_snapshot | :unknown_version(_) | :bad_checksum
 
   if bytes.size < header_size + checksum_size or not bytes.starts_with(magic) {

@@ -1,7 +1,10 @@
 // A few bytes can stand for a huge grid, so `decode` limits its cells, by default to 16,777,216.
-import radarcoder { Band, Detector, Grid, Settings, Tolerance }
+import crc
+import radarcoder { Band, DecodeError, Detector, Grid, Settings, Tolerance }
+import random
 import tasks { Limits }
 import ./plain_coder
+import ./samples
 
 // These are from README.md's example.
 const detector = Detector {
@@ -55,4 +58,49 @@ test "the limit counts cells whatever the shape, and a lower one replaces it" {
   bytes = blank_snapshot(256, 65_535)
   expect radarcoder.decode(bytes).grid == blank_grid(256, 65_535)
   expect radarcoder.decode(bytes, max_cells: 1 << 20) fails :too_many_cells(16_776_960)
+}
+
+// Fails the test if decoding takes more than 4 bytes for each of `cells`, and 2 MB for its tables.
+fn cells_read(bytes: [u8], cells: Int) -> Int {
+  tasks.isolated(limits: Limits { memory: 4 * cells + (2 << 20) }, () => {
+    radarcoder.decode(bytes).grid.power.size
+  })
+}
+
+test "a grid of any shape takes only its own memory, or is refused before it does" (seed: u64) {
+  var rng = random.new(seed)
+  distances = 1 + rng.below(65_535 >> rng.below(10))
+  most_speeds = 16_777_216 / distances
+  speeds = min([1 + rng.below(65_535), most_speeds, most_speeds + 1][rng.below(3)], 65_535)
+  error_permille = [1, 50][rng.below(2)]  // There's a reader for each size of level.
+  bytes = plain_coder.blank(distances, speeds, detector, Tolerance { error_permille })
+
+  cells = distances * speeds
+  if cells <= 16_777_216 {
+    expect cells_read(bytes, cells) == cells
+  } else {
+    expect cells_read(bytes, 0) fails DecodeError.too_many_cells(cells)
+  }
+}
+
+test "a forged count or length takes no more memory than the grid would" (seed: u64) {
+  var rng = random.new(seed)
+  grid = samples.any_grid(edit rng)
+  settings = Settings {
+    detector: samples.any_detector(edit rng),
+    tolerance: samples.any_tolerance(edit rng, grid),
+  }
+
+  snapshot = radarcoder.encode(grid, settings).bytes
+  for bit in 8 * 23..8 * (snapshot.size - 4) {
+    // From this bit on, the payload is the Rice code of a 32-bit number.
+    code = ((u64(rng.below(1 << 32)) << 5) | 31) << 12
+    kept = snapshot[bit / 8] & ((u8(1) << (bit % 8)) - 1)
+    var bytes = snapshot[..bit / 8].list()
+    bytes.put_le64((code << (bit % 8)) | kept)
+    bytes.put_le32(crc.crc32(0, bytes))
+
+    cells = cells_read(bytes, grid.power.size) catch DecodeError.malformed { continue }
+    expect cells == grid.power.size
+  }
 }
