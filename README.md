@@ -28,7 +28,7 @@ fn main() {
     overrun.encoded  // It's too large, but it's still correct.
   }
 
-  snapshot = radarcoder.decode(encoded.bytes, max_cells: 1 << 20)
+  snapshot = radarcoder.decode(encoded.bytes)
   for cell in snapshot.replay() {
     Console.print("distance {cell.distance}, speed {cell.speed}: power {snapshot.grid.at(cell)}")
   }
@@ -44,7 +44,7 @@ demo/ logs and replays a car that's parking. Build and run it with `stet build d
 | `Grid.new(distances, speeds, power)` | Makes a grid of linear `u32` powers, with a row for each distance. Each side is from 1 to 65,535. |
 | `detector.detect(grid)` | Lists the flagged cells. |
 | `encode(grid, settings)` | Returns the snapshot's `bytes`, the count of `repaired_cells`, and whether it `fell_back`. It fails with `OverBudget` if the bytes exceed `max_bytes`. |
-| `decode(bytes, max_cells)` | Returns the `grid`, with the `detector` and `tolerance` that it was encoded for. There's no limit by default, so give `max_cells` for input that you don't trust. 9 KB can stand for four billion cells, and the program ends if it can't get the 17 GB for them. |
+| `decode(bytes, max_cells)` | Returns the `grid`, with the `detector` and `tolerance` that it was encoded for. It fails with `too_many_cells` and the snapshot's count of cells if that exceeds `max_cells`, which is 16,777,216 by default. |
 | `snapshot.replay()` | Runs the snapshot's own detector on it. |
 
 **The detector** is a cell-averaging CFAR. Around each cell it skips `guard` cells and averages the next `training`, each from 0 to 32, and flags the cell if it's more than `threshold_percent` of that mean, which can be up to 100,000. Speeds wrap around unless you set `wraps_speed: false`. Only the settings that you encode with are sure to flag the same cells.
@@ -56,6 +56,8 @@ demo/ logs and replays a car that's parking. Build and run it with `stet build d
 **The budgets** never weaken either promise. `OverBudget` holds the whole snapshot, so you can log it, or encode the original again with other settings.
 - A looser tolerance isn't always smaller. An error much over 20%, or a ceiling that hides many detections, can cost more in repairs than it saves.
 - If the repairs' windows would cover the grid more than `repair_effort` times, 256 by default, every cell is stored exactly and `fell_back` is true. With a wide window that can happen on an ordinary scene, and make its snapshot many times larger. An effort as large as the window's area never falls back.
+
+**The limit on cells** keeps a small file from using up your memory. Its default is 4,096 by 4,096, in any shape, and a grid of that size takes 67 MB. `encode` has no such limit, so a larger grid needs `max_cells` to be read back. Your `max_cells` replaces the default, whether it's lower or higher. If you raise it, you answer for the memory: 9 KB can stand for four billion cells, and the program ends if it can't get the 17 GB for them.
 
 The format is described at the top of src/format.stet and src/payload.stet. A snapshot doesn't hold its own length, so a log of several has to.
 
@@ -87,14 +89,15 @@ These are proved for every grid and all settings, of the tuned code itself, on o
 - **Each cell is within its stated error,** and a flagged cell at or under the ceiling is exact. If `fell_back` is true, every cell is exact.
 - `detect` and `replay` end, don't panic, and list in order just the cells that pass the detector's plain definition, which compares every pair of cells.
 - `encode` returns a snapshot only if it fits `max_bytes`, and reports an overrun only if it doesn't. No snapshot is more than 27 bytes larger than its raw grid.
-- `decode` ends and doesn't panic on any input, and returns no more than `max_cells` cells.
-- `decode` refuses bytes that don't end with their CRC-32, and so refuses a snapshot with any one byte changed.
+- `decode` ends and doesn't panic on any input, and returns no more than `max_cells` cells, or 16,777,216 if you give no limit. It refuses a well-formed snapshot just when it has more, and then gives its count of cells.
+- `decode` refuses bytes that don't end with their CRC-32, whatever size their header gives, and so refuses a snapshot with any one byte changed.
 
-To check that these say what you need, read `encode`, `decode` and the two lemmas in radarcoder.stet, their words in src/promises.stet, and `is_flagged` in src/detector.stet. The proofs don't cover running out of memory, or how long a call takes. They take as given the claims of Stet's standard library, such as those on its CRC.
+To check that these say what you need, read `encode`, `decode` and the three lemmas in radarcoder.stet, their words in src/promises.stet, and `is_flagged` in src/detector.stet. The proofs don't cover running out of memory, or how long a call takes. They take as given the claims of Stet's standard library, such as those on its CRC.
 
 Two steps are checked on every call, and their proofs rest on the check. A level that's looked up by a float's bits is checked, and found by a search if it's wrong. The repairs stop only once no watched cell is wrong, whatever their queue holds.
 
 These are only tested:
 - **The bytes are version 1's.** The proofs would still hold if the writer and the reader changed together. So the package is compared, byte for byte, with a plain coder that shares none of its code. Five snapshots from before it was tuned are pinned cell by cell, and seven large ones by their checksums.
 - **Snapshots are small.** A coder that stored every cell exactly would keep the promises too. The same comparisons cover the floors, which cells are repaired, `repaired_cells`, and that `fell_back` is true just when the effort has run out.
+- **`decode` takes little memory beyond its grid,** and refuses a grid that's over the limit before it sets any aside for it. Snapshots of any shape, and ones with forged counts and lengths, are held to 4 bytes a cell and 2 MB more.
 - **Other damage is refused:** a burst of up to four bytes, a snapshot that's cut short, or bytes after its end. Wider damage has about one chance in four billion of passing the checksum. If it does, or the checksum is forged, `decode` may return a wrong grid. It's tested to read or refuse such bytes as the plain coder does.

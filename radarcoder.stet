@@ -6,7 +6,6 @@
 pub module
 
 import parallel
-import system
 import ./src/detector
 import ./src/format { contents_for, contents_of }
 import ./src/grid
@@ -92,10 +91,9 @@ pub fn encode(original: Grid, settings: Settings) -> Encoded fails OverBudget {
   encoded
 }
 
-// Reads one whole snapshot. A few kilobytes can stand for billions of cells, so give `max_cells`
-// for input that you don't trust.
-pub fn decode(bytes: [u8], max_cells: Size = system.default_decode_limit) -> Snapshot
-    fails DecodeError {
+// Reads one whole snapshot. A few kilobytes can stand for billions of cells, so a grid of more than
+// `max_cells` is refused before memory is set aside for it. The grid takes 4 bytes a cell.
+pub fn decode(bytes: [u8], max_cells: Size = 4096 * 4096) -> Snapshot fails DecodeError {
   claim never panics
   claim terminates
   claim if succeeds { result.grid.power.size <= max_cells }
