@@ -12,7 +12,7 @@
 ## Other rules
 - The vehicles run this package's detector, a two-dimensional cell-averaging CFAR in exact integers. Rule 1 doesn't carry over to another kind, such as one that ranks the neighbors, or one that rounds in floats.
 - The budget is a size in bytes for each snapshot.
-- The stated error is a share of each cell's power above the noise ceiling, which the caller gives. Power at or under the ceiling is background.
+- The stated error is a share of each cell's whole power, for the cells above the caller's noise ceiling. Power at or under the ceiling is background.
 - Repairs fall back once they've used up `repair_effort`, even if more effort would have finished them. Its default stays at 256, since a fallback is correct and is reported. A caller with a very wide window can raise it.
 - A cell that's exactly on its threshold isn't flagged, and nor is one that has no neighbors.
 - At an edge that doesn't wrap, the mean is of the neighbors that exist. A window that's wider than a wrapping grid counts each cell once.
