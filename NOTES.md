@@ -8,11 +8,18 @@
 5. A damaged snapshot is refused as damaged, whatever size its header gives.
 6. No input crashes the decoder. Without a limit of the caller's own, any bytes give a grid of at most 16,777,216 cells or an error, and the program goes on. A caller who raises `max_cells` answers for the memory.
 7. Every snapshot that `encode` has written can be read back, with a `max_cells` that allows its size.
+8. With a noise multiple, no distance's ceiling is above its aim, so any power above its distance's aim comes back within the error. Rules 1 and 2 hold with a multiple too.
+9. Every snapshot that's already been logged reads back as it did.
+10. No check that the package offers calls a correct cell wrong.
 
 ## Other rules
 - The vehicles run this package's detector, a two-dimensional cell-averaging CFAR in exact integers. Rule 1 doesn't carry over to another kind, such as one that ranks the neighbors, or one that rounds in floats.
-- The budget is a size in bytes for each snapshot.
-- The stated error is a share of each cell's whole power, for the cells above the caller's noise ceiling. Power at or under the ceiling is background.
+- The budget is a size in bytes for each snapshot. It never moves a ceiling.
+- The stated error is a share of each cell's whole power, for the cells above their distance's ceiling. Power at or under that ceiling is background.
+- With a multiple, a distance's ceiling is its aim, rounded down to four significant bits. That goes for an aim that's the cap too, so a cap of 50,000 gives ceilings of at most 49,152.
+- A snapshot with a multiple is version 2, which the first version of the package refuses as unknown. One without is still version 1.
+- A snapshot that's stored raw, or that fell back, states the same ceilings as it would have otherwise.
+- A snapshot that states a ceiling above its cap is refused as malformed.
 - Repairs fall back once they've used up `repair_effort`, even if more effort would have finished them. Its default stays at 256, since a fallback is correct and is reported. A caller with a very wide window can raise it.
 - A cell that's exactly on its threshold isn't flagged, and nor is one that has no neighbors.
 - At an edge that doesn't wrap, the mean is of the neighbors that exist. A window that's wider than a wrapping grid counts each cell once.
