@@ -115,11 +115,12 @@ pub fn decode(bytes: [u8], max_cells: Size = 4096 * 4096) -> Snapshot fails Deco
 // settings.
 pub spec fn Encoded.is_of(self, original: Grid, detector: Detector, tolerance: Tolerance) -> Bool {
   contents = contents_of(@bytes) else return false
+  ceilings = range_list(0, original.distances).map(_ => tolerance.noise_ceiling)
   contents.distances == original.distances
     and contents.speeds == original.speeds
     and contents.detector == detector
     and contents.tolerance == tolerance
-    and keeps_promises(detector, tolerance, original, contents.power)
+    and keeps_promises(detector, tolerance, ceilings, original, contents.power)
     and (not @fell_back or contents.power == original.power)
 }
 
@@ -138,7 +139,8 @@ pub proof fn replay_is_faithful(
   claim snapshot.grid.distances == original.distances and snapshot.grid.speeds == original.speeds
   claim snapshot.detector == detector and snapshot.tolerance == tolerance
   claim snapshot.replay() == detector.detect(original)
-  claim keeps_promises(detector, tolerance, original, snapshot.grid.power)
+  ceilings = range_list(0, original.distances).map(_ => tolerance.noise_ceiling)
+  claim keeps_promises(detector, tolerance, ceilings, original, snapshot.grid.power)
   claim if encoded.fell_back { snapshot.grid == original }
 
   promises.detections_agree(detector, original, snapshot.grid, original.power.size)
@@ -170,19 +172,20 @@ fn compress(original: Grid, detector: Detector, tolerance: Tolerance, effort: u1
 
   // A grid is rounded beside its sweep, and then repaired while its levels are written.
   is_large = original.power.size >= least_cells_for_threads
-  ((finder, rounded), flags) =
+  ((ceilings, finder, rounded), flags) =
     both(is_large, () => round(original, tolerance), () => repair.flags_of(original, detector))
 
   // Rounding gives levels that the writer can take, and powers that are within the error.
-  proof payload.levels_make_a_plane(rounded, original, finder.scale)
-  proof promises.rounded_is_within_error(rounded, original, finder.scale)
+  proof payload.levels_make_a_plane(rounded, original, finder.scale, ceilings)
+  proof promises.rounded_is_within_error(rounded, original, finder.scale, ceilings)
   spec unrepaired = rounded
   Rounded { grid: approximate, floors, levels } = take rounded
-  floor_powers = floors.map(floor => rounding.floor_power(floor, tolerance.noise_ceiling))
+  floor_powers =
+    List.filled_by(floors.size, row => rounding.floor_power(floors[row], ceilings[row]))
   var repairer = Repairer.new(original, flags, approximate, detector, tolerance)
   (repairs, draft) = both(
     is_large,
-    () => repairer.repair(floor_powers, effort),
+    () => repairer.repair(ceilings, floor_powers, effort),
     () => payload.begin(
       format.header(original, detector, tolerance),
       floors,
@@ -194,8 +197,8 @@ fn compress(original: Grid, detector: Detector, tolerance: Tolerance, effort: u1
   bytes = draft.finish(original.power, finder, repairs.cells)
   spec exact = ExactCells { cells: repairs.cells, original: original.power, scale: finder.scale }
   proof payload.reads_back(bytes[format.header_size..], original, unrepaired, exact)
-  prove keeps_promises(detector, tolerance, original, repairer.rounded.power)
-    and keeps_promises(detector, tolerance, original, original.power)
+  prove keeps_promises(detector, tolerance, ceilings, original, repairer.rounded.power)
+    and keeps_promises(detector, tolerance, ceilings, original, original.power)
   Encoded {
     bytes: format.seal(
       bytes,
@@ -207,14 +210,16 @@ fn compress(original: Grid, detector: Detector, tolerance: Tolerance, effort: u1
   }
 }
 
-fn round(original: Grid, tolerance: Tolerance) -> (LevelFinder, Rounded) {
+fn round(original: Grid, tolerance: Tolerance) -> (List<u32>, LevelFinder, Rounded) {
   claim terminates
   claim never panics
-  claim result.1.is_of(original, result.0.scale) and result.0.scale == Scale.new(tolerance)
+  claim result.2.is_of(original, result.1.scale, result.0)
+    and result.1.scale == Scale.new(tolerance)
 
+  ceilings = List.filled(original.distances, tolerance.noise_ceiling)
   finder = LevelFinder.new(Scale.new(tolerance))
-  rounded = rounding.round(original, finder)
-  (finder, rounded)
+  rounded = rounding.round(original, finder, ceilings)
+  (ceilings, finder, rounded)
 }
 
 // Handing a job to another core takes a few microseconds, which a smaller grid doesn't earn back.

@@ -12,7 +12,7 @@ const tolerance = Tolerance { error_permille: 100, noise_ceiling: 255 }
 fn written(power: List<u32>, exact: [Size]) -> List<u8> {
   grid = Grid.new(1, power.size, power)
   finder = LevelFinder.new(Scale.new(tolerance))
-  rounded = rounding.round(grid, finder)
+  rounded = rounding.round(grid, finder, [tolerance.noise_ceiling])
   draft =
     payload.begin(header(grid, settings, tolerance), rounded.floors, rounded.levels, grid.speeds)
   seal(

@@ -7,8 +7,12 @@ import ./scale { Tolerance }
 // Its buckets begin 0 to 255, 256 to 312, and 313 to 382.
 const tenth = Scale.new(Tolerance { error_permille: 100, noise_ceiling: 255 })
 
+fn one_ceiling(grid: Grid, finder: LevelFinder) -> List<u32> {
+  List.filled(grid.distances, finder.scale.tolerance.noise_ceiling)
+}
+
 fn write(grid: Grid, finder: LevelFinder, exact: [Size]) -> List<u8> {
-  rounded = rounding.round(grid, finder)
+  rounded = rounding.round(grid, finder, one_ceiling(grid, finder))
   begin([], rounded.floors, rounded.levels, grid.speeds).finish(grid.power, finder, exact)
 }
 
@@ -64,7 +68,7 @@ test "reading undoes writing" (seed: u64) {
     share = rng.float()
     exact = List<Size>.filled_by(grid.power.size, cell => cell).filter(_ => rng.chance(share))
 
-    var expected = rounding.round(grid, finder).grid
+    var expected = rounding.round(grid, finder, one_ceiling(grid, finder)).grid
     for cell in exact { expected.power[cell] = grid.power[cell] }
     payload = write(grid, finder, exact)
     expect read(payload, grid.distances, grid.speeds, finder.scale) == expected

@@ -1,8 +1,8 @@
 // What a decoded grid owes its original. These are the words of the package's main claims.
 import ./detector { Detector, detections, is_flagged }
 import ./grid { Grid }
-import ./rounding { Rounded }
-import ./scale as scales { Scale, Tolerance }
+import ./rounding { Rounded, ceiling_over }
+import ./scale as scales { Permille, Scale, Tolerance }
 
 // No obstacle is lost, and none is invented.
 pub spec fn has_same_flags(detector: Detector, original: Grid, power: [u32]) -> Bool {
@@ -12,15 +12,15 @@ pub spec fn has_same_flags(detector: Detector, original: Grid, power: [u32]) -> 
   }
 }
 
-// A detection at or under the ceiling is exact.
+// A detection at or under its row's ceiling is exact.
 pub spec fn keeps_faint_cells(
   detector: Detector,
-  tolerance: Tolerance,
+  ceilings: [u32],
   original: Grid,
   power: [u32],
 ) -> Bool {
   power.size == original.power.size and every cell, exact in original.power {
-    if exact <= tolerance.noise_ceiling
+    if exact <= ceiling_over(ceilings, original.speeds, cell)
         and is_flagged(detector, original.speeds, original.power, cell) {
       power[cell] == exact
     }
@@ -28,33 +28,52 @@ pub spec fn keeps_faint_cells(
 }
 
 // Power above the ceiling is within its share of itself, and background is still background.
-pub spec fn is_within_error(tolerance: Tolerance, exact: Int, power: Int) -> Bool {
-  Tolerance { error_permille, noise_ceiling } = tolerance
-  if exact <= noise_ceiling { return power <= noise_ceiling }
-  exact * (1000 - error_permille) <= 1000 * power <= exact * (1000 + error_permille)
+pub spec fn is_within_error(error: Permille, ceiling: u32, exact: Int, power: Int) -> Bool {
+  if exact <= ceiling { return power <= ceiling }
+  exact * (1000 - error) <= 1000 * power <= exact * (1000 + error)
+}
+
+// Each cell goes by its own row's ceiling.
+pub spec fn are_within_error(
+  error: Permille,
+  ceilings: [u32],
+  original: Grid,
+  power: [u32],
+) -> Bool {
+  power.size == original.power.size and every cell, exact in original.power {
+    is_within_error(error, ceiling_over(ceilings, original.speeds, cell), exact, power[cell])
+  }
 }
 
 pub spec fn keeps_promises(
   detector: Detector,
   tolerance: Tolerance,
+  ceilings: [u32],
   original: Grid,
   power: [u32],
 ) -> Bool {
   has_same_flags(detector, original, power)
-    and keeps_faint_cells(detector, tolerance, original, power)
-    and every cell, exact in original.power { is_within_error(tolerance, exact, power[cell]) }
+    and keeps_faint_cells(detector, ceilings, original, power)
+    and are_within_error(tolerance.error_permille, ceilings, original, power)
 }
 
-pub proof fn rounded_is_within_error(rounded: Rounded, original: Grid, scale: Scale) {
-  require rounded.is_of(original, scale)
-  claim every cell, exact in original.power {
-    is_within_error(scale.tolerance, exact, rounded.grid.power[cell])
-  }
+pub proof fn rounded_is_within_error(
+  rounded: Rounded,
+  original: Grid,
+  scale: Scale,
+  ceilings: [u32],
+) {
+  (error, speeds) = (scale.tolerance.error_permille, original.speeds)
+
+  require rounded.is_of(original, scale, ceilings)
+
+  claim are_within_error(error, ceilings, original, rounded.grid.power)
 
   prove every cell, exact in original.power {
-    is_within_error(scale.tolerance, exact, rounded.grid.power[cell])
+    is_within_error(error, ceiling_over(ceilings, speeds, cell), exact, rounded.grid.power[cell])
   } by {
-    scales.value_is_within_error(scale, rounded.levels[original.speeds + cell], exact)
+    level = rounded.levels[speeds + cell]
+    if level > 0 { scales.value_is_within_error(scale, level, exact) }
   }
 }
 
@@ -71,5 +90,6 @@ pub proof fn detections_agree(detector: Detector, original: Grid, decoded: Grid,
 
 // `Tolerance.allows`, which callers can run, is the same rule.
 pub proof fn allows_is_the_rule(tolerance: Tolerance, exact: u32, power: u32) {
-  claim tolerance.allows(exact, power) == is_within_error(tolerance, exact, power)
+  claim tolerance.allows(exact, power)
+    == is_within_error(tolerance.error_permille, tolerance.noise_ceiling, exact, power)
 }

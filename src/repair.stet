@@ -19,6 +19,7 @@ import ./ledger { Ledger, most_margin }
 import ./margins { count_of, is_in_box, is_neighbor, is_window_of, margin_of, value_at }
 import ./promises { has_same_flags, keeps_faint_cells }
 import ./restoring { Pair }
+import ./rounding { ceiling_over }
 import ./scale { Tolerance }
 import ./scan { bits_between, set_bits, span }
 import ./suspects { Leeway, Room }
@@ -92,16 +93,16 @@ pub fn Repairer.new(
   }
 }
 
-// Returns the cells that have to be restored, which include any detection at or under the ceiling.
-// `floors` has the power of each row's background. Like the tolerance's error, it only guides which
-// cells are watched, and doesn't change the answer.
-pub fn Repairer.repair(edit self, floors: [u32], effort: Effort) -> Repairs {
-  proved require @is_new(), floors.size == @original.distances
+// Returns the cells that have to be restored, which include any detection at or under its row's
+// ceiling. `floors` has the power of each row's background. Like the tolerance's error, it only
+// guides which cells are watched, and doesn't change the answer.
+pub fn Repairer.repair(edit self, ceilings: [u32], floors: [u32], effort: Effort) -> Repairs {
+  proved require @is_new(), ceilings.size == @original.distances, floors.size == @original.distances
   claim never panics
   claim terminates
   claim @rounded.distances == @original.distances and @rounded.speeds == @original.speeds
   claim has_same_flags(@detector, @original, @rounded.power)
-  claim keeps_faint_cells(@detector, @tolerance, @original, @rounded.power)
+  claim keeps_faint_cells(@detector, ceilings, @original, @rounded.power)
   claim if result.fell_back { @rounded.power == @original.power }
 
   // The result says just how the grid has changed.
@@ -110,7 +111,7 @@ pub fn Repairer.repair(edit self, floors: [u32], effort: Effort) -> Repairs {
     power == if result.cells.has(cell) { @original.power[cell] } else { (old @rounded).power[cell] }
   }
 
-  @restore_faint_cells()
+  @restore_faint_cells(ceilings)
   @watch(0, @window.distances, floors)
 
   proof blocks_are_laid_out(self)
@@ -200,27 +201,27 @@ inline fn first_cell(window: Window, index: Size) -> Cell {
 inline fn has_cell(mask: u64, cell: Cell) -> Bool { (mask >> (cell.speed % span)) & 1 == 1 }
 
 // A detection is never flattened, however faint it is.
-fn Repairer.restore_faint_cells(edit self) {
-  proved require @is_sound()
+fn Repairer.restore_faint_cells(edit self, ceilings: [u32]) {
+  proved require @is_sound(), ceilings.size == @original.distances
   claim never panics
-  claim @is_sound() and keeps_faint_cells(@detector, @tolerance, @original, @rounded.power)
+  claim @is_sound() and keeps_faint_cells(@detector, ceilings, @original, @rounded.power)
 
   for index in 0..@ledger.blocks.size {
     for bit in set_bits(@ledger.blocks[index].flagged) {
-      invariant @is_sound() and every done in 0..index { @has_faint_cells(done, 0) }
-      invariant @has_faint_cells(index, _rest.left)
+      invariant @is_sound() and every done in 0..index { @has_faint_cells(ceilings, done, 0) }
+      invariant @has_faint_cells(ceilings, index, _rest.left)
       invariant every k in 0..span {
         if has_bit(_rest.left, k) { has_bit(@ledger.blocks[index].flagged, k) }
       }
 
       first = first_cell(@window, index)
       cell = Cell { ..first, speed: first.speed + bit }
-      is_faint = @original.at(cell) <= @tolerance.noise_ceiling
+      is_faint = @original.at(cell) <= ceilings[cell.distance]
       if is_faint and @error_at(cell) != 0 { @make_exact(cell) }
     }
   }
 
-  proof faint_cells_are_all(self)
+  proof faint_cells_are_all(self, ceilings)
 }
 
 // Watches the cells in these rows that have little room above their floor, or with no floors, all

@@ -22,7 +22,7 @@ fn repair(
 ) -> Repairs {
   flags = flags_of(original, detector)
   var repairer = Repairer.new(original, flags, rounded, detector, tolerance)
-  repairer.repair(floors, effort)
+  repairer.repair(List.filled(original.distances, tolerance.noise_ceiling), floors, effort)
 }
 
 fn repair_row(
@@ -69,6 +69,14 @@ test "a detection under the ceiling is restored, even if it would still be flagg
   expect repair_row([1, 50, 1, 1], [1, 40, 1, 1], ceiling: 49).cells == []
 }
 
+test "a detection is faint by its own row's ceiling" {
+  original = Grid.new(2, 4, [1, 50, 1, 1, 1, 50, 1, 1])
+  rounded = Grid.new(2, 4, [1, 46, 1, 1, 1, 46, 1, 1])
+  flags = flags_of(original, beside)
+  var repairer = Repairer.new(original, flags, rounded, beside, Tolerance { error_permille: 100 })
+  expect repairer.repair([49, 50], [1, 1], 256).cells == [5]
+}
+
 test "when the effort runs out, every cell is made exact" {
   expect repair_row([10, 21, 10, 10], [10, 19, 11, 9], effort: 0)
     == Repairs { cells: [1, 2, 3], fell_back: true }
@@ -86,7 +94,8 @@ test "after repairs, the plain detector flags the same cells" (seed: u64) {
     grid = samples.any_grid(edit rng)
     detector = samples.any_detector(edit rng)
     finder = LevelFinder.new(Scale.new(samples.any_tolerance(edit rng, grid)))
-    var rounded = rounding.round(grid, finder).grid
+    ceilings = List.filled(grid.distances, finder.scale.tolerance.noise_ceiling)
+    var rounded = rounding.round(grid, finder, ceilings).grid
     floors = List.filled(grid.distances, rounded.power[0])
     repairs = repair(grid, rounded, floors, detector, finder.scale.tolerance, effort)
     expect repairs.cells.is_sorted()
@@ -106,7 +115,7 @@ test "the hints on which cells to watch don't change the repairs" (seed: u64) {
   detector = samples.any_radar(edit rng)
   tolerance = Tolerance { error_permille: 50, noise_ceiling: u32(4 * noise) }
   finder = LevelFinder.new(Scale.new(tolerance))
-  rounded = rounding.round(grid, finder).grid
+  rounded = rounding.round(grid, finder, List.filled(grid.distances, tolerance.noise_ceiling)).grid
 
   // With these floors every cell is watched, and with those below, room soon runs out.
   highest = List.filled(grid.distances, u32.max_value())

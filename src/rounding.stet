@@ -1,4 +1,4 @@
-// Rounds a grid to the levels of a scale, and flattens its background.
+// Rounds a grid to the levels of a scale, and flattens the background under each row's ceiling.
 import cpu/simd
 import cpu/simd512
 import ./grid { Extent, Grid }
@@ -8,7 +8,8 @@ import ./scan { mask_of, set_bits, span }
 
 const lanes = 16
 
-// Rows are rounded in bands of about this many cells, which stay in the fastest cache.
+// Rows are rounded in bands of about this many cells, which stay in the fastest cache. A band has
+// one ceiling, so it ends early where that changes.
 const band_cells = 2048
 
 pub data Rounded {
@@ -19,9 +20,9 @@ pub data Rounded {
   levels: List<Level>,
 }
 
-// It has the original's shape. Each cell's level is that of its power's bucket, and stands for the
-// cell's rounded power.
-pub spec fn Rounded.is_of(self, original: Grid, scale: Scale) -> Bool {
+// It has the original's shape. Each cell's level is 0 for background, or else that of its power's
+// bucket, and stands for the cell's rounded power.
+pub spec fn Rounded.is_of(self, original: Grid, scale: Scale, ceilings: [u32]) -> Bool {
   Grid { distances, speeds, power } = original
   @grid.distances == distances
     and @grid.speeds == speeds
@@ -31,38 +32,53 @@ pub spec fn Rounded.is_of(self, original: Grid, scale: Scale) -> Bool {
     and every cell in 0..power.size {
       is_rounded(
         scale,
+        ceiling_over(ceilings, speeds, cell),
         power[cell],
         @levels[speeds + cell],
         @grid.power[cell],
-        floor_at(scale, @floors, speeds, cell),
+        floor_at(ceilings, @floors, speeds, cell),
       )
     }
 }
 
+// The ceiling of a cell's row.
+pub spec fn ceiling_over(ceilings: [u32], speeds: Extent, cell: Int) -> u32 {
+  ceilings.get(cell / speeds) else 0
+}
+
 // The power of the background in a cell's row.
-pub spec fn floor_at(scale: Scale, floors: [u8], speeds: Extent, cell: Int) -> u32 {
-  floor_power(floors.get(cell / speeds) else 0, scale.tolerance.noise_ceiling)
+pub spec fn floor_at(ceilings: [u32], floors: [u8], speeds: Extent, cell: Int) -> u32 {
+  floor_power(floors.get(cell / speeds) else 0, ceiling_over(ceilings, speeds, cell))
 }
 
-pub spec fn is_rounded(scale: Scale, power: u32, level: Level, rounded: u32, floor: u32) -> Bool {
-  scale.has(level, power) and rounded == if level == 0 { floor } else { scale.buckets[level].value }
+pub spec fn is_rounded(
+  scale: Scale,
+  ceiling: u32,
+  power: u32,
+  level: Level,
+  rounded: u32,
+  floor: u32,
+) -> Bool {
+  if power <= ceiling { return level == 0 and rounded == floor }
+  level >= 1 and scale.has(level, power) and rounded == scale.buckets[level].value
 }
 
-pub simd fn round(grid: Grid, finder: LevelFinder) -> Rounded {
-  proved require finder.slots.size >= 1
+// The rows share one scale, which has to have a level for any power above any of their ceilings.
+pub simd fn round(grid: Grid, finder: LevelFinder, ceilings: [u32]) -> Rounded {
+  proved require finder.slots.size >= 1, ceilings.size == grid.distances
+  proved require every ceiling in ceilings { ceiling >= finder.scale.tolerance.noise_ceiling }
   claim never panics
-  claim result.is_of(grid, finder.scale)
+  claim result.is_of(grid, finder.scale, ceilings)
 
   simd512.enable()
   Grid { distances, speeds, .. } = grid
-  ceiling = finder.scale.tolerance.noise_ceiling
   var power = List<u32>(), floors = List<u8>(), levels = List<Level>()
   power.reserve_exact(grid.power.size)
   floors.reserve_exact(distances)
   levels.reserve_exact(speeds + grid.power.size)
 
   band_rows = band_cells.ceil_div(speeds)
-  var echoes = grid.row(0).count(cell => cell > ceiling) * band_rows
+  var echoes = grid.row(0).count(cell => cell > ceilings[0]) * band_rows
   levels.grow_by(speeds, 0)
   while floors.size < distances {
     invariant floors.size <= distances
@@ -73,27 +89,31 @@ pub simd fn round(grid: Grid, finder: LevelFinder) -> Rounded {
       cell < grid.power.size
         and is_rounded(
           finder.scale,
+          ceiling_over(ceilings, speeds, cell),
           grid.power[cell],
           levels[speeds + cell],
           power[cell],
-          floor_at(finder.scale, floors, speeds, cell),
+          floor_at(ceilings, floors, speeds, cell),
         )
     }
 
     (first_row, start) = (floors.size, power.size)
+    ceiling = ceilings[first_row]
     spec (done_floors, done_power) = (floors, power)
     for distance in first_row..min(first_row + band_rows, distances) {
       invariant floors.size == distance and power.size == distance * speeds and power.size >= start
       invariant every cell in 0..start {
         power[cell] == done_power[cell]
-          and floor_at(finder.scale, floors, speeds, cell)
-            == floor_at(finder.scale, done_floors, speeds, cell)
+          and floor_at(ceilings, floors, speeds, cell)
+            == floor_at(ceilings, done_floors, speeds, cell)
       }
 
       invariant every cell in start..power.size {
-        power[cell] == floor_at(finder.scale, floors, speeds, cell)
+        power[cell] == floor_at(ceilings, floors, speeds, cell)
+          and ceiling_over(ceilings, speeds, cell) == ceiling
       }
 
+      if ceilings[distance] != ceiling { break }
       grid.prefetch_row(distance + band_rows)
       floor = floor_of(grid.row(distance), ceiling)
       floors.push(floor)
@@ -104,9 +124,9 @@ pub simd fn round(grid: Grid, finder: LevelFinder) -> Rounded {
     levels.grow_to(speeds + power.size, 0)
     exact = grid.power[start..power.size]
     echoes = if 4 * echoes > exact.size {
-      round_all(exact, finder, edit levels[speeds + start..], edit power[start..])
+      round_all(exact, finder, ceiling, edit levels[speeds + start..], edit power[start..])
     } else {
-      round_echoes(exact, finder, edit levels[speeds + start..], edit power[start..])
+      round_echoes(exact, finder, ceiling, edit levels[speeds + start..], edit power[start..])
     }
   }
 
@@ -120,7 +140,7 @@ pub proof fn cells_have_rows(speeds: Extent, row: Int) {
 }
 
 // A row's background is replaced by one power, its floor. That's the background's mean, so that the
-// detector's sums hardly move, and is stored in 255ths of the noise ceiling.
+// detector's sums hardly move, and is stored in 255ths of the row's ceiling.
 inline fn floor_of(row: [u32], ceiling: u32) -> u8 {
   require row.size <= 65_535
   claim never panics
@@ -162,22 +182,21 @@ pub inline fn floor_power(floor: u8, ceiling: u32) -> u32 {
 simd fn round_echoes(
   power: [u32],
   finder: LevelFinder,
+  ceiling: u32,
   edit levels: [Level],
   edit rounded: [u32],
 ) -> Int {
   require levels.size == power.size, rounded.size == power.size
-  proved require every i in 0..power.size {
-    levels[i] == 0 or power[i] > finder.scale.tolerance.noise_ceiling
-  }
+  proved require ceiling >= finder.scale.tolerance.noise_ceiling
+  proved require every i in 0..power.size { levels[i] == 0 or power[i] > ceiling }
 
   claim never panics
   claim 0 <= result <= power.size
   claim every i in 0..power.size {
-    is_rounded(finder.scale, power[i], levels[i], rounded[i], (old rounded)[i])
+    is_rounded(finder.scale, ceiling, power[i], levels[i], rounded[i], (old rounded)[i])
   }
 
   simd512.enable()
-  ceiling = finder.scale.tolerance.noise_ceiling
   var echoes = 0, start: Size = 0
   while start < power.size {
     invariant start <= power.size and 0 <= echoes <= start
@@ -186,7 +205,7 @@ simd fn round_echoes(
     }
 
     invariant every i in 0..start {
-      is_rounded(finder.scale, power[i], levels[i], rounded[i], (old rounded)[i])
+      is_rounded(finder.scale, ceiling, power[i], levels[i], rounded[i], (old rounded)[i])
     }
 
     part = power[start..min(start + span, power.size)]
@@ -202,7 +221,7 @@ simd fn round_echoes(
       }
 
       invariant every i in 0..start + done {
-        is_rounded(finder.scale, power[i], levels[i], rounded[i], (old rounded)[i])
+        is_rounded(finder.scale, ceiling, power[i], levels[i], rounded[i], (old rounded)[i])
       }
 
       prove every i in start + done..start + bit { power[i] <= ceiling } by {
@@ -230,21 +249,24 @@ simd fn round_echoes(
 simd fn round_all(
   power: [u32],
   finder: LevelFinder,
+  ceiling: u32,
   edit levels: [Level],
   edit rounded: [u32],
 ) -> Int {
   require levels.size == power.size, rounded.size == power.size
+  proved require ceiling >= finder.scale.tolerance.noise_ceiling
   proved require finder.slots.size >= 1, power.size <= 1 << 31, every level in levels { level == 0 }
   claim never panics
   claim 0 <= result <= 2 * power.size
   claim every i in 0..power.size {
-    is_rounded(finder.scale, power[i], levels[i], rounded[i], (old rounded)[i])
+    is_rounded(finder.scale, ceiling, power[i], levels[i], rounded[i], (old rounded)[i])
   }
 
   whole = power.size / lanes * lanes
-  echoes = round_vectors(power[..whole], finder, edit levels[..whole], edit rounded[..whole])
+  echoes =
+    round_vectors(power[..whole], finder, ceiling, edit levels[..whole], edit rounded[..whole])
   done = if echoes is none { 0 } else { whole }
-  rest = round_echoes(power[done..], finder, edit levels[done..], edit rounded[done..])
+  rest = round_echoes(power[done..], finder, ceiling, edit levels[done..], edit rounded[done..])
 
   (echoes else 0) + rest
 }
@@ -254,31 +276,31 @@ simd fn round_all(
 inline fn round_vectors(
   power: [u32],
   finder: LevelFinder,
+  ceiling: u32,
   edit levels: [Level],
   edit rounded: [u32],
 ) -> Int? {
   require levels.size == power.size, rounded.size == power.size
+  proved require ceiling >= finder.scale.tolerance.noise_ceiling
   proved require finder.slots.size >= 1,
     power.size <= 1 << 31,
     power.size % lanes == 0,
     every level in levels { level == 0 }
   claim never panics
   claim every i in 0..power.size {
-    power[i] > finder.scale.tolerance.noise_ceiling
-      or (levels[i] == 0 and rounded[i] == (old rounded)[i])
+    power[i] > ceiling or (levels[i] == 0 and rounded[i] == (old rounded)[i])
   }
 
   claim if result is some(echoes) {
     0 <= echoes <= power.size and every i in 0..power.size {
-      is_rounded(finder.scale, power[i], levels[i], rounded[i], (old rounded)[i])
+      is_rounded(finder.scale, ceiling, power[i], levels[i], rounded[i], (old rounded)[i])
     }
   }
 
   simd.enable_gathers()
   (slots, buckets, shift) = (finder.slots[..], finder.scale.buckets[..], finder.shift)
   (last_slot, last_level) = (u32(min(slots.size - 1, 1 << 31)), u32(buckets.size - 1))
-  (ceiling, error) =
-    (finder.scale.tolerance.noise_ceiling, u32(finder.scale.tolerance.error_permille))
+  error = u32(finder.scale.tolerance.error_permille)
   last_low = buckets[last_level].low
 
   // How much of its error each lane's worst power has to spare.
@@ -290,7 +312,7 @@ inline fn round_vectors(
     }
 
     invariant slack.any(spare => spare < 0) or every i in 0..at {
-      is_rounded(finder.scale, power[i], levels[i], rounded[i], (old rounded)[i])
+      is_rounded(finder.scale, ceiling, power[i], levels[i], rounded[i], (old rounded)[i])
     }
 
     var keys = [u32(0); lanes], found = [u32(0); lanes]

@@ -96,6 +96,10 @@ spec fn Reading.after(self, bytes: [u8], scale: Scale, count: Int) -> Reading {
 // A payload's bytes, and the shape and the scale that they're read for.
 pub spec data Payload { bytes: List<u8>, distances: Extent, speeds: Extent, scale: Scale }
 
+pub spec fn Payload.ceilings(self) -> [u32] {
+  range_list(0, @distances).map(_ => @scale.tolerance.noise_ceiling)
+}
+
 spec fn Payload.floors(self) -> Floors { floors_in(@bytes, @distances) }
 
 spec fn Payload.source(self) -> Source {
@@ -111,7 +115,7 @@ spec fn Payload.source(self) -> Source {
 spec fn Payload.rounded_at(self, cell: Int) -> u32 {
   level = @source().level(cell)
   if level == 0 {
-    floor_at(@scale, @floors().floors, @speeds, cell)
+    floor_at(@ceilings(), @floors().floors, @speeds, cell)
   } else {
     @scale.buckets.get(level)?.value else 0
   }
@@ -250,15 +254,15 @@ proof fn cells_are_few(cells: [Size], size: Int, i: Int) {
   if i > 0 { cells_are_few(cells, size, i - 1) }
 }
 
-pub proof fn levels_make_a_plane(rounded: Rounded, original: Grid, scale: Scale) {
-  require rounded.is_of(original, scale)
+pub proof fn levels_make_a_plane(rounded: Rounded, original: Grid, scale: Scale, ceilings: [u32]) {
+  require rounded.is_of(original, scale, ceilings)
   claim Plane { levels: rounded.levels, speeds: original.speeds }.is_valid()
     and every level in rounded.levels { level < scale.buckets.size }
 }
 
 // A cell's rounded power is in the same bucket as its exact one.
-proof fn rounding_keeps_buckets(rounded: Rounded, original: Grid, scale: Scale) {
-  require rounded.is_of(original, scale)
+proof fn rounding_keeps_buckets(rounded: Rounded, original: Grid, scale: Scale, ceilings: [u32]) {
+  require rounded.is_of(original, scale, ceilings)
   claim every cell, power in original.power {
     scale.bucket_for(rounded.grid.power[cell]) == scale.bucket_for(power)
   }
@@ -276,7 +280,7 @@ pub proof fn reads_back(bytes: [u8], original: Grid, rounded: Rounded, exact: Ex
   (scale, speeds) = (exact.scale, original.speeds)
   payload = Payload { bytes, distances: original.distances, speeds, scale }
 
-  require rounded.is_of(original, scale),
+  require rounded.is_of(original, scale, payload.ceilings()),
     exact.original == original.power,
     are_in_order(exact.cells, original.power.size)
   require is_packed(
@@ -294,7 +298,7 @@ pub proof fn reads_back(bytes: [u8], original: Grid, rounded: Rounded, exact: Ex
   (at, count) = (floors.size + plane.bits().size, exact.cells.size)
   floors_read_back(bytes, rounded.floors, original.distances)
 
-  levels_make_a_plane(rounded, original, scale)
+  levels_make_a_plane(rounded, original, scale, payload.ceilings())
   level_code.levels_read_back(payload.source(), plane)
   prove every cell in 0..original.power.size {
     payload.rounded()[cell] == rounded.grid.power[cell]
@@ -305,6 +309,6 @@ pub proof fn reads_back(bytes: [u8], original: Grid, rounded: Rounded, exact: Ex
   if count > 0 { cells_are_few(exact.cells, original.power.size, count - 1) }
   count_is_first(bytes, at, exact, count)
   rice.code_reads_back(bytes, at, u32(count), 2)
-  rounding_keeps_buckets(rounded, original, scale)
+  rounding_keeps_buckets(rounded, original, scale, payload.ceilings())
   cells_read_back(bytes, at, exact, payload.start(), count)
 }

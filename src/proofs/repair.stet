@@ -203,7 +203,7 @@ proof fn no_block_is_wrong(repairer: Repairer) {
 }
 
 // The flagged cells of this block that are faint are exact, apart from those in `left`.
-spec fn Repairer.has_faint_cells(self, index: Int, left: u64) -> Bool {
+spec fn Repairer.has_faint_cells(self, ceilings: [u32], index: Int, left: u64) -> Bool {
   require 0 <= index < @ledger.blocks.size
 
   (distance, start) = (row_of(@window, index), start_of(@window, index))
@@ -211,22 +211,22 @@ spec fn Repairer.has_faint_cells(self, index: Int, left: u64) -> Bool {
     power = value_at(@window, @original.power, distance, start + k)
     if has_bit(@ledger.blocks[index].flagged, k)
         and not has_bit(left, k)
-        and power <= @tolerance.noise_ceiling {
+        and power <= (ceilings.get(distance) else 0) {
       value_at(@window, @rounded.power, distance, start + k) == power
     }
   }
 }
 
-proof fn faint_cells_are_all(repairer: Repairer) {
+proof fn faint_cells_are_all(repairer: Repairer, ceilings: [u32]) {
   (detector, original, window) = (repairer.detector, repairer.original, repairer.window)
 
   require repairer.is_sound(),
-    every index in 0..block_count(window) { repairer.has_faint_cells(index, 0) }
+    every index in 0..block_count(window) { repairer.has_faint_cells(ceilings, index, 0) }
 
-  claim keeps_faint_cells(detector, repairer.tolerance, original, repairer.rounded.power)
+  claim keeps_faint_cells(detector, ceilings, original, repairer.rounded.power)
 
   prove every cell, power in original.power {
-    if power <= repairer.tolerance.noise_ceiling
+    if power <= ceiling_over(ceilings, original.speeds, cell)
         and is_flagged(detector, original.speeds, original.power, cell) {
       repairer.rounded.power[cell] == power
     }
@@ -234,7 +234,7 @@ proof fn faint_cells_are_all(repairer: Repairer) {
     (distance, speed) = (cell / window.speeds, cell % window.speeds)
     index = distance * blocks_per_row(window) + speed / span
     margins.flagged_by_margin(window, detector, original.power, cell)
-    prove repairer.has_faint_cells(index, 0)
+    prove repairer.has_faint_cells(ceilings, index, 0)
   }
 }
 
