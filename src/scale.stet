@@ -7,6 +7,7 @@
 const max_power = 0xffff_ffff
 
 pub type Permille = Int where 1 <= it <= 999
+pub type Multiple = Int where 100 <= it <= 10_000
 
 pub data Tolerance {
   // Power above the ceiling comes back within this many thousandths of itself.

@@ -48,3 +48,10 @@ pub fn is_close(tolerance: Tolerance, original: Int, decoded: Int, is_flagged: B
     <= 1000 * decoded
     <= original * (1000 + tolerance.error_permille)
 }
+
+// That percent of a distance's middle power, or the cap if that's lower.
+pub fn aim(grid: Grid, distance: Int, multiple: Int, cap: Int) -> Int {
+  powers = grid.power[distance * grid.speeds..][..grid.speeds].sorted()
+  middle = if powers.size % 2 == 1 { powers[powers.size / 2] } else { powers[powers.size / 2 - 1] }
+  min(multiple * middle / 100, cap)
+}
