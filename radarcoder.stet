@@ -6,14 +6,15 @@
 pub module
 
 import parallel
+import ./src/ceilings as row_ceilings { ceilings_for, ceilings_of, scale_for, steps_of }
 import ./src/detector
-import ./src/format { contents_for, contents_of }
+import ./src/format { contents_of }
 import ./src/grid
-import ./src/payload { ExactCells }
+import ./src/payload { ExactCells, Ranges }
 import ./src/promises { keeps_promises }
 import ./src/repair { Repairer }
 import ./src/rounding { Rounded }
-import ./src/scale { LevelFinder, Scale }
+import ./src/scale { LevelFinder }
 
 pub type Grid = grid.Grid
 pub type Extent = grid.Extent
@@ -27,6 +28,7 @@ pub type Threshold = detector.Threshold
 
 pub type Tolerance = scale.Tolerance
 pub type Permille = scale.Permille
+pub type Multiple = scale.Multiple
 
 pub type Snapshot = format.Snapshot
 pub type DecodeError = format.DecodeError
@@ -80,8 +82,13 @@ pub fn encode(original: Grid, settings: Settings) -> Encoded fails OverBudget {
   }
 
   // It never takes more than the raw grid, a header and a checksum.
-  claim if succeeds { result.bytes.size <= 27 + 4 * original.power.size }
-  claim if fails OverBudget { encoded, .. } { encoded.bytes.size <= 27 + 4 * original.power.size }
+  claim if succeeds {
+    result.bytes.size <= most_bytes(original, settings.tolerance)
+  }
+
+  claim if fails OverBudget { encoded, .. } {
+    encoded.bytes.size <= most_bytes(original, settings.tolerance)
+  }
 
   encoded = compress(original, settings.detector, settings.tolerance, settings.repair_effort)
   if settings.max_bytes is some(max_bytes) and encoded.bytes.size > max_bytes {
@@ -89,6 +96,10 @@ pub fn encode(original: Grid, settings: Settings) -> Encoded fails OverBudget {
   }
 
   encoded
+}
+
+pub spec fn most_bytes(original: Grid, tolerance: Tolerance) -> Int {
+  4 * original.power.size + if tolerance.multiple_percent is none { 27 } else { 29 }
 }
 
 // Reads one whole snapshot. A few kilobytes can stand for billions of cells, so a grid of more than
@@ -100,7 +111,7 @@ pub fn decode(bytes: [u8], max_cells: Size = 4096 * 4096) -> Snapshot fails Deco
   claim format.is_sealed(bytes) or fails :not_a_snapshot | :unknown_version(_) | :bad_checksum
   claim if contents_of(bytes) is some(contents)
       and contents.distances * contents.speeds <= max_cells {
-    succeeds and contents_for(result.grid, result.detector, result.tolerance) == contents
+    succeeds and format.contents_in(result) == contents
   }
 
   claim if contents_of(bytes) is some(contents)
@@ -115,12 +126,11 @@ pub fn decode(bytes: [u8], max_cells: Size = 4096 * 4096) -> Snapshot fails Deco
 // settings.
 pub spec fn Encoded.is_of(self, original: Grid, detector: Detector, tolerance: Tolerance) -> Bool {
   contents = contents_of(@bytes) else return false
-  ceilings = range_list(0, original.distances).map(_ => tolerance.noise_ceiling)
   contents.distances == original.distances
     and contents.speeds == original.speeds
     and contents.detector == detector
     and contents.tolerance == tolerance
-    and keeps_promises(detector, tolerance, ceilings, original, contents.power)
+    and keeps_promises(detector, tolerance, contents.ceilings, original, contents.power)
     and (not @fell_back or contents.power == original.power)
 }
 
@@ -139,8 +149,7 @@ pub proof fn replay_is_faithful(
   claim snapshot.grid.distances == original.distances and snapshot.grid.speeds == original.speeds
   claim snapshot.detector == detector and snapshot.tolerance == tolerance
   claim snapshot.replay() == detector.detect(original)
-  ceilings = range_list(0, original.distances).map(_ => tolerance.noise_ceiling)
-  claim keeps_promises(detector, tolerance, ceilings, original, snapshot.grid.power)
+  claim keeps_promises(detector, tolerance, snapshot.ceilings(), original, snapshot.grid.power)
   claim if encoded.fell_back { snapshot.grid == original }
 
   promises.detections_agree(detector, original, snapshot.grid, original.power.size)
@@ -167,7 +176,7 @@ pub proof fn damage_is_refused(bytes: [u8], damaged: [u8], at: Size, max_cells: 
 fn compress(original: Grid, detector: Detector, tolerance: Tolerance, effort: u16) -> Encoded {
   claim never panics
   claim terminates
-  claim result.bytes.size <= 27 + 4 * original.power.size
+  claim result.bytes.size <= most_bytes(original, tolerance)
   claim result.is_of(original, detector, tolerance)
 
   // A grid is rounded beside its sweep, and then repaired while its levels are written.
@@ -180,23 +189,26 @@ fn compress(original: Grid, detector: Detector, tolerance: Tolerance, effort: u1
   proof promises.rounded_is_within_error(rounded, original, finder.scale, ceilings)
   spec unrepaired = rounded
   Rounded { grid: approximate, floors, levels } = take rounded
-  floor_powers =
-    List.filled_by(floors.size, row => rounding.floor_power(floors[row], ceilings[row]))
+  floor_powers = rounding.floor_powers(floors, ceilings)
+  steps = steps_of(ceilings, tolerance)
   var repairer = Repairer.new(original, flags, approximate, detector, tolerance)
   (repairs, draft) = both(
     is_large,
     () => repairer.repair(ceilings, floor_powers, effort),
     () => payload.begin(
       format.header(original, detector, tolerance),
+      steps,
       floors,
       levels,
       original.speeds,
     ),
   )
 
-  bytes = draft.finish(original.power, finder, repairs.cells)
-  spec exact = ExactCells { cells: repairs.cells, original: original.power, scale: finder.scale }
-  proof payload.reads_back(bytes[format.header_size..], original, unrepaired, exact)
+  bytes = draft.finish(original, ceilings, finder, repairs.cells)
+  spec ranges = Ranges { scale: finder.scale, ceilings, speeds: original.speeds }
+  spec exact = ExactCells { cells: repairs.cells, original: original.power, ranges }
+  spec start = format.header_size(format.version_for(tolerance))
+  proof payload.reads_back(bytes[start..], original, tolerance, steps, unrepaired, exact)
   prove keeps_promises(detector, tolerance, ceilings, original, repairer.rounded.power)
     and keeps_promises(detector, tolerance, ceilings, original, original.power)
   Encoded {
@@ -213,11 +225,12 @@ fn compress(original: Grid, detector: Detector, tolerance: Tolerance, effort: u1
 fn round(original: Grid, tolerance: Tolerance) -> (List<u32>, LevelFinder, Rounded) {
   claim terminates
   claim never panics
+  claim result.0 == ceilings_for(original.power, original.distances, original.speeds, tolerance)
   claim result.2.is_of(original, result.1.scale, result.0)
-    and result.1.scale == Scale.new(tolerance)
+    and result.1.scale == scale_for(result.0, tolerance)
 
-  ceilings = List.filled(original.distances, tolerance.noise_ceiling)
-  finder = LevelFinder.new(Scale.new(tolerance))
+  ceilings = ceilings_of(original, tolerance)
+  finder = LevelFinder.new(scale_for(ceilings, tolerance))
   rounded = rounding.round(original, finder, ceilings)
   (ceilings, finder, rounded)
 }

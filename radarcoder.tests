@@ -5,6 +5,10 @@ import ./tests/samples
 
 const near = Band { guard: 0, training: 1 }
 
+fn header_bytes(tolerance: Tolerance) -> Int {
+  if tolerance.multiple_percent is none { 23 } else { 25 }
+}
+
 // Checks that the plain coder writes the same snapshot and reads it the same way, and returns it.
 fn same_as_plain(original: Grid, settings: Settings) -> Encoded {
   Settings { detector, tolerance, repair_effort, .. } = settings
@@ -13,11 +17,15 @@ fn same_as_plain(original: Grid, settings: Settings) -> Encoded {
   expect plain_coder.Answer { bytes, repaired_cells, fell_back }
     == plain_coder.encode(original, detector, tolerance, repair_effort)
 
-  is_raw = bytes.size == 27 + 4 * original.power.size
+  snapshot = decode(bytes)
+  ceilings = List.filled_by(original.distances, distance => snapshot.ceiling_at(distance))
+  expect ceilings.map(ceiling => Int(ceiling)) == plain_coder.ceilings_of(original, tolerance)
+
+  payload = bytes[header_bytes(tolerance)..bytes.size - 4]
+  is_raw = payload.size == 4 * original.power.size
   if not is_raw {
-    payload = bytes[23..bytes.size - 4]
     expect plain_coder.read_payload(payload, original.distances, original.speeds, tolerance)
-      == decode(bytes).grid.power.map(power => Int(power))
+      == plain_coder.Cells { power: snapshot.grid.power, ceilings }
   }
 
   encoded
@@ -33,15 +41,24 @@ fn checked(original: Grid, settings: Settings) -> Encoded {
   flagged = plain.detect(settings.detector, original)
   expect plain.detect(settings.detector, snapshot.grid) == flagged and snapshot.replay() == flagged
   for cell in plain.all_cells(original) {
+    (ceiling, cap) = (snapshot.ceiling_at(cell.distance), settings.tolerance.noise_ceiling)
+    if settings.tolerance.multiple_percent is some(multiple) {
+      aim = plain.aim(original, cell.distance, multiple, cap)
+      expect 7 * aim <= 8 * Int(ceiling) <= 8 * aim
+    } else {
+      expect ceiling == cap
+    }
+
+    expect settings.tolerance.allows(original.at(cell), snapshot.grid.at(cell))
     expect plain.is_close(
-      settings.tolerance,
+      Tolerance { error_permille: settings.tolerance.error_permille, noise_ceiling: ceiling },
       original.at(cell),
       snapshot.grid.at(cell),
       flagged.has(cell),
     )
   }
 
-  expect encoded.bytes.size <= 27 + 4 * original.power.size
+  expect encoded.bytes.size <= header_bytes(settings.tolerance) + 4 + 4 * original.power.size
   if encoded.fell_back { expect snapshot.grid == original }
   encoded
 }
@@ -61,8 +78,9 @@ test "random grids keep their detections and their errors" (seed: u64) {
   for repair_effort in [u16(0), 1, 256, 256, 256] {
     original = samples.any_grid(edit rng)
     detector = samples.any_detector(edit rng)
-    tolerance = samples.any_tolerance(edit rng, original)
-    _ = checked(original, Settings { detector, tolerance, repair_effort })
+    for tolerance in samples.both_tolerances(edit rng, original) {
+      _ = checked(original, Settings { detector, tolerance, repair_effort })
+    }
   }
 }
 
@@ -74,7 +92,12 @@ test "radar scenes are coded as the plain coder codes them" (seed: u64) {
     noise_ceiling: u32(noise * [0, 1, 4, 4, 30][rng.below(5)]),
   }
 
-  _ = same_as_plain(original, Settings { detector: samples.any_radar(edit rng), tolerance })
+  detector = samples.any_radar(edit rng)
+  _ = same_as_plain(original, Settings { detector, tolerance })
+  _ = same_as_plain(original, Settings {
+    detector,
+    tolerance: samples.with_any_multiple(edit rng, tolerance),
+  })
 }
 
 test "runs of any length, with leaps of any size, cross rows and bands" (seed: u64) {
@@ -105,7 +128,11 @@ test "a grid that's large enough for threads is coded as the plain coder codes i
   power = List.filled_by(least_cells_for_threads, _ => u32(rng.below(1 << rng.below(14))))
   settings = Settings {
     detector: Detector { distance: near, speed: near, threshold_percent: 500 },
-    tolerance: Tolerance { error_permille: 50, noise_ceiling: 100 },
+    tolerance: Tolerance {
+      error_permille: 50,
+      noise_ceiling: 100,
+      multiple_percent: each(none, 150),
+    },
   }
 
   expect same_as_plain(Grid.new(power.size / 128, 128, power), settings).repaired_cells > 0
@@ -118,7 +145,12 @@ test "any settings keep the promises" (power: [u32; 12], detector: Detector, tol
 
 test "every 2 by 3 grid of three powers keeps its detections" {
   powers = [u32(90), 101, 120]
-  tolerance = Tolerance { error_permille: 100, noise_ceiling: each(u32(0), 100, 110) }
+  tolerance = Tolerance {
+    error_permille: 100,
+    noise_ceiling: each(u32(0), 100, 110),
+    multiple_percent: each(none, 110),
+  }
+
   for number in 0..729 {
     original = Grid.new(2, 3, List.filled_by(6, cell => powers[number / 3.pow(cell) % 3]))
     _ = checked(original, Settings { ..touchy, tolerance })

@@ -3,8 +3,8 @@
 // A ceiling is its aim, rounded down to four significant bits. There are 240 such powers, and a
 // snapshot stores which of them it is, as a *step*.
 import cpu/simd512
-import ./grid { Grid }
-import ./scale { Multiple }
+import ./grid { Extent, Grid }
+import ./scale { Multiple, Scale, Tolerance }
 
 // A row's median, or the lower of the two in the middle.
 pub spec fn middle_power(row: [u32]) -> u32 {
@@ -16,8 +16,66 @@ pub spec fn aim_of(row: [u32], multiple: Multiple, cap: u32) -> u32 {
   u32(min(middle_power(row) * multiple / 100, cap))
 }
 
-// Returns the ceiling of each distance.
-pub simd fn following_noise(grid: Grid, multiple: Multiple, cap: u32) -> List<u32> {
+// The ceiling of each distance, for a grid with these powers.
+pub spec fn ceilings_for(
+  power: [u32],
+  distances: Extent,
+  speeds: Extent,
+  tolerance: Tolerance,
+) -> [u32] {
+  opaque
+
+  claim result.size == distances and every distance, ceiling in result {
+    ceiling
+      == ceiling_for(power.slice(distance * speeds, (distance + 1) * speeds) else [], tolerance)
+  }
+
+  range_list(0, distances).map(distance => {
+    ceiling_for(power.slice(distance * speeds, (distance + 1) * speeds) else [], tolerance)
+  })
+}
+
+pub spec fn ceiling_for(row: [u32], tolerance: Tolerance) -> u32 {
+  multiple = tolerance.multiple_percent else return tolerance.noise_ceiling
+  u32(power_of_step(step_under(aim_of(row, multiple, tolerance.noise_ceiling))))
+}
+
+// Returns the ceiling of each distance. Without a multiple, they're all the caller's.
+pub fn ceilings_of(grid: Grid, tolerance: Tolerance) -> List<u32> {
+  claim never panics
+  claim terminates
+  claim result == ceilings_for(grid.power, grid.distances, grid.speeds, tolerance)
+
+  multiple =
+    tolerance.multiple_percent else return List.filled(grid.distances, tolerance.noise_ceiling)
+  following_noise(grid, multiple, tolerance.noise_ceiling)
+}
+
+// Returns what a payload stores of the ceilings, which is nothing without a multiple.
+pub fn steps_of(ceilings: [u32], tolerance: Tolerance) -> List<u8> {
+  if tolerance.multiple_percent is none { [] } else { ceilings.map(ceiling => step_under(ceiling)) }
+}
+
+// Reading these steps gives these ceilings.
+pub spec fn are_steps_of(steps: [u8], ceilings: [u32], tolerance: Tolerance) -> Bool {
+  if tolerance.multiple_percent is none {
+    return steps.size == 0 and every ceiling in ceilings { ceiling == tolerance.noise_ceiling }
+  }
+
+  steps.size == ceilings.size and every row, ceiling in ceilings {
+    power_of_step(steps[row]) == ceiling and ceiling <= tolerance.noise_ceiling
+  }
+}
+
+// All rows share one scale, which starts from the lowest of their ceilings.
+pub fn scale_for(ceilings: [u32], tolerance: Tolerance) -> Scale {
+  require ceilings.size >= 1
+
+  if tolerance.multiple_percent is none { return Scale.new(tolerance) }
+  Scale.new(tolerance.with_ceiling(ceilings.min() else panic("a grid has a row")))
+}
+
+simd fn following_noise(grid: Grid, multiple: Multiple, cap: u32) -> List<u32> {
   claim never panics
   claim terminates
   claim result.size == grid.distances and every distance, ceiling in result {
@@ -82,7 +140,7 @@ proof fn half_is_up_to_middle(row: [u32], limit: u32) {
 }
 
 // The highest step whose power isn't above this one.
-pub fn step_under(power: u32) -> u8 {
+fn step_under(power: u32) -> u8 {
   claim never panics
   claim power_of_step(result) <= power and 7 * power <= 8 * power_of_step(result)
 

@@ -2,31 +2,55 @@
 //
 //   offset  size
 //        0     3  "PRS"
-//        3     1  the version, which is 1
+//        3     1  the version, which is 2 with a noise multiple, and otherwise 1
 //        4     4  distances and speeds, in 2 bytes each
 //        8     4  the guard and training cells in distance, and then those in speed
 //       12     4  threshold_percent
 //       16     4  noise_ceiling
 //       20     2  error_permille
 //       22     1  1 if speeds wrap, plus 2 if the cells are raw
-//       23        the cells, as payload.stet describes, or in 4 bytes each if they're raw
+//       23     2  multiple_percent, only in version 2
+//     next        the cells, as payload.stet describes, or in 4 bytes each if they're raw
 //     last     4  the CRC-32 of all that comes before
+//
+// Raw cells have no ceilings beside them. They're exact, so a reader finds the ceilings again.
 import crc
+import ./ceilings as row_ceilings { ceilings_for, ceilings_of }
 import ./detector { Band, Depth, Detector, Threshold, detections }
 import ./grid { Cell, Extent, Grid }
 import ./payload { Payload }
-import ./scale { Permille, Scale, Tolerance }
+import ./scale { Multiple, Permille, Tolerance }
 
 const magic = "PRS"
-const version = 1
 const flags_offset = 22
-pub const header_size = 23
+const least_header_size = 23
 const checksum_size = 4
 const wraps_flag = 1
 const raw_flag = 2
 
+pub fn version_for(tolerance: Tolerance) -> u8 {
+  if tolerance.multiple_percent is none { 1 } else { 2 }
+}
+
+pub fn header_size(version: u8) -> Size {
+  least_header_size + if version == 2 { 2 } else { 0 }
+}
+
 // A decoded grid, with the settings that it was encoded for.
-pub data Snapshot { grid: Grid, detector: Detector, tolerance: Tolerance }
+pub data Snapshot {
+  grid: Grid,
+  detector: Detector,
+  tolerance: Tolerance,
+  // Each distance's own ceiling, or nothing without a multiple. `ceiling_at` answers for both.
+  own_ceilings: List<u32> = [],
+}
+
+// Power at or under this is background at that distance.
+pub fn Snapshot.ceiling_at(self, distance: Size) -> u32 {
+  require distance < @grid.distances
+
+  @own_ceilings.get(distance) else @tolerance.noise_ceiling
+}
 
 // Returns the cells that the detector flags, which are the ones that it flagged in the original.
 pub fn Snapshot.replay(self) -> List<Cell> {
@@ -48,7 +72,7 @@ DecodeError is Shown {
   fn text(self) -> Text {
     match self {
       :not_a_snapshot => "this isn't a radar snapshot"
-      :unknown_version(found) => "the snapshot has version {found}, and only {version} is known"
+      :unknown_version(found) => "the snapshot has version {found}, and only 1 and 2 are known"
       :bad_checksum => "the snapshot is damaged, cut short or followed by other data"
       :malformed => "the snapshot's checksum is right, but its contents are impossible"
       :too_many_cells(cells) => "the snapshot has {cells} cells, which is more than max_cells"
@@ -61,16 +85,27 @@ DecodeError is Shown {
 pub spec fn contents_of(bytes: [u8]) -> Contents? {
   opaque
   if not is_sealed(bytes) or bytes.size > 1 << 47 { return none }
-  Header { distances, speeds, detector, tolerance, is_raw } = try parse_header(bytes[..header_size])
-  cells = bytes[header_size..bytes.size - checksum_size]
+  (start, end) = (header_size(bytes[3]), bytes.size - checksum_size)
+  if start > end { return none }
+  Header { distances, speeds, detector, tolerance, is_raw } = try parse_header(bytes[..start])
+  cells = bytes[start..end]
   if is_raw {
     if cells.size != 4 * distances * speeds { return none }
-    return Contents { distances, speeds, detector, tolerance, power: raw_power(cells) }
+    power = raw_power(cells)
+    ceilings = ceilings_for(power, distances, speeds, tolerance)
+    return Contents { distances, speeds, detector, tolerance, ceilings, power }
   }
 
-  reading = Payload { bytes: cells, distances, speeds, scale: Scale.new(tolerance) }.reading()
-  if not reading.is_good { return none }
-  Contents { distances, speeds, detector, tolerance, power: reading.power }
+  coded = Payload { bytes: cells, distances, speeds, tolerance }
+  if not coded.reading().is_good { return none }
+  Contents {
+    distances,
+    speeds,
+    detector,
+    tolerance,
+    ceilings: coded.ceilings(),
+    power: coded.reading().power,
+  }
 }
 
 pub spec data Contents {
@@ -78,24 +113,47 @@ pub spec data Contents {
   speeds: Extent,
   detector: Detector,
   tolerance: Tolerance,
+  ceilings: List<u32>,
   power: List<u32>,
 }
 
-pub spec fn contents_for(grid: Grid, detector: Detector, tolerance: Tolerance) -> Contents {
+pub spec fn contents_for(
+  grid: Grid,
+  detector: Detector,
+  tolerance: Tolerance,
+  ceilings: [u32],
+) -> Contents {
   Contents {
     distances: grid.distances,
     speeds: grid.speeds,
     detector,
     tolerance,
+    ceilings,
     power: grid.power,
   }
 }
 
-// The bytes begin as this version's do, and end with their checksum.
+// What `ceiling_at` gives for each distance.
+pub spec fn Snapshot.ceilings(self) -> [u32] {
+  opaque
+
+  claim result.size == @grid.distances
+    and every distance, ceiling in result { ceiling == @ceiling_at(distance) }
+
+  range_list(0, @grid.distances)
+    .map(distance => @own_ceilings.get(distance) else @tolerance.noise_ceiling)
+}
+
+pub spec fn contents_in(snapshot: Snapshot) -> Contents {
+  contents_for(snapshot.grid, snapshot.detector, snapshot.tolerance, snapshot.ceilings())
+}
+
+// The bytes begin as a known version's do, and end with their checksum.
 pub spec fn is_sealed(bytes: [u8]) -> Bool {
   end = bytes.size - checksum_size
-  header_size <= end
-    and bytes[..4] == ['P', 'R', 'S', 1]
+  least_header_size <= end
+    and bytes[..3] == ['P', 'R', 'S']
+    and 1 <= bytes[3] <= 2
     and has_le32(bytes, end, crc.crc32_of(0, bytes[..end]))
 }
 
@@ -124,8 +182,8 @@ pub spec fn is_header(
   tolerance: Tolerance,
   is_raw: Bool,
 ) -> Bool {
-  bytes.size == header_size
-    and bytes[..4] == ['P', 'R', 'S', 1]
+  bytes.size == header_size(version_for(tolerance))
+    and bytes[..4] == ['P', 'R', 'S', version_for(tolerance)]
     and parse_header(bytes) == some(Header {
       distances: grid.distances,
       speeds: grid.speeds,
@@ -140,29 +198,31 @@ pub spec fn is_header(
 pub fn seal(take bytes: List<u8>, original: Grid, decoded: ProofOnly<Snapshot>) -> List<u8> {
   spec detector = decoded.detector
   spec tolerance = decoded.tolerance
+  spec ceilings = ceilings_for(original.power, original.distances, original.speeds, tolerance)
+  spec size = header_size(version_for(tolerance))
 
-  require bytes.size >= header_size
-  proved require is_header(bytes[..header_size], original, detector, tolerance, false)
-  proved require is_payload_of(bytes[header_size..], decoded),
+  proved require bytes.size >= size, is_header(bytes[..size], original, detector, tolerance, false)
+  proved require is_payload_of(bytes[size..], decoded, ceilings),
     decoded.grid.distances == original.distances,
     decoded.grid.speeds == original.speeds
   claim never panics
   claim terminates
-  claim result.size <= header_size + 4 * original.power.size + checksum_size
-  claim contents_of(result) == some(contents_for(decoded.grid, detector, tolerance))
-    or contents_of(result) == some(contents_for(original, detector, tolerance))
+  claim result.size <= size + 4 * original.power.size + checksum_size
+  claim contents_of(result) == some(contents_for(decoded.grid, detector, tolerance, ceilings))
+    or contents_of(result) == some(contents_for(original, detector, tolerance, ceilings))
 
-  is_raw = bytes.size - header_size >= 4 * original.power.size
+  start = header_size(bytes[magic.size])
+  is_raw = bytes.size - start >= 4 * original.power.size
   if is_raw {
-    bytes.truncate(header_size)
+    bytes.truncate(start)
     spec coded = bytes
     bytes[flags_offset] |= raw_flag
     proof flag_makes_it_raw(coded, bytes, original, detector, tolerance)
     bytes.put_le32s(original.power, power => power)
-    prove raw_power(bytes[header_size..]) == original.power
+    prove raw_power(bytes[start..]) == original.power
   }
 
-  prove is_header(bytes[..header_size], original, detector, tolerance, is_raw)
+  prove is_header(bytes[..start], original, detector, tolerance, is_raw)
   bytes.put_le32(crc.crc32(0, bytes))
 
   // A logger may keep thousands of these, so none has spare room.
@@ -171,10 +231,10 @@ pub fn seal(take bytes: List<u8>, original: Grid, decoded: ProofOnly<Snapshot>) 
   bytes
 }
 
-pub spec fn is_payload_of(bytes: [u8], snapshot: Snapshot) -> Bool {
+pub spec fn is_payload_of(bytes: [u8], snapshot: Snapshot, ceilings: [u32]) -> Bool {
   Grid { distances, speeds, power } = snapshot.grid
-  reading = Payload { bytes, distances, speeds, scale: Scale.new(snapshot.tolerance) }.reading()
-  reading.is_good and reading.power == power
+  coded = Payload { bytes, distances, speeds, tolerance: snapshot.tolerance }
+  coded.reading().is_good and coded.reading().power == power and coded.ceilings() == ceilings
 }
 
 proof fn flag_makes_it_raw(
@@ -195,7 +255,7 @@ pub fn header(grid: Grid, detector: Detector, tolerance: Tolerance) -> List<u8> 
   claim is_header(result, grid, detector, tolerance, false)
 
   var bytes = copy magic.bytes
-  bytes.push(version)
+  bytes.push(version_for(tolerance))
   bytes.put_le16(u16(grid.distances))
   bytes.put_le16(u16(grid.speeds))
   for band in [detector.distance, detector.speed] {
@@ -206,13 +266,14 @@ pub fn header(grid: Grid, detector: Detector, tolerance: Tolerance) -> List<u8> 
   bytes.put_le32(tolerance.noise_ceiling)
   bytes.put_le16(u16(tolerance.error_permille))
   bytes.push(if detector.wraps_speed { wraps_flag } else { 0 })
+  if tolerance.multiple_percent is some(multiple) { bytes.put_le16(u16(multiple)) }
   bytes
 }
 
 pub fn read(bytes: [u8], max_cells: Size) -> Snapshot fails DecodeError {
   claim if contents_of(bytes) is some(contents)
       and contents.distances * contents.speeds <= max_cells {
-    succeeds and contents_for(result.grid, result.detector, result.tolerance) == contents
+    succeeds and contents_in(result) == contents
   }
 
   claim if contents_of(bytes) is some(contents)
@@ -222,27 +283,32 @@ pub fn read(bytes: [u8], max_cells: Size) -> Snapshot fails DecodeError {
 
   claim is_sealed(bytes) or fails :not_a_snapshot | :unknown_version(_) | :bad_checksum
 
-  if bytes.size < header_size + checksum_size or not bytes.starts_with(magic) {
+  if bytes.size < least_header_size + checksum_size or not bytes.starts_with(magic) {
     fail :not_a_snapshot
   }
 
-  if bytes[magic.size] != version { fail :unknown_version(bytes[magic.size]) }
-  end = bytes.size - checksum_size
+  version = bytes[magic.size]
+  if version is not 1..=2 { fail :unknown_version(version) }
+  (start, end) = (header_size(version), bytes.size - checksum_size)
   if crc.crc32(0, bytes[..end]) != bytes.load_le32(end) { fail :bad_checksum }
 
+  if start > end { fail :malformed }
   Header { distances, speeds, detector, tolerance, is_raw } =
-    parse_header(bytes[..header_size]) else fail :malformed
+    parse_header(bytes[..start]) else fail :malformed
   if distances * speeds > max_cells { fail :too_many_cells(distances * speeds) }
 
-  cells = bytes[header_size..end]
-  grid = if is_raw {
+  cells = bytes[start..end]
+  (grid, ceilings) = if is_raw {
     if cells.size != 4 * distances * speeds { fail :malformed }
-    Grid { distances, speeds, power: cells.load_le32s(power => power) }
+    raw = Grid { distances, speeds, power: cells.load_le32s(power => power) }
+    found = ceilings_of(raw, tolerance)
+    (raw, found)
   } else {
-    payload.read(cells, distances, speeds, Scale.new(tolerance)) catch _ { fail :malformed }
+    payload.read(cells, distances, speeds, tolerance) catch _ { fail :malformed }
   }
 
-  Snapshot { grid, detector, tolerance }
+  if tolerance.multiple_percent is none { return Snapshot { grid, detector, tolerance } }
+  Snapshot { grid, detector, tolerance, own_ceilings: ceilings }
 }
 
 type Header {
@@ -255,7 +321,7 @@ type Header {
 
 // Returns none if a field is out of its range.
 fn parse_header(bytes: [u8]) -> Header? {
-  require bytes.size >= header_size
+  require bytes.size >= least_header_size, bytes.size == header_size(bytes[magic.size])
   claim never panics
 
   flags = bytes[flags_offset]
@@ -272,6 +338,11 @@ fn parse_header(bytes: [u8]) -> Header? {
     tolerance: Tolerance {
       noise_ceiling: bytes.load_le32(16),
       error_permille: try Permille.of(bytes.load_le16(20)),
+      multiple_percent: if bytes[magic.size] == 2 {
+        try Multiple.of(bytes.load_le16(23))
+      } else {
+        none
+      },
     },
     is_raw: flags & raw_flag != 0,
   }

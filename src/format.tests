@@ -8,17 +8,25 @@ const settings = Detector {
 }
 
 const tolerance = Tolerance { error_permille: 100, noise_ceiling: 255 }
+const following = Tolerance { ..tolerance, multiple_percent: 600 }
 
-fn written(power: List<u32>, exact: [Size]) -> List<u8> {
+fn written(power: List<u32>, exact: [Size], stated: Tolerance = tolerance) -> List<u8> {
   grid = Grid.new(1, power.size, power)
-  finder = LevelFinder.new(Scale.new(tolerance))
-  rounded = rounding.round(grid, finder, [tolerance.noise_ceiling])
-  draft =
-    payload.begin(header(grid, settings, tolerance), rounded.floors, rounded.levels, grid.speeds)
+  ceilings = ceilings_of(grid, stated)
+  finder = LevelFinder.new(row_ceilings.scale_for(ceilings, stated))
+  rounded = rounding.round(grid, finder, ceilings)
+  steps = row_ceilings.steps_of(ceilings, stated)
+  draft = payload.begin(
+    header(grid, settings, stated),
+    steps,
+    rounded.floors,
+    rounded.levels,
+    grid.speeds,
+  )
   seal(
-    draft.finish(power, finder, exact),
+    draft.finish(grid, ceilings, finder, exact),
     grid,
-    proof_only(Snapshot { grid, detector: settings, tolerance }),
+    proof_only(Snapshot { grid, detector: settings, tolerance: stated }),
   )
 }
 
@@ -33,10 +41,43 @@ fn forged(take bytes: List<u8>, offset: Size, byte: u8) -> List<u8> {
 }
 
 test "the header, worked by hand" {
-  expect sample()[..header_size]
+  expect sample()[..23]
     == ['P', 'R', 'S', 1, 1, 0, 4, 0, 1, 2, 3, 4, 5, 1, 0, 0, 255, 0, 0, 0, 100, 0, 1]
   expect read(sample(), 4)
     == Snapshot { grid: Grid.new(1, 4, [3, 318, 3, 3]), detector: settings, tolerance }
+}
+
+test "the header with a multiple, worked by hand" {
+  bytes = written([2, 318, 3, 4], [1], following)
+  expect bytes[..25]
+    == ['P', 'R', 'S', 2, 1, 0, 4, 0, 1, 2, 3, 4, 5, 1, 0, 0, 255, 0, 0, 0, 100, 0, 1, 0x58, 2]
+  expect read(bytes, 4) == Snapshot {
+    grid: Grid.new(1, 4, [3, 318, 3, 3]),
+    detector: settings,
+    tolerance: following,
+    own_ceilings: [18],
+  }
+}
+
+test "raw cells give their ceilings, which aren't stored" {
+  bytes = written([0xdead_beef], [0], following)
+  expect bytes[25..bytes.size - checksum_size] == [0xef, 0xbe, 0xad, 0xde]
+  expect read(bytes, 1).ceiling_at(0) == 240 and read(bytes, 1).tolerance == following
+}
+
+test "a multiple that's out of range or cut off, or a ceiling over the cap, is refused" {
+  bytes = written([2, 318, 3, 4], [1], following)
+  for multiple in [u16(0), 99, 10_001] {
+    [low, high] = multiple.le_bytes()
+    expect read(forged(forged(bytes, 23, low), 24, high), 4) fails :malformed
+  }
+
+  for size in 27..=29 {
+    expect read(forged(bytes[..size].list(), 3, 2), 4) fails :malformed
+  }
+
+  expect read(forged(bytes, 16, 18), 4) succeeds
+  expect read(forged(bytes, 16, 17), 4) fails :malformed
 }
 
 test "cells that would grow are stored raw" {
@@ -61,7 +102,8 @@ test "a snapshot that's cut short or runs on is refused" {
 }
 
 test "a later version is told apart from damage" {
-  expect read(forged(sample(), 3, 2), 4) fails :unknown_version(2)
+  expect read(forged(sample(), 3, 3), 4) fails :unknown_version(3)
+  expect read(forged(sample(), 3, 0), 4) fails :unknown_version(0)
 }
 
 test "a setting that's out of range is refused" {
@@ -76,7 +118,8 @@ test "a grid over the caller's limit is refused before it's read" {
 }
 
 test "a forged snapshot is read or refused, without a panic" (changes: List<(u8, u8)>) {
-  var bytes = written([2, 318, 3, 4, 90_000, 70_000, 0, 255, 256], [1, 5, 6])
+  var bytes =
+    written([2, 318, 3, 4, 90_000, 70_000, 0, 255, 256], [1, 5, 6], each(tolerance, following))
   for (position, byte) in changes {
     bytes = forged(bytes, 4 + Int(position) % (bytes.size - 8), byte)
     snapshot = read(bytes, 1 << 16) catch _ { continue }

@@ -1,16 +1,19 @@
 // The bits that hold a snapshot's cells. Bytes fill from their lowest bit, and numbers are Rice
-// codes (rice.stet), with a model for each kind. There are three parts, and then 0s up to a byte:
+// codes (rice.stet), with a model for each kind. There are four parts, and then 0s up to a byte:
 //
-// 1. Each row's floor, folded around the one before, or around 0 at first.
-// 2. The cells, in order and ignoring the ends of rows, as runs of background and runs of echoes in
+// 1. Only with a multiple, the step of each row's ceiling (ceilings.stet), folded around the one
+//    before, or around 0 at first. The scale starts from the lowest ceiling.
+// 2. Each row's floor, folded in the same way.
+// 3. The cells, in order and ignoring the ends of rows, as runs of background and runs of echoes in
 //    turn. A run is its length less one, except that the first is background and may be empty, so
 //    it's just its length. A run of echoes is followed by each one's level less one, folded around
 //    `guess_from`. There's a model for each bit width of that guess.
-// 3. The number of exact cells. For each, in order, how many cells lie between it and the one
-//    before, and how far its power is above its bucket's lowest, in as many plain bits as the
-//    bucket's highest would need.
+// 4. The number of exact cells. For each, in order, how many cells lie between it and the one
+//    before, and how far its power is above the lowest in its `range_of`, in as many plain bits as
+//    the highest would need.
 part proofs/payload
 
+import ./ceilings as row_ceilings { power_of_step, scale_for }
 import ./grid { Extent, Grid, are_in_order }
 import ./level_code { Plane, Source }
 import ./level_reader
@@ -19,37 +22,53 @@ import ./rice {
   Malformed, Model, Reader, ScaledMean, Writer, bits_of, code_bits, code_end, field_at, fold,
   has_bits, is_field, is_packed, is_padding, learned, low_bits_for, number_at, unfold,
 }
-import ./rounding { Rounded, floor_at, floor_power }
-import ./scale as scales { Bucket, Level, LevelFinder, Scale }
+import ./rounding { Rounded, ceiling_over, floor_at, floor_power }
+import ./scale as scales { Bucket, Level, LevelFinder, Scale, Tolerance }
 
-// A payload that has its floors and levels, and lacks its exact cells.
+// A payload that has its ceilings, floors and levels, and lacks its exact cells.
 pub type Draft { pub readonly writer: Writer }
 
-pub spec fn first_bits(floors: [u8], levels: [Level], speeds: Extent) -> [Bool] {
-  floor_bits(floors, floors.size) + Plane { levels, speeds }.bits()
+pub spec fn first_bits(steps: [u8], floors: [u8], levels: [Level], speeds: Extent) -> [Bool] {
+  series_bits(steps, steps.size)
+    + series_bits(floors, floors.size)
+    + Plane { levels, speeds }.bits()
 }
 
 // Begins a payload after `output`. The levels begin with a row of 0s, as in `Rounded`.
-pub fn begin(take output: List<u8>, floors: [u8], levels: [Level], speeds: Extent) -> Draft {
+pub fn begin(
+  take output: List<u8>,
+  steps: [u8],
+  floors: [u8],
+  levels: [Level],
+  speeds: Extent,
+) -> Draft {
   proved require Plane { levels, speeds }.is_valid()
   claim never panics
   claim terminates
   claim result.writer.prefix == output
-    and result.writer.written == first_bits(floors, levels, speeds)
+    and result.writer.written == first_bits(steps, floors, levels, speeds)
 
   var writer = Writer.append_to(output)
-  write_floors(edit writer, floors)
+  write_series(edit writer, steps)
+  write_series(edit writer, floors)
   level_writer.write(edit writer, levels, speeds)
   Draft { writer }
 }
 
 // These cells get their power from `original`.
-pub fn Draft.finish(take self, original: [u32], finder: LevelFinder, cells: [Size]) -> List<u8> {
-  spec exact = ExactCells { cells, original, scale: finder.scale }
+pub fn Draft.finish(
+  take self,
+  original: Grid,
+  ceilings: [u32],
+  finder: LevelFinder,
+  cells: [Size],
+) -> List<u8> {
+  spec ranges = Ranges { scale: finder.scale, ceilings, speeds: original.speeds }
+  spec exact = ExactCells { cells, original: original.power, ranges }
   spec prefix = (old @writer).prefix
   spec earlier = (old @writer).written
 
-  proved require are_in_order(cells, original.size), original.size < 1 << 32
+  proved require are_in_order(cells, original.power.size), ceilings.size == original.distances
   claim never panics
   claim terminates
   claim result.size >= prefix.size and result[..prefix.size] == prefix
@@ -63,30 +82,45 @@ pub fn Draft.finish(take self, original: [u32], finder: LevelFinder, cells: [Siz
     invariant next == exact.cell(i - 1) + 1 and gaps.scaled_mean == exact.mean(i)
 
     gaps.write(edit writer, u32(cell - next))
-    bucket = finder.bucket_of(original[cell])
-    writer.put(original[cell] - bucket.low, offset_bits(bucket))
+    bucket = finder.range_of(original.power[cell], ceilings[cell / original.speeds])
+    writer.put(original.power[cell] - bucket.low, offset_bits(bucket))
     next = cell + 1
   }
 
   writer.finish()
 }
 
-pub fn read(bytes: [u8], distances: Extent, speeds: Extent, take scale: Scale) -> Grid
-    fails Malformed {
-  spec payload = Payload { bytes, distances, speeds, scale: old scale }
+// Returns the grid, and the ceiling of each distance.
+pub fn read(
+  bytes: [u8],
+  distances: Extent,
+  speeds: Extent,
+  tolerance: Tolerance,
+) -> (Grid, List<u32>) fails Malformed {
+  spec payload = Payload { bytes, distances, speeds, tolerance }
 
-  claim if succeeds { result.distances == distances and result.speeds == speeds }
-  claim if payload.reading().is_good { succeeds and result.power == payload.reading().power }
+  claim if succeeds {
+    result.0.distances == distances and result.0.speeds == speeds
+  }
+
+  claim if payload.reading().is_good {
+    succeeds and result.0.power == payload.reading().power and result.1 == payload.ceilings()
+  }
 
   spec (whole, start) = (payload, payload.start())
   proof {
     unfold whole.reading()
-    if whole.reading().is_good { cells_were_good(start, bytes, scale, 0, whole.exact_count()) }
-    unfold start.after(bytes, scale, 0)
+    if whole.reading().is_good {
+      cells_were_good(start, bytes, whole.ranges(), 0, whole.exact_count())
+    }
+
+    unfold start.after(bytes, whole.ranges(), 0)
   }
 
   var reader = Reader.new(bytes)
-  floors = read_floors(edit reader, distances, scale.tolerance.noise_ceiling)
+  ceilings = read_ceilings(edit reader, distances, tolerance)
+  scale = scale_for(ceilings, tolerance)
+  floors = rounding.floor_powers(read_series(edit reader, distances), ceilings)
   var power = level_reader.read(edit reader, floors, speeds, scale)
   prove every cell, found in power { not start.is_good or found == start.power[cell] } by {
     unfold level_reader.is_power_of(found, cell, whole.source(), floors, scale.buckets)
@@ -100,20 +134,23 @@ pub fn read(bytes: [u8], distances: Extent, speeds: Extent, take scale: Scale) -
     LevelFinder.new(scale)
   }
 
-  read_exact(edit reader, finder, count, edit power, proof_only(start))
+  read_exact(edit reader, finder, ceilings, speeds, count, edit power, proof_only(start))
   if not reader.is_at_end() { fail Malformed {} }
-  Grid { distances, speeds, power }
+  (Grid { distances, speeds, power }, ceilings)
 }
 
 fn read_exact(
   edit reader: Reader,
   finder: LevelFinder,
+  ceilings: [u32],
+  speeds: Extent,
   count: u32,
   edit power: [u32],
   start: ProofOnly<Reading>,
 ) fails Malformed {
   spec bytes = old reader.bytes
-  spec end = start.after(bytes, finder.scale, count)
+  spec ranges = Ranges { scale: finder.scale, ceilings, speeds }
+  spec end = start.after(bytes, ranges, count)
   spec is_good = end.is_good
     and start.at == (old reader).at()
     and start.at <= 8 * bytes.size
@@ -121,14 +158,15 @@ fn read_exact(
     and start.next == 0
     and start.power == old power
 
+  proved require power.size == ceilings.size * speeds
   claim if is_good {
     succeeds and power == end.power and reader.bytes == bytes and reader.at() == end.at
   }
 
-  proof unfold start.after(bytes, finder.scale, 0)
+  proof unfold start.after(bytes, ranges, 0)
   var gaps = Model {}, next = 0
   for i in 0..Int(count) {
-    spec now = start.after(bytes, finder.scale, i)
+    spec now = start.after(bytes, ranges, i)
 
     invariant 0 <= next <= power.size
     invariant if is_good {
@@ -140,12 +178,13 @@ fn read_exact(
         and now.at <= 8 * bytes.size
     }
 
-    proof if is_good { cells_were_good(start, bytes, finder.scale, i + 1, count) }
-    proof unfold start.after(bytes, finder.scale, i + 1)
+    proof if is_good { cells_were_good(start, bytes, ranges, i + 1, count) }
+    proof unfold start.after(bytes, ranges, i + 1)
 
-    // A cell's rounded power is in the same bucket as its exact one.
+    // A cell's rounded power is in the same range as its exact one.
     cell = next + gaps.read(edit reader)
-    bucket = finder.bucket_of(power.get(cell) else fail Malformed {})
+    rounded = power.get(cell) else fail Malformed {}
+    bucket = finder.range_of(rounded, ceilings[cell / speeds])
     exact = reader.unsigned(offset_bits(bucket)) + bucket.low
     if exact > bucket.high or reader.is_past_end() { fail Malformed {} }
     power[cell] = u32(exact)
@@ -155,55 +194,60 @@ fn read_exact(
 
 fn offset_bits(bucket: Bucket) -> Int { (bucket.high - bucket.low).bit_width() }
 
-fn write_floors(edit writer: Writer, floors: [u8]) {
+// A series has a byte for each row, as the steps and the floors do.
+fn write_series(edit writer: Writer, series: [u8]) {
   claim never panics
-  claim writer.written == old writer.written + floor_bits(floors, floors.size)
+  claim writer.written == old writer.written + series_bits(series, series.size)
     and writer.prefix == old writer.prefix
 
   var model = Model {}, previous = u8(0)
-  for row, floor in floors {
-    invariant model.scaled_mean == floor_mean(floors, row)
-      and previous == (floors.get(row - 1) else 0)
+  for row, item in series {
+    invariant model.scaled_mean == series_mean(series, row)
+      and previous == (series.get(row - 1) else 0)
 
-    model.write(edit writer, fold(floor, previous))
-    previous = floor
+    model.write(edit writer, fold(item, previous))
+    previous = item
   }
 }
 
-// Returns the power of each row's background.
-fn read_floors(edit reader: Reader, distances: Extent, ceiling: u32) -> List<u32> fails Malformed {
-  spec bytes = old reader.bytes
-  spec all = floors_in(bytes, distances)
+fn read_ceilings(edit reader: Reader, distances: Extent, tolerance: Tolerance) -> List<u32>
+    fails Malformed {
+  if tolerance.multiple_percent is none { return List.filled(distances, tolerance.noise_ceiling) }
+  steps = read_series(edit reader, distances)
+  if steps.any(step => power_of_step(step) > tolerance.noise_ceiling) { fail Malformed {} }
+  steps.map(step => u32(power_of_step(step)))
+}
 
-  proved require reader.at() == 0
+fn read_series(edit reader: Reader, distances: Extent) -> List<u8> fails Malformed {
+  spec bytes = old reader.bytes
+  spec first = (old reader).at()
+  spec all = series_in(bytes, first, distances)
+
   claim if succeeds { result.size == distances }
   claim if all.is_good {
-    succeeds
-      and reader.bytes == bytes
-      and reader.at() == all.at
-      and every row, power in result { power == floor_power(all.floors[row], ceiling) }
+    succeeds and reader.bytes == bytes and reader.at() == all.at and result == all.items
   }
 
-  var floors = List<u32>(), model = Model {}, previous = u8(0)
-  floors.reserve_exact(distances)
+  var series = List<u8>(), model = Model {}, previous = u8(0)
+  series.reserve_exact(distances)
   for row in 0..distances {
-    spec now = floors_in(bytes, row)
+    spec now = series_in(bytes, first, row)
 
-    invariant floors.size == row
+    invariant series.size == row
     invariant if all.is_good {
       now.is_good
         and reader.bytes == bytes
         and reader.at() == now.at
         and model.scaled_mean == now.mean
-        and previous == (now.floors.last() else 0)
-        and every done, power in floors { power == floor_power(now.floors[done], ceiling) }
+        and previous == (now.items.last() else 0)
+        and series == now.items
     }
 
-    proof if all.is_good { floors_were_good(bytes, row + 1, distances) }
+    proof if all.is_good { series_was_good(bytes, first, row + 1, distances) }
     previous = u8.of(unfold(model.read(edit reader), previous)) else fail Malformed {}
-    floors.push(floor_power(previous, ceiling))
+    series.push(previous)
   }
 
   if reader.is_past_end() { fail Malformed {} }
-  floors
+  series
 }

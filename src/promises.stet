@@ -1,4 +1,5 @@
 // What a decoded grid owes its original. These are the words of the package's main claims.
+import ./ceilings as row_ceilings { aim_of }
 import ./detector { Detector, detections, is_flagged }
 import ./grid { Grid }
 import ./rounding { Rounded, ceiling_over }
@@ -45,6 +46,19 @@ pub spec fn are_within_error(
   }
 }
 
+// With a multiple, each distance's ceiling is from seven eighths of its aim up to its aim. Without
+// one, it's the caller's ceiling.
+pub spec fn has_right_ceilings(tolerance: Tolerance, ceilings: [u32], original: Grid) -> Bool {
+  ceilings.size == original.distances and every distance, ceiling in ceilings {
+    if tolerance.multiple_percent is some(multiple) {
+      aim = aim_of(original.row(distance), multiple, tolerance.noise_ceiling)
+      7 * aim <= 8 * ceiling <= 8 * aim
+    } else {
+      ceiling == tolerance.noise_ceiling
+    }
+  }
+}
+
 pub spec fn keeps_promises(
   detector: Detector,
   tolerance: Tolerance,
@@ -53,6 +67,7 @@ pub spec fn keeps_promises(
   power: [u32],
 ) -> Bool {
   has_same_flags(detector, original, power)
+    and has_right_ceilings(tolerance, ceilings, original)
     and keeps_faint_cells(detector, ceilings, original, power)
     and are_within_error(tolerance.error_permille, ceilings, original, power)
 }
@@ -88,8 +103,9 @@ pub proof fn detections_agree(detector: Detector, original: Grid, decoded: Grid,
   if count > 0 { detections_agree(detector, original, decoded, count - 1) }
 }
 
-// `Tolerance.allows`, which callers can run, is the same rule.
+// `Tolerance.allows`, which callers can run, is the same rule for a single ceiling.
 pub proof fn allows_is_the_rule(tolerance: Tolerance, exact: u32, power: u32) {
+  require tolerance.multiple_percent is none
   claim tolerance.allows(exact, power)
     == is_within_error(tolerance.error_permille, tolerance.noise_ceiling, exact, power)
 }

@@ -178,6 +178,16 @@ pub inline fn floor_power(floor: u8, ceiling: u32) -> u32 {
   u32((Int(ceiling) * floor + 127) / 255)
 }
 
+// Returns the power of each row's background.
+pub fn floor_powers(floors: [u8], ceilings: [u32]) -> List<u32> {
+  require floors.size == ceilings.size
+  claim never panics
+  claim result.size == floors.size
+    and every row, power in result { power == floor_power(floors[row], ceilings[row]) }
+
+  List.filled_by(floors.size, row => floor_power(floors[row], ceilings[row]))
+}
+
 // Writes the level and the rounded power of each echo, and returns how many there are.
 simd fn round_echoes(
   power: [u32],

@@ -14,11 +14,24 @@ pub data Tolerance {
   error_permille: Permille,
   // Power at or under this is background, and comes back as some power that's also at or under it.
   noise_ceiling: u32 = 0,
+  // With this, each distance has its own ceiling, at about this percent of its median power, and
+  // `noise_ceiling` is the most that it can be.
+  multiple_percent: Multiple? = none,
 }
 
-// Whether `decoded` is within the stated error of `original`.
+// The same error, with just this ceiling.
+pub fn Tolerance.with_ceiling(self, ceiling: u32) -> Tolerance {
+  Tolerance { error_permille: @error_permille, noise_ceiling: ceiling }
+}
+
+// Whether `decoded` is within the stated error of `original`. With a multiple, the cell's ceiling
+// isn't known here, so this says whether it is for some ceiling up to the cap.
 pub fn Tolerance.allows(self, original: u32, decoded: u32) -> Bool {
-  if original <= @noise_ceiling { return decoded <= @noise_ceiling }
+  if original <= @noise_ceiling {
+    if decoded <= @noise_ceiling { return true }
+    if @multiple_percent is none { return false }
+  }
+
   1000 * (Int(decoded) - Int(original)).abs() <= @error_permille * Int(original)
 }
 
@@ -207,6 +220,17 @@ pub inline fn LevelFinder.bucket_of(self, power: u32) -> Bucket {
   @scale.buckets[level]
 }
 
+// The powers that a cell may have had, given its rounded or exact one, in a row with this ceiling.
+// The background and the bucket that the ceiling is in count as one, since a power that's just over
+// the ceiling may be rounded to under it.
+pub inline fn LevelFinder.range_of(self, power: u32, ceiling: u32) -> Bucket {
+  claim never panics
+  claim result == @scale.range_for(power, ceiling)
+
+  bucket = @bucket_of(max(power, ceiling))
+  Bucket { ..bucket, low: if bucket.low <= ceiling { 0 } else { bucket.low } }
+}
+
 fn Scale.search(self, power: u32) -> Size {
   var low = 0, high = @buckets.size - 1
   while low < high {
@@ -238,6 +262,15 @@ pub spec fn Scale.bucket_for(self, power: u32) -> Bucket {
   claim result.low <= power <= result.high
 
   @buckets[@level_under(power, @buckets.size - 1)]
+}
+
+pub spec fn Scale.range_for(self, power: u32, ceiling: u32) -> Bucket {
+  opaque
+
+  claim result.low <= power <= result.high
+
+  bucket = @bucket_for(max(power, ceiling))
+  Bucket { ..bucket, low: if bucket.low <= ceiling { 0 } else { bucket.low } }
 }
 
 spec fn Scale.level_under(self, power: u32, level: Int) -> Int {

@@ -1,26 +1,38 @@
-// A slow, obvious coder for version 1 of the format, which calls none of the package's code. The
-// package has to write the same bytes, and read any bytes the same way.
+// A slow, obvious coder for both versions of the format, which calls none of the package's code.
+// The package has to write the same bytes, and read any bytes the same way.
 import crc
 import ../src/detector { Detector }
 import ../src/grid { Grid }
 import ../src/scale { Tolerance }
+import ./plain
 
 pub data Answer { bytes: List<u8>, repaired_cells: Int, fell_back: Bool }
 
 pub fn encode(grid: Grid, detector: Detector, tolerance: Tolerance, effort: Int) -> Answer {
-  buckets = buckets_of(tolerance)
-  floors = List.filled_by(grid.distances, row => floor_of(grid, row, tolerance.noise_ceiling))
-  levels = grid.power.map(power => buckets.partition_point(bucket => bucket.high < power))
-  rounded = expand(floors, levels, grid.speeds, buckets)
-  (power, fell_back) = repair(grid, rounded, detector, tolerance.noise_ceiling, effort)
+  ceilings = ceilings_of(grid, tolerance)
+  buckets = buckets_of(tolerance.error_permille, ceilings)
+  floors = List.filled_by(grid.distances, row => floor_of(grid, row, ceilings[row]))
+  levels = List.filled_by(grid.power.size, cell => {
+    if grid.power[cell] <= ceilings[cell / grid.speeds] {
+      0
+    } else {
+      level_of(grid.power[cell], buckets)
+    }
+  })
+
+  rounded = expand(ceilings, floors, levels, grid.speeds, buckets)
+  (power, fell_back) = repair(grid, rounded, detector, ceilings, effort)
   exact = indexes(power.size).filter(cell => power[cell] != rounded[cell])
 
-  var bits = Bits {}, previous = 0
-  for floor in floors {
-    bits.put_number("floor", fold(floor, previous))
-    previous = floor
+  var bits = Bits {}
+  if tolerance.multiple_percent is not none {
+    bits.put_series(
+      "step",
+      ceilings.map(ceiling => step_powers.find(ceiling) else panic("no step")),
+    )
   }
 
+  bits.put_series("floor", floors)
   if levels[0] != 0 { bits.put_number("background", 0) }
   var at = 0
   for run in levels.chunks_by(level => level == 0) {
@@ -40,7 +52,7 @@ pub fn encode(grid: Grid, detector: Detector, tolerance: Tolerance, effort: Int)
   bits.put_number("count", exact.size)
   var next = 0
   for cell in exact {
-    bucket = buckets[levels[cell]]
+    bucket = range_of(levels[cell], ceilings[cell / grid.speeds], buckets)
     bits.put_number("gap", cell - next)
     bits.put(power[cell] - bucket.low, (bucket.high - bucket.low).bit_width())
     next = cell + 1
@@ -56,7 +68,8 @@ pub fn encode(grid: Grid, detector: Detector, tolerance: Tolerance, effort: Int)
 // The snapshot of a grid whose powers are all 0, which may be too large to make.
 pub fn blank(distances: Int, speeds: Int, detector: Detector, tolerance: Tolerance) -> List<u8> {
   var bits = Bits {}
-  for _ in 0..distances { bits.put_number("floor", 0) }
+  if tolerance.multiple_percent is not none { bits.put_series("step", List.filled(distances, 0)) }
+  bits.put_series("floor", List.filled(distances, 0))
   bits.put_number("background", distances * speeds)
   bits.put_number("count", 0)
 
@@ -65,15 +78,21 @@ pub fn blank(distances: Int, speeds: Int, detector: Detector, tolerance: Toleran
   bytes
 }
 
-// Returns the powers that a payload holds, or none if it's malformed.
-pub fn read_payload(bytes: [u8], distances: Int, speeds: Int, tolerance: Tolerance) -> List<Int>? {
-  buckets = buckets_of(tolerance)
-  var bits = Bits { bytes: bytes.list() }, floors = List<Int>()
-  for _ in 0..distances {
-    floors.push(unfold(try bits.get_number("floor"), floors.last() else 0))
-    if floors.any(floor => floor > 255) { return none }
+pub data Cells { power: List<u32>, ceilings: List<u32> }
+
+// Returns what a payload holds, or none if it's malformed.
+pub fn read_payload(bytes: [u8], distances: Int, speeds: Int, tolerance: Tolerance) -> Cells? {
+  var bits = Bits { bytes: bytes.list() }
+  var ceilings = List.filled(distances, Int(tolerance.noise_ceiling))
+  if tolerance.multiple_percent is not none {
+    for row, step in try bits.get_series("step", distances) {
+      ceilings[row] = try step_powers.get(step)
+      if ceilings[row] > tolerance.noise_ceiling { return none }
+    }
   }
 
+  buckets = buckets_of(tolerance.error_permille, ceilings)
+  floors = try bits.get_series("floor", distances)
   count = distances * speeds
   var levels = List<Int>()
   while levels.size < count {
@@ -90,17 +109,35 @@ pub fn read_payload(bytes: [u8], distances: Int, speeds: Int, tolerance: Toleran
     }
   }
 
-  var power = expand(floors, levels, speeds, buckets), next = 0
+  var power = expand(ceilings, floors, levels, speeds, buckets), next = 0
   for _ in 0..(try bits.get_number("count")) {
     cell = next + (try bits.get_number("gap"))
-    bucket = buckets[try levels.get(cell)]
+    bucket = range_of(try levels.get(cell), ceilings[cell / speeds], buckets)
     power[cell] = bucket.low + (try bits.get((bucket.high - bucket.low).bit_width()))
     if power[cell] > bucket.high { return none }
     next = cell + 1
   }
 
   padding = 8 * bytes.size - bits.position
-  if padding < 8 and bits.get(padding) == 0 { power } else { none }
+  if padding >= 8 or bits.get(padding) != 0 { return none }
+  Cells { power: power.map(cell => u32(cell)), ceilings: ceilings.map(ceiling => u32(ceiling)) }
+}
+
+pub fn ceilings_of(grid: Grid, tolerance: Tolerance) -> List<Int> {
+  List.filled_by(grid.distances, row => {
+    multiple = tolerance.multiple_percent else return Int(tolerance.noise_ceiling)
+    aim = plain.aim(grid, row, multiple, tolerance.noise_ceiling)
+    step_powers[step_powers.partition_point(power => power <= aim) - 1]
+  })
+}
+
+const step_powers: List<Int> = four_bit_powers()
+
+// Every power that has at most four significant bits, in order.
+fn four_bit_powers() -> List<Int> {
+  var powers = indexes(16)
+  while powers.size < 240 { powers.push(2 * powers[powers.size - 8]) }
+  powers
 }
 
 fn indexes(count: Int) -> List<Int> { List.filled_by(count, index => index) }
@@ -112,7 +149,7 @@ fn header(
   tolerance: Tolerance,
   is_raw: Bool,
 ) -> List<u8> {
-  var bytes: List<u8> = ['P', 'R', 'S', 1]
+  var bytes: List<u8> = ['P', 'R', 'S', if tolerance.multiple_percent is none { 1 } else { 2 }]
   bytes.put_le16s([distances, speeds], side => u16(side))
   for band in [detector.distance, detector.speed] {
     bytes.extend([u8(band.guard), u8(band.training)])
@@ -122,14 +159,15 @@ fn header(
   bytes.put_le32(tolerance.noise_ceiling)
   bytes.put_le16(u16(tolerance.error_permille))
   bytes.push(u8(Int(detector.wraps_speed) + 2 * Int(is_raw)))
+  if tolerance.multiple_percent is some(multiple) { bytes.put_le16(u16(multiple)) }
   bytes
 }
 
 type Bucket { low: Int, value: Int, high: Int }
 
-fn buckets_of(tolerance: Tolerance) -> List<Bucket> {
-  (error, top) = (tolerance.error_permille, Int(u32.max_value()))
-  var buckets: List<Bucket> = [Bucket { low: 0, value: 0, high: tolerance.noise_ceiling }]
+fn buckets_of(error: Int, ceilings: [Int]) -> List<Bucket> {
+  top = Int(u32.max_value())
+  var buckets: List<Bucket> = [Bucket { low: 0, value: 0, high: ceilings.sorted()[0] }]
   while buckets[buckets.size - 1].high < top {
     low = buckets[buckets.size - 1].high + 1
     value = min(low + low * error / 1000, top)
@@ -139,18 +177,34 @@ fn buckets_of(tolerance: Tolerance) -> List<Bucket> {
   buckets
 }
 
+fn level_of(power: Int, buckets: [Bucket]) -> Int {
+  buckets.partition_point(bucket => bucket.high < power)
+}
+
+// What an exact cell is stored in. The levels up to the ceiling's own count as one.
+fn range_of(level: Int, ceiling: Int, buckets: [Bucket]) -> Bucket {
+  edge = level_of(ceiling, buckets)
+  if level <= edge { Bucket { low: 0, value: 0, high: buckets[edge].high } } else { buckets[level] }
+}
+
 fn floor_of(grid: Grid, row: Int, ceiling: Int) -> Int {
   background = grid.power[row * grid.speeds..][..grid.speeds].filter(power => power <= ceiling)
   (total, full) = (background.sum(power => Int(power)), background.size * ceiling)
   if total == 0 { 0 } else { (255 * total + full / 2) / full }
 }
 
-fn expand(floors: [Int], levels: [Int], speeds: Int, buckets: [Bucket]) -> List<Int> {
+fn expand(
+  ceilings: [Int],
+  floors: [Int],
+  levels: [Int],
+  speeds: Int,
+  buckets: [Bucket],
+) -> List<Int> {
   List.filled_by(levels.size, cell => {
     if levels[cell] > 0 {
       buckets[levels[cell]].value
     } else {
-      (buckets[0].high * floors[cell / speeds] + 127) / 255
+      (ceilings[cell / speeds] * floors[cell / speeds] + 127) / 255
     }
   })
 }
@@ -161,7 +215,7 @@ fn repair(
   grid: Grid,
   take power: List<Int>,
   detector: Detector,
-  ceiling: Int,
+  ceilings: [Int],
   effort: Int,
 ) -> (List<Int>, Bool) {
   (original, threshold) = (grid.power.map(cell => Int(cell)), detector.threshold_percent)
@@ -169,7 +223,9 @@ fn repair(
   windows = cells.map(cell => neighbors_of(grid, detector, cell))
   flags = cells.map(cell => is_flagged(original, cell, windows[cell], threshold))
   for cell in cells {
-    if flags[cell] and original[cell] <= ceiling { power[cell] = original[cell] }
+    if flags[cell] and original[cell] <= ceilings[cell / grid.speeds] {
+      power[cell] = original[cell]
+    }
   }
 
   height = min(2 * (detector.distance.guard + detector.distance.training) + 1, grid.distances)
@@ -302,4 +358,18 @@ fn Bits.get_number(edit self, kind: Str) -> Int? {
   if number > u32.max_value() { return none }
   @learn(kind, number)
   number
+}
+
+fn Bits.put_series(edit self, kind: Str, series: [Int]) {
+  for row, item in series { @put_number(kind, fold(item, series.get(row - 1) else 0)) }
+}
+
+fn Bits.get_series(edit self, kind: Str, rows: Int) -> List<Int>? {
+  var series = List<Int>()
+  for row in 0..rows {
+    series.push(unfold(try @get_number(kind), series.last() else 0))
+    if series[row] > 255 { return none }
+  }
+
+  series
 }

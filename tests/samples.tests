@@ -73,3 +73,18 @@ pub fn any_tolerance(edit rng: Rng, grid: Grid) -> Tolerance {
     },
   }
 }
+
+// The tolerance's ceiling often stays as the cap, so that it holds some distances down.
+pub fn with_any_multiple(edit rng: Rng, tolerance: Tolerance) -> Tolerance {
+  Tolerance {
+    ..tolerance,
+    noise_ceiling: if rng.chance(0.5) { tolerance.noise_ceiling } else { u32.max_value() },
+    multiple_percent: [100, 100 + rng.below(200), 600, 100 + rng.below(9901), 10_000][rng.below(5)],
+  }
+}
+
+// A tolerance without a multiple, and one with.
+pub fn both_tolerances(edit rng: Rng, grid: Grid) -> List<Tolerance> {
+  single = any_tolerance(edit rng, grid)
+  [single, with_any_multiple(edit rng, single)]
+}

@@ -2,27 +2,34 @@ part of payload
 
 // The payload as plain definitions, and why it reads back as it was written.
 
-spec fn floor_code(floors: [u8], row: Int) -> u32 {
-  fold(floors.get(row) else 0, floors.get(row - 1) else 0)
+spec fn series_code(items: [u8], row: Int) -> u32 {
+  fold(items.get(row) else 0, items.get(row - 1) else 0)
 }
 
-spec fn floor_mean(floors: [u8], rows: Int) -> ScaledMean {
+spec fn series_mean(items: [u8], rows: Int) -> ScaledMean {
   if rows <= 0 {
     64
   } else {
-    learned(floor_mean(floors, rows - 1), floor_code(floors, rows - 1))
+    learned(series_mean(items, rows - 1), series_code(items, rows - 1))
   }
 }
 
-// The bits of the first few floors.
-pub spec fn floor_bits(floors: [u8], rows: Int) -> [Bool] {
+// The bits of the first few items of a series.
+pub spec fn series_bits(items: [u8], rows: Int) -> [Bool] {
   if rows <= 0 { return [] }
-  floor_bits(floors, rows - 1)
-    + code_bits(floor_code(floors, rows - 1), low_bits_for(floor_mean(floors, rows - 1)))
+  series_bits(items, rows - 1)
+    + code_bits(series_code(items, rows - 1), low_bits_for(series_mean(items, rows - 1)))
 }
 
-// The cells that are stored exactly, with the powers and the scale that they're stored from.
-pub spec data ExactCells { cells: List<Size>, original: List<u32>, scale: Scale }
+// What gives a cell's power the range that it's stored in, if it's exact.
+pub spec data Ranges { scale: Scale, ceilings: List<u32>, speeds: Extent }
+
+spec fn Ranges.at(self, cell: Int, power: u32) -> Bucket {
+  @scale.range_for(power, ceiling_over(@ceilings, @speeds, cell))
+}
+
+// The cells that are stored exactly, with the powers and the ranges that they're stored from.
+pub spec data ExactCells { cells: List<Size>, original: List<u32>, ranges: Ranges }
 
 spec fn ExactCells.cell(self, i: Int) -> Int { @cells.get(i) else -1 }
 
@@ -36,7 +43,8 @@ spec fn ExactCells.gap_bits(self, i: Int) -> [Bool] { code_bits(@gap(i), low_bit
 
 spec fn ExactCells.power_bits(self, i: Int) -> [Bool] {
   power = @original.get(@cell(i)) else 0
-  bits_of(power - @scale.bucket_for(power).low, offset_bits(@scale.bucket_for(power)))
+  bucket = @ranges.at(@cell(i), power)
+  bits_of(power - bucket.low, offset_bits(bucket))
 }
 
 // The bits of the count, and of the first few cells.
@@ -45,43 +53,46 @@ pub spec fn ExactCells.bits(self, count: Int) -> [Bool] {
   @bits(count - 1) + @gap_bits(count - 1) + @power_bits(count - 1)
 }
 
-// How far reading the floors has got, and whether all so far was possible.
-spec data Floors { at: Int, mean: ScaledMean, floors: List<u8>, is_good: Bool }
+// How far reading a series has got, and whether all so far was possible.
+spec data Series { at: Int, mean: ScaledMean, items: List<u8>, is_good: Bool }
 
-spec fn floors_in(bytes: [u8], rows: Int) -> Floors {
+spec fn series_in(bytes: [u8], first: Int, rows: Int) -> Series {
   opaque
 
-  claim result.floors.size == max(rows, 0) and (not result.is_good or result.at <= 8 * bytes.size)
+  claim result.items.size == max(rows, 0) and (not result.is_good or result.at <= 8 * bytes.size)
 
-  if rows <= 0 { return Floors { at: 0, mean: 64, floors: [], is_good: true } }
-  Floors { at, mean, floors, is_good } = floors_in(bytes, rows - 1)
+  if rows <= 0 {
+    return Series { at: first, mean: 64, items: [], is_good: first <= 8 * bytes.size }
+  }
+
+  Series { at, mean, items, is_good } = series_in(bytes, first, rows - 1)
   (found, end) = (number_at(bytes, at, low_bits_for(mean)), code_end(bytes, at, low_bits_for(mean)))
   code = u32.of(found) else 0
-  floor = unfold(code, floors.last() else 0)
-  Floors {
+  item = unfold(code, items.last() else 0)
+  Series {
     at: end,
     mean: learned(mean, code),
-    floors: floors + [u8.of(floor) else 0],
-    is_good: is_good and code == found and floor < 256 and end <= 8 * bytes.size,
+    items: items + [u8.of(item) else 0],
+    is_good: is_good and code == found and item < 256 and end <= 8 * bytes.size,
   }
 }
 
 // The same for the exact cells.
 pub spec data Reading { at: Int, mean: ScaledMean, next: Int, power: List<u32>, is_good: Bool }
 
-spec fn Reading.after(self, bytes: [u8], scale: Scale, count: Int) -> Reading {
+spec fn Reading.after(self, bytes: [u8], ranges: Ranges, count: Int) -> Reading {
   opaque
 
   claim result.power.size == @power.size
     and (count <= 0 or not result.is_good or result.at <= 8 * bytes.size)
 
   if count <= 0 { return self }
-  Reading { at, mean, next, power, is_good } = @after(bytes, scale, count - 1)
+  Reading { at, mean, next, power, is_good } = @after(bytes, ranges, count - 1)
   (found, middle) =
     (number_at(bytes, at, low_bits_for(mean)), code_end(bytes, at, low_bits_for(mean)))
   (gap, cell) = (u32.of(found) else 0, next + found)
   if not (0 <= cell < power.size) { return Reading { at, mean, next, power, is_good: false } }
-  bucket = scale.bucket_for(power[cell])
+  bucket = ranges.at(cell, power[cell])
   (exact, end) =
     (bucket.low + field_at(bytes, middle, offset_bits(bucket)), middle + offset_bits(bucket))
   Reading {
@@ -93,14 +104,38 @@ spec fn Reading.after(self, bytes: [u8], scale: Scale, count: Int) -> Reading {
   }
 }
 
-// A payload's bytes, and the shape and the scale that they're read for.
-pub spec data Payload { bytes: List<u8>, distances: Extent, speeds: Extent, scale: Scale }
+// A payload's bytes, and the shape and the tolerance that they're read for.
+pub spec data Payload { bytes: List<u8>, distances: Extent, speeds: Extent, tolerance: Tolerance }
 
-pub spec fn Payload.ceilings(self) -> [u32] {
-  range_list(0, @distances).map(_ => @scale.tolerance.noise_ceiling)
+spec fn Payload.steps(self) -> Series {
+  series_in(@bytes, 0, if @tolerance.multiple_percent is none { 0 } else { @distances })
 }
 
-spec fn Payload.floors(self) -> Floors { floors_in(@bytes, @distances) }
+spec fn Payload.has_good_steps(self) -> Bool {
+  @steps().is_good
+    and every step in @steps().items { power_of_step(step) <= @tolerance.noise_ceiling }
+}
+
+spec fn Payload.ceiling(self, row: Int) -> u32 {
+  step = @steps().items.get(row) else return @tolerance.noise_ceiling
+  u32.of(power_of_step(step)) else 0
+}
+
+pub spec fn Payload.ceilings(self) -> [u32] {
+  opaque
+
+  claim result.size == @distances and every row, ceiling in result { ceiling == @ceiling(row) }
+
+  range_list(0, @distances).map(row => @ceiling(row))
+}
+
+spec fn Payload.scale(self) -> Scale { scale_for(@ceilings(), @tolerance) }
+
+spec fn Payload.ranges(self) -> Ranges {
+  Ranges { scale: @scale(), ceilings: @ceilings(), speeds: @speeds }
+}
+
+spec fn Payload.floors(self) -> Series { series_in(@bytes, @steps().at, @distances) }
 
 spec fn Payload.source(self) -> Source {
   Source {
@@ -108,16 +143,16 @@ spec fn Payload.source(self) -> Source {
     first: @floors().at,
     speeds: @speeds,
     cells: @distances * @speeds,
-    levels: @scale.buckets.size,
+    levels: @scale().buckets.size,
   }
 }
 
 spec fn Payload.rounded_at(self, cell: Int) -> u32 {
   level = @source().level(cell)
   if level == 0 {
-    floor_at(@ceilings(), @floors().floors, @speeds, cell)
+    floor_at(@ceilings(), @floors().items, @speeds, cell)
   } else {
-    @scale.buckets.get(level)?.value else 0
+    @scale().buckets.get(level)?.value else 0
   }
 }
 
@@ -137,52 +172,55 @@ spec fn Payload.exact_count(self) -> Int { number_at(@bytes, @levels_end(), 2) }
 // The reading before any exact cell.
 spec fn Payload.start(self) -> Reading {
   at = code_end(@bytes, @levels_end(), 2)
-  is_good =
-    @floors().is_good and @source().is_good() and @exact_count() < 1 << 32 and at <= 8 * @bytes.size
+  is_good = @has_good_steps()
+    and @floors().is_good
+    and @source().is_good()
+    and @exact_count() < 1 << 32
+    and at <= 8 * @bytes.size
   Reading { at, mean: 64, next: 0, power: @rounded(), is_good }
 }
 
 // The reading of it all.
 pub spec fn Payload.reading(self) -> Reading {
   opaque
-  end = @start().after(@bytes, @scale, @exact_count())
+  end = @start().after(@bytes, @ranges(), @exact_count())
   Reading { ..end, is_good: end.is_good and is_padding(@bytes, end.at) }
 }
 
-proof fn floors_were_good(bytes: [u8], rows: Int, all: Int) {
-  require floors_in(bytes, all).is_good, 0 <= rows <= all
+proof fn series_was_good(bytes: [u8], first: Int, rows: Int, all: Int) {
+  require series_in(bytes, first, all).is_good, 0 <= rows <= all
   decreases all - rows
-  claim floors_in(bytes, rows).is_good
+  claim series_in(bytes, first, rows).is_good
 
-  if rows < all { floors_were_good(bytes, rows + 1, all) }
+  if rows < all { series_was_good(bytes, first, rows + 1, all) }
 }
 
-proof fn cells_were_good(start: Reading, bytes: [u8], scale: Scale, count: Int, all: Int) {
-  require start.after(bytes, scale, all).is_good, 0 <= count <= all
+proof fn cells_were_good(start: Reading, bytes: [u8], ranges: Ranges, count: Int, all: Int) {
+  require start.after(bytes, ranges, all).is_good, 0 <= count <= all
   decreases all - count
-  claim start.after(bytes, scale, count).is_good
+  claim start.after(bytes, ranges, count).is_good
 
-  if count < all { cells_were_good(start, bytes, scale, count + 1, all) }
+  if count < all { cells_were_good(start, bytes, ranges, count + 1, all) }
 }
 
-proof fn floors_read_back(bytes: [u8], floors: [u8], rows: Int) {
-  require 0 <= rows <= floors.size, has_bits(bytes, 0, floor_bits(floors, rows))
+proof fn series_reads_back(bytes: [u8], first: Int, items: [u8], rows: Int) {
+  require 0 <= rows <= items.size, has_bits(bytes, first, series_bits(items, rows))
   decreases rows
-  claim floors_in(bytes, rows) == Floors {
-    at: floor_bits(floors, rows).size,
-    mean: floor_mean(floors, rows),
-    floors: floors[..rows],
+  claim series_in(bytes, first, rows) == Series {
+    at: first + series_bits(items, rows).size,
+    mean: series_mean(items, rows),
+    items: items[..rows],
     is_good: true,
   }
 
   if rows > 0 {
     (earlier, code, k) = (
-      floor_bits(floors, rows - 1),
-      floor_code(floors, rows - 1),
-      low_bits_for(floor_mean(floors, rows - 1)),
+      series_bits(items, rows - 1),
+      series_code(items, rows - 1),
+      low_bits_for(series_mean(items, rows - 1)),
     )
-    floors_read_back(bytes, floors, rows - 1)
-    rice.code_reads_back(bytes, earlier.size, code, k)
+    series_reads_back(bytes, first, items, rows - 1)
+    rice.code_reads_back(bytes, first + earlier.size, code, k)
   }
 }
 
@@ -197,7 +235,7 @@ spec fn ExactCells.is_patched(self, power: [u32], rounded: [u32], count: Int) ->
 }
 
 proof fn cells_read_back(bytes: [u8], at: Int, exact: ExactCells, start: Reading, count: Int) {
-  (scale, original) = (exact.scale, exact.original)
+  (ranges, original) = (exact.ranges, exact.original)
 
   require 0 <= count <= exact.cells.size,
     has_bits(bytes, at, exact.bits(count)),
@@ -209,12 +247,12 @@ proof fn cells_read_back(bytes: [u8], at: Int, exact: ExactCells, start: Reading
     start.next == 0,
     start.power.size == original.size
   require every cell, power in original {
-    scale.bucket_for(start.power[cell]) == scale.bucket_for(power)
+    ranges.at(cell, start.power[cell]) == ranges.at(cell, power)
   }
 
   decreases count
 
-  reading = start.after(bytes, scale, count)
+  reading = start.after(bytes, ranges, count)
   claim reading.is_good
     and reading.at == at + exact.bits(count).size
     and reading.mean == exact.mean(count)
@@ -225,9 +263,9 @@ proof fn cells_read_back(bytes: [u8], at: Int, exact: ExactCells, start: Reading
     (earlier, i) = (exact.bits(count - 1), count - 1)
     cells_read_back(bytes, at, exact, start, i)
     rice.code_reads_back(bytes, at + earlier.size, exact.gap(i), low_bits_for(exact.mean(i)))
-    (cell, before) = (exact.cells[i], start.after(bytes, scale, i))
-    bucket = scale.bucket_for(original[cell])
-    prove before.next + exact.gap(i) == cell and scale.bucket_for(before.power[cell]) == bucket
+    (cell, before) = (exact.cells[i], start.after(bytes, ranges, i))
+    bucket = ranges.at(cell, original[cell])
+    prove before.next + exact.gap(i) == cell and ranges.at(cell, before.power[cell]) == bucket
     rice.field_reads_back(
       bytes,
       at + earlier.size + exact.gap_bits(i).size,
@@ -260,45 +298,63 @@ pub proof fn levels_make_a_plane(rounded: Rounded, original: Grid, scale: Scale,
     and every level in rounded.levels { level < scale.buckets.size }
 }
 
-// A cell's rounded power is in the same bucket as its exact one.
-proof fn rounding_keeps_buckets(rounded: Rounded, original: Grid, scale: Scale, ceilings: [u32]) {
-  require rounded.is_of(original, scale, ceilings)
+// A cell's rounded power is in the same range as its exact one.
+proof fn rounding_keeps_ranges(rounded: Rounded, original: Grid, ranges: Ranges) {
+  require rounded.is_of(original, ranges.scale, ranges.ceilings), ranges.speeds == original.speeds
   claim every cell, power in original.power {
-    scale.bucket_for(rounded.grid.power[cell]) == scale.bucket_for(power)
+    ranges.at(cell, rounded.grid.power[cell]) == ranges.at(cell, power)
   }
 
   prove every cell, power in original.power {
-    scale.bucket_for(rounded.grid.power[cell]) == scale.bucket_for(power)
+    ranges.at(cell, rounded.grid.power[cell]) == ranges.at(cell, power)
   } by {
     level = rounded.levels[original.speeds + cell]
-    scales.bucket_is_unique(scale, level, rounded.grid.power[cell])
+    ceiling = ceiling_over(ranges.ceilings, ranges.speeds, cell)
+    if level > 0 { scales.bucket_is_unique(ranges.scale, level, power) }
+    if level > 0 {
+      scales.bucket_is_unique(ranges.scale, level, max(rounded.grid.power[cell], ceiling))
+    }
   }
 }
 
 // A payload reads back as the rounded grid, with the listed cells exact.
-pub proof fn reads_back(bytes: [u8], original: Grid, rounded: Rounded, exact: ExactCells) {
-  (scale, speeds) = (exact.scale, original.speeds)
-  payload = Payload { bytes, distances: original.distances, speeds, scale }
+pub proof fn reads_back(
+  bytes: [u8],
+  original: Grid,
+  tolerance: Tolerance,
+  steps: [u8],
+  rounded: Rounded,
+  exact: ExactCells,
+) {
+  (scale, ceilings, speeds) = (exact.ranges.scale, exact.ranges.ceilings, exact.ranges.speeds)
+  payload = Payload { bytes, distances: original.distances, speeds, tolerance }
 
-  require rounded.is_of(original, scale, payload.ceilings()),
+  require speeds == original.speeds, ceilings.size == original.distances
+  require row_ceilings.are_steps_of(steps, ceilings, tolerance),
+    scale == scale_for(ceilings, tolerance)
+  require rounded.is_of(original, scale, ceilings),
     exact.original == original.power,
     are_in_order(exact.cells, original.power.size)
   require is_packed(
     bytes,
-    first_bits(rounded.floors, rounded.levels, speeds) + exact.bits(exact.cells.size),
+    first_bits(steps, rounded.floors, rounded.levels, speeds) + exact.bits(exact.cells.size),
   )
 
+  claim payload.ceilings() == ceilings
   claim payload.reading().is_good and payload.reading().power.size == original.power.size
   claim every cell, power in payload.reading().power {
     power == if exact.cells.has(cell) { original.power[cell] } else { rounded.grid.power[cell] }
   }
 
   (plane, floors) =
-    (Plane { levels: rounded.levels, speeds }, floor_bits(rounded.floors, rounded.floors.size))
-  (at, count) = (floors.size + plane.bits().size, exact.cells.size)
-  floors_read_back(bytes, rounded.floors, original.distances)
+    (Plane { levels: rounded.levels, speeds }, series_bits(rounded.floors, rounded.floors.size))
+  first = series_bits(steps, steps.size).size
+  (at, count) = (first + floors.size + plane.bits().size, exact.cells.size)
+  series_reads_back(bytes, 0, steps, steps.size)
+  prove payload.ceilings() == ceilings
+  series_reads_back(bytes, first, rounded.floors, original.distances)
 
-  levels_make_a_plane(rounded, original, scale, payload.ceilings())
+  levels_make_a_plane(rounded, original, scale, ceilings)
   level_code.levels_read_back(payload.source(), plane)
   prove every cell in 0..original.power.size {
     payload.rounded()[cell] == rounded.grid.power[cell]
@@ -309,6 +365,6 @@ pub proof fn reads_back(bytes: [u8], original: Grid, rounded: Rounded, exact: Ex
   if count > 0 { cells_are_few(exact.cells, original.power.size, count - 1) }
   count_is_first(bytes, at, exact, count)
   rice.code_reads_back(bytes, at, u32(count), 2)
-  rounding_keeps_buckets(rounded, original, scale, payload.ceilings())
+  rounding_keeps_ranges(rounded, original, exact.ranges)
   cells_read_back(bytes, at, exact, payload.start(), count)
 }
