@@ -49,6 +49,7 @@ fn checked(original: Grid, settings: Settings) -> Encoded {
       expect ceiling == cap
     }
 
+    expect snapshot.allows(cell, original.at(cell))
     expect settings.tolerance.allows(original.at(cell), snapshot.grid.at(cell))
     expect plain.is_close(
       Tolerance { error_permille: settings.tolerance.error_permille, noise_ceiling: ceiling },

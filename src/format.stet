@@ -19,6 +19,7 @@ import ./ceilings as row_ceilings { ceilings_for, ceilings_of }
 import ./detector { Band, Depth, Detector, Threshold, detections }
 import ./grid { Cell, Extent, Grid }
 import ./payload { Payload }
+import ./promises { is_within_error }
 import ./scale { Multiple, Permille, Tolerance }
 
 const magic = "PRS"
@@ -50,6 +51,20 @@ pub fn Snapshot.ceiling_at(self, distance: Size) -> u32 {
   require distance < @grid.distances
 
   @own_ceilings.get(distance) else @tolerance.noise_ceiling
+}
+
+// Whether a cell came back within its stated error of this original power.
+pub fn Snapshot.allows(self, cell: Cell, original: u32) -> Bool {
+  require cell.distance < @grid.distances, cell.speed < @grid.speeds
+  claim never panics
+  claim result == is_within_error(
+    @tolerance.error_permille,
+    @ceiling_at(cell.distance),
+    original,
+    @grid.at(cell),
+  )
+
+  @tolerance.with_ceiling(@ceiling_at(cell.distance)).allows(original, @grid.at(cell))
 }
 
 // Returns the cells that the detector flags, which are the ones that it flagged in the original.

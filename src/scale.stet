@@ -25,7 +25,8 @@ pub fn Tolerance.with_ceiling(self, ceiling: u32) -> Tolerance {
 }
 
 // Whether `decoded` is within the stated error of `original`. With a multiple, the cell's ceiling
-// isn't known here, so this says whether it is for some ceiling up to the cap.
+// isn't known here, so this says whether it is for some ceiling up to the cap. A snapshot's own
+// `allows` does know it.
 pub fn Tolerance.allows(self, original: u32, decoded: u32) -> Bool {
   if original <= @noise_ceiling {
     if decoded <= @noise_ceiling { return true }
