@@ -11,3 +11,11 @@ test "a parking scene shrinks 64 times, with few repairs" {
   encoded = radarcoder.encode(scene.snapshot(0), settings)
   expect encoded.bytes.size <= 2048 and 0 < encoded.repaired_cells < 100
 }
+
+test "as the noise drifts, one ceiling overruns the budget, and a multiple doesn't" {
+  var stdout = FakeStdout.new()
+  with Console = edit stdout { drive() }
+  rows = stdout.out.utf8_lossy().lines()[1..].map(line => Text(line))
+  expect rows.map(row => row.words().get(3) else "") == ["fits", "fits", "over", "over", "over"]
+  expect rows.all(row => row.words().get(5) == "fits")
+}

@@ -15,7 +15,15 @@ pub const detector = Detector {
 // Its place is in shares of the grid's sides, and standing still is a speed of 0.5.
 type Echo { distance: F64, speed: F64, power: F64 }
 
-pub fn snapshot(frame: Size, distances: Size = 256, speeds: Size = 128) -> Grid {
+// `drift` multiplies the receiver's noise, and at the bumper that noise is `rise` times higher.
+pub data Weather { drift: F64 = 1.0, rise: F64 = 1.0 }
+
+pub fn snapshot(
+  frame: Size,
+  distances: Size = 256,
+  speeds: Size = 128,
+  weather: Weather = Weather {},
+) -> Grid {
   traveled = 0.003 * F64(frame % 100)
   echoes = [
     Echo { distance: 0.80 - traveled, speed: 0.45, power: 3e7 },  // A wall.
@@ -26,11 +34,13 @@ pub fn snapshot(frame: Size, distances: Size = 256, speeds: Size = 128) -> Grid 
 
   var rng = random.new(frame), power = List<u32>()
   for distance in 0..distances {
+    nearness = 1.0 - F64(distance) / F64(distances)
+    receiver = weather.drift * (1.0 + (weather.rise - 1.0) * nearness.powi(4))
     for speed in 0..speeds {
       // The bumper leaks into the nearest rows, and the ground returns a ridge at the car's speed.
       leak = 30.0 / (1.0 + F64(distance)).powi(2)
       ground = 40.0 * blur(F64(speed) - 0.45 * F64(speeds)) / (1.0 + F64(distance) / 20.0)
-      var cell = -F64(noise) * (1.0 + leak + ground) * (1.0 - rng.float()).ln()
+      var cell = -F64(noise) * (receiver + leak + ground) * (1.0 - rng.float()).ln()
       for echo in echoes {
         cell += echo.power * blur(F64(distance) - echo.distance * F64(distances))
           * blur(F64(speed) - echo.speed * F64(speeds))
