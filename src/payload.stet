@@ -9,8 +9,9 @@
 //    it's just its length. A run of echoes is followed by each one's level less one, folded around
 //    `guess_from`. There's a model for each bit width of that guess.
 // 4. The number of exact cells. For each, in order, how many cells lie between it and the one
-//    before, and how far its power is above the lowest in its `range_of`, in as many plain bits as
-//    the highest would need.
+//    before, and how far its power is above its bucket's lowest, in as many plain bits as the
+//    bucket's highest would need. Here the buckets up to the one that has the row's ceiling count
+//    as one, since a power that's just over the ceiling may be rounded to under it.
 part proofs/payload
 
 import ./ceilings as row_ceilings { power_of_step, scale_for }
@@ -74,15 +75,16 @@ pub fn Draft.finish(
   claim result.size >= prefix.size and result[..prefix.size] == prefix
   claim is_packed(result[prefix.size..], earlier + exact.bits(cells.size))
 
-  var writer = take @writer, counts = Model {}, gaps = Model {}, next = 0
+  var writer = take @writer, counts = Model {}, gaps = Model {}, next = 0, row = Row {}
   spec (first, written) = (writer.prefix, writer.written)
   counts.write(edit writer, u32(cells.size))
   for i, cell in cells {
     invariant writer.prefix == first and writer.written == written + exact.bits(i)
     invariant next == exact.cell(i - 1) + 1 and gaps.scaled_mean == exact.mean(i)
+    invariant row.is_from(next, ranges)
 
     gaps.write(edit writer, u32(cell - next))
-    bucket = finder.range_of(original.power[cell], ceilings[cell / original.speeds])
+    bucket = row.range_of(cell, original.power[cell], finder, ceilings, original.speeds)
     writer.put(original.power[cell] - bucket.low, offset_bits(bucket))
     next = cell + 1
   }
@@ -118,7 +120,7 @@ pub fn read(
   }
 
   var reader = Reader.new(bytes)
-  ceilings = read_ceilings(edit reader, distances, tolerance)
+  ceilings = read_ceilings(edit reader, distances, tolerance, proof_only(whole))
   scale = scale_for(ceilings, tolerance)
   floors = rounding.floor_powers(read_series(edit reader, distances), ceilings)
   var power = level_reader.read(edit reader, floors, speeds, scale)
@@ -164,11 +166,11 @@ fn read_exact(
   }
 
   proof unfold start.after(bytes, ranges, 0)
-  var gaps = Model {}, next = 0
+  var gaps = Model {}, next = 0, row = Row {}
   for i in 0..Int(count) {
     spec now = start.after(bytes, ranges, i)
 
-    invariant 0 <= next <= power.size
+    invariant 0 <= next <= power.size and row.is_from(next, ranges)
     invariant if is_good {
       power == now.power
         and next == now.next
@@ -184,12 +186,40 @@ fn read_exact(
     // A cell's rounded power is in the same range as its exact one.
     cell = next + gaps.read(edit reader)
     rounded = power.get(cell) else fail Malformed {}
-    bucket = finder.range_of(rounded, ceilings[cell / speeds])
+    bucket = row.range_of(cell, rounded, finder, ceilings, speeds)
     exact = reader.unsigned(offset_bits(bucket)) + bucket.low
     if exact > bucket.high or reader.is_past_end() { fail Malformed {} }
     power[cell] = u32(exact)
     next = cell + 1
   }
+}
+
+// The row of the latest exact cell: the cell after its last, and the top of its ceiling's bucket.
+// Finding those again for each cell would slow down a grid that fell back by a quarter.
+type Row { end: Int = 0, top: u32 = 0 }
+
+// Returns the range that a cell's exact power is stored in. The cells have to come in order.
+inline fn Row.range_of(
+  edit self,
+  cell: Size,
+  power: u32,
+  finder: LevelFinder,
+  ceilings: [u32],
+  speeds: Extent,
+) -> Bucket {
+  spec ranges = Ranges { scale: finder.scale, ceilings, speeds }
+
+  proved require cell < ceilings.size * speeds, @is_from(cell, ranges)
+  claim never panics
+  claim result == ranges.at(cell, power) and @is_from(cell, ranges)
+
+  if cell >= @end {
+    distance = cell / speeds
+    proof rounding.cells_have_rows(speeds, distance)
+    (@end, @top) = ((distance + 1) * speeds, finder.bucket_of(ceilings[distance]).high)
+  }
+
+  if power <= @top { Bucket { low: 0, value: 0, high: @top } } else { finder.bucket_of(power) }
 }
 
 fn offset_bits(bucket: Bucket) -> Int { (bucket.high - bucket.low).bit_width() }
@@ -210,8 +240,24 @@ fn write_series(edit writer: Writer, series: [u8]) {
   }
 }
 
-fn read_ceilings(edit reader: Reader, distances: Extent, tolerance: Tolerance) -> List<u32>
-    fails Malformed {
+fn read_ceilings(
+  edit reader: Reader,
+  distances: Extent,
+  tolerance: Tolerance,
+  payload: ProofOnly<Payload>,
+) -> List<u32> fails Malformed {
+  proved require reader.at() == 0,
+    reader.bytes == payload.bytes,
+    distances == payload.distances,
+    tolerance == payload.tolerance
+  claim if succeeds { result.size == distances }
+  claim if payload.has_good_steps() {
+    succeeds
+      and result == payload.ceilings()
+      and reader.bytes == payload.bytes
+      and reader.at() == payload.steps().at
+  }
+
   if tolerance.multiple_percent is none { return List.filled(distances, tolerance.noise_ceiling) }
   steps = read_series(edit reader, distances)
   if steps.any(step => power_of_step(step) > tolerance.noise_ceiling) { fail Malformed {} }

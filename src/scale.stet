@@ -221,17 +221,6 @@ pub inline fn LevelFinder.bucket_of(self, power: u32) -> Bucket {
   @scale.buckets[level]
 }
 
-// The powers that a cell may have had, given its rounded or exact one, in a row with this ceiling.
-// The background and the bucket that the ceiling is in count as one, since a power that's just over
-// the ceiling may be rounded to under it.
-pub inline fn LevelFinder.range_of(self, power: u32, ceiling: u32) -> Bucket {
-  claim never panics
-  claim result == @scale.range_for(power, ceiling)
-
-  bucket = @bucket_of(max(power, ceiling))
-  Bucket { ..bucket, low: if bucket.low <= ceiling { 0 } else { bucket.low } }
-}
-
 fn Scale.search(self, power: u32) -> Size {
   var low = 0, high = @buckets.size - 1
   while low < high {
@@ -265,15 +254,6 @@ pub spec fn Scale.bucket_for(self, power: u32) -> Bucket {
   @buckets[@level_under(power, @buckets.size - 1)]
 }
 
-pub spec fn Scale.range_for(self, power: u32, ceiling: u32) -> Bucket {
-  opaque
-
-  claim result.low <= power <= result.high
-
-  bucket = @bucket_for(max(power, ceiling))
-  Bucket { ..bucket, low: if bucket.low <= ceiling { 0 } else { bucket.low } }
-}
-
 spec fn Scale.level_under(self, power: u32, level: Int) -> Int {
   require 0 <= level < @buckets.size, power <= @buckets[level].high
   claim @has(result, power)
@@ -286,6 +266,19 @@ pub proof fn bucket_is_unique(scale: Scale, level: Int, power: u32) {
   claim scale.bucket_for(power) == scale.buckets[level]
 
   found = scale.level_under(power, scale.buckets.size - 1)
+  if found < level { buckets_are_in_order(scale, found, level) }
+  if level < found { buckets_are_in_order(scale, level, found) }
+}
+
+// Two powers in one bucket are on the same side of any bucket's end.
+pub proof fn bucket_is_on_one_side(scale: Scale, level: Int, other: u32) {
+  require 0 <= level < scale.buckets.size
+
+  (bucket, end) = (scale.buckets[level], scale.bucket_for(other).high)
+  claim bucket.high <= end or end < bucket.low
+
+  found = scale.level_under(other, scale.buckets.size - 1)
+  bucket_is_unique(scale, found, other)
   if found < level { buckets_are_in_order(scale, found, level) }
   if level < found { buckets_are_in_order(scale, level, found) }
 }

@@ -24,8 +24,26 @@ pub spec fn series_bits(items: [u8], rows: Int) -> [Bool] {
 // What gives a cell's power the range that it's stored in, if it's exact.
 pub spec data Ranges { scale: Scale, ceilings: List<u32>, speeds: Extent }
 
+spec fn Ranges.top(self, cell: Int) -> u32 {
+  opaque
+  @scale.bucket_for(ceiling_over(@ceilings, @speeds, cell)).high
+}
+
 spec fn Ranges.at(self, cell: Int, power: u32) -> Bucket {
-  @scale.range_for(power, ceiling_over(@ceilings, @speeds, cell))
+  opaque
+
+  claim result.low <= power <= result.high
+
+  if power <= @top(cell) {
+    Bucket { low: 0, value: 0, high: @top(cell) }
+  } else {
+    @scale.bucket_for(power)
+  }
+}
+
+// Each cell from this one up to the row's end has its top.
+spec fn Row.is_from(self, first: Int, ranges: Ranges) -> Bool {
+  every cell in first..@end { ranges.top(cell) == @top }
 }
 
 // The cells that are stored exactly, with the powers and the ranges that they're stored from.
@@ -310,9 +328,10 @@ proof fn rounding_keeps_ranges(rounded: Rounded, original: Grid, ranges: Ranges)
   } by {
     level = rounded.levels[original.speeds + cell]
     ceiling = ceiling_over(ranges.ceilings, ranges.speeds, cell)
-    if level > 0 { scales.bucket_is_unique(ranges.scale, level, power) }
     if level > 0 {
-      scales.bucket_is_unique(ranges.scale, level, max(rounded.grid.power[cell], ceiling))
+      scales.bucket_is_unique(ranges.scale, level, power)
+      scales.bucket_is_unique(ranges.scale, level, rounded.grid.power[cell])
+      scales.bucket_is_on_one_side(ranges.scale, level, ceiling)
     }
   }
 }
