@@ -6,7 +6,7 @@
 pub module
 
 import parallel
-import ./src/ceilings as row_ceilings { ceilings_for, ceilings_of, scale_for, steps_of }
+import ./src/ceilings as row_ceilings { aim_of, ceilings_for, ceilings_of, scale_for, steps_of }
 import ./src/detector
 import ./src/format { contents_of }
 import ./src/grid
@@ -155,6 +155,28 @@ pub proof fn replay_is_faithful(
   promises.detections_agree(detector, original, snapshot.grid, original.power.size)
 }
 
+// No power above its distance's aim is lost, and neither check calls a cell of such a snapshot
+// wrong.
+pub proof fn cell_is_faithful(original: Grid, settings: Settings, encoded: Encoded, cell: Cell) {
+  tolerance = settings.tolerance
+
+  require encoded.is_of(original, settings.detector, tolerance)
+  require cell.distance < original.distances, cell.speed < original.speeds
+
+  snapshot = decode(encoded.bytes, original.power.size)
+  (exact, power) = (original.at(cell), snapshot.grid.at(cell))
+  claim snapshot.allows(cell, exact) and tolerance.allows(exact, power)
+  claim if tolerance.multiple_percent is some(multiple)
+      and exact > aim_of(original.row(cell.distance), multiple, tolerance.noise_ceiling) {
+    1000 * (Int(power) - exact).abs() <= tolerance.error_permille * exact
+  }
+
+  index = cell.distance * original.speeds + cell.speed
+  rounding.cells_have_rows(original.speeds, cell.distance)
+  prove rounding.ceiling_over(snapshot.ceilings(), original.speeds, index)
+    == snapshot.ceiling_at(cell.distance)
+}
+
 // A caller who gives no limit never gets a huge grid, and can still read any other.
 pub proof fn default_limit_is_safe(bytes: [u8]) {
   claim if decode(bytes) succeeds { decode(bytes).grid.power.size <= 16_777_216 }
@@ -191,6 +213,7 @@ fn compress(original: Grid, detector: Detector, tolerance: Tolerance, effort: u1
   Rounded { grid: approximate, floors, levels } = take rounded
   floor_powers = rounding.floor_powers(floors, ceilings)
   steps = steps_of(ceilings, tolerance)
+  proof row_ceilings.steps_give_ceilings(steps, ceilings, original, tolerance)
   var repairer = Repairer.new(original, flags, approximate, detector, tolerance)
   (repairs, draft) = both(
     is_large,

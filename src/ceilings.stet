@@ -53,6 +53,11 @@ pub fn ceilings_of(grid: Grid, tolerance: Tolerance) -> List<u32> {
 
 // Returns what a payload stores of the ceilings, which is nothing without a multiple.
 pub fn steps_of(ceilings: [u32], tolerance: Tolerance) -> List<u8> {
+  claim never panics
+  claim terminates
+  claim result.size == if tolerance.multiple_percent is none { 0 } else { ceilings.size }
+  claim every row, step in result { step == step_under(ceilings[row]) }
+
   if tolerance.multiple_percent is none { [] } else { ceilings.map(ceiling => step_under(ceiling)) }
 }
 
@@ -65,6 +70,24 @@ pub spec fn are_steps_of(steps: [u8], ceilings: [u32], tolerance: Tolerance) -> 
   steps.size == ceilings.size and every row, ceiling in ceilings {
     power_of_step(steps[row]) == ceiling and ceiling <= tolerance.noise_ceiling
   }
+}
+
+pub proof fn steps_give_ceilings(steps: [u8], ceilings: [u32], grid: Grid, tolerance: Tolerance) {
+  require ceilings == ceilings_for(grid.power, grid.distances, grid.speeds, tolerance)
+  require steps.size == if tolerance.multiple_percent is none { 0 } else { ceilings.size }
+  require every row, step in steps { step == step_under(ceilings[row]) }
+  claim are_steps_of(steps, ceilings, tolerance)
+
+  if tolerance.multiple_percent is some(multiple) {
+    prove every row, ceiling in ceilings { power_of_step(step_under(ceiling)) == ceiling } by {
+      step_is_found(step_under(aim_of(grid.row(row), multiple, tolerance.noise_ceiling)))
+    }
+  }
+}
+
+proof fn step_is_found(step: u8) {
+  require power_of_step(step) <= u32.max_value()
+  claim step_under(u32(power_of_step(step))) == step
 }
 
 // All rows share one scale, which starts from the lowest of their ceilings.

@@ -122,11 +122,10 @@ pub fn read(
   var reader = Reader.new(bytes)
   ceilings = read_ceilings(edit reader, distances, tolerance, proof_only(whole))
   scale = scale_for(ceilings, tolerance)
+  prove if start.is_good { scale == whole.scale() }
   floors = rounding.floor_powers(read_series(edit reader, distances), ceilings)
   var power = level_reader.read(edit reader, floors, speeds, scale)
-  prove every cell, found in power { not start.is_good or found == start.power[cell] } by {
-    unfold level_reader.is_power_of(found, cell, whole.source(), floors, scale.buckets)
-  }
+  proof if start.is_good { powers_are_rounded(whole, floors, power) }
 
   var counts = Model {}
   count = counts.read(edit reader)

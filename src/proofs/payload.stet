@@ -130,6 +130,7 @@ spec fn Payload.steps(self) -> Series {
 }
 
 spec fn Payload.has_good_steps(self) -> Bool {
+  opaque
   @steps().is_good
     and every step in @steps().items { power_of_step(step) <= @tolerance.noise_ceiling }
 }
@@ -147,7 +148,10 @@ pub spec fn Payload.ceilings(self) -> [u32] {
   range_list(0, @distances).map(row => @ceiling(row))
 }
 
-spec fn Payload.scale(self) -> Scale { scale_for(@ceilings(), @tolerance) }
+spec fn Payload.scale(self) -> Scale {
+  opaque
+  scale_for(@ceilings(), @tolerance)
+}
 
 spec fn Payload.ranges(self) -> Ranges {
   Ranges { scale: @scale(), ceilings: @ceilings(), speeds: @speeds }
@@ -336,6 +340,97 @@ proof fn rounding_keeps_ranges(rounded: Rounded, original: Grid, ranges: Ranges)
   }
 }
 
+proof fn ceilings_read_back(payload: Payload, steps: [u8], ceilings: [u32]) {
+  require ceilings.size == payload.distances,
+    row_ceilings.are_steps_of(steps, ceilings, payload.tolerance)
+  require has_bits(payload.bytes, 0, series_bits(steps, steps.size))
+  claim payload.has_good_steps() and payload.steps().at == series_bits(steps, steps.size).size
+  claim payload.ceilings() == ceilings
+
+  series_reads_back(payload.bytes, 0, steps, steps.size)
+}
+
+// All that comes before the exact cells reads back as the rounded grid.
+proof fn rounded_reads_back(
+  payload: Payload,
+  original: Grid,
+  steps: [u8],
+  rounded: Rounded,
+  ranges: Ranges,
+) {
+  (scale, ceilings, speeds) = (ranges.scale, ranges.ceilings, ranges.speeds)
+  bits = first_bits(steps, rounded.floors, rounded.levels, speeds)
+
+  require payload.speeds == speeds, original.speeds == speeds
+  require payload.distances == ceilings.size, original.distances == ceilings.size
+  require row_ceilings.are_steps_of(steps, ceilings, payload.tolerance),
+    scale == scale_for(ceilings, payload.tolerance)
+  require rounded.is_of(original, scale, ceilings), has_bits(payload.bytes, 0, bits)
+
+  claim payload.has_good_steps() and payload.floors().is_good and payload.source().is_good()
+  claim payload.ranges() == ranges and payload.levels_end() == bits.size
+  claim payload.rounded() == rounded.grid.power
+
+  plane = Plane { levels: rounded.levels, speeds }
+  (step_bits, floor_bits) =
+    (series_bits(steps, steps.size), series_bits(rounded.floors, rounded.floors.size))
+  rice.has_both(payload.bytes, 0, step_bits + floor_bits, plane.bits())
+  rice.has_both(payload.bytes, 0, step_bits, floor_bits)
+  ceilings_read_back(payload, steps, ceilings)
+  prove payload.scale() == scale
+  series_reads_back(payload.bytes, step_bits.size, rounded.floors, original.distances)
+
+  levels_make_a_plane(rounded, original, scale, ceilings)
+  level_code.levels_read_back(payload.source(), plane)
+  prove every cell in 0..original.power.size {
+    payload.rounded()[cell] == rounded.grid.power[cell]
+  } by {
+    prove payload.source().level(cell) == rounded.levels[speeds + cell]
+  }
+}
+
+// The levels that were read give the payload's rounded powers.
+proof fn powers_are_rounded(payload: Payload, floors: [u32], power: [u32]) {
+  (source, buckets) = (payload.source(), payload.scale().buckets)
+
+  require source.is_good(), floors.size == payload.distances, power.size == source.cells
+  require every row, floor in floors {
+    floor == floor_power(payload.floors().items[row], payload.ceilings()[row])
+  }
+
+  require every cell, found in power {
+    level_reader.is_power_of(found, cell, source, floors, buckets)
+  }
+
+  claim power == payload.rounded()
+
+  prove every cell, found in power { found == payload.rounded()[cell] } by {
+    unfold level_reader.is_power_of(found, cell, source, floors, buckets)
+  }
+}
+
+// The rest reads back as the exact cells.
+proof fn exact_reads_back(payload: Payload, exact: ExactCells) {
+  (bytes, at, count) = (payload.bytes, payload.levels_end(), exact.cells.size)
+
+  require payload.has_good_steps(), payload.floors().is_good, payload.source().is_good()
+  require payload.ranges() == exact.ranges, exact.original.size == payload.rounded().size
+  require are_in_order(exact.cells, exact.original.size)
+  require has_bits(bytes, at, exact.bits(count)), is_padding(bytes, at + exact.bits(count).size)
+  require every cell, power in exact.original {
+    exact.ranges.at(cell, payload.rounded()[cell]) == exact.ranges.at(cell, power)
+  }
+
+  claim payload.reading().is_good
+    and exact.is_patched(payload.reading().power, payload.rounded(), count)
+
+  if count > 0 { cells_are_few(exact.cells, exact.original.size, count - 1) }
+  count_is_first(bytes, at, exact, count)
+  rice.code_reads_back(bytes, at, u32(count), 2)
+  cells_read_back(bytes, at, exact, payload.start(), count)
+  unfold payload.reading()
+}
+
 // A payload reads back as the rounded grid, with the listed cells exact.
 pub proof fn reads_back(
   bytes: [u8],
@@ -365,25 +460,9 @@ pub proof fn reads_back(
     power == if exact.cells.has(cell) { original.power[cell] } else { rounded.grid.power[cell] }
   }
 
-  (plane, floors) =
-    (Plane { levels: rounded.levels, speeds }, series_bits(rounded.floors, rounded.floors.size))
-  first = series_bits(steps, steps.size).size
-  (at, count) = (first + floors.size + plane.bits().size, exact.cells.size)
-  series_reads_back(bytes, 0, steps, steps.size)
-  prove payload.ceilings() == ceilings
-  series_reads_back(bytes, first, rounded.floors, original.distances)
-
-  levels_make_a_plane(rounded, original, scale, ceilings)
-  level_code.levels_read_back(payload.source(), plane)
-  prove every cell in 0..original.power.size {
-    payload.rounded()[cell] == rounded.grid.power[cell]
-  } by {
-    prove payload.source().level(cell) == rounded.levels[speeds + cell]
-  }
-
-  if count > 0 { cells_are_few(exact.cells, original.power.size, count - 1) }
-  count_is_first(bytes, at, exact, count)
-  rice.code_reads_back(bytes, at, u32(count), 2)
+  (first, count) = (first_bits(steps, rounded.floors, rounded.levels, speeds), exact.cells.size)
+  rice.has_both(bytes, 0, first, exact.bits(count))
+  rounded_reads_back(payload, original, steps, rounded, exact.ranges)
   rounding_keeps_ranges(rounded, original, exact.ranges)
-  cells_read_back(bytes, at, exact, payload.start(), count)
+  exact_reads_back(payload, exact)
 }
