@@ -151,13 +151,15 @@ proof fn half_is_up_to_middle(row: [u32], limit: u32) {
   claim (2 * row.count(power => power <= limit) >= row.size) == (middle_power(row) <= limit)
 
   (sorted, middle) = (row.sorted(), (row.size - 1) / 2)
-  unfold middle_power(row)
+
+  // Sorting doesn't change the count.
   prove sorted.count(power => power <= limit) == row.count(power => power <= limit)
   if sorted[middle] <= limit {
-    count_join(sorted[..middle + 1], sorted[middle + 1..], power => power <= limit)
     prove sorted[..middle + 1].count(power => power <= limit) == middle + 1
   } else {
     count_join(sorted[..middle], sorted[middle..], power => power <= limit)
+
+    // Nothing from the middle on is counted.
     prove sorted[middle..].count(power => power <= limit) == 0
   }
 }

@@ -81,6 +81,8 @@ pub fn Draft.finish(
   for i, cell in cells {
     invariant writer.prefix == first and writer.written == written + exact.bits(i)
     invariant next == exact.cell(i - 1) + 1 and gaps.scaled_mean == exact.mean(i)
+
+    // The row's top is right for any of its cells that may still come.
     invariant row.is_from(next, ranges)
 
     gaps.write(edit writer, u32(cell - next))

@@ -278,7 +278,6 @@ pub proof fn bucket_is_on_one_side(scale: Scale, level: Int, other: u32) {
   claim bucket.high <= end or end < bucket.low
 
   found = scale.level_under(other, scale.buckets.size - 1)
-  bucket_is_unique(scale, found, other)
   if found < level { buckets_are_in_order(scale, found, level) }
   if level < found { buckets_are_in_order(scale, level, found) }
 }

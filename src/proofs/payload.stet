@@ -333,7 +333,6 @@ proof fn rounding_keeps_ranges(rounded: Rounded, original: Grid, ranges: Ranges)
     level = rounded.levels[original.speeds + cell]
     ceiling = ceiling_over(ranges.ceilings, ranges.speeds, cell)
     if level > 0 {
-      scales.bucket_is_unique(ranges.scale, level, power)
       scales.bucket_is_unique(ranges.scale, level, rounded.grid.power[cell])
       scales.bucket_is_on_one_side(ranges.scale, level, ceiling)
     }
@@ -374,10 +373,7 @@ proof fn rounded_reads_back(
   plane = Plane { levels: rounded.levels, speeds }
   (step_bits, floor_bits) =
     (series_bits(steps, steps.size), series_bits(rounded.floors, rounded.floors.size))
-  rice.has_both(payload.bytes, 0, step_bits + floor_bits, plane.bits())
-  rice.has_both(payload.bytes, 0, step_bits, floor_bits)
   ceilings_read_back(payload, steps, ceilings)
-  prove payload.scale() == scale
   series_reads_back(payload.bytes, step_bits.size, rounded.floors, original.distances)
 
   levels_make_a_plane(rounded, original, scale, ceilings)
@@ -403,10 +399,6 @@ proof fn powers_are_rounded(payload: Payload, floors: [u32], power: [u32]) {
   }
 
   claim power == payload.rounded()
-
-  prove every cell, found in power { found == payload.rounded()[cell] } by {
-    unfold level_reader.is_power_of(found, cell, source, floors, buckets)
-  }
 }
 
 // The rest reads back as the exact cells.
@@ -428,7 +420,6 @@ proof fn exact_reads_back(payload: Payload, exact: ExactCells) {
   count_is_first(bytes, at, exact, count)
   rice.code_reads_back(bytes, at, u32(count), 2)
   cells_read_back(bytes, at, exact, payload.start(), count)
-  unfold payload.reading()
 }
 
 // A payload reads back as the rounded grid, with the listed cells exact.
@@ -460,8 +451,6 @@ pub proof fn reads_back(
     power == if exact.cells.has(cell) { original.power[cell] } else { rounded.grid.power[cell] }
   }
 
-  (first, count) = (first_bits(steps, rounded.floors, rounded.levels, speeds), exact.cells.size)
-  rice.has_both(bytes, 0, first, exact.bits(count))
   rounded_reads_back(payload, original, steps, rounded, exact.ranges)
   rounding_keeps_ranges(rounded, original, exact.ranges)
   exact_reads_back(payload, exact)
