@@ -4,8 +4,9 @@ import radarcoder { Grid, Settings }
 import random { Rng }
 import ./samples
 
-// It may be coded with either size of level, may have fallen back, or may be raw.
-fn any_snapshot(edit rng: Rng) -> List<u8> {
+// It may be coded with either size of level, may have fallen back, or may be raw. Each test
+// runs for both versions.
+fn any_snapshot(edit rng: Rng, version: Int) -> List<u8> {
   grid = if rng.chance(0.1) {
     Grid.new(1, 1, [u32(rng.below(1 << 32))])
   } else {
@@ -14,7 +15,7 @@ fn any_snapshot(edit rng: Rng) -> List<u8> {
 
   settings = Settings {
     detector: samples.any_detector(edit rng),
-    tolerance: samples.any_tolerance(edit rng, grid),
+    tolerance: samples.both_tolerances(edit rng, grid)[version - 1],
     repair_effort: [u16(0), 256][rng.below(2)],
   }
 
@@ -28,7 +29,7 @@ fn with_checksum(take bytes: List<u8>) -> List<u8> {
 
 test "a burst of up to four wrong bytes is refused" (seed: u64) {
   var rng = random.new(seed)
-  snapshot = any_snapshot(edit rng)
+  snapshot = any_snapshot(edit rng, each(1, 2))
   for at in 0..snapshot.size - 3 {
     var bytes = copy snapshot
     bytes.store_le32(at, bytes.load_le32(at) ^ u32(1 + rng.below(0xffff_ffff)))
@@ -38,7 +39,7 @@ test "a burst of up to four wrong bytes is refused" (seed: u64) {
 
 test "cells that are cut short or run on are refused, even if the checksum agrees" (seed: u64) {
   var rng = random.new(seed)
-  snapshot = any_snapshot(edit rng)
+  snapshot = any_snapshot(edit rng, each(1, 2))
   body = snapshot[..snapshot.size - 4]
   expect with_checksum(body.list()) == snapshot
   for _ in 0..10 {
@@ -53,5 +54,6 @@ test "cells that are cut short or run on are refused, even if the checksum agree
 
 test "two snapshots in a row aren't taken for one" (seed: u64) {
   var rng = random.new(seed)
-  expect radarcoder.decode(any_snapshot(edit rng) + any_snapshot(edit rng)) fails :bad_checksum
+  bytes = any_snapshot(edit rng, each(1, 2)) + any_snapshot(edit rng, each(1, 2))
+  expect radarcoder.decode(bytes) fails :bad_checksum
 }

@@ -73,7 +73,8 @@ test "a grid of any shape takes only its own memory, or is refused before it doe
   most_speeds = 16_777_216 / distances
   speeds = min([1 + rng.below(65_535), most_speeds, most_speeds + 1][rng.below(3)], 65_535)
   error_permille = [1, 50][rng.below(2)]  // There's a reader for each size of level.
-  bytes = plain_coder.blank(distances, speeds, detector, Tolerance { error_permille })
+  stated = Tolerance { error_permille, multiple_percent: each(none, 600) }
+  bytes = plain_coder.blank(distances, speeds, detector, stated)
 
   cells = distances * speeds
   if cells <= 16_777_216 {
@@ -88,7 +89,7 @@ test "a forged count or length takes no more memory than the grid would" (seed: 
   grid = samples.any_grid(edit rng)
   settings = Settings {
     detector: samples.any_detector(edit rng),
-    tolerance: samples.any_tolerance(edit rng, grid),
+    tolerance: samples.both_tolerances(edit rng, grid)[each(0, 1)],
   }
 
   snapshot = radarcoder.encode(grid, settings).bytes

@@ -84,6 +84,13 @@ test "the cap keeps a near echo, and a cap of 0 flattens nothing" {
   }
 }
 
+test "echoes that fill most of a distance are taken for noise, unless they're over the cap" {
+  grid = Grid.new(1, 3, [1000, 80_000, 50_000])
+  expect round_trip(grid, usual).grid.power.all(power => 43_000 <= power <= 45_000)
+  capped = round_trip(grid, Tolerance { ..usual, noise_ceiling: 40_000 })
+  expect 76_000 <= capped.grid.power[1] <= 84_000 and 47_500 <= capped.grid.power[2] <= 52_500
+}
+
 test "noise that rises up close fits in 2,048 bytes at any level" (seed: u64) {
   var rng = random.new(seed)
   noise = each(250.0, 1000.0, 4000.0)
