@@ -1,5 +1,9 @@
 # Notes
 
+## Open questions
+- Should `snapshot.allows` also demand that a flagged cell under its ceiling is exact? It doesn't, as `tolerance.allows` never has, since that would mean running the detector for each question. Such cells are still kept exactly.
+- Do any of your programs take a `Tolerance` or a `Snapshot` apart with a pattern that lists every field? Each has gained a field, so such a pattern now needs a `..`. Building and comparing them needs no change.
+
 ## Rules that must always hold
 1. Replaying a snapshot flags exactly the cells that the original grid flagged: no obstacle is lost, and none is invented.
 2. Every value comes back within the error that its snapshot states.
@@ -17,7 +21,6 @@
 - The budget is a size in bytes for each snapshot. It never moves a ceiling.
 - The stated error is a share of each cell's whole power, for the cells above their distance's ceiling. Power at or under that ceiling is background.
 - With a multiple, a distance's ceiling is its aim, rounded down to four significant bits. That goes for an aim that's the cap too, so a cap of 50,000 gives ceilings of at most 49,152.
-- A snapshot with a multiple is version 2, which the first version of the package refuses as unknown. One without is still version 1.
 - A snapshot that's stored raw, or that fell back, states the same ceilings as it would have otherwise.
 - A snapshot that states a ceiling above its cap is refused as malformed.
 - Repairs fall back once they've used up `repair_effort`, even if more effort would have finished them. Its default stays at 256, since a fallback is correct and is reported. A caller with a very wide window can raise it.

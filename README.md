@@ -35,7 +35,7 @@ fn main() {
 }
 ```
 
-demo/ logs and replays a car that's parking. Build and run it with `stet build demo/main.stet -o tmp/demo && tmp/demo`.
+demo/ logs and replays a car that's parking, and then shows noise that drifts during a drive, with and without a noise multiple. Build and run it with `stet build demo/main.stet -o tmp/demo && tmp/demo`.
 
 ## Calls
 
@@ -46,6 +46,9 @@ demo/ logs and replays a car that's parking. Build and run it with `stet build d
 | `encode(grid, settings)` | Returns the snapshot's `bytes`, the count of `repaired_cells`, and whether it `fell_back`. It fails with `OverBudget` if the bytes exceed `max_bytes`. |
 | `decode(bytes, max_cells)` | Returns the `grid`, with the `detector` and `tolerance` that it was encoded for. It fails with `too_many_cells` and the snapshot's count of cells if that exceeds `max_cells`, which is 16,777,216 by default. |
 | `snapshot.replay()` | Runs the snapshot's own detector on it. |
+| `snapshot.ceiling_at(distance)` | Returns that distance's noise ceiling. Without a multiple, it's your one ceiling. |
+| `snapshot.allows(cell, original)` | Says whether a cell came back within its stated error of that original power. |
+| `tolerance.allows(original, decoded)` | Does the same without a snapshot. With a multiple it can't know the cell's ceiling, so it accepts whatever some ceiling up to the cap would. Ask the snapshot instead. |
 
 **The detector** is a cell-averaging CFAR. Around each cell it skips `guard` cells and averages the next `training`, each from 0 to 32, and flags the cell if it's more than `threshold_percent` of that mean, which can be up to 100,000. Speeds wrap around unless you set `wraps_speed: false`. Only the settings that you encode with are sure to flag the same cells.
 
@@ -53,7 +56,13 @@ demo/ logs and replays a car that's parking. Build and run it with `stet build d
 - Power above `noise_ceiling` comes back within `error_permille` thousandths of itself, from 1 to 999.
 - Power at or under the ceiling is background, and comes back at or under it, usually as the mean of its row's background. A flagged cell there is kept exactly. About four times the receiver's mean noise is a good ceiling, and the default of 0 flattens nothing.
 
-**The budgets** never weaken either promise. `OverBudget` holds the whole snapshot, so you can log it, or encode the original again with other settings.
+**A noise multiple** gives each distance of each snapshot its own ceiling, which follows noise that rises up close or drifts. Set `multiple_percent`, from 100 to 10,000, and `noise_ceiling` becomes a cap. Start with a multiple of 600% and a cap of about 1,000 times the far noise, as in `Tolerance { error_permille: 50, noise_ceiling: 1_000_000, multiple_percent: 600 }`. You need both, since the default cap of 0 flattens nothing.
+- A distance's *aim* is that percent of its median power, rounded down, or the cap if that's lower. Of an even number of powers, the median is the lower of the two in the middle.
+- Its ceiling is from seven eighths of its aim up to its aim, and both parts of the error go by that ceiling.
+- **Where echoes fill most of a distance, they're taken for noise,** as they can be with very few speeds. Only the cap protects the ones that aren't flagged, so keep it under the weakest such echo that you need.
+- Such a snapshot is version 2, which the package refused as unknown before it had multiples. One without a multiple has the same bytes as ever.
+
+**The budgets** never weaken either promise, and never move a ceiling. `OverBudget` holds the whole snapshot, so you can log it, or encode the original again with other settings.
 - A looser tolerance isn't always smaller. An error much over 20%, or a ceiling that hides many detections, can cost more in repairs than it saves.
 - If the repairs' windows would cover the grid more than `repair_effort` times, 256 by default, every cell is stored exactly and `fell_back` is true. With a wide window that can happen on an ordinary scene, and make its snapshot many times larger. An effort as large as the window's area never falls back.
 
@@ -73,6 +82,18 @@ bench/main.stet measures the demo's 256 by 128 grids, which are 131,072 bytes ra
 | 5% | none | 24,895 | 2 | 0.19 ms | 0.18 ms |
 | 1% | none | 34,339 | 1 | 0.20 ms | 0.34 ms |
 
+These are the same scene at an error of 5%, as its noise changes. The far noise is 1,000 in the table above. The multiple is 600%, with a cap of 1,000,000.
+
+| Far noise | Up close | Bytes with a ceiling of 4,000 | Bytes with a multiple |
+|-:|-|-:|-:|
+| 1,000 | the same | 1,823 | 1,803 |
+| 2,000 | the same | 5,333 | 1,639 |
+| 250 | 15 dB higher | 4,325 | 1,903 |
+| 1,000 | 15 dB higher | 9,904 | 1,595 |
+| 4,000 | 15 dB higher | 17,788 | 1,483 |
+
+With a multiple, each takes about 0.2 ms to encode and 0.02 ms to decode. Quieter noise makes a snapshot larger, since more of the ground's clutter stands above it. Noise alone that's 15 dB higher up close takes about 1,460 bytes at any of those levels, and took at most 1,670 in 3,000 tries.
+
 bench/drive.stet records a test drive, of 12,000 such snapshots and 1,000 of 1,024 by 256. It encodes them in 2.6 seconds, decodes them in 2.5 and replays them in 0.6. It peaks at 166 MB, of which 137 MB is the log that it keeps. These times are from before the code was proved, which made the drive about 3% slower, or 5% without AVX-512.
 
 - `encode` uses a second core for a grid of 16,384 cells or more, and writes the same bytes either way. Set `STET_CORES=1` to keep a program on one core. The drive then takes about a fifth longer.
@@ -86,18 +107,21 @@ These are proved for every grid and all settings, of the tuned code itself, on o
 - **`encode` ends and doesn't panic,** so repairs always finish.
 - **Every snapshot that it writes decodes,** whether it fits its budget or not, if `max_cells` allows its size. It has the original's shape, and the detector and tolerance that it was encoded for.
 - **Replaying it lists exactly the cells that the detector lists for the original.**
-- **Each cell is within its stated error,** and a flagged cell at or under the ceiling is exact. If `fell_back` is true, every cell is exact.
+- **Each cell is within its stated error,** and a flagged cell at or under its distance's ceiling is exact. If `fell_back` is true, every cell is exact.
+- **With a multiple, each distance's ceiling is from seven eighths of its aim up to its aim,** so any power above its aim comes back within the error. Without one, it's your ceiling.
+- `snapshot.allows` says just whether a cell is within the error for its distance's ceiling. Neither it nor `tolerance.allows` rejects a cell that `encode` wrote, given its original power.
 - `detect` and `replay` end, don't panic, and list in order just the cells that pass the detector's plain definition, which compares every pair of cells.
-- `encode` returns a snapshot only if it fits `max_bytes`, and reports an overrun only if it doesn't. No snapshot is more than 27 bytes larger than its raw grid.
+- `encode` returns a snapshot only if it fits `max_bytes`, and reports an overrun only if it doesn't. No snapshot is more than 27 bytes larger than its raw grid, or 29 with a multiple.
 - `decode` ends and doesn't panic on any input, and returns no more than `max_cells` cells, or 16,777,216 if you give no limit. It refuses a well-formed snapshot just when it has more, and then gives its count of cells.
 - `decode` refuses bytes that don't end with their CRC-32, whatever size their header gives, and so refuses a snapshot with any one byte changed.
 
-To check that these say what you need, read `encode`, `decode` and the three lemmas in radarcoder.stet, their words in src/promises.stet, and `is_flagged` in src/detector.stet. The proofs don't cover running out of memory, or how long a call takes. They take as given the claims of Stet's standard library, such as those on its CRC.
+To check that these say what you need, read `encode`, `decode` and the four lemmas in radarcoder.stet, their words in src/promises.stet, `aim_of` in src/ceilings.stet, `Snapshot.allows` in src/format.stet, and `is_flagged` in src/detector.stet. The proofs don't cover running out of memory, or how long a call takes. They take as given the claims of Stet's standard library, such as those on its CRC.
 
 Two steps are checked on every call, and their proofs rest on the check. A level that's looked up by a float's bits is checked, and found by a search if it's wrong. The repairs stop only once no watched cell is wrong, whatever their queue holds.
 
 These are only tested:
-- **The bytes are version 1's.** The proofs would still hold if the writer and the reader changed together. So the package is compared, byte for byte, with a plain coder that shares none of its code. Five snapshots from before it was tuned are pinned cell by cell, and seven large ones by their checksums.
+- **The bytes are version 1's, or version 2's with a multiple.** The proofs would still hold if the writer and the reader changed together. So the package is compared, byte for byte, with a plain coder that shares none of its code. Five snapshots from before it was tuned are pinned cell by cell, and seven large ones by their checksums. So are two small and five large ones with a multiple.
 - **Snapshots are small.** A coder that stored every cell exactly would keep the promises too. The same comparisons cover the floors, which cells are repaired, `repaired_cells`, and that `fell_back` is true just when the effort has run out.
+- **The budget doesn't change the bytes,** and so doesn't move a ceiling.
 - **`decode` takes little memory beyond its grid,** and refuses a grid that's over the limit before it sets any aside for it. Snapshots of any shape, and ones with forged counts and lengths, are held to 4 bytes a cell and 2 MB more.
 - **Other damage is refused:** a burst of up to four bytes, a snapshot that's cut short, or bytes after its end. Wider damage has about one chance in four billion of passing the checksum. If it does, or the checksum is forged, `decode` may return a wrong grid. It's tested to read or refuse such bytes as the plain coder does.
