@@ -1,8 +1,7 @@
 # Notes
 
 ## Open questions
-- Should `snapshot.allows` also demand that a flagged cell under its ceiling is exact? It doesn't, as `tolerance.allows` never has, since that would mean running the detector for each question. Such cells are still kept exactly.
-- Do any of your programs take a `Tolerance` or a `Snapshot` apart with a pattern that lists every field? Each has gained a field, so such a pattern now needs a `..`. Building and comparing them needs no change.
+None.
 
 ## Rules that must always hold
 1. Replaying a snapshot flags exactly the cells that the original grid flagged: no obstacle is lost, and none is invented.
@@ -15,6 +14,8 @@
 8. With a noise multiple, no distance's ceiling is above its aim, so any power above its distance's aim comes back within the error. Rules 1 and 2 hold with a multiple too.
 9. Every snapshot that's already been logged reads back as it did.
 10. No check that the package offers calls a correct cell wrong.
+11. A log gives back just the snapshots that were appended to it, in order, each as decoding its bytes alone would give it. Rules 5 and 6 hold for each snapshot of a log too.
+12. `encode` writes the same bytes as it did before there were logs, and `decode` refuses any bytes after a single snapshot's end.
 
 ## Other rules
 - The vehicles run this package's detector, a two-dimensional cell-averaging CFAR in exact integers. Rule 1 doesn't carry over to another kind, such as one that ranks the neighbors, or one that rounds in floats.
@@ -29,5 +30,9 @@
 - Detections are listed by distance, and then by speed.
 - If coding wouldn't make the cells smaller, they're stored raw, and so are all exact. That doesn't count as falling back.
 - `repaired_cells` includes the flagged cells under the ceiling that had to be restored. Restoring those uses no repair effort.
-- `decode` refuses any bytes after the snapshot's end.
+- `snapshot.allows` and `tolerance.allows` don't also check that a flagged cell under its ceiling is exact. Such cells are still kept exactly.
 - A snapshot that's over the limit, and whose checksum and header are good, fails with `too_many_cells` even if its cells are malformed, since they aren't read.
+- A log is snapshots end to end, of any shapes and settings, with nothing between them. An empty one has none, and isn't an error.
+- Reading a log stops at the first place where no snapshot can be read, and tells that byte and one of `decode`'s errors. Every snapshot before it is given, and none after it.
+- A log's `max_cells` is for each snapshot, and has `decode`'s default.
+- Reading a drive's log takes at most three times as long as decoding its snapshots one by one.
