@@ -308,22 +308,12 @@ pub fn read(bytes: [u8], max_cells: Size) -> Snapshot fails DecodeError {
   if crc.crc32(0, bytes[..end]) != bytes.load_le32(end) { fail :bad_checksum }
 
   if start > end { fail :malformed }
-  Header { distances, speeds, detector, tolerance, is_raw } =
-    parse_header(bytes[..start]) else fail :malformed
-  if distances * speeds > max_cells { fail :too_many_cells(distances * speeds) }
+  stated = parse_header(bytes[..start]) else fail :malformed
+  if stated.cells() > max_cells { fail :too_many_cells(stated.cells()) }
 
-  cells = bytes[start..end]
-  (grid, ceilings) = if is_raw {
-    if cells.size != 4 * distances * speeds { fail :malformed }
-    raw = Grid { distances, speeds, power: cells.load_le32s(power => power) }
-    found = ceilings_of(raw, tolerance)
-    (raw, found)
-  } else {
-    payload.read(cells, distances, speeds, tolerance) catch _ { fail :malformed }
-  }
-
-  if tolerance.multiple_percent is none { return Snapshot { grid, detector, tolerance } }
-  Snapshot { grid, detector, tolerance, own_ceilings: ceilings }
+  (snapshot, size) = stated.read_cells(bytes[start..end]) else fail :malformed
+  if start + size != end { fail :malformed }
+  snapshot
 }
 
 type Header {
@@ -332,6 +322,25 @@ type Header {
   detector: Detector,
   tolerance: Tolerance,
   is_raw: Bool,
+}
+
+fn Header.cells(self) -> Size { @distances * @speeds }
+
+// Reads the cells that the bytes begin with, and gives their size. Returns none if they're
+// malformed.
+fn Header.read_cells(self, bytes: [u8]) -> (Snapshot, Size)? {
+  Header { distances, speeds, detector, tolerance, is_raw } = self
+  (grid, ceilings, size) = if is_raw {
+    cells = try bytes.slice(0, 4 * @cells())
+    raw = Grid { distances, speeds, power: cells.load_le32s(power => power) }
+    found = ceilings_of(raw, tolerance)
+    (raw, found, cells.size)
+  } else {
+    payload.read(bytes, distances, speeds, tolerance) catch _ { return none }
+  }
+
+  if tolerance.multiple_percent is none { return (Snapshot { grid, detector, tolerance }, size) }
+  (Snapshot { grid, detector, tolerance, own_ceilings: ceilings }, size)
 }
 
 // Returns none if a field is out of its range.

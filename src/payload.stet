@@ -94,13 +94,14 @@ pub fn Draft.finish(
   writer.finish()
 }
 
-// Returns the grid, and the ceiling of each distance.
+// Reads the payload that the bytes begin with. Returns the grid, the ceiling of each distance, and
+// the payload's size.
 pub fn read(
   bytes: [u8],
   distances: Extent,
   speeds: Extent,
   tolerance: Tolerance,
-) -> (Grid, List<u32>) fails Malformed {
+) -> (Grid, List<u32>, Size) fails Malformed {
   spec payload = Payload { bytes, distances, speeds, tolerance }
 
   claim if succeeds {
@@ -138,8 +139,7 @@ pub fn read(
   }
 
   read_exact(edit reader, finder, ceilings, speeds, count, edit power, proof_only(start))
-  if not reader.is_at_end() { fail Malformed {} }
-  (Grid { distances, speeds, power }, ceilings)
+  (Grid { distances, speeds, power }, ceilings, reader.finish())
 }
 
 fn read_exact(

@@ -19,6 +19,18 @@ fn write(grid: Grid, tolerance: Tolerance, exact: [Size]) -> (List<u8>, Grid, Li
   (draft.finish(grid, ceilings, finder, exact), expected, ceilings)
 }
 
+// Reads a payload that has to take all of the bytes, as a single snapshot's does.
+fn read_whole(
+  bytes: [u8],
+  distances: Extent,
+  speeds: Extent,
+  tolerance: Tolerance,
+) -> (Grid, List<u32>) {
+  (grid, ceilings, size) = read(bytes, distances, speeds, tolerance)
+  if size != bytes.size { fail Malformed {} }
+  (grid, ceilings)
+}
+
 // Packs 0s and 1s into bytes, first bit lowest.
 fn from_bits(fields: [Str]) -> List<u8> {
   var writer = Writer.append_to([])
@@ -42,7 +54,7 @@ test "a payload, worked by hand" {
   // The floor is 3. The runs are 1 of background, 1 echo at level 2, and 2 of background, whose
   // model is by then down to one low bit. Cell 1 is exact, at 5 over its bucket's lowest.
   expect write(Grid.new(1, 4, [3, 318, 3, 3]), tenth, [1]).0 == one_row()
-  expect read(one_row(), 1, 4, tenth).0.power == [3, 318, 3, 3]
+  expect read_whole(one_row(), 1, 4, tenth).0.power == [3, 318, 3, 3]
 }
 
 test "a payload with a multiple, worked by hand" {
@@ -50,7 +62,7 @@ test "a payload with a multiple, worked by hand" {
   following = Tolerance { ..tenth, multiple_percent: 100 }
   payload = from_bits(["111", "000000000000" + "11100" + "11111111", "111" + "100" + "100", "100"])
   expect write(Grid.new(1, 4, [3, 3, 3, 4]), following, []).0 == payload
-  expect read(payload, 1, 4, following) == (Grid.new(1, 4, [3, 3, 3, 4]), [3])
+  expect read_whole(payload, 1, 4, following) == (Grid.new(1, 4, [3, 3, 3, 4]), [3])
 }
 
 test "an exact cell that was rounded to under its ceiling is read back" {
@@ -58,7 +70,7 @@ test "an exact cell that was rounded to under its ceiling is read back" {
   tolerance = Tolerance { error_permille: 100, noise_ceiling: 1000, multiple_percent: 100 }
   grid = Grid.new(2, 3, [256, 256, 256, 7, 288, 313])
   expect write(grid, tolerance, []).1.power[5] == 282
-  expect read(write(grid, tolerance, [3, 4, 5]).0, 2, 3, tolerance) == (grid, [256, 288])
+  expect read_whole(write(grid, tolerance, [3, 4, 5]).0, 2, 3, tolerance) == (grid, [256, 288])
 }
 
 test "bits that describe no grid are refused" {
@@ -76,7 +88,7 @@ test "bits that describe no grid are refused" {
     one_row()[..3].list(),
   )
 
-  expect read(payload, 1, 4, tenth) fails Malformed {}
+  expect read_whole(payload, 1, 4, tenth) fails Malformed {}
 }
 
 test "reading undoes writing" (seed: u64) {
@@ -87,8 +99,19 @@ test "reading undoes writing" (seed: u64) {
     exact = List<Size>.filled_by(grid.power.size, cell => cell).filter(_ => rng.chance(share))
     for tolerance in samples.both_tolerances(edit rng, grid) {
       (payload, expected, ceilings) = write(grid, tolerance, exact)
-      expect read(payload, grid.distances, grid.speeds, tolerance) == (expected, ceilings)
+      expect read_whole(payload, grid.distances, grid.speeds, tolerance) == (expected, ceilings)
     }
+  }
+}
+
+test "a payload says where it ends, whatever follows it" (seed: u64, rest: List<u8>) {
+  var rng = random.new(seed)
+  grid = if rng.chance(0.2) { samples.any_scene(edit rng).0 } else { samples.any_grid(edit rng) }
+  exact = List<Size>.filled_by(grid.power.size, cell => cell).filter(_ => rng.chance(0.1))
+  for tolerance in samples.both_tolerances(edit rng, grid) {
+    (payload, expected, ceilings) = write(grid, tolerance, exact)
+    expect read(payload + rest, grid.distances, grid.speeds, tolerance)
+      == (expected, ceilings, payload.size)
   }
 }
 
@@ -103,7 +126,7 @@ test "a damaged payload is read or refused as the plain coder would" (seed: u64)
     if rng.chance(0.2) { bytes.truncate(rng.below(bytes.size)) }
 
     expected = plain_coder.read_payload(bytes, grid.distances, grid.speeds, tolerance)
-    (decoded, ceilings) = read(bytes, grid.distances, grid.speeds, tolerance) catch _ {
+    (decoded, ceilings) = read_whole(bytes, grid.distances, grid.speeds, tolerance) catch _ {
       expect expected is none
       continue
     }

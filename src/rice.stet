@@ -249,13 +249,18 @@ pub inline fn Reader.is_past_end(self) -> Bool {
   @position() > u64(8 * @bytes.size)
 }
 
-// Whether all that's left is the 0s that fill the last byte.
-pub fn Reader.is_at_end(edit self) -> Bool {
-  claim if is_padding(old @bytes, (old self).at()) { result }
+// Reads the 0s that fill the last byte, and returns how many bytes have been read.
+pub fn Reader.finish(edit self) -> Size fails Malformed {
+  claim if succeeds { result <= (old @bytes).size }
+  claim if is_padded(old @bytes, (old self).at()) {
+    succeeds and result == (old self).at().ceil_div(8)
+  }
 
-  if @is_past_end() { return false }
-  padding = 8 * @bytes.size - Int(@position())
-  padding < 8 and @unsigned(padding) == 0
+  if @is_past_end() { fail Malformed {} }
+  at = Int(@position())
+  size = at.ceil_div(8)
+  if @unsigned(8 * size - at) != 0 { fail Malformed {} }
+  size
 }
 
 pub inline fn Reader.unsigned(edit self, count: Int) -> Int {

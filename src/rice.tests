@@ -7,7 +7,7 @@ fn written(numbers: [u32]) -> List<u8> {
 fn read_back(bytes: [u8], count: Size) -> List<u32> {
   var reader = Reader.new(bytes), model = Model {}
   numbers = List.filled_by(count, _ => model.read(edit reader))
-  if not reader.is_at_end() { fail Malformed {} }
+  if reader.finish() != bytes.size { fail Malformed {} }
   numbers
 }
 

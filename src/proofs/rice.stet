@@ -55,6 +55,11 @@ pub spec fn is_padding(bytes: [u8], at: Int) -> Bool {
   0 <= 8 * bytes.size - at < 8 and field_at(bytes, at, 8 * bytes.size - at) == 0
 }
 
+// There are 0s from this bit up to a byte, whatever comes after that.
+pub spec fn is_padded(bytes: [u8], at: Int) -> Bool {
+  0 <= at <= 8 * bytes.size and field_at(bytes, at, 8 * at.ceil_div(8) - at) == 0
+}
+
 // The number in some plain bits.
 pub spec fn field_at(bytes: [u8], at: Int, width: Int) -> Int {
   opaque
