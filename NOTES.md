@@ -36,3 +36,6 @@ None.
 - Reading a log stops at the first place where no snapshot can be read, and tells that byte and one of `decode`'s errors. Every snapshot before it is given, and none after it.
 - A log's `max_cells` is for each snapshot, and has `decode`'s default.
 - Reading a drive's log takes at most three times as long as decoding its snapshots one by one.
+- In a log, a last snapshot with fewer than 27 of its bytes is `not_a_snapshot`, as it is for `decode`.
+- In a log, a snapshot that can't be read is `malformed` only if it ends with its checksum, just before another snapshot's header or at the log's end. Otherwise it's `bad_checksum`.
+- In a log, a snapshot that's over the limit is `too_many_cells` if its checksum is found, and otherwise `bad_checksum`. It's found whatever follows, unless the coded cells themselves spell a whole header. Then another snapshot or the log's end has to follow.

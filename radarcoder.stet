@@ -104,7 +104,8 @@ pub spec fn most_bytes(original: Grid, tolerance: Tolerance) -> Int {
 
 // Reads one whole snapshot. A few kilobytes can stand for billions of cells, so a grid of more than
 // `max_cells` is refused before memory is set aside for it. The grid takes 4 bytes a cell.
-pub fn decode(bytes: [u8], max_cells: Size = 4096 * 4096) -> Snapshot fails DecodeError {
+pub fn decode(bytes: [u8], max_cells: Size = format.default_max_cells) -> Snapshot
+    fails DecodeError {
   claim never panics
   claim terminates
   claim if succeeds { result.grid.power.size <= max_cells }

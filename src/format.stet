@@ -29,6 +29,8 @@ const checksum_size = 4
 const wraps_flag = 1
 const raw_flag = 2
 
+pub const default_max_cells = 4096 * 4096
+
 pub fn version_for(tolerance: Tolerance) -> u8 {
   if tolerance.multiple_percent is none { 1 } else { 2 }
 }
@@ -298,14 +300,8 @@ pub fn read(bytes: [u8], max_cells: Size) -> Snapshot fails DecodeError {
 
   claim is_sealed(bytes) or fails :not_a_snapshot | :unknown_version(_) | :bad_checksum
 
-  if bytes.size < least_header_size + checksum_size or not bytes.starts_with(magic) {
-    fail :not_a_snapshot
-  }
-
-  version = bytes[magic.size]
-  if version is not 1..=2 { fail :unknown_version(version) }
-  (start, end) = (header_size(version), bytes.size - checksum_size)
-  if crc.crc32(0, bytes[..end]) != bytes.load_le32(end) { fail :bad_checksum }
+  (start, end) = (header_end(bytes), bytes.size - checksum_size)
+  if not ends_with_checksum(bytes) { fail :bad_checksum }
 
   if start > end { fail :malformed }
   stated = parse_header(bytes[..start]) else fail :malformed
@@ -314,6 +310,92 @@ pub fn read(bytes: [u8], max_cells: Size) -> Snapshot fails DecodeError {
   (snapshot, size) = stated.read_cells(bytes[start..end]) else fail :malformed
   if start + size != end { fail :malformed }
   snapshot
+}
+
+// Reads the snapshot that the bytes begin with, and gives its size.
+//
+// Only its cells show where it ends, so they're read before its checksum. Looking for the checksum
+// instead would cut a snapshot short wherever four of its bytes happened to match.
+pub fn read_first(bytes: [u8], max_cells: Size) -> (Snapshot, Size) fails DecodeError {
+  start = header_end(bytes)
+  stated = parse_header(bytes[..start]) else fail fault_in(bytes)
+  if stated.cells() > max_cells {
+    if not seems_undamaged(bytes, stated) { fail :bad_checksum }
+    fail :too_many_cells(stated.cells())
+  }
+
+  // Under a raised limit, a damaged header could ask for all of the memory.
+  if stated.cells() > default_max_cells and not has_checksum(bytes, bytes.size) {
+    fail :bad_checksum
+  }
+
+  (snapshot, cells_size) = stated.read_cells(bytes[start..]) else fail fault_in(bytes)
+  size = start + cells_size + checksum_size
+  if size > bytes.size or not ends_with_checksum(bytes[..size]) { fail fault_in(bytes) }
+  (snapshot, size)
+}
+
+// Says why the first snapshot can't be read, when its end isn't known.
+fn fault_in(bytes: [u8]) -> DecodeError {
+  if has_checksum(bytes, 0) { :malformed } else { :bad_checksum }
+}
+
+// Whether the first snapshot has its checksum, as far as that can be told without its cells.
+fn seems_undamaged(bytes: [u8], stated: Header) -> Bool {
+  if not stated.is_raw { return has_checksum(bytes, next_header(bytes, 1)) }
+  size = header_size(bytes[magic.size]) + 4 * stated.cells() + checksum_size
+  ends_with_checksum(bytes.first_items(size)) or has_checksum(bytes, 0)
+}
+
+// Whether some first part of the bytes ends with its checksum. Past `any_size_to`, it has to end at
+// a header or with the bytes, since one log of 137 MB in 30 has a match somewhere by chance.
+fn has_checksum(bytes: [u8], any_size_to: Size) -> Bool {
+  var sum = u32(0), summed = 0, size = least_header_size + checksum_size
+  while size <= bytes.size {
+    if size > any_size_to { size = next_header(bytes, size) }
+    end = size - checksum_size
+    sum = crc.crc32(sum, bytes[summed..end])
+    if sum == bytes.load_le32(end) { return true }
+    (summed, size) = (end, size + 1)
+  }
+
+  false
+}
+
+// Returns where the next possible header starts, or the bytes' size if there's none.
+fn next_header(bytes: [u8], from: Size) -> Size {
+  require from <= bytes.size
+
+  var at = from
+  while bytes[at..].find_bytes(magic) is some(skipped) {
+    if starts_with_header(bytes[at + skipped..]) { return at + skipped }
+    at += skipped + 1
+  }
+
+  bytes.size
+}
+
+fn starts_with_header(bytes: [u8]) -> Bool {
+  end = header_end(bytes) catch _ { return false }
+  parse_header(bytes[..end]) is not none
+}
+
+// Fails unless the bytes begin as a known version's do.
+fn header_end(bytes: [u8]) -> Size fails DecodeError {
+  if bytes.size < least_header_size + checksum_size or not bytes.starts_with(magic) {
+    fail :not_a_snapshot
+  }
+
+  version = bytes[magic.size]
+  if version is not 1..=2 { fail :unknown_version(version) }
+  header_size(version)
+}
+
+fn ends_with_checksum(bytes: [u8]) -> Bool {
+  require bytes.size >= checksum_size
+
+  end = bytes.size - checksum_size
+  crc.crc32(0, bytes[..end]) == bytes.load_le32(end)
 }
 
 type Header {
