@@ -10,6 +10,7 @@ import ./src/ceilings as row_ceilings { aim_of, ceilings_for, ceilings_of, scale
 import ./src/detector
 import ./src/format { contents_of }
 import ./src/grid
+import ./src/log
 import ./src/payload { ExactCells, Ranges }
 import ./src/promises { keeps_promises }
 import ./src/repair { Repairer }
@@ -32,6 +33,10 @@ pub type Multiple = scale.Multiple
 
 pub type Snapshot = format.Snapshot
 pub type DecodeError = format.DecodeError
+
+pub type LogReader = log.LogReader
+pub type LogEntry = log.LogEntry
+pub type LogError = log.LogError
 
 pub data Settings {
   detector: Detector,
@@ -121,6 +126,12 @@ pub fn decode(bytes: [u8], max_cells: Size = format.default_max_cells) -> Snapsh
   }
 
   format.read(bytes, max_cells)
+}
+
+// Goes through snapshots that were written end to end, one at a time. A loop over them fails with
+// `LogError` at the first place where none can be read. `max_cells` is for each, as in `decode`.
+pub fn read_log(bytes: [u8], max_cells: Size = format.default_max_cells) -> LogReader {
+  LogReader.new(bytes, max_cells)
 }
 
 // The bytes stand for a grid of the original's shape that keeps every promise, and for these

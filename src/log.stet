@@ -1,0 +1,36 @@
+// Goes through a log, which is snapshots end to end with nothing between them.
+import ./format { DecodeError, Snapshot }
+
+// A snapshot, and which of the log's bytes it came from.
+pub data LogEntry { start: Size, length: Size, snapshot: Snapshot }
+
+// No snapshot can be read at this byte of the log.
+pub data LogError { start: Size, reason: DecodeError }
+
+LogError is Shown {
+  fn text(self) -> Text { "the log stops at byte {@start}: {@reason}" }
+}
+
+// Decodes each snapshot only when it's asked for, since a drive's grids take gigabytes.
+pub type LogReader {
+  pub readonly log: [u8],
+  pub readonly max_cells: Size,
+  // Where the next snapshot starts.
+  pub readonly start: Size = 0,
+} where start <= log.size
+
+pub fn LogReader.new(log: [u8], max_cells: Size) -> LogReader { LogReader { log, max_cells } }
+
+pub LogReader is Iterator {
+  // Returns none at the log's end. After a failure it stays where it is, and so fails again.
+  fn next(edit self) -> LogEntry? fails LogError {
+    start = @start
+    if start == @log.size { return none }
+    (snapshot, length) = format.read_first(@log[start..], @max_cells) catch reason {
+      fail LogError { start, reason }
+    }
+
+    @start += length
+    LogEntry { start, length, snapshot }
+  }
+}
