@@ -1,5 +1,10 @@
 // A log is snapshots end to end, and gives them back until it comes to one that can't be read.
+import crc
 import radarcoder { Band, Cell, Detector, Grid, LogEntry, LogError, LogReader, Settings, Tolerance }
+import random { Rng }
+import tasks { Limits }
+import ./plain_coder
+import ./samples
 
 // These are from README.md's example.
 const detector = Detector {
@@ -108,4 +113,149 @@ test "the limit on cells is for each snapshot" {
   expect read_all(radarcoder.read_log(log, max_cells: 2047))
     == reading_of([c()], LogError { start: 31, reason: :too_many_cells(2048) })
   expect read_all(radarcoder.read_log(log, max_cells: 2048)) == reading_of([c(), a(), b()])
+}
+
+// Each may be coded with either size of level, may have fallen back, or may be raw.
+fn any_snapshots(edit rng: Rng) -> List<List<u8>> {
+  List.filled_by(1 + rng.below(5), _ => {
+    grid = match rng.below(10) {
+      0 => Grid.new(1, 1, [u32(rng.below(1 << 32))])
+      1 => samples.any_scene(edit rng).0
+      else => samples.any_grid(edit rng)
+    }
+
+    settings = Settings {
+      detector: samples.any_detector(edit rng),
+      tolerance: samples.both_tolerances(edit rng, grid)[rng.below(2)],
+      repair_effort: [u16(0), 1][rng.below(2)],
+    }
+
+    radarcoder.encode(grid, settings).bytes
+  })
+}
+
+test "any snapshots come back as they were appended" (seed: u64) {
+  var rng = random.new(seed)
+  snapshots = any_snapshots(edit rng)
+  expect read_log(snapshots.join([])) == reading_of(snapshots)
+}
+
+test "a log that's cut anywhere gives the snapshots that are whole" (seed: u64) {
+  var rng = random.new(seed)
+  snapshots = any_snapshots(edit rng)
+  (whole, last) = (snapshots[..snapshots.size - 1], snapshots[snapshots.size - 1])
+  before = whole.join([])
+  for size in [1, 26, 27, last.size - 4, last.size - 1, 1 + rng.below(last.size - 1)] {
+    error = LogError {
+      start: before.size,
+      reason: if size < 27 { :not_a_snapshot } else { :bad_checksum },
+    }
+
+    expect read_log(before + last[..size].list()) == reading_of(whole, error)
+  }
+}
+
+test "a log stops at a damaged snapshot, whatever size its header gives" (seed: u64) {
+  var rng = random.new(seed)
+  snapshots = any_snapshots(edit rng)
+  index = rng.below(snapshots.size)
+  (start, size) = (snapshots[..index].join([]).size, snapshots[index].size)
+  for offset in [4, 6, 4 + rng.below(20), 4 + rng.below(size - 7), size - 4] {
+    var log = snapshots.join([])
+    log.store_le32(
+      start + offset,
+      log.load_le32(start + offset) ^ u32(1 + rng.below((1 << (1 + rng.below(32))) - 1)),
+    )
+    expect read_log(log)
+      == reading_of(snapshots[..index], LogError { start, reason: :bad_checksum })
+  }
+}
+
+// A snapshot of one distance, which has these bytes as its raw cells.
+fn raw_snapshot(cells: [u8]) -> List<u8> {
+  var bytes = c()[..23].list()
+  bytes.store_le16(6, u16(cells.size / 4))
+  bytes.extend(cells)
+  bytes.put_le32(crc.crc32(0, bytes))
+  bytes
+}
+
+test "raw cells that spell a checksum and a snapshot don't end their own" {
+  var cells = [u8(0); 4].list() + c() + [0]
+  cells.store_le32(0, crc.crc32(0, raw_snapshot(cells)[..23]))
+  outer = raw_snapshot(cells)
+  expect radarcoder.decode(outer[..27]) fails :malformed
+  expect read_log(a() + outer + b()) == reading_of([a(), outer, b()])
+  expect read_all(radarcoder.read_log(outer + [0], max_cells: 8))
+    == reading_of([], LogError { start: 0, reason: :too_many_cells(9) })
+}
+
+// Both echoes are flagged under their ceiling, so their powers are kept as they are. A row is too
+// wide for one to move its floor.
+fn with_echo(speed: Size, power: u32) -> List<u8> {
+  var cells = List.filled(4 * 1024, u32(0))
+  (cells[speed], cells[4000]) = (power, 90_000)
+  encoded(Grid.new(4, 1024, cells), Tolerance {
+    error_permille: 50,
+    noise_ceiling: u32.max_value(),
+  })
+}
+
+test "coded cells that spell a checksum don't end their snapshot" {
+  // At some speed, the first echo's bits start on a byte.
+  marker = u32(0x1234_5678)
+  speed = List<Size>
+      .filled_by(32, speed => speed)
+      .find_where(speed => with_echo(speed, marker).contains(marker.le_bytes()))
+    else panic("none does")
+  (before, _) = with_echo(speed, marker).cut_bytes(marker.le_bytes())
+
+  bytes = with_echo(speed, crc.crc32(0, before))
+  expect radarcoder.decode(bytes[..before.size + 4]) fails :malformed
+  expect read_log(bytes + a()) == reading_of([bytes, a()])
+  expect read_log(bytes[..bytes.size - 1])
+    == reading_of([], LogError { start: 0, reason: :bad_checksum })
+}
+
+fn blank(distances: Int, speeds: Int) -> List<u8> {
+  plain_coder.blank(distances, speeds, detector, one_ceiling)
+}
+
+// Fails the test if reading takes more than this many bytes of memory. Returns the count of
+// snapshots.
+fn count_within(memory: Int, log: [u8], max_cells: Size = 4096 * 4096) -> Int {
+  tasks.isolated(limits: Limits { memory }, () => radarcoder.read_log(log, max_cells).count())
+}
+
+test "the default limit is decode's" {
+  log = blank(4096, 4096) + blank(257, 65_281)
+  expect radarcoder.read_log(log).count() fails LogError {
+    start: 547,
+    reason: :too_many_cells(16_777_217),
+  }
+
+  expect radarcoder.read_log(log, max_cells: 16_777_217).count() == 2
+}
+
+test "four billion cells are refused before they take any memory, whatever follows them" {
+  log = a()
+    + blank(65_535, 65_535)
+    + each(List<u8>(), b(), b()[..9].list(), List.filled(100, u8(0)))
+  expect count_within(2 << 20, log) fails LogError {
+    start: 213,
+    reason: :too_many_cells(4_294_836_225),
+  }
+}
+
+test "a header that's damaged to give four billion cells takes no memory, under any limit" {
+  var log = a() + blank(65_535, 1) + b()
+  log.store_le16(213 + 6, 65_535)
+  expect count_within(2 << 20, log, each(4096 * 4096, 1 << 32)) fails LogError {
+    start: 213,
+    reason: :bad_checksum,
+  }
+}
+
+test "a long log takes the memory of one snapshot" {
+  expect count_within(2 << 20, List.filled(200, blank(256, 128)).join([])) == 200
 }
