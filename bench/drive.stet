@@ -1,5 +1,6 @@
 // Times a test drive's recording: each snapshot is encoded in turn, as a logger would, and then the
-// log is decoded and replayed. The fingerprint covers the answers, so two builds can be compared.
+// log is decoded and replayed. Last, it's read again with its snapshots end to end. The fingerprint
+// covers the answers, so two builds can be compared.
 //
 // An argument divides the number of snapshots, for a shorter run.
 import crc
@@ -45,11 +46,18 @@ fn drive(count: Int, distances: Size, speeds: Size) {
     fingerprint = crc.crc32(fingerprint, bytes[bytes.size - 4..])
   }
 
+  joined = log.join([])
+  before = Clock.monotonic()
+  if radarcoder.read_log(joined).count() != count { panic("the log lost a snapshot") }
+  reading = Clock.monotonic() - before
+
   Console.print(
-    "{count} of {distances} by {speeds}: {log.sum(bytes => bytes.size)} bytes, {repairs} repairs, "
+    "{count} of {distances} by {speeds}: {joined.size} bytes, {repairs} repairs, "
       + "{flagged} detections, fingerprint {fingerprint.hex(8)}"
   )
-  Log.line("encode {encoding.ms()} ms, decode {decoding.ms()} ms, replay {replaying.ms()} ms")
+  Log.line(
+    "encode {encoding.ms()} ms, decode {decoding.ms()} ms, replay {replaying.ms()} ms, read_log {reading.ms()} ms"
+  )
 }
 
 fn any_settings(edit rng: Rng) -> Settings {

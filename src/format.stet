@@ -324,10 +324,10 @@ pub fn read_first(bytes: [u8], max_cells: Size) -> (Snapshot, Size) fails Decode
     fail :too_many_cells(stated.cells())
   }
 
-  // Under a raised limit, a damaged header could ask for all of the memory.
-  if stated.cells() > default_max_cells and not has_checksum(bytes, bytes.size) {
-    fail :bad_checksum
-  }
+  // Under a raised limit, a damaged header could ask for all of the memory. Raw cells can only ask
+  // for as much as the bytes have.
+  is_huge = stated.cells() > default_max_cells and not stated.is_raw
+  if is_huge and not has_checksum(bytes, bytes.size) { fail :bad_checksum }
 
   (snapshot, cells_size) = stated.read_cells(bytes[start..]) else fail fault_in(bytes)
   size = start + cells_size + checksum_size
