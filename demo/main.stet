@@ -1,9 +1,10 @@
 // Logs a few snapshots of a car that's parking, and then replays them as an engineer would.
 // Then it logs a drive whose noise drifts, with one ceiling and with a noise multiple.
-import radarcoder { Grid, Settings, Tolerance }
+import radarcoder { Grid, LogEntry, LogReader, Settings, Tolerance }
 import ./scene { Weather }
 
 const budget = 2048
+const frames = [0, 20, 40, 60, 80]
 
 const settings = Settings {
   detector: scene.detector,
@@ -27,45 +28,71 @@ fn main() {
 }
 
 fn park() {
-  Console.print("frame  raw bytes  logged  repaired  flagged  same on replay")
-  for frame in 0..100 by 20 {
+  // The logger appends each snapshot's bytes, with nothing between them.
+  var log = List<u8>(), repairs = List<Int>()
+  for frame in frames {
     grid = scene.snapshot(frame)
     encoded = radarcoder.encode(grid, settings) catch overrun {
       Log.line("frame {frame}: {overrun}")
       overrun.encoded
     }
 
-    flagged = radarcoder.decode(encoded.bytes).replay()
+    log.extend(encoded.bytes)
+    repairs.push(encoded.repaired_cells)
+  }
+
+  Console.print("frame  raw bytes  at byte  logged  repaired  flagged  same on replay")
+  var index = 0
+  for entry in radarcoder.read_log(log) {
+    grid = scene.snapshot(frames[index])
+    flagged = entry.snapshot.replay()
     is_same = flagged == settings.detector.detect(grid)
     Console.print(
-      "{column(frame, 5)}{column(4 * grid.power.size, 11)}{column(encoded.bytes.size, 8)}"
-        + "{column(encoded.repaired_cells, 10)}{column(flagged.size, 9)}  {if is_same { "yes" } else { "NO" }}"
+      "{column(frames[index], 5)}{column(4 * grid.power.size, 11)}{column(entry.start, 9)}"
+        + "{column(entry.length, 8)}{column(repairs[index], 10)}{column(flagged.size, 9)}"
+        + "  {if is_same { "yes" } else { "NO" }}"
     )
+    index += 1
   }
 }
 
 fn drive() {
+  // Each frame is logged twice, since one log can mix settings.
+  var log = List<u8>()
+  for frame in frames {
+    grid = drifted(frame)
+    for chosen in [settings, following] {
+      encoded = radarcoder.encode(grid, chosen) catch overrun { overrun.encoded }
+      log.extend(encoded.bytes)
+    }
+  }
+
   Console.print("frame  noise  one ceiling       multiple of 600%  far ceiling")
-  for frame in 0..100 by 20 {
-    drift = F64(2).powi(frame / 20 - 1)
-    grid = scene.snapshot(frame, weather: Weather { drift })
-    (fixed, _) = logged(grid, settings)
-    (followed, ceiling) = logged(grid, following)
-    noise = (drift * F64(scene.noise)).to_fixed(0).pad_start(7)
+  var reader = radarcoder.read_log(log)
+  for frame in frames {
+    grid = drifted(frame)
+    (fixed, _) = replay_next(edit reader, grid)
+    (followed, ceiling) = replay_next(edit reader, grid)
+    noise = (drift_at(frame) * F64(scene.noise)).to_fixed(0).pad_start(7)
     Console.print(
       "{column(frame, 5)}{noise}  {fixed.pad_end(18)}{followed.pad_end(18)}{column(ceiling, 11)}"
     )
   }
 }
 
-// Describes a snapshot's size, and gives its ceiling at the farthest distance.
-fn logged(grid: Grid, chosen: Settings) -> (Text, u32) {
-  encoded = radarcoder.encode(grid, chosen) catch overrun { overrun.encoded }
-  snapshot = radarcoder.decode(encoded.bytes)
-  if snapshot.replay() != chosen.detector.detect(grid) { panic("the detections changed") }
+fn drift_at(frame: Size) -> F64 { F64(2).powi(frame / 20 - 1) }
 
-  verdict = if encoded.bytes.size <= budget { "fits" } else { "over" }
-  ("{column(encoded.bytes.size, 6)} {verdict}", snapshot.ceiling_at(grid.distances - 1))
+fn drifted(frame: Size) -> Grid {
+  scene.snapshot(frame, weather: Weather { drift: drift_at(frame) })
+}
+
+// Describes the next snapshot's size, and gives its ceiling at the farthest distance.
+fn replay_next(edit reader: LogReader, grid: Grid) -> (Text, u32) {
+  LogEntry { length, snapshot, .. } = reader.next() else panic("the log lost a snapshot")
+  if snapshot.replay() != scene.detector.detect(grid) { panic("the detections changed") }
+
+  verdict = if length <= budget { "fits" } else { "over" }
+  ("{column(length, 6)} {verdict}", snapshot.ceiling_at(grid.distances - 1))
 }
 
 fn column(number: Int, width: Size) -> Text { "{number}".pad_start(width) }
