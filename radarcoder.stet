@@ -113,7 +113,10 @@ pub fn decode(bytes: [u8], max_cells: Size = format.default_max_cells) -> Snapsh
     fails DecodeError {
   claim never panics
   claim terminates
-  claim if succeeds { result.grid.power.size <= max_cells }
+  claim if succeeds {
+    result.grid.power.size <= max_cells and result.has_usual_ceilings()
+  }
+
   claim format.is_sealed(bytes) or fails :not_a_snapshot | :unknown_version(_) | :bad_checksum
   claim if contents_of(bytes) is some(contents)
       and contents.distances * contents.speeds <= max_cells {

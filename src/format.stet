@@ -14,12 +14,15 @@
 //     last     4  the CRC-32 of all that comes before
 //
 // Raw cells have no ceilings beside them. They're exact, so a reader finds the ceilings again.
+part proofs/format
+
 import crc
 import ./ceilings as row_ceilings { ceilings_for, ceilings_of }
 import ./detector { Band, Depth, Detector, Threshold, detections }
 import ./grid { Cell, Extent, Grid }
 import ./payload { Payload }
 import ./promises { is_within_error }
+import ./rice { is_prefix }
 import ./scale { Multiple, Permille, Tolerance }
 
 const magic = "PRS"
@@ -165,6 +168,11 @@ pub spec fn contents_in(snapshot: Snapshot) -> Contents {
   contents_for(snapshot.grid, snapshot.detector, snapshot.tolerance, snapshot.ceilings())
 }
 
+// It has ceilings of its own just if it has a multiple, so its contents say all that's in it.
+pub spec fn Snapshot.has_usual_ceilings(self) -> Bool {
+  @own_ceilings.size == if @tolerance.multiple_percent is none { 0 } else { @grid.distances }
+}
+
 // The bytes begin as a known version's do, and end with their checksum.
 pub spec fn is_sealed(bytes: [u8]) -> Bool {
   end = bytes.size - checksum_size
@@ -299,12 +307,15 @@ pub fn read(bytes: [u8], max_cells: Size) -> Snapshot fails DecodeError {
   }
 
   claim is_sealed(bytes) or fails :not_a_snapshot | :unknown_version(_) | :bad_checksum
+  claim if succeeds { result.has_usual_ceilings() }
 
+  proof if contents_of(bytes) is not none { snapshot_has_header(bytes) }
   (start, end) = (header_end(bytes), bytes.size - checksum_size)
   if not ends_with_checksum(bytes) { fail :bad_checksum }
 
   if start > end { fail :malformed }
   stated = parse_header(bytes[..start]) else fail :malformed
+  proof if contents_of(bytes) is not none { cells_come_first(bytes, stated, bytes[start..end]) }
   if stated.cells() > max_cells { fail :too_many_cells(stated.cells()) }
 
   (snapshot, size) = stated.read_cells(bytes[start..end]) else fail :malformed
@@ -317,6 +328,21 @@ pub fn read(bytes: [u8], max_cells: Size) -> Snapshot fails DecodeError {
 // Only its cells show where it ends, so they're read before its checksum. Looking for the checksum
 // instead would cut a snapshot short wherever four of its bytes happened to match.
 pub fn read_first(bytes: [u8], max_cells: Size) -> (Snapshot, Size) fails DecodeError {
+  claim never panics
+  claim terminates
+  claim if succeeds {
+    result.1 <= bytes.size
+      and is_sealed(bytes[..result.1])
+      and result.0.grid.power.size <= max_cells
+      and result.0.has_usual_ceilings()
+  }
+
+  claim if first_in(bytes) is some(first)
+      and first.contents.distances * first.contents.speeds <= max_cells {
+    succeeds and contents_in(result.0) == first.contents and result.1 == first.size
+  }
+
+  proof unfold first_in(bytes)
   start = header_end(bytes)
   stated = parse_header(bytes[..start]) else fail fault_in(bytes)
   if stated.cells() > max_cells {
@@ -350,10 +376,26 @@ fn seems_undamaged(bytes: [u8], stated: Header) -> Bool {
 // Whether some first part of the bytes ends with its checksum. Past `any_size_to`, it has to end at
 // a header or with the bytes, since one log of 137 MB in 30 has a match somewhere by chance.
 fn has_checksum(bytes: [u8], any_size_to: Size) -> Bool {
+  claim never panics
+  claim terminates
+  claim result or every size in 0..min(any_size_to, bytes.size) + 1 { not is_sealed(bytes[..size]) }
+
   var sum = u32(0), summed = 0, size = least_header_size + checksum_size
   while size <= bytes.size {
+    invariant 0 <= summed <= size - checksum_size
+      and summed <= bytes.size
+      and sum == crc.crc32_of(0, bytes[..summed])
+    invariant every done in 0..min(size, min(any_size_to, bytes.size) + 1) {
+      not is_sealed(bytes[..done])
+    }
+
+    decreases bytes.size - size
+
     if size > any_size_to { size = next_header(bytes, size) }
     end = size - checksum_size
+    proof crc.crc32_of_concatenation(0, bytes[..summed], bytes[summed..end])
+    prove bytes[..summed] + bytes[summed..end] == bytes[..end]
+      and bytes[..size][..end] == bytes[..end]
     sum = crc.crc32(sum, bytes[summed..end])
     if sum == bytes.load_le32(end) { return true }
     (summed, size) = (end, size + 1)
@@ -365,6 +407,9 @@ fn has_checksum(bytes: [u8], any_size_to: Size) -> Bool {
 // Returns where the next possible header starts, or the bytes' size if there's none.
 fn next_header(bytes: [u8], from: Size) -> Size {
   require from <= bytes.size
+  claim never panics
+  claim terminates
+  claim from <= result <= bytes.size
 
   var at = from
   while bytes[at..].find_bytes(magic) is some(skipped) {
@@ -411,6 +456,19 @@ fn Header.cells(self) -> Size { @distances * @speeds }
 // Reads the cells that the bytes begin with, and gives their size. Returns none if they're
 // malformed.
 fn Header.read_cells(self, bytes: [u8]) -> (Snapshot, Size)? {
+  claim never panics
+  claim terminates
+  claim if result is some((snapshot, _)) {
+    snapshot.grid.power.size == @cells() and snapshot.has_usual_ceilings()
+  }
+
+  claim if @first_cells(bytes) is some(first) {
+    result is some((snapshot, size))
+      and contents_in(snapshot) == first.contents
+      and size == first.size
+  }
+
+  proof unfold @first_cells(bytes)
   Header { distances, speeds, detector, tolerance, is_raw } = self
   (grid, ceilings, size) = if is_raw {
     cells = try bytes.slice(0, 4 * @cells())

@@ -24,6 +24,32 @@ pub fn LogReader.new(log: [u8], max_cells: Size) -> LogReader { LogReader { log,
 pub LogReader is Iterator {
   // Returns none at the log's end. After a failure it stays where it is, and so fails again.
   fn next(edit self) -> LogEntry? fails LogError {
+    spec rest = (old @log)[old @start..]
+
+    claim never panics
+    claim terminates
+    claim @log == old @log and @max_cells == old @max_cells
+
+    // It ends quietly only at the log's end, and never passes over a byte.
+    claim (succeeds and result is none) == rest.is_empty()
+    claim if fails LogError { start, .. } { start == old @start and @start == old @start }
+    claim if succeeds and result is some(entry) {
+      entry.start == old @start
+        and @start == entry.start + entry.length
+        and entry.length <= rest.size
+        and format.is_sealed(rest[..entry.length])
+        and entry.snapshot.grid.power.size <= @max_cells
+        and entry.snapshot.has_usual_ceilings()
+    }
+
+    claim if format.first_in(rest) is some(first)
+        and first.contents.distances * first.contents.speeds <= @max_cells {
+      succeeds
+        and result is some(entry)
+        and entry.length == first.size
+        and format.contents_in(entry.snapshot) == first.contents
+    }
+
     start = @start
     if start == @log.size { return none }
     (snapshot, length) = format.read_first(@log[start..], @max_cells) catch reason {

@@ -21,7 +21,8 @@ import ./level_reader
 import ./level_writer
 import ./rice {
   Malformed, Model, Reader, ScaledMean, Writer, bits_of, code_bits, code_end, field_at, fold,
-  has_bits, is_field, is_packed, is_padding, learned, low_bits_for, number_at, unfold,
+  has_bits, is_field, is_packed, is_padded, is_padding, is_prefix, learned, low_bits_for, number_at,
+  unfold,
 }
 import ./rounding { Rounded, ceiling_over, floor_at, floor_power }
 import ./scale as scales { Bucket, Level, LevelFinder, Scale, Tolerance }
@@ -105,17 +106,20 @@ pub fn read(
   spec payload = Payload { bytes, distances, speeds, tolerance }
 
   claim if succeeds {
-    result.0.distances == distances and result.0.speeds == speeds
+    result.0.distances == distances and result.0.speeds == speeds and result.1.size == distances
   }
 
-  claim if payload.reading().is_good {
-    succeeds and result.0.power == payload.reading().power and result.1 == payload.ceilings()
+  claim if payload.first_reading().is_good {
+    succeeds
+      and result.0.power == payload.first_reading().power
+      and result.1 == payload.ceilings()
+      and result.2 == payload.first_reading().at.ceil_div(8)
   }
 
   spec (whole, start) = (payload, payload.start())
   proof {
-    unfold whole.reading()
-    if whole.reading().is_good {
+    unfold whole.first_reading()
+    if whole.first_reading().is_good {
       cells_were_good(start, bytes, whole.ranges(), 0, whole.exact_count())
     }
 

@@ -251,7 +251,6 @@ pub inline fn Reader.is_past_end(self) -> Bool {
 
 // Reads the 0s that fill the last byte, and returns how many bytes have been read.
 pub fn Reader.finish(edit self) -> Size fails Malformed {
-  claim if succeeds { result <= (old @bytes).size }
   claim if is_padded(old @bytes, (old self).at()) {
     succeeds and result == (old self).at().ceil_div(8)
   }

@@ -202,6 +202,13 @@ spec fn Payload.start(self) -> Reading {
   Reading { at, mean: 64, next: 0, power: @rounded(), is_good }
 }
 
+// The reading of a payload that other bytes may follow.
+pub spec fn Payload.first_reading(self) -> Reading {
+  opaque
+  end = @start().after(@bytes, @ranges(), @exact_count())
+  Reading { ..end, is_good: end.is_good and is_padded(@bytes, end.at) }
+}
+
 // The reading of it all.
 pub spec fn Payload.reading(self) -> Reading {
   opaque
@@ -454,4 +461,89 @@ pub proof fn reads_back(
   rounded_reads_back(payload, original, steps, rounded, exact.ranges)
   rounding_keeps_ranges(rounded, original, exact.ranges)
   exact_reads_back(payload, exact)
+}
+
+proof fn series_ignores_rest(bytes: [u8], longer: [u8], first: Int, rows: Int) {
+  require is_prefix(bytes, longer), series_in(bytes, first, rows).is_good, rows >= 0
+  decreases rows
+  claim series_in(longer, first, rows) == series_in(bytes, first, rows)
+
+  unfold series_in(bytes, first, rows)
+  unfold series_in(longer, first, rows)
+  if rows > 0 {
+    before = series_in(bytes, first, rows - 1)
+    series_ignores_rest(bytes, longer, first, rows - 1)
+    rice.code_ignores_rest(bytes, longer, before.at, low_bits_for(before.mean))
+  }
+}
+
+proof fn cells_ignore_rest(start: Reading, bytes: [u8], longer: [u8], ranges: Ranges, count: Int) {
+  require is_prefix(bytes, longer), start.after(bytes, ranges, count).is_good, count >= 0
+  decreases count
+  claim start.after(longer, ranges, count) == start.after(bytes, ranges, count)
+
+  unfold start.after(bytes, ranges, count)
+  unfold start.after(longer, ranges, count)
+  if count > 0 {
+    before = start.after(bytes, ranges, count - 1)
+    k = low_bits_for(before.mean)
+    cells_ignore_rest(start, bytes, longer, ranges, count - 1)
+    rice.code_ignores_rest(bytes, longer, before.at, k)
+    cell = before.next + number_at(bytes, before.at, k)
+    width = offset_bits(ranges.at(cell, before.power[cell]))
+    rice.field_ignores_rest(bytes, longer, code_end(bytes, before.at, k), width)
+  }
+}
+
+proof fn ceilings_ignore_rest(payload: Payload, longer: Payload) {
+  require is_prefix(payload.bytes, longer.bytes),
+    longer == Payload { ..payload, bytes: longer.bytes }
+  require payload.has_good_steps()
+  claim longer.has_good_steps() and longer.steps() == payload.steps()
+  claim longer.ceilings() == payload.ceilings() and longer.scale() == payload.scale()
+
+  rows = if payload.tolerance.multiple_percent is none { 0 } else { payload.distances }
+  series_ignores_rest(payload.bytes, longer.bytes, 0, rows)
+  prove longer.ceilings() == payload.ceilings()
+}
+
+proof fn start_ignores_rest(payload: Payload, longer: Payload) {
+  require is_prefix(payload.bytes, longer.bytes),
+    longer == Payload { ..payload, bytes: longer.bytes }
+  require payload.start().is_good
+  claim longer.ranges() == payload.ranges() and longer.exact_count() == payload.exact_count()
+  claim longer.start() == payload.start()
+
+  cells = payload.distances * payload.speeds
+  ceilings_ignore_rest(payload, longer)
+  series_ignores_rest(payload.bytes, longer.bytes, payload.steps().at, payload.distances)
+  level_code.levels_ignore_rest(payload.source(), longer.source(), cells)
+  prove longer.source().after(cells) == payload.source().after(cells)
+  rice.code_ignores_rest(payload.bytes, longer.bytes, payload.levels_end(), 2)
+  prove every cell in 0..cells { longer.rounded()[cell] == payload.rounded()[cell] } by {
+    prove longer.source().after(cell + 1) == payload.source().after(cell + 1)
+  }
+
+  prove longer.rounded() == payload.rounded()
+}
+
+// A good payload is read the same, and ends in the same place, whatever follows it.
+pub proof fn ignores_rest(payload: Payload, longer: Payload) {
+  require is_prefix(payload.bytes, longer.bytes),
+    longer == Payload { ..payload, bytes: longer.bytes }
+  require payload.reading().is_good
+  claim longer.first_reading().is_good and longer.first_reading().power == payload.reading().power
+  claim longer.ceilings() == payload.ceilings()
+  claim longer.first_reading().at.ceil_div(8) == payload.bytes.size
+
+  (start, bytes, ranges, count) =
+    (payload.start(), payload.bytes, payload.ranges(), payload.exact_count())
+  unfold payload.reading()
+  cells_were_good(start, bytes, ranges, 0, count)
+  unfold start.after(bytes, ranges, 0)
+  start_ignores_rest(payload, longer)
+  cells_ignore_rest(start, bytes, longer.bytes, ranges, count)
+  end = start.after(bytes, ranges, count).at
+  rice.field_ignores_rest(bytes, longer.bytes, end, 8 * bytes.size - end)
+  unfold longer.first_reading()
 }

@@ -57,7 +57,7 @@ pub spec fn is_padding(bytes: [u8], at: Int) -> Bool {
 
 // There are 0s from this bit up to a byte, whatever comes after that.
 pub spec fn is_padded(bytes: [u8], at: Int) -> Bool {
-  0 <= at <= 8 * bytes.size and field_at(bytes, at, 8 * at.ceil_div(8) - at) == 0
+  at <= 8 * bytes.size and field_at(bytes, at, 8 * at.ceil_div(8) - at) == 0
 }
 
 // The number in some plain bits.
@@ -342,4 +342,44 @@ proof fn byte_is_placed(word: u64, byte: u8, place: Int) {
     u8.wrap((word | (u64(byte) << (8 * place))) >> (8 * k))
       == u8.wrap(word >> (8 * k)) | (if k == place { byte } else { 0 })
   }
+}
+
+// The longer bytes begin with the others.
+pub spec fn is_prefix(bytes: [u8], longer: [u8]) -> Bool {
+  opaque
+
+  claim if result { bytes.size <= longer.size }
+
+  bytes.size <= longer.size and longer[..bytes.size] == bytes
+}
+
+proof fn words_ignore_rest(bytes: [u8], longer: [u8], at: Int, width: Int) {
+  require is_prefix(bytes, longer), 0 <= width < 64, at + width <= 8 * bytes.size
+  claim agree(word_at(bytes, at), word_at(longer, at), width)
+
+  low_bits.word_at_matches(bytes, at)
+  low_bits.word_at_matches(longer, at)
+  unfold is_prefix(bytes, longer)
+  prove every i in 0..width { bit_at(bytes, at + i) == bit_at(longer, at + i) }
+  prove every i in 0..width {
+    has_bit(word_at(bytes, at), i) == has_bit(word_at(longer, at), i)
+  }
+}
+
+pub proof fn field_ignores_rest(bytes: [u8], longer: [u8], at: Int, width: Int) {
+  require is_prefix(bytes, longer), 0 <= width <= 32, at + width <= 8 * bytes.size
+  claim field_at(longer, at, width) == field_at(bytes, at, width)
+
+  words_ignore_rest(bytes, longer, at, width)
+  fields_agree(word_at(bytes, at), word_at(longer, at), width, 0, width)
+}
+
+pub proof fn code_ignores_rest(bytes: [u8], longer: [u8], at: Int, k: Int) {
+  require is_prefix(bytes, longer), 0 <= k <= 31, code_end(bytes, at, k) <= 8 * bytes.size
+  claim number_at(longer, at, k) == number_at(bytes, at, k)
+    and code_end(longer, at, k) == code_end(bytes, at, k)
+
+  width = code_end(bytes, at, k) - at
+  words_ignore_rest(bytes, longer, at, width)
+  code_is_short(word_at(bytes, at), word_at(longer, at), width, k)
 }

@@ -1,0 +1,40 @@
+// This file is only here for its proofs, and the package's users can't import it.
+import ./radarcoder { LogEntry, LogError, decode, read_log }
+import ./src/format { contents_of }
+
+// The bytes are a snapshot, as all that `encode` writes are, and aren't over the limit.
+spec fn is_snapshot(bytes: [u8], max_cells: Size) -> Bool {
+  contents_of(bytes) is some(contents) and contents.distances * contents.speeds <= max_cells
+}
+
+// The log begins with snapshots, end to end, which lie between these bounds. Anything may follow.
+spec fn has_snapshots(log: [u8], bounds: [Size], max_cells: Size) -> Bool {
+  bounds.first() == some(0) and every i in 1..bounds.size {
+    bounds[i - 1] <= bounds[i] <= log.size and is_snapshot(log[bounds[i - 1]..bounds[i]], max_cells)
+  }
+}
+
+// A log gives back the snapshots that were appended to it, in order, each as `decode` gives it. If
+// that's all there is, it then ends with no error.
+pub fn log_is_faithful(log: [u8], bounds: [Size], max_cells: Size) -> Bool {
+  proved require has_snapshots(log, bounds, max_cells)
+  claim succeeds and result
+
+  var reader = read_log(log, max_cells)
+  for i in 1..bounds.size {
+    invariant reader.log == log and reader.max_cells == max_cells and reader.start == bounds[i - 1]
+
+    (start, length) = (bounds[i - 1], bounds[i] - bounds[i - 1])
+    prove log[start..][..length] == log[start..bounds[i]]
+    proof format.snapshot_comes_first(log[start..], length)
+    entry = reader.next() else return false
+    snapshot = decode(log[start..bounds[i]], max_cells)
+    proof format.contents_say_all(entry.snapshot, snapshot)
+    if entry != LogEntry { start, length, snapshot } { return false }
+  }
+
+  bounds[bounds.size - 1] < log.size or reader.next() is none
+}
+
+// A caller who gives no limit has `decode`'s.
+pub proof fn default_limit_is_the_same(log: [u8]) { claim read_log(log).max_cells == 16_777_216 }

@@ -1,0 +1,107 @@
+part of format
+
+// Why a snapshot is read the same whatever follows it.
+
+// What some bytes begin with, and how many of them it takes.
+pub spec data First { contents: Contents, size: Int }
+
+spec fn Header.first_cells(self, bytes: [u8]) -> First? {
+  opaque
+
+  claim if result is some(first) {
+    first.contents.distances == @distances and first.contents.speeds == @speeds and first.size >= 0
+  }
+
+  Header { distances, speeds, detector, tolerance, is_raw } = self
+  if is_raw {
+    size = 4 * distances * speeds
+    if size > bytes.size { return none }
+    power = raw_power(bytes[..size])
+    ceilings = ceilings_for(power, distances, speeds, tolerance)
+    return First {
+      contents: Contents { distances, speeds, detector, tolerance, ceilings, power },
+      size,
+    }
+  }
+
+  coded = Payload { bytes, distances, speeds, tolerance }
+  (ceilings, reading) = (coded.ceilings(), coded.first_reading())
+  size = reading.at.ceil_div(8)
+  if not reading.is_good or size < 0 { return none }
+  First {
+    contents: Contents { distances, speeds, detector, tolerance, ceilings, power: reading.power },
+    size,
+  }
+}
+
+// The snapshot that the bytes begin with.
+pub spec fn first_in(bytes: [u8]) -> First? {
+  opaque
+  if bytes.size < least_header_size + checksum_size { return none }
+  start = header_size(bytes[3])
+  First { contents, size: cells_size } =
+    try (try parse_header(bytes[..start])).first_cells(bytes[start..])
+  size = start + cells_size + checksum_size
+  if size > bytes.size or not is_sealed(bytes[..size]) { return none }
+  First { contents, size }
+}
+
+proof fn snapshot_has_header(bytes: [u8]) {
+  require contents_of(bytes) is not none
+  claim is_sealed(bytes)
+    and header_size(bytes[3]) <= bytes.size - checksum_size
+    and parse_header(bytes[..header_size(bytes[3])]) is not none
+
+  unfold contents_of(bytes)
+}
+
+// Bytes that begin with a snapshot's cells give its contents.
+proof fn cells_come_first(bytes: [u8], stated: Header, longer: [u8]) {
+  require is_sealed(bytes), contents_of(bytes) is not none
+
+  (start, end) = (header_size(bytes[3]), bytes.size - checksum_size)
+
+  require start <= end, parse_header(bytes[..start]) == some(stated)
+  require end - start <= longer.size, longer[..end - start] == bytes[start..end]
+
+  claim stated.first_cells(longer) is some(first)
+    and contents_of(bytes) == some(first.contents)
+    and first.size == end - start
+
+  unfold contents_of(bytes)
+  unfold stated.first_cells(longer)
+  if stated.is_raw {
+    prove end - start == 4 * stated.distances * stated.speeds
+  } else {
+    Header { distances, speeds, tolerance, .. } = stated
+    coded = Payload { bytes: bytes[start..end], distances, speeds, tolerance }
+    prove is_prefix(coded.bytes, longer) and coded.reading().is_good
+    payload.ignores_rest(coded, Payload { ..coded, bytes: longer })
+  }
+}
+
+pub proof fn snapshot_comes_first(bytes: [u8], size: Int) {
+  require 0 <= size <= bytes.size, contents_of(bytes[..size]) is not none
+  claim first_in(bytes) is some(first)
+    and contents_of(bytes[..size]) == some(first.contents)
+    and first.size == size
+
+  unfold contents_of(bytes[..size])
+  unfold first_in(bytes)
+  start = header_size(bytes[3])
+  prove bytes[..size][..start] == bytes[..start]
+  if parse_header(bytes[..start]) is some(stated) {
+    cells_come_first(bytes[..size], stated, bytes[start..])
+  }
+}
+
+pub proof fn contents_say_all(one: Snapshot, other: Snapshot) {
+  require one.has_usual_ceilings(),
+    other.has_usual_ceilings(),
+    contents_in(one) == contents_in(other)
+  claim one == other
+
+  prove every distance, ceiling in one.own_ceilings { ceiling == other.own_ceilings[distance] } by {
+    prove one.ceilings()[distance] == other.ceilings()[distance]
+  }
+}
