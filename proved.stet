@@ -1,5 +1,5 @@
 // This file is only here for its proofs, and the package's users can't import it.
-import ./radarcoder { LogEntry, LogError, decode, read_log }
+import ./radarcoder { LogEntry, decode, read_log }
 import ./src/format { contents_of }
 
 // The bytes are a snapshot, as all that `encode` writes are, and aren't over the limit.
@@ -25,11 +25,9 @@ pub fn log_is_faithful(log: [u8], bounds: [Size], max_cells: Size) -> Bool {
     invariant reader.log == log and reader.max_cells == max_cells and reader.start == bounds[i - 1]
 
     (start, length) = (bounds[i - 1], bounds[i] - bounds[i - 1])
-    prove log[start..][..length] == log[start..bounds[i]]
     proof format.snapshot_comes_first(log[start..], length)
     entry = reader.next() else return false
     snapshot = decode(log[start..bounds[i]], max_cells)
-    proof format.contents_say_all(entry.snapshot, snapshot)
     if entry != LogEntry { start, length, snapshot } { return false }
   }
 

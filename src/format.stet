@@ -309,6 +309,7 @@ pub fn read(bytes: [u8], max_cells: Size) -> Snapshot fails DecodeError {
   claim is_sealed(bytes) or fails :not_a_snapshot | :unknown_version(_) | :bad_checksum
   claim if succeeds { result.has_usual_ceilings() }
 
+  // This spares each importer a long search.
   proof if contents_of(bytes) is not none { snapshot_has_header(bytes) }
   (start, end) = (header_end(bytes), bytes.size - checksum_size)
   if not ends_with_checksum(bytes) { fail :bad_checksum }
@@ -342,7 +343,6 @@ pub fn read_first(bytes: [u8], max_cells: Size) -> (Snapshot, Size) fails Decode
     succeeds and contents_in(result.0) == first.contents and result.1 == first.size
   }
 
-  proof unfold first_in(bytes)
   start = header_end(bytes)
   stated = parse_header(bytes[..start]) else fail fault_in(bytes)
   if stated.cells() > max_cells {
@@ -385,17 +385,11 @@ fn has_checksum(bytes: [u8], any_size_to: Size) -> Bool {
     invariant 0 <= summed <= size - checksum_size
       and summed <= bytes.size
       and sum == crc.crc32_of(0, bytes[..summed])
-    invariant every done in 0..min(size, min(any_size_to, bytes.size) + 1) {
-      not is_sealed(bytes[..done])
-    }
 
     decreases bytes.size - size
 
     if size > any_size_to { size = next_header(bytes, size) }
     end = size - checksum_size
-    proof crc.crc32_of_concatenation(0, bytes[..summed], bytes[summed..end])
-    prove bytes[..summed] + bytes[summed..end] == bytes[..end]
-      and bytes[..size][..end] == bytes[..end]
     sum = crc.crc32(sum, bytes[summed..end])
     if sum == bytes.load_le32(end) { return true }
     (summed, size) = (end, size + 1)
@@ -468,7 +462,6 @@ fn Header.read_cells(self, bytes: [u8]) -> (Snapshot, Size)? {
       and size == first.size
   }
 
-  proof unfold @first_cells(bytes)
   Header { distances, speeds, detector, tolerance, is_raw } = self
   (grid, ceilings, size) = if is_raw {
     cells = try bytes.slice(0, 4 * @cells())

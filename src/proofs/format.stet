@@ -68,14 +68,9 @@ proof fn cells_come_first(bytes: [u8], stated: Header, longer: [u8]) {
     and contents_of(bytes) == some(first.contents)
     and first.size == end - start
 
-  unfold contents_of(bytes)
-  unfold stated.first_cells(longer)
-  if stated.is_raw {
-    prove end - start == 4 * stated.distances * stated.speeds
-  } else {
+  if not stated.is_raw {
     Header { distances, speeds, tolerance, .. } = stated
     coded = Payload { bytes: bytes[start..end], distances, speeds, tolerance }
-    prove is_prefix(coded.bytes, longer) and coded.reading().is_good
     payload.ignores_rest(coded, Payload { ..coded, bytes: longer })
   }
 }
@@ -86,22 +81,8 @@ pub proof fn snapshot_comes_first(bytes: [u8], size: Int) {
     and contents_of(bytes[..size]) == some(first.contents)
     and first.size == size
 
-  unfold contents_of(bytes[..size])
-  unfold first_in(bytes)
   start = header_size(bytes[3])
-  prove bytes[..size][..start] == bytes[..start]
   if parse_header(bytes[..start]) is some(stated) {
     cells_come_first(bytes[..size], stated, bytes[start..])
-  }
-}
-
-pub proof fn contents_say_all(one: Snapshot, other: Snapshot) {
-  require one.has_usual_ceilings(),
-    other.has_usual_ceilings(),
-    contents_in(one) == contents_in(other)
-  claim one == other
-
-  prove every distance, ceiling in one.own_ceilings { ceiling == other.own_ceilings[distance] } by {
-    prove one.ceilings()[distance] == other.ceilings()[distance]
   }
 }

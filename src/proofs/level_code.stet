@@ -176,23 +176,6 @@ proof fn number_ignores_rest(state: State, bytes: [u8], longer: [u8], model: Int
   rice.code_ignores_rest(bytes, longer, state.at, low_bits_for(state.means[model]))
 }
 
-proof fn run_ignores_rest(source: Source, longer: Source, cell: Int) {
-  require rice.is_prefix(source.bytes, longer.bytes), longer.cells == source.cells
-  require source.at_cell(cell).is_good, longer.after(cell) == source.after(cell)
-  claim longer.at_cell(cell) == source.at_cell(cell)
-
-  unfold source.at_cell(cell)
-  unfold longer.at_cell(cell)
-  state = source.after(cell)
-  if cell >= state.end {
-    number_ignores_rest(state, source.bytes, longer.bytes, background_model)
-    background = state.with_number(source.bytes, background_model)
-    if state.end + 1 + background.number != source.cells {
-      number_ignores_rest(background, source.bytes, longer.bytes, echo_model)
-    }
-  }
-}
-
 // Levels that are good are read the same with more bytes after them.
 pub proof fn levels_ignore_rest(source: Source, longer: Source, count: Int) {
   require rice.is_prefix(source.bytes, longer.bytes),
@@ -201,21 +184,10 @@ pub proof fn levels_ignore_rest(source: Source, longer: Source, count: Int) {
   decreases count
   claim every done in -source.speeds..count + 1 { longer.after(done) == source.after(done) }
 
-  unfold source.after(count)
-  if count == 0 {
-    prove every done in -source.speeds..1 { longer.after(done) == source.after(done) } by {
-      unfold source.after(done)
-      unfold longer.after(done)
-    }
-  } else {
+  if count > 0 {
     state = source.at_cell(count - 1)
-    prove state.is_good
-    prove source.after(count - 1).is_good by { unfold source.at_cell(count - 1) }
     levels_ignore_rest(source, longer, count - 1)
-    run_ignores_rest(source, longer, count - 1)
-    prove longer.after(count - source.speeds) == source.after(count - source.speeds)
     prove longer.after(count) == source.after(count) by {
-      unfold longer.after(count)
       if count - 1 >= state.start {
         guess = guess_from(Int(state.level) + source.after(count - source.speeds).level)
         number_ignores_rest(state, source.bytes, longer.bytes, model_for(guess))

@@ -468,8 +468,6 @@ proof fn series_ignores_rest(bytes: [u8], longer: [u8], first: Int, rows: Int) {
   decreases rows
   claim series_in(longer, first, rows) == series_in(bytes, first, rows)
 
-  unfold series_in(bytes, first, rows)
-  unfold series_in(longer, first, rows)
   if rows > 0 {
     before = series_in(bytes, first, rows - 1)
     series_ignores_rest(bytes, longer, first, rows - 1)
@@ -482,8 +480,6 @@ proof fn cells_ignore_rest(start: Reading, bytes: [u8], longer: [u8], ranges: Ra
   decreases count
   claim start.after(longer, ranges, count) == start.after(bytes, ranges, count)
 
-  unfold start.after(bytes, ranges, count)
-  unfold start.after(longer, ranges, count)
   if count > 0 {
     before = start.after(bytes, ranges, count - 1)
     k = low_bits_for(before.mean)
@@ -504,7 +500,6 @@ proof fn ceilings_ignore_rest(payload: Payload, longer: Payload) {
 
   rows = if payload.tolerance.multiple_percent is none { 0 } else { payload.distances }
   series_ignores_rest(payload.bytes, longer.bytes, 0, rows)
-  prove longer.ceilings() == payload.ceilings()
 }
 
 proof fn start_ignores_rest(payload: Payload, longer: Payload) {
@@ -518,13 +513,7 @@ proof fn start_ignores_rest(payload: Payload, longer: Payload) {
   ceilings_ignore_rest(payload, longer)
   series_ignores_rest(payload.bytes, longer.bytes, payload.steps().at, payload.distances)
   level_code.levels_ignore_rest(payload.source(), longer.source(), cells)
-  prove longer.source().after(cells) == payload.source().after(cells)
   rice.code_ignores_rest(payload.bytes, longer.bytes, payload.levels_end(), 2)
-  prove every cell in 0..cells { longer.rounded()[cell] == payload.rounded()[cell] } by {
-    prove longer.source().after(cell + 1) == payload.source().after(cell + 1)
-  }
-
-  prove longer.rounded() == payload.rounded()
 }
 
 // A good payload is read the same, and ends in the same place, whatever follows it.
@@ -538,12 +527,9 @@ pub proof fn ignores_rest(payload: Payload, longer: Payload) {
 
   (start, bytes, ranges, count) =
     (payload.start(), payload.bytes, payload.ranges(), payload.exact_count())
-  unfold payload.reading()
   cells_were_good(start, bytes, ranges, 0, count)
-  unfold start.after(bytes, ranges, 0)
   start_ignores_rest(payload, longer)
   cells_ignore_rest(start, bytes, longer.bytes, ranges, count)
   end = start.after(bytes, ranges, count).at
   rice.field_ignores_rest(bytes, longer.bytes, end, 8 * bytes.size - end)
-  unfold longer.first_reading()
 }

@@ -358,9 +358,6 @@ proof fn words_ignore_rest(bytes: [u8], longer: [u8], at: Int, width: Int) {
   claim agree(word_at(bytes, at), word_at(longer, at), width)
 
   low_bits.word_at_matches(bytes, at)
-  low_bits.word_at_matches(longer, at)
-  unfold is_prefix(bytes, longer)
-  prove every i in 0..width { bit_at(bytes, at + i) == bit_at(longer, at + i) }
   prove every i in 0..width {
     has_bit(word_at(bytes, at), i) == has_bit(word_at(longer, at), i)
   }
@@ -371,7 +368,6 @@ pub proof fn field_ignores_rest(bytes: [u8], longer: [u8], at: Int, width: Int) 
   claim field_at(longer, at, width) == field_at(bytes, at, width)
 
   words_ignore_rest(bytes, longer, at, width)
-  fields_agree(word_at(bytes, at), word_at(longer, at), width, 0, width)
 }
 
 pub proof fn code_ignores_rest(bytes: [u8], longer: [u8], at: Int, k: Int) {
