@@ -32,6 +32,20 @@ fn main() {
   for cell in snapshot.replay() {
     Console.print("distance {cell.distance}, speed {cell.speed}: power {snapshot.grid.at(cell)}")
   }
+
+  // A log is snapshots end to end. This logger loses power while it writes its third.
+  var log = List<u8>()
+  for _ in 0..3 { log.extend(encoded.bytes) }
+  log.truncate(log.size - 1)
+
+  {
+    for entry in radarcoder.read_log(log) {
+      flagged = entry.snapshot.replay()
+      Console.print("byte {entry.start}, length {entry.length}: {flagged.size} flagged")
+    }
+  } catch error {
+    Console.print("byte {error.start}: {error.reason}")
+  }
 }
 ```
 
@@ -45,6 +59,7 @@ demo/ logs and replays a car that's parking, and then shows noise that drifts du
 | `detector.detect(grid)` | Lists the flagged cells. |
 | `encode(grid, settings)` | Returns the snapshot's `bytes`, the count of `repaired_cells`, and whether it `fell_back`. It fails with `OverBudget` if the bytes exceed `max_bytes`. |
 | `decode(bytes, max_cells)` | Returns the `grid`, with the `detector` and `tolerance` that it was encoded for. It fails with `too_many_cells` and the snapshot's count of cells if that exceeds `max_cells`, which is 16,777,216 by default. |
+| `read_log(bytes, max_cells)` | Goes through snapshots that were written end to end. Each entry has the `snapshot`, the byte that's its `start`, counted from 0, and its `length`. Where none can be read, the loop fails with a `LogError`, which has that `start` and one of `decode`'s errors as its `reason`. |
 | `snapshot.replay()` | Runs the snapshot's own detector on it. |
 | `snapshot.ceiling_at(distance)` | Returns that distance's noise ceiling. Without a multiple, it's your one ceiling. |
 | `snapshot.allows(cell, original)` | Says whether a cell came back within its stated error of that original power. |
@@ -68,7 +83,13 @@ demo/ logs and replays a car that's parking, and then shows noise that drifts du
 
 **The limit on cells** keeps a small file from using up your memory. Its default is 4,096 by 4,096, in any shape, and a grid of that size takes 67 MB. `encode` has no such limit, so a larger grid needs `max_cells` to be read back. Your `max_cells` replaces the default, whether it's lower or higher. If you raise it, you answer for the memory: 9 KB can stand for four billion cells, and the program ends if it can't get the 17 GB for them.
 
-The format is described at the top of src/format.stet and src/payload.stet. A snapshot doesn't hold its own length, so a log of several has to.
+**A log** needs no framing: append each snapshot's bytes to a file, whatever their shapes and settings, and give the file's bytes to `read_log`. An empty log has no snapshots, and isn't an error.
+- A snapshot is decoded when your loop comes to it, so only the ones that you keep take memory. By the time of an error you've had every snapshot before it, and nothing after it is given. `.list()` fails as a whole at an error, so use a loop for a log that may be cut short.
+- `max_cells` is for each snapshot, and has `decode`'s default.
+- A snapshot that's cut short is `bad_checksum`, or `not_a_snapshot` if fewer than 27 of its bytes are left, as it is for `decode`.
+- Only its cells show where a snapshot ends, so they're read before its checksum. A damaged one can therefore take a grid's memory before it's refused, up to your limit. Above the default limit, that takes a checksum that matches by chance somewhere in the rest of the log, as one does in one log of 137 MB in 30.
+
+The format is described at the top of src/format.stet and src/payload.stet.
 
 ## Size and speed
 
@@ -94,7 +115,7 @@ These are the same scene at an error of 5%, as its noise changes. The far noise 
 
 With a multiple, each takes about 0.2 ms to encode and 0.02 ms to decode. Quieter noise makes a snapshot larger, since more of the ground's clutter stands above it. Noise alone that's 15 dB higher up close takes about 1,460 bytes at any of those levels, and took at most 1,670 in 3,000 tries.
 
-bench/drive.stet records a test drive, of 12,000 such snapshots and 1,000 of 1,024 by 256. It encodes them in 2.6 seconds, decodes them in 2.5 and replays them in 0.6. It peaks at 166 MB, of which 137 MB is the log that it keeps. These times are from before the code was proved, which made the drive about 3% slower, or 5% without AVX-512.
+bench/drive.stet records a test drive, of 12,000 such snapshots and 1,000 of 1,024 by 256. It encodes them in 2.6 seconds, decodes them in 2.5 and replays them in 0.6. These times are from before the code was proved, which made the drive about 3% slower, or 5% without AVX-512. Reading the same snapshots with `read_log` takes as long as decoding them one by one, to within a tenth. The benchmark peaks at 326 MB, since it keeps the log of 137 MB both ways.
 
 - `encode` uses a second core for a grid of 16,384 cells or more, and writes the same bytes either way. Set `STET_CORES=1` to keep a program on one core. The drive then takes about a fifth longer.
 - Decoding is fastest for errors of 4.2% or more, where a level fits in a byte.
@@ -114,8 +135,10 @@ These are proved for every grid and all settings, of the tuned code itself, on o
 - `encode` returns a snapshot only if it fits `max_bytes`, and reports an overrun only if it doesn't. No snapshot is more than 27 bytes larger than its raw grid, or 29 with a multiple.
 - `decode` ends and doesn't panic on any input, and returns no more than `max_cells` cells, or 16,777,216 if you give no limit. It refuses a well-formed snapshot just when it has more, and then gives its count of cells.
 - `decode` refuses bytes that don't end with their CRC-32, whatever size their header gives, and so refuses a snapshot with any one byte changed.
+- **A log gives back the snapshots that were appended to it,** in order, each with its start and length, and equal to what `decode` gives for its bytes alone. That holds whatever follows them, if `max_cells` allows their sizes. If nothing follows, it ends with no error.
+- Reading a log's next snapshot ends and doesn't panic on any input. It gives only bytes that end with their CRC-32, and no more than `max_cells` cells, or 16,777,216 if you give no limit. It skips no byte, ends without an error only at the log's end, and after an error stays at the byte that the error names.
 
-To check that these say what you need, read `encode`, `decode` and the four lemmas in radarcoder.stet, their words in src/promises.stet, `aim_of` in src/ceilings.stet, `Snapshot.allows` in src/format.stet, and `is_flagged` in src/detector.stet. The proofs don't cover running out of memory, or how long a call takes. They take as given the claims of Stet's standard library, such as those on its CRC.
+To check that these say what you need, read `encode`, `decode` and the four lemmas in radarcoder.stet, proved.stet, `next` in src/log.stet, their words in src/promises.stet, `aim_of` in src/ceilings.stet, `Snapshot.allows` in src/format.stet, and `is_flagged` in src/detector.stet. The proofs don't cover running out of memory, or how long a call takes. They take as given the claims of Stet's standard library, such as those on its CRC.
 
 Two steps are checked on every call, and their proofs rest on the check. A level that's looked up by a float's bits is checked, and found by a search if it's wrong. The repairs stop only once no watched cell is wrong, whatever their queue holds.
 
@@ -125,3 +148,5 @@ These are only tested:
 - **The budget doesn't change the bytes,** and so doesn't move a ceiling.
 - **`decode` takes little memory beyond its grid,** and refuses a grid that's over the limit before it sets any aside for it. Snapshots of any shape, and ones with forged counts and lengths, are held to 4 bytes a cell and 2 MB more.
 - **Other damage is refused:** a burst of up to four bytes, a snapshot that's cut short, or bytes after its end. Wider damage has about one chance in four billion of passing the checksum. If it does, or the checksum is forged, `decode` may return a wrong grid. It's tested to read or refuse such bytes as the plain coder does.
+- **Why a log stops, and that it stops at damage.** Logs that are cut anywhere, or have a burst of up to four wrong bytes, are tested to stop there with the right error. Damage can move a snapshot's end, so in a log even one changed byte has about one chance in four billion of passing. A damaged snapshot has a few chances in a million of being called `malformed` or `too_many_cells`, in a drive's log.
+- **A log's time and memory.** A drive's log is held to three times the time of decoding its snapshots one by one. A grid that's over the limit is refused before memory is set aside for it.

@@ -12,4 +12,7 @@ stet new . tool empty >/dev/null
 stet add "$package" radar/radarcoder >/dev/null
 awk '/^```/ { inside = /^```stet/; next } inside' "$package/README.md" >src/main.stet
 stet release
-test "$(out/main)" = "distance 20, speed 5: power 93544"
+test "$(out/main)" = "distance 20, speed 5: power 93544
+byte 0, length 71: 1 flagged
+byte 71, length 71: 1 flagged
+byte 142: the snapshot is damaged, cut short or followed by other data"
