@@ -128,19 +128,20 @@ These are proved for every grid and all settings, of the tuned code itself, on o
 - **`encode` ends and doesn't panic,** so repairs always finish.
 - **Every snapshot that it writes decodes,** whether it fits its budget or not, if `max_cells` allows its size. It has the original's shape, and the detector and tolerance that it was encoded for.
 - **Replaying it lists exactly the cells that the detector lists for the original.**
-- **Each cell is within its stated error,** and a flagged cell at or under its distance's ceiling is exact. If `fell_back` is true, every cell is exact.
+- **Each cell is within its stated error.** Power above its distance's ceiling comes back within `error_permille` of itself. Other power may come back as anything up to that ceiling, unless it's flagged, and then it's exact. If `fell_back` is true, every cell is exact.
 - **With a multiple, each distance's ceiling is from seven eighths of its aim up to its aim,** so any power above its aim comes back within the error. Without one, it's your ceiling.
 - `snapshot.allows` says just whether a cell is within the error for its distance's ceiling. Neither it nor `tolerance.allows` rejects a cell that `encode` wrote, given its original power.
 - `detect` and `replay` end, don't panic, and list in order just the cells that pass the detector's plain definition, which compares every pair of cells.
 - `encode` returns a snapshot only if it fits `max_bytes`, and reports an overrun only if it doesn't. No snapshot is more than 27 bytes larger than its raw grid, or 29 with a multiple.
 - `decode` ends and doesn't panic on any input, and returns no more than `max_cells` cells, or 16,777,216 if you give no limit. It refuses a well-formed snapshot just when it has more, and then gives its count of cells.
 - `decode` refuses bytes that don't end with their CRC-32, whatever size their header gives, and so refuses a snapshot with any one byte changed.
-- **A log gives back the snapshots that were appended to it,** in order, each with its start and length, and equal to what `decode` gives for its bytes alone. That holds whatever follows them, if `max_cells` allows their sizes. If nothing follows, it ends with no error.
-- Reading a log's next snapshot ends and doesn't panic on any input. It gives only bytes that end with their CRC-32, and no more than `max_cells` cells, or 16,777,216 if you give no limit. It skips no byte, ends without an error only at the log's end, and after an error stays at the byte that the error names.
+- **A log gives back the snapshots that were appended to it, up to the first that's damaged, cut short or over `max_cells`.** They come in order, each with its start and length, and equal to what `decode` gives for its bytes alone. If the log holds nothing else, it ends with no error. That it stops at a damaged snapshot is only tested.
+- Reading a log's next snapshot ends and doesn't panic on any input. Each snapshot that it gives ends with its CRC-32, and keeps to the same limit on cells as in `decode`.
+- Reading a log skips no byte, and ends without an error only at the log's end. After an error it stays at the byte that the error names.
 
 To check that these say what you need, read `encode`, `decode` and the four lemmas in radarcoder.stet, proved.stet, `next` in src/log.stet, their words in src/promises.stet, `aim_of` in src/ceilings.stet, `Snapshot.allows` in src/format.stet, and `is_flagged` in src/detector.stet. The proofs don't cover running out of memory, or how long a call takes. They take as given the claims of Stet's standard library, such as those on its CRC.
 
-Two steps are checked on every call, and their proofs rest on the check. A level that's looked up by a float's bits is checked, and found by a search if it's wrong. The repairs stop only once no watched cell is wrong, whatever their queue holds.
+Two steps are checked on every call, and their proofs rest on the check. Rounding uses a quick lookup, checks its answer, and does a slower search if that's wrong. The repairs stop only once a last check finds no detection that differs.
 
 These are only tested:
 - **The bytes are version 1's, or version 2's with a multiple.** The proofs would still hold if the writer and the reader changed together. So the package is compared, byte for byte, with a plain coder that shares none of its code. Five snapshots from before it was tuned are pinned cell by cell, and seven large ones by their checksums. So are two small and five large ones with a multiple.
