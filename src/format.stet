@@ -325,44 +325,58 @@ pub fn read(bytes: [u8], max_cells: Size) -> Snapshot fails DecodeError {
 }
 
 // Reads the snapshot that the bytes begin with, and gives its size.
+pub fn read_first(bytes: [u8], max_cells: Size) -> (Snapshot, Size) fails DecodeError {
+  try_first(bytes, max_cells) else fail fault_in(bytes, max_cells)
+}
+
+// Does the same, without taking the time to say why a snapshot can't be read.
 //
 // Only its cells show where it ends, so they're read before its checksum. Looking for the checksum
 // instead would cut a snapshot short wherever four of its bytes happened to match.
-pub fn read_first(bytes: [u8], max_cells: Size) -> (Snapshot, Size) fails DecodeError {
+pub fn try_first(bytes: [u8], max_cells: Size) -> (Snapshot, Size)? {
   claim never panics
   claim terminates
-  claim if succeeds {
-    result.1 <= bytes.size
-      and is_sealed(bytes[..result.1])
-      and result.0.grid.power.size <= max_cells
-      and result.0.has_usual_ceilings()
+  claim if result is some((snapshot, size)) {
+    size <= bytes.size
+      and is_sealed(bytes[..size])
+      and snapshot.grid.power.size <= max_cells
+      and snapshot.has_usual_ceilings()
   }
 
   claim if first_in(bytes) is some(first)
       and first.contents.distances * first.contents.speeds <= max_cells {
-    succeeds and contents_in(result.0) == first.contents and result.1 == first.size
+    result is some((snapshot, size))
+      and contents_in(snapshot) == first.contents
+      and size == first.size
   }
 
-  start = header_end(bytes)
-  stated = parse_header(bytes[..start]) else fail fault_in(bytes)
-  if stated.cells() > max_cells {
-    if not seems_undamaged(bytes, stated) { fail :bad_checksum }
-    fail :too_many_cells(stated.cells())
-  }
+  start = header_end(bytes) catch _ { return none }
+  stated = try parse_header(bytes[..start])
+  if stated.cells() > max_cells { return none }
 
   // Under a raised limit, a damaged header could ask for all of the memory. Raw cells can only ask
   // for as much as the bytes have.
   is_huge = stated.cells() > default_max_cells and not stated.is_raw
-  if is_huge and not has_checksum(bytes, bytes.size) { fail :bad_checksum }
+  if is_huge and not has_checksum(bytes, bytes.size) { return none }
 
-  (snapshot, cells_size) = stated.read_cells(bytes[start..]) else fail fault_in(bytes)
+  (snapshot, cells_size) = try stated.read_cells(bytes[start..])
   size = start + cells_size + checksum_size
-  if size > bytes.size or not ends_with_checksum(bytes[..size]) { fail fault_in(bytes) }
+  if size > bytes.size or not ends_with_checksum(bytes[..size]) { return none }
   (snapshot, size)
 }
 
-// Says why the first snapshot can't be read, when its end isn't known.
-fn fault_in(bytes: [u8]) -> DecodeError {
+// Says why the first snapshot can't be read. Its end isn't known, so this may go through all of the
+// bytes.
+pub fn fault_in(bytes: [u8], max_cells: Size) -> DecodeError {
+  claim never panics
+  claim terminates
+
+  start = header_end(bytes) catch error { return error }
+  if parse_header(bytes[..start]) is some(stated) and stated.cells() > max_cells {
+    if not seems_undamaged(bytes, stated) { return :bad_checksum }
+    return :too_many_cells(stated.cells())
+  }
+
   if has_checksum(bytes, 0) { :malformed } else { :bad_checksum }
 }
 
