@@ -15,6 +15,7 @@ import ./src/payload { ExactCells, Ranges }
 import ./src/promises { keeps_promises }
 import ./src/repair { Repairer }
 import ./src/rounding { Rounded }
+import ./src/salvage
 import ./src/scale { LevelFinder }
 
 pub type Grid = grid.Grid
@@ -37,6 +38,10 @@ pub type DecodeError = format.DecodeError
 pub type LogReader = log.LogReader
 pub type LogEntry = log.LogEntry
 pub type LogError = log.LogError
+
+pub type LogSalvager = salvage.LogSalvager
+pub type LogPart = salvage.LogPart
+pub type Stretch = salvage.Stretch
 
 pub data Settings {
   detector: Detector,
@@ -135,6 +140,12 @@ pub fn decode(bytes: [u8], max_cells: Size = format.default_max_cells) -> Snapsh
 // `LogError` at the first place where none can be read. `max_cells` is for each, as in `decode`.
 pub fn read_log(bytes: [u8], max_cells: Size = format.default_max_cells) -> LogReader {
   LogReader.new(bytes, max_cells)
+}
+
+// Goes through a log as `read_log` does, but gives each stretch where no snapshot can be read as a
+// part of its own, in place of failing.
+pub fn salvage_log(bytes: [u8], max_cells: Size = format.default_max_cells) -> LogSalvager {
+  LogSalvager.new(bytes, max_cells)
 }
 
 // The bytes stand for a grid of the original's shape that keeps every promise, and for these

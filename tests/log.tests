@@ -13,10 +13,10 @@ const detector = Detector {
   threshold_percent: 1000,
 }
 
-const one_ceiling = Tolerance { error_permille: 50, noise_ceiling: 4000 }
+pub const one_ceiling = Tolerance { error_permille: 50, noise_ceiling: 4000 }
 const multiple = Tolerance { error_permille: 50, noise_ceiling: 1_000_000, multiple_percent: 600 }
 
-fn encoded(grid: Grid, tolerance: Tolerance) -> List<u8> {
+pub fn encoded(grid: Grid, tolerance: Tolerance) -> List<u8> {
   radarcoder.encode(grid, Settings { detector, tolerance }).bytes
 }
 
@@ -29,9 +29,9 @@ fn two_halves() -> Grid {
 }
 
 // These are version 1, version 2 and raw.
-fn a() -> List<u8> { encoded(two_halves(), one_ceiling) }
-fn b() -> List<u8> { encoded(two_halves(), multiple) }
-fn c() -> List<u8> { encoded(Grid.new(1, 1, [4_000_000_000]), one_ceiling) }
+pub fn a() -> List<u8> { encoded(two_halves(), one_ceiling) }
+pub fn b() -> List<u8> { encoded(two_halves(), multiple) }
+pub fn c() -> List<u8> { encoded(Grid.new(1, 1, [4_000_000_000]), one_ceiling) }
 
 data Reading { entries: List<LogEntry>, error: LogError? = none }
 
