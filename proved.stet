@@ -1,5 +1,5 @@
 // This file is only here for its proofs, and the package's users can't import it.
-import ./radarcoder { LogEntry, decode, read_log }
+import ./radarcoder { LogEntry, decode, read_log, salvage_log }
 import ./src/format { contents_of }
 
 // The bytes are a snapshot, as all that `encode` writes are, and aren't over the limit.
@@ -34,5 +34,28 @@ pub fn log_is_faithful(log: [u8], bounds: [Size], max_cells: Size) -> Bool {
   bounds[bounds.size - 1] < log.size or reader.next() is none
 }
 
+// No damage hides a whole snapshot, wherever that is in a log. It's given as `decode` gives it,
+// unless its first byte is inside another snapshot that's given.
+pub fn whole_snapshot_is_salvaged(log: [u8], start: Size, length: Size, max_cells: Size) -> Bool {
+  proved require start + length <= log.size, is_snapshot(log[start..start + length], max_cells)
+  claim succeeds and result
+  claim terminates
+
+  proof format.snapshot_comes_first(log[start..], length)
+  var salvager = salvage_log(log, max_cells)
+  loop {
+    invariant salvager.log == log and salvager.max_cells == max_cells and salvager.start <= start
+    decreases start - salvager.start
+
+    part = salvager.next() else return false
+    if salvager.start <= start { continue }
+    :entry(entry) = part else return false
+    snapshot = decode(log[start..start + length], max_cells)
+    return entry.start < start or entry == LogEntry { start, length, snapshot }
+  }
+}
+
 // A caller who gives no limit has `decode`'s.
-pub proof fn default_limit_is_the_same(log: [u8]) { claim read_log(log).max_cells == 16_777_216 }
+pub proof fn default_limit_is_the_same(log: [u8]) {
+  claim read_log(log).max_cells == 16_777_216 and salvage_log(log).max_cells == 16_777_216
+}

@@ -19,6 +19,36 @@ pub fn LogSalvager.new(log: [u8], max_cells: Size) -> LogSalvager { LogSalvager 
 pub LogSalvager is Iterator {
   // Returns none at the log's end.
   fn next(edit self) -> LogPart? {
+    spec rest = (old @log)[old @start..]
+
+    claim never panics
+    claim terminates
+    claim @log == old @log and @max_cells == old @max_cells
+
+    // Every byte is in exactly one part.
+    claim (result is none) == rest.is_empty()
+    claim if result
+        is some(:entry(LogEntry { start, length, .. }) | :skipped(Stretch { start, length, .. })) {
+      start == old @start and length > 0 and @start == start + length
+    }
+
+    // No snapshot that could be read starts inside a stretch.
+    claim if result is some(:skipped(_)) {
+      every at in old @start..@start { not format.is_readable(@log[at..], @max_cells) }
+    }
+
+    claim if result is some(:entry(entry)) {
+      format.is_sealed(rest[..entry.length])
+        and entry.snapshot.grid.power.size <= @max_cells
+        and entry.snapshot.has_usual_ceilings()
+    }
+
+    claim if format.is_readable(rest, @max_cells) and format.first_in(rest) is some(first) {
+      result is some(:entry(entry))
+        and entry.length == first.size
+        and format.contents_in(entry.snapshot) == first.contents
+    }
+
     start = @start
     if start == @log.size { return none }
     if format.try_first(@log[start..], @max_cells) is some((snapshot, length)) {

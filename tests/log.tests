@@ -116,7 +116,7 @@ test "the limit on cells is for each snapshot" {
 }
 
 // Each may be coded with either size of level, may have fallen back, or may be raw.
-fn any_snapshots(edit rng: Rng) -> List<List<u8>> {
+pub fn any_snapshots(edit rng: Rng) -> List<List<u8>> {
   List.filled_by(1 + rng.below(5), _ => {
     grid = match rng.below(10) {
       0 => Grid.new(1, 1, [u32(rng.below(1 << 32))])
@@ -172,7 +172,7 @@ test "a log stops at a damaged snapshot, whatever size its header gives" (seed: 
 }
 
 // A snapshot of one distance, which has these bytes as its raw cells.
-fn raw_snapshot(cells: [u8]) -> List<u8> {
+pub fn raw_snapshot(cells: [u8]) -> List<u8> {
   var bytes = c()[..23].list()
   bytes.store_le16(6, u16(cells.size / 4))
   bytes.extend(cells)

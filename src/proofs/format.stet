@@ -46,6 +46,11 @@ pub spec fn first_in(bytes: [u8]) -> First? {
   First { contents, size }
 }
 
+// The bytes begin with a snapshot that isn't over the limit.
+pub spec fn is_readable(bytes: [u8], max_cells: Size) -> Bool {
+  first_in(bytes) is some(first) and first.contents.distances * first.contents.speeds <= max_cells
+}
+
 proof fn snapshot_has_header(bytes: [u8]) {
   require contents_of(bytes) is not none
   claim is_sealed(bytes)
