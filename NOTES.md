@@ -14,8 +14,10 @@ None.
 8. With a noise multiple, no distance's ceiling is above its aim, so any power above its distance's aim comes back within the error. Rules 1 and 2 hold with a multiple too.
 9. Every snapshot that's already been logged reads back as it did.
 10. No check that the package offers calls a correct cell wrong.
-11. A log gives back just the snapshots that were appended to it, in order, each as decoding its bytes alone would give it. Rules 5 and 6 hold for each snapshot of a log too.
+11. `read_log` gives back just the snapshots that were appended to it, in order, each as decoding its bytes alone would give it. Rules 5 and 6 hold for each snapshot of a log too.
 12. `encode` writes the same bytes as it did before there were logs, and `decode` refuses any bytes after a single snapshot's end.
+13. With `salvage_log`, every byte of a log is in exactly one snapshot or one reported stretch, and no snapshot that could be read starts inside a stretch.
+14. Each snapshot that `salvage_log` gives is what decoding its bytes alone would give, though it may never have been appended. Under the default limit, no bytes crash it.
 
 ## Other rules
 - The vehicles run this package's detector, a two-dimensional cell-averaging CFAR in exact integers. Rule 1 doesn't carry over to another kind, such as one that ranks the neighbors, or one that rounds in floats.
@@ -33,9 +35,11 @@ None.
 - `snapshot.allows` and `tolerance.allows` don't also check that a flagged cell under its ceiling is exact. Such cells are still kept exactly.
 - A snapshot that's over the limit, and whose checksum and header are good, fails with `too_many_cells` even if its cells are malformed, since they aren't read.
 - A log is snapshots end to end, of any shapes and settings, with nothing between them. An empty one has none, and isn't an error.
-- Reading a log stops at the first place where no snapshot can be read, and tells that byte and one of `decode`'s errors. Every snapshot before it is given, and none after it.
+- `read_log` stops at the first place where no snapshot can be read, and tells that byte and one of `decode`'s errors. Every snapshot before it is given, and none after it.
 - A log's `max_cells` is for each snapshot, and has `decode`'s default.
 - Reading a drive's log takes at most three times as long as decoding its snapshots one by one.
 - In a log, a last snapshot with fewer than 27 of its bytes is `not_a_snapshot`, as it is for `decode`.
 - In a log, a snapshot that can't be read is `malformed` only if it ends with its checksum, just before another snapshot's header or at the log's end. Otherwise it's `bad_checksum`.
 - In a log, a snapshot that's over the limit is `too_many_cells` if its checksum is found, and otherwise `bad_checksum`. It's found whatever follows, unless the coded cells themselves spell a whole header. Then another snapshot or the log's end has to follow.
+- Where no snapshot can be read, `salvage_log` goes on at the first later byte where one can within `max_cells`, or else at the log's end.
+- A stretch is reported once, in order among the snapshots, however many damaged ones it has. Its reason is the error that `read_log` gives for a log of just that stretch.

@@ -142,8 +142,8 @@ pub fn read_log(bytes: [u8], max_cells: Size = format.default_max_cells) -> LogR
   LogReader.new(bytes, max_cells)
 }
 
-// Goes through a log as `read_log` does, but gives each stretch where no snapshot can be read as a
-// part of its own, in place of failing.
+// Goes through a log as `read_log` does, but goes on past damage. Where no snapshot can be read, it
+// reports the stretch up to the first later byte where one can, or up to the log's end.
 pub fn salvage_log(bytes: [u8], max_cells: Size = format.default_max_cells) -> LogSalvager {
   LogSalvager.new(bytes, max_cells)
 }

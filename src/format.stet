@@ -365,6 +365,22 @@ pub fn try_first(bytes: [u8], max_cells: Size) -> (Snapshot, Size)? {
   (snapshot, size)
 }
 
+// Returns where the next snapshot that can be read starts, or the bytes' size if there's none.
+pub fn next_readable(bytes: [u8], from: Size, max_cells: Size) -> Size {
+  require from <= bytes.size
+  claim never panics
+  claim terminates
+  claim from <= result <= bytes.size
+  claim every at in from..result { not is_readable(bytes[at..], max_cells) }
+
+  var start = next_header(bytes, from)
+  while start < bytes.size and try_first(bytes[start..], max_cells) is none {
+    start = next_header(bytes, start + 1)
+  }
+
+  start
+}
+
 // Says why the first snapshot can't be read. Its end isn't known, so this may go through all of the
 // bytes.
 pub fn fault_in(bytes: [u8], max_cells: Size) -> DecodeError {
@@ -418,13 +434,19 @@ fn next_header(bytes: [u8], from: Size) -> Size {
   claim never panics
   claim terminates
   claim from <= result <= bytes.size
+  claim every i in from..result { first_in(bytes[i..]) is none }
 
   var at = from
   while bytes[at..].find_bytes(magic) is some(skipped) {
+    invariant from <= at <= bytes.size and every i in from..at { first_in(bytes[i..]) is none }
+
+    proof none_without_magic(bytes, at, at + skipped)
     if starts_with_header(bytes[at + skipped..]) { return at + skipped }
+    proof first_has_header(bytes[at + skipped..])
     at += skipped + 1
   }
 
+  proof none_without_magic(bytes, at, bytes.size)
   bytes.size
 }
 

@@ -56,7 +56,9 @@ pub LogSalvager is Iterator {
       return :entry(LogEntry { start, length, snapshot })
     }
 
-    @start = @log.size
+    // The reason comes from the stretch alone. The snapshot that ends it is decoded again by the
+    // next call, so no grid is held between calls.
+    @start = format.next_readable(@log, start + 1, @max_cells)
     reason = format.fault_in(@log[start..@start], @max_cells)
     :skipped(Stretch { start, length: @start - start, reason })
   }

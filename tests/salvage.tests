@@ -1,6 +1,6 @@
 // Going on past damage gives every snapshot that can be read, and reports the bytes between them.
 import crc
-import radarcoder { DecodeError, LogEntry, LogPart, Stretch }
+import radarcoder { DecodeError, LogEntry, LogError, LogPart, Stretch }
 import random { Rng }
 import ../demo/scene
 import ./log as logs { a, any_snapshots, b, c, encoded, one_ceiling, raw_snapshot }
@@ -24,6 +24,76 @@ test "a logger that restarts doesn't lose the rest of its drive" {
   expect parts.count(part => part is :entry(_)) == 1100
   expect parts.size == 1101 and parts[100] == skipped(100 * frame.size, left, reason)
   expect parts[1100] == entry(1099 * frame.size + left, frame)
+}
+
+test "a cut snapshot is skipped, where read_log stops" {
+  log = a() + cut(a(), 100) + b() + c()
+  expect salvage(log)
+    == [entry(0, a()), skipped(213, 100, :bad_checksum), entry(313, b()), entry(390, c())]
+
+  var reader = radarcoder.read_log(log)
+  expect reader.next()?.length == 213
+  expect reader.next() fails LogError { start: 213, reason: :bad_checksum }
+}
+
+test "a stretch's reason doesn't depend on the bytes after it" {
+  expect salvage(a() + cut(a(), 3) + b())
+    == [entry(0, a()), skipped(213, 3, :not_a_snapshot), entry(216, b())]
+}
+
+test "a stretch can begin or end a log, and two cut snapshots in a row are one" {
+  log = List.filled(100, u8(0)) + a() + cut(b(), 40) + cut(a(), 50) + c() + cut(b(), 76)
+  expect salvage(log) == [
+    skipped(0, 100, :not_a_snapshot),
+    entry(100, a()),
+    skipped(313, 90, :bad_checksum),
+    entry(403, c()),
+    skipped(434, 76, :bad_checksum),
+  ]
+}
+
+test "a log without damage has no stretch" {
+  expect salvage(a() + b() + c()) == [entry(0, a()), entry(213, b()), entry(290, c())]
+  expect salvage([]) == []
+}
+
+test "an unknown version is skipped" {
+  var log = a() + b() + c()
+  log[216] = 9
+  expect salvage(log) == [entry(0, a()), skipped(213, 77, :unknown_version(9)), entry(290, c())]
+}
+
+test "snapshots that are over the limit are skipped" {
+  expect radarcoder.salvage_log(c() + a() + b() + c(), max_cells: 2047).list()
+    == [entry(0, c()), skipped(31, 290, :too_many_cells(2048)), entry(321, c())]
+}
+
+test "a log with 4,000 cut snapshots" {
+  parts = salvage((cut(a(), 100) + b() + c()).repeat(4000))
+  expect parts.size == 12_000 and parts[11_999] == entry(831_969, c())
+
+  (second, third) = (b(), c())
+  for i in 0..4000 {
+    start = 208 * i
+    expect parts[3 * i..3 * i + 3]
+      == [skipped(start, 100, :bad_checksum), entry(start + 100, second), entry(start + 177, third)]
+  }
+}
+
+test "a snapshot in another's cells is given only if that one can't be read" {
+  d = raw_snapshot(c() + [0])
+  expect salvage(d + a()) == [entry(0, d), entry(59, a())]
+  expect salvage(d[..58])
+    == [skipped(0, 23, :not_a_snapshot), entry(23, c()), skipped(54, 4, :not_a_snapshot)]
+}
+
+test "a cut snapshot that the next one's first byte completes is given, and the next is lost" {
+  ending_in_p = List
+      .filled_by(1000, power => raw_snapshot(u32(power).le_bytes()))
+      .first_where(bytes => bytes[30] == 'P')
+    else panic("none does")
+  expect salvage(cut(ending_in_p, 30) + a() + b())
+    == [entry(0, ending_in_p), skipped(31, 212, :not_a_snapshot), entry(243, b())]
 }
 
 // Asks `decode` about every size at every byte.
