@@ -43,3 +43,4 @@ None.
 - In a log, a snapshot that's over the limit is `too_many_cells` if its checksum is found, and otherwise `bad_checksum`. It's found whatever follows, unless the coded cells themselves spell a whole header. Then another snapshot or the log's end has to follow.
 - Where no snapshot can be read, `salvage_log` goes on at the first later byte where one can within `max_cells`, or else at the log's end.
 - A stretch is reported once, in order among the snapshots, however many damaged ones it has. Its reason is the error that `read_log` gives for a log of just that stretch.
+- Salvaging a drive's log that has every tenth snapshot cut takes at most three times as long as decoding the uncut drive's snapshots one by one.

@@ -326,14 +326,15 @@ pub fn read(bytes: [u8], max_cells: Size) -> Snapshot fails DecodeError {
 
 // Reads the snapshot that the bytes begin with, and gives its size.
 pub fn read_first(bytes: [u8], max_cells: Size) -> (Snapshot, Size) fails DecodeError {
-  try_first(bytes, max_cells) else fail fault_in(bytes, max_cells)
+  try_first(bytes, max_cells, default_max_cells) else fail fault_in(bytes, max_cells)
 }
 
-// Does the same, without taking the time to say why a snapshot can't be read.
+// Does the same, without taking the time to say why a snapshot can't be read. There's known to be
+// memory for a grid of `safe_cells`.
 //
 // Only its cells show where it ends, so they're read before its checksum. Looking for the checksum
 // instead would cut a snapshot short wherever four of its bytes happened to match.
-pub fn try_first(bytes: [u8], max_cells: Size) -> (Snapshot, Size)? {
+pub fn try_first(bytes: [u8], max_cells: Size, safe_cells: Size) -> (Snapshot, Size)? {
   claim never panics
   claim terminates
   claim if result is some((snapshot, size)) {
@@ -356,7 +357,7 @@ pub fn try_first(bytes: [u8], max_cells: Size) -> (Snapshot, Size)? {
 
   // Under a raised limit, a damaged header could ask for all of the memory. Raw cells can only ask
   // for as much as the bytes have.
-  is_huge = stated.cells() > default_max_cells and not stated.is_raw
+  is_huge = stated.cells() > safe_cells and not stated.is_raw
   if is_huge and not has_checksum(bytes, bytes.size) { return none }
 
   (snapshot, cells_size) = try stated.read_cells(bytes[start..])
@@ -366,7 +367,7 @@ pub fn try_first(bytes: [u8], max_cells: Size) -> (Snapshot, Size)? {
 }
 
 // Returns where the next snapshot that can be read starts, or the bytes' size if there's none.
-pub fn next_readable(bytes: [u8], from: Size, max_cells: Size) -> Size {
+pub fn next_readable(bytes: [u8], from: Size, max_cells: Size, safe_cells: Size) -> Size {
   require from <= bytes.size
   claim never panics
   claim terminates
@@ -374,7 +375,7 @@ pub fn next_readable(bytes: [u8], from: Size, max_cells: Size) -> Size {
   claim every at in from..result { not is_readable(bytes[at..], max_cells) }
 
   var start = next_header(bytes, from)
-  while start < bytes.size and try_first(bytes[start..], max_cells) is none {
+  while start < bytes.size and try_first(bytes[start..], max_cells, safe_cells) is none {
     start = next_header(bytes, start + 1)
   }
 

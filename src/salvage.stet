@@ -12,6 +12,9 @@ pub type LogSalvager {
   pub readonly max_cells: Size,
   // Where the next part starts.
   pub readonly start: Size = 0,
+  // A damaged snapshot with more cells than this costs a pass over the rest of the log. It rises to
+  // the largest grid that's been given, so that a drive of huge grids doesn't pay that at each cut.
+  safe_cells: Size = format.default_max_cells,
 } where start <= log.size
 
 pub fn LogSalvager.new(log: [u8], max_cells: Size) -> LogSalvager { LogSalvager { log, max_cells } }
@@ -51,14 +54,15 @@ pub LogSalvager is Iterator {
 
     start = @start
     if start == @log.size { return none }
-    if format.try_first(@log[start..], @max_cells) is some((snapshot, length)) {
+    if format.try_first(@log[start..], @max_cells, @safe_cells) is some((snapshot, length)) {
       @start += length
+      @safe_cells = max(@safe_cells, snapshot.grid.power.size)
       return :entry(LogEntry { start, length, snapshot })
     }
 
     // The reason comes from the stretch alone. The snapshot that ends it is decoded again by the
     // next call, so no grid is held between calls.
-    @start = format.next_readable(@log, start + 1, @max_cells)
+    @start = format.next_readable(@log, start + 1, @max_cells, @safe_cells)
     reason = format.fault_in(@log[start..@start], @max_cells)
     :skipped(Stretch { start, length: @start - start, reason })
   }
