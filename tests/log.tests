@@ -217,7 +217,7 @@ test "coded cells that spell a checksum don't end their snapshot" {
     == reading_of([], LogError { start: 0, reason: :bad_checksum })
 }
 
-fn blank(distances: Int, speeds: Int) -> List<u8> {
+pub fn blank(distances: Int, speeds: Int) -> List<u8> {
   plain_coder.blank(distances, speeds, detector, one_ceiling)
 }
 

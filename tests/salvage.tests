@@ -2,8 +2,9 @@
 import crc
 import radarcoder { DecodeError, LogEntry, LogError, LogPart, Stretch }
 import random { Rng }
+import tasks { Limits }
 import ../demo/scene
-import ./log as logs { a, any_snapshots, b, c, encoded, one_ceiling, raw_snapshot }
+import ./log as logs { a, any_snapshots, b, blank, c, encoded, one_ceiling, raw_snapshot }
 
 fn salvage(log: [u8]) -> List<LogPart> { radarcoder.salvage_log(log).list() }
 
@@ -168,4 +169,41 @@ test "any damage, under any limit, gives what trying every byte does" (seed: u64
     .join([])
   max_cells = [rng.below(140), 2047, 2048, 4096 * 4096][rng.below(4)]
   expect radarcoder.salvage_log(log, max_cells).list() == plain_salvage(log, max_cells)
+}
+
+// Fails the test if salvaging takes more than 2 MB of memory. Returns the stretches, and the count
+// of snapshots.
+fn salvage_in_2_mb(log: [u8], max_cells: Size = 4096 * 4096) -> (List<Stretch>, Int) {
+  tasks.isolated(limits: Limits { memory: 2 << 20 }, () => {
+    var stretches = List<Stretch>(), count = 0
+    for part in radarcoder.salvage_log(log, max_cells) {
+      if part is :skipped(stretch) { stretches.push(stretch) } else { count += 1 }
+    }
+
+    (stretches, count)
+  })
+}
+
+test "the default limit is decode's" {
+  log = blank(4096, 4096) + blank(257, 65_281) + c()
+  expect salvage(log)[1..] == [skipped(547, 67, :too_many_cells(16_777_217)), entry(614, c())]
+  expect radarcoder.salvage_log(log, max_cells: 16_777_217).all(part => part is :entry(_))
+}
+
+test "four billion cells inside a stretch take no memory" {
+  expect salvage_in_2_mb(cut(a(), 100) + blank(65_535, 65_535) + b())
+    == ([Stretch { start: 0, length: 8328, reason: :bad_checksum }], 1)
+}
+
+test "headers that are damaged to give four billion cells take no memory, under any limit" {
+  var damaged = blank(65_535, 1)
+  damaged.store_le16(6, 65_535)
+  expect salvage_in_2_mb(a() + damaged + damaged + b(), each(4096 * 4096, 1 << 32))
+    == ([Stretch { start: 213, length: 2 * damaged.size, reason: :bad_checksum }], 2)
+}
+
+test "a long log with many cuts takes the memory of one snapshot" {
+  frame = encoded(scene.snapshot(0), one_ceiling)
+  (stretches, count) = salvage_in_2_mb((cut(frame, 500) + frame).repeat(100))
+  expect stretches.size == 100 and count == 100
 }
