@@ -69,19 +69,22 @@ demo/ logs and replays a car that's parking, and then shows noise that drifts du
 
 **The error** has two parts.
 - Power above `noise_ceiling` comes back within `error_permille` thousandths of itself, from 1 to 999.
-- Power at or under the ceiling is background, and comes back at or under it, usually as the mean of its row's background. A flagged cell there is kept exactly. About four times the receiver's mean noise is a good ceiling, and the default of 0 flattens nothing.
+- Power at or under the ceiling is background, and comes back at or under it. A flagged cell there is kept exactly. About four times the receiver's mean noise is a good ceiling, and the default of 0 flattens nothing.
+- Background that isn't kept exactly comes back as the mean of its row's background, **rounded to the nearest 255th of the ceiling** and then to a whole power. So it's within a 510th of the ceiling, plus a half, of that mean, and a high ceiling misleads about the noise. A mean of 1,000 comes back as 1,004 under a ceiling of 4,000, as 1,569 under 400,000, and as 0 under 1,000,000.
 
-**A noise multiple** gives each distance of each snapshot its own ceiling, which follows noise that rises up close or drifts. Set `multiple_percent`, from 100 to 10,000, and `noise_ceiling` becomes a cap. Start with a multiple of 600% and a cap of about 1,000 times the far noise, as in `Tolerance { error_permille: 50, noise_ceiling: 1_000_000, multiple_percent: 600 }`. You need both, since the default cap of 0 flattens nothing.
+**A noise multiple** gives each distance of each snapshot its own ceiling, which follows noise that rises up close or drifts. Set `multiple_percent`, from 100 to 10,000, and `noise_ceiling` becomes a cap. Start with a multiple of 600% and a cap of about 1,000 times the far noise, as in `Tolerance { error_permille: 50, noise_ceiling: 1_000_000, multiple_percent: 600 }`. You need both. The default cap of 0 flattens nothing, and a cap without its multiple is one high ceiling, under which the noise may come back as 0.
 - A distance's *aim* is that percent of its median power, rounded down, or the cap if that's lower. Of an even number of powers, the median is the lower of the two in the middle.
 - Its ceiling is from seven eighths of its aim up to its aim, and both parts of the error go by that ceiling.
 - **Where echoes fill most of a distance, they're taken for noise,** as they can be with very few speeds. Only the cap protects the ones that aren't flagged, so keep it under the weakest such echo that you need.
+- **Encoding a decoded grid again loses more.** The error is measured from the grid that was encoded, and a decoded one can have higher ceilings. On the demo's first frame, 497 of the 998 cells above their first ceiling were then no longer within 5% of the original. A tool that crops or joins logs should copy each snapshot's bytes.
 - Such a snapshot is version 2, which the package refused as unknown before it had multiples. One without a multiple has the same bytes as ever.
 
 **The budgets** never weaken either promise, and never move a ceiling. `OverBudget` holds the whole snapshot, so you can log it, or encode the original again with other settings.
 - A looser tolerance isn't always smaller. An error much over 20%, or a ceiling that hides many detections, can cost more in repairs than it saves.
-- If the repairs' windows would cover the grid more than `repair_effort` times, 256 by default, every cell is stored exactly and `fell_back` is true. With a wide window that can happen on an ordinary scene, and make its snapshot many times larger. An effort as large as the window's area never falls back.
+- If the repairs' windows would cover the grid more than `repair_effort` times, 256 by default, every cell is stored exactly and `fell_back` is true. With a wide window that can happen on an ordinary scene, and make its snapshot many times larger. An effort as large as the window's area never falls back, but it can be slow. A grid of 1,024 by 1,024 near ties, with the widest window, took half a second by default, and 14 to 21 seconds with that effort.
 
 **The limit on cells** keeps a small file from using up your memory. Its default is 4,096 by 4,096, in any shape, and a grid of that size takes 67 MB. `encode` has no such limit, so a larger grid needs `max_cells` to be read back. Your `max_cells` replaces the default, whether it's lower or higher. If you raise it, you answer for the memory: 9 KB can stand for four billion cells, and the program ends if it can't get the 17 GB for them.
+- **Replay can take five times the grid's memory,** since it lists each flagged cell in 16 bytes, and a snapshot of 79 bytes can flag them all. That's about 340 MB in all at the default limit. To replay strangers' files, choose `max_cells` by allowing 22 bytes a cell and 4 MB more.
 
 **A log** needs no framing: append each snapshot's bytes to a file, whatever their shapes and settings, and give the file's bytes to `read_log`. An empty log has no snapshots, and isn't an error.
 - A snapshot is decoded when your loop comes to it, so only the ones that you keep take memory. By the time of an error you've had every snapshot before it, and nothing after it is given. `.list()` fails as a whole at an error, so use a loop for a log that may be cut short.
@@ -148,6 +151,7 @@ These are only tested:
 - **Snapshots are small.** A coder that stored every cell exactly would keep the promises too. The same comparisons cover the floors, which cells are repaired, `repaired_cells`, and that `fell_back` is true just when the effort has run out.
 - **The budget doesn't change the bytes,** and so doesn't move a ceiling.
 - **`decode` takes little memory beyond its grid,** and refuses a grid that's over the limit before it sets any aside for it. Snapshots of any shape, and ones with forged counts and lengths, are held to 4 bytes a cell and 2 MB more.
+- **Replay's memory, and how close background is to its mean.** Grids whose every cell is flagged are held to the memory above, and drawn grids to the 510th of their ceiling.
 - **Other damage is refused:** a burst of up to four bytes, a snapshot that's cut short, or bytes after its end. Wider damage has about one chance in four billion of passing the checksum. If it does, or the checksum is forged, `decode` may return a wrong grid. It's tested to read or refuse such bytes as the plain coder does.
 - **Why a log stops, and that it stops at damage.** Logs that are cut anywhere, or have a burst of up to four wrong bytes, are tested to stop there with the right error. Damage can move a snapshot's end, so in a log even one changed byte has about one chance in four billion of passing. A damaged snapshot has a few chances in a million of being called `malformed` or `too_many_cells`, in a drive's log.
 - **A log's time and memory.** A drive's log is held to three times the time of decoding its snapshots one by one. A grid that's over the limit is refused before memory is set aside for it.

@@ -194,3 +194,39 @@ test "decode refuses a grid over the caller's limit" {
   expect decode(bytes, max_cells: 64) succeeds
   expect decode(bytes, max_cells: 63) fails :too_many_cells(64)
 }
+
+test "background comes back in 255ths of its ceiling" {
+  (noise_ceiling, floor) = each((4000, 1004), (400_000, 1569), (1_000_000, 0))
+  settings = Settings {
+    detector: Detector {
+      distance: Band { guard: 1, training: 4 },
+      speed: Band { guard: 1, training: 2 },
+      threshold_percent: 1000,
+    },
+    tolerance: Tolerance { error_permille: 50, noise_ceiling: u32(noise_ceiling) },
+  }
+
+  grid = Grid.new(64, 32, List.filled(64 * 32, u32(1000)))
+  expect decode(encode(grid, settings).bytes).grid.power.all(power => power == floor)
+}
+
+test "background is exact, or within a 510th of its ceiling, and a half, of its mean" (seed: u64) {
+  var rng = random.new(seed)
+  grid = if rng.chance(0.5) { samples.any_scene(edit rng).0 } else { samples.any_grid(edit rng) }
+  settings = Settings {
+    detector: samples.any_radar(edit rng),
+    tolerance: samples.both_tolerances(edit rng, grid)[each(0, 1)],
+  }
+
+  snapshot = decode(encode(grid, settings).bytes)
+  for distance in 0..grid.distances {
+    ceiling = Int(snapshot.ceiling_at(distance))
+    background = grid.row(distance).filter(power => power <= ceiling)
+    (count, total) = (background.size, background.sum(power => Int(power)))
+    for speed, power in grid.row(distance) {
+      decoded = Int(snapshot.grid.row(distance)[speed])
+      if power > ceiling or decoded == power { continue }
+      expect 510 * (decoded * count - total).abs() <= (ceiling + 255) * count
+    }
+  }
+}

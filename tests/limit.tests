@@ -105,3 +105,20 @@ test "a forged count or length takes no more memory than the grid would" (seed: 
     expect cells == grid.power.size
   }
 }
+
+test "replay takes at most 22 bytes a cell and 4 MB, even if every cell is flagged" {
+  (distances, speeds) = each((256, 65_535), (1025, 1024), (3000, 1000), (65_535, 2), (2, 65_535))
+  cells = distances * speeds
+  settings = Settings {
+    detector: Detector { ..detector, threshold_percent: 99 },
+    tolerance: Tolerance { ..tolerance, noise_ceiling: 1000 },
+  }
+
+  bytes =
+    radarcoder.encode(Grid.new(distances, speeds, List.filled(cells, u32(1000))), settings).bytes
+  flagged = tasks.isolated(limits: Limits { memory: 22 * cells + (4 << 20) }, () => {
+    radarcoder.decode(bytes).replay().size
+  })
+
+  expect flagged == cells
+}
