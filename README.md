@@ -46,6 +46,15 @@ fn main() {
   } catch error {
     Console.print("byte {error.start}: {error.reason}")
   }
+
+  // It restarts, and appends a fourth. To get that one too, go on past the damage.
+  log.extend(encoded.bytes)
+  for part in radarcoder.salvage_log(log) {
+    match part {
+      :entry(entry) => Console.print("byte {entry.start}: {entry.snapshot.replay().size} flagged")
+      :skipped(lost) => Console.print("byte {lost.start}, {lost.length} skipped: {lost.reason}")
+    }
+  }
 }
 ```
 
@@ -60,6 +69,7 @@ demo/ logs and replays a car that's parking, and then shows noise that drifts du
 | `encode(grid, settings)` | Returns the snapshot's `bytes`, the count of `repaired_cells`, and whether it `fell_back`. It fails with `OverBudget` if the bytes exceed `max_bytes`. |
 | `decode(bytes, max_cells)` | Returns the `grid`, with the `detector` and `tolerance` that it was encoded for. It fails with `too_many_cells` and the snapshot's count of cells if that exceeds `max_cells`, which is 16,777,216 by default. |
 | `read_log(bytes, max_cells)` | Goes through snapshots that were written end to end. Each entry has the `snapshot`, the byte that's its `start`, counted from 0, and its `length`. Where none can be read, the loop fails with a `LogError`, which has that `start` and one of `decode`'s errors as its `reason`. |
+| `salvage_log(bytes, max_cells)` | Goes through a log past any damage, and never fails. Each part is an `:entry`, as `read_log` gives, or a `:skipped` stretch, which has its `start`, its `length` and a `reason`. |
 | `snapshot.replay()` | Runs the snapshot's own detector on it. |
 | `snapshot.ceiling_at(distance)` | Returns that distance's noise ceiling. Without a multiple, it's your one ceiling. |
 | `snapshot.allows(cell, original)` | Says whether a cell came back within its stated error of that original power. |
@@ -92,6 +102,12 @@ demo/ logs and replays a car that's parking, and then shows noise that drifts du
 - A snapshot that's cut short is `bad_checksum`, or `not_a_snapshot` if fewer than 27 of its bytes are left, as it is for `decode`.
 - Only its cells show where a snapshot ends, so they're read before its checksum. A damaged one can therefore take a grid's memory before it's refused, up to your limit. Above the default limit, that takes a checksum that matches by chance somewhere in the rest of the log, as one does in one log of 137 MB in 30.
 
+**Going on past damage** gets back the rest of a drive, as when a logger lost power and then appended to the same file. Where no snapshot can be read, `salvage_log` goes on at the first later byte where one can, or else skips to the log's end. It too gives one snapshot at a time, and its `max_cells` is for each, with the same default.
+- Every byte is in one snapshot or one stretch, and they come in order. Damaged snapshots in a row make one stretch, along with any that are over `max_cells`. Its `reason` is the error that `read_log` gives for a log of just that stretch.
+- **It can give a snapshot that was never appended.** Skipped bytes may spell a whole one, as a raw snapshot's cells can, and that's given like any other.
+- **A cut snapshot may be completed by the bytes after it,** as about one in 256 is if it lacks just its last byte. It's then given, and the snapshot whose first bytes it took is skipped.
+- Each header in a stretch is tried, so bytes that are made of forged headers can cost a decoding for each. Under a raised limit, a damaged snapshot that's larger than the default and than any given so far also costs a pass over the rest of the log.
+
 The format is described at the top of src/format.stet and src/payload.stet.
 
 ## Size and speed
@@ -120,6 +136,7 @@ With a multiple, each takes about 0.2 ms to encode and 0.02 ms to decode. Quiete
 
 bench/drive.stet records a test drive, of 12,000 such snapshots and 1,000 of 1,024 by 256. It encodes them in 2.6 seconds, decodes them in 2.5 and replays them in 0.6. These times are from before the code was proved, which made the drive about 3% slower, or 5% without AVX-512. Reading the same snapshots with `read_log` takes as long as decoding them one by one, to within a tenth. The benchmark peaks at 326 MB, since it keeps the log of 137 MB both ways.
 
+- With every tenth snapshot of a drive cut, `salvage_log` takes up to about a quarter longer than decoding the uncut ones.
 - `encode` uses a second core for a grid of 16,384 cells or more, and writes the same bytes either way. Set `STET_CORES=1` to keep a program on one core. The drive then takes about a fifth longer.
 - Decoding is fastest for errors of 4.2% or more, where a level fits in a byte.
 - Encoding an ordinary scene takes about 11 bytes of memory for each cell, counting the grid. Repairs take more: a grid that had a third of its cells repaired took 27, and one that fell back took 44.
@@ -138,11 +155,13 @@ These are proved for every grid and all settings, of the tuned code itself, on o
 - `encode` returns a snapshot only if it fits `max_bytes`, and reports an overrun only if it doesn't. No snapshot is more than 27 bytes larger than its raw grid, or 29 with a multiple.
 - `decode` ends and doesn't panic on any input, and returns no more than `max_cells` cells, or 16,777,216 if you give no limit. It refuses a well-formed snapshot just when it has more, and then gives its count of cells.
 - `decode` refuses bytes that don't end with their CRC-32, whatever size their header gives, and so refuses a snapshot with any one byte changed.
-- **A log gives back the snapshots that were appended to it, up to the first that's damaged, cut short or over `max_cells`.** They come in order, each with its start and length, and equal to what `decode` gives for its bytes alone. If the log holds nothing else, it ends with no error. That it stops at a damaged snapshot is only tested.
-- Reading a log's next snapshot ends and doesn't panic on any input. Each snapshot that it gives ends with its CRC-32, and keeps to the same limit on cells as in `decode`.
-- Reading a log skips no byte, and ends without an error only at the log's end. After an error it stays at the byte that the error names.
+- **`read_log` gives back the snapshots that were appended to it, up to the first that's damaged, cut short or over `max_cells`.** They come in order, each with its start and length, and equal to what `decode` gives for its bytes alone. If the log holds nothing else, it ends with no error. That it stops at a damaged snapshot is only tested.
+- Reading a log's next snapshot or stretch ends and doesn't panic on any input. Each snapshot that it gives ends with its CRC-32, and keeps to the same limit on cells as in `decode`.
+- `read_log` skips no byte, and ends without an error only at the log's end. After an error it stays at the byte that the error names.
+- **`salvage_log` gives every whole snapshot that's within `max_cells`, whatever damage is around it,** unless it starts inside another snapshot that's given. It comes with its start and length, and is equal to what `decode` gives for its bytes alone.
+- `salvage_log` puts every byte in exactly one snapshot or one stretch, in order, and no well-formed snapshot within `max_cells` starts inside a stretch.
 
-To check that these say what you need, read `encode`, `decode` and the four lemmas in radarcoder.stet, proved.stet, `next` in src/log.stet, their words in src/promises.stet, `aim_of` in src/ceilings.stet, `Snapshot.allows` in src/format.stet, and `is_flagged` in src/detector.stet. The proofs don't cover running out of memory, or how long a call takes. They take as given the claims of Stet's standard library, such as those on its CRC.
+To check that these say what you need, read `encode`, `decode` and the four lemmas in radarcoder.stet, proved.stet, `next` in src/log.stet and src/salvage.stet, their words in src/promises.stet, `aim_of` in src/ceilings.stet, `Snapshot.allows` in src/format.stet, and `is_flagged` in src/detector.stet. The proofs don't cover running out of memory, or how long a call takes. They take as given the claims of Stet's standard library, such as those on its CRC.
 
 Two steps are checked on every call, and their proofs rest on the check. Rounding uses a quick lookup, checks its answer, and does a slower search if that's wrong. The repairs stop only once a last check finds no detection that differs.
 
@@ -154,4 +173,5 @@ These are only tested:
 - **Replay's memory, and how close background is to its mean.** Grids whose every cell is flagged are held to the memory above, and drawn grids to the 510th of their ceiling.
 - **Other damage is refused:** a burst of up to four bytes, a snapshot that's cut short, or bytes after its end. Wider damage has about one chance in four billion of passing the checksum. If it does, or the checksum is forged, `decode` may return a wrong grid. It's tested to read or refuse such bytes as the plain coder does.
 - **Why a log stops, and that it stops at damage.** Logs that are cut anywhere, or have a burst of up to four wrong bytes, are tested to stop there with the right error. Damage can move a snapshot's end, so in a log even one changed byte has about one chance in four billion of passing. A damaged snapshot has a few chances in a million of being called `malformed` or `too_many_cells`, in a drive's log.
-- **A log's time and memory.** A drive's log is held to three times the time of decoding its snapshots one by one. A grid that's over the limit is refused before memory is set aside for it.
+- **That `salvage_log` gives nothing that `decode` would refuse, reports each stretch in one piece, and gives the right reason.** Drawn logs with cuts, wrong bytes, forged checksums and snapshots inside others are compared with a plain reader that tries `decode` at every byte.
+- **A log's time and memory.** A drive's log is held to three times the time of decoding its snapshots one by one, and so is salvaging it with every tenth snapshot cut. A grid that's over the limit is refused before memory is set aside for it.

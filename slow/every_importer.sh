@@ -50,6 +50,7 @@ release decode 'radarcoder.decode([1, 2]).grid.speeds'
 release replay 'radarcoder.decode([1, 2]).replay().size'
 release allows 'radarcoder.decode([1, 2]).allows(radarcoder.Cell { distance: 0, speed: 0 }, 1)'
 release read_log 'radarcoder.read_log([1, 2]).count()'
+release salvage_log 'radarcoder.salvage_log([1, 2]).count()'
 release detect 'settings.detector.detect(sample()).size'
 release promises 'round_trip(sample(), settings).grid.speeds' '
 fn round_trip(grid: Grid, wanted: Settings) -> radarcoder.Snapshot {

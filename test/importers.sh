@@ -15,4 +15,8 @@ stet release
 test "$(out/main)" = "distance 20, speed 5: power 93544
 byte 0, length 71: 1 flagged
 byte 71, length 71: 1 flagged
-byte 142: the snapshot is damaged, cut short or followed by other data"
+byte 142: the snapshot is damaged, cut short or followed by other data
+byte 0: 1 flagged
+byte 71: 1 flagged
+byte 142, 70 skipped: the snapshot is damaged, cut short or followed by other data
+byte 212: 1 flagged"
