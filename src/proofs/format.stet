@@ -53,8 +53,6 @@ pub spec fn is_readable(bytes: [u8], max_cells: Size) -> Bool {
 
 proof fn first_has_header(bytes: [u8]) {
   claim if first_in(bytes) is not none { bytes.starts_with(magic) and starts_with_header(bytes) }
-
-  unfold first_in(bytes)
 }
 
 // No snapshot starts in the bytes that a search for the magic passes over.
@@ -62,7 +60,6 @@ proof fn none_without_magic(bytes: [u8], from: Size, end: Size) {
   require from <= end <= bytes.size
   require every skipped in 0..end - from { not appears_at(bytes[from..], magic, skipped) }
   claim every at in from..end { first_in(bytes[at..]) is none } by {
-    first_has_header(bytes[at..])
     prove not appears_at(bytes[from..], magic, at - from)
   }
 }
