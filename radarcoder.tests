@@ -1,4 +1,5 @@
 import random
+import ./tests/examples
 import ./tests/plain
 import ./tests/plain_coder
 import ./tests/samples
@@ -197,17 +198,9 @@ test "decode refuses a grid over the caller's limit" {
 
 test "background comes back in 255ths of its ceiling" {
   (noise_ceiling, floor) = each((4000, 1004), (400_000, 1569), (1_000_000, 0))
-  settings = Settings {
-    detector: Detector {
-      distance: Band { guard: 1, training: 4 },
-      speed: Band { guard: 1, training: 2 },
-      threshold_percent: 1000,
-    },
-    tolerance: Tolerance { error_permille: 50, noise_ceiling: u32(noise_ceiling) },
-  }
-
+  tolerance = Tolerance { error_permille: 50, noise_ceiling: u32(noise_ceiling) }
   grid = Grid.new(64, 32, List.filled(64 * 32, u32(1000)))
-  expect decode(encode(grid, settings).bytes).grid.power.all(power => power == floor)
+  expect decode(examples.encoded(grid, tolerance)).grid.power.all(power => power == floor)
 }
 
 test "background is exact, or within a 510th of its ceiling, and a half, of its mean" (seed: u64) {

@@ -1,26 +1,14 @@
 // A few bytes can stand for a huge grid, so `decode` limits its cells, by default to 16,777,216.
 import crc
-import radarcoder { Band, DecodeError, Detector, Grid, Settings, Tolerance }
+import radarcoder { DecodeError, Detector, Grid, Settings, Tolerance }
 import random
 import tasks { Limits }
+import ./examples { blank_snapshot, detector, encoded, one_ceiling }
 import ./plain_coder
 import ./samples
 
-// These are from README.md's example.
-const detector = Detector {
-  distance: Band { guard: 1, training: 4 },
-  speed: Band { guard: 1, training: 2 },
-  threshold_percent: 1000,
-}
-
-const tolerance = Tolerance { error_permille: 50, noise_ceiling: 4000 }
-
 fn blank_grid(distances: Int, speeds: Int) -> Grid {
   Grid.new(distances, speeds, List.filled(distances * speeds, u32(0)))
-}
-
-fn blank_snapshot(distances: Int, speeds: Int) -> List<u8> {
-  plain_coder.blank(distances, speeds, detector, tolerance)
 }
 
 test "8 KB that stand for four billion cells are refused, and the program goes on" {
@@ -39,7 +27,7 @@ test "damage is reported as damage, whatever size the header gives" {
 
 test "a grid of 4,096 by 4,096 is read by default" {
   grid = blank_grid(4096, 4096)
-  bytes = radarcoder.encode(grid, Settings { detector, tolerance }).bytes
+  bytes = encoded(grid, one_ceiling)
   expect bytes.size == 547 and bytes == blank_snapshot(4096, 4096)
 
   snapshot = radarcoder.decode(bytes)
@@ -48,7 +36,7 @@ test "a grid of 4,096 by 4,096 is read by default" {
 
 test "a grid of one more cell is written, and needs max_cells to be read back" {
   grid = blank_grid(257, 65_281)
-  bytes = radarcoder.encode(grid, Settings { detector, tolerance }).bytes
+  bytes = encoded(grid, one_ceiling)
   expect bytes.size == 67
   expect radarcoder.decode(bytes) fails :too_many_cells(16_777_217)
   expect radarcoder.decode(bytes, max_cells: 16_777_217).grid == grid
@@ -111,7 +99,7 @@ test "replay takes at most 22 bytes a cell and 4 MB, even if every cell is flagg
   cells = distances * speeds
   settings = Settings {
     detector: Detector { ..detector, threshold_percent: 99 },
-    tolerance: Tolerance { ..tolerance, noise_ceiling: 1000 },
+    tolerance: Tolerance { ..one_ceiling, noise_ceiling: 1000 },
   }
 
   bytes =

@@ -1,37 +1,10 @@
 // A log is snapshots end to end, and gives them back until it comes to one that can't be read.
 import crc
-import radarcoder { Band, Cell, Detector, Grid, LogEntry, LogError, LogReader, Settings, Tolerance }
+import radarcoder { Cell, Grid, LogEntry, LogError, LogReader, Settings, Tolerance }
 import random { Rng }
 import tasks { Limits }
-import ./plain_coder
+import ./examples { blank_snapshot, encoded, halves_v1, halves_v2, one_raw_cell, raw_snapshot }
 import ./samples
-
-// These are from README.md's example.
-const detector = Detector {
-  distance: Band { guard: 1, training: 4 },
-  speed: Band { guard: 1, training: 2 },
-  threshold_percent: 1000,
-}
-
-pub const one_ceiling = Tolerance { error_permille: 50, noise_ceiling: 4000 }
-const multiple = Tolerance { error_permille: 50, noise_ceiling: 1_000_000, multiple_percent: 600 }
-
-pub fn encoded(grid: Grid, tolerance: Tolerance) -> List<u8> {
-  radarcoder.encode(grid, Settings { detector, tolerance }).bytes
-}
-
-fn two_halves() -> Grid {
-  var power = List.filled(32 * 32, u32(30_000)) + List.filled(32 * 32, u32(1000))
-  power[10 * 32 + 5] = 90_000
-  power[50 * 32 + 5] = 8000
-  power[55 * 32 + 20] = 20_000
-  Grid.new(64, 32, power)
-}
-
-// These are version 1, version 2 and raw.
-pub fn a() -> List<u8> { encoded(two_halves(), one_ceiling) }
-pub fn b() -> List<u8> { encoded(two_halves(), multiple) }
-pub fn c() -> List<u8> { encoded(Grid.new(1, 1, [4_000_000_000]), one_ceiling) }
 
 data Reading { entries: List<LogEntry>, error: LogError? = none }
 
@@ -60,8 +33,8 @@ fn reading_of(snapshots: [List<u8>], error: LogError? = none) -> Reading {
 }
 
 test "a log of three kinds of snapshot gives each, with its place" {
-  log = a() + b() + c()
-  expect read_log(log) == reading_of([a(), b(), c()])
+  log = halves_v1() + halves_v2() + one_raw_cell()
+  expect read_log(log) == reading_of([halves_v1(), halves_v2(), one_raw_cell()])
 
   entries = radarcoder.read_log(log).list()
   expect entries.map(entry => (entry.start, entry.length)) == [(0, 213), (213, 77), (290, 31)]
@@ -75,29 +48,30 @@ test "a log of three kinds of snapshot gives each, with its place" {
 
 test "an empty log has no snapshots, and a snapshot alone is a log of one" {
   expect read_log([]) == Reading { entries: [] }
-  expect read_log(a()) == reading_of([a()])
+  expect read_log(halves_v1()) == reading_of([halves_v1()])
 }
 
 test "a log of 3,000 snapshots" {
-  Reading { entries, error } = read_log(List.filled(1000, a() + b() + c()).join([]))
+  Reading { entries, error } =
+    read_log(List.filled(1000, halves_v1() + halves_v2() + one_raw_cell()).join([]))
   expect entries.size == 3000 and entries[2999].start == 320_969 and error is none
 }
 
 test "a log without its last byte gives the snapshots before the last" {
-  expect read_log((a() + b() + c())[..320])
-    == reading_of([a(), b()], LogError { start: 290, reason: :bad_checksum })
+  expect read_log((halves_v1() + halves_v2() + one_raw_cell())[..320])
+    == reading_of([halves_v1(), halves_v2()], LogError { start: 290, reason: :bad_checksum })
 }
 
 test "0s after a snapshot aren't a snapshot" {
-  expect read_log(a() + List.filled(100, u8(0)))
-    == reading_of([a()], LogError { start: 213, reason: :not_a_snapshot })
+  expect read_log(halves_v1() + List.filled(100, u8(0)))
+    == reading_of([halves_v1()], LogError { start: 213, reason: :not_a_snapshot })
 }
 
 test "nothing after an unknown version is given, however often it's asked for" {
-  var log = a() + b() + c()
+  var log = halves_v1() + halves_v2() + one_raw_cell()
   log[216] = 9
   error = LogError { start: 213, reason: :unknown_version(9) }
-  expect read_log(log) == reading_of([a()], error)
+  expect read_log(log) == reading_of([halves_v1()], error)
   expect "{error}"
     == "the log stops at byte 213: the snapshot has version 9, and only 1 and 2 are known"
 
@@ -109,10 +83,11 @@ test "nothing after an unknown version is given, however often it's asked for" {
 }
 
 test "the limit on cells is for each snapshot" {
-  log = c() + a() + b()
+  log = one_raw_cell() + halves_v1() + halves_v2()
   expect read_all(radarcoder.read_log(log, max_cells: 2047))
-    == reading_of([c()], LogError { start: 31, reason: :too_many_cells(2048) })
-  expect read_all(radarcoder.read_log(log, max_cells: 2048)) == reading_of([c(), a(), b()])
+    == reading_of([one_raw_cell()], LogError { start: 31, reason: :too_many_cells(2048) })
+  expect read_all(radarcoder.read_log(log, max_cells: 2048))
+    == reading_of([one_raw_cell(), halves_v1(), halves_v2()])
 }
 
 // Each may be coded with either size of level, may have fallen back, or may be raw.
@@ -171,21 +146,13 @@ test "a log stops at a damaged snapshot, whatever size its header gives" (seed: 
   }
 }
 
-// A snapshot of one distance, which has these bytes as its raw cells.
-pub fn raw_snapshot(cells: [u8]) -> List<u8> {
-  var bytes = c()[..23].list()
-  bytes.store_le16(6, u16(cells.size / 4))
-  bytes.extend(cells)
-  bytes.put_le32(crc.crc32(0, bytes))
-  bytes
-}
-
 test "raw cells that spell a checksum and a snapshot don't end their own" {
-  var cells = [u8(0); 4].list() + c() + [0]
+  var cells = [u8(0); 4].list() + one_raw_cell() + [0]
   cells.store_le32(0, crc.crc32(0, raw_snapshot(cells)[..23]))
   outer = raw_snapshot(cells)
   expect radarcoder.decode(outer[..27]) fails :malformed
-  expect read_log(a() + outer + b()) == reading_of([a(), outer, b()])
+  expect read_log(halves_v1() + outer + halves_v2())
+    == reading_of([halves_v1(), outer, halves_v2()])
   expect read_all(radarcoder.read_log(outer + [0], max_cells: 8))
     == reading_of([], LogError { start: 0, reason: :too_many_cells(9) })
 }
@@ -212,13 +179,9 @@ test "coded cells that spell a checksum don't end their snapshot" {
 
   bytes = with_echo(speed, crc.crc32(0, before))
   expect radarcoder.decode(bytes[..before.size + 4]) fails :malformed
-  expect read_log(bytes + a()) == reading_of([bytes, a()])
+  expect read_log(bytes + halves_v1()) == reading_of([bytes, halves_v1()])
   expect read_log(bytes[..bytes.size - 1])
     == reading_of([], LogError { start: 0, reason: :bad_checksum })
-}
-
-pub fn blank(distances: Int, speeds: Int) -> List<u8> {
-  plain_coder.blank(distances, speeds, detector, one_ceiling)
 }
 
 // Fails the test if reading takes more than this many bytes of memory. Returns the count of
@@ -228,7 +191,7 @@ fn count_within(memory: Int, log: [u8], max_cells: Size = 4096 * 4096) -> Int {
 }
 
 test "the default limit is decode's" {
-  log = blank(4096, 4096) + blank(257, 65_281)
+  log = blank_snapshot(4096, 4096) + blank_snapshot(257, 65_281)
   expect radarcoder.read_log(log).count() fails LogError {
     start: 547,
     reason: :too_many_cells(16_777_217),
@@ -238,9 +201,9 @@ test "the default limit is decode's" {
 }
 
 test "four billion cells are refused before they take any memory, whatever follows them" {
-  log = a()
-    + blank(65_535, 65_535)
-    + each(List<u8>(), b(), b()[..9].list(), List.filled(100, u8(0)))
+  log = halves_v1()
+    + blank_snapshot(65_535, 65_535)
+    + each(List<u8>(), halves_v2(), halves_v2()[..9].list(), List.filled(100, u8(0)))
   expect count_within(2 << 20, log) fails LogError {
     start: 213,
     reason: :too_many_cells(4_294_836_225),
@@ -248,7 +211,7 @@ test "four billion cells are refused before they take any memory, whatever follo
 }
 
 test "a header that's damaged to give four billion cells takes no memory, under any limit" {
-  var log = a() + blank(65_535, 1) + b()
+  var log = halves_v1() + blank_snapshot(65_535, 1) + halves_v2()
   log.store_le16(213 + 6, 65_535)
   expect count_within(2 << 20, log, each(4096 * 4096, 1 << 32)) fails LogError {
     start: 213,
@@ -257,5 +220,5 @@ test "a header that's damaged to give four billion cells takes no memory, under 
 }
 
 test "a long log takes the memory of one snapshot" {
-  expect count_within(2 << 20, List.filled(200, blank(256, 128)).join([])) == 200
+  expect count_within(2 << 20, List.filled(200, blank_snapshot(256, 128)).join([])) == 200
 }

@@ -1,19 +1,11 @@
 // With a noise multiple, each distance gets a ceiling of its own.
-import radarcoder { Band, Cell, Detector, Grid, Settings, Snapshot, Tolerance }
+import radarcoder { Cell, Detector, Grid, Settings, Snapshot, Tolerance }
 import random
+import ./examples { detector, halves_v1, halves_v2, two_halves, with_multiple }
 import ./plain
 
-// This is from README.md's example.
-const detector = Detector {
-  distance: Band { guard: 1, training: 4 },
-  speed: Band { guard: 1, training: 2 },
-  threshold_percent: 1000,
-}
-
-const usual = Tolerance { error_permille: 50, noise_ceiling: 1_000_000, multiple_percent: 600 }
-
 fn round_trip(grid: Grid, tolerance: Tolerance) -> Snapshot {
-  snapshot = radarcoder.decode(radarcoder.encode(grid, Settings { detector, tolerance }).bytes)
+  snapshot = radarcoder.decode(examples.encoded(grid, tolerance))
   expect snapshot.tolerance == tolerance
   snapshot
 }
@@ -24,15 +16,6 @@ const near_echo = cell(10, 5)
 const faint_echo = cell(50, 5)
 const post = cell(55, 20)
 
-// The near half is 30 times as noisy as the far half.
-fn two_halves() -> Grid {
-  var power = List.filled(32 * 32, u32(30_000)) + List.filled(32 * 32, u32(1000))
-  power[10 * 32 + 5] = 90_000
-  power[50 * 32 + 5] = 8000
-  power[55 * 32 + 20] = 20_000
-  Grid.new(64, 32, power)
-}
-
 fn expect_ceilings(snapshot: Snapshot, near: (Int, Int), far: (Int, Int)) {
   for distance in 0..64 {
     (least, most) = if distance < 32 { near } else { far }
@@ -42,7 +25,7 @@ fn expect_ceilings(snapshot: Snapshot, near: (Int, Int), far: (Int, Int)) {
 
 test "a distance's ceiling follows its middle power, up to the cap" {
   grid = Grid.new(3, 4, [900, 100, 700, 300, 0, 0, 5, 9, 20_000, 10_000, 40_000, 30_000])
-  snapshot = round_trip(grid, Tolerance { ..usual, noise_ceiling: 50_000 })
+  snapshot = round_trip(grid, Tolerance { ..with_multiple, noise_ceiling: 50_000 })
   expect 1575 <= snapshot.ceiling_at(0) <= 1800 and snapshot.ceiling_at(1) == 0
   expect 43_750 <= snapshot.ceiling_at(2) <= 50_000
   expect snapshot.grid.row(1) == [0, 0, 5, 9]
@@ -51,7 +34,7 @@ test "a distance's ceiling follows its middle power, up to the cap" {
 }
 
 test "a faint echo far away is kept, and a stronger one in the near noise is background" {
-  snapshot = round_trip(two_halves(), usual)
+  snapshot = round_trip(two_halves(), with_multiple)
   expect_ceilings(snapshot, (157_500, 180_000), (5250, 6000))
   expect snapshot.replay() == [post] and 19_000 <= snapshot.grid.at(post) <= 21_000
   expect 7600 <= snapshot.grid.at(faint_echo) <= 8400
@@ -63,7 +46,7 @@ test "a faint echo far away is kept, and a stronger one in the near noise is bac
 }
 
 test "a detection under its distance's ceiling is exact, and counts as repaired" {
-  tolerance = Tolerance { ..usual, multiple_percent: 3000 }
+  tolerance = Tolerance { ..with_multiple, multiple_percent: 3000 }
   encoded = radarcoder.encode(two_halves(), Settings { detector, tolerance })
   snapshot = radarcoder.decode(encoded.bytes)
   expect_ceilings(snapshot, (787_500, 900_000), (26_250, 30_000))
@@ -73,11 +56,11 @@ test "a detection under its distance's ceiling is exact, and counts as repaired"
 
 test "the cap keeps a near echo, and a cap of 0 flattens nothing" {
   grid = two_halves()
-  capped = round_trip(grid, Tolerance { ..usual, noise_ceiling: 50_000 })
+  capped = round_trip(grid, Tolerance { ..with_multiple, noise_ceiling: 50_000 })
   expect_ceilings(capped, (43_750, 50_000), (5250, 6000))
   expect 85_500 <= capped.grid.at(near_echo) <= 94_500
 
-  unflattened = round_trip(grid, Tolerance { ..usual, noise_ceiling: 0 })
+  unflattened = round_trip(grid, Tolerance { ..with_multiple, noise_ceiling: 0 })
   expect_ceilings(unflattened, (0, 0), (0, 0))
   for i, power in grid.power {
     expect 95 * power <= 100 * unflattened.grid.power[i] <= 105 * power
@@ -86,8 +69,8 @@ test "the cap keeps a near echo, and a cap of 0 flattens nothing" {
 
 test "echoes that fill most of a distance are taken for noise, unless they're over the cap" {
   grid = Grid.new(1, 3, [1000, 80_000, 50_000])
-  expect round_trip(grid, usual).grid.power.all(power => 43_000 <= power <= 45_000)
-  capped = round_trip(grid, Tolerance { ..usual, noise_ceiling: 40_000 })
+  expect round_trip(grid, with_multiple).grid.power.all(power => 43_000 <= power <= 45_000)
+  capped = round_trip(grid, Tolerance { ..with_multiple, noise_ceiling: 40_000 })
   expect 76_000 <= capped.grid.power[1] <= 84_000 and 47_500 <= capped.grid.power[2] <= 52_500
 }
 
@@ -100,12 +83,13 @@ test "noise that rises up close fits in 2,048 bytes at any level" (seed: u64) {
   })
 
   grid = Grid.new(256, 128, power)
-  encoded = radarcoder.encode(grid, Settings { detector, tolerance: usual, max_bytes: 2048 })
+  encoded =
+    radarcoder.encode(grid, Settings { detector, tolerance: with_multiple, max_bytes: 2048 })
   expect radarcoder.decode(encoded.bytes).replay() == detector.detect(grid)
 }
 
 test "the budget never moves a ceiling" {
-  (grid, settings) = (two_halves(), Settings { detector, tolerance: usual })
+  (grid, settings) = (two_halves(), Settings { detector, tolerance: with_multiple })
   _ = radarcoder.encode(grid, Settings { ..settings, max_bytes: 20 }) catch overrun {
     expect overrun.encoded == radarcoder.encode(grid, settings)
     return
@@ -115,7 +99,7 @@ test "the budget never moves a ceiling" {
 }
 
 test "damage and too many cells are refused" {
-  bytes = radarcoder.encode(two_halves(), Settings { detector, tolerance: usual }).bytes
+  bytes = halves_v2()
   for at in 0..bytes.size {
     for change in 1..=255 {
       var damaged = copy bytes
@@ -147,7 +131,7 @@ test "a snapshot that fell back, coded or raw, states its tolerance and ceilings
   (top, is_raw) = each((20_000, false), (u32.max_value(), true))
   var rng = random.new(1)
   grid = Grid.new(8, 8, List.filled_by(64, _ => u32(rng.below(top))))
-  tolerance = Tolerance { ..usual, noise_ceiling: u32.max_value(), multiple_percent: 150 }
+  tolerance = Tolerance { ..with_multiple, noise_ceiling: u32.max_value(), multiple_percent: 150 }
   touchy = Detector { ..detector, threshold_percent: 100 }
   encoded = radarcoder.encode(grid, Settings { detector: touchy, tolerance, repair_effort: 0 })
   expect encoded.fell_back and (encoded.bytes.size == 29 + 4 * 64) == is_raw
@@ -161,8 +145,7 @@ test "a snapshot that fell back, coded or raw, states its tolerance and ceilings
 }
 
 test "without a multiple, the bytes are as they were, and every distance has the one ceiling" {
-  tolerance = Tolerance { error_permille: 50, noise_ceiling: 4000 }
-  bytes = radarcoder.encode(two_halves(), Settings { detector, tolerance }).bytes
+  bytes = halves_v1()
   expect bytes.size == 213 and bytes[209..] == [0xa3, 0x99, 0xc2, 0x1a]
 
   snapshot = radarcoder.decode(bytes)

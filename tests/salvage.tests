@@ -4,7 +4,10 @@ import radarcoder { DecodeError, LogEntry, LogError, LogPart, Stretch }
 import random { Rng }
 import tasks { Limits }
 import ../demo/scene
-import ./log as logs { a, any_snapshots, b, blank, c, encoded, one_ceiling, raw_snapshot }
+import ./examples {
+  blank_snapshot, encoded, halves_v1, halves_v2, one_ceiling, one_raw_cell, raw_snapshot,
+}
+import ./log as logs { any_snapshots }
 
 fn salvage(log: [u8]) -> List<LogPart> { radarcoder.salvage_log(log).list() }
 
@@ -28,9 +31,13 @@ test "a logger that restarts doesn't lose the rest of its drive" {
 }
 
 test "a cut snapshot is skipped, where read_log stops" {
-  log = a() + cut(a(), 100) + b() + c()
-  expect salvage(log)
-    == [entry(0, a()), skipped(213, 100, :bad_checksum), entry(313, b()), entry(390, c())]
+  log = halves_v1() + cut(halves_v1(), 100) + halves_v2() + one_raw_cell()
+  expect salvage(log) == [
+    entry(0, halves_v1()),
+    skipped(213, 100, :bad_checksum),
+    entry(313, halves_v2()),
+    entry(390, one_raw_cell()),
+  ]
 
   var reader = radarcoder.read_log(log)
   expect reader.next()?.length == 213
@@ -38,42 +45,53 @@ test "a cut snapshot is skipped, where read_log stops" {
 }
 
 test "a stretch's reason doesn't depend on the bytes after it" {
-  expect salvage(a() + cut(a(), 3) + b())
-    == [entry(0, a()), skipped(213, 3, :not_a_snapshot), entry(216, b())]
+  expect salvage(halves_v1() + cut(halves_v1(), 3) + halves_v2())
+    == [entry(0, halves_v1()), skipped(213, 3, :not_a_snapshot), entry(216, halves_v2())]
 }
 
 test "a stretch can begin or end a log, and two cut snapshots in a row are one" {
-  log = List.filled(100, u8(0)) + a() + cut(b(), 40) + cut(a(), 50) + c() + cut(b(), 76)
+  log = List.filled(100, u8(0))
+    + halves_v1()
+    + cut(halves_v2(), 40)
+    + cut(halves_v1(), 50)
+    + one_raw_cell()
+    + cut(halves_v2(), 76)
   expect salvage(log) == [
     skipped(0, 100, :not_a_snapshot),
-    entry(100, a()),
+    entry(100, halves_v1()),
     skipped(313, 90, :bad_checksum),
-    entry(403, c()),
+    entry(403, one_raw_cell()),
     skipped(434, 76, :bad_checksum),
   ]
 }
 
 test "a log without damage has no stretch" {
-  expect salvage(a() + b() + c()) == [entry(0, a()), entry(213, b()), entry(290, c())]
+  expect salvage(halves_v1() + halves_v2() + one_raw_cell())
+    == [entry(0, halves_v1()), entry(213, halves_v2()), entry(290, one_raw_cell())]
   expect salvage([]) == []
 }
 
 test "an unknown version is skipped" {
-  var log = a() + b() + c()
+  var log = halves_v1() + halves_v2() + one_raw_cell()
   log[216] = 9
-  expect salvage(log) == [entry(0, a()), skipped(213, 77, :unknown_version(9)), entry(290, c())]
+  expect salvage(log)
+    == [entry(0, halves_v1()), skipped(213, 77, :unknown_version(9)), entry(290, one_raw_cell())]
 }
 
 test "snapshots that are over the limit are skipped" {
-  expect radarcoder.salvage_log(c() + a() + b() + c(), max_cells: 2047).list()
-    == [entry(0, c()), skipped(31, 290, :too_many_cells(2048)), entry(321, c())]
+  log = one_raw_cell() + halves_v1() + halves_v2() + one_raw_cell()
+  expect radarcoder.salvage_log(log, max_cells: 2047).list() == [
+    entry(0, one_raw_cell()),
+    skipped(31, 290, :too_many_cells(2048)),
+    entry(321, one_raw_cell()),
+  ]
 }
 
 test "a log with 4,000 cut snapshots" {
-  parts = salvage((cut(a(), 100) + b() + c()).repeat(4000))
-  expect parts.size == 12_000 and parts[11_999] == entry(831_969, c())
+  parts = salvage((cut(halves_v1(), 100) + halves_v2() + one_raw_cell()).repeat(4000))
+  expect parts.size == 12_000 and parts[11_999] == entry(831_969, one_raw_cell())
 
-  (second, third) = (b(), c())
+  (second, third) = (halves_v2(), one_raw_cell())
   for i in 0..4000 {
     start = 208 * i
     expect parts[3 * i..3 * i + 3]
@@ -82,10 +100,10 @@ test "a log with 4,000 cut snapshots" {
 }
 
 test "a snapshot in another's cells is given only if that one can't be read" {
-  d = raw_snapshot(c() + [0])
-  expect salvage(d + a()) == [entry(0, d), entry(59, a())]
-  expect salvage(d[..58])
-    == [skipped(0, 23, :not_a_snapshot), entry(23, c()), skipped(54, 4, :not_a_snapshot)]
+  outer = raw_snapshot(one_raw_cell() + [0])
+  expect salvage(outer + halves_v1()) == [entry(0, outer), entry(59, halves_v1())]
+  expect salvage(outer[..58])
+    == [skipped(0, 23, :not_a_snapshot), entry(23, one_raw_cell()), skipped(54, 4, :not_a_snapshot)]
 }
 
 test "a cut snapshot that the next one's first byte completes is given, and the next is lost" {
@@ -93,8 +111,8 @@ test "a cut snapshot that the next one's first byte completes is given, and the 
       .filled_by(1000, power => raw_snapshot(u32(power).le_bytes()))
       .first_where(bytes => bytes[30] == 'P')
     else panic("none does")
-  expect salvage(cut(ending_in_p, 30) + a() + b())
-    == [entry(0, ending_in_p), skipped(31, 212, :not_a_snapshot), entry(243, b())]
+  expect salvage(cut(ending_in_p, 30) + halves_v1() + halves_v2())
+    == [entry(0, ending_in_p), skipped(31, 212, :not_a_snapshot), entry(243, halves_v2())]
 }
 
 // Asks `decode` about every size at every byte.
@@ -163,7 +181,7 @@ fn with_any_damage(edit rng: Rng, take bytes: List<u8>) -> List<u8> {
 
 test "any damage, under any limit, gives what trying every byte does" (seed: u64) {
   var rng = random.new(seed)
-  snapshots = any_snapshots(edit rng) + [c(), b()]
+  snapshots = any_snapshots(edit rng) + [one_raw_cell(), halves_v2()]
   log = List
     .filled_by(rng.below(9), _ => with_any_damage(edit rng, snapshots[rng.below(snapshots.size)]))
     .join([])
@@ -185,20 +203,21 @@ fn salvage_in_2_mb(log: [u8], max_cells: Size = 4096 * 4096) -> (List<Stretch>, 
 }
 
 test "the default limit is decode's" {
-  log = blank(4096, 4096) + blank(257, 65_281) + c()
-  expect salvage(log)[1..] == [skipped(547, 67, :too_many_cells(16_777_217)), entry(614, c())]
+  log = blank_snapshot(4096, 4096) + blank_snapshot(257, 65_281) + one_raw_cell()
+  expect salvage(log)[1..]
+    == [skipped(547, 67, :too_many_cells(16_777_217)), entry(614, one_raw_cell())]
   expect radarcoder.salvage_log(log, max_cells: 16_777_217).all(part => part is :entry(_))
 }
 
 test "four billion cells inside a stretch take no memory" {
-  expect salvage_in_2_mb(cut(a(), 100) + blank(65_535, 65_535) + b())
+  expect salvage_in_2_mb(cut(halves_v1(), 100) + blank_snapshot(65_535, 65_535) + halves_v2())
     == ([Stretch { start: 0, length: 8328, reason: :bad_checksum }], 1)
 }
 
 test "headers that are damaged to give four billion cells take no memory, under any limit" {
-  var damaged = blank(65_535, 1)
+  var damaged = blank_snapshot(65_535, 1)
   damaged.store_le16(6, 65_535)
-  expect salvage_in_2_mb(a() + damaged + damaged + b(), each(4096 * 4096, 1 << 32))
+  expect salvage_in_2_mb(halves_v1() + damaged + damaged + halves_v2(), each(4096 * 4096, 1 << 32))
     == ([Stretch { start: 213, length: 2 * damaged.size, reason: :bad_checksum }], 2)
 }
 
