@@ -1,3 +1,4 @@
+import ../tests/forging { forged, with_checksum }
 import ./rounding
 import ./scale { LevelFinder }
 
@@ -31,14 +32,6 @@ fn written(power: List<u32>, exact: [Size], stated: Tolerance = tolerance) -> Li
 }
 
 fn sample() -> List<u8> { written([2, 318, 3, 4], [1]) }
-
-// Changes a byte, and makes the checksum agree.
-fn forged(take bytes: List<u8>, offset: Size, byte: u8) -> List<u8> {
-  bytes[offset] = byte
-  bytes.truncate(bytes.size - checksum_size)
-  bytes.put_le32(crc.crc32(0, bytes))
-  bytes
-}
 
 test "the header, worked by hand" {
   expect sample()[..23]
@@ -193,6 +186,5 @@ test "a checksum that matches by chance, far into a log, doesn't hide damage" {
   (offset, byte) = each((5, 255), (8, 33), (24, 0))
   var log = sample() + sample() + [0]
   log[offset] = u8(byte)
-  log.put_le32(crc.crc32(0, log))
-  expect read_first(log + [0] + sample(), 4) fails :bad_checksum
+  expect read_first(with_checksum(log) + [0] + sample(), 4) fails :bad_checksum
 }

@@ -1,7 +1,7 @@
 // Damage beyond the one changed byte that's proved to be refused.
-import crc
 import radarcoder { Grid, Settings }
 import random { Rng }
+import ./forging { with_checksum }
 import ./samples
 
 // It may be coded with either size of level, may have fallen back, or may be raw. Each test
@@ -20,11 +20,6 @@ fn any_snapshot(edit rng: Rng, version: Int) -> List<u8> {
   }
 
   radarcoder.encode(grid, settings).bytes
-}
-
-fn with_checksum(take bytes: List<u8>) -> List<u8> {
-  bytes.put_le32(crc.crc32(0, bytes))
-  bytes
 }
 
 test "a burst of up to four wrong bytes is refused" (seed: u64) {

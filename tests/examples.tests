@@ -1,6 +1,6 @@
 // The fixed settings, grids and snapshots that many tests use.
-import crc
 import radarcoder { Band, Detector, Grid, Settings, Tolerance }
+import ./forging { with_checksum }
 import ./plain_coder
 
 // These three are the settings that README.md shows.
@@ -41,8 +41,7 @@ pub fn raw_snapshot(cells: [u8]) -> List<u8> {
   var bytes = one_raw_cell()[..23].list()
   bytes.store_le16(6, u16(cells.size / 4))
   bytes.extend(cells)
-  bytes.put_le32(crc.crc32(0, bytes))
-  bytes
+  with_checksum(bytes)
 }
 
 // The snapshot of a grid whose powers are all 0, which may be too large to make.

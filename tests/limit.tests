@@ -1,9 +1,9 @@
 // A few bytes can stand for a huge grid, so `decode` limits its cells, by default to 16,777,216.
-import crc
 import radarcoder { DecodeError, Detector, Grid, Settings, Tolerance }
 import random
 import tasks { Limits }
 import ./examples { blank_snapshot, detector, encoded, one_ceiling }
+import ./forging { with_checksum }
 import ./plain_coder
 import ./samples
 
@@ -87,7 +87,7 @@ test "a forged count or length takes no more memory than the grid would" (seed: 
     kept = snapshot[bit / 8] & ((u8(1) << (bit % 8)) - 1)
     var bytes = snapshot[..bit / 8].list()
     bytes.put_le64((code << (bit % 8)) | kept)
-    bytes.put_le32(crc.crc32(0, bytes))
+    bytes = with_checksum(bytes)
 
     cells = cells_read(bytes, grid.power.size) catch DecodeError.malformed { continue }
     expect cells == grid.power.size

@@ -1,5 +1,4 @@
 // Going on past damage gives every snapshot that can be read, and reports the bytes between them.
-import crc
 import radarcoder { DecodeError, LogEntry, LogError, LogPart, Stretch }
 import random { Rng }
 import tasks { Limits }
@@ -7,6 +6,7 @@ import ../demo/scene
 import ./examples {
   blank_snapshot, encoded, halves_v1, halves_v2, one_ceiling, one_raw_cell, raw_snapshot,
 }
+import ./forging { forged }
 import ./log as logs { any_snapshots }
 
 fn salvage(log: [u8]) -> List<LogPart> { radarcoder.salvage_log(log).list() }
@@ -161,12 +161,7 @@ fn with_any_damage(edit rng: Rng, take bytes: List<u8>) -> List<u8> {
     2 => bytes.truncate(bytes.size - 1 - rng.below(4))
     3 => bytes.remove_range(0, at)
     4 => bytes[at] ^= u8(1) << rng.below(8)
-    5 => {
-      // The checksum is forged.
-      bytes[at] = u8(rng.below(256))
-      bytes.truncate(bytes.size - 4)
-      bytes.put_le32(crc.crc32(0, bytes))
-    }
+    5 => bytes = forged(bytes, at, u8(rng.below(256)))
     6 => bytes.grow_by(at, [u8(0), 'P', 255][rng.below(3)])
     7 => {
       // It's in the cells of another snapshot, which may be cut.
