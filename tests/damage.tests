@@ -1,26 +1,8 @@
 // Damage beyond the one changed byte that's proved to be refused.
-import radarcoder { Grid, Settings }
-import random { Rng }
+import radarcoder
+import random
 import ./forging { with_checksum }
-import ./samples
-
-// It may be coded with either size of level, may have fallen back, or may be raw. Each test
-// runs for both versions.
-fn any_snapshot(edit rng: Rng, version: Int) -> List<u8> {
-  grid = if rng.chance(0.1) {
-    Grid.new(1, 1, [u32(rng.below(1 << 32))])
-  } else {
-    samples.any_grid(edit rng)
-  }
-
-  settings = Settings {
-    detector: samples.any_detector(edit rng),
-    tolerance: samples.both_tolerances(edit rng, grid)[version - 1],
-    repair_effort: [u16(0), 256][rng.below(2)],
-  }
-
-  radarcoder.encode(grid, settings).bytes
-}
+import ./samples { any_snapshot }
 
 test "a burst of up to four wrong bytes is refused" (seed: u64) {
   var rng = random.new(seed)

@@ -1,10 +1,10 @@
 // A log is snapshots end to end, and gives them back until it comes to one that can't be read.
 import crc
-import radarcoder { Cell, Grid, LogEntry, LogError, LogReader, Settings, Tolerance }
-import random { Rng }
+import radarcoder { Cell, Grid, LogEntry, LogError, LogReader, Tolerance }
+import random
 import tasks { Limits }
 import ./examples { blank_snapshot, encoded, halves_v1, halves_v2, one_raw_cell, raw_snapshot }
-import ./samples
+import ./samples { any_snapshots }
 
 data Reading { entries: List<LogEntry>, error: LogError? = none }
 
@@ -88,25 +88,6 @@ test "the limit on cells is for each snapshot" {
     == reading_of([one_raw_cell()], LogError { start: 31, reason: :too_many_cells(2048) })
   expect read_all(radarcoder.read_log(log, max_cells: 2048))
     == reading_of([one_raw_cell(), halves_v1(), halves_v2()])
-}
-
-// Each may be coded with either size of level, may have fallen back, or may be raw.
-pub fn any_snapshots(edit rng: Rng) -> List<List<u8>> {
-  List.filled_by(1 + rng.below(5), _ => {
-    grid = match rng.below(10) {
-      0 => Grid.new(1, 1, [u32(rng.below(1 << 32))])
-      1 => samples.any_scene(edit rng).0
-      else => samples.any_grid(edit rng)
-    }
-
-    settings = Settings {
-      detector: samples.any_detector(edit rng),
-      tolerance: samples.both_tolerances(edit rng, grid)[rng.below(2)],
-      repair_effort: [u16(0), 1][rng.below(2)],
-    }
-
-    radarcoder.encode(grid, settings).bytes
-  })
 }
 
 test "any snapshots come back as they were appended" (seed: u64) {

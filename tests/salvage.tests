@@ -7,7 +7,7 @@ import ./examples {
   blank_snapshot, encoded, halves_v1, halves_v2, one_ceiling, one_raw_cell, raw_snapshot,
 }
 import ./forging { forged }
-import ./log as logs { any_snapshots }
+import ./samples { any_snapshots }
 
 fn salvage(log: [u8]) -> List<LogPart> { radarcoder.salvage_log(log).list() }
 

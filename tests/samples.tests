@@ -1,4 +1,6 @@
-// Small random grids and detectors. Many have ties and near misses, which is where rounding hurts.
+// Small random grids, settings and snapshots. Many have ties and near misses, which is where
+// rounding hurts.
+import radarcoder { Settings }
 import random { Rng }
 import ../src/detector { Band, Detector }
 import ../src/grid { Grid }
@@ -87,4 +89,29 @@ pub fn with_any_multiple(edit rng: Rng, tolerance: Tolerance) -> Tolerance {
 pub fn both_tolerances(edit rng: Rng, grid: Grid) -> List<Tolerance> {
   single = any_tolerance(edit rng, grid)
   [single, with_any_multiple(edit rng, single)]
+}
+
+// It may be coded with either size of level, may have fallen back, or may be raw.
+pub fn any_snapshot(edit rng: Rng, version: Int) -> List<u8> {
+  grid = match rng.below(10) {
+    0 => Grid.new(1, 1, [u32(rng.below(1 << 32))])
+    1 => any_scene(edit rng).0
+    else => any_grid(edit rng)
+  }
+
+  settings = Settings {
+    detector: any_detector(edit rng),
+    tolerance: both_tolerances(edit rng, grid)[version - 1],
+    repair_effort: [u16(0), 1, 256][rng.below(3)],
+  }
+
+  radarcoder.encode(grid, settings).bytes
+}
+
+// From one to five, of either version.
+pub fn any_snapshots(edit rng: Rng) -> List<List<u8>> {
+  List.filled_by(1 + rng.below(5), _ => {
+    version = 1 + rng.below(2)
+    any_snapshot(edit rng, version)
+  })
 }
