@@ -1,6 +1,5 @@
 import ../tests/forging { forged, with_checksum }
-import ./rounding
-import ./scale { LevelFinder }
+import ../tests/stages { write_payload }
 
 const settings = Detector {
   distance: Band { guard: 1, training: 2 },
@@ -13,22 +12,8 @@ const following = Tolerance { ..tolerance, multiple_percent: 600 }
 
 fn written(power: List<u32>, exact: [Size], stated: Tolerance = tolerance) -> List<u8> {
   grid = Grid.new(1, power.size, power)
-  ceilings = ceilings_of(grid, stated)
-  finder = LevelFinder.new(row_ceilings.scale_for(ceilings, stated))
-  rounded = rounding.round(grid, finder, ceilings)
-  steps = row_ceilings.steps_of(ceilings, stated)
-  draft = payload.begin(
-    header(grid, settings, stated),
-    steps,
-    rounded.floors,
-    rounded.levels,
-    grid.speeds,
-  )
-  seal(
-    draft.finish(grid, ceilings, finder, exact),
-    grid,
-    proof_only(Snapshot { grid, detector: settings, tolerance: stated }),
-  )
+  (bytes, _, _) = write_payload(grid, stated, exact, before: header(grid, settings, stated))
+  seal(bytes, grid, proof_only(Snapshot { grid, detector: settings, tolerance: stated }))
 }
 
 fn sample() -> List<u8> { written([2, 318, 3, 4], [1]) }

@@ -1,23 +1,10 @@
 import random
 import ../tests/plain_coder
 import ../tests/samples
-import ./rounding
+import ../tests/stages { write_payload }
 
 // Its buckets begin 0 to 255, 256 to 312, and 313 to 382.
 const tenth = Tolerance { error_permille: 100, noise_ceiling: 255 }
-
-// Returns the payload, and what it should be read as.
-fn write(grid: Grid, tolerance: Tolerance, exact: [Size]) -> (List<u8>, Grid, List<u32>) {
-  ceilings = row_ceilings.ceilings_of(grid, tolerance)
-  finder = LevelFinder.new(scale_for(ceilings, tolerance))
-  rounded = rounding.round(grid, finder, ceilings)
-  steps = row_ceilings.steps_of(ceilings, tolerance)
-  draft = begin([], steps, rounded.floors, rounded.levels, grid.speeds)
-
-  var expected = rounded.grid
-  for cell in exact { expected.power[cell] = grid.power[cell] }
-  (draft.finish(grid, ceilings, finder, exact), expected, ceilings)
-}
 
 // Reads a payload that has to take all of the bytes, as a single snapshot's does.
 fn read_whole(
@@ -53,7 +40,7 @@ fn one_row(
 test "a payload, worked by hand" {
   // The floor is 3. The runs are 1 of background, 1 echo at level 2, and 2 of background, whose
   // model is by then down to one low bit. Cell 1 is exact, at 5 over its bucket's lowest.
-  expect write(Grid.new(1, 4, [3, 318, 3, 3]), tenth, [1]).0 == one_row()
+  expect write_payload(Grid.new(1, 4, [3, 318, 3, 3]), tenth, [1]).0 == one_row()
   expect read_whole(one_row(), 1, 4, tenth).0.power == [3, 318, 3, 3]
 }
 
@@ -61,7 +48,7 @@ test "a payload with a multiple, worked by hand" {
   // The ceiling is 3, so its step is too, and the floor is all of it. Level 1 is just the power 4.
   following = Tolerance { ..tenth, multiple_percent: 100 }
   payload = from_bits(["111", "000000000000" + "11100" + "11111111", "111" + "100" + "100", "100"])
-  expect write(Grid.new(1, 4, [3, 3, 3, 4]), following, []).0 == payload
+  expect write_payload(Grid.new(1, 4, [3, 3, 3, 4]), following, []).0 == payload
   expect read_whole(payload, 1, 4, following) == (Grid.new(1, 4, [3, 3, 3, 4]), [3])
 }
 
@@ -69,8 +56,9 @@ test "an exact cell that was rounded to under its ceiling is read back" {
   // The second ceiling is 288, in the bucket from 257 to 313, whose value is 282.
   tolerance = Tolerance { error_permille: 100, noise_ceiling: 1000, multiple_percent: 100 }
   grid = Grid.new(2, 3, [256, 256, 256, 7, 288, 313])
-  expect write(grid, tolerance, []).1.power[5] == 282
-  expect read_whole(write(grid, tolerance, [3, 4, 5]).0, 2, 3, tolerance) == (grid, [256, 288])
+  expect write_payload(grid, tolerance, []).1.power[5] == 282
+  expect read_whole(write_payload(grid, tolerance, [3, 4, 5]).0, 2, 3, tolerance)
+    == (grid, [256, 288])
 }
 
 test "bits that describe no grid are refused" {
@@ -98,7 +86,7 @@ test "reading undoes writing" (seed: u64) {
     share = rng.float()
     exact = List<Size>.filled_by(grid.power.size, cell => cell).filter(_ => rng.chance(share))
     for tolerance in samples.both_tolerances(edit rng, grid) {
-      (payload, expected, ceilings) = write(grid, tolerance, exact)
+      (payload, expected, ceilings) = write_payload(grid, tolerance, exact)
       expect read_whole(payload, grid.distances, grid.speeds, tolerance) == (expected, ceilings)
     }
   }
@@ -109,7 +97,7 @@ test "a payload says where it ends, whatever follows it" (seed: u64, rest: List<
   grid = if rng.chance(0.2) { samples.any_scene(edit rng).0 } else { samples.any_grid(edit rng) }
   exact = List<Size>.filled_by(grid.power.size, cell => cell).filter(_ => rng.chance(0.1))
   for tolerance in samples.both_tolerances(edit rng, grid) {
-    (payload, expected, ceilings) = write(grid, tolerance, exact)
+    (payload, expected, ceilings) = write_payload(grid, tolerance, exact)
     expect read(payload + rest, grid.distances, grid.speeds, tolerance)
       == (expected, ceilings, payload.size)
   }
@@ -119,7 +107,7 @@ test "a damaged payload is read or refused as the plain coder would" (seed: u64)
   var rng = random.new(seed)
   grid = if rng.chance(0.2) { samples.any_scene(edit rng).0 } else { samples.any_grid(edit rng) }
   tolerance = samples.both_tolerances(edit rng, grid)[each(0, 1)]
-  payload = write(grid, tolerance, [0]).0
+  payload = write_payload(grid, tolerance, [0]).0
   for _ in 0..5 {
     var bytes = copy payload
     bytes[rng.below(bytes.size)] ^= u8(1) << rng.below(8)
