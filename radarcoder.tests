@@ -167,6 +167,17 @@ test "a grid of near misses is repaired, or falls back and says so" {
   expect hurried.repaired_cells == 64 and hurried.fell_back
 }
 
+test "a threshold of 0 flags any power, so a faint grid comes back exactly" {
+  original = Grid.new(1, 4, [0, 1, 0, 3000])
+  detector = Detector { ..examples.detector, threshold_percent: 0 }
+  encoded = checked(original, Settings { detector, tolerance: examples.one_ceiling })
+  expect encoded.repaired_cells == 4 and not encoded.fell_back
+
+  snapshot = decode(encoded.bytes)
+  expect snapshot.grid == original
+  expect snapshot.replay() == [Cell { distance: 0, speed: 1 }, Cell { distance: 0, speed: 3 }]
+}
+
 test "by default there's no budget of bytes, and the repair effort is 256" {
   expect touchy == Settings { ..touchy, max_bytes: none, repair_effort: 256 }
 }
@@ -194,6 +205,20 @@ test "decode refuses a grid over the caller's limit" {
   bytes = encode(near_misses(), touchy).bytes
   expect decode(bytes, max_cells: 64) succeeds
   expect decode(bytes, max_cells: 63) fails :too_many_cells(64)
+}
+
+test "each error says what's wrong" {
+  expect "{DecodeError.not_a_snapshot}" == "this isn't a radar snapshot"
+  expect "{DecodeError.malformed}"
+    == "the snapshot's checksum is right, but its contents are impossible"
+
+  too_large = DecodeError.too_many_cells(2048)
+  expect decode(examples.halves_v1(), max_cells: 2047) fails :too_many_cells(2048)
+  expect "{too_large}" == "the snapshot has 2048 cells, which is more than max_cells"
+
+  bad_shape = BadShape { distances: 2, speeds: 3, cells: 3 }
+  expect Grid.new(2, 3, [1, 2, 3]) fails BadShape { distances: 2, speeds: 3, cells: 3 }
+  expect "{bad_shape}" == "3 cells don't make a grid of 2 by 3, with sides from 1 to 65,535"
 }
 
 test "background comes back in 255ths of its ceiling" {

@@ -74,6 +74,15 @@ test "echoes that fill most of a distance are taken for noise, unless they're ov
   expect 76_000 <= capped.grid.power[1] <= 84_000 and 47_500 <= capped.grid.power[2] <= 52_500
 }
 
+test "a decoded grid that's encoded again can get a higher ceiling, and lose more" {
+  first = round_trip(Grid.new(1, 8, [100, 100, 100, 100, 100, 500, 500, 1000]), with_multiple)
+  expect first.ceiling_at(0) == 576 and first.grid.power == List.filled(7, u32(215)) + [996]
+
+  second = round_trip(first.grid, with_multiple)
+  expect second.ceiling_at(0) == 1280 and second.grid.power == List.filled(8, u32(311))
+  expect first.replay() == [] and second.replay() == []
+}
+
 test "noise that rises up close fits in 2,048 bytes at any level" (seed: u64) {
   var rng = random.new(seed)
   noise = each(250.0, 1000.0, 4000.0)

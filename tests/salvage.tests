@@ -115,6 +115,66 @@ test "a cut snapshot that the next one's first byte completes is given, and the 
     == [entry(0, ending_in_p), skipped(31, 212, :not_a_snapshot), entry(243, halves_v2())]
 }
 
+// Fails the test unless `read_log` gives one raw cell, and then stops for this reason.
+fn expect_stop_after_raw_cell(log: [u8], reason: DecodeError) {
+  var reader = radarcoder.read_log(log)
+  expect reader.next()?.snapshot == radarcoder.decode(one_raw_cell())
+  expect reader.next() fails LogError { start: 31, reason }
+}
+
+// Its guard is 33 cells deep, which is one too many.
+fn malformed_snapshot() -> List<u8> { forged(halves_v1(), 8, 33) }
+
+test "an impossible snapshot is malformed if another follows its checksum" {
+  log = one_raw_cell() + malformed_snapshot() + halves_v2()
+  expect_stop_after_raw_cell(log, :malformed)
+  expect salvage(log)
+    == [entry(0, one_raw_cell()), skipped(31, 213, :malformed), entry(244, halves_v2())]
+}
+
+test "an impossible snapshot is damaged if other bytes follow its checksum" {
+  log = one_raw_cell() + malformed_snapshot() + List.filled(5, u8(0)) + halves_v2()
+  expect_stop_after_raw_cell(log, :bad_checksum)
+  expect salvage(log)
+    == [entry(0, one_raw_cell()), skipped(31, 218, :bad_checksum), entry(249, halves_v2())]
+}
+
+test "a snapshot in another's cells is given if that one is over the limit" {
+  (inner, outer) = (one_raw_cell(), raw_snapshot(one_raw_cell() + [0]))
+  log = outer + inner
+  expect radarcoder.read_log(log, max_cells: 7).count() fails LogError {
+    start: 0,
+    reason: :too_many_cells(8),
+  }
+
+  expect radarcoder.salvage_log(log, max_cells: 7).list() == [
+    skipped(0, 23, :not_a_snapshot),
+    entry(23, inner),
+    skipped(54, 5, :not_a_snapshot),
+    entry(59, inner),
+  ]
+
+  both = [entry(0, outer), entry(59, inner)]
+  expect radarcoder.read_log(log, max_cells: 8).map(given => LogPart.entry(given)) == both
+  expect radarcoder.salvage_log(log, max_cells: 8).list() == both
+}
+
+test "it takes 27 bytes for a stretch to be a snapshot that's cut short" {
+  expect salvage(cut(halves_v1(), 26) + one_raw_cell() + cut(halves_v1(), 27))
+    == [skipped(0, 26, :not_a_snapshot), entry(26, one_raw_cell()), skipped(57, 27, :bad_checksum)]
+}
+
+test "a stretch of two snapshots has the reason of the first" {
+  (damaged, too_large) = (cut(halves_v1(), 100), halves_v2())
+  (stretch, reason) = each(
+    (damaged + too_large, DecodeError.bad_checksum),
+    (too_large + damaged, DecodeError.too_many_cells(2048)),
+  )
+
+  expect radarcoder.salvage_log(stretch + one_raw_cell(), max_cells: 2047).list()
+    == [skipped(0, 177, reason), entry(177, one_raw_cell())]
+}
+
 // Asks `decode` about every size at every byte.
 fn plain_salvage(log: [u8], max_cells: Size) -> List<LogPart> {
   var parts = List<LogPart>(), done = 0, at = 0
