@@ -17,6 +17,7 @@ import ./src/repair { Repairer }
 import ./src/rounding { Rounded }
 import ./src/salvage
 import ./src/scale { LevelFinder }
+import ./src/snapshot
 
 pub type Grid = grid.Grid
 pub type Extent = grid.Extent
@@ -32,8 +33,8 @@ pub type Tolerance = scale.Tolerance
 pub type Permille = scale.Permille
 pub type Multiple = scale.Multiple
 
-pub type Snapshot = format.Snapshot
-pub type DecodeError = format.DecodeError
+pub type Snapshot = snapshot.Snapshot
+pub type DecodeError = snapshot.DecodeError
 
 pub type LogReader = log.LogReader
 pub type LogEntry = log.LogEntry

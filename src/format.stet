@@ -18,12 +18,12 @@ part proofs/format
 
 import crc
 import ./ceilings as row_ceilings { ceilings_for, ceilings_of }
-import ./detector { Band, Depth, Detector, Threshold, detections }
-import ./grid { Cell, Extent, Grid }
+import ./detector { Band, Depth, Detector, Threshold }
+import ./grid { Extent, Grid }
 import ./payload { Payload }
-import ./promises { is_within_error }
 import ./rice { is_prefix }
 import ./scale { Multiple, Permille, Tolerance }
+import ./snapshot { DecodeError, Snapshot }
 
 const magic = "PRS"
 const flags_offset = 22
@@ -40,64 +40,6 @@ pub fn version_for(tolerance: Tolerance) -> u8 {
 
 pub fn header_size(version: u8) -> Size {
   least_header_size + if version == 2 { 2 } else { 0 }
-}
-
-// A decoded grid, with the settings that it was encoded for.
-pub data Snapshot {
-  grid: Grid,
-  detector: Detector,
-  tolerance: Tolerance,
-  // Each distance's own ceiling, or nothing without a multiple. `ceiling_at` answers for both.
-  own_ceilings: List<u32> = [],
-}
-
-// Power at or under this is background at that distance.
-pub fn Snapshot.ceiling_at(self, distance: Size) -> u32 {
-  require distance < @grid.distances
-
-  @own_ceilings.get(distance) else @tolerance.noise_ceiling
-}
-
-// Whether a cell came back within its stated error of this original power.
-pub fn Snapshot.allows(self, cell: Cell, original: u32) -> Bool {
-  require cell.distance < @grid.distances, cell.speed < @grid.speeds
-  claim never panics
-  claim result == is_within_error(
-    @tolerance.error_permille,
-    @ceiling_at(cell.distance),
-    original,
-    @grid.at(cell),
-  )
-
-  @tolerance.with_ceiling(@ceiling_at(cell.distance)).allows(original, @grid.at(cell))
-}
-
-// Returns the cells that the detector flags, which are the ones that it flagged in the original.
-pub fn Snapshot.replay(self) -> List<Cell> {
-  claim never panics
-  claim terminates
-  claim result == detections(@detector, @grid, @grid.power.size)
-
-  @detector.detect(@grid)
-}
-
-pub type DecodeError =
-  | not_a_snapshot
-  | unknown_version(u8)
-  | bad_checksum
-  | malformed
-  | too_many_cells(Size)
-
-DecodeError is Shown {
-  fn text(self) -> Text {
-    match self {
-      :not_a_snapshot => "this isn't a radar snapshot"
-      :unknown_version(found) => "the snapshot has version {found}, and only 1 and 2 are known"
-      :bad_checksum => "the snapshot is damaged, cut short or followed by other data"
-      :malformed => "the snapshot's checksum is right, but its contents are impossible"
-      :too_many_cells(cells) => "the snapshot has {cells} cells, which is more than max_cells"
-    }
-  }
 }
 
 // What the bytes stand for. This is the definition that the writer and the reader are proved
@@ -153,24 +95,8 @@ pub spec fn contents_for(
   }
 }
 
-// What `ceiling_at` gives for each distance.
-pub spec fn Snapshot.ceilings(self) -> [u32] {
-  opaque
-
-  claim result.size == @grid.distances
-    and every distance, ceiling in result { ceiling == @ceiling_at(distance) }
-
-  range_list(0, @grid.distances)
-    .map(distance => @own_ceilings.get(distance) else @tolerance.noise_ceiling)
-}
-
 pub spec fn contents_in(snapshot: Snapshot) -> Contents {
   contents_for(snapshot.grid, snapshot.detector, snapshot.tolerance, snapshot.ceilings())
-}
-
-// It has ceilings of its own just if it has a multiple, so its contents say all that's in it.
-pub spec fn Snapshot.has_usual_ceilings(self) -> Bool {
-  @own_ceilings.size == if @tolerance.multiple_percent is none { 0 } else { @grid.distances }
 }
 
 // The bytes begin as a known version's do, and end with their checksum.
@@ -510,6 +436,7 @@ fn Header.read_cells(self, bytes: [u8]) -> (Snapshot, Size)? {
   }
 
   if tolerance.multiple_percent is none { return (Snapshot { grid, detector, tolerance }, size) }
+
   (Snapshot { grid, detector, tolerance, own_ceilings: ceilings }, size)
 }
 

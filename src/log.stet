@@ -1,5 +1,6 @@
 // Goes through a log, which is snapshots end to end with nothing between them.
-import ./format { DecodeError, Snapshot }
+import ./format
+import ./snapshot { DecodeError, Snapshot }
 
 // A snapshot, and which of the log's bytes it came from.
 pub data LogEntry { start: Size, length: Size, snapshot: Snapshot }

@@ -1,6 +1,7 @@
 // Goes through a log that may be damaged anywhere, and accounts for each of its bytes.
-import ./format { DecodeError }
+import ./format
 import ./log { LogEntry }
+import ./snapshot { DecodeError }
 
 // No snapshot can be read at any of these bytes. A log of just them would stop with this reason.
 pub data Stretch { start: Size, length: Size, reason: DecodeError }
