@@ -10,6 +10,7 @@ import ./src/ceilings as row_ceilings { aim_of, ceilings_for, ceilings_of, scale
 import ./src/detector
 import ./src/format { contents_of }
 import ./src/grid
+import ./src/header
 import ./src/log
 import ./src/payload { ExactCells, Ranges }
 import ./src/promises { keeps_promises }
@@ -246,7 +247,7 @@ fn compress(original: Grid, detector: Detector, tolerance: Tolerance, effort: u1
     is_large,
     () => repairer.repair(ceilings, floor_powers, effort),
     () => payload.begin(
-      format.header(original, detector, tolerance),
+      header.write(original, detector, tolerance),
       steps,
       floors,
       levels,
@@ -257,7 +258,7 @@ fn compress(original: Grid, detector: Detector, tolerance: Tolerance, effort: u1
   bytes = draft.finish(original, ceilings, finder, repairs.cells)
   spec ranges = Ranges { scale: finder.scale, ceilings, speeds: original.speeds }
   spec exact = ExactCells { cells: repairs.cells, original: original.power, ranges }
-  spec start = format.header_size(format.version_for(tolerance))
+  spec start = header.header_size(header.version_for(tolerance))
   proof payload.reads_back(bytes[start..], original, tolerance, steps, unrepaired, exact)
   prove keeps_promises(detector, tolerance, ceilings, original, repairer.rounded.power)
     and keeps_promises(detector, tolerance, ceilings, original, original.power)

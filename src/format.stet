@@ -1,46 +1,25 @@
-// A snapshot's bytes. Numbers are little-endian.
+// A snapshot's bytes have three parts, and their numbers are little-endian:
 //
-//   offset  size
-//        0     3  "PRS"
-//        3     1  the version, which is 2 with a noise multiple, and otherwise 1
-//        4     4  distances and speeds, in 2 bytes each
-//        8     4  the guard and training cells in distance, and then those in speed
-//       12     4  threshold_percent
-//       16     4  noise_ceiling
-//       20     2  error_permille
-//       22     1  1 if speeds wrap, plus 2 if the cells are raw
-//       23     2  multiple_percent, only in version 2
-//     next        the cells, as payload.stet describes, or in 4 bytes each if they're raw
-//     last     4  the CRC-32 of all that comes before
-//
-// Raw cells have no ceilings beside them. They're exact, so a reader finds the ceilings again.
+// 1. A header, as header.stet describes.
+// 2. The cells, as payload.stet describes, or in 4 bytes each if they're raw. Raw cells have no
+//    ceilings beside them. They're exact, so a reader finds the ceilings again.
+// 3. The CRC-32 of all that comes before, in 4 bytes.
 part proofs/format
 
 import crc
 import ./ceilings as row_ceilings { ceilings_for, ceilings_of }
-import ./detector { Band, Depth, Detector, Threshold }
+import ./detector { Detector }
 import ./grid { Extent, Grid }
+import ./header {
+  Header, checksum_size, flags_offset, header_size, is_header, least_header_size, magic,
+  parse_header, raw_flag, version_for,
+}
 import ./payload { Payload }
 import ./rice { is_prefix }
-import ./scale { Multiple, Permille, Tolerance }
+import ./scale { Tolerance }
 import ./snapshot { DecodeError, Snapshot }
 
-const magic = "PRS"
-const flags_offset = 22
-const least_header_size = 23
-const checksum_size = 4
-const wraps_flag = 1
-const raw_flag = 2
-
 pub const default_max_cells = 4096 * 4096
-
-pub fn version_for(tolerance: Tolerance) -> u8 {
-  if tolerance.multiple_percent is none { 1 } else { 2 }
-}
-
-pub fn header_size(version: u8) -> Size {
-  least_header_size + if version == 2 { 2 } else { 0 }
-}
 
 // What the bytes stand for. This is the definition that the writer and the reader are proved
 // against.
@@ -125,25 +104,6 @@ spec fn raw_power(cells: [u8]) -> [u32] {
   range_list(0, cells.size / 4).map(i => cells.load_le32(4 * i))
 }
 
-// The bytes are a header for a grid of this shape and these settings.
-pub spec fn is_header(
-  bytes: [u8],
-  grid: Grid,
-  detector: Detector,
-  tolerance: Tolerance,
-  is_raw: Bool,
-) -> Bool {
-  bytes.size == header_size(version_for(tolerance))
-    and bytes[..4] == ['P', 'R', 'S', version_for(tolerance)]
-    and parse_header(bytes) == some(Header {
-      distances: grid.distances,
-      speeds: grid.speeds,
-      detector,
-      tolerance,
-      is_raw,
-    })
-}
-
 // Ends a snapshot that has its header and payload. The original's cells replace the payload if
 // that takes no more room.
 pub fn seal(take bytes: List<u8>, original: Grid, decoded: ProofOnly<Snapshot>) -> List<u8> {
@@ -168,7 +128,7 @@ pub fn seal(take bytes: List<u8>, original: Grid, decoded: ProofOnly<Snapshot>) 
     bytes.truncate(start)
     spec coded = bytes
     bytes[flags_offset] |= raw_flag
-    proof flag_makes_it_raw(coded, bytes, original, detector, tolerance)
+    proof header.flag_makes_it_raw(coded, bytes, original, detector, tolerance)
     bytes.put_le32s(original.power, power => power)
     prove raw_power(bytes[start..]) == original.power
   }
@@ -188,39 +148,6 @@ pub spec fn is_payload_of(bytes: [u8], snapshot: Snapshot, ceilings: [u32]) -> B
   coded.reading().is_good and coded.reading().power == power and coded.ceilings() == ceilings
 }
 
-proof fn flag_makes_it_raw(
-  coded: [u8],
-  raw: [u8],
-  grid: Grid,
-  detector: Detector,
-  tolerance: Tolerance,
-) {
-  require is_header(coded, grid, detector, tolerance, false),
-    raw == coded.with_item_at(flags_offset, coded[flags_offset] | raw_flag)
-  claim is_header(raw, grid, detector, tolerance, true)
-}
-
-pub fn header(grid: Grid, detector: Detector, tolerance: Tolerance) -> List<u8> {
-  claim never panics
-  claim terminates
-  claim is_header(result, grid, detector, tolerance, false)
-
-  var bytes = copy magic.bytes
-  bytes.push(version_for(tolerance))
-  bytes.put_le16(u16(grid.distances))
-  bytes.put_le16(u16(grid.speeds))
-  for band in [detector.distance, detector.speed] {
-    bytes.extend([u8(band.guard), u8(band.training)])
-  }
-
-  bytes.put_le32(u32(detector.threshold_percent))
-  bytes.put_le32(tolerance.noise_ceiling)
-  bytes.put_le16(u16(tolerance.error_permille))
-  bytes.push(if detector.wraps_speed { wraps_flag } else { 0 })
-  if tolerance.multiple_percent is some(multiple) { bytes.put_le16(u16(multiple)) }
-  bytes
-}
-
 pub fn read(bytes: [u8], max_cells: Size) -> Snapshot fails DecodeError {
   claim if contents_of(bytes) is some(contents)
       and contents.distances * contents.speeds <= max_cells {
@@ -237,15 +164,16 @@ pub fn read(bytes: [u8], max_cells: Size) -> Snapshot fails DecodeError {
 
   // This spares each importer a long search.
   proof if contents_of(bytes) is not none { snapshot_has_header(bytes) }
-  (start, end) = (header_end(bytes), bytes.size - checksum_size)
+  found = header.read(bytes)
   if not ends_with_checksum(bytes) { fail :bad_checksum }
 
+  stated = found else fail :malformed
+  (start, end) = (stated.size(), bytes.size - checksum_size)
   if start > end { fail :malformed }
-  stated = parse_header(bytes[..start]) else fail :malformed
   proof if contents_of(bytes) is not none { cells_come_first(bytes, stated, bytes[start..end]) }
   if stated.cells() > max_cells { fail :too_many_cells(stated.cells()) }
 
-  (snapshot, size) = stated.read_cells(bytes[start..end]) else fail :malformed
+  (snapshot, size) = read_cells(stated, bytes[start..end]) else fail :malformed
   if start + size != end { fail :malformed }
   snapshot
 }
@@ -277,8 +205,7 @@ pub fn try_first(bytes: [u8], max_cells: Size, safe_cells: Size) -> (Snapshot, S
       and size == first.size
   }
 
-  start = header_end(bytes) catch _ { return none }
-  stated = try parse_header(bytes[..start])
+  stated = try header.try_read(bytes)
   if stated.cells() > max_cells { return none }
 
   // Under a raised limit, a damaged header could ask for all of the memory. Raw cells can only ask
@@ -286,8 +213,8 @@ pub fn try_first(bytes: [u8], max_cells: Size, safe_cells: Size) -> (Snapshot, S
   is_huge = stated.cells() > safe_cells and not stated.is_raw
   if is_huge and not has_checksum(bytes, bytes.size) { return none }
 
-  (snapshot, cells_size) = try stated.read_cells(bytes[start..])
-  size = start + cells_size + checksum_size
+  (snapshot, cells_size) = try read_cells(stated, bytes[stated.size()..])
+  size = stated.size() + cells_size + checksum_size
   if size > bytes.size or not ends_with_checksum(bytes[..size]) { return none }
   (snapshot, size)
 }
@@ -314,8 +241,8 @@ pub fn fault_in(bytes: [u8], max_cells: Size) -> DecodeError {
   claim never panics
   claim terminates
 
-  start = header_end(bytes) catch error { return error }
-  if parse_header(bytes[..start]) is some(stated) and stated.cells() > max_cells {
+  found = header.read(bytes) catch error { return error }
+  if found is some(stated) and stated.cells() > max_cells {
     if not seems_undamaged(bytes, stated) { return :bad_checksum }
     return :too_many_cells(stated.cells())
   }
@@ -326,7 +253,7 @@ pub fn fault_in(bytes: [u8], max_cells: Size) -> DecodeError {
 // Whether the first snapshot has its checksum, as far as that can be told without its cells.
 fn seems_undamaged(bytes: [u8], stated: Header) -> Bool {
   if not stated.is_raw { return has_checksum(bytes, next_header(bytes, 1)) }
-  size = header_size(bytes[magic.size]) + 4 * stated.cells() + checksum_size
+  size = stated.size() + 4 * stated.cells() + checksum_size
   ends_with_checksum(bytes.first_items(size)) or has_checksum(bytes, 0)
 }
 
@@ -368,29 +295,13 @@ fn next_header(bytes: [u8], from: Size) -> Size {
     invariant from <= at <= bytes.size and every i in from..at { first_in(bytes[i..]) is none }
 
     proof none_without_magic(bytes, at, at + skipped)
-    if starts_with_header(bytes[at + skipped..]) { return at + skipped }
+    if header.try_read(bytes[at + skipped..]) is not none { return at + skipped }
     proof first_has_header(bytes[at + skipped..])
     at += skipped + 1
   }
 
   proof none_without_magic(bytes, at, bytes.size)
   bytes.size
-}
-
-fn starts_with_header(bytes: [u8]) -> Bool {
-  end = header_end(bytes) catch _ { return false }
-  parse_header(bytes[..end]) is not none
-}
-
-// Fails unless the bytes begin as a known version's do.
-fn header_end(bytes: [u8]) -> Size fails DecodeError {
-  if bytes.size < least_header_size + checksum_size or not bytes.starts_with(magic) {
-    fail :not_a_snapshot
-  }
-
-  version = bytes[magic.size]
-  if version is not 1..=2 { fail :unknown_version(version) }
-  header_size(version)
 }
 
 fn ends_with_checksum(bytes: [u8]) -> Bool {
@@ -400,34 +311,24 @@ fn ends_with_checksum(bytes: [u8]) -> Bool {
   crc.crc32(0, bytes[..end]) == bytes.load_le32(end)
 }
 
-type Header {
-  distances: Extent,
-  speeds: Extent,
-  detector: Detector,
-  tolerance: Tolerance,
-  is_raw: Bool,
-}
-
-fn Header.cells(self) -> Size { @distances * @speeds }
-
 // Reads the cells that the bytes begin with, and gives their size. Returns none if they're
 // malformed.
-fn Header.read_cells(self, bytes: [u8]) -> (Snapshot, Size)? {
+fn read_cells(stated: Header, bytes: [u8]) -> (Snapshot, Size)? {
   claim never panics
   claim terminates
   claim if result is some((snapshot, _)) {
-    snapshot.grid.power.size == @cells() and snapshot.has_usual_ceilings()
+    snapshot.grid.power.size == stated.cells() and snapshot.has_usual_ceilings()
   }
 
-  claim if @first_cells(bytes) is some(first) {
+  claim if first_cells(stated, bytes) is some(first) {
     result is some((snapshot, size))
       and contents_in(snapshot) == first.contents
       and size == first.size
   }
 
-  Header { distances, speeds, detector, tolerance, is_raw } = self
+  Header { distances, speeds, detector, tolerance, is_raw } = stated
   (grid, ceilings, size) = if is_raw {
-    cells = try bytes.slice(0, 4 * @cells())
+    cells = try bytes.slice(0, 4 * stated.cells())
     raw = Grid { distances, speeds, power: cells.load_le32s(power => power) }
     found = ceilings_of(raw, tolerance)
     (raw, found, cells.size)
@@ -438,33 +339,4 @@ fn Header.read_cells(self, bytes: [u8]) -> (Snapshot, Size)? {
   if tolerance.multiple_percent is none { return (Snapshot { grid, detector, tolerance }, size) }
 
   (Snapshot { grid, detector, tolerance, own_ceilings: ceilings }, size)
-}
-
-// Returns none if a field is out of its range.
-fn parse_header(bytes: [u8]) -> Header? {
-  require bytes.size >= least_header_size, bytes.size == header_size(bytes[magic.size])
-  claim never panics
-
-  flags = bytes[flags_offset]
-  if flags > (wraps_flag | raw_flag) { return none }
-  Header {
-    distances: try Extent.of(bytes.load_le16(4)),
-    speeds: try Extent.of(bytes.load_le16(6)),
-    detector: Detector {
-      distance: Band { guard: try Depth.of(bytes[8]), training: try Depth.of(bytes[9]) },
-      speed: Band { guard: try Depth.of(bytes[10]), training: try Depth.of(bytes[11]) },
-      threshold_percent: try Threshold.of(bytes.load_le32(12)),
-      wraps_speed: flags & wraps_flag != 0,
-    },
-    tolerance: Tolerance {
-      noise_ceiling: bytes.load_le32(16),
-      error_permille: try Permille.of(bytes.load_le16(20)),
-      multiple_percent: if bytes[magic.size] == 2 {
-        try Multiple.of(bytes.load_le16(23))
-      } else {
-        none
-      },
-    },
-    is_raw: flags & raw_flag != 0,
-  }
 }

@@ -1,5 +1,6 @@
 import ../tests/forging { forged, with_checksum }
 import ../tests/stages { write_payload }
+import ./detector { Band }
 
 const settings = Detector {
   distance: Band { guard: 1, training: 2 },
@@ -12,7 +13,7 @@ const following = Tolerance { ..tolerance, multiple_percent: 600 }
 
 fn written(power: List<u32>, exact: [Size], stated: Tolerance = tolerance) -> List<u8> {
   grid = Grid.new(1, power.size, power)
-  (bytes, _, _) = write_payload(grid, stated, exact, before: header(grid, settings, stated))
+  (bytes, _, _) = write_payload(grid, stated, exact, before: header.write(grid, settings, stated))
   seal(bytes, grid, proof_only(Snapshot { grid, detector: settings, tolerance: stated }))
 }
 

@@ -5,14 +5,16 @@ part of format
 // What some bytes begin with, and how many of them it takes.
 pub spec data First { contents: Contents, size: Int }
 
-spec fn Header.first_cells(self, bytes: [u8]) -> First? {
+spec fn first_cells(stated: Header, bytes: [u8]) -> First? {
   opaque
 
   claim if result is some(first) {
-    first.contents.distances == @distances and first.contents.speeds == @speeds and first.size >= 0
+    first.contents.distances == stated.distances
+      and first.contents.speeds == stated.speeds
+      and first.size >= 0
   }
 
-  Header { distances, speeds, detector, tolerance, is_raw } = self
+  Header { distances, speeds, detector, tolerance, is_raw } = stated
   if is_raw {
     size = 4 * distances * speeds
     if size > bytes.size { return none }
@@ -39,8 +41,8 @@ pub spec fn first_in(bytes: [u8]) -> First? {
   opaque
   if bytes.size < least_header_size + checksum_size { return none }
   start = header_size(bytes[3])
-  First { contents, size: cells_size } =
-    try (try parse_header(bytes[..start])).first_cells(bytes[start..])
+  stated = try parse_header(bytes[..start])
+  First { contents, size: cells_size } = try first_cells(stated, bytes[start..])
   size = start + cells_size + checksum_size
   if size > bytes.size or not is_sealed(bytes[..size]) { return none }
   First { contents, size }
@@ -52,7 +54,9 @@ pub spec fn is_readable(bytes: [u8], max_cells: Size) -> Bool {
 }
 
 proof fn first_has_header(bytes: [u8]) {
-  claim if first_in(bytes) is not none { bytes.starts_with(magic) and starts_with_header(bytes) }
+  claim if first_in(bytes) is not none {
+    bytes.starts_with(magic) and header.try_read(bytes) is not none
+  }
 }
 
 // No snapshot starts in the bytes that a search for the magic passes over.
@@ -82,7 +86,7 @@ proof fn cells_come_first(bytes: [u8], stated: Header, longer: [u8]) {
   require start <= end, parse_header(bytes[..start]) == some(stated)
   require end - start <= longer.size, longer[..end - start] == bytes[start..end]
 
-  claim stated.first_cells(longer) is some(first)
+  claim first_cells(stated, longer) is some(first)
     and contents_of(bytes) == some(first.contents)
     and first.size == end - start
 
