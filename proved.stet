@@ -1,6 +1,6 @@
 // This file is only here for its proofs, and the package's users can't import it.
 import ./radarcoder { LogEntry, decode, read_log, salvage_log }
-import ./src/format { contents_of }
+import ./src/contents { contents_of, snapshot_comes_first }
 
 // The bytes are a snapshot, as all that `encode` writes are, and aren't over the limit.
 spec fn is_snapshot(bytes: [u8], max_cells: Size) -> Bool {
@@ -25,7 +25,7 @@ pub fn log_is_faithful(log: [u8], bounds: [Size], max_cells: Size) -> Bool {
     invariant reader.log == log and reader.max_cells == max_cells and reader.start == bounds[i - 1]
 
     (start, length) = (bounds[i - 1], bounds[i] - bounds[i - 1])
-    proof format.snapshot_comes_first(log[start..], length)
+    proof snapshot_comes_first(log[start..], length)
     entry = reader.next() else return false
     snapshot = decode(log[start..bounds[i]], max_cells)
     if entry != LogEntry { start, length, snapshot } { return false }
@@ -41,7 +41,7 @@ pub fn whole_snapshot_is_salvaged(log: [u8], start: Size, length: Size, max_cell
   claim succeeds and result
   claim terminates
 
-  proof format.snapshot_comes_first(log[start..], length)
+  proof snapshot_comes_first(log[start..], length)
   var salvager = salvage_log(log, max_cells)
   loop {
     invariant salvager.log == log and salvager.max_cells == max_cells and salvager.start <= start

@@ -7,8 +7,9 @@ pub module
 
 import parallel
 import ./src/ceilings as row_ceilings { aim_of, ceilings_for, ceilings_of, scale_for, steps_of }
+import ./src/contents { change_breaks_seal, contents_in, contents_of, is_sealed }
 import ./src/detector
-import ./src/format { contents_of }
+import ./src/format
 import ./src/grid
 import ./src/header
 import ./src/log
@@ -124,10 +125,10 @@ pub fn decode(bytes: [u8], max_cells: Size = format.default_max_cells) -> Snapsh
     result.grid.power.size <= max_cells and result.has_usual_ceilings()
   }
 
-  claim format.is_sealed(bytes) or fails :not_a_snapshot | :unknown_version(_) | :bad_checksum
+  claim is_sealed(bytes) or fails :not_a_snapshot | :unknown_version(_) | :bad_checksum
   claim if contents_of(bytes) is some(contents)
       and contents.distances * contents.speeds <= max_cells {
-    succeeds and format.contents_in(result) == contents
+    succeeds and contents_in(result) == contents
   }
 
   claim if contents_of(bytes) is some(contents)
@@ -220,7 +221,7 @@ pub proof fn damage_is_refused(bytes: [u8], damaged: [u8], at: Size, max_cells: 
   require every i in 0..bytes.size { (damaged[i] != bytes[i]) == (i == at) }
   claim decode(damaged, max_cells) fails :not_a_snapshot | :unknown_version(_) | :bad_checksum
 
-  format.change_breaks_seal(bytes, at, damaged[at])
+  change_breaks_seal(bytes, at, damaged[at])
 }
 
 fn compress(original: Grid, detector: Detector, tolerance: Tolerance, effort: u16) -> Encoded {

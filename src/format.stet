@@ -4,105 +4,21 @@
 // 2. The cells, as payload.stet describes, or in 4 bytes each if they're raw. Raw cells have no
 //    ceilings beside them. They're exact, so a reader finds the ceilings again.
 // 3. The CRC-32 of all that comes before, in 4 bytes.
-part proofs/format
-
 import crc
 import ./ceilings as row_ceilings { ceilings_for, ceilings_of }
-import ./detector { Detector }
-import ./grid { Extent, Grid }
+import ./contents {
+  cells_come_first, contents_for, contents_in, contents_of, first_cells, first_in, is_readable,
+  is_sealed, raw_power, snapshot_has_header,
+}
+import ./grid { Grid }
 import ./header {
-  Header, checksum_size, flags_offset, header_size, is_header, least_header_size, magic,
-  parse_header, raw_flag, version_for,
+  Header, checksum_size, flags_offset, header_size, is_header, least_header_size, magic, raw_flag,
+  version_for,
 }
 import ./payload { Payload }
-import ./rice { is_prefix }
-import ./scale { Tolerance }
 import ./snapshot { DecodeError, Snapshot }
 
 pub const default_max_cells = 4096 * 4096
-
-// What the bytes stand for. This is the definition that the writer and the reader are proved
-// against.
-pub spec fn contents_of(bytes: [u8]) -> Contents? {
-  opaque
-  if not is_sealed(bytes) or bytes.size > 1 << 47 { return none }
-  (start, end) = (header_size(bytes[3]), bytes.size - checksum_size)
-  if start > end { return none }
-  Header { distances, speeds, detector, tolerance, is_raw } = try parse_header(bytes[..start])
-  cells = bytes[start..end]
-  if is_raw {
-    if cells.size != 4 * distances * speeds { return none }
-    power = raw_power(cells)
-    ceilings = ceilings_for(power, distances, speeds, tolerance)
-    return Contents { distances, speeds, detector, tolerance, ceilings, power }
-  }
-
-  coded = Payload { bytes: cells, distances, speeds, tolerance }
-  if not coded.reading().is_good { return none }
-  Contents {
-    distances,
-    speeds,
-    detector,
-    tolerance,
-    ceilings: coded.ceilings(),
-    power: coded.reading().power,
-  }
-}
-
-pub spec data Contents {
-  distances: Extent,
-  speeds: Extent,
-  detector: Detector,
-  tolerance: Tolerance,
-  ceilings: List<u32>,
-  power: List<u32>,
-}
-
-pub spec fn contents_for(
-  grid: Grid,
-  detector: Detector,
-  tolerance: Tolerance,
-  ceilings: [u32],
-) -> Contents {
-  Contents {
-    distances: grid.distances,
-    speeds: grid.speeds,
-    detector,
-    tolerance,
-    ceilings,
-    power: grid.power,
-  }
-}
-
-pub spec fn contents_in(snapshot: Snapshot) -> Contents {
-  contents_for(snapshot.grid, snapshot.detector, snapshot.tolerance, snapshot.ceilings())
-}
-
-// The bytes begin as a known version's do, and end with their checksum.
-pub spec fn is_sealed(bytes: [u8]) -> Bool {
-  end = bytes.size - checksum_size
-  least_header_size <= end
-    and bytes[..3] == ['P', 'R', 'S']
-    and 1 <= bytes[3] <= 2
-    and has_le32(bytes, end, crc.crc32_of(0, bytes[..end]))
-}
-
-pub proof fn change_breaks_seal(bytes: [u8], at: Int, byte: u8) {
-  require is_sealed(bytes), 0 <= at < bytes.size, byte != bytes[at]
-  claim not is_sealed(bytes.with_item_at(at, byte))
-
-  (damaged, end) = (bytes.with_item_at(at, byte), bytes.size - checksum_size)
-  if at < end { crc.crc32_shows_change(0, bytes[..end], at, byte) }
-}
-
-spec fn raw_power(cells: [u8]) -> [u32] {
-  opaque
-
-  claim result.size == cells.size / 4
-    and every i, power in result { power == cells.load_le32(4 * i) }
-
-  range_list(0, cells.size / 4).map(i => cells.load_le32(4 * i))
-}
 
 // Ends a snapshot that has its header and payload. The original's cells replace the payload if
 // that takes no more room.
@@ -339,4 +255,19 @@ fn read_cells(stated: Header, bytes: [u8]) -> (Snapshot, Size)? {
   if tolerance.multiple_percent is none { return (Snapshot { grid, detector, tolerance }, size) }
 
   (Snapshot { grid, detector, tolerance, own_ceilings: ceilings }, size)
+}
+
+proof fn first_has_header(bytes: [u8]) {
+  claim if first_in(bytes) is not none {
+    bytes.starts_with(magic) and header.try_read(bytes) is not none
+  }
+}
+
+// No snapshot starts in the bytes that a search for the magic passes over.
+proof fn none_without_magic(bytes: [u8], from: Size, end: Size) {
+  require from <= end <= bytes.size
+  require every skipped in 0..end - from { not appears_at(bytes[from..], magic, skipped) }
+  claim every at in from..end { first_in(bytes[at..]) is none } by {
+    prove not appears_at(bytes[from..], magic, at - from)
+  }
 }

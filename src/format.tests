@@ -1,6 +1,7 @@
 import ../tests/forging { forged, with_checksum }
 import ../tests/stages { write_payload }
-import ./detector { Band }
+import ./detector { Band, Detector }
+import ./scale { Tolerance }
 
 const settings = Detector {
   distance: Band { guard: 1, training: 2 },

@@ -1,4 +1,5 @@
 // Goes through a log, which is snapshots end to end with nothing between them.
+import ./contents { contents_in, first_in, is_sealed }
 import ./format
 import ./snapshot { DecodeError, Snapshot }
 
@@ -38,17 +39,17 @@ pub LogReader is Iterator {
       entry.start == old @start
         and @start == entry.start + entry.length
         and entry.length <= rest.size
-        and format.is_sealed(rest[..entry.length])
+        and is_sealed(rest[..entry.length])
         and entry.snapshot.grid.power.size <= @max_cells
         and entry.snapshot.has_usual_ceilings()
     }
 
-    claim if format.first_in(rest) is some(first)
+    claim if first_in(rest) is some(first)
         and first.contents.distances * first.contents.speeds <= @max_cells {
       succeeds
         and result is some(entry)
         and entry.length == first.size
-        and format.contents_in(entry.snapshot) == first.contents
+        and contents_in(entry.snapshot) == first.contents
     }
 
     start = @start

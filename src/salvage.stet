@@ -1,4 +1,5 @@
 // Goes through a log that may be damaged anywhere, and accounts for each of its bytes.
+import ./contents { contents_in, first_in, is_readable, is_sealed }
 import ./format
 import ./log { LogEntry }
 import ./snapshot { DecodeError }
@@ -38,19 +39,19 @@ pub LogSalvager is Iterator {
 
     // No snapshot that could be read starts inside a stretch.
     claim if result is some(:skipped(_)) {
-      every at in old @start..@start { not format.is_readable(@log[at..], @max_cells) }
+      every at in old @start..@start { not is_readable(@log[at..], @max_cells) }
     }
 
     claim if result is some(:entry(entry)) {
-      format.is_sealed(rest[..entry.length])
+      is_sealed(rest[..entry.length])
         and entry.snapshot.grid.power.size <= @max_cells
         and entry.snapshot.has_usual_ceilings()
     }
 
-    claim if format.is_readable(rest, @max_cells) and format.first_in(rest) is some(first) {
+    claim if is_readable(rest, @max_cells) and first_in(rest) is some(first) {
       result is some(:entry(entry))
         and entry.length == first.size
-        and format.contents_in(entry.snapshot) == first.contents
+        and contents_in(entry.snapshot) == first.contents
     }
 
     start = @start
