@@ -19,6 +19,7 @@ import ./src/repair { Repairer }
 import ./src/rounding { Rounded }
 import ./src/salvage
 import ./src/scale { LevelFinder }
+import ./src/sealing
 import ./src/snapshot
 
 pub type Grid = grid.Grid
@@ -264,7 +265,7 @@ fn compress(original: Grid, detector: Detector, tolerance: Tolerance, effort: u1
   prove keeps_promises(detector, tolerance, ceilings, original, repairer.rounded.power)
     and keeps_promises(detector, tolerance, ceilings, original, original.power)
   Encoded {
-    bytes: format.seal(
+    bytes: sealing.seal(
       bytes,
       original,
       proof_only(Snapshot { grid: repairer.rounded, detector, tolerance }),

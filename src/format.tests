@@ -15,7 +15,7 @@ const following = Tolerance { ..tolerance, multiple_percent: 600 }
 fn written(power: List<u32>, exact: [Size], stated: Tolerance = tolerance) -> List<u8> {
   grid = Grid.new(1, power.size, power)
   (bytes, _, _) = write_payload(grid, stated, exact, before: header.write(grid, settings, stated))
-  seal(bytes, grid, proof_only(Snapshot { grid, detector: settings, tolerance: stated }))
+  sealing.seal(bytes, grid, proof_only(Snapshot { grid, detector: settings, tolerance: stated }))
 }
 
 fn sample() -> List<u8> { written([2, 318, 3, 4], [1]) }
@@ -62,7 +62,7 @@ test "a multiple that's out of range or cut off, or a ceiling over the cap, is r
 
 test "cells that would grow are stored raw" {
   bytes = written([0xdead_beef], [0])
-  expect bytes[flags_offset..bytes.size - checksum_size] == [3, 0xef, 0xbe, 0xad, 0xde]
+  expect bytes[header.flags_offset..bytes.size - checksum_size] == [3, 0xef, 0xbe, 0xad, 0xde]
   expect read(bytes, 1).grid.power == [0xdead_beef]
   expect read(forged(bytes, 6, 2), 2) fails :malformed
 }
