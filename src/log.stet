@@ -1,6 +1,6 @@
 // Goes through a log, which is snapshots end to end with nothing between them.
 import ./contents { contents_in, first_in, is_sealed }
-import ./format
+import ./log_search
 import ./snapshot { DecodeError, Snapshot }
 
 // A snapshot, and which of the log's bytes it came from.
@@ -54,7 +54,7 @@ pub LogReader is Iterator {
 
     start = @start
     if start == @log.size { return none }
-    (snapshot, length) = format.read_first(@log[start..], @max_cells) catch reason {
+    (snapshot, length) = log_search.read_first(@log[start..], @max_cells) catch reason {
       fail LogError { start, reason }
     }
 

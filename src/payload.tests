@@ -1,10 +1,7 @@
 import random
 import ../tests/plain_coder
 import ../tests/samples
-import ../tests/stages { write_payload }
-
-// Its buckets begin 0 to 255, 256 to 312, and 313 to 382.
-const tenth = Tolerance { error_permille: 100, noise_ceiling: 255 }
+import ../tests/stages { tenth, write_payload }
 
 // Reads a payload that has to take all of the bytes, as a single snapshot's does.
 fn read_whole(

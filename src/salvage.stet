@@ -2,6 +2,7 @@
 import ./contents { contents_in, first_in, is_readable, is_sealed }
 import ./format
 import ./log { LogEntry }
+import ./log_search
 import ./snapshot { DecodeError }
 
 // No snapshot can be read at any of these bytes. A log of just them would stop with this reason.
@@ -56,7 +57,7 @@ pub LogSalvager is Iterator {
 
     start = @start
     if start == @log.size { return none }
-    if format.try_first(@log[start..], @max_cells, @safe_cells) is some((snapshot, length)) {
+    if log_search.try_first(@log[start..], @max_cells, @safe_cells) is some((snapshot, length)) {
       @start += length
       @safe_cells = max(@safe_cells, snapshot.grid.power.size)
       return :entry(LogEntry { start, length, snapshot })
@@ -64,8 +65,8 @@ pub LogSalvager is Iterator {
 
     // The reason comes from the stretch alone. The snapshot that ends it is decoded again by the
     // next call, so no grid is held between calls.
-    @start = format.next_readable(@log, start + 1, @max_cells, @safe_cells)
-    reason = format.fault_in(@log[start..@start], @max_cells)
+    @start = log_search.next_readable(@log, start + 1, @max_cells, @safe_cells)
+    reason = log_search.fault_in(@log[start..@start], @max_cells)
     :skipped(Stretch { start, length: @start - start, reason })
   }
 }
