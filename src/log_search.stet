@@ -39,7 +39,7 @@ pub fn try_first(bytes: [u8], max_cells: Size, safe_cells: Size) -> (Snapshot, S
   // Under a raised limit, a damaged header could ask for all of the memory. Raw cells can only ask
   // for as much as the bytes have.
   is_huge = stated.cells() > safe_cells and not stated.is_raw
-  if is_huge and not has_checksum(bytes, bytes.size) { return none }
+  if is_huge and not has_checksum_anywhere(bytes) { return none }
 
   (snapshot, cells_size) = try read_cells(stated, bytes[stated.size()..])
   size = stated.size() + cells_size + checksum_size
@@ -75,32 +75,52 @@ pub fn fault_in(bytes: [u8], max_cells: Size) -> DecodeError {
     return :too_many_cells(stated.cells())
   }
 
-  if has_checksum(bytes, 0) { :malformed } else { :bad_checksum }
+  if has_checksum_at_a_boundary(bytes) { :malformed } else { :bad_checksum }
 }
 
 // Whether the first snapshot has its checksum, as far as that can be told without its cells.
 fn seems_undamaged(bytes: [u8], stated: Header) -> Bool {
-  if not stated.is_raw { return has_checksum(bytes, next_header(bytes, 1)) }
-  size = stated.size() + 4 * stated.cells() + checksum_size
-  ends_with_checksum(bytes.first_items(size)) or has_checksum(bytes, 0)
+  // Raw cells have a known size. Coded ones end before the next header, unless they spell one.
+  is_where_expected = if stated.is_raw {
+    ends_with_checksum(bytes.first_items(stated.size() + 4 * stated.cells() + checksum_size))
+  } else {
+    has_checksum_anywhere(bytes[..next_header(bytes, 1)])
+  }
+
+  is_where_expected or has_checksum_at_a_boundary(bytes)
 }
 
-// Whether some first part of the bytes ends with its checksum. Past `any_size_to`, it has to end at
-// a header or with the bytes, since one log of 137 MB in 30 has a match somewhere by chance.
-fn has_checksum(bytes: [u8], any_size_to: Size) -> Bool {
+// Whether some first part of the bytes, of any size, ends with its checksum. It never misses a
+// snapshot, but one log of 137 MB in 30 has a match somewhere by chance.
+fn has_checksum_anywhere(bytes: [u8]) -> Bool {
   claim never panics
   claim terminates
-  claim result or every size in 0..min(any_size_to, bytes.size) + 1 { not is_sealed(bytes[..size]) }
+  claim result or every size in 0..bytes.size + 1 { not is_sealed(bytes[..size]) }
+
+  if bytes.size < least_header_size { return false }
+  var sum = crc.crc32(0, bytes[..least_header_size])
+  for end in least_header_size..bytes.size - checksum_size + 1 {
+    invariant end <= bytes.size and sum == crc.crc32_of(0, bytes[..end])
+
+    if sum == bytes.load_le32(end) { return true }
+    sum = crc.crc32(sum, bytes[end..end + 1])
+  }
+
+  false
+}
+
+// Whether some first part of the bytes ends with its checksum, just before a header or at their
+// end. There are few such places, so a match by chance is rare.
+fn has_checksum_at_a_boundary(bytes: [u8]) -> Bool {
+  claim never panics
+  claim terminates
 
   var sum = u32(0), summed = 0, size = least_header_size + checksum_size
   while size <= bytes.size {
     invariant 0 <= summed <= size - checksum_size
-      and summed <= bytes.size
-      and sum == crc.crc32_of(0, bytes[..summed])
-
     decreases bytes.size - size
 
-    if size > any_size_to { size = next_header(bytes, size) }
+    size = next_header(bytes, size)
     end = size - checksum_size
     sum = crc.crc32(sum, bytes[summed..end])
     if sum == bytes.load_le32(end) { return true }
