@@ -1,11 +1,6 @@
 // This file is only here for its proofs, and the package's users can't import it.
 import ./radarcoder { LogEntry, decode, read_log, salvage_log }
-import ./src/contents { contents_of, snapshot_comes_first }
-
-// The bytes are a snapshot, as all that `encode` writes are, and aren't over the limit.
-spec fn is_snapshot(bytes: [u8], max_cells: Size) -> Bool {
-  contents_of(bytes) is some(contents) and contents.distances * contents.speeds <= max_cells
-}
+import ./src/contents { is_snapshot, snapshot_comes_first }
 
 // The log begins with snapshots, end to end, which lie between these bounds. Anything may follow.
 spec fn has_snapshots(log: [u8], bounds: [Size], max_cells: Size) -> Bool {

@@ -7,7 +7,7 @@ pub module
 
 import parallel
 import ./src/ceilings as row_ceilings { aim_of, ceilings_for, ceilings_of, scale_for, steps_of }
-import ./src/contents { change_breaks_seal, contents_in, contents_of, is_sealed }
+import ./src/contents { change_breaks_seal, contents_in, contents_of, is_sealed, is_snapshot }
 import ./src/detector
 import ./src/format
 import ./src/grid
@@ -127,14 +127,12 @@ pub fn decode(bytes: [u8], max_cells: Size = format.default_max_cells) -> Snapsh
   }
 
   claim is_sealed(bytes) or fails :not_a_snapshot | :unknown_version(_) | :bad_checksum
-  claim if contents_of(bytes) is some(contents)
-      and contents.distances * contents.speeds <= max_cells {
-    succeeds and contents_in(result) == contents
+  claim if is_snapshot(bytes, max_cells) {
+    succeeds and contents_of(bytes) == some(contents_in(result))
   }
 
-  claim if contents_of(bytes) is some(contents)
-      and contents.distances * contents.speeds > max_cells {
-    fails :too_many_cells(contents.distances * contents.speeds)
+  claim if contents_of(bytes) is some(contents) and not contents.is_within(max_cells) {
+    fails :too_many_cells(contents.cells())
   }
 
   format.read(bytes, max_cells)
@@ -210,10 +208,7 @@ pub proof fn cell_is_faithful(original: Grid, settings: Settings, encoded: Encod
 // A caller who gives no limit never gets a huge grid, and can still read any other.
 pub proof fn default_limit_is_safe(bytes: [u8]) {
   claim if decode(bytes) succeeds { decode(bytes).grid.power.size <= 16_777_216 }
-  claim if contents_of(bytes) is some(contents)
-      and contents.distances * contents.speeds <= 16_777_216 {
-    decode(bytes) succeeds
-  }
+  claim if is_snapshot(bytes, 16_777_216) { decode(bytes) succeeds }
 }
 
 // Any change to one byte of a snapshot is refused as damage.

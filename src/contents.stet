@@ -20,6 +20,10 @@ pub spec data Contents {
   power: List<u32>,
 }
 
+pub spec fn Contents.cells(self) -> Int { @distances * @speeds }
+
+pub spec fn Contents.is_within(self, max_cells: Size) -> Bool { @cells() <= max_cells }
+
 pub spec fn contents_for(
   grid: Grid,
   detector: Detector,
@@ -67,6 +71,11 @@ pub spec fn contents_of(bytes: [u8]) -> Contents? {
   }
 }
 
+// The bytes are one whole snapshot, as all that `encode` writes are, and it's within the limit.
+pub spec fn is_snapshot(bytes: [u8], max_cells: Size) -> Bool {
+  contents_of(bytes) is some(contents) and contents.is_within(max_cells)
+}
+
 // The bytes begin as a known version's do, and end with their checksum.
 pub spec fn is_sealed(bytes: [u8]) -> Bool {
   end = bytes.size - checksum_size
@@ -100,9 +109,22 @@ pub spec fn first_in(bytes: [u8]) -> First? {
   First { contents, size }
 }
 
-// The bytes begin with a snapshot that isn't over the limit.
+// The bytes begin with a snapshot that's within the limit. Anything may follow it.
 pub spec fn is_readable(bytes: [u8], max_cells: Size) -> Bool {
-  first_in(bytes) is some(first) and first.contents.distances * first.contents.speeds <= max_cells
+  first_in(bytes) is some(first) and first.contents.is_within(max_cells)
+}
+
+// What a reader promises of a snapshot that it takes from the start of these bytes. It ends with
+// its checksum and keeps to the limit, and if the bytes are readable, it's the one that they begin
+// with.
+pub spec fn is_read_from(snapshot: Snapshot, size: Size, bytes: [u8], max_cells: Size) -> Bool {
+  size <= bytes.size
+    and is_sealed(bytes[..size])
+    and snapshot.grid.power.size <= max_cells
+    and snapshot.has_usual_ceilings()
+    and if is_readable(bytes, max_cells) {
+      first_in(bytes) == some(First { contents: contents_in(snapshot), size })
+    }
 }
 
 // What the cells after this header stand for, whatever follows them.

@@ -6,7 +6,8 @@
 // 3. The CRC-32 of all that comes before, in 4 bytes.
 import ./ceilings as row_ceilings { ceilings_of }
 import ./contents {
-  cells_come_first, contents_in, contents_of, first_cells, is_sealed, snapshot_has_header,
+  cells_come_first, contents_in, contents_of, first_cells, is_sealed, is_snapshot,
+  snapshot_has_header,
 }
 import ./grid { Grid }
 import ./header { Header, checksum_size }
@@ -17,14 +18,12 @@ import ./snapshot { DecodeError, Snapshot }
 pub const default_max_cells = 4096 * 4096
 
 pub fn read(bytes: [u8], max_cells: Size) -> Snapshot fails DecodeError {
-  claim if contents_of(bytes) is some(contents)
-      and contents.distances * contents.speeds <= max_cells {
-    succeeds and contents_in(result) == contents
+  claim if is_snapshot(bytes, max_cells) {
+    succeeds and contents_of(bytes) == some(contents_in(result))
   }
 
-  claim if contents_of(bytes) is some(contents)
-      and contents.distances * contents.speeds > max_cells {
-    fails :too_many_cells(contents.distances * contents.speeds)
+  claim if contents_of(bytes) is some(contents) and not contents.is_within(max_cells) {
+    fails :too_many_cells(contents.cells())
   }
 
   claim is_sealed(bytes) or fails :not_a_snapshot | :unknown_version(_) | :bad_checksum

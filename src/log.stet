@@ -1,10 +1,17 @@
 // Goes through a log, which is snapshots end to end with nothing between them.
-import ./contents { contents_in, first_in, is_sealed }
+import ./contents { is_read_from, is_readable }
 import ./log_search
 import ./snapshot { DecodeError, Snapshot }
 
 // A snapshot, and which of the log's bytes it came from.
 pub data LogEntry { start: Size, length: Size, snapshot: Snapshot }
+
+// What both ways of going through a log promise of the entry that they give at this byte.
+pub spec fn is_entry_at(entry: LogEntry, log: [u8], start: Size, max_cells: Size) -> Bool {
+  entry.start == start
+    and start <= log.size
+    and is_read_from(entry.snapshot, entry.length, log[start..], max_cells)
+}
 
 // No snapshot can be read at this byte of the log.
 pub data LogError { start: Size, reason: DecodeError }
@@ -35,21 +42,11 @@ pub LogReader is Iterator {
     // It ends quietly only at the log's end, and never passes over a byte.
     claim (succeeds and result is none) == rest.is_empty()
     claim if fails LogError { start, .. } { start == old @start and @start == old @start }
-    claim if succeeds and result is some(entry) {
-      entry.start == old @start
-        and @start == entry.start + entry.length
-        and entry.length <= rest.size
-        and is_sealed(rest[..entry.length])
-        and entry.snapshot.grid.power.size <= @max_cells
-        and entry.snapshot.has_usual_ceilings()
-    }
 
-    claim if first_in(rest) is some(first)
-        and first.contents.distances * first.contents.speeds <= @max_cells {
-      succeeds
-        and result is some(entry)
-        and entry.length == first.size
-        and contents_in(entry.snapshot) == first.contents
+    // A snapshot that can be read is given.
+    claim if is_readable(rest, @max_cells) { succeeds and result is not none }
+    claim if succeeds and result is some(entry) {
+      is_entry_at(entry, @log, old @start, @max_cells) and @start == entry.start + entry.length
     }
 
     start = @start

@@ -1,6 +1,6 @@
 // Finds the snapshots in a log, where nothing marks their ends, and says why one can't be read.
 import crc
-import ./contents { contents_in, first_in, is_readable, is_sealed }
+import ./contents { first_in, is_read_from, is_readable, is_sealed }
 import ./format { default_max_cells, read_cells }
 import ./header { Header, checksum_size, least_header_size, magic }
 import ./sealing { ends_with_checksum }
@@ -19,19 +19,8 @@ pub fn read_first(bytes: [u8], max_cells: Size) -> (Snapshot, Size) fails Decode
 pub fn try_first(bytes: [u8], max_cells: Size, safe_cells: Size) -> (Snapshot, Size)? {
   claim never panics
   claim terminates
-  claim if result is some((snapshot, size)) {
-    size <= bytes.size
-      and is_sealed(bytes[..size])
-      and snapshot.grid.power.size <= max_cells
-      and snapshot.has_usual_ceilings()
-  }
-
-  claim if first_in(bytes) is some(first)
-      and first.contents.distances * first.contents.speeds <= max_cells {
-    result is some((snapshot, size))
-      and contents_in(snapshot) == first.contents
-      and size == first.size
-  }
+  claim if is_readable(bytes, max_cells) { result is not none }
+  claim if result is some((snapshot, size)) { is_read_from(snapshot, size, bytes, max_cells) }
 
   stated = try header.try_read(bytes)
   if stated.cells() > max_cells { return none }

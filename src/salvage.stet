@@ -1,7 +1,7 @@
 // Goes through a log that may be damaged anywhere, and accounts for each of its bytes.
-import ./contents { contents_in, first_in, is_readable, is_sealed }
+import ./contents { is_readable }
 import ./format
-import ./log { LogEntry }
+import ./log { LogEntry, is_entry_at }
 import ./log_search
 import ./snapshot { DecodeError }
 
@@ -43,17 +43,9 @@ pub LogSalvager is Iterator {
       every at in old @start..@start { not is_readable(@log[at..], @max_cells) }
     }
 
-    claim if result is some(:entry(entry)) {
-      is_sealed(rest[..entry.length])
-        and entry.snapshot.grid.power.size <= @max_cells
-        and entry.snapshot.has_usual_ceilings()
-    }
-
-    claim if is_readable(rest, @max_cells) and first_in(rest) is some(first) {
-      result is some(:entry(entry))
-        and entry.length == first.size
-        and contents_in(entry.snapshot) == first.contents
-    }
+    // A snapshot that can be read is given.
+    claim if is_readable(rest, @max_cells) { result is some(:entry(_)) }
+    claim if result is some(:entry(entry)) { is_entry_at(entry, @log, old @start, @max_cells) }
 
     start = @start
     if start == @log.size { return none }
