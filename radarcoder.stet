@@ -21,6 +21,7 @@ import ./src/salvage
 import ./src/scale { LevelFinder }
 import ./src/sealing
 import ./src/snapshot
+import ./src/tolerance
 
 pub type Grid = grid.Grid
 pub type Extent = grid.Extent
@@ -32,9 +33,9 @@ pub type Band = detector.Band
 pub type Depth = detector.Depth
 pub type Threshold = detector.Threshold
 
-pub type Tolerance = scale.Tolerance
-pub type Permille = scale.Permille
-pub type Multiple = scale.Multiple
+pub type Tolerance = tolerance.Tolerance
+pub type Permille = tolerance.Permille
+pub type Multiple = tolerance.Multiple
 
 pub type Snapshot = snapshot.Snapshot
 pub type DecodeError = snapshot.DecodeError

@@ -4,7 +4,8 @@
 // snapshot stores which of them it is, as a *step*.
 import cpu/simd512
 import ./grid { Extent, Grid }
-import ./scale { Multiple, Scale, Tolerance }
+import ./scale { Scale }
+import ./tolerance { Multiple, Tolerance }
 
 // A row's median, or the lower of the two in the middle.
 pub spec fn middle_power(row: [u32]) -> u32 {

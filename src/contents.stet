@@ -8,8 +8,8 @@ import ./detector { Detector }
 import ./grid { Extent, Grid }
 import ./header { Header, checksum_size, header_size, least_header_size, parse_header }
 import ./payload { Payload }
-import ./scale { Tolerance }
 import ./snapshot { Snapshot }
+import ./tolerance { Tolerance }
 
 pub spec data Contents {
   distances: Extent,

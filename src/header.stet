@@ -12,8 +12,8 @@
 //       23     2  multiple_percent, only in version 2
 import ./detector { Band, Depth, Detector, Threshold }
 import ./grid { Extent, Grid }
-import ./scale { Multiple, Permille, Tolerance }
 import ./snapshot { DecodeError }
+import ./tolerance { Multiple, Permille, Tolerance }
 
 pub const magic = "PRS"
 pub const flags_offset = 22

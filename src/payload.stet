@@ -25,7 +25,8 @@ import ./rice {
   unfold,
 }
 import ./rounding { Rounded, ceiling_over, floor_at, floor_power }
-import ./scale as scales { Bucket, Level, LevelFinder, Scale, Tolerance }
+import ./scale as scales { Bucket, Level, LevelFinder, Scale }
+import ./tolerance { Tolerance }
 
 // A payload that has its ceilings, floors and levels, and lacks its exact cells.
 pub type Draft { pub readonly writer: Writer }

@@ -3,7 +3,8 @@ import ./ceilings as row_ceilings { aim_of }
 import ./detector { Detector, detections, is_flagged }
 import ./grid { Grid }
 import ./rounding { Rounded, ceiling_over }
-import ./scale as scales { Permille, Scale, Tolerance }
+import ./scale as scales { Scale }
+import ./tolerance { Permille, Tolerance }
 
 // No obstacle is lost, and none is invented.
 pub spec fn has_same_flags(detector: Detector, original: Grid, power: [u32]) -> Bool {

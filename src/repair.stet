@@ -20,10 +20,10 @@ import ./margins { count_of, is_in_box, is_neighbor, is_window_of, margin_of, va
 import ./promises { has_same_flags, keeps_faint_cells }
 import ./restoring { Pair }
 import ./rounding { ceiling_over }
-import ./scale { Tolerance }
 import ./scan { bits_between, set_bits, span }
 import ./suspects { Leeway, Room }
 import ./sweep { Sweep }
+import ./tolerance { Tolerance }
 
 // How many times over the repairs may cover the grid, where each repair covers one window. This
 // keeps the time in proportion to the grid's size, whatever is in it.

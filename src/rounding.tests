@@ -1,6 +1,7 @@
 import random
 import ../tests/samples
-import ./scale { Scale, Tolerance }
+import ./scale { Scale }
+import ./tolerance { Tolerance }
 
 fn approximate(grid: Grid, tolerance: Tolerance) -> List<u32> {
   finder = LevelFinder.new(Scale.new(tolerance))

@@ -2,7 +2,7 @@
 import ./detector { Detector, detections }
 import ./grid { Cell, Grid }
 import ./promises { is_within_error }
-import ./scale { Tolerance }
+import ./tolerance { Tolerance }
 
 // A decoded grid, with the settings that it was encoded for.
 pub data Snapshot {

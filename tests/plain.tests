@@ -1,7 +1,7 @@
 // Slow, obvious versions of the package's rules, which call none of its code.
 import ../src/detector { Detector }
 import ../src/grid { Cell, Grid }
-import ../src/scale { Tolerance }
+import ../src/tolerance { Tolerance }
 
 pub fn all_cells(grid: Grid) -> List<Cell> {
   var cells = List<Cell>()

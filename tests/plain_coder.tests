@@ -3,7 +3,7 @@
 import crc
 import ../src/detector { Detector }
 import ../src/grid { Grid }
-import ../src/scale { Tolerance }
+import ../src/tolerance { Tolerance }
 import ./plain
 
 pub data Answer { bytes: List<u8>, repaired_cells: Int, fell_back: Bool }

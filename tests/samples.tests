@@ -4,7 +4,7 @@ import radarcoder { Settings }
 import random { Rng }
 import ../src/detector { Band, Detector }
 import ../src/grid { Grid }
-import ../src/scale { Tolerance }
+import ../src/tolerance { Tolerance }
 
 pub fn any_grid(edit rng: Rng) -> Grid {
   // Some are wide, since the vector code takes 32 cells of a row at a time.

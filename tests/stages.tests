@@ -5,9 +5,10 @@ import ../src/grid { Grid }
 import ../src/header
 import ../src/payload
 import ../src/rounding
-import ../src/scale { LevelFinder, Tolerance }
+import ../src/scale { LevelFinder }
 import ../src/sealing
 import ../src/snapshot { Snapshot }
+import ../src/tolerance { Tolerance }
 
 // Its buckets begin 0 to 255, 256 to 312, and 313 to 382.
 pub const tenth = Tolerance { error_permille: 100, noise_ceiling: 255 }
