@@ -95,8 +95,9 @@ proof fn step_is_found(step: u8) {
 pub fn scale_for(ceilings: [u32], tolerance: Tolerance) -> Scale {
   require ceilings.size >= 1
 
-  if tolerance.multiple_percent is none { return Scale.new(tolerance) }
-  Scale.new(tolerance.with_ceiling(ceilings.min() else panic("a grid has a row")))
+  error = tolerance.error_permille
+  if tolerance.multiple_percent is none { return Scale.new(error, tolerance.noise_ceiling) }
+  Scale.new(error, ceilings.min() else panic("a grid has a row"))
 }
 
 simd fn following_noise(grid: Grid, multiple: Multiple, cap: u32) -> List<u32> {

@@ -79,7 +79,7 @@ pub proof fn rounded_is_within_error(
   scale: Scale,
   ceilings: [u32],
 ) {
-  (error, speeds) = (scale.tolerance.error_permille, original.speeds)
+  (error, speeds) = (scale.error, original.speeds)
 
   require rounded.is_of(original, scale, ceilings)
 

@@ -93,11 +93,12 @@ test "after repairs, the plain detector flags the same cells" (seed: u64) {
   for effort in [u16(0), 1, 65_535, 65_535] {
     grid = samples.any_grid(edit rng)
     detector = samples.any_detector(edit rng)
-    finder = LevelFinder.new(Scale.new(samples.any_tolerance(edit rng, grid)))
-    ceilings = List.filled(grid.distances, finder.scale.tolerance.noise_ceiling)
+    tolerance = samples.any_tolerance(edit rng, grid)
+    finder = LevelFinder.new(Scale.new(tolerance.error_permille, tolerance.noise_ceiling))
+    ceilings = List.filled(grid.distances, tolerance.noise_ceiling)
     var rounded = rounding.round(grid, finder, ceilings).grid
     floors = List.filled(grid.distances, rounded.power[0])
-    repairs = repair(grid, rounded, floors, detector, finder.scale.tolerance, effort)
+    repairs = repair(grid, rounded, floors, detector, tolerance, effort)
     expect repairs.cells.is_sorted()
     for cell in repairs.cells {
       expect rounded.power[cell] != grid.power[cell]
@@ -114,7 +115,7 @@ test "the hints on which cells to watch don't change the repairs" (seed: u64) {
   (grid, noise) = samples.any_scene(edit rng)
   detector = samples.any_radar(edit rng)
   tolerance = Tolerance { error_permille: 50, noise_ceiling: u32(4 * noise) }
-  finder = LevelFinder.new(Scale.new(tolerance))
+  finder = LevelFinder.new(Scale.new(tolerance.error_permille, tolerance.noise_ceiling))
   rounded = rounding.round(grid, finder, List.filled(grid.distances, tolerance.noise_ceiling)).grid
 
   // With these floors every cell is watched, and with those below, room soon runs out.

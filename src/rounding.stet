@@ -66,7 +66,7 @@ pub spec fn is_rounded(
 // The rows share one scale, which has to have a level for any power above any of their ceilings.
 pub simd fn round(grid: Grid, finder: LevelFinder, ceilings: [u32]) -> Rounded {
   proved require finder.slots.size >= 1, ceilings.size == grid.distances
-  proved require every ceiling in ceilings { ceiling >= finder.scale.tolerance.noise_ceiling }
+  proved require every ceiling in ceilings { ceiling >= finder.scale.lowest_ceiling }
   claim never panics
   claim result.is_of(grid, finder.scale, ceilings)
 
@@ -197,7 +197,7 @@ simd fn round_echoes(
   edit rounded: [u32],
 ) -> Int {
   require levels.size == power.size, rounded.size == power.size
-  proved require ceiling >= finder.scale.tolerance.noise_ceiling
+  proved require ceiling >= finder.scale.lowest_ceiling
   proved require every i in 0..power.size { levels[i] == 0 or power[i] > ceiling }
 
   claim never panics
@@ -264,7 +264,7 @@ simd fn round_all(
   edit rounded: [u32],
 ) -> Int {
   require levels.size == power.size, rounded.size == power.size
-  proved require ceiling >= finder.scale.tolerance.noise_ceiling
+  proved require ceiling >= finder.scale.lowest_ceiling
   proved require finder.slots.size >= 1, power.size <= 1 << 31, every level in levels { level == 0 }
   claim never panics
   claim 0 <= result <= 2 * power.size
@@ -291,7 +291,7 @@ inline fn round_vectors(
   edit rounded: [u32],
 ) -> Int? {
   require levels.size == power.size, rounded.size == power.size
-  proved require ceiling >= finder.scale.tolerance.noise_ceiling
+  proved require ceiling >= finder.scale.lowest_ceiling
   proved require finder.slots.size >= 1,
     power.size <= 1 << 31,
     power.size % lanes == 0,
@@ -310,7 +310,7 @@ inline fn round_vectors(
   simd.enable_gathers()
   (slots, buckets, shift) = (finder.slots[..], finder.scale.buckets[..], finder.shift)
   (last_slot, last_level) = (u32(min(slots.size - 1, 1 << 31)), u32(buckets.size - 1))
-  error = u32(finder.scale.tolerance.error_permille)
+  error = u32(finder.scale.error)
   last_low = buckets[last_level].low
 
   // How much of its error each lane's worst power has to spare.

@@ -4,7 +4,7 @@ import ./scale { Scale }
 import ./tolerance { Tolerance }
 
 fn approximate(grid: Grid, tolerance: Tolerance) -> List<u32> {
-  finder = LevelFinder.new(Scale.new(tolerance))
+  finder = LevelFinder.new(Scale.new(tolerance.error_permille, tolerance.noise_ceiling))
   round(grid, finder, List.filled(grid.distances, tolerance.noise_ceiling)).grid.power
 }
 
@@ -15,7 +15,7 @@ test "each row's background becomes its mean, and an echo is rounded" {
 }
 
 test "each row has its own ceiling, even one that's inside a bucket" {
-  finder = LevelFinder.new(Scale.new(Tolerance { error_permille: 100, noise_ceiling: 255 }))
+  finder = LevelFinder.new(Scale.new(100, 255))
   grid = Grid.new(3, 3, [u32(100), 300, 301].repeat(3))
   rounded = round(grid, finder, [255, 510, 300])
   expect rounded.grid.power == [100, 281, 281, 234, 234, 234, 200, 200, 281]
@@ -28,7 +28,7 @@ test "every cell stays within the error of its own row" (seed: u64) {
   Tolerance { error_permille, .. } = samples.any_tolerance(edit rng, grid)
   choices = List.filled_by(3, _ => grid.power[rng.below(grid.power.size)]).sorted()
   ceilings = List.filled_by(grid.distances, _ => choices[rng.below(3)])
-  finder = LevelFinder.new(Scale.new(Tolerance { error_permille, noise_ceiling: choices[0] }))
+  finder = LevelFinder.new(Scale.new(error_permille, choices[0]))
   for i, power in round(grid, finder, ceilings).grid.power {
     own = Tolerance { error_permille, noise_ceiling: ceilings[i / grid.speeds] }
     expect own.allows(grid.power[i], power)
@@ -58,7 +58,7 @@ test "the vector code finds both ends of every bucket, for every error" {
   set_time_limit(120s)
   for error_permille in 1..=999 {
     noise_ceiling = [u32(0), 1, 4000, 1 << 24, 0xffff_ff00][error_permille % 5]
-    finder = LevelFinder.new(Scale.new(Tolerance { error_permille, noise_ceiling }))
+    finder = LevelFinder.new(Scale.new(error_permille, noise_ceiling))
     buckets = finder.scale.buckets[1..]
     power = buckets.map(bucket => bucket.low) + buckets.map(bucket => bucket.high)
     var levels = List.filled(power.size, Level(0)), rounded = List.filled(power.size, u32(0))
@@ -70,7 +70,7 @@ test "the vector code finds both ends of every bucket, for every error" {
 }
 
 test "each echo is rounded once, and nothing else is, at any size" (pattern: [Bool; 140]) {
-  finder = LevelFinder.new(Scale.new(Tolerance { error_permille: 100, noise_ceiling: 255 }))
+  finder = LevelFinder.new(Scale.new(100, 255))
   power = pattern.map(is_echo => 255 + u32(is_echo))
   for size in 0..=140 {
     var levels = List.filled(size, Level(0)), rounded = List.filled(size, u32(7))
@@ -82,7 +82,7 @@ test "each echo is rounded once, and nothing else is, at any size" (pattern: [Bo
 
 // Vector code that always gave up would keep every claim, and only be slow.
 test "the vector code answers ordinary powers itself, and gives up on a key that's rounded up" {
-  finder = LevelFinder.new(Scale.new(Tolerance { error_permille: 50, noise_ceiling: 4000 }))
+  finder = LevelFinder.new(Scale.new(50, 4000))
   buckets = finder.scale.buckets
   ends =
     buckets.filter(bucket => bucket.high < 1 << 24).flat_map(bucket => [bucket.low, bucket.high])
@@ -93,6 +93,5 @@ test "the vector code answers ordinary powers itself, and gives up on a key that
 
 fn vectors_answer(power: [u32], finder: LevelFinder) -> Bool {
   var levels = List.filled(power.size, Level(0)), rounded = List.filled(power.size, u32(0))
-  round_vectors(power, finder, finder.scale.tolerance.noise_ceiling, edit levels, edit rounded)
-    is not none
+  round_vectors(power, finder, finder.scale.lowest_ceiling, edit levels, edit rounded) is not none
 }

@@ -1,9 +1,10 @@
 // A logarithmic scale of power, which is all that decides how far a value may move.
 //
-// Each level stands for a bucket of powers. Level 0 is the background, from 0 to the noise ceiling.
-// Each bucket after that is as wide as the error allows, so their widths grow by a constant ratio,
-// and no scale with that error has fewer levels.
-import ./tolerance { Permille, Tolerance }
+// Each level stands for a bucket of powers. Each distance may have its own noise ceiling, but they
+// all share one scale, so level 0 is from 0 to the lowest of those ceilings. Each bucket after that
+// is as wide as the error allows, so their widths grow by a constant ratio, and no scale with that
+// error has fewer levels.
+import ./tolerance { Permille }
 
 const max_power = 0xffff_ffff
 
@@ -16,22 +17,26 @@ pub type Level = u16
 // Level.
 pub const most_levels = 24_000
 
-pub type Scale { pub readonly tolerance: Tolerance, pub readonly buckets: List<Bucket> }
+pub type Scale {
+  pub readonly error: Permille,
+  pub readonly lowest_ceiling: u32,
+  pub readonly buckets: List<Bucket>,
+}
   claim @buckets.size >= 1 and @buckets[@buckets.size - 1].high == max_power
-  claim is_start_of_scale(@buckets, @tolerance)
+  claim is_start_of_scale(@buckets, @error, @lowest_ceiling)
   claim @buckets.size <= most_levels
-  claim are_widest(@buckets, @tolerance.error_permille)
+  claim are_widest(@buckets, @error)
 
 // The buckets begin with the background and leave no gaps, and both ends of each later one are
 // within the error.
-spec fn is_start_of_scale(buckets: [Bucket], tolerance: Tolerance) -> Bool {
+spec fn is_start_of_scale(buckets: [Bucket], error: Permille, lowest_ceiling: u32) -> Bool {
   buckets.size >= 1
     and buckets[0].low == 0
-    and buckets[0].high == tolerance.noise_ceiling
+    and buckets[0].high == lowest_ceiling
     and every level in 1..buckets.size {
       buckets[level].low == buckets[level - 1].high + 1
-        and buckets[level].low > tolerance.noise_ceiling
-        and is_narrow(buckets[level], tolerance.error_permille)
+        and buckets[level].low > lowest_ceiling
+        and is_narrow(buckets[level], error)
     }
 }
 
@@ -53,23 +58,23 @@ spec fn is_widest(bucket: Bucket, error: Permille) -> Bool {
     and bucket.high == min(bucket.value * 1000 / (1000 - error), max_power)
 }
 
-pub fn Scale.new(tolerance: Tolerance) -> Scale {
+pub fn Scale.new(error: Permille, lowest_ceiling: u32) -> Scale {
   claim never panics
-  claim result.tolerance == tolerance
+  claim result.error == error and result.lowest_ceiling == lowest_ceiling
 
-  var buckets: List<Bucket> = [Bucket { low: 0, value: 0, high: tolerance.noise_ceiling }]
-  var high = tolerance.noise_ceiling
+  var buckets: List<Bucket> = [Bucket { low: 0, value: 0, high: lowest_ceiling }]
+  var high = lowest_ceiling
   while high < max_power {
-    invariant high == buckets[buckets.size - 1].high and high >= tolerance.noise_ceiling
-    invariant buckets.size <= steps_to(high + 1) and are_widest(buckets, tolerance.error_permille)
+    invariant high == buckets[buckets.size - 1].high and high >= lowest_ceiling
+    invariant buckets.size <= steps_to(high + 1) and are_widest(buckets, error)
 
-    bucket = widest_bucket(high + 1, tolerance.error_permille)
+    bucket = widest_bucket(high + 1, error)
     proof steps_grow(high + 1, bucket.high + 1)
     buckets.push(bucket)
     high = bucket.high
   }
 
-  Scale { tolerance, buckets }
+  Scale { error, lowest_ceiling, buckets }
 }
 
 // How many steps it takes to get from 0 to a power, at 1,024 steps for each doubling.
@@ -144,7 +149,7 @@ pub fn LevelFinder.new(take scale: Scale) -> LevelFinder {
   claim result.scale == scale and result.slots.size >= 1
 
   // This makes a slot narrower than a bucket.
-  shift = 23 - (500 / scale.tolerance.error_permille).bit_width()
+  shift = 23 - (500 / scale.error).bit_width()
   width = u32(1) << shift
   var slots = List.filled(Int(key_of(max_power) >> shift) + 1, u32(0))
   for bucket in scale.buckets[1..] {
@@ -256,18 +261,16 @@ pub proof fn bucket_is_on_one_side(scale: Scale, level: Int, other: u32) {
 // A bucket's value is within the stated error of any power in it.
 pub proof fn value_is_within_error(scale: Scale, level: Int, power: u32) {
   require scale.has(level, power)
-  claim (level == 0) == (power <= scale.tolerance.noise_ceiling)
-  claim level == 0
-    or 1000 * (Int(scale.buckets[level].value) - power).abs()
-      <= scale.tolerance.error_permille * power
+  claim (level == 0) == (power <= scale.lowest_ceiling)
+  claim level == 0 or 1000 * (Int(scale.buckets[level].value) - power).abs() <= scale.error * power
 }
 
 // Since buckets are as wide as they can be, no other has a value that's within the error of a
 // power. The exception is a last one whose value was cut off.
 pub proof fn close_value_has_power(scale: Scale, level: Int, power: u32) {
-  (error, last) = (scale.tolerance.error_permille, scale.buckets.size - 1)
+  (error, last) = (scale.error, scale.buckets.size - 1)
 
-  require 0 <= level <= last, power > scale.tolerance.noise_ceiling
+  require 0 <= level <= last, power > scale.lowest_ceiling
   require 1000 * (Int(scale.buckets[level].value) - power).abs() <= error * power
   require level < last or power >= scale.buckets[last].low
 
@@ -280,10 +283,9 @@ pub proof fn close_value_has_power(scale: Scale, level: Int, power: u32) {
 
 // Rounding any power that isn't background keeps it within the stated error.
 pub proof fn rounding_is_within_error(finder: LevelFinder, power: u32) {
-  require power > finder.scale.tolerance.noise_ceiling
+  require power > finder.scale.lowest_ceiling
 
   claim if finder.level_of(power) returns level {
-    1000 * (Int(finder.scale.buckets[level].value) - power).abs()
-      <= finder.scale.tolerance.error_permille * power
+    1000 * (Int(finder.scale.buckets[level].value) - power).abs() <= finder.scale.error * power
   }
 }

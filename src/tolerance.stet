@@ -7,9 +7,9 @@ pub data Tolerance {
   // Power above the ceiling comes back within this many thousandths of itself.
   error_permille: Permille,
   // Power at or under this is background, and comes back as some power that's also at or under it.
+  // With a multiple, it's only a cap on each distance's own ceiling.
   noise_ceiling: u32 = 0,
-  // With this, each distance has its own ceiling, at about this percent of its median power, and
-  // `noise_ceiling` is the most that it can be.
+  // With this, each distance has its own ceiling, at about this percent of its median power.
   multiple_percent: Multiple? = none,
 }
 
