@@ -240,7 +240,7 @@ fn compress(original: Grid, detector: Detector, tolerance: Tolerance, effort: u1
   floor_powers = rounding.floor_powers(floors, ceilings)
   steps = steps_of(ceilings, tolerance)
   proof row_ceilings.steps_give_ceilings(steps, ceilings, original, tolerance)
-  var repairer = Repairer.new(original, flags, approximate, detector, tolerance)
+  var repairer = Repairer.new(original, flags, approximate, detector, tolerance.error_permille)
   (repairs, draft) = both(
     is_large,
     () => repairer.repair(ceilings, floor_powers, effort),

@@ -23,7 +23,7 @@ import ./rounding { ceiling_over }
 import ./scan { bits_between, set_bits, span }
 import ./suspects { Leeway, Room }
 import ./sweep { Sweep }
-import ./tolerance { Tolerance }
+import ./tolerance { Permille }
 
 // How many times over the repairs may cover the grid, where each repair covers one window. This
 // keeps the time in proportion to the grid's size, whatever is in it.
@@ -45,7 +45,8 @@ const endless_room = 1 << 62
 pub type Repairer {
   pub readonly detector: Detector,
   window: Window,
-  pub readonly tolerance: Tolerance,
+  // How far a rounded power may be from its exact one, unless it's background.
+  pub readonly error_permille: Permille,
   pub readonly original: read Grid,
   // The grid as it would be decoded so far, and the margins of its watched cells.
   pub readonly rounded: Grid,
@@ -73,19 +74,19 @@ pub fn Repairer.new(
   flags: [u64],
   take rounded: Grid,
   detector: Detector,
-  tolerance: Tolerance,
+  error_permille: Permille,
 ) -> Repairer {
   require rounded.distances == original.distances, rounded.speeds == original.speeds
   proved require are_flags_of(flags, original, detector)
   claim never panics
   claim result.is_new() and result.original == original and result.rounded == rounded
-  claim result.detector == detector and result.tolerance == tolerance
+  claim result.detector == detector and result.error_permille == error_permille
 
   Repairer {
     unrepaired: proof_only(rounded.power),
     detector,
     window: Window.new(detector, original),
-    tolerance,
+    error_permille,
     original,
     rounded,
     ledger: Ledger.new(flags),
@@ -94,8 +95,8 @@ pub fn Repairer.new(
 }
 
 // Returns the cells that have to be restored, which include any detection at or under its row's
-// ceiling. `floors` has the power of each row's background. Like the tolerance's error, it only
-// guides which cells are watched, and doesn't change the answer.
+// ceiling. `floors` has the power of each row's background. Like `error_permille`, it only guides
+// which cells are watched, and doesn't change the answer.
 pub fn Repairer.repair(edit self, ceilings: [u32], floors: [u32], effort: Effort) -> Repairs {
   proved require @is_new(), ceilings.size == @original.distances, floors.size == @original.distances
   claim never panics
@@ -248,7 +249,7 @@ simd fn Repairer.watch(edit self, first_row: Size, end_row: Size, floors: [u32]?
       endless_room
     }
 
-    leeway = Leeway.new(@tolerance.error_permille, room)
+    leeway = Leeway.new(@error_permille, room)
     for column in 0..blocks_per_row(@window) {
       invariant @is_sound() and @has_watched(old @ledger, first_row, distance, column * span)
 
@@ -264,7 +265,7 @@ inline fn Repairer.watch_block(edit self, sweep: Sweep, first: Cell, room: Room,
   proved require @is_sound(), @has(first), first.speed % span == 0
   proved require sweep.has_row(@rounded), sweep.distance == first.distance, sweep.window == @window
   proved require sweep.threshold == @detector.threshold_percent,
-    leeway.error == @tolerance.error_permille,
+    leeway.error == @error_permille,
     leeway.room == room
   claim never panics
   claim @is_sound() and keeps_block(@pair(), @ledger, own) and @ledger.blocks[own].room >= 0
@@ -515,7 +516,7 @@ simd fn Repairer.restore(edit self, cell: Cell) {
   claim @is_watching() and @pair().restores((old self).pair(), cell.distance, cell.speed)
 
   (error, window) = (@error_at(cell), @window)
-  allowed = (Int(@rounded.at(cell)) * 1000).ceil_div(1000 + @tolerance.error_permille)
+  allowed = (Int(@rounded.at(cell)) * 1000).ceil_div(1000 + @error_permille)
   change = Change {
     cell,
     margin: -error * @detector.threshold_percent,

@@ -4,6 +4,7 @@ import ../tests/samples
 import ./detector { Band }
 import ./rounding
 import ./scale { LevelFinder, Scale }
+import ./tolerance { Tolerance }
 
 // In one row, this flags a cell that's more than the two beside it put together.
 const beside = Detector {
@@ -21,7 +22,7 @@ fn repair(
   effort: Effort,
 ) -> Repairs {
   flags = flags_of(original, detector)
-  var repairer = Repairer.new(original, flags, rounded, detector, tolerance)
+  var repairer = Repairer.new(original, flags, rounded, detector, tolerance.error_permille)
   repairer.repair(List.filled(original.distances, tolerance.noise_ceiling), floors, effort)
 }
 
@@ -73,7 +74,7 @@ test "a detection is faint by its own row's ceiling" {
   original = Grid.new(2, 4, [1, 50, 1, 1, 1, 50, 1, 1])
   rounded = Grid.new(2, 4, [1, 46, 1, 1, 1, 46, 1, 1])
   flags = flags_of(original, beside)
-  var repairer = Repairer.new(original, flags, rounded, beside, Tolerance { error_permille: 100 })
+  var repairer = Repairer.new(original, flags, rounded, beside, 100)
   expect repairer.repair([49, 50], [1, 1], 256).cells == [5]
 }
 

@@ -63,7 +63,7 @@ spec fn Repairer.pair(self) -> Pair {
   Pair {
     window: @window,
     threshold: @detector.threshold_percent,
-    error: @tolerance.error_permille,
+    error: @error_permille,
     original: @original.power,
     rounded: @rounded.power,
   }
