@@ -37,6 +37,8 @@ pub type Tolerance = tolerance.Tolerance
 pub type Permille = tolerance.Permille
 pub type Multiple = tolerance.Multiple
 
+pub type Effort = repair.Effort
+
 pub type Snapshot = snapshot.Snapshot
 pub type DecodeError = snapshot.DecodeError
 
@@ -55,7 +57,7 @@ pub data Settings {
   max_bytes: Size? = none,
   // How many times over the repairs may cover the grid, at one window each, before they fall back
   // to making every cell exact. This keeps the time in proportion to the grid's size.
-  repair_effort: u16 = 256,
+  repair_effort: Effort = 256,
 }
 
 pub data Encoded {
@@ -221,7 +223,7 @@ pub proof fn damage_is_refused(bytes: [u8], damaged: [u8], at: Size, max_cells: 
   change_breaks_seal(bytes, at, damaged[at])
 }
 
-fn compress(original: Grid, detector: Detector, tolerance: Tolerance, effort: u16) -> Encoded {
+fn compress(original: Grid, detector: Detector, tolerance: Tolerance, effort: Effort) -> Encoded {
   claim never panics
   claim terminates
   claim result.bytes.size <= most_bytes(original, tolerance)

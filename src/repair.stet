@@ -25,8 +25,7 @@ import ./suspects { Leeway, Room }
 import ./sweep { Sweep }
 import ./tolerance { Permille }
 
-// How many times over the repairs may cover the grid, where each repair covers one window. This
-// keeps the time in proportion to the grid's size, whatever is in it.
+// `Settings.repair_effort` explains this.
 pub type Effort = u16
 
 // This is past the rows that a usual window is about to take in.
