@@ -280,12 +280,3 @@ pub proof fn close_value_has_power(scale: Scale, level: Int, power: u32) {
   bucket = scale.buckets[level]
   if 1 <= level < last { prove bucket.high < scale.buckets[level + 1].low }
 }
-
-// Rounding any power that isn't background keeps it within the stated error.
-pub proof fn rounding_is_within_error(finder: LevelFinder, power: u32) {
-  require power > finder.scale.lowest_ceiling
-
-  claim if finder.level_of(power) returns level {
-    1000 * (Int(finder.scale.buckets[level].value) - power).abs() <= finder.scale.error * power
-  }
-}

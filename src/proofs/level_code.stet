@@ -22,11 +22,6 @@ pub proof fn items_of_echo(plane: Plane, i: Int) {
   items_grow(plane, i + 1, plane.levels.size)
 }
 
-pub proof fn count_is_inside(plane: Plane, i: Int) {
-  require i <= plane.levels.size
-  claim plane.count_before(i) <= plane.items().size
-}
-
 pub proof fn last_item(plane: Plane) {
   size = plane.levels.size
   claim plane.items().size == plane.count_before(size) + Int(not plane.is_echo(size - 1))

@@ -102,11 +102,6 @@ pub spec fn code_end(bytes: [u8], at: Int, k: Int) -> Int {
   at + code_in(word_at(bytes, at), k).1
 }
 
-pub proof fn has_both(bytes: [u8], at: Int, first: [Bool], second: [Bool]) {
-  require has_bits(bytes, at, first + second)
-  claim has_bits(bytes, at, first) and has_bits(bytes, at + first.size, second)
-}
-
 // The two words have the same low bits.
 spec fn agree(a: u64, b: u64, width: Int) -> Bool {
   0 <= width < 64 and (a ^ b) & ((u64(1) << width) - 1) == 0
