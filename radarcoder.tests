@@ -102,7 +102,7 @@ test "radar scenes are coded as the plain coder codes them" (seed: u64) {
   })
 }
 
-test "runs of any length, with leaps of any size, cross rows and bands" (seed: u64) {
+test "runs of any length, with leaps of any size, cross rows and batches" (seed: u64) {
   var rng = random.new(seed), power = List<u32>()
   speeds = [1 + rng.below(200), 64, 2048, 2100][rng.below(4)]
   distances = 1 + (2000 + rng.below(2500)) / speeds

@@ -13,8 +13,8 @@ import ./rice {
 import ./rounding
 import ./scale { Bucket, Level, Scale }
 
-// Rows are read in bands of about this many cells, which stay in the fastest cache.
-const band_cells = 2048
+// Rows are read in batches of about this many cells, which stay in the fastest cache.
+const batch_cells = 2048
 
 pub spec fn source_at(reader: Reader, distances: Int, speeds: Extent, scale: Scale) -> Source {
   Source {
@@ -105,7 +105,7 @@ inline fn read_wide(
   }
 
   var models = [Model {}; 17]
-  var runs = Runs { cells_left: floors.size * speeds }, row: Size = 0
+  var runs = RunReader { cells_left: floors.size * speeds }, row: Size = 0
   var levels = List.filled(speeds, Level(0)), power = List<u32>()
   power.reserve_exact(floors.size * speeds)
   prove every count in -speeds..1 { source.after(count).level == 0 } by {
@@ -128,20 +128,29 @@ inline fn read_wide(
     }
 
     start = power.size
-    band: ProofOnly<Band> = proof_only(Band { source, base: start })
-    row = next_band(floors, row, speeds, Level(0), edit levels, edit power)
+    batch: ProofOnly<Batch> = proof_only(Batch { source, base: start })
+    row = next_batch(floors, row, speeds, Level(0), edit levels, edit power)
     spec (flat_levels, flat) = (levels, power)
     proof mul_monotonic(row, floors.size, speeds)
-    read_wide_band(
+    read_wide_batch(
       edit reader,
       edit runs,
       edit models,
       buckets,
       edit levels[..],
       edit power[start..],
-      band,
+      batch,
     )
-    proof band_is_read(band, levels, power, flat_levels, flat, floors, buckets, values_of(buckets))
+    proof batch_is_read(
+      batch,
+      levels,
+      power,
+      flat_levels,
+      flat,
+      floors,
+      buckets,
+      values_of(buckets),
+    )
   }
 
   power
@@ -171,7 +180,7 @@ inline fn read_narrow(
     tables.values[level] = bucket.value
   }
 
-  var runs = Runs { cells_left: floors.size * speeds }, row: Size = 0
+  var runs = RunReader { cells_left: floors.size * speeds }, row: Size = 0
   var levels = List.filled(speeds, u8(0)), power = List<u32>()
   power.reserve_exact(floors.size * speeds)
   prove every count in -speeds..1 { source.after(count).level == 0 } by {
@@ -194,34 +203,34 @@ inline fn read_narrow(
     }
 
     start = power.size
-    band: ProofOnly<Band> = proof_only(Band { source, base: start })
-    row = next_band(floors, row, speeds, u8(0), edit levels, edit power)
+    batch: ProofOnly<Batch> = proof_only(Batch { source, base: start })
+    row = next_batch(floors, row, speeds, u8(0), edit levels, edit power)
     spec (flat_levels, flat) = (levels, power)
     proof mul_monotonic(row, floors.size, speeds)
-    read_narrow_band(
+    read_narrow_batch(
       edit reader,
       edit runs,
       edit tables,
       edit levels[..],
       edit power[start..],
-      band,
+      batch,
     )
     prove if source.is_good() {
       every level in levels { level < buckets.size }
     } by {
-      levels_are_on_scale(band, levels, power.size - start)
+      levels_are_on_scale(batch, levels, power.size - start)
     }
 
     if highest(levels) >= buckets.size { fail Malformed {} }
-    proof band_is_read(band, levels, power, flat_levels, flat, floors, buckets, tables.values)
+    proof batch_is_read(batch, levels, power, flat_levels, flat, floors, buckets, tables.values)
   }
 
   power
 }
 
-// Starts the next band at `row`, and returns the row after it. Its powers are the floors, and its
+// Starts the next batch at `row`, and returns the row after it. Its powers are the floors, and its
 // levels are 0, and follow those of the row above.
-inline fn next_band<T: Plain>(
+inline fn next_batch<T: Plain>(
   floors: [u32],
   row: Size,
   speeds: Extent,
@@ -243,7 +252,7 @@ inline fn next_band<T: Plain>(
     identical(level, if i < speeds { (old levels)[(old levels).size - speeds + i] } else { zero })
   }
 
-  end_row = min(row + band_cells.ceil_div(speeds), floors.size)
+  end_row = min(row + batch_cells.ceil_div(speeds), floors.size)
   levels.remove_range(0, levels.size - speeds)
   levels.grow_by((end_row - row) * speeds, zero)
   for next in row..end_row {
@@ -255,8 +264,8 @@ inline fn next_band<T: Plain>(
   end_row
 }
 
-// Positions count from the current band's first cell.
-type Runs {
+// Reads the lengths of the runs. Positions count from the current batch's first cell.
+type RunReader {
   cells_left: Int,
   // The latest run of echoes. At first there's none, which ends just before the grid.
   start: Int = -1,
@@ -265,8 +274,8 @@ type Runs {
   echoes: Model = Model {},
 } where end >= -1
 
-// The runs have got as far as this cell of the band.
-spec fn Runs.has_reached(self, done: Int, size: Int) -> Bool {
+// The runs have got as far as this cell of the batch.
+spec fn RunReader.has_reached(self, done: Int, size: Int) -> Bool {
   -1 <= @start <= @end <= 1 << 35
     and 0 <= done <= min(@end + 1, size)
     and size <= @cells_left <= 1 << 32
@@ -274,22 +283,22 @@ spec fn Runs.has_reached(self, done: Int, size: Int) -> Bool {
 }
 
 // Passes over any background from `done` on, and returns the first cell and the end of the echoes
-// that follow in this band.
-inline fn Runs.next(
+// that follow in this batch.
+inline fn RunReader.next(
   edit self,
   edit reader: Reader,
   done: Size,
   size: Size,
-  band: ProofOnly<Band>,
+  batch: ProofOnly<Batch>,
 ) -> (Size, Size) fails Malformed {
-  spec source = band.source
+  spec source = batch.source
 
   proved require done < size,
     @has_reached(done, size),
-    @cells_left == source.cells - band.base,
-    band.base >= 0
+    @cells_left == source.cells - batch.base,
+    batch.base >= 0
   proved require if source.is_good() {
-    @is_at(band.after(done), band.base) and is_at(reader, source, band.after(done))
+    @is_at(batch.after(done), batch.base) and is_at(reader, source, batch.after(done))
   }
 
   claim never panics
@@ -302,14 +311,14 @@ inline fn Runs.next(
 
   claim if source.is_good() {
     succeeds
-      and (every cell in band.base + done..band.base + result.0 { source.level(cell) == 0 })
-      and band.is_run(result.0, result.1)
-      and is_at(reader, source, band.during(result.0, result.1))
-      and has_same_means(band.during(result.0, result.1), band.after(done))
-      and @is_at(band.after(result.1), band.base)
+      and (every cell in batch.base + done..batch.base + result.0 { source.level(cell) == 0 })
+      and batch.is_run(result.0, result.1)
+      and is_at(reader, source, batch.during(result.0, result.1))
+      and has_same_means(batch.during(result.0, result.1), batch.after(done))
+      and @is_at(batch.after(result.1), batch.base)
   }
 
-  spec cell = band.base + done
+  spec cell = batch.base + done
   proof if source.is_good() { was_good(source, cell) }
 
   if @end <= done {
@@ -319,40 +328,42 @@ inline fn Runs.next(
   }
 
   prove if source.is_good() {
-    @is_at(source.at_cell(cell), band.base)
+    @is_at(source.at_cell(cell), batch.base)
       and is_at(reader, source, source.at_cell(cell))
-      and has_same_means(source.at_cell(cell), band.after(done))
+      and has_same_means(source.at_cell(cell), batch.after(done))
   }
 
   (first, end) = (min(max(@start, done), size), min(@end, size))
   proof if source.is_good() {
-    if done < first { background_reads_nothing(source, cell, band.base + first) }
-    if first < end { echoes_keep_run(source, band.base + first, band.base + end) }
+    if done < first { background_reads_nothing(source, cell, batch.base + first) }
+    if first < end {
+      echoes_keep_run(source, batch.base + first, batch.base + end)
+    }
   }
 
   (first, end)
 }
 
-// Makes positions count from the next band.
-inline fn Runs.end_band(edit self, reader: Reader, size: Size, band: ProofOnly<Band>)
+// Makes positions count from the next batch.
+inline fn RunReader.end_batch(edit self, reader: Reader, size: Size, batch: ProofOnly<Batch>)
     fails Malformed {
-  spec source = band.source
+  spec source = batch.source
 
   proved require size >= 1,
     @has_reached(size, size),
-    @cells_left == source.cells - band.base,
-    band.base >= 0
+    @cells_left == source.cells - batch.base,
+    batch.base >= 0
   proved require if source.is_good() {
-    @is_at(band.after(size), band.base) and is_at(reader, source, band.after(size))
+    @is_at(batch.after(size), batch.base) and is_at(reader, source, batch.after(size))
   }
 
   claim never panics
   claim if succeeds { @has_reached(0, 0) and @cells_left == old @cells_left - size }
-  claim if source.is_good() { succeeds and @is_at(band.after(size), band.base + size) }
+  claim if source.is_good() { succeeds and @is_at(batch.after(size), batch.base + size) }
 
   proof if source.is_good() {
-    was_good(source, band.base + size)
-    stays_inside(source, band.base + size)
+    was_good(source, batch.base + size)
+    stays_inside(source, batch.base + size)
   }
 
   if @end > @cells_left or reader.is_past_end() { fail Malformed {} }
@@ -361,29 +372,29 @@ inline fn Runs.end_band(edit self, reader: Reader, size: Size, band: ProofOnly<B
   @end -= size
 }
 
-simd fn read_wide_band(
+simd fn read_wide_batch(
   edit reader: Reader,
-  edit runs: Runs,
+  edit runs: RunReader,
   edit models: [Model; 17],
   buckets: [Bucket],
   edit levels: [Level],
   edit power: [u32],
-  band: ProofOnly<Band>,
+  batch: ProofOnly<Batch>,
 ) fails Malformed {
-  spec source = band.source
+  spec source = batch.source
 
   require levels.size > power.size
   proved require power.size >= 1,
     levels.size == source.speeds + power.size,
     source.levels == buckets.size
   proved require runs.has_reached(0, power.size),
-    runs.cells_left == source.cells - band.base,
-    band.base >= 0
+    runs.cells_left == source.cells - batch.base,
+    batch.base >= 0
   proved require if source.is_good() {
-    runs.is_at(band.after(0), band.base)
-      and is_at(reader, source, band.after(0))
-      and has_models(models, band.after(0))
-      and band.has_levels(levels, 0)
+    runs.is_at(batch.after(0), batch.base)
+      and is_at(reader, source, batch.after(0))
+      and has_models(models, batch.after(0))
+      and batch.has_levels(levels, 0)
   }
 
   claim never panics
@@ -397,10 +408,10 @@ simd fn read_wide_band(
 
   claim if source.is_good() {
     succeeds
-      and runs.is_at(band.after(power.size), band.base + power.size)
-      and is_at(reader, source, band.after(power.size))
-      and has_models(models, band.after(power.size))
-      and band.has_levels(levels, power.size)
+      and runs.is_at(batch.after(power.size), batch.base + power.size)
+      and is_at(reader, source, batch.after(power.size))
+      and has_models(models, batch.after(power.size))
+      and batch.has_levels(levels, power.size)
   }
 
   // Local copies stay in registers.
@@ -408,19 +419,19 @@ simd fn read_wide_band(
   while done < power.size {
     invariant local.has_reached(done, power.size) and local.cells_left == runs.cells_left
     invariant if source.is_good() {
-      local.is_at(band.after(done), band.base)
-        and is_at(bits, source, band.after(done))
-        and has_models(models, band.after(done))
-        and band.has_levels(levels, done)
+      local.is_at(batch.after(done), batch.base)
+        and is_at(bits, source, batch.after(done))
+        and has_models(models, batch.after(done))
+        and batch.has_levels(levels, done)
     }
 
-    (first, end) = local.next(edit bits, done, power.size, band)
+    (first, end) = local.next(edit bits, done, power.size, batch)
     if end <= done { fail Malformed {} }  // It never is, but this shows a build that the loop ends.
-    read_wide_run(edit bits, edit models, buckets, edit levels, edit power, first, end, band)
+    read_wide_run(edit bits, edit models, buckets, edit levels, edit power, first, end, batch)
     done = end
   }
 
-  local.end_band(bits, power.size, band)
+  local.end_batch(bits, power.size, batch)
   (runs, reader) = (local, bits)
 }
 
@@ -432,18 +443,18 @@ inline fn read_wide_run(
   edit power: [u32],
   first: Size,
   end: Size,
-  band: ProofOnly<Band>,
+  batch: ProofOnly<Batch>,
 ) fails Malformed {
-  spec source = band.source
+  spec source = batch.source
 
   proved require first <= end <= power.size,
     levels.size == source.speeds + power.size,
     source.levels == buckets.size
   proved require if source.is_good() {
-    band.is_run(first, end)
-      and band.has_levels(levels, first)
-      and is_at(reader, source, band.during(first, end))
-      and has_models(models, band.during(first, end))
+    batch.is_run(first, end)
+      and batch.has_levels(levels, first)
+      and is_at(reader, source, batch.during(first, end))
+      and has_models(models, batch.during(first, end))
   }
 
   claim never panics
@@ -453,9 +464,9 @@ inline fn read_wide_run(
 
   claim if source.is_good() {
     succeeds
-      and band.has_levels(levels, end)
-      and is_at(reader, source, band.after(end))
-      and has_models(models, band.after(end))
+      and batch.has_levels(levels, end)
+      and is_at(reader, source, batch.after(end))
+      and has_models(models, batch.after(end))
   }
 
   speeds = levels.size - power.size
@@ -464,13 +475,13 @@ inline fn read_wide_run(
     invariant is_filled(levels, power, old levels, old power, values_of(buckets))
       and before == levels[speeds + cell - 1]
     invariant if source.is_good() {
-      band.is_run(cell, end)
-        and band.has_levels(levels, cell)
-        and is_at(reader, source, band.during(cell, end))
-        and has_models(models, band.during(cell, end))
+      batch.is_run(cell, end)
+        and batch.has_levels(levels, cell)
+        and is_at(reader, source, batch.during(cell, end))
+        and has_models(models, batch.during(cell, end))
     }
 
-    proof if source.is_good() { echo_is_read(band, cell, end) }
+    proof if source.is_good() { echo_is_read(batch, cell, end) }
     guess = guess_from(Int(before) + levels[cell])
     reader.refill()
     code = models[guess.bit_width()].read(edit reader)
@@ -486,7 +497,7 @@ const off_scale = 255
 type LowBits = u8 where it < 32
 type ModelIndex = u8 where it <= 8
 type KeptMean = u32 where it <= 15 * 512
-type Row = u16 where it <= 0xff00
+type GuessOffset = u16 where it <= 0xff00
 
 // The level for each guess, which has a row, and each code under 256.
 type Unfolding { levels: [u8; 1 << 16] }
@@ -509,47 +520,47 @@ inline fn narrow_level(code: u32, guess: u16) -> u8 {
 type Tables {
   low_bits: [LowBits; 544] = [2; 544],
   models: [ModelIndex; 544],
-  rows: [Row; 512],
+  offsets: [GuessOffset; 512],
   // Each model's scaled mean, less the sixteenth that it drops before its next number.
   means: [KeptMean; 9] = [60; 9],
   values: [u32; 256] = [0; 256],
 }
-  claim is_laid_out(@models, @rows, 512)
+  claim is_laid_out(@models, @offsets, 512)
 
 const first_tables = Tables.new()
 
 fn Tables.new() -> Tables {
-  var models = [ModelIndex(0); 544], rows = [Row(0); 512]
+  var models = [ModelIndex(0); 544], offsets = [GuessOffset(0); 512]
   for sum in 0..512 {
     models[sum] = u8(guess_from(sum).bit_width())
-    rows[sum] = 256 * guess_from(sum)
+    offsets[sum] = 256 * guess_from(sum)
   }
 
-  Tables { models, rows }
+  Tables { models, offsets }
 }
 
-simd fn read_narrow_band(
+simd fn read_narrow_batch(
   edit reader: Reader,
-  edit runs: Runs,
+  edit runs: RunReader,
   edit tables: Tables,
   edit levels: [u8],
   edit power: [u32],
-  band: ProofOnly<Band>,
+  batch: ProofOnly<Batch>,
 ) fails Malformed {
-  spec source = band.source
+  spec source = batch.source
 
   require levels.size > power.size
   proved require power.size >= 1,
     levels.size == source.speeds + power.size,
     source.levels <= off_scale
   proved require runs.has_reached(0, power.size),
-    runs.cells_left == source.cells - band.base,
-    band.base >= 0
+    runs.cells_left == source.cells - batch.base,
+    batch.base >= 0
   proved require if source.is_good() {
-    runs.is_at(band.after(0), band.base)
-      and is_at(reader, source, band.after(0))
-      and tables.is_at(band.after(0))
-      and band.has_levels(levels, 0)
+    runs.is_at(batch.after(0), batch.base)
+      and is_at(reader, source, batch.after(0))
+      and tables.is_at(batch.after(0))
+      and batch.has_levels(levels, 0)
   }
 
   claim never panics
@@ -563,10 +574,10 @@ simd fn read_narrow_band(
 
   claim if source.is_good() {
     succeeds
-      and runs.is_at(band.after(power.size), band.base + power.size)
-      and is_at(reader, source, band.after(power.size))
-      and tables.is_at(band.after(power.size))
-      and band.has_levels(levels, power.size)
+      and runs.is_at(batch.after(power.size), batch.base + power.size)
+      and is_at(reader, source, batch.after(power.size))
+      and tables.is_at(batch.after(power.size))
+      and batch.has_levels(levels, power.size)
   }
 
   // Local copies stay in registers.
@@ -574,19 +585,19 @@ simd fn read_narrow_band(
   while done < power.size {
     invariant local.has_reached(done, power.size) and local.cells_left == runs.cells_left
     invariant if source.is_good() {
-      local.is_at(band.after(done), band.base)
-        and is_at(bits, source, band.after(done))
-        and tables.is_at(band.after(done))
-        and band.has_levels(levels, done)
+      local.is_at(batch.after(done), batch.base)
+        and is_at(bits, source, batch.after(done))
+        and tables.is_at(batch.after(done))
+        and batch.has_levels(levels, done)
     }
 
-    (first, end) = local.next(edit bits, done, power.size, band)
+    (first, end) = local.next(edit bits, done, power.size, batch)
     if end <= done { fail Malformed {} }  // It never is, but this shows a build that the loop ends.
-    read_narrow_run(edit bits, edit tables, edit levels, edit power, first, end, band)
+    read_narrow_run(edit bits, edit tables, edit levels, edit power, first, end, batch)
     done = end
   }
 
-  local.end_band(bits, power.size, band)
+  local.end_batch(bits, power.size, batch)
   (runs, reader) = (local, bits)
 }
 
@@ -595,15 +606,15 @@ spec fn is_in_run(
   reader: Reader,
   tables: Tables,
   levels: [u8],
-  band: Band,
+  batch: Batch,
   cell: Int,
   end: Int,
 ) -> Bool {
-  not band.source.is_good()
-    or (band.is_run(cell, end)
-      and band.has_levels(levels, cell)
-      and is_at(reader, band.source, band.during(cell, end))
-      and tables.is_at(band.during(cell, end)))
+  not batch.source.is_good()
+    or (batch.is_run(cell, end)
+      and batch.has_levels(levels, cell)
+      and is_at(reader, batch.source, batch.during(cell, end))
+      and tables.is_at(batch.during(cell, end)))
 }
 
 inline fn read_narrow_run(
@@ -613,19 +624,19 @@ inline fn read_narrow_run(
   edit power: [u32],
   first: Size,
   end: Size,
-  band: ProofOnly<Band>,
+  batch: ProofOnly<Batch>,
 ) fails Malformed {
   proved require first <= end <= power.size,
-    levels.size == band.source.speeds + power.size,
-    band.source.levels <= off_scale
-  proved require is_in_run(reader, tables, levels, band, first, end)
+    levels.size == batch.source.speeds + power.size,
+    batch.source.levels <= off_scale
+  proved require is_in_run(reader, tables, levels, batch, first, end)
   claim never panics
   claim if succeeds {
     is_filled(levels, power, old levels, old power, tables.values)
-      and is_in_run(reader, tables, levels, band, end, end)
+      and is_in_run(reader, tables, levels, batch, end, end)
   }
 
-  claim if band.source.is_good() { succeeds }
+  claim if batch.source.is_good() { succeeds }
 
   speeds = levels.size - power.size
   var before = levels[speeds + first - 1], at = first
@@ -634,17 +645,17 @@ inline fn read_narrow_run(
   while at + 16 <= end {
     invariant first <= at <= end and before == levels[speeds + at - 1]
     invariant is_filled(levels, power, old levels, old power, tables.values)
-      and is_in_run(reader, tables, levels, band, at, end)
+      and is_in_run(reader, tables, levels, batch, at, end)
 
-    proof if band.source.is_good() { echo_is_read(band, at, end) }
+    proof if batch.source.is_good() { echo_is_read(batch, at, end) }
     reader.refill()
     spec from = at
     for done in 0..6 {
       invariant at == from + done and before == levels[speeds + at - 1]
       invariant is_filled(levels, power, old levels, old power, tables.values)
-        and is_in_run(reader, tables, levels, band, at, end)
+        and is_in_run(reader, tables, levels, batch, at, end)
 
-      before = tables.read_level(edit reader, Int(levels[at]) + before, band, at, end)
+      before = tables.read_level(edit reader, Int(levels[at]) + before, batch, at, end)
       (levels[speeds + at], power[at]) = (before, tables.values[before])
       at += 1
     }
@@ -652,9 +663,9 @@ inline fn read_narrow_run(
 
   for cell in at..end {
     invariant is_filled(levels, power, old levels, old power, tables.values)
-      and is_in_run(reader, tables, levels, band, cell, end)
+      and is_in_run(reader, tables, levels, batch, cell, end)
 
-    before = tables.read_level(edit reader, Int(levels[cell]) + before, band, cell, end)
+    before = tables.read_level(edit reader, Int(levels[cell]) + before, batch, cell, end)
     (levels[speeds + cell], power[cell]) = (before, tables.values[before])
   }
 }
@@ -664,34 +675,34 @@ inline fn Tables.read_level(
   edit self,
   edit reader: Reader,
   sum: Int,
-  band: ProofOnly<Band>,
+  batch: ProofOnly<Batch>,
   cell: Size,
   end: Size,
 ) -> u8 fails Malformed {
-  spec source = band.source
+  spec source = batch.source
 
   require 0 <= sum < 512
   proved require cell < end, source.levels <= off_scale
   proved require if source.is_good() {
-    band.is_run(cell, end)
-      and guess_from(sum) == band.guess(cell)
-      and is_at(reader, source, band.during(cell, end))
-      and @is_at(band.during(cell, end))
+    batch.is_run(cell, end)
+      and guess_from(sum) == batch.guess(cell)
+      and is_at(reader, source, batch.during(cell, end))
+      and @is_at(batch.during(cell, end))
   }
 
   claim never panics
   claim if succeeds { result >= 1 }
   claim if source.is_good() {
     succeeds
-      and result == source.level(band.base + cell)
-      and band.is_run(cell + 1, end)
-      and is_at(reader, source, band.during(cell + 1, end))
-      and @is_at(band.during(cell + 1, end))
+      and result == source.level(batch.base + cell)
+      and batch.is_run(cell + 1, end)
+      and is_at(reader, source, batch.during(cell + 1, end))
+      and @is_at(batch.during(cell + 1, end))
   }
 
   proof {
     model_has_its_sums(sum)
-    if source.is_good() { echo_is_read(band, cell, end) }
+    if source.is_good() { echo_is_read(batch, cell, end) }
   }
 
   k = Int(@low_bits[sum])
@@ -699,7 +710,7 @@ inline fn Tables.read_level(
   var level = u8(0)
   if code < 256 {
     proof table_unfolds(guess_from(sum), code)
-    level = unfolded.levels[Int(@rows[sum])..][code]
+    level = unfolded.levels[Int(@offsets[sum])..][code]
   } else {
     if code >= 512 { fail Malformed {} }
     level = narrow_level(u32(code), guess_from(sum))
@@ -707,7 +718,7 @@ inline fn Tables.read_level(
 
   model = @models[sum]
   mean = @means[model] + u32(code)
-  prove if source.is_good() { mean == band.during(cell + 1, end).mean(32 - model) }
+  prove if source.is_good() { mean == batch.during(cell + 1, end).mean(32 - model) }
   dropped = mean >> 4
   @means[model] = mean - dropped
   prove (dropped >> 1).bit_width() == low_bits_for(mean)

@@ -8,9 +8,9 @@ import ./scan { mask_of, set_bits, span }
 
 const lanes = 16
 
-// Rows are rounded in bands of about this many cells, which stay in the fastest cache. A band has
-// one ceiling, so it ends early where that changes.
-const band_cells = 2048
+// Rows are rounded in batches of about this many cells, which stay in the fastest cache. A batch
+// has one ceiling, so it ends early where that changes.
+const batch_cells = 2048
 
 pub data Rounded {
   // The powers that the floors and levels stand for.
@@ -77,8 +77,8 @@ pub simd fn round(grid: Grid, finder: LevelFinder, ceilings: [u32]) -> Rounded {
   floors.reserve_exact(distances)
   levels.reserve_exact(speeds + grid.power.size)
 
-  band_rows = band_cells.ceil_div(speeds)
-  var echoes = grid.row(0).count(cell => cell > ceilings[0]) * band_rows
+  batch_rows = batch_cells.ceil_div(speeds)
+  var echoes = grid.row(0).count(cell => cell > ceilings[0]) * batch_rows
   levels.grow_by(speeds, 0)
   while floors.size < distances {
     invariant floors.size <= distances
@@ -100,7 +100,7 @@ pub simd fn round(grid: Grid, finder: LevelFinder, ceilings: [u32]) -> Rounded {
     (first_row, start) = (floors.size, power.size)
     ceiling = ceilings[first_row]
     spec (done_floors, done_power) = (floors, power)
-    for distance in first_row..min(first_row + band_rows, distances) {
+    for distance in first_row..min(first_row + batch_rows, distances) {
       invariant floors.size == distance and power.size == distance * speeds and power.size >= start
       invariant every cell in 0..start {
         power[cell] == done_power[cell]
@@ -114,13 +114,13 @@ pub simd fn round(grid: Grid, finder: LevelFinder, ceilings: [u32]) -> Rounded {
       }
 
       if ceilings[distance] != ceiling { break }
-      grid.prefetch_row(distance + band_rows)
+      grid.prefetch_row(distance + batch_rows)
       floor = floor_of(grid.row(distance), ceiling)
       floors.push(floor)
       power.grow_by(speeds, floor_power(floor, ceiling))
     }
 
-    // A band is likely to have about as many echoes as the one before.
+    // A batch is likely to have about as many echoes as the one before.
     levels.grow_to(speeds + power.size, 0)
     exact = grid.power[start..power.size]
     echoes = if 4 * echoes > exact.size {

@@ -1,26 +1,26 @@
 part of level_reader
 
-// Why the bands' loops follow the source's states.
+// Why the batches' loops follow the source's states.
 
-// A source, and the cell that a band begins with.
-spec data Band { source: Source, base: Int }
+// A source, and the cell that a batch begins with.
+spec data Batch { source: Source, base: Int }
 
-spec fn Band.after(self, count: Int) -> State { @source.after(@base + count) }
+spec fn Batch.after(self, count: Int) -> State { @source.after(@base + count) }
 
 // The state at a cell of a run of echoes that ends at `end`, or after the run.
-spec fn Band.during(self, cell: Int, end: Int) -> State {
+spec fn Batch.during(self, cell: Int, end: Int) -> State {
   if cell < end { @source.at_cell(@base + cell) } else { @after(cell) }
 }
 
 // From this cell up to `end`, all are echoes of one run.
-spec fn Band.is_run(self, cell: Int, end: Int) -> Bool {
+spec fn Batch.is_run(self, cell: Int, end: Int) -> Bool {
   state = @source.at_cell(@base + cell)
   cell >= end
     or (0 <= @base and state.start <= @base + cell and @base + end <= min(state.end, @source.cells))
 }
 
 // The levels are those of the row above and of the first few cells, and then 0s.
-spec fn Band.has_levels(self, levels: [Int], done: Int) -> Bool {
+spec fn Batch.has_levels(self, levels: [Int], done: Int) -> Bool {
   speeds = @source.speeds
   every i, level in levels {
     level == if i < speeds + done { @source.level(@base - speeds + i) } else { 0 }
@@ -31,7 +31,7 @@ spec fn is_at(reader: Reader, source: Source, state: State) -> Bool {
   reader.bytes == source.bytes and reader.at() == state.at
 }
 
-spec fn Runs.is_at(self, state: State, base: Int) -> Bool {
+spec fn RunReader.is_at(self, state: State, base: Int) -> Bool {
   max(@start, 0) == max(state.start - base, 0)
     and @end == state.end - base
     and @background.scaled_mean == state.mean(background_model)
@@ -99,31 +99,31 @@ proof fn echoes_keep_run(source: Source, first: Int, end: Int) {
   if first < end - 1 { echoes_keep_run(source, first, end - 1) }
 }
 
-spec fn Band.guess(self, cell: Int) -> u16 {
+spec fn Batch.guess(self, cell: Int) -> u16 {
   guess_from(Int(@source.level(@base + cell - 1)) + @source.level(@base + cell - @source.speeds))
 }
 
 // What reading one echo does.
-proof fn echo_is_read(band: Band, cell: Int, end: Int) {
-  (source, guess) = (band.source, band.guess(cell))
+proof fn echo_is_read(batch: Batch, cell: Int, end: Int) {
+  (source, guess) = (batch.source, batch.guess(cell))
 
-  require source.is_good(), 0 <= cell < end, band.is_run(cell, end)
+  require source.is_good(), 0 <= cell < end, batch.is_run(cell, end)
 
-  (state, next, model) = (band.during(cell, end), band.during(cell + 1, end), model_for(guess))
+  (state, next, model) = (batch.during(cell, end), batch.during(cell + 1, end), model_for(guess))
   k = low_bits_for(state.mean(model))
   number = number_at(source.bytes, state.at, k)
   claim state.at <= 8 * source.bytes.size
     and next.at == code_end(source.bytes, state.at, k)
-    and band.is_run(cell + 1, end)
+    and batch.is_run(cell + 1, end)
   claim number < 1 << 32
-    and source.level(band.base + cell) == 1 + unfold(u32(number), guess)
-    and source.level(band.base + cell) < source.levels
+    and source.level(batch.base + cell) == 1 + unfold(u32(number), guess)
+    and source.level(batch.base + cell) < source.levels
   claim every other in 0..model_count {
     next.mean(other)
       == if other == model { learned(state.mean(model), u32(number)) } else { state.mean(other) }
   }
 
-  at = band.base + cell
+  at = batch.base + cell
   was_good(source, at + 1)
   echoes_keep_run(source, at, at + 1)
   prove state.level == source.level(at - 1)
@@ -171,8 +171,8 @@ spec fn is_flat(levels: [Int], power: [u32], start: Int, floors: [u32], speeds: 
     and every i in speeds..levels.size { levels[i] == 0 }
 }
 
-proof fn band_is_read(
-  band: Band,
+proof fn batch_is_read(
+  batch: Batch,
   levels: [Int],
   power: [u32],
   flat_levels: [Int],
@@ -181,7 +181,7 @@ proof fn band_is_read(
   buckets: [Bucket],
   values: [u32],
 ) {
-  (source, start) = (band.source, band.base)
+  (source, start) = (batch.source, batch.base)
 
   require is_flat(flat_levels, flat, start, floors, source.speeds),
     is_read(flat, start, source, floors, buckets)
@@ -189,7 +189,7 @@ proof fn band_is_read(
   require is_filled(levels, power[start..], flat_levels, flat[start..], values)
   require every level in levels[source.speeds..] { level < buckets.size }
   require every level in 0..min(buckets.size, values.size) { values[level] == buckets[level].value }
-  require not source.is_good() or band.has_levels(levels, power.size - start)
+  require not source.is_good() or batch.has_levels(levels, power.size - start)
 
   claim is_read(power, power.size, source, floors, buckets)
 }
@@ -199,9 +199,9 @@ spec fn has_models(models: [Model; 17], state: State) -> Bool {
 }
 
 // The tables that never change.
-spec fn is_laid_out(models: [ModelIndex; 544], rows: [Row; 512], count: Int) -> Bool {
+spec fn is_laid_out(models: [ModelIndex; 544], offsets: [GuessOffset; 512], count: Int) -> Bool {
   every sum in 0..min(count, 512) {
-    models[sum] == guess_from(sum).bit_width() and rows[sum] == 256 * guess_from(sum)
+    models[sum] == guess_from(sum).bit_width() and offsets[sum] == 256 * guess_from(sum)
   }
 }
 
@@ -224,18 +224,18 @@ proof fn table_unfolds(guess: u16, code: Int) {
   claim unfolded.levels[256 * guess + code] == narrow_level(u32(code), guess)
 }
 
-proof fn levels_are_on_scale(band: Band, levels: [Int], size: Int) {
-  source = band.source
+proof fn levels_are_on_scale(batch: Batch, levels: [Int], size: Int) {
+  source = batch.source
 
   require source.is_good(),
     source.levels >= 1,
-    band.has_levels(levels, size),
-    band.base + size <= source.cells
+    batch.has_levels(levels, size),
+    batch.base + size <= source.cells
 
   claim every level in levels { level < source.levels }
 
   prove every i in 0..min(levels.size, source.speeds + size) { levels[i] < source.levels } by {
-    count = band.base - source.speeds + i + 1
+    count = batch.base - source.speeds + i + 1
     if count > 0 { was_good(source, count) }
   }
 }
