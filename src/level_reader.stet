@@ -16,6 +16,11 @@ import ./scale { Bucket, Level, Scale }
 // Rows are read in batches of about this many cells, which stay in the fastest cache.
 const batch_cells = 2048
 
+// A level's model is chosen by the bit width of its guess. That's from 0 to 16 on a *wide* scale,
+// and from 0 to 8 on a *narrow* one, whose levels fit in a byte.
+const wide_models = 17
+const narrow_models = 9
+
 pub spec fn source_at(reader: Reader, distances: Int, speeds: Extent, scale: Scale) -> Source {
   Source {
     bytes: reader.bytes,
@@ -104,7 +109,7 @@ inline fn read_wide(
     succeeds and is_at(reader, source, source.after(source.cells))
   }
 
-  var models = [Model {}; 17]
+  var models = [Model {}; wide_models]
   var runs = RunReader { cells_left: floors.size * speeds }, row: Size = 0
   var levels = List.filled(speeds, Level(0)), power = List<u32>()
   power.reserve_exact(floors.size * speeds)
@@ -375,7 +380,7 @@ inline fn RunReader.end_batch(edit self, reader: Reader, size: Size, batch: Proo
 simd fn read_wide_batch(
   edit reader: Reader,
   edit runs: RunReader,
-  edit models: [Model; 17],
+  edit models: [Model; wide_models],
   buckets: [Bucket],
   edit levels: [Level],
   edit power: [u32],
@@ -437,7 +442,7 @@ simd fn read_wide_batch(
 
 inline fn read_wide_run(
   edit reader: Reader,
-  edit models: [Model; 17],
+  edit models: [Model; wide_models],
   buckets: [Bucket],
   edit levels: [Level],
   edit power: [u32],
@@ -494,12 +499,28 @@ inline fn read_wide_run(
 // Stands for any level that's too large for a byte.
 const off_scale = 255
 
-type LowBits = u8 where it < 32
-type ModelIndex = u8 where it <= 8
-type KeptMean = u32 where it <= 15 * 512
-type GuessOffset = u16 where it <= 0xff00
+// Two levels of a byte add up to less than this.
+const sum_limit = 512
 
-// The level for each guess, which has a row, and each code under 256.
+// `fold` gives at most twice the guess, or else the value itself, so a narrow scale's codes are all
+// under this.
+const code_limit = 512
+
+// `set_low_bits` takes this many sums at a time, as one vector, and may run past the last.
+const sum_lanes = 32
+const padded_sums = sum_limit + sum_lanes
+
+type LowBits = u8 where it < 32
+type ModelIndex = u8 where it < narrow_models
+
+// A model's scaled mean, less the sixteenth that it drops before its next number. A scaled mean is
+// under sixteen times the limit on its numbers, and this is fifteen sixteenths of one.
+type KeptMean = u32 where it <= 15 * code_limit
+
+// Where a guess's 256 levels start in `Unfolding`.
+type GuessOffset = u16 where it <= 255 * 256
+
+// The level for each guess and each code under 256, in order of guess. Larger codes are rare.
 type Unfolding { levels: [u8; 1 << 16] }
   claim every i, level in @levels { level == narrow_level(u32(i % 256), u16(i / 256)) }
 
@@ -515,23 +536,22 @@ inline fn narrow_level(code: u32, guess: u16) -> u8 {
   u8(min(1 + Int(unfold(code, guess)), off_scale))
 }
 
-// The first three are indexed by the sum of the level before a cell and the one a row above. Two of
-// those have 32 spare items, for `set_low_bits`.
+// The first three are indexed by the sum of the level before a cell and the one a row above. The
+// defaults are a new `Model`'s, whose scaled mean of 64 gives 2 low bits and keeps 60.
 type Tables {
-  low_bits: [LowBits; 544] = [2; 544],
-  models: [ModelIndex; 544],
-  offsets: [GuessOffset; 512],
-  // Each model's scaled mean, less the sixteenth that it drops before its next number.
-  means: [KeptMean; 9] = [60; 9],
+  low_bits: [LowBits; padded_sums] = [2; padded_sums],
+  models: [ModelIndex; padded_sums],
+  offsets: [GuessOffset; sum_limit],
+  means: [KeptMean; narrow_models] = [60; narrow_models],
   values: [u32; 256] = [0; 256],
 }
-  claim is_laid_out(@models, @offsets, 512)
+  claim is_laid_out(@models, @offsets, sum_limit)
 
 const first_tables = Tables.new()
 
 fn Tables.new() -> Tables {
-  var models = [ModelIndex(0); 544], offsets = [GuessOffset(0); 512]
-  for sum in 0..512 {
+  var models = [ModelIndex(0); padded_sums], offsets = [GuessOffset(0); sum_limit]
+  for sum in 0..sum_limit {
     models[sum] = u8(guess_from(sum).bit_width())
     offsets[sum] = 256 * guess_from(sum)
   }
@@ -617,6 +637,14 @@ spec fn is_in_run(
       and tables.is_at(batch.during(cell, end)))
 }
 
+// These two only affect speed, since a read refills for itself when it has to. A refill has 57
+// bits, and a level takes about 6 at an error of 5%, so six levels nearly always fit.
+const levels_per_refill = 6
+
+// Counting only pays in a long run, since the processor may mispredict whether to start. Anything
+// from this to 32 is about as fast, and 6 was slower on noise that's just over its ceiling.
+const long_run = 16
+
 inline fn read_narrow_run(
   edit reader: Reader,
   edit tables: Tables,
@@ -642,7 +670,7 @@ inline fn read_narrow_run(
   var before = levels[speeds + first - 1], at = first
 
   // A long run is refilled on a count, which the processor can predict.
-  while at + 16 <= end {
+  while at + long_run <= end {
     invariant first <= at <= end and before == levels[speeds + at - 1]
     invariant is_filled(levels, power, old levels, old power, tables.values)
       and is_in_run(reader, tables, levels, batch, at, end)
@@ -650,7 +678,7 @@ inline fn read_narrow_run(
     proof if batch.source.is_good() { echo_is_read(batch, at, end) }
     reader.refill()
     spec from = at
-    for done in 0..6 {
+    for done in 0..levels_per_refill {
       invariant at == from + done and before == levels[speeds + at - 1]
       invariant is_filled(levels, power, old levels, old power, tables.values)
         and is_in_run(reader, tables, levels, batch, at, end)
@@ -681,7 +709,7 @@ inline fn Tables.read_level(
 ) -> u8 fails Malformed {
   spec source = batch.source
 
-  require 0 <= sum < 512
+  require 0 <= sum < sum_limit
   proved require cell < end, source.levels <= off_scale
   proved require if source.is_good() {
     batch.is_run(cell, end)
@@ -712,7 +740,7 @@ inline fn Tables.read_level(
     proof table_unfolds(guess_from(sum), code)
     level = unfolded.levels[Int(@offsets[sum])..][code]
   } else {
-    if code >= 512 { fail Malformed {} }
+    if code >= code_limit { fail Malformed {} }
     level = narrow_level(u32(code), guess_from(sum))
   }
 
@@ -728,17 +756,18 @@ inline fn Tables.read_level(
   level
 }
 
-// A model's sums are next to each other. Its low bits change for about one code in 25.
+// A model's sums are next to each other, since a guess is half of a sum, less one. Its low bits
+// change for about one code in 25.
 inline fn Tables.set_low_bits(edit self, model: ModelIndex, low_bits: LowBits) {
   claim never panics
-  claim every sum in 0..512 {
+  claim every sum in 0..sum_limit {
     @low_bits[sum] == if @models[sum] == model { low_bits } else { (old @low_bits)[sum] }
   }
 
   var start = if model == 0 { 0 } else { (1 << model) + 2 }
 
-  while start < min((2 << model) + 2, 512) {
-    for k in 0..32 {
+  while start < min((2 << model) + 2, sum_limit) {
+    for k in 0..sum_lanes {
       @low_bits[start + k] = if @models[start + k] == model {
         low_bits
       } else {
@@ -746,7 +775,7 @@ inline fn Tables.set_low_bits(edit self, model: ModelIndex, low_bits: LowBits) {
       }
     }
 
-    start += 32
+    start += sum_lanes
   }
 }
 

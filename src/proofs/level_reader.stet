@@ -194,29 +194,35 @@ proof fn batch_is_read(
   claim is_read(power, power.size, source, floors, buckets)
 }
 
-spec fn has_models(models: [Model; 17], state: State) -> Bool {
+spec fn has_models(models: [Model; wide_models], state: State) -> Bool {
   every width, model in models { model.scaled_mean == state.mean(32 - width) }
 }
 
 // The tables that never change.
-spec fn is_laid_out(models: [ModelIndex; 544], offsets: [GuessOffset; 512], count: Int) -> Bool {
-  every sum in 0..min(count, 512) {
+spec fn is_laid_out(
+  models: [ModelIndex; padded_sums],
+  offsets: [GuessOffset; sum_limit],
+  count: Int,
+) -> Bool {
+  every sum in 0..min(count, sum_limit) {
     models[sum] == guess_from(sum).bit_width() and offsets[sum] == 256 * guess_from(sum)
   }
 }
 
 spec fn Tables.is_at(self, state: State) -> Bool {
   (every width, kept in @means { kept == state.mean(32 - width) - state.mean(32 - width) / 16 })
-    and every sum in 0..512 {
+    and every sum in 0..sum_limit {
       @low_bits[sum] == low_bits_for(state.mean(32 - @models[sum]))
     }
 }
 
 proof fn model_has_its_sums(sum: Int) {
-  require 0 <= sum < 512
+  require 0 <= sum < sum_limit
 
   model = guess_from(sum).bit_width()
-  claim 0 <= model <= 8 and (model == 0 or (1 << model) + 2 <= sum) and sum < (2 << model) + 2
+  claim 0 <= model < narrow_models
+    and (model == 0 or (1 << model) + 2 <= sum)
+    and sum < (2 << model) + 2
 }
 
 proof fn table_unfolds(guess: u16, code: Int) {
