@@ -1,6 +1,7 @@
 #!/bin/sh
-# Adds the package to an empty program, as a user would, and releases README.md's example there. A
-# release proves the package's claims again, without the searches that are saved in proofs/found/.
+# Adds the package to an empty program, as a user would, and releases each of README.md's examples
+# there. Each has to print the text that follows it. The first release proves the package's claims
+# again, without the searches that are saved in proofs/found/.
 set -eu
 
 package=$PWD
@@ -10,13 +11,20 @@ cd "$program"
 
 stet new . tool empty >/dev/null
 stet add "$package" radar/radarcoder >/dev/null
-awk '/^```/ { inside = /^```stet/; next } inside' "$package/README.md" >src/main.stet
-stet release
-test "$(out/main)" = "distance 20, speed 5: power 93544
-byte 0, length 71: 1 flagged
-byte 71, length 71: 1 flagged
-byte 142: the snapshot is damaged, cut short or followed by other data
-byte 0: 1 flagged
-byte 71: 1 flagged
-byte 142, 70 skipped: the snapshot is damaged, cut short or followed by other data
-byte 212: 1 flagged"
+
+# Prints the block of language $1 that belongs to example number $2.
+block() {
+  awk -v fence='```'"$1" -v wanted="$2" '
+    $0 == "```stet" { example += 1 }
+    /^```/ { inside = $0 == fence && example == wanted; next }
+    inside
+  ' "$package/README.md"
+}
+
+count=$(grep -c '^```stet$' "$package/README.md")
+for example in $(seq "$count"); do
+  block stet "$example" >src/main.stet
+  stet release
+  out/main >printed
+  block text "$example" | diff - printed
+done
